@@ -1,0 +1,2 @@
+# blocks
+Places a crossword's black squares around its theme answers.

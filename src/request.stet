@@ -1,0 +1,93 @@
+// What the editor asks for.
+import unicode
+
+// The largest grids that newspapers print are 25 by 25. The search lists every legal row, and each
+// further column would make that list about 1.7 times as long.
+pub const max_side = 25
+
+pub type Side = Int where 2 <= it <= max_side
+pub type Length = Int where it >= 2
+
+pub data Request {
+  size: GridSize,
+  symmetry: Symmetry,
+  shortest: Length,
+  words: WordRange,
+  answers: List<Answer> = [],
+  long: Length = 8,  // An entry with at least this many letters counts against a pattern.
+}
+
+pub data GridSize { width: Side, height: Side }
+
+// A rotational pattern survives a half turn. Mirror swaps left and right, and flip top and bottom.
+pub type Symmetry = rotational | mirror | flip | both | free
+
+pub data WordRange { fewest: Size, most: Size } where fewest <= most
+
+// It has one letter for each square of its slot.
+pub data Answer { letters: List<Char> }
+
+pub fn Answer.length(self) -> Int { @letters.size }
+
+pub fn WordRange.has(self, words: Int) -> Bool { @fewest <= words <= @most }
+
+GridSize is Shown {
+  fn text(self) -> Text { "{@width}x{@height}" }
+}
+
+pub GridSize is FromText {
+  misfit = "must be a number from 2 to 25, or two of them as in 15x16"
+
+  fn read(text: Str) -> GridSize? {
+    (width, height) = try read_pair(text, 'x')
+    GridSize { width: try Side.of(width), height: try Side.of(height) }
+  }
+}
+
+pub WordRange is Shown {
+  fn text(self) -> Text {
+    if @fewest == @most { "{@most}" } else { "{@fewest}-{@most}" }
+  }
+}
+
+pub WordRange is FromText {
+  misfit = "must be a number, or a range from low to high as in 72-78"
+
+  fn read(text: Str) -> WordRange? {
+    (fewest, most) = try read_pair(text, '-')
+    if fewest > most { return none }
+    WordRange { fewest: try Size.of(fewest), most: try Size.of(most) }
+  }
+}
+
+pub Answer is Shown {
+  fn text(self) -> Text {
+    var text = ""
+    for letter in @letters { text.push_char(letter) }
+    text
+  }
+}
+
+pub Answer is FromText {
+  misfit = "must be letters or digits, with any spaces and punctuation"
+
+  // As in any crossword, spaces and punctuation take no squares.
+  fn read(text: Str) -> Answer? {
+    var letters = List<Char>()
+    for c in unicode.nfc(text).chars {
+      if unicode.is_letter(c) or unicode.is_digit(c) {
+        letters.push(unicode.upper_char(c))
+      } else if not c.is_space() and not unicode.is_punctuation_or_symbol(c) {
+        return none
+      }
+    }
+
+    if letters.is_empty() { none } else { Answer { letters } }
+  }
+}
+
+// Reads two numbers with a separator between them, or one number that stands for both.
+fn read_pair(text: Str, separator: Ascii) -> (Int, Int)? {
+  (first, second) = text.cut(separator)
+  (try first.parse_digits(10), try (second else first).parse_digits(10))
+}

@@ -1,0 +1,18 @@
+test "a size is one side or two" {
+  expect GridSize.read("15") == GridSize { width: 15, height: 15 }
+  expect GridSize.read("2x25") == GridSize { width: 2, height: 25 }
+  expect GridSize.read(each("", "1", "26", "15x", "x15", "15x26", "-5", "5x5x5")) is none
+}
+
+test "a word count is one number or a range" {
+  expect WordRange.read("76") == WordRange { fewest: 76, most: 76 }
+  expect WordRange.read("72-78") == WordRange { fewest: 72, most: 78 }
+  expect WordRange.read(each("", "78-72", "-78", "72-", "1-99999999999999999999")) is none
+}
+
+test "an answer keeps only its letters and digits, in capitals" {
+  expect Answer.read("Rock 'n' roll!")?.text() == "ROCKNROLL"
+  expect Answer.read("R2-D2")?.length() == 4
+  expect Answer.read(each("café", "cafe\u{301}"))?.text() == "CAFÉ"
+  expect Answer.read(each("", "?!", "red\u{1b}[31m")) is none
+}
