@@ -1,0 +1,15 @@
+// A helper for the other tests.
+import ./grid { Grid }
+
+// Reads rows with spaces between them, in which # is a black square.
+pub fn drawn(drawing: Str) -> Grid {
+  lines = drawing.words().list()
+  var rows = List.filled(lines.size, u32(0))
+  for y, line in lines {
+    for x, square in line.bytes {
+      if square != '#' { rows[y] |= u32(1) << x }
+    }
+  }
+
+  Grid { width: lines[0].size, rows }
+}
