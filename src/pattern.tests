@@ -1,0 +1,71 @@
+import ./drawing { drawn }
+import ./request { Answer, GridSize, WordRange }
+
+// A request that the grid's size and word count can't fail.
+fn request_for(grid: Grid, symmetry: Symmetry = :free, answers: [Str] = []) -> Request {
+  Request {
+    size: GridSize { width: grid.width, height: grid.height() },
+    symmetry,
+    shortest: 3,
+    words: WordRange { fewest: 0, most: 99 },
+    answers: answers.map(text => Answer { letters: text.char_list() }),
+  }
+}
+
+fn across(x: Int, y: Int, length: Int) -> Entry { Entry { x, y, direction: :across, length } }
+
+test "the check finds each fault in the black squares" {
+  (drawing, fault) = each(
+    ("#... #... #...", Fault.wrong_size),
+    ("... ... ... ###", Fault.wrong_size),
+    ("..#. .... .... ....", Fault.short_entry),
+    (".... .... #... #...", Fault.short_entry),
+    ("#... .... #... #...", Fault.short_entry),
+    ("...### ...### ...### ###... ###... ###...", Fault.disconnected),
+  )
+
+  expect find_fault(request_for(drawn(drawing)), drawn(drawing), []) == fault
+}
+
+test "the size and the word count are those that were asked for" {
+  grid = drawn(".... .... ....")
+  expect find_fault(request_for(drawn(each("... ... ...", ".... ...."))), grid, []) == :wrong_size
+  for count in 6..=8 {
+    request = Request { ..request_for(grid), words: WordRange { fewest: count, most: count } }
+    expect find_fault(request, grid, []) == if count == 7 { none } else { Fault.word_count }
+  }
+}
+
+test "each symmetry accepts only its own grids" {
+  (drawing, accepted) = each(
+    ("#.... ..... ..... ..... ....#", "rotational free"),
+    ("#...# ..... ..... ..... .....", "mirror free"),
+    ("#.... ..... ..... ..... #....", "flip free"),
+    ("#...# ..... ..... ..... #...#", "rotational mirror flip both free"),
+    ("#.... ..... ..... ..... .....", "free"),
+  )
+
+  grid = drawn(drawing)
+  passing =
+    Symmetry.all.filter(symmetry => find_fault(request_for(grid, symmetry), grid, []) is none)
+  expect passing.map(symmetry => symmetry.name).join(" ") == accepted
+}
+
+test "each answer needs an across entry of its own, and of its own length" {
+  grid = drawn("#.... ..... ..... ..... ....#")
+  request = request_for(grid, answers: ["PAGE", "NEWS"])
+  first = across(1, 0, 4)
+  down = Entry { x: 0, y: 1, direction: :down, length: 4 }
+  expect find_fault(request, grid, [first, across(0, 4, 4)]) is none
+  expect Pattern.checked(request, grid, [first]) fails :missing_slot
+  expect find_fault(request, grid, [first, each(first, down, across(0, 1, 4), across(0, 1, 5))])
+    == :missing_slot
+}
+
+test "a theme answer isn't a long entry, and crowding counts stacks and margins" {
+  grid = drawn("#.... ..... ..... ..... ....#")
+  request = request_for(grid, answers: ["PRESS", "PRINT"])
+  pattern = Pattern.checked(request, grid, [across(0, 1, 5), across(0, 2, 5)])
+  expect pattern.word_count() == 10
+  expect pattern.rank(5) == Rank { flaws: 4, crowding: 2, blocks: 2 }
+}
