@@ -1,0 +1,46 @@
+// Tests whether white squares connect, a whole row at a time.
+import ./request { max_side }
+import ./rows { Row, is_white }
+
+// Returns the entries of the row that hold a seed.
+pub inline fn spread(seeds: Row, row: Row) -> Row {
+  claim every x in 0..32 {
+    is_white(result, x) == any seed in 0..32 { is_white(seeds, seed) and is_run(row, x, seed) }
+  } by bits
+
+  // A carry runs from each seed to the last square of its entry.
+  start = seeds & row
+  var reached = (((row +% start) ^ row) | start) & row
+
+  // From there, it goes back in steps that double.
+  var open = row
+  for step in [1, 2, 4, 8, 16] {
+    reached |= (reached >> step) & open
+    open &= open >> step
+  }
+
+  reached
+}
+
+// Says whether columns a and b, and all that are between them, are white.
+spec fn is_run(row: Row, a: Int, b: Int) -> Bool {
+  every x in 0..32 {
+    if a <= x <= b or b <= x <= a { is_white(row, x) }
+  }
+}
+
+// Floods from one square of the middle row, sweeping up and down until nothing changes.
+pub fn is_connected(grid: [Row]) -> Bool {
+  require 0 < grid.size <= max_side, grid[grid.size / 2] != 0
+
+  middle = grid.size / 2
+  var reached = [u32(0); max_side]
+  reached[middle] = spread(grid[middle] & ~(grid[middle] - 1), grid[middle])
+  loop {
+    before = reached
+    for y in reverse 1..grid.size { reached[y - 1] |= spread(reached[y], grid[y - 1]) }
+    for y in 1..grid.size { reached[y] |= spread(reached[y - 1], grid[y]) }
+    if reached[..grid.size] == grid { return true }
+    if reached == before { return false }
+  }
+}

@@ -1,0 +1,28 @@
+// Counts narrow passages a row at a time. `Grid.narrow_passages` says what they are.
+import ./rows { Row }
+
+// Counts the passages that become known when `next` is placed beside `row`, which has `before` on
+// its other side. A row outside the grid is 0.
+pub inline fn added_by(before: Row, row: Row, next: Row) -> Int {
+  // Bit x of each of these is set if an all-white 2 by 2 area lies in that direction from column x.
+  (back_right, front_right) = (pairs(before & row), pairs(row & next))
+  (back_left, front_left) = (back_right <<% 1, front_right <<% 1)
+
+  across = pairs(row) & ~back_right & ~front_right
+  down = row & next & ~front_left & ~front_right
+  diagonal = (back_left ^ back_right) & ~(back_left ^ front_right) & ~(back_right ^ front_left)
+  across.count_ones() + down.count_ones() + diagonal.count_ones()
+}
+
+pub fn count(grid: [Row]) -> Int {
+  var total = 0, before = u32(0), row = u32(0)
+  for next in grid {
+    total += added_by(before, row, next)
+    (before, row) = (row, next)
+  }
+
+  total + added_by(before, row, 0)
+}
+
+// Returns the white squares that have another on their right.
+inline fn pairs(row: Row) -> Row { row & (row >> 1) }

@@ -1,0 +1,14 @@
+import ./grid { Grid }
+
+test "every 4 by 3 grid has as many passages as are counted a square at a time" {
+  for squares in 0..1 << 12 {
+    grid = Grid { width: 4, rows: List.filled_by(3, y => u32((squares >> (4 * y)) & 15)) }
+    expect count(grid.rows) == grid.narrow_passages()
+  }
+}
+
+test "so does a wide one, from either end" (masks: [(u32, u32); 5]) {
+  grid = Grid { width: 32, rows: masks.map(((a, b)) => ~(a & b)) }
+  expect count(grid.rows) == grid.narrow_passages()
+  expect count(grid.rows.reversed()) == grid.narrow_passages()
+}
