@@ -1,0 +1,39 @@
+import ./pattern { Rank }
+
+// Returns the rank and the word count of each legal way to fill the gap.
+fn every_filling(column: Column, shortest: Int, long: Int) -> List<(Rank, Int)> {
+  var fillings = List<(Rank, Int)>()
+  for mask in 0..1 << column.gap {
+    var squares = ".".repeat(column.top)
+    for y in 0..column.gap {
+      squares.push(if (mask >> y) & 1 == 1 { '#' } else { '.' })
+    }
+
+    squares.add(".".repeat(column.bottom))
+    lengths = squares.split('#').map(run => run.size).filter(length => length > 0)
+    if lengths.any(length => length < shortest) { continue }
+    flaws = lengths.count(length => length >= long)
+    fillings.push((Rank { flaws, crowding: 0, blocks: squares.count("#") }, lengths.size))
+  }
+
+  fillings
+}
+
+test "an outlook has the best and the worst of all the ways to fill the gap" {
+  (shortest, long) = (each(2, 3, 5), each(4, 6))
+  columns = Columns.new(15, shortest, long)
+  for gap in 0..=7 {
+    for top in 0..=4 {
+      for bottom in 0..=4 {
+        column = Column { top, gap, bottom }
+        fillings = every_filling(column, shortest, long)
+        outlook = columns.outlook(column)
+        expect outlook.is_possible() == not fillings.is_empty()
+        if fillings.is_empty() { continue }
+        expect outlook.cost == fillings.map(((rank, _)) => rank).min().map(tally.cost_of)
+        expect outlook.fewest_words == fillings.map(((_, words)) => words).min()
+        expect outlook.most_words == fillings.map(((_, words)) => words).max()
+      }
+    }
+  }
+}
