@@ -13,3 +13,9 @@ pub fn drawn(drawing: Str) -> Grid {
 
   Grid { width: lines[0].size, rows }
 }
+
+pub fn lines_of(grid: Grid) -> List<Text> {
+  List.filled_by(grid.height(), y => {
+    List.filled_by(grid.width, x => if grid.is_white(x, y) { "." } else { "#" }).join("")
+  })
+}
