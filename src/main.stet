@@ -1,6 +1,14 @@
 // blocks [OPTIONS] ANSWER...
 import cli
+import io
+import ./report
 import ./request { Answer, GridSize, Length, Request, Symmetry, WordRange }
+import ./search
+
+const million = 1_000_000
+
+type Count = Int where it >= 1
+type Effort = Int where 1 <= it <= million
 
 // Places a crossword's black squares around its theme answers.
 data Options {
@@ -10,6 +18,8 @@ data Options {
   shortest: Length = 3,  // the shortest word allowed
   words: WordRange,  // how many words, as in 72-78
   long: Length = 8,  // an entry of this many letters or more is long
+  count: Count = 3,  // how many patterns to print
+  effort: Effort = 200,  // about how many million partial grids to try
 }
 
 Options is cli.Cli {
@@ -18,8 +28,17 @@ Options is cli.Cli {
 
 fn main() -> u8 {
   options = cli.read<Options>("blocks") catch e { return cli.report(e) }
-  Options { answers, size, symmetry, shortest, words, long } = take options
+  Options { answers, size, symmetry, shortest, words, long, count, effort } = take options
   request = Request { size, symmetry, shortest, words, answers, long }
-  Console.print("{request.size}, {request.symmetry.name} symmetry, {request.words} words")
+  outcome = search.run(request, count, effort * million)
+  if outcome.patterns.is_empty() {
+    if outcome.is_exhaustive { return io.report(1, "blocks: no pattern fits this request") }
+    return io.report(3, "blocks: found no pattern, but a higher --effort may find one")
+  }
+
+  io.write_stdout(report.text(request, outcome)) catch e {
+    return io.report(4, "blocks: the output is incomplete: {e}")
+  }
+
   0
 }
