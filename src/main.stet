@@ -1,6 +1,7 @@
 // blocks [OPTIONS] ANSWER...
 import cli
 import io
+import system
 import ./report
 import ./request { Answer, GridSize, Length, Request, Symmetry, WordRange }
 import ./search
@@ -30,7 +31,10 @@ fn main() -> u8 {
   options = cli.read<Options>("blocks") catch e { return cli.report(e) }
   Options { answers, size, symmetry, shortest, words, long, count, effort } = take options
   request = Request { size, symmetry, shortest, words, answers, long }
-  outcome = search.run(request, count, effort * million)
+  outcome = search.run(request, count, effort * million) catch misfit {
+    return io.report(1, "blocks: {system.unquoted_line(report.explain(request, misfit))}")
+  }
+
   if outcome.patterns.is_empty() {
     if outcome.is_exhaustive { return io.report(1, "blocks: no pattern fits this request") }
     return io.report(3, "blocks: found no pattern, but a higher --effort may find one")

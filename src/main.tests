@@ -27,6 +27,44 @@ test "it prints patterns in order, with their clue numbers" with scenarios {
   })
 }
 
+test "theme answers are written in, and equal ones go in the order given" with scenarios {
+  with_tool(() => {
+    output = run_command("--size 5x7 --words 12 --count 1 Press print").stdout
+    expect output.lines()[..13] == [
+      "Pattern 1: 12 words, 0 long entries, 0 narrow passages, 0 black squares",
+      "",
+      "  . . . . .     1  2  3  4  5",
+      "  . . . . .     6  .  .  .  .",
+      "  P R E S S     7  .  .  .  .",
+      "  . . . . .     8  .  .  .  .",
+      "  P R I N T     9  .  .  .  .",
+      "  . . . . .    10  .  .  .  .",
+      "  . . . . .    11  .  .  .  .",
+      "",
+      "  7-Across: PRESS (5)",
+      "  9-Across: PRINT (5)",
+      "",
+    ]
+  })
+}
+
+test "it says why an answer can't fit" with scenarios {
+  (arguments, reason) = each(
+    ("op", "OP has 2 letters, but the shortest word allowed has 3"),
+    ("--size 5 editor", "EDITOR has 6 letters, but the grid is 5 squares wide"),
+    (
+      "--symmetry mirror deadline",
+      "DEADLINE has 8 letters, but no row with this symmetry has a slot of that length",
+    ),
+    ("--size 3 ink pen pad ads", "the answers have more letters than the grid has squares"),
+  )
+
+  with_tool(() => {
+    expect run_command("--words 0-99 {arguments}")
+      == CommandResult { exit_code: 1, stderr: "blocks: {reason}\n" }
+  })
+}
+
 test "it says when there's no pattern" with scenarios {
   arguments = each("--size 4 --words 9", "--size 4 --words 0-99 --shortest 5", "--words 200")
   with_tool(() => {

@@ -32,7 +32,29 @@ pub fn entry_lengths(drawing: Drawing) -> List<Int> {
   (drawing + columns_of(drawing)).flat_map(line => runs_of(line))
 }
 
-pub fn runs_of(line: Str) -> List<Int> {
+// Returns the rows of the answers' slots, for each way to give each answer a slot of its own.
+pub fn placements(drawing: Drawing, answer_lengths: [Int]) -> List<Set<Int>> {
+  var slots = List<(Int, Int)>()
+  for y, line in drawing {
+    for length in runs_of(line) { slots.push((y, length)) }
+  }
+
+  var ways: List<List<Int>> = [[]]
+  for length in answer_lengths {
+    var longer = List<List<Int>>()
+    for way in ways {
+      for index, slot in slots {
+        if slot.1 == length and not way.has(index) { longer.push(way + [index]) }
+      }
+    }
+
+    ways = longer
+  }
+
+  ways.map(way => Set.of(way.map(index => slots[index].0)))
+}
+
+fn runs_of(line: Str) -> List<Int> {
   line.split('#').map(run => Int(run.size)).filter(length => length > 0)
 }
 

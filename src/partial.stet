@@ -3,9 +3,10 @@ import ./counters { Counters }
 import ./floods
 import ./passages
 import ./plan { Plan, Step }
-import ./request { WordRange, max_side }
+import ./request { Answer, max_side }
 import ./rows { Row }
-import ./tally { Tally, flaw_cost }
+import ./tally { Tally, crowding_cost, flaw_cost }
+import ./themes { ThemeRows, Unplaced }
 
 pub type Partial {
   rows: [Row; max_side],  // The unfilled ones are all white, so that a flood passes through them.
@@ -14,12 +15,14 @@ pub type Partial {
   tally: Tally,
   passages: Int,  // The tally has the cost of this many.
   is_palindrome: Bool,
+  pub readonly theme_rows: ThemeRows,
+  unplaced: Unplaced,
 }
 
-// A row to add, and the tally of the grid that it makes.
-pub data Move { row: Row, tally: Tally }
+// A row to add, with the theme rows and the tally of the grid that it makes.
+pub data Move { row: Row, theme_rows: ThemeRows, tally: Tally }
 
-pub fn Partial.empty(plan: Plan) -> Partial {
+pub fn Partial.empty(plan: Plan, answers: [Answer]) -> Partial {
   Partial {
     rows: [rows.all_white(plan.width); max_side],
     near: Counters.new(),
@@ -27,21 +30,16 @@ pub fn Partial.empty(plan: Plan) -> Partial {
     tally: plan.empty_grid,
     passages: 0,
     is_palindrome: true,
+    theme_rows: 0,
+    unplaced: Unplaced.of(answers),
   }
 }
 
 pub fn Partial.grid_rows(self, plan: Plan) -> [Row] { @rows[..plan.height] }
 
-// Visits the moves after which the grid could still have the right number of words, and cost less
-// than the bound. Returns how many rows it tried.
-pub inline fn Partial.each_move(
-  self,
-  plan: Plan,
-  step: Step,
-  words: WordRange,
-  bound: Int,
-  visit: fn(Move),
-) -> Int {
+// Visits the moves after which the grid could still hold the answers and the right number of words,
+// and cost less than the bound. Returns how many rows it tried.
+pub inline fn Partial.each_move(self, plan: Plan, step: Step, bound: Int, visit: fn(Move)) -> Int {
   var start = @tally, whites = u32(0), blacks = u32(0), extras = [[Tally {}; 2]; max_side]
   for x in 0..plan.width {
     effect = plan.effect(step, @near.get(x), @far.get(x))
@@ -53,6 +51,7 @@ pub inline fn Partial.each_move(
 
   menu = plan.menus[step.menu]
   (before, previous) = @last_rows(plan, step.y, step.inward)
+  (wanted, squares_left) = (@unplaced.lengths(), step.rows_left * plan.width)
   var tried = 0
   menu.choices.each_match(whites, blacks, index => {
     row = menu.choices.rows[index]
@@ -62,7 +61,7 @@ pub inline fn Partial.each_move(
     if @is_palindrome and mirrored < row { return }
 
     tried += 1
-    var own = menu.entries[index]
+    var own = menu.entries[index].tally
     own.cost += flaw_cost * passages.added_by(before, previous, row)
     var total = start.plus(own)
     if step.twin != :no_twin { total = total.plus(own) }
@@ -70,14 +69,35 @@ pub inline fn Partial.each_move(
       total = total.plus(extras[x][Int((~mirrored >> x) & 1)])
     })
 
-    if total.cost < bound
-        and total.fewest_words <= words.most
-        and total.most_words >= words.fewest {
-      visit(Move { row, tally: total })
+    if total.fewest_words > plan.words.most or total.most_words < plan.words.fewest { return }
+
+    move = Move { row, theme_rows: @theme_rows, tally: total }
+    if total.cost < bound and @unplaced.squares <= squares_left { visit(move) }
+    if menu.entries[index].lengths & wanted != 0 {
+      @each_themed_move(plan, step, move, themed => if themed.tally.cost < bound { visit(themed) })
     }
   })
 
   tried
+}
+
+// Visits the ways to put answers in the move's row, its twin, or both.
+inline fn Partial.each_themed_move(self, plan: Plan, step: Step, plain: Move, visit: fn(Move)) {
+  (own, twin) = (u32(1) << step.y, u32(1) << (plan.height - 1 - step.y))
+  choices = [own, twin, own | twin]
+  for chosen in choices[..if step.twin == :no_twin { 1 } else { 3 }] {
+    var move = Move { ..plain, theme_rows: @theme_rows | chosen }
+    var unplaced = @unplaced, used = u32(0)
+    unplaced.place(plan, step, move.row, chosen, slot => {
+      used |= u32(1) << slot.y
+      if slot.length >= plan.long { move.tally.cost -= flaw_cost }
+    })
+
+    if used != chosen or unplaced.squares > step.rows_left * plan.width { continue }
+    move.tally.cost += crowding_cost
+      * (themes.crowding(move.theme_rows, plan.height) - themes.crowding(@theme_rows, plan.height))
+    visit(move)
+  }
 }
 
 // Says whether every white square can still reach the others, once the row is added.
@@ -110,8 +130,11 @@ pub fn Partial.after(self, plan: Plan, step: Step, move: Move) -> Partial {
     tally: move.tally,
     passages: @passages + step.row_count() * passages.added_by(before, previous, move.row),
     is_palindrome: @is_palindrome and move.row == rows.mirrored(move.row, plan.width),
+    theme_rows: move.theme_rows,
+    unplaced: @unplaced,
   }
 
+  next.unplaced.place(plan, step, move.row, move.theme_rows, _ => {})
   next.near.advance(move.row)
   if step.twin == :no_twin {
     swap(edit next.near, edit next.far)

@@ -1,17 +1,17 @@
 import ./drawing { drawn, lines_of }
 import ./grid { Grid }
 import ./model { Drawing }
-import ./request { GridSize, Request, Symmetry }
+import ./request { GridSize, Request, Symmetry, WordRange }
 
 // Follows every move to the end, and lists each grid with its cost.
-fn finish(plan: Plan, words: WordRange, partial: Partial, depth: Int) -> List<(Drawing, Int)> {
+fn finish(plan: Plan, partial: Partial, depth: Int) -> List<(Drawing, Int)> {
   step = plan.steps[depth]
   var found = List<(Drawing, Int)>()
-  _ = partial.each_move(plan, step, words, tally.impossible / 2, move => {
+  _ = partial.each_move(plan, step, tally.impossible / 2, move => {
     if not partial.stays_connected(plan, step, move.row) { return }
     next = partial.after(plan, step, move)
     if step.rows_left > 0 {
-      found.append(finish(plan, words, next, depth + 1))
+      found.append(finish(plan, next, depth + 1))
     } else if partial.final_cost(plan, step, move) is some(cost) {
       grid = Grid { width: plan.width, rows: copy next.grid_rows(plan) }
       found.push((model.canonical(lines_of(grid)), cost))
@@ -42,5 +42,5 @@ test "the moves lead to every legal grid and to no other, each at its true cost"
     (model.canonical(drawing), plain_cost(drawing, request.long))
   })
 
-  expect Set.of(finish(plan, request.words, Partial.empty(plan), 0)) == Set.of(expected)
+  expect Set.of(finish(plan, Partial.empty(plan, []), 0)) == Set.of(expected)
 }

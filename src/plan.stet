@@ -1,10 +1,18 @@
 // The order in which rows are filled, and all that can be worked out before the search begins.
 import ./columns { Column, Columns }
-import ./request { Request, Side }
+import ./request { Request, Side, WordRange }
 import ./rows { Row, RowTable }
 import ./tally { Tally }
 
-pub data Plan { width: Side, height: Side, steps: List<Step>, menus: List<Menu>, empty_grid: Tally }
+pub data Plan {
+  width: Side,
+  height: Side,
+  words: WordRange,
+  long: Int,
+  steps: List<Step>,
+  menus: List<Menu>,
+  empty_grid: Tally,
+}
 
 // A step fills one row, and its twin in the other half if the symmetry gives it one.
 pub data Step {
@@ -18,8 +26,11 @@ pub data Step {
 
 pub type Twin = no_twin | copied | mirrored
 
-// The rows that a step may choose from. `entries[i]` tallies the across entries of row i.
-pub data Menu { choices: RowTable, entries: List<Tally> }
+// The rows that a step may choose from. `entries[i]` describes the across entries of row i.
+pub data Menu { choices: RowTable, entries: List<Entries> }
+
+// Bit n of `lengths` is set if there's an entry of length n.
+pub data Entries { tally: Tally, lengths: u32 }
 
 // What a step does to a column's outlook. A row's tally starts from `if_white` in every column, and
 // then only its few black squares need a visit.
@@ -50,10 +61,18 @@ pub fn Plan.new(request: Request) -> Plan {
 
   menus = [legal, palindromes].map(choices => Menu {
     choices: RowTable.new(choices),
-    entries: choices.map(row => tally_entries(request, row).minus(unfilled_row)),
+    entries: choices.map(row => entries_of(request, row, unfilled_row)),
   })
 
-  Plan { width, height, steps: list_steps(request, columns), menus, empty_grid }
+  steps = list_steps(request, columns)
+  Plan { width, height, words: request.words, long: request.long, steps, menus, empty_grid }
+}
+
+// Says whether any row that the search can choose has an entry of this length.
+pub fn Plan.has_slot(self, length: Int) -> Bool {
+  length <= @width and @steps.any(step => {
+    @menus[step.menu].entries.any(entries => (entries.lengths >> length) & 1 == 1)
+  })
 }
 
 pub fn Step.row_count(self) -> Int {
@@ -65,13 +84,15 @@ pub inline fn Plan.effect(self, step: Step, near: Int, far: Int) -> read Effect 
   step.effects[near * (@height + 1) + far]
 }
 
-fn tally_entries(request: Request, row: Row) -> Tally {
-  var total = Tally {}
+// The tally says what changes when this row takes the place of an unfilled one.
+fn entries_of(request: Request, row: Row, unfilled_row: Tally) -> Entries {
+  var total = Tally {}.minus(unfilled_row), lengths = u32(0)
   rows.each_entry(row, (_, length) => {
     total = total.plus(tally.of_run(length, request.shortest, request.long))
+    lengths |= u32(1) << length
   })
 
-  total
+  Entries { tally: total, lengths }
 }
 
 fn list_steps(request: Request, columns: Columns) -> List<Step> {

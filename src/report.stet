@@ -2,13 +2,14 @@
 import ./grid { Grid }
 import ./pattern { Pattern }
 import ./request { Request }
-import ./search { Outcome }
+import ./search { Misfit, Outcome }
 
 pub fn text(request: Request, outcome: Outcome) -> Text {
   var text = ""
   for index, pattern in outcome.patterns {
     text.add("Pattern {index + 1}: {summary(request, pattern)}\n\n")
-    text.add("{drawing(pattern)}\n")
+    text.add("{drawing(request, pattern)}\n")
+    if not pattern.slots.is_empty() { text.add("{theme_list(request, pattern)}\n") }
   }
 
   verdict = if outcome.is_exhaustive {
@@ -20,6 +21,23 @@ pub fn text(request: Request, outcome: Outcome) -> Text {
   text + "Tried {outcome.tried.with_commas()} partial grids. {verdict}\n"
 }
 
+pub fn explain(request: Request, misfit: Misfit) -> Text {
+  match misfit {
+    :too_many_letters => "the answers have more letters than the grid has squares"
+    :no_slot(answer) => {
+      reason = if answer.length() < request.shortest {
+        "the shortest word allowed has {request.shortest}"
+      } else if answer.length() > request.size.width {
+        "the grid is {request.size.width} squares wide"
+      } else {
+        "no row with this symmetry has a slot of that length"
+      }
+
+      "{answer} has {answer.length().with_noun("letter", "letters")}, but {reason}"
+    }
+  }
+}
+
 fn summary(request: Request, pattern: Pattern) -> Text {
   [
     pattern.word_count().with_noun("word", "words"),
@@ -29,10 +47,18 @@ fn summary(request: Request, pattern: Pattern) -> Text {
   ].join(", ")
 }
 
-// Draws the grid twice, side by side. The second has its clue numbers.
-fn drawing(pattern: Pattern) -> Text {
+// Draws the grid twice, side by side. The first has its theme answers, and the second its clue
+// numbers.
+fn drawing(request: Request, pattern: Pattern) -> Text {
   grid = pattern.grid
   numbers = clue_numbers(grid)
+  var letters = Map<(Int, Int), Char>()
+  for index, slot in pattern.slots {
+    for offset, letter in request.answers[index].letters {
+      letters[(slot.x + offset, slot.y)] = letter
+    }
+  }
+
   digits = "{numbers.size}".size
   var text = ""
   for y in 0..grid.height() {
@@ -40,7 +66,7 @@ fn drawing(pattern: Pattern) -> Text {
     for x in 0..grid.width {
       symbol = if grid.is_white(x, y) { "." } else { "#" }
       label = if numbers.get((x, y)) is some(number) { "{number}" } else { symbol }
-      left.add(" {symbol}")
+      left.add(if letters.get((x, y)) is some(letter) { " {letter}" } else { " {symbol}" })
       right.add(" {label.pad_start(digits, if grid.is_white(x, y) { ' ' } else { '#' })}")
     }
 
@@ -48,6 +74,17 @@ fn drawing(pattern: Pattern) -> Text {
   }
 
   text
+}
+
+fn theme_list(request: Request, pattern: Pattern) -> Text {
+  numbers = clue_numbers(pattern.grid)
+  var lines = List<(Int, Text)>()
+  for index, slot in pattern.slots {
+    number = numbers.get((slot.x, slot.y)) else panic("a slot is one of the grid's entries")
+    lines.push((number, "  {number}-Across: {request.answers[index]} ({slot.length})\n"))
+  }
+
+  lines.sorted().map(((_, line)) => line).join("")
 }
 
 // An across entry and a down entry that start on the same square share a number.

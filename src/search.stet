@@ -6,9 +6,10 @@ import ./leaders { Leaders }
 import ./partial { Move, Partial }
 import ./pattern { Pattern }
 import ./plan { Plan, Step }
-import ./request { Request }
+import ./request { Answer, Request }
 import ./shortlist { Shortlist }
 import ./tally
+import ./themes
 
 const first_beam = 16
 const growth = 4
@@ -19,13 +20,25 @@ pub data Outcome {
   is_exhaustive: Bool,      // If so, no pattern that was left out ranks above one that's here.
 }
 
+// Why the answers can't go in any grid of this kind.
+pub type Misfit = no_slot(Answer) | too_many_letters
+
 type Search { request: read Request, plan: Plan, leaders: Leaders, tried: Int = 0 }
 
 type Candidate { parent: u32, move: Move }
 
 // Finds up to `count` patterns, by trying about `effort` partial grids.
 pub fn run(request: Request, count: Int, effort: Int) -> Outcome {
-  var search = Search { request, plan: Plan.new(request), leaders: Leaders.new(count) }
+  plan = Plan.new(request)
+  if request.answers.first_where(answer => not plan.has_slot(answer.length())) is some(answer) {
+    fail Misfit.no_slot(answer)
+  }
+
+  if request.answers.sum(answer => answer.length()) > plan.width * plan.height {
+    fail Misfit.too_many_letters
+  }
+
+  var search = Search { request, plan, leaders: Leaders.new(count) }
   var room = first_beam
   loop {
     tried_before = search.tried
@@ -41,7 +54,7 @@ pub fn run(request: Request, count: Int, effort: Int) -> Outcome {
 
 // Fills the grid once, with a beam of this size. Returns false if anything didn't fit in it.
 fn Search.pass(edit self, room: Int) -> Bool {
-  var beam: List<Partial> = [Partial.empty(@plan)], had_room = true
+  var beam: List<Partial> = [Partial.empty(@plan, @request.answers)], had_room = true
   for step in @plan.steps {
     var shortlist = Shortlist.new<Candidate>(room)
     for parent, partial in beam {
@@ -71,7 +84,7 @@ simd fn Search.extend(
   parent: u32,
   edit shortlist: Shortlist<Candidate>,
 ) -> Int {
-  partial.each_move(@plan, step, @request.words, @leaders.bound(), move => {
+  partial.each_move(@plan, step, @leaders.bound(), move => {
     var score = move.tally.cost
     if shortlist.cutoff is some(cutoff) and score >= cutoff { return }
     if not partial.stays_connected(@plan, step, move.row) { return }
@@ -82,7 +95,8 @@ simd fn Search.extend(
 
 fn Search.pattern_of(self, finished: Partial, cost: Int) -> Pattern {
   grid = Grid { width: @plan.width, rows: copy finished.grid_rows(@plan) }
-  pattern = Pattern.checked(@request, grid, []) catch fault {
+  slots = themes.slots(@plan, @request.answers, grid.rows, finished.theme_rows)
+  pattern = Pattern.checked(@request, grid, slots) catch fault {
     panic("the search made a grid that breaks a rule: {fault.name}")
   }
 

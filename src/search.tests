@@ -5,21 +5,41 @@ import ./request { GridSize, Symmetry, WordRange }
 
 const unlimited = 1 << 40
 
-fn plain_rank(request: Request, drawing: Drawing) -> Rank {
+// Returns the rank of the best way to place the answers, if there's any.
+fn plain_rank(request: Request, drawing: Drawing) -> Rank? {
   grid = drawn(drawing.join(" "))
+  lengths = request.answers.map(answer => answer.length())
   long_entries = model.entry_lengths(drawing).count(length => length >= request.long)
-  Rank { flaws: long_entries + grid.narrow_passages(), crowding: 0, blocks: grid.block_count() }
+    - lengths.count(length => length >= request.long)
+  margins = [0, 1, drawing.size - 2, drawing.size - 1]
+  crowdings = model.placements(drawing, lengths)
+    .map(ys => { ys.count(y => margins.has(y)) + ys.count(y => ys.has(y + 1)) })
+
+  Rank {
+    flaws: long_entries + grid.narrow_passages(),
+    crowding: try crowdings.min(),
+    blocks: grid.block_count(),
+  }
+}
+
+fn answers_of(lengths: [Int]) -> List<Answer> {
+  lengths.map(length => Answer { letters: List.filled(length, Char('A')) })
 }
 
 fn expect_same_as_model(request: Request, count: Int) {
   drawings = Set.of(model.legal_drawings(request).map(model.canonical))
-  expected = drawings.map(drawing => plain_rank(request, drawing)).sorted()
+  expected = drawings.filter_map(drawing => plain_rank(request, drawing)).sorted()
 
-  outcome = run(request, count, unlimited)
+  outcome = run(request, count, unlimited) catch _ {
+    expect expected.is_empty()
+    return
+  }
+
   found = outcome.patterns.map(pattern => model.canonical(lines_of(pattern.grid)))
   expect outcome.is_exhaustive
   expect drawings.has_all(Set.of(found)) and Set.of(found).size == found.size
-  expect found.map(drawing => plain_rank(request, drawing)) == expected.first_items(count)
+  expect found.filter_map(drawing => plain_rank(request, drawing)) == expected.first_items(count)
+  expect outcome.patterns.map(pattern => pattern.rank(request.long)) == expected.first_items(count)
 }
 
 test "an exhaustive search finds the best patterns that the model does" {
@@ -33,6 +53,21 @@ test "an exhaustive search finds the best patterns that the model does" {
   }
 
   expect_same_as_model(request, each(1, 3, 1000))
+}
+
+test "so it does with theme answers" {
+  (width, height, shortest) = each((5, 4, 2), (4, 8, 3), (5, 7, 3))
+  lengths: List<List<Int>> = [[4], [3, 3], [4, 3], [2, 2, 2], [4, 4, 4, 4], [3, 5, 4], [2, 3, 2, 2]]
+  request = Request {
+    size: GridSize { width, height },
+    symmetry: each(Symmetry.all),
+    shortest,
+    words: WordRange { fewest: 0, most: 99 },
+    answers: answers_of(each(lengths)),
+    long: 4,
+  }
+
+  expect_same_as_model(request, each(2, 1000))
 }
 
 test "a search that runs out of effort says so" {

@@ -1,0 +1,82 @@
+// Gives theme answers their slots. The search only chooses which rows hold them, and such a row
+// then takes every answer that it has a slot for.
+import ./grid { Entry }
+import ./pattern { theme_margin }
+import ./plan { Plan, Step }
+import ./request { Answer, max_side }
+import ./rows { Row }
+
+// Bit y is set if row y holds a theme answer.
+pub type ThemeRows = u32
+
+// How many answers of each length still need a slot.
+pub type Unplaced { counts: [u16; max_side + 1], pub readonly squares: Int }
+
+// The caller has checked that the answers could fit in a grid.
+pub fn Unplaced.of(answers: [Answer]) -> Unplaced {
+  var unplaced = Unplaced { counts: [0; max_side + 1], squares: 0 }
+  for answer in answers {
+    unplaced.counts[answer.length()] += 1
+    unplaced.squares += answer.length()
+  }
+
+  unplaced
+}
+
+// Bit n is set if an answer of length n still needs a slot.
+pub fn Unplaced.lengths(self) -> u32 {
+  var lengths = u32(0)
+  for length, count in @counts { lengths |= u32(count > 0) << length }
+  lengths
+}
+
+// Places all the answers that fit in those of the step's rows that are theme rows, and visits their
+// slots. A slot's twin is filled straight after it, so equal answers end up opposite each other.
+pub inline fn Unplaced.place(
+  edit self,
+  plan: Plan,
+  step: Step,
+  row: Row,
+  theme_rows: ThemeRows,
+  visit: fn(Entry),
+) {
+  twin_y = plan.height - 1 - step.y
+  rows.each_entry(row, (x, length) => {
+    if (theme_rows >> step.y) & 1 == 1 and @take_one(length) {
+      visit(Entry { x, y: step.y, direction: :across, length })
+    }
+
+    if step.twin != :no_twin and (theme_rows >> twin_y) & 1 == 1 and @take_one(length) {
+      twin_x = if step.twin == :mirrored { plan.width - x - length } else { x }
+      visit(Entry { x: twin_x, y: twin_y, direction: :across, length })
+    }
+  })
+}
+
+inline fn Unplaced.take_one(edit self, length: Int) -> Bool {
+  if @counts[length] == 0 { return false }
+  @counts[length] -= 1
+  @squares -= length
+  true
+}
+
+// `Pattern.crowding` says what this counts.
+pub inline fn crowding(theme_rows: ThemeRows, height: Int) -> Int {
+  inner_count = max(height - 2 * theme_margin, 0)
+  inner = ((u32(1) << inner_count) - 1) << theme_margin
+  (theme_rows & ~inner).count_ones() + (theme_rows & (theme_rows >> 1)).count_ones()
+}
+
+// Returns each answer's slot in a finished grid. Those of one length go in reading order.
+pub fn slots(plan: Plan, answers: [Answer], grid: [Row], theme_rows: ThemeRows) -> List<Entry> {
+  var unplaced = Unplaced.of(answers), free = List<Entry>()
+  for step in plan.steps {
+    unplaced.place(plan, step, grid[step.y], theme_rows, slot => free.push(slot))
+  }
+
+  free.sort_by(slot => (slot.y, slot.x))
+  answers.map(answer => {
+    index = free.find_where(slot => slot.length == answer.length())
+    free.remove(index else panic("the search left an answer without a slot"))
+  })
+}
