@@ -3,7 +3,7 @@
 // The grid fills from the outside in, so an unfinished column is just three numbers: the white run
 // that's coming down from the top, the one that's coming up from the bottom, and the gap between.
 import ./request { Side }
-import ./tally { Tally, block_cost, impossible }
+import ./tally { Tally, impossible }
 
 pub type Columns { height: Side, shortest: Int, long: Int, outlooks: List<Tally> }
 
@@ -48,7 +48,7 @@ fn Columns.extend(self, run: Int, square: Square) -> (Int, Tally) {
   match square {
     :unchanged => (run, Tally {})
     :white => (run + 1, Tally {})
-    :black => (0, tally.of_run(run, @shortest, @long).plus(Tally { cost: block_cost }))
+    :black => (0, tally.of_run(run, @shortest, @long).plus(tally.of_block))
   }
 }
 

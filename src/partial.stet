@@ -19,8 +19,8 @@ pub type Partial {
   unplaced: Unplaced,
 }
 
-// A row to add, with the theme rows and the tally of the grid that it makes.
-pub data Move { row: Row, theme_rows: ThemeRows, tally: Tally }
+// A row to add, and how the grid stands afterward.
+pub data Move { row: Row, theme_rows: ThemeRows, unplaced_squares: Int, tally: Tally }
 
 pub fn Partial.empty(plan: Plan, answers: [Answer]) -> Partial {
   Partial {
@@ -71,7 +71,7 @@ pub inline fn Partial.each_move(self, plan: Plan, step: Step, bound: Int, visit:
 
     if total.fewest_words > plan.words.most or total.most_words < plan.words.fewest { return }
 
-    move = Move { row, theme_rows: @theme_rows, tally: total }
+    move = Move { row, theme_rows: @theme_rows, unplaced_squares: @unplaced.squares, tally: total }
     if total.cost < bound and @unplaced.squares <= squares_left { visit(move) }
     if menu.entries[index].lengths & wanted != 0 {
       @each_themed_move(plan, step, move, themed => if themed.tally.cost < bound { visit(themed) })
@@ -96,6 +96,7 @@ inline fn Partial.each_themed_move(self, plan: Plan, step: Step, plain: Move, vi
     if used != chosen or unplaced.squares > step.rows_left * plan.width { continue }
     move.tally.cost += crowding_cost
       * (themes.crowding(move.theme_rows, plan.height) - themes.crowding(@theme_rows, plan.height))
+    move.unplaced_squares = unplaced.squares
     visit(move)
   }
 }

@@ -2,6 +2,7 @@
 // results. The search is repeated with wider beams until one has room for everything that could
 // beat the leaders, or the effort is spent.
 import ./grid { Grid }
+import ./guide { Guide, Weights }
 import ./leaders { Leaders }
 import ./partial { Move, Partial }
 import ./pattern { Pattern }
@@ -13,6 +14,7 @@ import ./themes
 
 const first_beam = 16
 const growth = 4
+const weights = Weights { flaw: 8.0, crowding: 4.0, drift: 0.5, lateness: 0.6 }
 
 pub data Outcome {
   patterns: List<Pattern>,  // The best is first.
@@ -56,9 +58,10 @@ pub fn run(request: Request, count: Int, effort: Int) -> Outcome {
 fn Search.pass(edit self, room: Int) -> Bool {
   var beam: List<Partial> = [Partial.empty(@plan, @request.answers)], had_room = true
   for step in @plan.steps {
+    guide = Guide.new(@plan, step, @request.answers, weights)
     var shortlist = Shortlist.new<Candidate>(room)
     for parent, partial in beam {
-      @tried += @extend(step, partial, u32(parent), edit shortlist)
+      @tried += @extend(step, guide, partial, u32(parent), edit shortlist)
     }
 
     best = shortlist.best()
@@ -80,12 +83,13 @@ fn Search.pass(edit self, room: Int) -> Bool {
 simd fn Search.extend(
   self,
   step: Step,
+  guide: Guide,
   partial: Partial,
   parent: u32,
   edit shortlist: Shortlist<Candidate>,
 ) -> Int {
   partial.each_move(@plan, step, @leaders.bound(), move => {
-    var score = move.tally.cost
+    var score = if step.rows_left == 0 { move.tally.cost } else { guide.score(move) }
     if shortlist.cutoff is some(cutoff) and score >= cutoff { return }
     if not partial.stays_connected(@plan, step, move.row) { return }
     if step.rows_left == 0 { score = partial.final_cost(@plan, step, move) else return }

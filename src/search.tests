@@ -82,3 +82,22 @@ test "a search that runs out of effort says so" {
   expect not outcome.is_exhaustive and outcome.patterns.size == 3
   expect 10_000 < outcome.tried < 200_000
 }
+
+// A beam that went by cost alone found nothing for these, even with twenty times the effort.
+test "unequal answers and unusual word counts are within reach" {
+  cases: List<(List<Int>, Int, Int)> = [
+    ([9, 10, 11, 12], 72, 78),
+    ([5, 6, 7, 8], 72, 78),
+    ([10, 10, 11, 11], 84, 86),
+  ]
+  (lengths, fewest, most) = each(cases)
+  request = Request {
+    size: GridSize { width: 15, height: 15 },
+    symmetry: :rotational,
+    shortest: 3,
+    words: WordRange { fewest, most },
+    answers: answers_of(lengths),
+  }
+
+  expect run(request, 1, 10_000_000).patterns.size == 1
+}
