@@ -13,7 +13,7 @@ pub data Column { top: Int, gap: Int, bottom: Int }
 pub type Square = unchanged | white | black
 
 pub fn Columns.new(height: Side, shortest: Int, long: Int) -> Columns {
-  outlooks = List.filled((height + 1).pow(3), Tally { cost: impossible })
+  outlooks = List.filled((height + 1).pow(3), Tally(cost: impossible))
   var columns = Columns { height, shortest, long, outlooks }
   for gap in 0..=height {
     for top in 0..=height - gap {
@@ -46,8 +46,8 @@ pub fn Columns.after(self, column: Column, at_top: Square, at_bottom: Square) ->
 // Returns the run's new length, and the tally of whatever was finished.
 fn Columns.extend(self, run: Int, square: Square) -> (Int, Tally) {
   match square {
-    :unchanged => (run, Tally {})
-    :white => (run + 1, Tally {})
+    :unchanged => (run, Tally())
+    :white => (run + 1, Tally())
     :black => (0, tally.of_run(run, @shortest, @long).plus(tally.of_block))
   }
 }

@@ -48,7 +48,7 @@ pub fn Guide.new(plan: Plan, step: Step, answers: [Answer], weights: Weights) ->
 // Lower is better.
 pub inline fn Guide.score(self, move: Move) -> Int {
   rank = tally.rank_of(move.tally.cost)
-  (words, squares) = (F32(move.tally.finished_words), F32(move.tally.finished_squares))
+  (words, squares) = (F32(move.tally.finished_words()), F32(move.tally.finished_squares()))
   drift = max(max(squares * @fewest_per_square - words, words - squares * @most_per_square), 0.0)
   lateness = max(F32(move.unplaced_squares) - @unplaced_allowance, 0.0)
   score = F32(rank.blocks)

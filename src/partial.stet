@@ -40,7 +40,7 @@ pub fn Partial.grid_rows(self, plan: Plan) -> [Row] { @rows[..plan.height] }
 // Visits the moves after which the grid could still hold the answers and the right number of words,
 // and cost less than the bound. Returns how many rows it tried.
 pub inline fn Partial.each_move(self, plan: Plan, step: Step, bound: Int, visit: fn(Move)) -> Int {
-  var start = @tally, whites = u32(0), blacks = u32(0), extras = [[Tally {}; 2]; max_side]
+  var start = @tally, whites = u32(0), blacks = u32(0), extras = [[Tally(); 2]; max_side]
   for x in 0..plan.width {
     effect = plan.effect(step, @near.get(x), @far.get(x))
     start = start.plus(effect.if_white)
@@ -53,15 +53,15 @@ pub inline fn Partial.each_move(self, plan: Plan, step: Step, bound: Int, visit:
   (before, previous) = @last_rows(plan, step.y, step.inward)
   (wanted, squares_left) = (@unplaced.lengths(), step.rows_left * plan.width)
   var tried = 0
-  menu.choices.each_match(whites, blacks, index => {
-    row = menu.choices.rows[index]
-    mirrored = rows.mirrored(row, plan.width)
+  menu.index.each_match(whites, blacks, index => {
+    choice = menu.choices[index]
+    (row, mirrored) = (choice.row, choice.mirrored)
 
     // Of a pattern and its mirror image, only one is searched for.
     if @is_palindrome and mirrored < row { return }
 
     tried += 1
-    var own = menu.entries[index].tally
+    var own = choice.tally
     own.cost += flaw_cost * passages.added_by(before, previous, row)
     var total = start.plus(own)
     if step.twin != :no_twin { total = total.plus(own) }
@@ -69,11 +69,11 @@ pub inline fn Partial.each_move(self, plan: Plan, step: Step, bound: Int, visit:
       total = total.plus(extras[x][Int((~mirrored >> x) & 1)])
     })
 
-    if total.fewest_words > plan.words.most or total.most_words < plan.words.fewest { return }
+    if total.fewest_words() > plan.words.most or total.most_words() < plan.words.fewest { return }
 
     move = Move { row, theme_rows: @theme_rows, unplaced_squares: @unplaced.squares, tally: total }
     if total.cost < bound and @unplaced.squares <= squares_left { visit(move) }
-    if menu.entries[index].lengths & wanted != 0 {
+    if choice.lengths & wanted != 0 {
       @each_themed_move(plan, step, move, themed => if themed.tally.cost < bound { visit(themed) })
     }
   })

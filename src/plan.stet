@@ -1,7 +1,7 @@
 // The order in which rows are filled, and all that can be worked out before the search begins.
 import ./columns { Column, Columns }
 import ./request { Request, Side, WordRange }
-import ./rows { Row, RowTable }
+import ./rows { Row, RowIndex }
 import ./tally { Tally }
 
 pub data Plan {
@@ -26,20 +26,24 @@ pub data Step {
 
 pub type Twin = no_twin | copied | mirrored
 
-// The rows that a step may choose from. `entries[i]` describes the across entries of row i.
-pub data Menu { choices: RowTable, entries: List<Entries> }
+// The rows that a step may choose from. `choices[i]` describes the index's row i.
+pub data Menu { index: RowIndex, choices: List<Choice> }
 
-// Bit n of `lengths` is set if there's an entry of length n.
-pub data Entries { tally: Tally, lengths: u32 }
+pub data Choice {
+  row: Row,
+  mirrored: Row,
+  lengths: u32,  // Bit n is set if the row has an entry of length n.
+  tally: Tally,  // This is what its across entries add, in place of an unfilled row's.
+}
 
 // What a step does to a column's outlook. A row's tally starts from `if_white` in every column, and
 // then only its few black squares need a visit.
 pub data Effect {
   may_be_white: Bool = false,
   may_be_black: Bool = false,
-  if_white: Tally = Tally {},
+  if_white: Tally = Tally(),
   // The second is for a black square that has another at the same distance from the row's far end.
-  extra_if_black: [Tally; 2] = [Tally {}; 2],
+  extra_if_black: [Tally; 2] = [Tally(); 2],
 }
 
 const any_row = 0
@@ -47,21 +51,24 @@ const palindrome = 1
 
 pub fn Plan.new(request: Request) -> Plan {
   (width, height) = (request.size.width, request.size.height)
-  legal = rows.legal_rows(width, request.shortest)
+
+  // In this order, the loop over a row's black squares runs a predictable number of times.
+  var legal = rows.legal_rows(width, request.shortest)
+  legal.sort_by_int(row => -row.count_ones())
   palindromes = legal.filter(row => row == rows.mirrored(row, width))
   columns = Columns.new(height, request.shortest, request.long)
 
   // Until it's filled, a row is only known to have from one entry to as many as will fit.
-  unfilled_row = Tally { fewest_words: 1, most_words: width / request.shortest }
-  var empty_grid = Tally {}
+  unfilled_row = Tally(fewest_words: 1, most_words: width / request.shortest)
+  var empty_grid = Tally()
   for _ in 0..height { empty_grid = empty_grid.plus(unfilled_row) }
   for _ in 0..width {
     empty_grid = empty_grid.plus(columns.outlook(Column { top: 0, gap: height, bottom: 0 }))
   }
 
-  menus = [legal, palindromes].map(choices => Menu {
-    choices: RowTable.new(choices),
-    entries: choices.map(row => entries_of(request, row, unfilled_row)),
+  menus = [legal, palindromes].map(listed => Menu {
+    index: RowIndex.new(listed),
+    choices: listed.map(row => choice_of(request, row, unfilled_row)),
   })
 
   steps = list_steps(request, columns)
@@ -71,7 +78,7 @@ pub fn Plan.new(request: Request) -> Plan {
 // Says whether any row that the search can choose has an entry of this length.
 pub fn Plan.has_slot(self, length: Int) -> Bool {
   length <= @width and @steps.any(step => {
-    @menus[step.menu].entries.any(entries => (entries.lengths >> length) & 1 == 1)
+    @menus[step.menu].choices.any(choice => (choice.lengths >> length) & 1 == 1)
   })
 }
 
@@ -84,15 +91,14 @@ pub inline fn Plan.effect(self, step: Step, near: Int, far: Int) -> read Effect 
   step.effects[near * (@height + 1) + far]
 }
 
-// The tally says what changes when this row takes the place of an unfilled one.
-fn entries_of(request: Request, row: Row, unfilled_row: Tally) -> Entries {
-  var total = Tally {}.minus(unfilled_row), lengths = u32(0)
+fn choice_of(request: Request, row: Row, unfilled_row: Tally) -> Choice {
+  var total = Tally().minus(unfilled_row), lengths = u32(0)
   rows.each_entry(row, (_, length) => {
     total = total.plus(tally.of_run(length, request.shortest, request.long))
     lengths |= u32(1) << length
   })
 
-  Entries { tally: total, lengths }
+  Choice { row, mirrored: rows.mirrored(row, request.size.width), lengths, tally: total }
 }
 
 fn list_steps(request: Request, columns: Columns) -> List<Step> {

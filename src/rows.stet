@@ -1,4 +1,4 @@
-// Rows as bitmasks, and the table of all the legal ones.
+// Rows as bitmasks, and an index of all the legal ones.
 import ./request { Length, Side, max_side }
 
 // Bit x is set if the square in column x is white.
@@ -49,13 +49,13 @@ pub fn legal_rows(width: Side, shortest: Length) -> List<Row> {
   prefixes[width + 1].filter(row => row != 0)
 }
 
-// A list of rows, indexed so that 64 of them are tested at a time.
-pub type RowTable { pub readonly rows: List<Row>, groups: List<Group> }
+// An index of a list of rows, which tests 64 of them at a time.
+pub type RowIndex { groups: List<Group> }
 
 // Bit i stands for the group's row i. Only the last group has any that aren't present.
 type Group { present: u64 = 0, white_in: [u64; max_side] = [0; max_side] }
 
-pub fn RowTable.new(take rows: List<Row>) -> RowTable {
+pub fn RowIndex.new(rows: [Row]) -> RowIndex {
   var groups = List.filled(rows.size.ceil_div(64), Group {})
   for index, row in rows {
     edit group = groups[index / 64]
@@ -64,11 +64,11 @@ pub fn RowTable.new(take rows: List<Row>) -> RowTable {
     each_bit(row, x => { group.white_in[x] |= bit })
   }
 
-  RowTable { rows, groups }
+  RowIndex { groups }
 }
 
 // Calls visit with the index of each row that has all of these white squares and black squares.
-pub inline fn RowTable.each_match(self, white: Row, black: Row, visit: fn(Int)) {
+pub inline fn RowIndex.each_match(self, white: Row, black: Row, visit: fn(Int)) {
   for number, group in @groups {
     var matches = group.present
     each_bit(white, x => { matches &= group.white_in[x] })
