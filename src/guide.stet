@@ -2,6 +2,7 @@
 // their theme answers, or that drift away from the word count until it's too late.
 //
 // A guess only decides what stays in a full beam, so a bad one can't make a pattern wrong.
+import random
 import ./partial { Move }
 import ./pattern { theme_margin }
 import ./plan { Plan, Step }
@@ -15,6 +16,26 @@ pub data Weights {
   drift: F32,  // This is for the square of the number of words by which the grid is off the pace.
   lateness: F32,  // This is for each theme letter that should have been placed by now.
 }
+
+// No one set of weights suits every request, so each round tries all of these.
+const styles = [
+  Weights { flaw: 40.0, crowding: 10.0, drift: 0.3, lateness: 0.3 },
+  Weights { flaw: 15.0, crowding: 12.0, drift: 0.4, lateness: 0.9 },
+  Weights { flaw: 8.0, crowding: 3.0, drift: 1.5, lateness: 1.0 },
+  Weights { flaw: 4.0, crowding: 1.5, drift: 0.2, lateness: 0.5 },
+]
+
+// Returns each style with its weights moved a little, so that no round repeats an earlier one.
+pub fn vary_weights(edit rng: random.Rng) -> List<Weights> {
+  styles.map(style => Weights {
+    flaw: style.flaw * jitter(edit rng),
+    crowding: style.crowding * jitter(edit rng),
+    drift: style.drift * jitter(edit rng),
+    lateness: style.lateness * jitter(edit rng),
+  })
+}
+
+fn jitter(edit rng: random.Rng) -> F32 { F32(0.7 + 0.6 * rng.float()) }
 
 // A guide is for one step.
 pub type Guide {

@@ -20,7 +20,7 @@ data Options {
   words: WordRange,  // how many words, as in 72-78
   long: Length = 8,  // an entry of this many letters or more is long
   count: Count = 3,  // how many patterns to print
-  effort: Effort = 200,  // about how many million partial grids to try
+  effort: Effort = 500,  // about how many million partial grids to try
 }
 
 Options is cli.Cli {

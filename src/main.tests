@@ -19,7 +19,7 @@ test "it prints patterns in order, with their clue numbers" with scenarios {
       . . . .    6 . . .
       # . . .    # 7 . .
 
-    Tried 4 partial grids. No other pattern ranks higher.
+    Tried 16 partial grids. No other pattern ranks higher.
 
     """
   with_tool(() => {

@@ -1,20 +1,23 @@
-// A beam search. Each step extends all the partial grids in the beam, and keeps the most promising
-// results. The search is repeated with wider beams until one has room for everything that could
-// beat the leaders, or the effort is spent.
+// Runs rounds of beam searches. The beams of a round run side by side, each with its own idea of
+// what's promising, and the patterns that they find let the next round prune harder. The beams
+// widen until one has room for everything that could beat the leaders, or the effort is spent.
+import parallel
+import random
+import ./beam { Finished }
 import ./grid { Grid }
-import ./guide { Guide, Weights }
+import ./guide
 import ./leaders { Leaders }
-import ./partial { Move, Partial }
 import ./pattern { Pattern }
-import ./plan { Plan, Step }
+import ./plan { Plan }
 import ./request { Answer, Request }
-import ./shortlist { Shortlist }
 import ./tally
 import ./themes
 
-const first_beam = 16
+const narrowest_beam = 8
 const growth = 4
-const weights = Weights { flaw: 8.0, crowding: 4.0, drift: 0.5, lateness: 0.6 }
+
+// This bounds the memory. Any further effort goes into more rounds, with other weights.
+const widest_beam = 1 << 17
 
 pub data Outcome {
   patterns: List<Pattern>,  // The best is first.
@@ -24,10 +27,6 @@ pub data Outcome {
 
 // Why the answers can't go in any grid of this kind.
 pub type Misfit = no_slot(Answer) | too_many_letters
-
-type Search { request: read Request, plan: Plan, leaders: Leaders, tried: Int = 0 }
-
-type Candidate { parent: u32, move: Move }
 
 // Finds up to `count` patterns, by trying about `effort` partial grids.
 pub fn run(request: Request, count: Int, effort: Int) -> Outcome {
@@ -40,70 +39,43 @@ pub fn run(request: Request, count: Int, effort: Int) -> Outcome {
     fail Misfit.too_many_letters
   }
 
-  var search = Search { request, plan, leaders: Leaders.new(count) }
-  var room = first_beam
+  // The seed is fixed, so a request gets the same patterns every time, on any number of cores.
+  var rng = random.new(0)
+  var leaders = Leaders.new(count), room = narrowest_beam, tried = 0
   loop {
-    tried_before = search.tried
-    is_exhaustive = search.pass(room)
-    next_pass = growth * (search.tried - tried_before)
-    if is_exhaustive or search.tried + next_pass > effort {
-      return Outcome { patterns: search.leaders.patterns(), tried: search.tried, is_exhaustive }
-    }
+    bound = leaders.bound()
+    passes = parallel.map(guide.vary_weights(edit rng), weights => {
+      beam.fill(plan, request.answers, weights, room, bound)
+    })
 
-    room *= growth
-  }
-}
-
-// Fills the grid once, with a beam of this size. Returns false if anything didn't fit in it.
-fn Search.pass(edit self, room: Int) -> Bool {
-  var beam: List<Partial> = [Partial.empty(@plan, @request.answers)], had_room = true
-  for step in @plan.steps {
-    guide = Guide.new(@plan, step, @request.answers, weights)
-    var shortlist = Shortlist.new<Candidate>(room)
-    for parent, partial in beam {
-      @tried += @extend(step, guide, partial, u32(parent), edit shortlist)
-    }
-
-    best = shortlist.best()
-    beam = best.map(scored => beam[scored.item.parent].after(@plan, step, scored.item.move))
-    if step.rows_left == 0 {
-      for index, scored in best {
-        if scored.score >= @leaders.bound() { break }
-        @leaders.offer(scored.score, @pattern_of(beam[index], scored.score))
+    for pass in passes {
+      for finished in pass.finished {
+        if finished.cost >= leaders.bound() { break }
+        leaders.offer(finished.cost, pattern_of(request, plan, finished))
       }
     }
 
-    if shortlist.cutoff is not none { had_room = false }
+    round = passes.sum(pass => pass.tried)
+    tried += round
+    is_exhaustive = passes.any(pass => pass.had_room)
+    if is_exhaustive or tried + round > effort {
+      return Outcome { patterns: leaders.patterns(), tried, is_exhaustive }
+    }
+
+    if room < widest_beam and tried + growth * round <= effort { room *= growth }
   }
-
-  had_room
 }
 
-// Offers each of the partial grid's moves, and returns how many it tried.
-simd fn Search.extend(
-  self,
-  step: Step,
-  guide: Guide,
-  partial: Partial,
-  parent: u32,
-  edit shortlist: Shortlist<Candidate>,
-) -> Int {
-  partial.each_move(@plan, step, @leaders.bound(), move => {
-    var score = if step.rows_left == 0 { move.tally.cost } else { guide.score(move) }
-    if shortlist.cutoff is some(cutoff) and score >= cutoff { return }
-    if not partial.stays_connected(@plan, step, move.row) { return }
-    if step.rows_left == 0 { score = partial.final_cost(@plan, step, move) else return }
-    shortlist.offer(score, Candidate { parent, move })
-  })
-}
-
-fn Search.pattern_of(self, finished: Partial, cost: Int) -> Pattern {
-  grid = Grid { width: @plan.width, rows: copy finished.grid_rows(@plan) }
-  slots = themes.slots(@plan, @request.answers, grid.rows, finished.theme_rows)
-  pattern = Pattern.checked(@request, grid, slots) catch fault {
+fn pattern_of(request: Request, plan: Plan, finished: Finished) -> Pattern {
+  grid = Grid { width: plan.width, rows: finished.rows }
+  slots = themes.slots(plan, request.answers, grid.rows, finished.theme_rows)
+  pattern = Pattern.checked(request, grid, slots) catch fault {
     panic("the search made a grid that breaks a rule: {fault.name}")
   }
 
-  if tally.cost_of(pattern.rank(@request.long)) != cost { panic("the search misjudged a rank") }
+  if tally.cost_of(pattern.rank(request.long)) != finished.cost {
+    panic("the search misjudged a rank")
+  }
+
   pattern
 }
