@@ -1,37 +1,33 @@
-// The best patterns that have been found so far.
-import ./grid { Grid }
-import ./pattern { Pattern }
+// The best grids that have been found so far.
+import ./beam { Finished }
+import ./request { Side }
+import ./rows { Row }
 import ./tally
 
-pub type Leaders { room: Int, places: List<Place> = [] } where room > 0
+pub type Leaders { width: Side, room: Int, pub readonly grids: List<Finished> = [] } where room > 0
 
-// The shape is the same for a grid and each of its reflections, which the editor can make herself.
-type Place { cost: Int, shape: List<u32>, pattern: Pattern }
+pub fn Leaders.new(width: Side, room: Int) -> Leaders { Leaders { width, room } }
 
-pub fn Leaders.new(room: Int) -> Leaders { Leaders { room } }
-
-// Only a pattern that costs less than this can gain a place.
+// Only a grid that costs less than this can gain a place.
 pub fn Leaders.bound(self) -> Int {
-  if @places.size < @room { tally.impossible / 2 } else { @places[@room - 1].cost }
+  if @grids.size < @room { tally.impossible / 2 } else { @grids[@room - 1].cost }
 }
 
-// If two patterns cost the same, the one that was offered first stays ahead.
-pub fn Leaders.offer(edit self, cost: Int, take pattern: Pattern) {
-  shape = shape_of(pattern.grid)
-  if @places.any(place => place.shape == shape and place.cost <= cost) { return }
-  @places.retain(place => place.shape != shape)
-  @places.insert(@places.partition_point(place => place.cost <= cost), Place {
-    cost,
-    shape,
-    pattern,
-  })
-
-  @places.truncate(@room)
+// If two grids cost the same, the one that came first stays ahead.
+pub fn Leaders.merge(edit self, take newcomers: List<Finished>) {
+  var contenders = replace(edit @grids, []) + newcomers, shapes = Set<List<Row>>()
+  contenders.sort_by_int(grid => grid.cost)
+  for grid in take contenders {
+    if @grids.size == @room { break }
+    shape = shape_of(grid.rows, @width)
+    if shapes.has(shape) { continue }
+    shapes.add(shape)
+    @grids.push(grid)
+  }
 }
 
-pub fn Leaders.patterns(self) -> List<Pattern> { @places.map(place => place.pattern) }
-
-fn shape_of(grid: Grid) -> List<u32> {
-  mirrored = grid.mirrored()
-  min(min(grid.rows, grid.flipped().rows), min(mirrored.rows, mirrored.flipped().rows))
+// A grid has the same shape as its reflections, which the editor can make for herself.
+fn shape_of(grid: List<Row>, width: Side) -> List<Row> {
+  mirrored = grid.map(row => rows.mirrored(row, width))
+  min(min(grid, grid.reversed()), min(mirrored, mirrored.reversed()))
 }

@@ -41,25 +41,20 @@ pub fn run(request: Request, count: Int, effort: Int) -> Outcome {
 
   // The seed is fixed, so a request gets the same patterns every time, on any number of cores.
   var rng = random.new(0)
-  var leaders = Leaders.new(count), room = narrowest_beam, tried = 0
+  var leaders = Leaders.new(plan.width, count), room = narrowest_beam, tried = 0
   loop {
     bound = leaders.bound()
     passes = parallel.map(guide.vary_weights(edit rng), weights => {
       beam.fill(plan, request.answers, weights, room, bound)
     })
 
-    for pass in passes {
-      for finished in pass.finished {
-        if finished.cost >= leaders.bound() { break }
-        leaders.offer(finished.cost, pattern_of(request, plan, finished))
-      }
-    }
-
     round = passes.sum(pass => pass.tried)
     tried += round
     is_exhaustive = passes.any(pass => pass.had_room)
+    for pass in take passes { leaders.merge(take pass.finished) }
     if is_exhaustive or tried + round > effort {
-      return Outcome { patterns: leaders.patterns(), tried, is_exhaustive }
+      patterns = parallel.map(leaders.grids, grid => pattern_of(request, plan, grid))
+      return Outcome { patterns, tried, is_exhaustive }
     }
 
     if room < widest_beam and tried + growth * round <= effort { room *= growth }
