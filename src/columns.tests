@@ -30,7 +30,7 @@ test "an outlook has the best and the worst of all the ways to fill the gap" {
         outlook = columns.outlook(column)
         expect outlook.is_possible() == not fillings.is_empty()
         if fillings.is_empty() { continue }
-        expect outlook.cost == fillings.map(((rank, _)) => rank).min().map(tally.cost_of)
+        expect tally.rank_of(outlook.cost) == fillings.map(((rank, _)) => rank).min()
         expect outlook.fewest_words() == fillings.map(((_, words)) => words).min()
         expect outlook.most_words() == fillings.map(((_, words)) => words).max()
       }

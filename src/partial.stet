@@ -5,7 +5,7 @@ import ./passages
 import ./plan { Plan, Step }
 import ./request { Answer, max_side }
 import ./rows { Row }
-import ./tally { Tally, crowding_cost, flaw_cost }
+import ./tally { Tally, crowding_cost, flaw_cost, lone_answer_cost }
 import ./themes { ThemeRows, Unplaced }
 
 pub type Partial {
@@ -87,15 +87,17 @@ inline fn Partial.each_themed_move(self, plan: Plan, step: Step, plain: Move, vi
   choices = [own, twin, own | twin]
   for chosen in choices[..if step.twin == :no_twin { 1 } else { 3 }] {
     var move = Move { ..plain, theme_rows: @theme_rows | chosen }
-    var unplaced = @unplaced, used = u32(0)
+    var unplaced = @unplaced, used = u32(0), imbalance = 0
     unplaced.place(plan, step, move.row, chosen, slot => {
       used |= u32(1) << slot.y
+      imbalance += if slot.y == step.y { 1 } else { -1 }
       if slot.length >= plan.long { move.tally.cost -= flaw_cost }
     })
 
     if used != chosen or unplaced.squares > step.rows_left * plan.width { continue }
     move.tally.cost += crowding_cost
       * (themes.crowding(move.theme_rows, plan.height) - themes.crowding(@theme_rows, plan.height))
+    if step.twin != :no_twin { move.tally.cost += lone_answer_cost * imbalance.abs() }
     move.unplaced_squares = unplaced.squares
     visit(move)
   }

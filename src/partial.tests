@@ -24,7 +24,7 @@ fn finish(plan: Plan, partial: Partial, depth: Int) -> List<(Drawing, Int)> {
 fn plain_cost(drawing: Drawing, long: Int) -> Int {
   grid = drawn(drawing.join(" "))
   flaws = model.entry_lengths(drawing).count(length => length >= long) + grid.narrow_passages()
-  flaws * flaw_cost + grid.block_count()
+  flaws * flaw_cost + grid.block_count() * tally.block_cost
 }
 
 test "the moves lead to every legal grid and to no other, each at its true cost" {

@@ -68,7 +68,7 @@ fn pattern_of(request: Request, plan: Plan, finished: Finished) -> Pattern {
     panic("the search made a grid that breaks a rule: {fault.name}")
   }
 
-  if tally.cost_of(pattern.rank(request.long)) != finished.cost {
+  if pattern.rank(request.long) != tally.rank_of(finished.cost) {
     panic("the search misjudged a rank")
   }
 

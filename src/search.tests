@@ -1,4 +1,5 @@
 import ./drawing { drawn, lines_of }
+import ./grid { Entry }
 import ./model { Drawing }
 import ./pattern { Rank }
 import ./request { GridSize, Symmetry, WordRange }
@@ -68,6 +69,21 @@ test "so it does with theme answers" {
   }
 
   expect_same_as_model(request, each(2, 1000))
+}
+
+test "equal answers go opposite each other, where that costs nothing" {
+  request = Request {
+    size: GridSize { width: 11, height: 11 },
+    symmetry: :rotational,
+    shortest: 3,
+    words: WordRange { fewest: 40, most: 44 },
+    answers: answers_of(each([6, 6, 6, 6], [5, 5, 4, 4], [7, 7, 3, 3])),
+  }
+
+  slots = run(request, 1, 3_000_000).patterns[0].slots
+  for slot in slots {
+    expect slots.has(Entry { ..slot, x: 11 - slot.x - slot.length, y: 10 - slot.y })
+  }
 }
 
 test "a search that runs out of effort says so" {

@@ -1,25 +1,25 @@
 // What a part of a grid adds to the whole. Where that part is unfinished, these are bounds.
 import ./pattern { Rank }
 
-// A cost is a Rank packed into one number, so that it can be added up and compared. A grid has at
-// most 625 black squares, and its crowding is at most 28.
-const crowding_shift = 10
-const flaw_shift = 16
+// A cost is a Rank packed into one number, so that it can be added up and compared. Its lowest bits
+// break ties, by counting the theme answers that have no other opposite them. A grid has at most
+// 625 black squares or answers, and its crowding is at most 28.
+const block_shift = 10
+const crowding_shift = 20
+const flaw_shift = 26
+pub const lone_answer_cost = 1
+pub const block_cost = 1 << block_shift
 pub const crowding_cost = 1 << crowding_shift
 pub const flaw_cost = 1 << flaw_shift
 
 // Any sum that includes this is above the cost of every real grid.
-pub const impossible = 1 << 40
-
-pub fn cost_of(rank: Rank) -> Int {
-  rank.flaws * flaw_cost + rank.crowding * crowding_cost + rank.blocks
-}
+pub const impossible = 1 << 48
 
 pub inline fn rank_of(cost: Int) -> Rank {
   Rank {
     flaws: cost >> flaw_shift,
     crowding: (cost & (flaw_cost - 1)) >> crowding_shift,
-    blocks: cost & (crowding_cost - 1),
+    blocks: (cost & (crowding_cost - 1)) >> block_shift,
   }
 }
 
@@ -66,7 +66,7 @@ pub fn Tally.either(self, other: Tally) -> Tally {
   )
 }
 
-pub const of_block = Tally(cost: 1, finished_squares: 2)
+pub const of_block = Tally(cost: block_cost, finished_squares: 2)
 
 // Tallies a finished run of white squares. One of length 0 lies between two black squares.
 pub fn of_run(length: Int, shortest: Int, long: Int) -> Tally {
