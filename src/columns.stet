@@ -48,7 +48,7 @@ fn Columns.extend(self, run: Int, square: Square) -> (Int, Tally) {
   match square {
     :unchanged => (run, Tally())
     :white => (run + 1, Tally())
-    :black => (0, tally.of_run(run, @shortest, @long).plus(tally.of_block))
+    :black => (0, tally.of_run(run, @shortest, @long).plus(Tally(cost: tally.block_cost)))
   }
 }
 

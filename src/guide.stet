@@ -7,7 +7,7 @@ import ./partial { Move }
 import ./pattern { theme_margin }
 import ./plan { Plan, Step }
 import ./request { Answer }
-import ./tally
+import ./tally { Tally }
 
 // What each kind of trouble is worth, in black squares.
 pub data Weights {
@@ -38,12 +38,11 @@ pub fn vary_weights(edit rng: random.Rng) -> List<Weights> {
 fn jitter(edit rng: random.Rng) -> F32 { F32(0.7 + 0.6 * rng.float()) }
 
 // A guide is for one step.
-pub type Guide {
-  weights: Weights,
-  fewest_per_square: F32,
-  most_per_square: F32,
-  unplaced_allowance: F32,
-}
+pub type Guide { weights: Weights, low_pace: Pace, high_pace: Pace, unplaced_allowance: F32 }
+
+// A word count lies some share of the way from the fewest words that the empty grid could have to
+// the most. A grid is on pace for it if it's still that far between its own fewest and most.
+type Pace { words: F32, share: F32 }
 
 // Scores are whole numbers, with this many to a black square.
 const resolution: F32 = 256.0
@@ -51,17 +50,23 @@ const resolution: F32 = 256.0
 pub fn Guide.new(plan: Plan, step: Step, answers: [Answer], weights: Weights) -> Guide {
   // The fewer rows are left, the harder it is to catch up.
   urgency = F32(plan.height) / F32(step.rows_left + 2)
-  squares = F32(2 * plan.width * plan.height)
-  inner_rows = max(plan.height - 2 * theme_margin, 1)
-  share_left = F32(min(step.rows_left, inner_rows)) / F32(inner_rows)
+
+  // The answers should be spread over the rows inside the margins, if those are enough.
+  theme_span = min(max(plan.height - 2 * theme_margin, 2 * answers.size), plan.height)
+  share_left = if step.rows_left >= theme_span {
+    1.0
+  } else {
+    F32(step.rows_left) / F32(theme_span)
+  }
+
   Guide {
     weights: Weights {
       ..weights,
       drift: weights.drift * urgency,
       lateness: weights.lateness * urgency,
     },
-    fewest_per_square: F32(plan.words.fewest) / squares,
-    most_per_square: F32(plan.words.most) / squares,
+    low_pace: Pace.new(plan.empty_grid, plan.words.fewest),
+    high_pace: Pace.new(plan.empty_grid, min(plan.words.most, plan.empty_grid.most_words())),
     unplaced_allowance: F32(answers.sum(answer => answer.length())) * share_left,
   }
 }
@@ -69,13 +74,22 @@ pub fn Guide.new(plan: Plan, step: Step, answers: [Answer], weights: Weights) ->
 // Lower is better.
 pub inline fn Guide.score(self, move: Move) -> Int {
   rank = tally.rank_of(move.tally.cost)
-  (words, squares) = (F32(move.tally.finished_words()), F32(move.tally.finished_squares()))
-  drift = max(max(squares * @fewest_per_square - words, words - squares * @most_per_square), 0.0)
+  drift = max(max(-@low_pace.lead(move.tally), @high_pace.lead(move.tally)), 0.0)
   lateness = max(F32(move.unplaced_squares) - @unplaced_allowance, 0.0)
   score = F32(rank.blocks)
     + F32(rank.flaws) * @weights.flaw
     + F32(rank.crowding) * @weights.crowding
     + drift * drift * @weights.drift
     + lateness * @weights.lateness
-  (score * resolution).to_int_clamped(0, 1 << 30)
+  (score * resolution).to_int_clamped(0, 1 << 40)
+}
+
+fn Pace.new(empty_grid: Tally, words: Int) -> Pace {
+  spread = max(empty_grid.most_words() - empty_grid.fewest_words(), 1)
+  Pace { words: F32(words), share: F32(words - empty_grid.fewest_words()) / F32(spread) }
+}
+
+// Returns how many words ahead of this pace a grid is.
+inline fn Pace.lead(self, grid: Tally) -> F32 {
+  F32(grid.fewest_words()) + F32(grid.most_words() - grid.fewest_words()) * @share - @words
 }

@@ -59,7 +59,7 @@ pub fn Plan.new(request: Request) -> Plan {
   columns = Columns.new(height, request.shortest, request.long)
 
   // Until it's filled, a row is only known to have from one entry to as many as will fit.
-  unfilled_row = Tally(fewest_words: 1, most_words: width / request.shortest)
+  unfilled_row = Tally(fewest_words: 1, most_words: (width + 1) / (request.shortest + 1))
   var empty_grid = Tally()
   for _ in 0..height { empty_grid = empty_grid.plus(unfilled_row) }
   for _ in 0..width {

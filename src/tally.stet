@@ -23,39 +23,28 @@ pub inline fn rank_of(cost: Int) -> Rank {
   }
 }
 
-// The counts are packed too, at 16 bits each. One may be negative in the difference of two tallies,
-// which can then be added to others, but not read.
-pub type Tally { pub cost: Int, counts: Int }
+// The word counts are packed too. One may be negative in the difference of two tallies, which can
+// then be added to others, but not read.
+pub type Tally { pub cost: Int, words: Int }
 
-// The last two are exact, and give the pace at which words are being made. A square is counted once
-// when its row is filled, and again when its part of its column is finished.
-pub fn Tally.new(
-  cost: Int = 0,
-  fewest_words: Int = 0,
-  most_words: Int = 0,
-  finished_words: Int = 0,
-  finished_squares: Int = 0,
-) -> Tally {
-  counts = fewest_words + (most_words << 16) + (finished_words << 32) + (finished_squares << 48)
-  Tally { cost, counts }
+pub fn Tally.new(cost: Int = 0, fewest_words: Int = 0, most_words: Int = 0) -> Tally {
+  Tally { cost, words: fewest_words + (most_words << 16) }
 }
 
-pub inline fn Tally.fewest_words(self) -> Int { @counts & 0xffff }
-pub inline fn Tally.most_words(self) -> Int { (@counts >> 16) & 0xffff }
-pub inline fn Tally.finished_words(self) -> Int { (@counts >> 32) & 0xffff }
-pub inline fn Tally.finished_squares(self) -> Int { @counts >> 48 }
+pub inline fn Tally.fewest_words(self) -> Int { @words & 0xffff }
+pub inline fn Tally.most_words(self) -> Int { @words >> 16 }
 
 pub inline fn Tally.plus(self, other: Tally) -> Tally {
-  Tally { cost: @cost + other.cost, counts: @counts + other.counts }
+  Tally { cost: @cost + other.cost, words: @words + other.words }
 }
 
 pub inline fn Tally.minus(self, other: Tally) -> Tally {
-  Tally { cost: @cost - other.cost, counts: @counts - other.counts }
+  Tally { cost: @cost - other.cost, words: @words - other.words }
 }
 
 pub fn Tally.is_possible(self) -> Bool { @cost < impossible / 2 }
 
-// Returns bounds that hold whichever of the two comes about. Nothing in it is finished yet.
+// Returns bounds that hold whichever of the two comes about.
 pub fn Tally.either(self, other: Tally) -> Tally {
   a = if @is_possible() { self } else { other }
   b = if other.is_possible() { other } else { self }
@@ -66,17 +55,9 @@ pub fn Tally.either(self, other: Tally) -> Tally {
   )
 }
 
-pub const of_block = Tally(cost: block_cost, finished_squares: 2)
-
 // Tallies a finished run of white squares. One of length 0 lies between two black squares.
 pub fn of_run(length: Int, shortest: Int, long: Int) -> Tally {
   if length == 0 { return Tally() }
   if length < shortest { return Tally(cost: impossible) }
-  Tally(
-    cost: if length >= long { flaw_cost } else { 0 },
-    fewest_words: 1,
-    most_words: 1,
-    finished_words: 1,
-    finished_squares: length,
-  )
+  Tally(cost: if length >= long { flaw_cost } else { 0 }, fewest_words: 1, most_words: 1)
 }

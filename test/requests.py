@@ -1,0 +1,79 @@
+#!/usr/bin/env python3
+"""Runs the built program on real sizes, and checks what it prints against the rules.
+
+This reads only the output, and shares no code with the program.
+"""
+import os
+import re
+import subprocess
+
+
+def runs(lines):
+    """Returns (line number, start, text) for each run of white squares."""
+    return [(i, m.start(), m[0]) for i, line in enumerate(lines) for m in re.finditer("[^#]+", line)]
+
+
+def check_pattern(heading, picture, width, height, symmetry, shortest, words, answers):
+    cells = [line.split() for line in picture.splitlines()]
+    assert len(cells) == height and all(len(row) == 2 * width for row in cells)
+    rows = ["".join(row[:width]) for row in cells]
+    across, down = runs(rows), runs(["".join(column) for column in zip(*rows)])
+    white = {(x, y) for y in range(height) for x in range(width) if rows[y][x] != "#"}
+
+    assert all(len(text) >= shortest for _, _, text in across + down)
+    assert sorted(text for _, _, text in across if text.strip(".")) == sorted(answers)
+
+    reached, waiting = set(), [min(white)]
+    while waiting:
+        x, y = waiting.pop()
+        if (x, y) in white and (x, y) not in reached:
+            reached.add((x, y))
+            waiting += [(x - 1, y), (x + 1, y), (x, y - 1), (x, y + 1)]
+    assert reached == white
+
+    turned = {(width - 1 - x, height - 1 - y) for x, y in white}
+    mirrored = {(width - 1 - x, y) for x, y in white}
+    flipped = {(x, height - 1 - y) for x, y in white}
+    images = dict(rotational=[turned], mirror=[mirrored], flip=[flipped], both=[mirrored, flipped], free=[])
+    assert all(image == white for image in images[symmetry])
+
+    starts = sorted({(y, x) for y, x, _ in across} | {(y, x) for x, y, _ in down})
+    numbers = [((y, x), int(label)) for y, row in enumerate(cells)
+               for x, label in enumerate(row[width:]) if label.isdigit()]
+    assert numbers == [(start, i + 1) for i, start in enumerate(starts)]
+
+    _, word_count, long_entries, passages, blocks = map(int, re.findall(r"\d+", heading))
+    assert word_count == len(across + down) and words[0] <= word_count <= words[1]
+    assert long_entries == sum(len(text) >= 8 and text not in answers for _, _, text in across + down)
+    assert blocks == width * height - len(white)
+    return long_entries + passages
+
+
+def check_request(width, height, symmetry, shortest, words, lengths, effort=100):
+    """Returns how many long entries and narrow passages the best pattern has."""
+    answers = [chr(ord("A") + i) * length for i, length in enumerate(lengths)]
+    command = [os.environ["PROGRAM"], f"--size={width}x{height}", f"--symmetry={symmetry}",
+               f"--shortest={shortest}", f"--words={words[0]}-{words[1]}", f"--effort={effort}", *answers]
+    print(*command[1:], flush=True)
+    output = subprocess.run(command, stdout=subprocess.PIPE, text=True, check=True).stdout
+    flaws = [check_pattern(heading, picture, width, height, symmetry, shortest, words, answers)
+             for heading, picture in re.findall(r"(Pattern .*)\n\n((?:.+\n)+)", output)]
+    assert flaws and flaws == sorted(flaws)
+    return flaws[0]
+
+
+if __name__ == "__main__":
+    # These ordinary requests have flawless patterns, which the default effort should find.
+    assert check_request(15, 15, "rotational", 3, (72, 78), [11, 13, 13, 11], effort=500) == 0
+    assert check_request(15, 15, "rotational", 3, (74, 78), [15, 15, 15, 15], effort=500) == 0
+    assert check_request(21, 21, "rotational", 3, (130, 140), [12, 12, 14, 14], effort=500) == 0
+
+    check_request(15, 15, "rotational", 3, (72, 78), [9, 10, 11, 12])
+    check_request(15, 16, "rotational", 4, (60, 72), [10, 10, 15, 15])
+    check_request(15, 15, "mirror", 3, (72, 78), [9, 11, 13, 15])
+    check_request(16, 15, "flip", 3, (76, 82), [11, 11, 16, 16])
+    check_request(15, 15, "both", 3, (72, 78), [9, 9, 15, 15])
+    check_request(15, 15, "free", 3, (76, 76), [9, 10, 11, 12])
+
+    # This has the most legal rows and the most steps.
+    check_request(25, 25, "free", 2, (190, 220), [25, 20, 15, 15])
