@@ -65,8 +65,17 @@ test "it says why an answer can't fit" with scenarios {
   })
 }
 
+test "it says when the word count has to be even" with scenarios {
+  with_tool(() => {
+    expect run_command("--words 75") == CommandResult {
+      exit_code: 1,
+      stderr: "blocks: a grid of this size and symmetry always has an even number of words\n",
+    }
+  })
+}
+
 test "it says when there's no pattern" with scenarios {
-  arguments = each("--size 4 --words 9", "--size 4 --words 0-99 --shortest 5", "--words 200")
+  arguments = each("--size 4 --words 10", "--size 4 --words 0-99 --shortest 5", "--words 200")
   with_tool(() => {
     expect run_command(arguments)
       == CommandResult { exit_code: 1, stderr: "blocks: no pattern fits this request\n" }

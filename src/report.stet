@@ -24,6 +24,7 @@ pub fn text(request: Request, outcome: Outcome) -> Text {
 pub fn explain(request: Request, misfit: Misfit) -> Text {
   match misfit {
     :too_many_letters => "the answers have more letters than the grid has squares"
+    :odd_word_count => "a grid of this size and symmetry always has an even number of words"
     :no_slot(answer) => {
       reason = if answer.length() < request.shortest {
         "the shortest word allowed has {request.shortest}"

@@ -25,19 +25,13 @@ pub data Outcome {
   is_exhaustive: Bool,      // If so, no pattern that was left out ranks above one that's here.
 }
 
-// Why the answers can't go in any grid of this kind.
-pub type Misfit = no_slot(Answer) | too_many_letters
+// A reason that no pattern fits, which can be seen without a search.
+pub type Misfit = no_slot(Answer) | too_many_letters | odd_word_count
 
 // Finds up to `count` patterns, by trying about `effort` partial grids.
 pub fn run(request: Request, count: Int, effort: Int) -> Outcome {
   plan = Plan.new(request)
-  if request.answers.first_where(answer => not plan.has_slot(answer.length())) is some(answer) {
-    fail Misfit.no_slot(answer)
-  }
-
-  if request.answers.sum(answer => answer.length()) > plan.width * plan.height {
-    fail Misfit.too_many_letters
-  }
+  if find_misfit(request, plan) is some(misfit) { fail misfit }
 
   // The seed is fixed, so a request gets the same patterns every time, on any number of cores.
   var rng = random.new(0)
@@ -59,6 +53,25 @@ pub fn run(request: Request, count: Int, effort: Int) -> Outcome {
 
     if room < widest_beam and tried + growth * round <= effort { room *= growth }
   }
+}
+
+fn find_misfit(request: Request, plan: Plan) -> Misfit? {
+  if request.answers.first_where(answer => not plan.has_slot(answer.length())) is some(answer) {
+    return :no_slot(answer)
+  }
+
+  if request.answers.sum(answer => answer.length()) > plan.width * plan.height {
+    return :too_many_letters
+  }
+
+  // A half turn pairs up the entries, apart from any that run through the very center. If both
+  // sides are odd, those come in a pair too, and if both are even there are none.
+  has_pairs = request.symmetry is :rotational | :both and plan.width % 2 == plan.height % 2
+  if has_pairs and plan.words.fewest == plan.words.most and plan.words.most % 2 == 1 {
+    return :odd_word_count
+  }
+
+  none
 }
 
 fn pattern_of(request: Request, plan: Plan, finished: Finished) -> Pattern {

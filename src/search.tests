@@ -44,12 +44,17 @@ fn expect_same_as_model(request: Request, count: Int) {
 }
 
 test "an exhaustive search finds the best patterns that the model does" {
-  (width, height, shortest) = each((4, 5, 2), (5, 4, 2), (5, 6, 3), (4, 8, 3), (3, 3, 4))
+  (width, height, shortest) =
+    each((4, 5, 2), (5, 4, 2), (5, 6, 3), (4, 4, 2), (5, 5, 3), (4, 8, 3), (3, 3, 4))
   request = Request {
     size: GridSize { width, height },
     symmetry: each(Symmetry.all),
     shortest,
-    words: each(WordRange { fewest: 0, most: 99 }, WordRange { fewest: 11, most: 12 }),
+    words: each(
+      WordRange { fewest: 0, most: 99 },
+      WordRange { fewest: 11, most: 12 },
+      WordRange { fewest: 9, most: 9 },
+    ),
     long: 4,
   }
 
