@@ -26,12 +26,19 @@ const styles = [
 ]
 
 // Returns each style with its weights moved a little, so that no round repeats an earlier one.
-pub fn vary_weights(edit rng: random.Rng) -> List<Weights> {
-  styles.map(style => Weights {
-    flaw: style.flaw * jitter(edit rng),
-    crowding: style.crowding * jitter(edit rng),
-    drift: style.drift * jitter(edit rng),
-    lateness: style.lateness * jitter(edit rng),
+//
+// Each round that has ended with no pattern at all makes the later styles care more about meeting
+// the request, and so less about rank.
+pub fn vary_weights(edit rng: random.Rng, empty_rounds: Int) -> List<Weights> {
+  List.filled_by(styles.size, index => {
+    style = styles[index]
+    pressure = F32(1 + index * empty_rounds * empty_rounds)
+    Weights {
+      flaw: style.flaw * jitter(edit rng),
+      crowding: style.crowding * jitter(edit rng),
+      drift: style.drift * jitter(edit rng) * pressure,
+      lateness: style.lateness * jitter(edit rng) * pressure,
+    }
   })
 }
 

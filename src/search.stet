@@ -35,10 +35,10 @@ pub fn run(request: Request, count: Int, effort: Int) -> Outcome {
 
   // The seed is fixed, so a request gets the same patterns every time, on any number of cores.
   var rng = random.new(0)
-  var leaders = Leaders.new(plan.width, count), room = narrowest_beam, tried = 0
+  var leaders = Leaders.new(plan.width, count), room = narrowest_beam, tried = 0, empty_rounds = 0
   loop {
     bound = leaders.bound()
-    passes = parallel.map(guide.vary_weights(edit rng), weights => {
+    passes = parallel.map(guide.vary_weights(edit rng, empty_rounds), weights => {
       beam.fill(plan, request.answers, weights, room, bound)
     })
 
@@ -51,6 +51,7 @@ pub fn run(request: Request, count: Int, effort: Int) -> Outcome {
       return Outcome { patterns, tried, is_exhaustive }
     }
 
+    if leaders.grids.is_empty() { empty_rounds += 1 }
     if room < widest_beam and tried + growth * round <= effort { room *= growth }
   }
 }

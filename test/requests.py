@@ -75,5 +75,9 @@ if __name__ == "__main__":
     check_request(15, 15, "both", 3, (72, 78), [9, 9, 15, 15])
     check_request(15, 15, "free", 3, (76, 76), [9, 10, 11, 12])
 
+    # These word counts are so high that the first rounds find nothing.
+    check_request(15, 18, "flip", 2, (119, 125), [2, 13, 6, 4])
+    check_request(25, 16, "both", 3, (153, 153), [5, 11, 5, 11])
+
     # This has the most legal rows and the most steps.
     check_request(25, 25, "free", 2, (190, 220), [25, 20, 15, 15])
