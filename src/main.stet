@@ -3,7 +3,7 @@ import cli
 import io
 import system
 import ./report
-import ./request { Answer, GridSize, Length, Request, Symmetry, WordRange }
+import ./request { Answer, GridSize, Length, Request, Side, Symmetry, WordRange }
 import ./search
 
 const million = 1_000_000
@@ -16,7 +16,7 @@ data Options {
   answers: List<Answer>,  // the theme answers, which all run across
   size: GridSize = GridSize { width: 15, height: 15 },  // squares on a side, or WIDTHxHEIGHT
   symmetry: Symmetry = :rotational,  // mirror is left to right, and flip is top to bottom
-  shortest: Length = 3,  // the shortest word allowed
+  shortest: Side = 3,  // the shortest word allowed
   words: WordRange,  // how many words, as in 72-78
   long: Length = 8,  // an entry of this many letters or more is long
   count: Count = 3,  // how many patterns to print

@@ -88,6 +88,7 @@ test "a bad command line is refused, and the message names the option" with scen
     ("--words 78-72", "--words"),
     ("--words 78 --size 26", "--size"),
     ("--words 78 --shortest 1", "--shortest"),
+    ("--words 78 --shortest 9223372036854775807", "--shortest"),
     ("--words 78 --symmetry spiral", "--symmetry"),
     ("--words 78 --count 0", "--count"),
     ("--words 78 --effort 0", "--effort"),

@@ -11,7 +11,7 @@ pub type Length = Int where it >= 2
 pub data Request {
   size: GridSize,
   symmetry: Symmetry,
-  shortest: Length,
+  shortest: Side,
   words: WordRange,
   answers: List<Answer> = [],
   long: Length = 8,  // An entry with at least this many letters counts against a pattern.
