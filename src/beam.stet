@@ -11,6 +11,8 @@ import ./themes { ThemeRows }
 pub data Pass {
   finished: List<Finished> = [],  // The cheapest is first.
   tried: Int = 0,
+  // This is the rest of its work, as the number of tries that would take as long.
+  overhead: Int = 0,
   had_room: Bool = true,  // If so, nothing that could cost less than the bound was left out.
 }
 
@@ -25,6 +27,7 @@ pub fn fill(plan: Plan, answers: [Answer], weights: Weights, room: Int, bound: I
     guide = Guide.new(plan, step, answers, weights)
     var shortlist = Shortlist.new<Candidate>(room)
     pass.tried += extend(plan, step, guide, bound, beam, edit shortlist)
+    pass.overhead += beam.size * overhead_per_grid(plan, step)
     best = shortlist.best()
     if shortlist.cutoff is not none { pass.had_room = false }
 
@@ -40,6 +43,9 @@ pub fn fill(plan: Plan, answers: [Answer], weights: Weights, room: Int, bound: I
 
   pass
 }
+
+// A grid in the beam has to be built, and looked up in the index, even if no row then fits it.
+fn overhead_per_grid(plan: Plan, step: Step) -> Int { 20 + plan.menus[step.menu].choices.size / 64 }
 
 // Offers every move of every grid in the beam, and returns how many it tried. In the last step
 // there's nothing left to guess, so a score is a cost.

@@ -28,31 +28,37 @@ pub data Outcome {
 // A reason that no pattern fits, which can be seen without a search.
 pub type Misfit = no_slot(Answer) | too_many_letters | odd_word_count
 
-// Finds up to `count` patterns, by trying about `effort` partial grids.
+// Finds up to `count` patterns, in about the time that it takes to try `effort` partial grids. It
+// always runs one round.
 pub fn run(request: Request, count: Int, effort: Int) -> Outcome {
   plan = Plan.new(request)
   if find_misfit(request, plan) is some(misfit) { fail misfit }
 
   // The seed is fixed, so a request gets the same patterns every time, on any number of cores.
   var rng = random.new(0)
-  var leaders = Leaders.new(plan.width, count), room = narrowest_beam, tried = 0, empty_rounds = 0
+  var leaders = Leaders.new(plan.width, count)
+  var room = narrowest_beam
+  var tried = 0
+  var spent = 0
+  var empty_rounds = 0
   loop {
     bound = leaders.bound()
     passes = parallel.map(guide.vary_weights(edit rng, empty_rounds), weights => {
       beam.fill(plan, request.answers, weights, room, bound)
     })
 
-    round = passes.sum(pass => pass.tried)
-    tried += round
+    round = passes.sum(pass => pass.tried + pass.overhead)
+    spent += round
+    tried += passes.sum(pass => pass.tried)
     is_exhaustive = passes.any(pass => pass.had_room)
     for pass in take passes { leaders.merge(take pass.finished) }
-    if is_exhaustive or tried + round > effort {
+    if is_exhaustive or spent + round > effort {
       patterns = parallel.map(leaders.grids, grid => pattern_of(request, plan, grid))
       return Outcome { patterns, tried, is_exhaustive }
     }
 
     if leaders.grids.is_empty() { empty_rounds += 1 }
-    if room < widest_beam and tried + growth * round <= effort { room *= growth }
+    if room < widest_beam and spent + growth * round <= effort { room *= growth }
   }
 }
 

@@ -3,3 +3,16 @@
 set -eu
 
 "$PROGRAM" --help | grep -q usage
+
+# Hardly any second row fits here, so the time goes into looking for one. That counts as effort too.
+code=0
+timeout 60 "$PROGRAM" --size 25x2 --shortest 2 --symmetry free --words 20-22 2> err || code=$?
+[ "$code" = 3 ]
+grep -qF 'a higher --effort may find one' err
+
+# The patterns are the same on one core as on many.
+"$PROGRAM" --words 72-78 --effort 50 'front page' 'masthead' 'deadline' 'headlines' > many
+if command -v taskset > /dev/null && taskset -c 0 true; then
+  taskset -c 0 "$PROGRAM" --words 72-78 --effort 50 'front page' 'masthead' 'deadline' 'headlines' > one
+  cmp one many
+fi
