@@ -76,6 +76,21 @@ test "so it does with theme answers" {
   expect_same_as_model(request, each(2, 1000))
 }
 
+// The counts are OEIS A323839's, for American grids with no all-black edge. A grid that isn't its
+// own mirror image stands for two.
+test "it finds as many rotational grids as are known to exist" {
+  (side, expected) = each((3, 1), (4, 3), (5, 12), (6, 48), (7, 312), (8, 2190))
+  request = Request {
+    size: GridSize { width: side, height: side },
+    symmetry: :rotational,
+    shortest: 3,
+    words: WordRange { fewest: 0, most: 99 },
+  }
+
+  patterns = run(request, 10_000, unlimited).patterns
+  expect patterns.sum(found => if found.grid == found.grid.mirrored() { 1 } else { 2 }) == expected
+}
+
 test "equal answers go opposite each other, where that costs nothing" {
   request = Request {
     size: GridSize { width: 11, height: 11 },
