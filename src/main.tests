@@ -1,5 +1,5 @@
 // These tests run the real main on a simulated machine.
-import server/scenarios { CommandResult, run_command }
+import server/scenarios { CommandResult, run_command, start_command }
 
 fn with_tool(scene: fn()) { scenarios.run(main, autostart: false, scene) }
 
@@ -79,6 +79,14 @@ test "it says when there's no pattern" with scenarios {
   with_tool(() => {
     expect run_command(arguments)
       == CommandResult { exit_code: 1, stderr: "blocks: no pattern fits this request\n" }
+  })
+}
+
+test "it says when its output is lost" with scenarios {
+  with_tool(() => {
+    process = start_command("--size 4 --words 8")
+    process.close_output()
+    expect process.wait_for_exit(1m) == 4
   })
 }
 
