@@ -45,11 +45,11 @@ pub fn vary_weights(edit rng: random.Rng, empty_rounds: Int) -> List<Weights> {
 fn jitter(edit rng: random.Rng) -> F32 { F32(0.7 + 0.6 * rng.float()) }
 
 // A guide is for one step.
-pub type Guide { weights: Weights, low_pace: Pace, high_pace: Pace, unplaced_allowance: F32 }
+pub data Guide { weights: Weights, low_pace: Pace, high_pace: Pace, unplaced_allowance: F32 }
 
 // A word count lies some share of the way from the fewest words that the empty grid could have to
 // the most. A grid is on pace for it if it's still that far between its own fewest and most.
-type Pace { words: F32, share: F32 }
+pub data Pace { words: F32, share: F32 }
 
 // Scores are whole numbers, with this many to a black square.
 const resolution: F32 = 256.0

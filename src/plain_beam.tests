@@ -1,0 +1,205 @@
+// The plain version of one beam search. It takes one grid and one row at a time, and `beam.fill`
+// has to return just what it does, down to the order of ties and the number of grids tried.
+import sorted
+import ./beam { Finished, Pass }
+import ./columns { Column, Columns, Square }
+import ./floods
+import ./guide { Guide, Pace, Weights }
+import ./passages
+import ./plan { Plan, Step }
+import ./request { Request }
+import ./rows { Row }
+import ./tally { Tally, crowding_cost, flaw_cost, lone_answer_cost }
+import ./themes { ThemeRows, Unplaced }
+
+type Search { request: Request, plan: Plan, columns: Columns, bound: Int }
+
+type Partial {
+  rows: List<Row>,  // The unfilled ones are all white, so that a flood passes through them.
+  tally: Tally,
+  passages: Int = 0,  // The tally has the cost of this many.
+  theme_rows: ThemeRows = 0,
+  unplaced: Unplaced,
+}
+
+type Scored { score: Int, grid: Partial }
+
+pub fn fill(request: Request, weights: Weights, room: Int, bound: Int) -> Pass {
+  plan = Plan.new(request)
+  columns = Columns.new(plan.height, request.shortest, request.long)
+  search = Search { request, plan, columns, bound }
+  empty = Partial {
+    rows: List.filled(plan.height, rows.all_white(plan.width)),
+    tally: plan.empty_grid,
+    unplaced: Unplaced.of(request.answers),
+  }
+
+  var beam: List<Scored> = [Scored { score: 0, grid: empty }], pass = Pass {}
+  for step in plan.steps {
+    guide = Guide.new(plan, step, request.answers, weights)
+    menu = plan.menus[step.menu].choices.map(choice => choice.row)
+    var next = List<Scored>(), cutoff: Int? = none
+    for parent in beam {
+      pass.overhead += 20 + menu.size / 64
+      pass.tried += search.each_child(step, menu, parent.grid, child => {
+        score = search.score(step, guide, child) else return
+        if cutoff is some(dropped) and score >= dropped { return }
+        next.push(Scored { score, grid: child })
+        if next.size == 2 * room { cutoff = trim(edit next, room) }
+      })
+    }
+
+    if next.size > room { cutoff = trim(edit next, room) }
+    if cutoff is not none { pass.had_room = false }
+    beam = next.sorted_by(scored => scored.score)
+  }
+
+  pass.finished = beam.map(last => {
+    Finished { cost: last.score, rows: last.grid.rows, theme_rows: last.grid.theme_rows }
+  })
+
+  pass
+}
+
+// Returns the lowest score that was dropped.
+fn trim(edit grids: List<Scored>, room: Int) -> Int {
+  sorted.select_nth(edit grids, room, (a, b) => a.score < b.score)
+  grids.split_off(room)[0].score
+}
+
+// Visits each grid that one more step can make, and returns how many rows it tried.
+fn Search.each_child(self, step: Step, menu: [Row], parent: Partial, visit: fn(Partial)) -> Int {
+  (width, twin_y) = (@plan.width, @plan.height - 1 - step.y)
+  gap = step.rows_left + step.row_count()
+  far_edge = step.y + gap * step.inward
+  columns = List.filled_by(width, x => Column {
+    top: run_length(parent.rows, x, step.y - step.inward, -step.inward),
+    gap,
+    bottom: run_length(parent.rows, x, far_edge, step.inward),
+  })
+
+  (may_be_white, may_be_black) = (@allowed(step, columns, :white), @allowed(step, columns, :black))
+  is_palindrome = parent.rows.all(row => row == rows.mirrored(row, width))
+  var tried = 0
+  for row in menu {
+    if row & ~may_be_white != 0 or rows.all_white(width) & ~row & ~may_be_black != 0 { continue }
+
+    // Of a pattern and its mirror image, only one is searched for.
+    if is_palindrome and rows.mirrored(row, width) < row { continue }
+    tried += 1
+
+    var child = copy parent
+    child.rows[step.y] = row
+    if step.twin == :copied { child.rows[twin_y] = row }
+    if step.twin == :mirrored { child.rows[twin_y] = rows.mirrored(row, width) }
+    for x, column in columns {
+      far_end = if step.twin == :no_twin { :unchanged } else { square(child.rows[twin_y], x) }
+      after = @columns.after(column, square(row, x), far_end)
+      child.tally = child.tally.plus(after).minus(@columns.outlook(column))
+    }
+
+    if not child.tally.is_possible() { continue }
+    outside = [2, 1].map(distance => parent.rows.get(step.y - distance * step.inward) else 0)
+    for _ in 0..step.row_count() {
+      added = passages.added_by(outside[0], outside[1], row)
+      child.passages += added
+      child.tally = child.tally.plus(@tally_of(row)).plus(Tally(cost: flaw_cost * added))
+    }
+
+    visit(child)
+    (own, twin) = (u32(1) << step.y, u32(1) << twin_y)
+    for chosen in [own, twin, own | twin].first_items(2 * step.row_count() - 1) {
+      if @with_answers(step, child, chosen) is some(themed) { visit(themed) }
+    }
+  }
+
+  tried
+}
+
+fn run_length(grid: [Row], x: Int, y: Int, direction: Int) -> Int {
+  var length = 0
+  while grid.get(y + length * direction) is some(row) and square(row, x) == :white { length += 1 }
+  length
+}
+
+fn square(row: Row, x: Int) -> Square {
+  if (row >> x) & 1 == 1 { :white } else { :black }
+}
+
+// Returns the columns that could still be finished with this square in the step's row.
+fn Search.allowed(self, step: Step, columns: [Column], color: Square) -> Row {
+  far_ends: List<Square> = match step.twin {
+    :no_twin => [:unchanged]
+    :copied => [color]
+    :mirrored => [:white, :black]
+  }
+
+  var allowed = u32(0)
+  for x, column in columns {
+    allowed |= u32(far_ends.any(far => @columns.after(column, color, far).is_possible())) << x
+  }
+
+  allowed
+}
+
+// Returns what a row's across entries add, in place of an unfilled row's.
+fn Search.tally_of(self, row: Row) -> Tally {
+  most_words = (@plan.width + 1) / (@request.shortest + 1)
+  var total = Tally().minus(Tally(fewest_words: 1, most_words: most_words))
+  rows.each_entry(row, (_, length) => {
+    total = total.plus(tally.of_run(length, @request.shortest, @request.long))
+  })
+
+  total
+}
+
+// Puts answers in the chosen rows, or returns none if one of them would get none.
+fn Search.with_answers(self, step: Step, plain: Partial, chosen: ThemeRows) -> Partial? {
+  var unplaced = plain.unplaced, cost = 0, used = u32(0), imbalance = 0
+  unplaced.place(@plan, step, plain.rows[step.y], chosen, slot => {
+    used |= u32(1) << slot.y
+    imbalance += if slot.y == step.y { 1 } else { -1 }
+    if slot.length >= @request.long { cost -= flaw_cost }
+  })
+
+  if used != chosen { return none }
+  theme_rows = plain.theme_rows | chosen
+  cost += crowding_cost
+    * (themes.crowding(theme_rows, @plan.height) - themes.crowding(plain.theme_rows, @plan.height))
+  if step.twin != :no_twin { cost += lone_answer_cost * imbalance.abs() }
+  Partial { ..plain, tally: plain.tally.plus(Tally(cost: cost)), theme_rows, unplaced }
+}
+
+// Returns none if the grid is to be dropped. In the last step, a score is a cost.
+fn Search.score(self, step: Step, guide: Guide, grid: Partial) -> Int? {
+  if grid.tally.fewest_words() > @request.words.most
+      or grid.tally.most_words() < @request.words.fewest
+      or grid.tally.cost >= @bound
+      or grid.unplaced.squares > step.rows_left * @plan.width
+      or not floods.is_connected(grid.rows) {
+    return none
+  }
+
+  if step.rows_left > 0 { return guess(guide, grid) }
+
+  var used_columns = u32(0)
+  for row in grid.rows { used_columns |= row }
+  cost = grid.tally.cost + flaw_cost * (passages.count(grid.rows) - grid.passages)
+  if used_columns == rows.all_white(@plan.width) and cost < @bound { cost } else { none }
+}
+
+fn guess(guide: Guide, grid: Partial) -> Int {
+  (rank, weights) = (tally.rank_of(grid.tally.cost), guide.weights)
+  drift = max(max(-lead(guide.low_pace, grid.tally), lead(guide.high_pace, grid.tally)), 0.0)
+  lateness = max(F32(grid.unplaced.squares) - guide.unplaced_allowance, 0.0)
+  score = F32(rank.blocks)
+    + F32(rank.flaws) * weights.flaw
+    + F32(rank.crowding) * weights.crowding
+    + drift * drift * weights.drift
+    + lateness * weights.lateness
+  (score * 256.0).to_int_clamped(0, 1 << 40)
+}
+
+fn lead(pace: Pace, grid: Tally) -> F32 {
+  F32(grid.fewest_words()) + F32(grid.most_words() - grid.fewest_words()) * pace.share - pace.words
+}
