@@ -8,12 +8,18 @@ pub inline fn spread(seeds: Row, row: Row) -> Row {
     is_white(result, x) == any seed in 0..32 { is_white(seeds, seed) and is_run(row, x, seed) }
   } by bits
 
-  // A carry runs from each seed to the last square of its entry.
-  start = seeds & row
-  var reached = (((row +% start) ^ row) | start) & row
+  leftward(rightward(seeds, row), row)
+}
 
-  // From there, it goes back in steps that double.
-  var open = row
+// A carry runs from each seed to the last square of its entry.
+pub inline fn rightward(seeds: Row, row: Row) -> Row {
+  start = seeds & row
+  (((row +% start) ^ row) | start) & row
+}
+
+// This goes back from each seed to the first square of its entry, in steps that double.
+pub inline fn leftward(seeds: Row, row: Row) -> Row {
+  var reached = seeds & row, open = row
   for step in [1, 2, 4, 8, 16] {
     reached |= (reached >> step) & open
     open &= open >> step
@@ -23,7 +29,7 @@ pub inline fn spread(seeds: Row, row: Row) -> Row {
 }
 
 // Says whether columns a and b, and all that are between them, are white.
-spec fn is_run(row: Row, a: Int, b: Int) -> Bool {
+pub spec fn is_run(row: Row, a: Int, b: Int) -> Bool {
   every x in 0..32 {
     if a <= x <= b or b <= x <= a { is_white(row, x) }
   }
