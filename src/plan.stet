@@ -19,6 +19,8 @@ pub data Step {
   y: Int,
   inward: Int,  // This is 1 in the top half and -1 in the bottom.
   twin: Twin,
+  top_rows: Int,  // This many are filled at the top before the step.
+  bottom_rows: Int,
   rows_left: Int,
   menu: Int,
   effects: List<Effect>,  // `Plan.effect` looks one up.
@@ -125,7 +127,8 @@ fn list_steps(request: Request, columns: Columns) -> List<Step> {
     })
 
     gap -= if twin == :no_twin { 1 } else { 2 }
-    steps.push(Step { y, inward, twin, rows_left: gap, menu, effects })
+    (top_rows, bottom_rows) = ((filled + 1) / 2, filled / 2)
+    steps.push(Step { y, inward, twin, top_rows, bottom_rows, rows_left: gap, menu, effects })
   }
 
   steps

@@ -1,0 +1,98 @@
+// A track is a column, along with the opposite one if the symmetry ties the two together. The
+// search keeps one counter for each track, and looks up what a row does to it in a small table.
+import ./columns { Column, Columns, Square }
+import ./lanes { Lanes }
+import ./plan { Step }
+import ./request { Side, Symmetry }
+import ./rows { Row }
+import ./tally { Tally }
+
+// Track t has column t on its left. If it has just the one column, that's its right too.
+pub data Track { left: Int, right: Int }
+
+// The squares that a row has in a track. Bit 0 is set if the left is white, and bit 1 if the right
+// is.
+pub type Squares = Int where 0 <= it < 4
+
+pub fn list(width: Side, symmetry: Symmetry) -> List<Track> {
+  match symmetry {
+    :rotational | :mirror | :both => {
+      List.filled_by((width + 1) / 2, left => Track { left, right: width - 1 - left })
+    }
+    :flip | :free => List.filled_by(width, left => Track { left, right: left })
+  }
+}
+
+pub inline fn Track.squares(self, row: Row) -> Squares {
+  Int((row >> @left) & 1) + 2 * Int((row >> @right) & 1)
+}
+
+pub inline fn Track.is_pair(self) -> Bool { @left != @right }
+
+// A track's state is its left column's top run times a stride, plus its bottom run. Neither run is
+// over 12 while a row is still unfilled, so a state fits in a byte.
+pub inline fn state(step: Step, top: u8, bottom: u8) -> u8 {
+  top *% u8(step.bottom_rows + 1) +% bottom
+}
+
+// For each state, bounds all that a track will add once the step has put each kind of squares in
+// it. That includes any entries which the step finishes, but not those that were finished before.
+pub fn outlooks(columns: Columns, step: Step, is_pair: Bool) -> List<[Tally; 4]> {
+  var outlooks = List<[Tally; 4]>()
+  for top in 0..=step.top_rows {
+    for bottom in 0..=step.bottom_rows {
+      column = Column { top, gap: step.rows_left + step.row_count(), bottom }
+      var after = [Tally(cost: tally.impossible); 4]
+      for squares in 0..4 {
+        // Only a half turn lets a pair's columns differ. Each is then the other upside down.
+        (left, right) = (square(squares & 1), square(squares >> 1))
+        if left != right and step.twin != :mirrored { continue }
+        one = if step.twin != :no_twin {
+          columns.after(column, left, right)
+        } else if step.inward == 1 {
+          columns.after(column, left, :unchanged)
+        } else {
+          columns.after(column, :unchanged, left)
+        }
+
+        after[squares] = if is_pair { one.plus(one) } else { one }
+      }
+
+      outlooks.push(after)
+    }
+  }
+
+  outlooks
+}
+
+fn square(bit: Int) -> Square {
+  if bit == 1 { :white } else { :black }
+}
+
+// This has n bytes for each state, laid out so that one shuffle looks up a byte for every lane.
+pub type Table<n> { blocks: List<[Lanes<u8>; n]> }
+
+pub fn Table.new<n>(entries: [[u8; n]]) -> Table<n> {
+  var blocks = List.filled(entries.size.ceil_div(64), [[u8(0); 64]; n])
+  for index, entry in entries {
+    for field, byte in entry { blocks[index / 64][field][index % 64] = byte }
+  }
+
+  Table { blocks }
+}
+
+pub inline fn Table.look_up<n>(self, states: Lanes<u8>) -> [Lanes<u8>; n] {
+  var found = [states; n]
+  first = @blocks[0]
+  for field in 0..n { found[field] = lanes.of(k => first[field][states[k] & 63]) }
+  for number in 1..@blocks.size {
+    (block, high) = (@blocks[number], u8(number))
+    for field in 0..n {
+      found[field] = lanes.of(k => {
+        if states[k] >> 6 == high { block[field][states[k] & 63] } else { found[field][k] }
+      })
+    }
+  }
+
+  found
+}

@@ -1,0 +1,34 @@
+import ./plan { Plan }
+import ./request { GridSize, Request, WordRange }
+
+test "each column is in one track" {
+  width = each(2, 3, 15, 16)
+  tracks = list(width, each(Symmetry.all))
+  for x in 0..width {
+    expect tracks.count(track => x == track.left or x == track.right) == 1
+  }
+}
+
+test "a pair's outlook is that of its two columns, each taken by itself" {
+  size = GridSize { width: 4, height: 25 }
+  words = WordRange { fewest: 0, most: 999 }
+  step = Plan.new(Request { size, symmetry: :rotational, shortest: 3, words }).steps[each(0, 4, 11)]
+  columns = Columns.new(25, 3, 8)
+  table = outlooks(columns, step, is_pair: true)
+  (top, bottom) = (each(0, step.y), each(0, step.y / 2))
+  (gap, track) = (step.rows_left + 2, Track { left: 0, right: 3 })
+  for (row, left, right) in [(0b0111, Square.white, Square.black), (0b1110, :black, :white)] {
+    expected = columns.after(Column { top, gap, bottom }, left, right)
+      .plus(columns.after(Column { top: bottom, gap, bottom: top }, right, left))
+    found = table[state(step, u8(top), u8(bottom))][track.squares(u32(row))]
+    expect found.is_possible() == expected.is_possible()
+    if found.is_possible() { expect found == expected }
+  }
+}
+
+test "a table gives each lane the entry for its state" (picks: [u8; 64]) {
+  entries = List.filled_by(each(1, 64, 65, 169), index => [u8(index), u8(255 - index)])
+  states = lanes.of(k => u8(picks[k] % entries.size))
+  found = Table.new(entries).look_up(states)
+  for k in 0..lanes.count { expect [found[0][k], found[1][k]] == entries[states[k]] }
+}
