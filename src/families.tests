@@ -1,0 +1,28 @@
+import ./grid { Grid }
+import ./request { Answer, GridSize, WordRange }
+
+test "a row's family has its long entries and its slots" {
+  lengths: List<List<Int>> = [[], [4, 3, 4], [1, 2, 3, 4, 5, 6, 7, 8, 9, 10, 11, 12, 30]]
+  request = Request {
+    size: GridSize { width: 11, height: 11 },
+    symmetry: :free,
+    shortest: 2,
+    words: WordRange { fewest: 0, most: 99 },
+    answers: each(lengths).map(length => Answer { letters: List.filled(length, Char('A')) }),
+    long: each(2, 5, 99),
+  }
+
+  legal = rows.legal_rows(11, 2)
+  (families, numbers) = of_rows(request, legal)
+  for at, row in legal {
+    across = Grid { width: 11, rows: [row] }.entries().filter(entry => entry.direction == :across)
+    family = families.all[numbers[at]]
+    expect family.long_entries() == across.count(entry => entry.length >= request.long)
+    for index, length in families.lengths {
+      expect family.slots(index) == across.count(entry => entry.length == length)
+    }
+
+    expect family.has_slots() == across.any(entry => families.lengths.has(entry.length))
+    expect family.has_slots() == (numbers[at] != family.long_entries())
+  }
+}

@@ -1,0 +1,100 @@
+// Records of bit fields, whose sizes depend on the request. They're stored one after another, and
+// turned on their side to be worked on, so that a word of 64 records is one array of lanes.
+import ./lanes { Lanes, Mask }
+import ./rows
+
+pub type Shift = Int where 0 <= it < 32
+
+// A field never crosses from one word into the next.
+pub data Field { word: Size, shift: Shift, mask: u32 }
+
+// This has the number of bits that are taken in each word.
+pub type Layout { taken: List<Int> = [] }
+
+pub fn Layout.new() -> Layout { Layout {} }
+
+pub fn Layout.word_count(self) -> Size { @taken.size }
+
+// Adds a field for numbers up to the largest, in the first word that has room for it.
+pub fn Layout.add(edit self, largest: u32) -> Field {
+  bits = max(largest.bit_width(), 1)
+  word = @taken.find_where(taken => taken + bits <= 32) else @taken.size
+  @taken.grow_to(word + 1, 0)
+  shift = @taken[word]
+  @taken[word] += bits
+  Field { word, shift, mask: u32.max_value() >> (32 - bits) }
+}
+
+// Records are turned this many words at a time.
+const block = 8
+
+// The list is only ever made longer, so that its memory serves one step after another.
+pub type Store { words: List<u32> = [], stride: Size = 0, pub readonly size: Size = 0 }
+
+pub fn Store.new() -> Store { Store {} }
+
+// Empties the store, and prepares it for records of this many words.
+pub fn Store.reset(edit self, stride: Size) { (@stride, @size) = (stride, 0) }
+
+pub inline fn Store.prefetch(self, record: u32) {
+  @words.prefetch(record * @stride)
+  @words.prefetch(record * @stride + @stride - 1)
+}
+
+pub type Sheet { words: List<Lanes<u32>> }
+
+pub fn Sheet.new(layout: Layout) -> Sheet {
+  Sheet { words: List.filled(layout.word_count().round_up(block), [0; lanes.count]) }
+}
+
+pub inline fn Sheet.get(self, field: Field) -> Lanes<u32> {
+  word = @words[field.word]
+  lanes.of(k => (word[k] >> field.shift) & field.mask)
+}
+
+// The values have to fit in the field.
+pub inline fn Sheet.set(edit self, field: Field, values: Lanes<u32>) {
+  (word, others) = (@words[field.word], ~(field.mask <<% field.shift))
+  @words[field.word] = lanes.of(k => (word[k] & others) | (values[k] <<% field.shift))
+}
+
+// Puts a record in each lane. Any fields that lie past the store's stride are left with junk.
+pub simd fn Sheet.load(edit self, store: Store, records: Lanes<u32>) {
+  for first in 0..store.stride by block {
+    edit turned = @words[first..first + block]
+    for quarter in 0..4 {
+      var read = [[u32(0); block]; 16]
+      for k in 0..16 {
+        words = store.words[records[16 * quarter + k] * store.stride + first..][..block]
+        for word in 0..block { read[k][word] = words[word] }
+      }
+
+      for word in 0..block {
+        for k in 0..16 { turned[word][16 * quarter + k] = read[k][word] }
+      }
+    }
+  }
+}
+
+// Adds the chosen lanes' records to the store.
+pub simd fn Sheet.save(self, chosen: Mask, edit store: Store) {
+  (start, stride) = (store.size * store.stride, store.stride)
+  store.size += chosen.count_ones()
+  store.words.grow_to(store.size * stride + block, 0)
+
+  // The last block may run over into the next record, so it's written first.
+  for number in reverse 0..stride.ceil_div(block) {
+    turned = @words[number * block..][..block]
+    var records = [[u32(0); block]; lanes.count]
+    for k in 0..lanes.count {
+      for word in 0..block { records[k][word] = turned[word][k] }
+    }
+
+    var at = start + number * block
+    rows.each_bit(chosen, lane => {
+      edit words = store.words[at..][..block]
+      for word in 0..block { words[word] = records[lane][word] }
+      at += stride
+    })
+  }
+}
