@@ -9,7 +9,7 @@ fn bridges_of(half: [Row]) -> Bridges {
 }
 
 test "a bridge spans the entries that are joined further out" {
-  expect bridges_of(drawn(".....#.. ..#..#..").rows) == drawn(".....#..").rows[0]
+  expect bridges_of(drawn(".....#.. ..#..#..").rows) == drawn(".....#..").rows[0] << 1
   expect is_tangled(bridges_of(drawn("........ ..####.. ..#..#..").rows))
 }
 

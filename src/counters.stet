@@ -37,3 +37,49 @@ inline fn lane(counts: u64, x: Int) -> u64 {
 
   (counts >> (8 * x)) & 0xff
 }
+
+// A word has the counters of four tracks, with a byte for each. The run that's coming down from the
+// top is in a byte's low four bits, and the one that's coming up from the bottom is in its high
+// four.
+pub type End = Int where it == 0 or it == 4
+
+pub const top: End = 0
+pub const bottom: End = 4
+
+const each_track: u32 = 0x01_01_01_01
+
+pub inline fn run(word: u32, track: Int, end: End) -> u32 {
+  require 0 <= track < 4
+
+  (word >> (8 * track + end)) & 15
+}
+
+// At one end, a white square makes its track's run longer, and a black one ends it.
+pub inline fn extended(word: u32, squares: Row, end: End) -> u32 {
+  // No run disturbs another, unless it has reached 15, which no grid allows.
+  claim if every track in 0..4 { run(word, track, end) < 15 } {
+    every track in 0..4 {
+      run(result, track, 4 - end) == run(word, track, 4 - end)
+        and run(result, track, end)
+          == if is_white(squares, track) { run(word, track, end) + 1 } else { 0 }
+    }
+  } by bits
+
+  blacks = spread(squares) ^ each_track
+  (word +% (each_track <<% end)) & ~(((blacks <<% 4) -% blacks) <<% end)
+}
+
+// Sets the low bit of a track's byte if a black square ends a run there of at least this length.
+pub inline fn ending(word: u32, squares: Row, end: End, length: u32) -> u32 {
+  require 1 <= length <= 16
+  claim result & ~each_track == 0 and every track in 0..4 {
+    is_white(result, 8 * track)
+      == (not is_white(squares, track) and run(word, track, end) >= length)
+  } by bits
+
+  runs = (word >> end) & (15 * each_track)
+  ((runs + (16 - length) * each_track) >> 4) & ~spread(squares) & each_track
+}
+
+// Gives each of the first four squares a byte.
+pub inline fn spread(squares: Row) -> u32 { ((squares & 15) * 0x20_40_81) & each_track }

@@ -1,6 +1,6 @@
 // Records of bit fields, whose sizes depend on the request. They're stored one after another, and
 // turned on their side to be worked on, so that a word of 64 records is one array of lanes.
-import ./lanes { Lanes, Mask }
+import ./lanes { Lane, Lanes, Mask }
 import ./rows
 
 pub type Shift = Int where 0 <= it < 32
@@ -50,6 +50,24 @@ pub fn Sheet.new(layout: Layout) -> Sheet {
 pub inline fn Sheet.get(self, field: Field) -> Lanes<u32> {
   word = @words[field.word]
   lanes.of(k => (word[k] >> field.shift) & field.mask)
+}
+
+pub fn Sheet.get_one(self, field: Field, lane: Lane) -> u32 {
+  (@words[field.word][lane] >> field.shift) & field.mask
+}
+
+pub fn Sheet.clear(edit self) { @words.fill([0; lanes.count]) }
+
+// The sums have to fit in the field.
+pub inline fn Sheet.add(edit self, field: Field, amounts: Lanes<u32>) {
+  word = @words[field.word]
+  @words[field.word] = lanes.of(k => word[k] +% (amounts[k] <<% field.shift))
+}
+
+// No amount may be more than its lane has.
+pub inline fn Sheet.subtract(edit self, field: Field, amounts: Lanes<u32>) {
+  word = @words[field.word]
+  @words[field.word] = lanes.of(k => word[k] -% (amounts[k] <<% field.shift))
 }
 
 // The values have to fit in the field.

@@ -1,14 +1,18 @@
 // The order in which rows are filled, and all that can be worked out before the search begins.
 import ./columns { Column, Columns }
+import ./families { Families }
 import ./request { Request, Side, WordRange }
 import ./rows { Row, RowIndex }
 import ./tally { Tally }
+import ./tracks { Track }
 
 pub data Plan {
   width: Side,
   height: Side,
+  shortest: Side,
   words: WordRange,
   long: Int,
+  tracks: List<Track>,
   steps: List<Step>,
   menus: List<Menu>,
   empty_grid: Tally,
@@ -26,13 +30,16 @@ pub data Step {
   effects: List<Effect>,  // `Plan.effect` looks one up.
 }
 
+pub type RowCount = Int where 1 <= it <= 2
+
 pub type Twin = no_twin | copied | mirrored
 
 // The rows that a step may choose from. `choices[i]` describes the index's row i.
-pub data Menu { index: RowIndex, choices: List<Choice> }
+pub data Menu { index: RowIndex, choices: List<Choice>, families: Families }
 
 pub data Choice {
   row: Row,
+  family: u32,
   mirrored: Row,
   lengths: u32,  // Bit n is set if the row has an entry of length n.
   tally: Tally,  // This is what its across entries add, in place of an unfilled row's.
@@ -68,13 +75,25 @@ pub fn Plan.new(request: Request) -> Plan {
     empty_grid = empty_grid.plus(columns.outlook(Column { top: 0, gap: height, bottom: 0 }))
   }
 
-  menus = [legal, palindromes].map(listed => Menu {
-    index: RowIndex.new(listed),
-    choices: listed.map(row => choice_of(request, row, unfilled_row)),
+  menus = [legal, palindromes].map(listed => {
+    (sorted_into, numbers) = families.of_rows(request, listed)
+    choices =
+      List.filled_by(listed.size, at => choice_of(request, listed[at], numbers[at], unfilled_row))
+    Menu { index: RowIndex.new(listed), choices, families: sorted_into }
   })
 
   steps = list_steps(request, columns)
-  Plan { width, height, words: request.words, long: request.long, steps, menus, empty_grid }
+  Plan {
+    width,
+    height,
+    shortest: request.shortest,
+    words: request.words,
+    long: request.long,
+    tracks: tracks.list(width, request.symmetry),
+    steps,
+    menus,
+    empty_grid,
+  }
 }
 
 // Says whether any row that the search can choose has an entry of this length.
@@ -84,7 +103,12 @@ pub fn Plan.has_slot(self, length: Int) -> Bool {
   })
 }
 
-pub fn Step.row_count(self) -> Int {
+// Returns the lengths that the theme answers have.
+pub inline fn Plan.lengths(self) -> [Side] { @menus[0].families.lengths }
+
+pub fn Step.has_only_palindromes(self) -> Bool { @menu == palindrome }
+
+pub inline fn Step.row_count(self) -> RowCount {
   if @twin == :no_twin { 1 } else { 2 }
 }
 
@@ -93,14 +117,14 @@ pub inline fn Plan.effect(self, step: Step, near: Int, far: Int) -> read Effect 
   step.effects[near * (@height + 1) + far]
 }
 
-fn choice_of(request: Request, row: Row, unfilled_row: Tally) -> Choice {
+fn choice_of(request: Request, row: Row, family: u32, unfilled_row: Tally) -> Choice {
   var total = Tally().minus(unfilled_row), lengths = u32(0)
   rows.each_entry(row, (_, length) => {
     total = total.plus(tally.of_run(length, request.shortest, request.long))
     lengths |= u32(1) << length
   })
 
-  Choice { row, mirrored: rows.mirrored(row, request.size.width), lengths, tally: total }
+  Choice { row, family, mirrored: rows.mirrored(row, request.size.width), lengths, tally: total }
 }
 
 fn list_steps(request: Request, columns: Columns) -> List<Step> {

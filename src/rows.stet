@@ -25,9 +25,12 @@ pub inline fn each_bit(bits: u64, visit: fn(Int)) {
   }
 }
 
+// Returns the first square of each entry.
+pub inline fn starts(row: Row) -> Row { row & ~(row <<% 1) }
+
 // Calls visit with the first column and the length of each across entry, from left to right.
 pub inline fn each_entry(row: Row, visit: fn(Int, Int)) {
-  each_bit(row & ~(row <<% 1), x => visit(x, (~(row >> x)).trailing_zeros()))
+  each_bit(starts(row), x => visit(x, (~(row >> x)).trailing_zeros()))
 }
 
 // Lists the rows that have at least one entry, and none that's too short.

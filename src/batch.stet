@@ -1,0 +1,251 @@
+// Up to 64 partial grids that have all had the same steps, one in each lane.
+import ./bridges { Bridges }
+import ./counters
+import ./families
+import ./lanes { Lane, Lanes, Mask }
+import ./packed { Field, Layout, Sheet, Store }
+import ./passages
+import ./plan { Plan, Step }
+import ./request { Answer, max_side }
+import ./rows { Row }
+import ./themes { ThemeRows }
+import ./tracks
+
+// A move is the number of a choice on the step's menu, times four, plus one if answers go in that
+// row, and two if they go in its twin.
+pub type Move = u32
+
+// What a grid's record holds. The counts are of what's finished, and leave out any outlook.
+pub data Fields {
+  flaws: Field,
+  blocks: Field,
+  words: Field,
+  lone_answers: Field,
+  theme_rows: Field,
+  is_palindrome: Field,
+  unplaced_squares: Field,
+  unplaced: List<Field>,  // These count the answers of each of the families' lengths.
+  counters: List<Field>,
+  bridges: [Field; 2],  // The second is for the bottom half, if that's filled by steps of its own.
+  rows: List<Field>,    // There's one for each step but the last.
+}
+
+pub type Batch {
+  pub readonly fields: Fields,
+  pub readonly sheet: Sheet,
+  pub readonly depth: Size = 0,  // This is the number of steps that have been taken.
+  strides: List<Size>,           // This has the size of a record at each depth.
+  has_two_halves: Bool,          // If so, the steps take turns at the top and the bottom.
+  is_folded: Bool,               // If every row is a palindrome, only its left half is kept.
+}
+
+// The caller has checked that the answers could fit in a grid.
+pub fn Batch.new(plan: Plan, answers: [Answer]) -> Batch {
+  var layout = Layout.new()
+  area = u32(plan.width * plan.height)
+  word_count = plan.tracks.size.ceil_div(4)
+  counter_words = List.filled_by(word_count, _ => layout.add(u32.max_value()))
+  top = layout.add(bridges.largest(plan.width))
+  has_two_halves = plan.steps.any(step => step.inward == -1)
+  var fields = Fields {
+    counters: counter_words,
+    bridges: [top, if has_two_halves { layout.add(bridges.largest(plan.width)) } else { top }],
+    theme_rows: layout.add((u32(1) << plan.height) - 1),
+    // Each square has two passages at most, and each entry two squares at least.
+    flaws: layout.add(3 * area),
+    blocks: layout.add(area),
+    words: layout.add(area),
+    unplaced_squares: layout.add(u32(answers.sum(answer => answer.length()))),
+    lone_answers: layout.add(u32(answers.size)),
+    is_palindrome: layout.add(1),
+    unplaced: plan.lengths().map(length => layout.add(count_of(answers, length))),
+    rows: [],
+  }
+
+  is_folded = plan.steps.all(step => step.has_only_palindromes())
+  kept = if is_folded { (plan.width + 1) / 2 } else { plan.width }
+  var strides: List<Size> = [layout.word_count()]
+  for _ in 1..plan.steps.size {
+    fields.rows.push(layout.add((u32(1) << kept) - 1))
+    strides.push(layout.word_count())
+  }
+
+  Batch { fields, sheet: Sheet.new(layout), strides, has_two_halves, is_folded }
+}
+
+fn count_of(answers: [Answer], length: Int) -> u32 {
+  u32(answers.count(answer => answer.length() == length))
+}
+
+// Puts the empty grid in every lane.
+pub fn Batch.clear(edit self, plan: Plan, answers: [Answer]) {
+  @depth = 0
+  @sheet.clear()
+  @sheet.set(@fields.is_palindrome, [1; lanes.count])
+  letters = u32(answers.sum(answer => answer.length()))
+  @sheet.set(@fields.unplaced_squares, [letters; lanes.count])
+  for index, length in plan.lengths() {
+    @sheet.set(@fields.unplaced[index], [count_of(answers, length); lanes.count])
+  }
+}
+
+// Returns how many words a record needs after this many steps.
+pub fn Batch.stride(self, depth: Size) -> Size { @strides[depth] }
+
+// The store has grids that have had this many steps.
+pub fn Batch.load(edit self, store: Store, depth: Size, records: Lanes<u32>) {
+  @depth = depth
+  @sheet.load(store, records)
+}
+
+// Takes the next step, with each lane's own move.
+pub simd fn Batch.advance(edit self, plan: Plan, moves: Lanes<Move>) {
+  step = plan.steps[@depth]
+  menu = plan.menus[step.menu]
+  var row = [u32(0); lanes.count], family = [u32(0); lanes.count]
+  for k in 0..lanes.count {
+    choice = menu.choices[moves[k] >> 2]
+    (row[k], family[k]) = (choice.row, choice.family)
+  }
+
+  mirrored = lanes.of(k => rows.mirrored(row[k], plan.width))
+  (before, newest) = (@outside(plan, 2), @outside(plan, 1))
+  (times, white) = (u32(step.row_count()), rows.all_white(plan.width))
+  @sheet.add(@fields.blocks, lanes.of(k => times * u32((white & ~row[k]).count_ones())))
+  @sheet.add(@fields.words, lanes.of(k => {
+    times * u32(rows.starts(row[k]).count_ones() + (newest[k] & ~row[k]).count_ones())
+  }))
+
+  @sheet.add(
+    @fields.flaws,
+    lanes.of(k => times * u32(passages.added_by(before[k], newest[k], row[k]))),
+  )
+
+  side = @fields.bridges[Int(step.inward == -1)]
+  spans = @sheet.get(side)
+  @sheet.set(side, lanes.of(k => bridges.after(spans[k], newest[k], row[k])))
+  was_palindrome = @sheet.get(@fields.is_palindrome)
+  @sheet.set(@fields.is_palindrome, lanes.of(k => if row[k] == mirrored[k] {
+    was_palindrome[k]
+  } else {
+    0
+  }))
+
+  @extend_runs(plan, row, if step.inward == 1 { counters.top } else { counters.bottom })
+  if step.twin == :copied { @extend_runs(plan, row, counters.bottom) }
+  if step.twin == :mirrored { @extend_runs(plan, mirrored, counters.bottom) }
+  @place_answers(plan, moves, family)
+
+  kept = @fields.rows[@depth]
+  @sheet.set(kept, lanes.of(k => row[k] & kept.mask))
+  @depth += 1
+}
+
+// Puts a row at one end of the columns, and counts the long down entries that it finishes.
+inline fn Batch.extend_runs(edit self, plan: Plan, row: Lanes<Row>, end: counters.End) {
+  (long, present) = (u32(plan.long.clamp(1, 16)), (u32(1) << plan.tracks.size) - 1)
+  pairs = if plan.tracks[0].is_pair() { (u32(1) << (plan.width / 2)) - 1 } else { 0 }
+  var flaws = [u32(0); lanes.count]
+  for index, field in @fields.counters {
+    (word, shift) = (@sheet.get(field), 4 * index)
+    squares = lanes.of(k => (row[k] & present) >> shift)
+    @sheet.set(field, lanes.of(k => counters.extended(word[k], squares[k], end)))
+    twice = counters.spread(pairs >> shift)
+    flaws = lanes.of(k => {
+      ended = counters.ending(word[k], squares[k], end, long)
+      flaws[k] +% u32((ended | ((ended & twice) <<% 1)).count_ones())
+    })
+  }
+
+  @sheet.add(@fields.flaws, flaws)
+}
+
+// Each theme row takes every answer that it has a slot for, and its other long entries are flaws.
+inline fn Batch.place_answers(edit self, plan: Plan, moves: Lanes<Move>, family: Lanes<u32>) {
+  step = plan.steps[@depth]
+  all = plan.menus[step.menu].families.all
+  (own, twin) = (u32(1) << step.y, u32(1) << (plan.height - 1 - step.y))
+  @sheet.add(@fields.theme_rows, lanes.of(k => {
+    (if moves[k] & 1 != 0 { own } else { 0 }) | (if moves[k] & 2 != 0 { twin } else { 0 })
+  }))
+
+  var counts = lanes.of(k => all[family[k]].counts[0]), placed = Placed {}
+  times = u32(step.row_count())
+  long_entries = lanes.of(k => times * families.count_in(counts[k], 0))
+  for index, length in plan.lengths() {
+    position = index + 1
+    if position % 8 == 0 { counts = lanes.of(k => all[family[k]].counts[position / 8]) }
+    unplaced = @sheet.get(@fields.unplaced[index])
+    taken = lanes.of(k => {
+      min(unplaced[k], families.count_in(counts[k], position) * u32((moves[k] & 3).count_ones()))
+    })
+
+    @sheet.subtract(@fields.unplaced[index], taken)
+    placed.add(plan, step, length, taken, k => moves[k] & 3 == 3)
+  }
+
+  @sheet.add(@fields.flaws, lanes.of(k => long_entries[k] -% placed.long[k]))
+  @sheet.add(@fields.lone_answers, placed.lone)
+  @sheet.subtract(@fields.unplaced_squares, placed.squares)
+}
+
+// What the answers that one move places come to. Two rows have 50 squares, so these can't wrap.
+pub data Placed {
+  squares: Lanes<u32> = [0; lanes.count],
+  long: Lanes<u32> = [0; lanes.count],
+  lone: Lanes<u32> = [0; lanes.count],
+}
+
+// Adds the answers of one length. If they go in both rows, each second one is opposite the last.
+pub inline fn Placed.add(
+  edit self,
+  plan: Plan,
+  step: Step,
+  length: Int,
+  taken: Lanes<u32>,
+  is_in_both: fn(Lane) -> Bool,
+) {
+  letters = u32(length)
+  @squares = lanes.of(k => @squares[k] +% letters *% taken[k])
+  if length >= plan.long { @long = lanes.of(k => @long[k] +% taken[k]) }
+  if step.twin != :no_twin {
+    @lone = lanes.of(k => @lone[k] +% if is_in_both(k) { taken[k] & 1 } else { taken[k] })
+  }
+}
+
+// Returns the row that lies so far outside the next step's. Past the edge, rows are all black.
+pub inline fn Batch.outside(self, plan: Plan, distance: Int) -> Lanes<Row> {
+  steps_back = if @has_two_halves { 2 * distance } else { distance }
+  if steps_back > @depth { return [0; lanes.count] }
+  kept = @sheet.get(@fields.rows[@depth - steps_back])
+  if @is_folded { lanes.of(k => kept[k] | rows.mirrored(kept[k], plan.width)) } else { kept }
+}
+
+pub inline fn Batch.bridges(self, step: Step) -> Lanes<Bridges> {
+  @sheet.get(@fields.bridges[Int(step.inward == -1)])
+}
+
+// Returns a track's state, for the next step's tables.
+pub inline fn Batch.states(self, step: Step, track: Size) -> Lanes<u8> {
+  (word, shift) = (@sheet.get(@fields.counters[track / 4]), 8 * (track % 4))
+  runs = lanes.of(k => u8.wrap(word[k] >> shift))
+  lanes.of(k => tracks.state(step, runs[k] & 15, runs[k] >> 4))
+}
+
+// Returns one lane's rows, with this one added by the next step. The unfilled ones are all white,
+// so that a flood passes through them.
+pub fn Batch.rows_with(self, plan: Plan, lane: Lane, next: Row) -> [Row; max_side] {
+  var grid = [rows.all_white(plan.width); max_side]
+  for depth, step in plan.steps[..@depth + 1] {
+    var row = if depth == @depth { next } else { @sheet.get_one(@fields.rows[depth], lane) }
+    if @is_folded { row |= rows.mirrored(row, plan.width) }
+    grid[step.y] = row
+    match step.twin {
+      :no_twin => {}
+      :copied => grid[plan.height - 1 - step.y] = row
+      :mirrored => grid[plan.height - 1 - step.y] = rows.mirrored(row, plan.width)
+    }
+  }
+
+  grid
+}

@@ -1,0 +1,51 @@
+import random
+import ./grid { Grid }
+import ./request { GridSize, Request, Symmetry, WordRange }
+import ./themes { Unplaced }
+
+test "a lane's counts are those of its rows, read a square at a time" (seed: u32) {
+  var rng = random.new(seed)
+  request = Request {
+    size: GridSize { width: 2 + rng.below(12), height: 3 + rng.below(23) },
+    symmetry: Symmetry.all[rng.below(5)],
+    shortest: 2,
+    words: WordRange { fewest: 0, most: 999 },
+    answers: List.filled_by(rng.below(20), _ => Answer {
+      letters: List.filled(2 + rng.below(10), Char('A')),
+    }),
+    long: 2 + rng.below(15),
+  }
+
+  plan = Plan.new(request)
+  var batch = Batch.new(plan, request.answers), unplaced = Unplaced.of(request.answers)
+  batch.clear(plan, request.answers)
+  lane = rng.below(lanes.count)
+  var grid = Grid { width: plan.width, rows: List.filled(plan.height, 0) }, long_answers = 0
+  var passage_count = 0
+  for step in plan.steps[..plan.steps.size - 1] {
+    choices = plan.menus[step.menu].choices
+    moves = lanes.of(_ => u32(4 * rng.below(choices.size) + rng.below(2 * step.row_count())))
+    row = choices[moves[lane] >> 2].row
+    outside = [2, 1].map(distance => grid.rows.get(step.y - distance * step.inward) else 0)
+    passage_count += step.row_count() * passages.added_by(outside[0], outside[1], row)
+    grid.rows = copy batch.rows_with(plan, lane, row)[..plan.height]
+    batch.advance(plan, moves)
+    unplaced.place(plan, step, row, batch.sheet.get_one(batch.fields.theme_rows, lane), slot => {
+      long_answers += Int(slot.length >= request.long)
+    })
+  }
+
+  // An entry is finished unless it's in the last step's rows, or runs through them.
+  last = plan.steps[plan.steps.size - 1]
+  finished = grid.entries().filter(entry => {
+    bottom = if entry.direction == :down { entry.y + entry.length } else { entry.y + 1 }
+    bottom <= last.top_rows or entry.y >= plan.height - last.bottom_rows
+  })
+
+  (sheet, fields) = (batch.sheet, batch.fields)
+  expect sheet.get_one(fields.blocks, lane) == grid.block_count()
+  expect sheet.get_one(fields.words, lane) == finished.size
+  expect sheet.get_one(fields.flaws, lane)
+    == finished.count(entry => entry.length >= request.long) - long_answers + passage_count
+  expect sheet.get_one(fields.unplaced_squares, lane) == unplaced.squares
+}
