@@ -164,10 +164,7 @@ inline fn Batch.extend_runs(edit self, plan: Plan, row: Lanes<Row>, end: counter
 inline fn Batch.place_answers(edit self, plan: Plan, moves: Lanes<Move>, family: Lanes<u32>) {
   step = plan.steps[@depth]
   all = plan.menus[step.menu].families.all
-  (own, twin) = (u32(1) << step.y, u32(1) << (plan.height - 1 - step.y))
-  @sheet.add(@fields.theme_rows, lanes.of(k => {
-    (if moves[k] & 1 != 0 { own } else { 0 }) | (if moves[k] & 2 != 0 { twin } else { 0 })
-  }))
+  @sheet.add(@fields.theme_rows, lanes.of(k => step.theme_rows(plan.height, moves[k])))
 
   var counts = lanes.of(k => all[family[k]].counts[0]), placed = Placed {}
   times = u32(step.row_count())

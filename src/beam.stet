@@ -1,76 +1,216 @@
-// One beam search. Each step extends all the partial grids in the beam, and keeps the most
-// promising results.
+// One beam search. Each step extends all the partial grids in the beam, a batch at a time, and
+// keeps the most promising results.
+import ./batch { Batch, Move }
+import ./floods
 import ./guide { Guide, Weights }
-import ./partial { Move, Partial }
-import ./plan { Plan, Step }
-import ./request { Answer }
+import ./judge { Judge, Option, Verdicts }
+import ./lanes { Mask }
+import ./packed { Store }
+import ./passages
+import ./plan { Plan }
+import ./request { Answer, max_side }
 import ./rows { Row }
-import ./shortlist { Shortlist }
+import ./shortlist { Scored, Shortlist }
 import ./themes { ThemeRows }
+import ./tally
 
 pub data Pass {
   finished: List<Finished> = [],  // The cheapest is first.
   tried: Int = 0,
-  // This is the rest of its work, as the number of tries that would take as long.
+  // This is the rest of its effort, as a number of tries.
   overhead: Int = 0,
   had_room: Bool = true,  // If so, nothing that could cost less than the bound was left out.
 }
 
 pub data Finished { cost: Int, rows: List<Row>, theme_rows: ThemeRows }
 
-type Candidate { parent: u32, move: Move }
+// A grid in the beam is only built when its batch comes up. Until then it's a move from its parent.
+type Candidate { score: u32, parent: u32, move: Move }
+
+Candidate is Scored {
+  fn score(self) -> Int { @score }
+}
+
+type Ending { cost: Int, rows: [Row; max_side], theme_rows: ThemeRows }
+
+Ending is Scored {
+  fn score(self) -> Int { @cost }
+}
+
+// A beam's working memory, which serves one round after another.
+pub type Beam {
+  batch: Batch,
+  judge: Judge,
+  verdicts: Verdicts = Verdicts.new(),
+  options: List<Option> = [],
+  offers: List<Candidate> = [],
+  members: List<Candidate> = [],
+  shortlist: Shortlist<Candidate> = Shortlist.new(1),
+  endings: Shortlist<Ending> = Shortlist.new(1),
+  // Only the grids that offered a move are stored: those of the last step, and those of this one.
+  grandparents: Store = Store.new(),
+  parents: Store = Store.new(),
+}
+
+// A batch's verdicts are all held until its offers can be put in order. With more options than
+// this, it's taken in parts.
+const most_options = 1 << 14
+
+// The caller has checked that the answers could fit in a grid.
+pub fn Beam.new(plan: Plan, answers: [Answer]) -> Beam {
+  Beam { batch: Batch.new(plan, answers), judge: Judge.new(plan) }
+}
 
 // Looks for grids that cost less than the bound, with room for this many at each step.
-pub fn fill(plan: Plan, answers: [Answer], weights: Weights, room: Int, bound: Int) -> Pass {
-  var beam: List<Partial> = [Partial.empty(plan, answers)], pass = Pass {}
-  for step in plan.steps {
+pub fn Beam.fill(
+  edit self,
+  plan: Plan,
+  answers: [Answer],
+  weights: Weights,
+  room: Int,
+  bound: Int,
+) -> Pass {
+  var pass = Pass {}
+  @endings.reset(room)
+  for depth, step in plan.steps {
     guide = Guide.new(plan, step, answers, weights)
-    var shortlist = Shortlist.new<Candidate>(room)
-    pass.tried += extend(plan, step, guide, bound, beam, edit shortlist)
-    pass.overhead += beam.size * overhead_per_grid(plan, step)
-    best = shortlist.best()
-    if shortlist.cutoff is not none { pass.had_room = false }
-
-    beam = best.map(scored => beam[scored.item.parent].after(plan, step, scored.item.move))
-    if step.rows_left == 0 {
-      pass.finished = List.filled_by(beam.size, index => Finished {
-        cost: best[index].score,
-        rows: copy beam[index].grid_rows(plan),
-        theme_rows: beam[index].theme_rows,
-      })
+    swap(edit @parents, edit @grandparents)
+    @parents.reset(@batch.stride(depth))
+    @shortlist.reset(room)
+    size = if depth == 0 { 1 } else { @members.size }
+    for first in 0..size by lanes.count {
+      if depth == 0 { @batch.clear(plan, answers) } else { @build(plan, depth, first) }
+      present = lanes.first(min(size - first, lanes.count))
+      limit = min(bound, @endings.cutoff else bound)
+      @judge.prepare(plan, @batch, guide, limit)
+      pass.tried += @judge.count_tries(plan, step, present)
+      @extend(plan, guide, bound, present)
     }
+
+    pass.overhead += size * (20 + plan.menus[step.menu].choices.size / 64)
+    @shortlist.move_best(edit @members)
+    if @shortlist.cutoff is not none { pass.had_room = false }
   }
+
+  var best = List<Ending>()
+  @endings.move_best(edit best)
+  if @endings.cutoff is not none { pass.had_room = false }
+  pass.finished = best.map(last => {
+    Finished { cost: last.cost, rows: copy last.rows[..plan.height], theme_rows: last.theme_rows }
+  })
 
   pass
 }
 
-// A grid in the beam has to be built, and looked up in the index, even if no row then fits it.
-fn overhead_per_grid(plan: Plan, step: Step) -> Int { 20 + plan.menus[step.menu].choices.size / 64 }
+// Makes a batch of the members from this one on. If there are too few, the last is repeated.
+fn Beam.build(edit self, plan: Plan, depth: Size, first: Size) {
+  var parents = [u32(0); lanes.count], moves = [u32(0); lanes.count]
+  last = @members.size - 1
+  for k in 0..lanes.count {
+    member = @members[min(first + k, last)]
+    (parents[k], moves[k]) = (member.parent, member.move)
+    @grandparents.prefetch(@members[min(first + lanes.count + k, last)].parent)
+  }
 
-// Offers every move of every grid in the beam, and returns how many it tried. In the last step
-// there's nothing left to guess, so a score is a cost.
-simd fn extend(
-  plan: Plan,
-  step: Step,
-  guide: Guide,
-  bound: Int,
-  beam: [Partial],
-  edit shortlist: Shortlist<Candidate>,
-) -> Int {
-  var tried = 0
-  for parent, partial in beam {
-    tried += partial.each_move(plan, step, bound, move => {
-      var score = if step.rows_left == 0 { move.tally.cost } else { guide.score(move) }
-      if shortlist.cutoff is some(cutoff) and score >= cutoff { return }
-      if not partial.stays_connected(plan, step, move.row) { return }
-      if step.rows_left == 0 {
-        score = partial.final_cost(plan, step, move) else return
-        if score >= bound { return }
+  @batch.load(@grandparents, depth - 1, parents)
+  @batch.advance(plan, moves)
+}
+
+// Offers the chosen grids' moves: all those of one grid, in the menu's order, and then the next's.
+fn Beam.extend(edit self, plan: Plan, guide: Guide, bound: Int, chosen: Mask) {
+  step = plan.steps[@batch.depth]
+  @options.clear()
+  for number, choice in plan.menus[step.menu].choices {
+    @options.push(u32(2 * number))
+    if choice.family != choice.long_entries { @options.push(u32(2 * number + 1)) }
+  }
+
+  if @options.size > most_options and chosen.count_ones() > 1 {
+    half = chosen & ((u64(1) << (chosen.trailing_zeros() + chosen.count_ones() / 2)) - 1)
+    @extend(plan, guide, bound, half)
+    @extend(plan, guide, bound, chosen & ~half)
+    return
+  }
+
+  for start in 0..@options.size by most_options {
+    cutoff = u32(@shortlist.cutoff else u32.max_value())
+    @verdicts.clear()
+    options = @options[start..min(start + most_options, @options.size)]
+    @judge.weigh(plan, @batch, guide, options, chosen, cutoff, edit @verdicts)
+    if step.rows_left > 0 { @offer() } else { @finish(plan, bound) }
+  }
+}
+
+simd fn Beam.offer(edit self) {
+  var counts = [u16(0); lanes.count], fertile = u64(0)
+  for verdict in @verdicts.all() {
+    chosen = verdict.chosen
+
+    // There are under 2^16 verdicts.
+    counts = lanes.of(k => counts[k] +% u16(lanes.has(chosen, k)))
+    fertile |= chosen
+  }
+
+  if fertile == 0 { return }
+  var places = [u32(0); lanes.count], parents = [u32(0); lanes.count]
+  var total = u32(0), parent = u32(@parents.size)
+  for k in 0..lanes.count {
+    (places[k], parents[k]) = (total, parent)
+    total += u32(counts[k])
+    parent += u32(counts[k] != 0)
+  }
+
+  @batch.sheet.save(fertile, edit @parents)
+  @offers.grow_to(total, Candidate { score: 0, parent: 0, move: 0 })
+  for verdict in @verdicts.all() {
+    rows.each_bit(verdict.chosen, lane => {
+      @offers[places[lane]] = Candidate {
+        score: verdict.scores[lane],
+        parent: parents[lane],
+        move: verdict.move,
       }
 
-      shortlist.offer(score, Candidate { parent: u32(parent), move })
+      places[lane] += 1
     })
   }
 
-  tried
+  @shortlist.offer_all(@offers[..total])
+}
+
+// Offers the grids that the last step makes, at their exact costs.
+fn Beam.finish(edit self, plan: Plan, bound: Int) {
+  step = plan.steps[@batch.depth]
+  var fertile = u64(0)
+  for verdict in @verdicts.all() { fertile |= verdict.chosen }
+  rows.each_bit(fertile, lane => {
+    for verdict in @verdicts.all() {
+      if not lanes.has(verdict.chosen, lane) { continue }
+      cost = @judge.last_cost(plan, step, verdict, lane)
+      if @endings.cutoff is some(cutoff) and cost >= cutoff { continue }
+
+      grid = @batch.rows_with(plan, lane, plan.menus[step.menu].choices[verdict.move >> 2].row)
+      extra = cost_of_meeting(plan, grid[..plan.height]) else continue
+      theme_rows = @batch.sheet.get_one(@batch.fields.theme_rows, lane)
+        | step.theme_rows(plan.height, verdict.move)
+      if cost + extra < bound {
+        @endings.offer(Ending { cost: cost + extra, rows: grid, theme_rows })
+      }
+    }
+  })
+}
+
+// Returns the cost of the passages that no step could see, or none if the grid isn't connected, or
+// has an edge that's all black.
+fn cost_of_meeting(plan: Plan, grid: [Row]) -> Int? {
+  var used_columns = u32(0)
+  for row in grid { used_columns |= row }
+  if used_columns != rows.all_white(plan.width) or not floods.is_connected(grid) { return none }
+
+  seen = plan.steps.sum(step => {
+    before = grid.get(step.y - 2 * step.inward) else 0
+    newest = grid.get(step.y - step.inward) else 0
+    step.row_count() * passages.added_by(before, newest, grid[step.y])
+  })
+
+  tally.flaw_cost * (passages.count(grid) - seen)
 }

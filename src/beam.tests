@@ -1,4 +1,7 @@
 import random
+import ./drawing { drawn, lines_of }
+import ./grid { Grid }
+import ./model { Drawing }
 import ./plain_beam
 import ./request { GridSize, Request, Symmetry, WordRange }
 import ./tally
@@ -18,12 +21,13 @@ fn request_of(width: Int, height: Int, symmetry: Symmetry, lengths: [Int]) -> Re
 // Compares the two searches with no bound, and then with one that a grid they found just misses.
 fn expect_same_as_plain(request: Request, weights: Weights, room: Int) {
   plan = Plan.new(request)
+  var beam = Beam.new(plan, request.answers)
   unbounded = plain_beam.fill(request, weights, room, no_bound)
-  expect fill(plan, request.answers, weights, room, no_bound) == unbounded
+  expect beam.fill(plan, request.answers, weights, room, no_bound) == unbounded
 
   bound = unbounded.finished.get(unbounded.finished.size / 2)?.cost else (2 * tally.flaw_cost)
   bounded = plain_beam.fill(request, weights, room, bound)
-  expect fill(plan, request.answers, weights, room, bound) == bounded
+  expect beam.fill(plan, request.answers, weights, room, bound) == bounded
 }
 
 test "it's the same as the plain search on real requests" {
@@ -65,4 +69,34 @@ test "it's the same as the plain search on generated requests" (seed: u32) {
 
   weights = guide.vary_weights(edit rng, [0, 0, 3, 5000][rng.below(4)])[rng.below(4)]
   expect_same_as_plain(request, weights, [1, 8, 32, 100][rng.below(4)])
+}
+
+fn plain_cost(drawing: Drawing, long: Int) -> Int {
+  grid = drawn(drawing.join(" "))
+  flaws = model.entry_lengths(drawing).count(length => length >= long) + grid.narrow_passages()
+  flaws * tally.flaw_cost + grid.block_count() * tally.block_cost
+}
+
+test "the moves lead to every legal grid and to no other, each at its true cost" {
+  (width, height, shortest) = each((2, 2, 2), (4, 5, 2), (5, 4, 2), (7, 3, 3), (5, 5, 3), (4, 8, 3))
+  request = Request {
+    size: GridSize { width, height },
+    symmetry: each(Symmetry.all),
+    shortest,
+    words: each(WordRange { fewest: 0, most: 99 }, WordRange { fewest: 10, most: 10 }),
+    long: 4,
+  }
+
+  plan = Plan.new(request)
+  expected = model.legal_drawings(request).map(drawing => {
+    (model.canonical(drawing), plain_cost(drawing, request.long))
+  })
+
+  var rng = random.new(0), beam = Beam.new(plan, [])
+  pass = beam.fill(plan, [], guide.vary_weights(edit rng, 0)[0], 1 << 17, no_bound)
+  found = pass.finished.map(last => {
+    (model.canonical(lines_of(Grid { width, rows: last.rows })), last.cost)
+  })
+
+  expect Set.of(found) == Set.of(expected)
 }

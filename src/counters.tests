@@ -1,10 +1,18 @@
-test "each counter has the number of white squares since its last black one" (grid: [u32; 25]) {
-  var counters = Counters.new(), expected = [0; 32]
-  for blocks in grid {
-    counters.advance(~blocks)
-    for x in 0..32 {
-      expected[x] = if (blocks >> x) & 1 == 1 { 0 } else { expected[x] + 1 }
-      expect counters.get(x) == expected[x]
+test "each counter has the number of white squares since its last black one" (grid: [u8; 12]) {
+  var word = u32(0), expected = [[u32(0); 4]; 2]
+  for squares in grid {
+    for index, end in [top, bottom] {
+      row = u32(squares) >> end
+      word = extended(word, row, end)
+      for track in 0..4 {
+        expected[index][track] = if (row >> track) & 1 == 1 {
+          expected[index][track] + 1
+        } else {
+          0
+        }
+
+        expect run(word, track, end) == expected[index][track]
+      }
     }
   }
 }

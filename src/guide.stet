@@ -3,11 +3,10 @@
 //
 // A guess only decides what stays in a full beam, so a bad one can't make a pattern wrong.
 import random
-import ./partial { Move }
 import ./pattern { theme_margin }
 import ./plan { Plan, Step }
 import ./request { Answer }
-import ./tally { Tally }
+import ./tally { ShortCost, Tally }
 
 // What each kind of trouble is worth, in black squares.
 pub data Weights {
@@ -24,6 +23,8 @@ const styles = [
   Weights { flaw: 8.0, crowding: 3.0, drift: 1.5, lateness: 1.0 },
   Weights { flaw: 4.0, crowding: 1.5, drift: 0.2, lateness: 0.5 },
 ]
+
+pub const style_count = styles.size
 
 // Returns each style with its weights moved a little, so that no round repeats an earlier one.
 //
@@ -78,17 +79,33 @@ pub fn Guide.new(plan: Plan, step: Step, answers: [Answer], weights: Weights) ->
   }
 }
 
+pub inline fn Guide.drift(self, fewest_words: i32, most_words: i32) -> F32 {
+  (fewest, spread) = (F32(fewest_words), F32(most_words -% fewest_words))
+  drift = max(max(-@low_pace.lead(fewest, spread), @high_pace.lead(fewest, spread)), 0.0)
+  drift * drift * @weights.drift
+}
+
+pub inline fn Guide.lateness(self, unplaced_squares: u16) -> F32 {
+  max(F32(unplaced_squares) - @unplaced_allowance, 0.0) * @weights.lateness
+}
+
 // Lower is better.
-pub inline fn Guide.score(self, move: Move) -> Int {
-  rank = tally.rank_of(move.tally.cost)
-  drift = max(max(-@low_pace.lead(move.tally), @high_pace.lead(move.tally)), 0.0)
-  lateness = max(F32(move.unplaced_squares) - @unplaced_allowance, 0.0)
-  score = F32(rank.blocks)
-    + F32(rank.flaws) * @weights.flaw
-    + F32(rank.crowding) * @weights.crowding
-    + drift * drift * @weights.drift
-    + lateness * @weights.lateness
-  (score * resolution).to_int_clamped(0, 1 << 40)
+pub inline fn Guide.score(self, cost: ShortCost, drift: F32, lateness: F32) -> u32 {
+  (flaws, crowding, blocks) = tally.short_rank(cost)
+  score_of(
+    F32(blocks) + F32(flaws) * @weights.flaw + F32(crowding) * @weights.crowding + drift + lateness
+  )
+}
+
+// Scores go up to 2^40. Every float from 2^24 on is a whole number, so they're just counted from
+// there.
+const dense: F32 = 16_777_216.0
+const highest: F32 = 1_099_511_627_776.0
+
+inline fn score_of(blocks: F32) -> u32 {
+  score = blocks * resolution
+  whole = u32(score.to_int_clamped(0, 1 << 24))
+  if score < dense { whole } else { min(score, highest).bits() -% dense.bits() +% whole }
 }
 
 fn Pace.new(empty_grid: Tally, words: Int) -> Pace {
@@ -97,6 +114,4 @@ fn Pace.new(empty_grid: Tally, words: Int) -> Pace {
 }
 
 // Returns how many words ahead of this pace a grid is.
-inline fn Pace.lead(self, grid: Tally) -> F32 {
-  F32(grid.fewest_words()) + F32(grid.most_words() - grid.fewest_words()) * @share - @words
-}
+inline fn Pace.lead(self, fewest: F32, spread: F32) -> F32 { fewest + spread * @share - @words }

@@ -14,6 +14,30 @@ pub inline fn added_by(before: Row, row: Row, next: Row) -> Int {
   across.count_ones() + down.count_ones() + diagonal.count_ones()
 }
 
+// No legal row has an entry of one square. For such rows, what `next` adds depends only on where
+// its entries start and end, and on three masks that are the same for every choice of it.
+pub inline fn made_by(beside: Row, at_start: Row, at_end: Row, next: Row) -> u32 {
+  at_edges = (at_start & rows.starts(next)) | (at_end & ends(next))
+  u32((beside & ~pairs(next)).count_ones() + at_edges.count_ones())
+}
+
+// These squares start a passage unless the next row has two white squares from there.
+pub inline fn pinched_beside(before: Row, row: Row) -> Row { pairs(row) & ~pairs(before & row) }
+
+// There's a passage if an entry of the next row starts at one of these squares.
+pub inline fn pinched_at_start(before: Row, row: Row) -> Row {
+  open = pairs(before & row)
+  ends(row) | ((open <<% 1) & ~open & pairs(row))
+}
+
+// There's a passage if an entry of the next row ends at one of these squares.
+pub inline fn pinched_at_end(before: Row, row: Row) -> Row {
+  open = pairs(before & row)
+  rows.starts(row) | (open & ~(open <<% 1) & (row <<% 1))
+}
+
+inline fn ends(row: Row) -> Row { row & ~(row >> 1) }
+
 pub fn count(grid: [Row]) -> Int {
   var total = 0, before = u32(0), row = u32(0)
   for next in grid {

@@ -12,3 +12,16 @@ test "so does a wide one, from either end" (masks: [(u32, u32); 5]) {
   expect count(grid.rows) == grid.narrow_passages()
   expect count(grid.rows.reversed()) == grid.narrow_passages()
 }
+
+test "the three masks give the same count, for rows with no entry of one square" {
+  legal = rows.legal_rows(6, 2) + [0]
+  for before in legal {
+    for row in legal {
+      beside = pinched_beside(before, row)
+      (at_start, at_end) = (pinched_at_start(before, row), pinched_at_end(before, row))
+      for next in legal {
+        expect made_by(beside, at_start, at_end, next) == added_by(before, row, next)
+      }
+    }
+  }
+}

@@ -2,9 +2,10 @@
 import ./columns { Column, Columns }
 import ./families { Families }
 import ./request { Request, Side, WordRange }
-import ./rows { Row, RowIndex }
+import ./rows { Row }
 import ./tally { Tally }
-import ./tracks { Track }
+import ./themes { ThemeRows }
+import ./tracks { OutlookTable, Track }
 
 pub data Plan {
   width: Side,
@@ -15,6 +16,7 @@ pub data Plan {
   tracks: List<Track>,
   steps: List<Step>,
   menus: List<Menu>,
+  unfilled_row: Tally,
   empty_grid: Tally,
 }
 
@@ -27,33 +29,23 @@ pub data Step {
   bottom_rows: Int,
   rows_left: Int,
   menu: Int,
-  effects: List<Effect>,  // `Plan.effect` looks one up.
+  // The first is for a single column, and the second for a pair.
+  outlooks: List<OutlookTable> = [],
 }
 
 pub type RowCount = Int where 1 <= it <= 2
 
 pub type Twin = no_twin | copied | mirrored
 
-// The rows that a step may choose from. `choices[i]` describes the index's row i.
-pub data Menu { index: RowIndex, choices: List<Choice>, families: Families }
-
-pub data Choice {
-  row: Row,
-  family: u32,
-  mirrored: Row,
-  lengths: u32,  // Bit n is set if the row has an entry of length n.
-  tally: Tally,  // This is what its across entries add, in place of an unfilled row's.
+// The rows that a step may choose from.
+pub data Menu {
+  choices: List<Choice>,
+  families: Families,
+  lengths: u32,  // Bit n is set if a row has an entry of length n.
 }
 
-// What a step does to a column's outlook. A row's tally starts from `if_white` in every column, and
-// then only its few black squares need a visit.
-pub data Effect {
-  may_be_white: Bool = false,
-  may_be_black: Bool = false,
-  if_white: Tally = Tally(),
-  // The second is for a black square that has another at the same distance from the row's far end.
-  extra_if_black: [Tally; 2] = [Tally(); 2],
-}
+// If a row is given no answers, it counts as one of the family whose number is its long entries.
+pub data Choice { row: Row, family: u16, long_entries: u16 }
 
 const any_row = 0
 const palindrome = 1
@@ -61,7 +53,7 @@ const palindrome = 1
 pub fn Plan.new(request: Request) -> Plan {
   (width, height) = (request.size.width, request.size.height)
 
-  // In this order, the loop over a row's black squares runs a predictable number of times.
+  // This order settles ties, in favor of the rows with fewer black squares.
   var legal = rows.legal_rows(width, request.shortest)
   legal.sort_by_int(row => -row.count_ones())
   palindromes = legal.filter(row => row == rows.mirrored(row, width))
@@ -75,13 +67,7 @@ pub fn Plan.new(request: Request) -> Plan {
     empty_grid = empty_grid.plus(columns.outlook(Column { top: 0, gap: height, bottom: 0 }))
   }
 
-  menus = [legal, palindromes].map(listed => {
-    (sorted_into, numbers) = families.of_rows(request, listed)
-    choices =
-      List.filled_by(listed.size, at => choice_of(request, listed[at], numbers[at], unfilled_row))
-    Menu { index: RowIndex.new(listed), choices, families: sorted_into }
-  })
-
+  menus = [legal, palindromes].map(listed => menu_of(request, listed))
   steps = list_steps(request, columns)
   Plan {
     width,
@@ -92,15 +78,14 @@ pub fn Plan.new(request: Request) -> Plan {
     tracks: tracks.list(width, request.symmetry),
     steps,
     menus,
+    unfilled_row,
     empty_grid,
   }
 }
 
 // Says whether any row that the search can choose has an entry of this length.
 pub fn Plan.has_slot(self, length: Int) -> Bool {
-  length <= @width and @steps.any(step => {
-    @menus[step.menu].choices.any(choice => (choice.lengths >> length) & 1 == 1)
-  })
+  length <= @width and @steps.any(step => (@menus[step.menu].lengths >> length) & 1 == 1)
 }
 
 // Returns the lengths that the theme answers have.
@@ -112,19 +97,30 @@ pub inline fn Step.row_count(self) -> RowCount {
   if @twin == :no_twin { 1 } else { 2 }
 }
 
-// `near` is the column's run on the step's side of the gap, and `far` is the one on the other side.
-pub inline fn Plan.effect(self, step: Step, near: Int, far: Int) -> read Effect {
-  step.effects[near * (@height + 1) + far]
+// The last two bits of a move say which of the step's rows hold answers. This returns the range of
+// them for a row that holds none, or for one that does.
+pub inline fn Step.ways_to_place(self, is_themed: Bool) -> (Int, Int) {
+  if is_themed { (1, 2 * @row_count()) } else { (0, 1) }
 }
 
-fn choice_of(request: Request, row: Row, family: u32, unfilled_row: Tally) -> Choice {
-  var total = Tally().minus(unfilled_row), lengths = u32(0)
-  rows.each_entry(row, (_, length) => {
-    total = total.plus(tally.of_run(length, request.shortest, request.long))
-    lengths |= u32(1) << length
+pub inline fn Step.theme_rows(self, height: Side, move: u32) -> ThemeRows {
+  ((move & 1) <<% @y) | (((move >> 1) & 1) <<% (height - 1 - @y))
+}
+
+fn menu_of(request: Request, listed: [Row]) -> Menu {
+  (sorted_into, numbers) = families.of_rows(request, listed)
+  var lengths = u32(0)
+  for row in listed {
+    rows.each_entry(row, (_, length) => { lengths |= u32(1) << length })
+  }
+
+  choices = List.filled_by(listed.size, at => Choice {
+    row: listed[at],
+    family: u16(numbers[at]),
+    long_entries: u16(sorted_into.all[numbers[at]].long_entries()),
   })
 
-  Choice { row, family, mirrored: rows.mirrored(row, request.size.width), lengths, tally: total }
+  Menu { choices, families: sorted_into, lengths }
 }
 
 fn list_steps(request: Request, columns: Columns) -> List<Step> {
@@ -145,43 +141,13 @@ fn list_steps(request: Request, columns: Columns) -> List<Step> {
 
     filled = height - gap
     (y, inward) = if filled % 2 == 0 { (filled / 2, 1) } else { (height - 1 - filled / 2, -1) }
-    effects = List.filled_by((height + 1).pow(2), index => {
-      column = Column { top: index / (height + 1), gap, bottom: index % (height + 1) }
-      if column.top + column.bottom > filled { Effect {} } else { effect_on(columns, column, twin) }
-    })
-
     gap -= if twin == :no_twin { 1 } else { 2 }
     (top_rows, bottom_rows) = ((filled + 1) / 2, filled / 2)
-    steps.push(Step { y, inward, twin, top_rows, bottom_rows, rows_left: gap, menu, effects })
+    var step = Step { y, inward, twin, top_rows, bottom_rows, rows_left: gap, menu }
+    step.outlooks =
+      [false, true].map(is_pair => tracks.table_of(tracks.outlooks(columns, step, is_pair)))
+    steps.push(step)
   }
 
   steps
-}
-
-// A column reads the same from either end, so this takes the step's side to be the top.
-fn effect_on(columns: Columns, column: Column, twin: Twin) -> Effect {
-  (white, black) = if twin == :no_twin {
-    (columns.after(column, :white, :unchanged), columns.after(column, :black, :unchanged))
-  } else {
-    (columns.after(column, :white, :white), columns.after(column, :black, :black))
-  }
-
-  extra = black.minus(white)
-  var effect = Effect {
-    may_be_white: white.is_possible(),
-    may_be_black: black.is_possible(),
-    if_white: white.minus(columns.outlook(column)),
-    extra_if_black: [extra, extra],
-  }
-
-  if twin == :mirrored {
-    // A lone black square's twin lands in the opposite column. That's this one upside down, so the
-    // same thing happens to it.
-    lone = columns.after(column, :black, :white)
-    effect.extra_if_black[0] = lone.minus(white).plus(lone.minus(white))
-    effect.may_be_black = effect.may_be_black or lone.is_possible()
-    effect.may_be_white = effect.may_be_white or columns.after(column, :white, :black).is_possible()
-  }
-
-  effect
 }

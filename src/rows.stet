@@ -1,5 +1,5 @@
-// Rows as bitmasks, and an index of all the legal ones.
-import ./request { Length, Side, max_side }
+// Rows as bitmasks, and the list of all the legal ones.
+import ./request { Length, Side }
 
 // Bit x is set if the square in column x is white.
 pub type Row = u32
@@ -50,32 +50,4 @@ pub fn legal_rows(width: Side, shortest: Length) -> List<Row> {
   }
 
   prefixes[width + 1].filter(row => row != 0)
-}
-
-// An index of a list of rows, which tests 64 of them at a time.
-pub type RowIndex { groups: List<Group> }
-
-// Bit i stands for the group's row i. Only the last group has any that aren't present.
-type Group { present: u64 = 0, white_in: [u64; max_side] = [0; max_side] }
-
-pub fn RowIndex.new(rows: [Row]) -> RowIndex {
-  var groups = List.filled(rows.size.ceil_div(64), Group {})
-  for index, row in rows {
-    edit group = groups[index / 64]
-    bit = u64(1) << (index % 64)
-    group.present |= bit
-    each_bit(row, x => { group.white_in[x] |= bit })
-  }
-
-  RowIndex { groups }
-}
-
-// Calls visit with the index of each row that has all of these white squares and black squares.
-pub inline fn RowIndex.each_match(self, white: Row, black: Row, visit: fn(Int)) {
-  for number, group in @groups {
-    var matches = group.present
-    each_bit(white, x => { matches &= group.white_in[x] })
-    each_bit(black, x => { matches &= ~group.white_in[x] })
-    each_bit(matches, offset => visit(64 * number + offset))
-  }
 }

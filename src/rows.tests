@@ -20,13 +20,3 @@ test "the legal rows are those that are found by trying every mask" {
 
   expect legal_rows(width, shortest).sorted() == expected
 }
-
-test "the index finds the same rows as a filter" (white: u16, black: u16) {
-  // With fewer bits in each mask, more rows match.
-  (whites, blacks) = (u32(white & (black >> 3)) & 0xfff, u32(black & (white >> 2)) & 0xfff)
-  legal = legal_rows(12, 3)
-  index = RowIndex.new(legal)
-  var found = List<Row>()
-  index.each_match(whites, blacks, at => found.push(legal[at]))
-  expect found == legal.filter(row => row & whites == whites and row & blacks == 0)
-}

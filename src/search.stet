@@ -3,7 +3,7 @@
 // widen until one has room for everything that could beat the leaders, or the effort is spent.
 import parallel
 import random
-import ./beam { Finished }
+import ./beam { Beam, Finished, Pass }
 import ./grid { Grid }
 import ./guide
 import ./leaders { Leaders }
@@ -37,14 +37,17 @@ pub fn run(request: Request, count: Int, effort: Int) -> Outcome {
   // The seed is fixed, so a request gets the same patterns every time, on any number of cores.
   var rng = random.new(0)
   var leaders = Leaders.new(plan.width, count)
+  var beams = List.filled_by(guide.style_count, _ => Beam.new(plan, request.answers))
   var room = narrowest_beam
   var tried = 0
   var spent = 0
   var empty_rounds = 0
   loop {
     bound = leaders.bound()
-    passes = parallel.map(guide.vary_weights(edit rng, empty_rounds), weights => {
-      beam.fill(plan, request.answers, weights, room, bound)
+    weights = guide.vary_weights(edit rng, empty_rounds)
+    var passes = List.filled(weights.size, Pass {})
+    parallel.each_index(weights.size, index => {
+      passes[index] = beams[index].fill(plan, request.answers, weights[index], room, bound)
     })
 
     round = passes.sum(pass => pass.tried + pass.overhead)

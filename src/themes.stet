@@ -23,13 +23,6 @@ pub fn Unplaced.of(answers: [Answer]) -> Unplaced {
   unplaced
 }
 
-// Bit n is set if an answer of length n still needs a slot.
-pub fn Unplaced.lengths(self) -> u32 {
-  var lengths = u32(0)
-  for length, count in @counts { lengths |= u32(count > 0) << length }
-  lengths
-}
-
 // Places all the answers that fit in those of the step's rows that are theme rows, and visits their
 // slots. A slot's twin is filled straight after it, so equal answers end up opposite each other.
 pub inline fn Unplaced.place(

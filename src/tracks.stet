@@ -1,7 +1,7 @@
 // A track is a column, along with the opposite one if the symmetry ties the two together. The
 // search keeps one counter for each track, and looks up what a row does to it in a small table.
 import ./columns { Column, Columns, Square }
-import ./lanes { Lanes }
+import ./lanes { Lanes, Mask }
 import ./plan { Step }
 import ./request { Side, Symmetry }
 import ./rows { Row }
@@ -95,4 +95,54 @@ pub inline fn Table.look_up<n>(self, states: Lanes<u8>) -> [Lanes<u8>; n] {
   }
 
   found
+}
+
+// For each kind of squares, this has an outlook's flaws, black squares, and fewest and most words.
+pub type OutlookTable = Table<16>
+
+// An impossible outlook has this many flaws.
+const ruled_out = 255
+
+pub fn table_of(outlooks: [[Tally; 4]]) -> OutlookTable {
+  Table.new(outlooks.map(after => {
+    var entry = [u8(0); 16]
+    for squares, outlook in after {
+      entry[squares] = ruled_out
+      if not outlook.is_possible() { continue }
+      rank = tally.rank_of(outlook.cost)
+      entry[squares] = u8(rank.flaws)
+      entry[4 + squares] = u8(rank.blocks)
+      entry[8 + squares] = u8(outlook.fewest_words())
+      entry[12 + squares] = u8(outlook.most_words())
+    }
+
+    entry
+  }))
+}
+
+// One track's outlooks, in each lane.
+pub type Outlooks {
+  fields: [Lanes<u8>; 16] = [[0; lanes.count]; 16],
+  pub readonly possible: [Mask; 4] = [0; 4],
+}
+
+pub fn Outlooks.new() -> Outlooks { Outlooks {} }
+
+pub inline fn Outlooks.look_up(edit self, table: OutlookTable, states: Lanes<u8>) {
+  found = table.look_up(states)
+  for field in 0..16 { @fields[field] = found[field] }
+  for squares in 0..4 {
+    @possible[squares] = lanes.mask_of(k => found[squares][k] != ruled_out)
+  }
+}
+
+pub inline fn Outlooks.flaws(self, squares: Squares) -> read Lanes<u8> { @fields[squares] }
+pub inline fn Outlooks.blocks(self, squares: Squares) -> read Lanes<u8> { @fields[4 + squares] }
+
+pub inline fn Outlooks.fewest_words(self, squares: Squares) -> read Lanes<u8> {
+  @fields[8 + squares]
+}
+
+pub inline fn Outlooks.most_words(self, squares: Squares) -> read Lanes<u8> {
+  @fields[12 + squares]
 }
