@@ -1,0 +1,40 @@
+import ./plan { Plan }
+import ./request { Answer, GridSize, Request, Symmetry, WordRange }
+
+// Lists the options below a node, each with the row that its path spells.
+fn options_below(trie: Trie, plan: Plan, node: Node, level: Size, row: Row) -> List<(Option, Row)> {
+  if level == plan.tracks.size { return [(node.option(), row)] }
+  track = plan.tracks[level]
+  trie.levels[level][node.first_child()..][..node.child_count()].flat_map(child => {
+    squares = u32(child.squares())
+    longer = row | ((squares & 1) << track.left) | ((squares >> 1) << track.right)
+    expect child.left_border() == ((longer << 1) >> track.left) & 3
+    if track.is_pair() { expect child.right_border() == (longer >> track.right) & 3 }
+    options_below(trie, plan, child, level + 1, longer)
+  })
+}
+
+test "each option is at the end of one path, which starts at its family and spells its row" {
+  plan = Plan.new(Request {
+    size: GridSize { width: each(2, 10, 11), height: 4 },
+    symmetry: each(Symmetry.all),
+    shortest: 2,
+    words: WordRange { fewest: 0, most: 99 },
+    answers: [2, 5].map(length => Answer { letters: List.filled(length, Char('A')) }),
+  })
+
+  menu = plan.menus[plan.steps[0].menu]
+  trie = Trie.new(menu.choices, menu.families.all.size, plan.tracks)
+  for family, root in trie.roots {
+    var expected = List<(Option, Row)>()
+    for number, choice in menu.choices {
+      if choice.long_entries == family {
+        expected.push((u32(2 * number), choice.row))
+      } else if choice.family == family {
+        expected.push((u32(2 * number + 1), choice.row))
+      }
+    }
+
+    expect options_below(trie, plan, root, 0, 0).sorted() == expected
+  }
+}
