@@ -36,7 +36,6 @@ pub type Batch {
   pub readonly depth: Size = 0,  // This is the number of steps that have been taken.
   strides: List<Size>,           // This has the size of a record at each depth.
   has_two_halves: Bool,          // If so, the steps take turns at the top and the bottom.
-  is_folded: Bool,               // If every row is a palindrome, only its left half is kept.
 }
 
 // The caller has checked that the answers could fit in a grid.
@@ -62,15 +61,15 @@ pub fn Batch.new(plan: Plan, answers: [Answer]) -> Batch {
     rows: [],
   }
 
-  is_folded = plan.steps.all(step => step.has_only_palindromes())
-  kept = if is_folded { (plan.width + 1) / 2 } else { plan.width }
+  // If every row is a palindrome, only its left half is kept.
+  kept = if plan.has_only_palindromes { (plan.width + 1) / 2 } else { plan.width }
   var strides: List<Size> = [layout.word_count()]
   for _ in 1..plan.steps.size {
     fields.rows.push(layout.add((u32(1) << kept) - 1))
     strides.push(layout.word_count())
   }
 
-  Batch { fields, sheet: Sheet.new(layout), strides, has_two_halves, is_folded }
+  Batch { fields, sheet: Sheet.new(layout), strides, has_two_halves }
 }
 
 fn count_of(answers: [Answer], length: Int) -> u32 {
@@ -215,7 +214,11 @@ pub inline fn Batch.outside(self, plan: Plan, distance: Int) -> Lanes<Row> {
   steps_back = if @has_two_halves { 2 * distance } else { distance }
   if steps_back > @depth { return [0; lanes.count] }
   kept = @sheet.get(@fields.rows[@depth - steps_back])
-  if @is_folded { lanes.of(k => kept[k] | rows.mirrored(kept[k], plan.width)) } else { kept }
+  if plan.has_only_palindromes {
+    lanes.of(k => kept[k] | rows.mirrored(kept[k], plan.width))
+  } else {
+    kept
+  }
 }
 
 pub inline fn Batch.bridges(self, step: Step) -> Lanes<Bridges> {
@@ -235,7 +238,7 @@ pub fn Batch.rows_with(self, plan: Plan, lane: Lane, next: Row) -> [Row; max_sid
   var grid = [rows.all_white(plan.width); max_side]
   for depth, step in plan.steps[..@depth + 1] {
     var row = if depth == @depth { next } else { @sheet.get_one(@fields.rows[depth], lane) }
-    if @is_folded { row |= rows.mirrored(row, plan.width) }
+    if plan.has_only_palindromes { row |= rows.mirrored(row, plan.width) }
     grid[step.y] = row
     match step.twin {
       :no_twin => {}

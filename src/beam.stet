@@ -10,6 +10,7 @@ import ./passages
 import ./plan { Plan }
 import ./request { Answer, max_side }
 import ./rows { Row }
+import ./sieve { Sieve }
 import ./shortlist { Scored, Shortlist }
 import ./themes { ThemeRows }
 import ./tally
@@ -41,6 +42,7 @@ Ending is Scored {
 pub type Beam {
   batch: Batch,
   judge: Judge,
+  sieve: Sieve,
   verdicts: Verdicts = Verdicts.new(),
   options: List<Option> = [],
   offers: List<Candidate> = [],
@@ -54,11 +56,11 @@ pub type Beam {
 
 // A batch's verdicts are all held until its offers can be put in order. With more options than
 // this, it's taken in parts.
-const most_options = 1 << 14
+const most_options = 2048
 
 // The caller has checked that the answers could fit in a grid.
 pub fn Beam.new(plan: Plan, answers: [Answer]) -> Beam {
-  Beam { batch: Batch.new(plan, answers), judge: Judge.new(plan) }
+  Beam { batch: Batch.new(plan, answers), judge: Judge.new(plan), sieve: Sieve.new(plan) }
 }
 
 // Looks for grids that cost less than the bound, with room for this many at each step.
@@ -77,12 +79,14 @@ pub fn Beam.fill(
     swap(edit @parents, edit @grandparents)
     @parents.reset(@batch.stride(depth))
     @shortlist.reset(room)
+    @sieve.begin_step(plan, step, guide)
     size = if depth == 0 { 1 } else { @members.size }
     for first in 0..size by lanes.count {
       if depth == 0 { @batch.clear(plan, answers) } else { @build(plan, depth, first) }
       present = lanes.first(min(size - first, lanes.count))
       limit = min(bound, @endings.cutoff else bound)
       @judge.prepare(plan, @batch, guide, limit)
+      @sieve.prepare(plan, @batch, @judge)
       pass.tried += @judge.count_tries(plan, step, present)
       @extend(plan, guide, bound, present)
     }
@@ -119,13 +123,13 @@ fn Beam.build(edit self, plan: Plan, depth: Size, first: Size) {
 // Offers the chosen grids' moves: all those of one grid, in the menu's order, and then the next's.
 fn Beam.extend(edit self, plan: Plan, guide: Guide, bound: Int, chosen: Mask) {
   step = plan.steps[@batch.depth]
-  @options.clear()
-  for number, choice in plan.menus[step.menu].choices {
-    @options.push(u32(2 * number))
-    if choice.family != choice.long_entries { @options.push(u32(2 * number + 1)) }
+  limit = if chosen.count_ones() > 1 {
+    most_options
+  } else {
+    2 * plan.menus[step.menu].choices.size
   }
 
-  if @options.size > most_options and chosen.count_ones() > 1 {
+  if not @sieve.sift(plan, step, @judge, guide, chosen, @cutoff(), limit, edit @options) {
     half = chosen & ((u64(1) << (chosen.trailing_zeros() + chosen.count_ones() / 2)) - 1)
     @extend(plan, guide, bound, half)
     @extend(plan, guide, bound, chosen & ~half)
@@ -133,20 +137,21 @@ fn Beam.extend(edit self, plan: Plan, guide: Guide, bound: Int, chosen: Mask) {
   }
 
   for start in 0..@options.size by most_options {
-    cutoff = u32(@shortlist.cutoff else u32.max_value())
     @verdicts.clear()
     options = @options[start..min(start + most_options, @options.size)]
-    @judge.weigh(plan, @batch, guide, options, chosen, cutoff, edit @verdicts)
+    @judge.weigh(plan, @batch, guide, options, chosen, @cutoff(), edit @verdicts)
     if step.rows_left > 0 { @offer() } else { @finish(plan, bound) }
   }
 }
+
+fn Beam.cutoff(self) -> u32 { u32(@shortlist.cutoff else u32.max_value()) }
 
 simd fn Beam.offer(edit self) {
   var counts = [u16(0); lanes.count], fertile = u64(0)
   for verdict in @verdicts.all() {
     chosen = verdict.chosen
 
-    // There are under 2^16 verdicts.
+    // There are under 2^13 verdicts.
     counts = lanes.of(k => counts[k] +% u16(lanes.has(chosen, k)))
     fertile |= chosen
   }

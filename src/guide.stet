@@ -91,10 +91,27 @@ pub inline fn Guide.lateness(self, unplaced_squares: u16) -> F32 {
 
 // Lower is better.
 pub inline fn Guide.score(self, cost: ShortCost, drift: F32, lateness: F32) -> u32 {
+  score_of(@weigh(cost) + drift + lateness)
+}
+
+// In black squares, no grid with this cost and lateness scores less.
+pub inline fn Guide.floor(self, cost: ShortCost, lateness: F32) -> F32 { @weigh(cost) + lateness }
+
+inline fn Guide.weigh(self, cost: ShortCost) -> F32 {
   (flaws, crowding, blocks) = tally.short_rank(cost)
-  score_of(
-    F32(blocks) + F32(flaws) * @weights.flaw + F32(crowding) * @weights.crowding + drift + lateness
-  )
+  F32(blocks) + F32(flaws) * @weights.flaw + F32(crowding) * @weights.crowding
+}
+
+// Returns the cutoff in black squares, plus one, and plus far more than any sum is rounded by.
+pub fn Guide.ceiling(cutoff: u32) -> F32 {
+  if cutoff > score_of(highest) { return highest }
+  score = if cutoff < 1 << 24 {
+    F32(cutoff)
+  } else {
+    F32.from_bits(cutoff - (1 << 24) + dense.bits())
+  }
+
+  score / resolution * 1.00001 + 1.001
 }
 
 // Scores go up to 2^40. Every float from 2^24 on is a whole number, so they're just counted from

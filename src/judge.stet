@@ -39,7 +39,7 @@ pub type Judge {
   words: Lanes<u32> = [0; lanes.count],
   tangled: Mask = 0,
   palindromes: Mask = 0,
-  limit: ShortCost = 0,
+  pub readonly limit: ShortCost = 0,
   census: Census,
 }
 

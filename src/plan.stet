@@ -6,6 +6,7 @@ import ./rows { Row }
 import ./tally { Tally }
 import ./themes { ThemeRows }
 import ./tracks { OutlookTable, Track }
+import ./trie { Trie }
 
 pub data Plan {
   width: Side,
@@ -13,6 +14,8 @@ pub data Plan {
   shortest: Side,
   words: WordRange,
   long: Int,
+  has_only_palindromes: Bool,
+  columns: Columns,
   tracks: List<Track>,
   steps: List<Step>,
   menus: List<Menu>,
@@ -41,6 +44,7 @@ pub type Twin = no_twin | copied | mirrored
 pub data Menu {
   choices: List<Choice>,
   families: Families,
+  trie: Trie,
   lengths: u32,  // Bit n is set if a row has an entry of length n.
 }
 
@@ -57,6 +61,8 @@ pub fn Plan.new(request: Request) -> Plan {
   var legal = rows.legal_rows(width, request.shortest)
   legal.sort_by_int(row => -row.count_ones())
   palindromes = legal.filter(row => row == rows.mirrored(row, width))
+  has_only_palindromes = request.symmetry is :mirror | :both
+  if has_only_palindromes { legal.clear() }
   columns = Columns.new(height, request.shortest, request.long)
 
   // Until it's filled, a row is only known to have from one entry to as many as will fit.
@@ -75,6 +81,8 @@ pub fn Plan.new(request: Request) -> Plan {
     shortest: request.shortest,
     words: request.words,
     long: request.long,
+    has_only_palindromes,
+    columns,
     tracks: tracks.list(width, request.symmetry),
     steps,
     menus,
@@ -120,7 +128,8 @@ fn menu_of(request: Request, listed: [Row]) -> Menu {
     long_entries: u16(sorted_into.all[numbers[at]].long_entries()),
   })
 
-  Menu { choices, families: sorted_into, lengths }
+  trie = Trie.new(choices, sorted_into.all.size, tracks.list(request.size.width, request.symmetry))
+  Menu { choices, families: sorted_into, trie, lengths }
 }
 
 fn list_steps(request: Request, columns: Columns) -> List<Step> {

@@ -48,6 +48,13 @@ pub inline fn short_rank(cost: ShortCost) -> (i32, i32, i32) {
 // A cost is less than the bound just if its short cost is less than this.
 pub fn short_limit(bound: Int) -> ShortCost { u32(min(bound >> shortening, u32.max_value())) | 1 }
 
+// Returns the most flaws that can be added to a short cost with this much slack, and then the most
+// black squares. That may be negative, since a column with one more flaw can need fewer.
+pub inline fn split_slack(slack: i32) -> (i32, i32) {
+  flaws = (slack +% 2 * 625) >> (flaw_shift - shortening)
+  (flaws, (slack -% (flaws <<% (flaw_shift - shortening))) >> 1)
+}
+
 pub fn lone_answers_of(cost: Int) -> u32 { u32(cost & (block_cost - 1)) }
 
 pub fn full_cost(cost: ShortCost, lone_answers: u32) -> Int {

@@ -123,12 +123,14 @@ pub fn table_of(outlooks: [[Tally; 4]]) -> OutlookTable {
 // One track's outlooks, in each lane.
 pub type Outlooks {
   fields: [Lanes<u8>; 16] = [[0; lanes.count]; 16],
+  pub readonly states: Lanes<u8> = [0; lanes.count],
   pub readonly possible: [Mask; 4] = [0; 4],
 }
 
 pub fn Outlooks.new() -> Outlooks { Outlooks {} }
 
 pub inline fn Outlooks.look_up(edit self, table: OutlookTable, states: Lanes<u8>) {
+  @states = states
   found = table.look_up(states)
   for field in 0..16 { @fields[field] = found[field] }
   for squares in 0..4 {

@@ -12,7 +12,7 @@ pub data Trie {
 
 // From the lowest bits up, this has the node's squares, the two squares across the border with the
 // last track on the left, the same on the right, its number of children, and the first of those. In
-// the last level it has an option there instead.
+// the last level, its one child is an option.
 pub type Node { bits: u32 }
 
 pub inline fn Node.squares(self) -> Squares { @bits & 3 }
@@ -20,7 +20,6 @@ pub inline fn Node.left_border(self) -> Squares { (@bits >> 2) & 3 }
 pub inline fn Node.right_border(self) -> Squares { (@bits >> 4) & 3 }
 pub inline fn Node.child_count(self) -> u32 { (@bits >> 6) & 7 }
 pub inline fn Node.first_child(self) -> u32 { @bits >> 9 }
-pub inline fn Node.option(self) -> Option { @bits >> 9 }
 
 type Path { key: Int, option: Option }
 
@@ -64,10 +63,9 @@ fn Trie.add(edit self, path: Path, row: Row, by_track: [Track], fork: Size) {
 
     track = by_track[level]
     (left, right) = (((row << 1) >> track.left) & 3, (row >> track.right) & 3)
-    option = if level == by_track.size - 1 { path.option } else { 0 }
-    @levels[level].push(Node {
-      bits: u32(track.squares(row)) | (left << 2) | (right << 4) | (option << 9),
-    })
+    var node = Node { bits: u32(track.squares(row)) | (left << 2) | (right << 4) }
+    if level == by_track.size - 1 { node.adopt(path.option) }
+    @levels[level].push(node)
   }
 }
 

@@ -3,7 +3,7 @@ import ./request { Answer, GridSize, Request, Symmetry, WordRange }
 
 // Lists the options below a node, each with the row that its path spells.
 fn options_below(trie: Trie, plan: Plan, node: Node, level: Size, row: Row) -> List<(Option, Row)> {
-  if level == plan.tracks.size { return [(node.option(), row)] }
+  if level == plan.tracks.size { return [(node.first_child(), row)] }
   track = plan.tracks[level]
   trie.levels[level][node.first_child()..][..node.child_count()].flat_map(child => {
     squares = u32(child.squares())
@@ -24,7 +24,7 @@ test "each option is at the end of one path, which starts at its family and spel
   })
 
   menu = plan.menus[plan.steps[0].menu]
-  trie = Trie.new(menu.choices, menu.families.all.size, plan.tracks)
+  trie = menu.trie
   for family, root in trie.roots {
     var expected = List<(Option, Row)>()
     for number, choice in menu.choices {
