@@ -20,7 +20,8 @@ pub inline fn rightward(seeds: Row, row: Row) -> Row {
 // This goes back from each seed to the first square of its entry, in steps that double.
 pub inline fn leftward(seeds: Row, row: Row) -> Row {
   var reached = seeds & row, open = row
-  for step in [1, 2, 4, 8, 16] {
+  for power in 0..5 {
+    step = 1 << power
     reached |= (reached >> step) & open
     open &= open >> step
   }

@@ -66,9 +66,9 @@ pub simd fn Judge.prepare(edit self, plan: Plan, batch: Batch, guide: Guide, bou
   @newest = newest
   @bridges = spans
   @words = batch.sheet.get(batch.fields.words)
-  @tangled = lanes.mask_of(k => bridges.is_tangled(spans[k]))
+  @tangled = lanes.wide_mask_of(k => bridges.is_tangled(spans[k]))
   is_palindrome = batch.sheet.get(batch.fields.is_palindrome)
-  @palindromes = lanes.mask_of(k => is_palindrome[k] != 0)
+  @palindromes = lanes.wide_mask_of(k => is_palindrome[k] != 0)
   @limit = tally.short_limit(bound)
   @place_answers(plan, batch, guide, tally.lone_answers_of(bound))
 }
@@ -90,13 +90,13 @@ inline fn Judge.place_answers(edit self, plan: Plan, batch: Batch, guide: Guide,
         slots = row_count * family.slots(index)
         if slots == 0 { continue }
         unplaced = sheet.get(fields.unplaced[index])
-        possible |= lanes.mask_of(k => unplaced[k] >= row_count)
+        possible |= lanes.wide_mask_of(k => unplaced[k] >= row_count)
         placed.add(plan, step, length, lanes.of(k => min(unplaced[k], slots)), _ => way == 3)
       }
 
       had = sheet.get(fields.unplaced_squares)
       squares = lanes.of(k => had[k] -% placed.squares[k])
-      placement.possible = possible & lanes.mask_of(k => squares[k] <= squares_left)
+      placement.possible = possible & lanes.wide_mask_of(k => squares[k] <= squares_left)
       if placement.possible == 0 { continue }
 
       (flaws, blocks) = (sheet.get(fields.flaws), sheet.get(fields.blocks))
@@ -189,7 +189,7 @@ pub simd fn Judge.weigh(
       (across + u32(step.rows_left), across + u32(step.rows_left * plan.unfilled_row.most_words()))
     fewest_words = lanes.of(k => @words[k] +% low +% u32(fewest[k]))
     most_words = lanes.of(k => @words[k] +% high +% u32(most[k]))
-    open &= lanes.mask_of(
+    open &= lanes.wide_mask_of(
       k => (fewest_words[k] <= most_allowed) & (most_words[k] >= fewest_allowed)
     )
     drift = lanes.of(k => guide.drift(i32.wrap(fewest_words[k]), i32.wrap(most_words[k])))
@@ -200,7 +200,7 @@ pub simd fn Judge.weigh(
 
     // Where the two halves meet, it takes a flood to tell.
     if step.rows_left > 0 {
-      cut = lanes.mask_of(k => not bridges.are_continued(@bridges[k], @newest[k], row))
+      cut = lanes.wide_mask_of(k => not bridges.are_continued(@bridges[k], @newest[k], row))
       doubtful = open & cut & @tangled
       open &= ~cut
       if doubtful != 0 { open |= still_connected(plan, batch, row, doubtful) }
@@ -213,11 +213,11 @@ pub simd fn Judge.weigh(
       placement = @placements[4 * family + way]
       if placement.possible & open == 0 { continue }
       costs = lanes.of(k => placement.cost[k] +% extra[k])
-      var worthwhile = open & placement.possible & lanes.mask_of(k => costs[k] < @limit)
+      var worthwhile = open & placement.possible & lanes.wide_mask_of(k => costs[k] < @limit)
       edit verdict = verdicts.slots[verdicts.size]
       if step.rows_left > 0 {
         scores = lanes.of(k => guide.score(costs[k], drift[k], placement.lateness[k]))
-        worthwhile &= lanes.mask_of(k => scores[k] < cutoff)
+        worthwhile &= lanes.wide_mask_of(k => scores[k] < cutoff)
         verdict.scores = scores
       } else {
         verdict.scores = costs

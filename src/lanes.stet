@@ -10,13 +10,49 @@ pub type Lanes<T> = [T; count]
 // Bit k is for lane k.
 pub type Mask = u64
 
-pub inline fn of<T: Plain>(value: fn(Lane) -> T) -> Lanes<T> {
-  var values = [value(0); count]
+pub trait Zero { zero() -> Self }
+
+pub u8 is Zero {
+  inline fn zero() -> u8 { 0 }
+}
+
+pub u16 is Zero {
+  inline fn zero() -> u16 { 0 }
+}
+
+pub i16 is Zero {
+  inline fn zero() -> i16 { 0 }
+}
+
+pub u32 is Zero {
+  inline fn zero() -> u32 { 0 }
+}
+
+pub i32 is Zero {
+  inline fn zero() -> i32 { 0 }
+}
+
+pub F32 is Zero {
+  inline fn zero() -> F32 { 0.0 }
+}
+
+pub inline fn of<T: Plain + Zero>(value: fn(Lane) -> T) -> Lanes<T> {
+  var values = [T.zero(); count]
   for k in 0..count { values[k] = value(k) }
   values
 }
 
 pub inline fn mask_of(test: fn(Lane) -> Bool) -> Mask { masks.bitmask_x64(test) }
+
+// The same, in fewer instructions if the test is of 32-bit numbers.
+pub inline fn wide_mask_of(test: fn(Lane) -> Bool) -> Mask {
+  var mask = u64(0)
+  for quarter in 0..4 {
+    mask |= u64(masks.bitmask_x16(k => test(16 * quarter + k))) << (16 * quarter)
+  }
+
+  mask
+}
 
 pub inline fn has(mask: Mask, lane: Lane) -> Bool { (mask >> lane) & 1 == 1 }
 
