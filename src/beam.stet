@@ -1,9 +1,10 @@
 // One beam search. Each step extends all the partial grids in the beam, a batch at a time, and
 // keeps the most promising results.
 import ./batch { Batch, Move }
+import ./census { Census }
 import ./floods
 import ./guide { Guide, Weights }
-import ./judge { Judge, Option, Verdicts }
+import ./judge { Judge, Option }
 import ./lanes { Mask }
 import ./packed { Store }
 import ./passages
@@ -13,6 +14,7 @@ import ./rows { Row }
 import ./sieve { Sieve }
 import ./shortlist { Scored, Shortlist }
 import ./themes { ThemeRows }
+import ./standings { Standings }
 import ./tally
 
 pub data Pass {
@@ -41,9 +43,10 @@ Ending is Scored {
 // A beam's working memory, which serves one round after another.
 pub type Beam {
   batch: Batch,
-  judge: Judge,
+  standings: Standings,
+  census: Census,
   sieve: Sieve,
-  verdicts: Verdicts = Verdicts.new(),
+  judge: Judge = Judge.new(),
   options: List<Option> = [],
   offers: List<Candidate> = [],
   members: List<Candidate> = [],
@@ -60,7 +63,12 @@ const most_options = 2048
 
 // The caller has checked that the answers could fit in a grid.
 pub fn Beam.new(plan: Plan, answers: [Answer]) -> Beam {
-  Beam { batch: Batch.new(plan, answers), judge: Judge.new(plan), sieve: Sieve.new(plan) }
+  Beam {
+    batch: Batch.new(plan, answers),
+    standings: Standings.new(plan),
+    census: Census.new(plan.width, plan.shortest),
+    sieve: Sieve.new(plan),
+  }
 }
 
 // Looks for grids that cost less than the bound, with room for this many at each step.
@@ -85,9 +93,9 @@ pub fn Beam.fill(
       if depth == 0 { @batch.clear(plan, answers) } else { @build(plan, depth, first) }
       present = lanes.first(min(size - first, lanes.count))
       limit = min(bound, @endings.cutoff else bound)
-      @judge.prepare(plan, @batch, guide, limit)
-      @sieve.prepare(plan, @batch, @judge)
-      pass.tried += @judge.count_tries(plan, step, present)
+      @standings.prepare(plan, @batch, limit)
+      @sieve.prepare(plan, step, @standings)
+      pass.tried += @standings.count_tries(plan, step, present, edit @census)
       @extend(plan, guide, bound, present)
     }
 
@@ -129,7 +137,7 @@ fn Beam.extend(edit self, plan: Plan, guide: Guide, bound: Int, chosen: Mask) {
     2 * plan.menus[step.menu].choices.size
   }
 
-  if not @sieve.sift(plan, step, @judge, guide, chosen, @cutoff(), limit, edit @options) {
+  if not @sieve.sift(plan, step, @standings, guide, chosen, @cutoff(), limit, edit @options) {
     half = chosen & ((u64(1) << (chosen.trailing_zeros() + chosen.count_ones() / 2)) - 1)
     @extend(plan, guide, bound, half)
     @extend(plan, guide, bound, chosen & ~half)
@@ -137,10 +145,14 @@ fn Beam.extend(edit self, plan: Plan, guide: Guide, bound: Int, chosen: Mask) {
   }
 
   for start in 0..@options.size by most_options {
-    @verdicts.clear()
     options = @options[start..min(start + most_options, @options.size)]
-    @judge.weigh(plan, @batch, guide, options, chosen, @cutoff(), edit @verdicts)
-    if step.rows_left > 0 { @offer() } else { @finish(plan, bound) }
+    @judge.count(plan, step, @standings, options, chosen)
+    if step.rows_left > 0 {
+      @judge.score(plan, @batch, @standings, guide, @cutoff())
+      @offer()
+    } else {
+      @finish(plan, bound)
+    }
   }
 }
 
@@ -148,7 +160,7 @@ fn Beam.cutoff(self) -> u32 { u32(@shortlist.cutoff else u32.max_value()) }
 
 simd fn Beam.offer(edit self) {
   var counts = [u16(0); lanes.count], fertile = u64(0)
-  for verdict in @verdicts.all() {
+  for verdict in @judge.verdicts() {
     chosen = verdict.chosen
 
     // There are under 2^13 verdicts.
@@ -167,10 +179,11 @@ simd fn Beam.offer(edit self) {
 
   @batch.sheet.save(fertile, edit @parents)
   @offers.grow_to(total, Candidate { score: 0, parent: 0, move: 0 })
-  for verdict in @verdicts.all() {
+  for number, verdict in @judge.verdicts() {
+    scores = @judge.scores[number]
     rows.each_bit(verdict.chosen, lane => {
       @offers[places[lane]] = Candidate {
-        score: verdict.scores[lane],
+        score: scores[lane],
         parent: parents[lane],
         move: verdict.move,
       }
@@ -186,14 +199,14 @@ simd fn Beam.offer(edit self) {
 fn Beam.finish(edit self, plan: Plan, bound: Int) {
   step = plan.steps[@batch.depth]
   var fertile = u64(0)
-  for verdict in @verdicts.all() { fertile |= verdict.chosen }
+  for verdict in @judge.verdicts() { fertile |= verdict.chosen }
   rows.each_bit(fertile, lane => {
-    for verdict in @verdicts.all() {
+    for verdict in @judge.verdicts() {
       if not lanes.has(verdict.chosen, lane) { continue }
-      cost = @judge.last_cost(plan, step, verdict, lane)
+      cost = @judge.cost(@batch, @standings, verdict, lane)
       if @endings.cutoff is some(cutoff) and cost >= cutoff { continue }
 
-      grid = @batch.rows_with(plan, lane, plan.menus[step.menu].choices[verdict.move >> 2].row)
+      grid = @batch.rows_with(plan, lane, verdict.row)
       extra = cost_of_meeting(plan, grid[..plan.height]) else continue
       theme_rows = @batch.sheet.get_one(@batch.fields.theme_rows, lane)
         | step.theme_rows(plan.height, verdict.move)

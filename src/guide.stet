@@ -6,7 +6,7 @@ import random
 import ./pattern { theme_margin }
 import ./plan { Plan, Step }
 import ./request { Answer }
-import ./tally { ShortCost, Tally }
+import ./tally { Tally }
 
 // What each kind of trouble is worth, in black squares.
 pub data Weights {
@@ -79,27 +79,40 @@ pub fn Guide.new(plan: Plan, step: Step, answers: [Answer], weights: Weights) ->
   }
 }
 
-pub inline fn Guide.drift(self, fewest_words: i32, most_words: i32) -> F32 {
-  (fewest, spread) = (F32(fewest_words), F32(most_words -% fewest_words))
-  drift = max(max(-@low_pace.lead(fewest, spread), @high_pace.lead(fewest, spread)), 0.0)
-  drift * drift * @weights.drift
+// Lower is better. Each argument is a whole number.
+pub inline fn Guide.score(
+  self,
+  flaws: F32,
+  crowding: F32,
+  blocks: F32,
+  fewest_words: F32,
+  word_spread: F32,
+  unplaced_squares: F32,
+) -> u32 {
+  behind = -@low_pace.lead(fewest_words, word_spread)
+  drift = max(max(behind, @high_pace.lead(fewest_words, word_spread)), 0.0)
+  score_of(
+    blocks
+      + flaws * @weights.flaw
+      + crowding * @weights.crowding
+      + drift * drift * @weights.drift
+      + @lateness(unplaced_squares)
+  )
 }
 
-pub inline fn Guide.lateness(self, unplaced_squares: u16) -> F32 {
-  max(F32(unplaced_squares) - @unplaced_allowance, 0.0) * @weights.lateness
+// In black squares, no grid with these counts scores less.
+pub inline fn Guide.floor(
+  self,
+  flaws: F32,
+  crowding: F32,
+  blocks: F32,
+  unplaced_squares: F32,
+) -> F32 {
+  blocks + flaws * @weights.flaw + crowding * @weights.crowding + @lateness(unplaced_squares)
 }
 
-// Lower is better.
-pub inline fn Guide.score(self, cost: ShortCost, drift: F32, lateness: F32) -> u32 {
-  score_of(@weigh(cost) + drift + lateness)
-}
-
-// In black squares, no grid with this cost and lateness scores less.
-pub inline fn Guide.floor(self, cost: ShortCost, lateness: F32) -> F32 { @weigh(cost) + lateness }
-
-inline fn Guide.weigh(self, cost: ShortCost) -> F32 {
-  (flaws, crowding, blocks) = tally.short_rank(cost)
-  F32(blocks) + F32(flaws) * @weights.flaw + F32(crowding) * @weights.crowding
+inline fn Guide.lateness(self, unplaced_squares: F32) -> F32 {
+  max(unplaced_squares - @unplaced_allowance, 0.0) * @weights.lateness
 }
 
 // Returns the cutoff in black squares, plus one, and plus far more than any sum is rounded by.

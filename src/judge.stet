@@ -1,248 +1,266 @@
-// Works out exactly how a move would turn out for each grid of a batch.
+// Works out exactly how a move would turn out for each grid of a batch. It counts in bytes, and
+// then scores only those quarters of the batch in which the move is still allowed.
 import hint
-import ./batch { Batch, Move, Placed }
-import ./bridges { Bridges }
-import ./census { Allowed, Census }
+import masks
+import cpu/simd512
+import ./batch { Batch, Move }
+import ./bridges
 import ./floods
 import ./guide { Guide }
 import ./lanes { Lane, Lanes, Mask }
 import ./passages
-import ./plan { Plan, Step }
+import ./plan { Choice, Plan, Step }
 import ./rows { Row }
-import ./tally { ShortCost }
-import ./themes
-import ./tracks { Outlooks }
-
-// The lanes in which a move is worth making, and its score in each. In the last step there's
-// nothing left to guess, so a score is a short cost.
-pub data Verdict { move: Move = 0, chosen: Mask = 0, scores: Lanes<u32> = [0; lanes.count] }
-
-// How the grids would stand after a row of one family, with answers put in one way, if the row did
-// nothing else.
-pub data Placement {
-  possible: Mask = 0,
-  cost: Lanes<ShortCost> = [0; lanes.count],
-  lone_answers: Lanes<u32> = [0; lanes.count],
-  lateness: Lanes<F32> = [0.0; lanes.count],
-}
-
-// This has all that's the same for each move of a batch. None of its counts comes near 2^16.
-pub type Judge {
-  pub readonly outlooks: List<Outlooks>,  // There's one for each track.
-  // A family's are at four times its number, plus the last two bits of a move.
-  pub readonly placements: List<Placement>,
-  pub readonly pinched_beside: Lanes<Row> = [0; lanes.count],
-  pub readonly pinched_at_start: Lanes<Row> = [0; lanes.count],
-  pub readonly pinched_at_end: Lanes<Row> = [0; lanes.count],
-  newest: Lanes<Row> = [0; lanes.count],
-  bridges: Lanes<Bridges> = [0; lanes.count],
-  words: Lanes<u32> = [0; lanes.count],
-  tangled: Mask = 0,
-  palindromes: Mask = 0,
-  pub readonly limit: ShortCost = 0,
-  census: Census,
-}
-
-pub fn Judge.new(plan: Plan) -> Judge {
-  family_count = plan.menus.map(menu => menu.families.all.size).max() else 0
-  Judge {
-    outlooks: List.filled(plan.tracks.size, Outlooks.new()),
-    placements: List.filled(4 * family_count, Placement {}),
-    census: Census.new(plan.width, plan.shortest),
-  }
-}
-
-// Prepares for the batch's next step, after which a grid has to cost less than the bound.
-pub simd fn Judge.prepare(edit self, plan: Plan, batch: Batch, guide: Guide, bound: Int) {
-  step = plan.steps[batch.depth]
-  for index, track in plan.tracks {
-    @outlooks[index].look_up(step.outlooks[Int(track.is_pair())], batch.states(step, index))
-  }
-
-  (before, newest, spans) = (batch.outside(plan, 2), batch.outside(plan, 1), batch.bridges(step))
-  @pinched_beside = lanes.of(k => passages.pinched_beside(before[k], newest[k]))
-  @pinched_at_start = lanes.of(k => passages.pinched_at_start(before[k], newest[k]))
-  @pinched_at_end = lanes.of(k => passages.pinched_at_end(before[k], newest[k]))
-  @newest = newest
-  @bridges = spans
-  @words = batch.sheet.get(batch.fields.words)
-  @tangled = lanes.wide_mask_of(k => bridges.is_tangled(spans[k]))
-  is_palindrome = batch.sheet.get(batch.fields.is_palindrome)
-  @palindromes = lanes.wide_mask_of(k => is_palindrome[k] != 0)
-  @limit = tally.short_limit(bound)
-  @place_answers(plan, batch, guide, tally.lone_answers_of(bound))
-}
-
-inline fn Judge.place_answers(edit self, plan: Plan, batch: Batch, guide: Guide, lone_limit: u32) {
-  step = plan.steps[batch.depth]
-  sheet = batch.sheet
-  fields = batch.fields
-  squares_left = u32(step.rows_left * plan.width)
-  for number, family in plan.menus[step.menu].families.all {
-    (first, end) = step.ways_to_place(family.has_slots())
-    for way in first..end {
-      edit placement = @placements[4 * number + way]
-      row_count = u32(way.count_ones())
-
-      // Each chosen row has to get an answer, and a twin only gets the second of a length.
-      var placed = Placed {}, possible = if way == 0 { u64.max_value() } else { 0 }
-      for index, length in plan.lengths() {
-        slots = row_count * family.slots(index)
-        if slots == 0 { continue }
-        unplaced = sheet.get(fields.unplaced[index])
-        possible |= lanes.wide_mask_of(k => unplaced[k] >= row_count)
-        placed.add(plan, step, length, lanes.of(k => min(unplaced[k], slots)), _ => way == 3)
-      }
-
-      had = sheet.get(fields.unplaced_squares)
-      squares = lanes.of(k => had[k] -% placed.squares[k])
-      placement.possible = possible & lanes.wide_mask_of(k => squares[k] <= squares_left)
-      if placement.possible == 0 { continue }
-
-      (flaws, blocks) = (sheet.get(fields.flaws), sheet.get(fields.blocks))
-      (theme_rows, lone) = (sheet.get(fields.theme_rows), sheet.get(fields.lone_answers))
-      chosen_rows = step.theme_rows(plan.height, u32(way))
-      long_entries = u32(step.row_count()) * family.long_entries()
-      placement.lone_answers = lanes.of(k => lone[k] +% placed.lone[k])
-      placement.lateness = lanes.of(k => guide.lateness(u16.wrap(squares[k])))
-      placement.cost = lanes.of(
-        k => tally.short_cost(
-          flaws[k] +% long_entries -% placed.long[k],
-          u32(themes.crowding(theme_rows[k] | chosen_rows, plan.height)),
-          blocks[k],
-          lone[k] +% placed.lone[k] >= lone_limit,
-        )
-      )
-    }
-  }
-}
-
-// Returns how many rows the chosen grids try: all that suit each of their columns, taken by itself.
-pub simd fn Judge.count_tries(edit self, plan: Plan, step: Step, chosen: Mask) -> Int {
-  var allowed = Allowed {}
-  for index, track in plan.tracks {
-    possible = @outlooks[index].possible
-    allowed.black[track.right] = possible[0b00] | possible[0b01]
-    allowed.white[track.right] = possible[0b11] | possible[0b10]
-    allowed.black[track.left] = possible[0b00] | possible[0b10]
-    allowed.white[track.left] = possible[0b11] | possible[0b01]
-  }
-
-  if step.has_only_palindromes() { return @census.palindromes(allowed, chosen) }
-  tries = @census.rows(allowed, chosen)
-  halved = chosen & @palindromes
-  if halved == 0 { return tries }
-  tries - (@census.rows(allowed, halved) - @census.palindromes(allowed, halved)) / 2
-}
-
-// A verdict is only written in, so the list's memory serves one batch after another.
-pub type Verdicts { slots: List<Verdict> = [], pub readonly size: Size = 0 }
-
-pub fn Verdicts.new() -> Verdicts { Verdicts {} }
-pub fn Verdicts.clear(edit self) { @size = 0 }
-pub fn Verdicts.all(self) -> [Verdict] { @slots[..@size] }
+import ./standings { Standings }
+import ./tally
 
 // An option is the number of a choice on the menu, times two, plus one if it's to hold answers.
 pub type Option = u32
 
-// Adds a verdict for each of these options' moves that's worth making in any of the chosen lanes.
-// The grid has to stay connected, be able to hold the answers and the right number of words, cost
-// less than the bound, and score less than the cutoff.
-pub simd fn Judge.weigh(
-  self,
+// What an option's row adds to each lane's standing, with no answers put in.
+data Sums {
+  flaws: Lanes<u8> = [0; lanes.count],
+  blocks: Lanes<i16> = [0; lanes.count],
+  fewest_words: Lanes<u8> = [0; lanes.count],
+  most_words: Lanes<u8> = [0; lanes.count],
+}
+
+// The lanes in which a move is worth making.
+pub data Verdict {
+  move: Move = 0,
+  row: Row = 0,
+  sums: u32 = 0,
+  placement: u32 = 0,
+  chosen: Mask = 0,
+  doubtful: Mask = 0,  // Only a flood can tell if these stay connected.
+}
+
+// The lists are only ever made longer, so that their memory serves one batch after another.
+pub type Judge {
+  sums: List<Sums> = [],
+  slots: List<Verdict> = [],
+  size: Size = 0,
+  pub readonly scores: List<Lanes<u32>> = [],  // There's one for each verdict.
+  quarters: List<u32> = [],  // Each is a verdict's number, times four, plus one of its quarters.
+}
+
+pub fn Judge.new() -> Judge { Judge {} }
+
+pub fn Judge.verdicts(self) -> [Verdict] { @slots[..@size] }
+
+// Gives a verdict on each of these options' moves that's allowed in any of the chosen lanes. The
+// grid has to be able to hold the answers and the right number of words, and cost less than the
+// bound.
+pub fn Judge.count(
+  edit self,
   plan: Plan,
-  batch: Batch,
-  guide: Guide,
+  step: Step,
+  standings: Standings,
   options: [Option],
   chosen: Mask,
-  cutoff: u32,
-  edit verdicts: Verdicts,
 ) {
-  step = plan.steps[batch.depth]
-  menu = plan.menus[step.menu]
-  times = u32(step.row_count())
-  (fewest_allowed, most_allowed) =
-    (u32(min(plan.words.fewest, 1 << 16)), u32(min(plan.words.most, 1 << 16)))
-  verdicts.slots.grow_to(verdicts.size + 3 * options.size, Verdict {})
-  for option in options {
-    choice = menu.choices[option >> 1]
-    row = choice.row
-    var open = chosen
+  choices = plan.menus[step.menu].choices
+  @sums.grow_to(options.size, Sums {})
+  add_up(standings, choices, options, step.row_count() == 2, edit @sums[..options.size])
+  @slots.grow_to(3 * options.size, Verdict {})
+  @size = allow(step, standings, choices, options, chosen, @sums[..options.size], edit @slots)
+}
 
-    // Of a pattern and its mirror image, only one is searched for.
-    if @palindromes != 0 and rows.mirrored(row, plan.width) < row { open &= ~@palindromes }
+// No count of a real move reaches 255, apart from the black squares of over four tracks. A track
+// that's ruled out has 255 flaws.
+simd fn add_up(
+  standings: Standings,
+  choices: [Choice],
+  options: [Option],
+  is_doubled: Bool,
+  edit all_sums: [Sums],
+) {
+  require all_sums.size == options.size
 
-    // No sum of outlooks reaches 256, apart from their black squares.
-    var flaws = [u8(0); lanes.count], blocks = [u16(0); lanes.count]
-    var fewest = [u8(0); lanes.count], most = [u8(0); lanes.count]
-    for index, track in plan.tracks {
-      (outlooks, squares) = (@outlooks[index], track.squares(row))
-      open &= outlooks.possible[squares]
-      flaws = lanes.of(k => flaws[k] +% outlooks.flaws(squares)[k])
-      blocks = lanes.of(k => blocks[k] +% u16(outlooks.blocks(squares)[k]))
-      fewest = lanes.of(k => fewest[k] +% outlooks.fewest_words(squares)[k])
-      most = lanes.of(k => most[k] +% outlooks.most_words(squares)[k])
+  simd512.enable()
+  for number, option in options {
+    choice = choices[option >> 1]
+    passage_count = narrow_passages(standings, choice.row)
+    var flaws = lanes.of(k => passage_count[k] +% if is_doubled { passage_count[k] } else { 0 })
+    across = u8.wrap(rows.starts(choice.row).count_ones() << Int(is_doubled))
+    var fewest = lanes.of(_ => across), most = lanes.of(_ => across)
+    var blocks = lanes.of(_ => i16(0)), remaining = choice.squares
+    for four in standings.outlooks {
+      a = four[0].after(Int(remaining & 3))
+      b = four[1].after(Int((remaining >> 2) & 3))
+      c = four[2].after(Int((remaining >> 4) & 3))
+      d = four[3].after(Int((remaining >> 6) & 3))
+      flaws = lanes.of(k => {
+        flaws[k]
+          .saturating_add(a.flaws[k])
+          .saturating_add(b.flaws[k])
+          .saturating_add(c.flaws[k])
+          .saturating_add(d.flaws[k])
+      })
+
+      blocks =
+        lanes.of(k => blocks[k] +% i16(a.blocks[k] +% b.blocks[k] +% c.blocks[k] +% d.blocks[k]))
+      fewest = lanes.of(k => fewest[k] +% a.fewest[k] +% b.fewest[k] +% c.fewest[k] +% d.fewest[k])
+      most = lanes.of(k => most[k] +% a.most[k] +% b.most[k] +% c.most[k] +% d.most[k])
+      remaining >>= 8
     }
 
-    across = times * u32(rows.starts(row).count_ones())
-    (low, high) =
-      (across + u32(step.rows_left), across + u32(step.rows_left * plan.unfilled_row.most_words()))
-    fewest_words = lanes.of(k => @words[k] +% low +% u32(fewest[k]))
-    most_words = lanes.of(k => @words[k] +% high +% u32(most[k]))
-    open &= lanes.wide_mask_of(
-      k => (fewest_words[k] <= most_allowed) & (most_words[k] >= fewest_allowed)
-    )
-    drift = lanes.of(k => guide.drift(i32.wrap(fewest_words[k]), i32.wrap(most_words[k])))
-    extra = lanes.of(k => {
-      narrow = passages.made_by(@pinched_beside[k], @pinched_at_start[k], @pinched_at_end[k], row)
-      tally.short_cost(u32(flaws[k]) + (narrow <<% (times - 1)), 0, u32(blocks[k]), false)
-    })
-
-    // Where the two halves meet, it takes a flood to tell.
-    if step.rows_left > 0 {
-      cut = lanes.wide_mask_of(k => not bridges.are_continued(@bridges[k], @newest[k], row))
-      doubtful = open & cut & @tangled
-      open &= ~cut
-      if doubtful != 0 { open |= still_connected(plan, batch, row, doubtful) }
-    }
-
-    is_themed = option & 1 == 1
-    family = Int(if is_themed { choice.family } else { choice.long_entries })
-    (first, end) = step.ways_to_place(is_themed)
-    for way in first..end {
-      placement = @placements[4 * family + way]
-      if placement.possible & open == 0 { continue }
-      costs = lanes.of(k => placement.cost[k] +% extra[k])
-      var worthwhile = open & placement.possible & lanes.wide_mask_of(k => costs[k] < @limit)
-      edit verdict = verdicts.slots[verdicts.size]
-      if step.rows_left > 0 {
-        scores = lanes.of(k => guide.score(costs[k], drift[k], placement.lateness[k]))
-        worthwhile &= lanes.wide_mask_of(k => scores[k] < cutoff)
-        verdict.scores = scores
-      } else {
-        verdict.scores = costs
-      }
-
-      verdict.move = 4 * (option >> 1) + u32(way)
-      verdict.chosen = worthwhile
-      verdicts.size += Int(worthwhile != 0)
-    }
+    edit sums = all_sums[number]
+    for k in 0..lanes.count { sums.flaws[k] = flaws[k] }
+    for k in 0..lanes.count { sums.blocks[k] = blocks[k] }
+    for k in 0..lanes.count { sums.fewest_words[k] = fewest[k] }
+    for k in 0..lanes.count { sums.most_words[k] = most[k] }
   }
 }
 
-fn still_connected(plan: Plan, batch: Batch, row: Row, doubtful: Mask) -> Mask {
-  hint.no_inline()
-  var connected = u64(0)
-  rows.each_bit(doubtful, lane => {
-    connected |= u64(floods.is_connected(batch.rows_with(plan, lane, row)[..plan.height])) << lane
-  })
+inline fn narrow_passages(standings: Standings, row: Row) -> Lanes<u8> {
+  var count = lanes.of(_ => u8(0)), edges = passages.Edges.of(row)
+  for pair in standings.pinches {
+    for half in 0..2 {
+      pinches = pair[half]
+      count = lanes.of(k => {
+        count[k] +% edges.passages(pinches.beside[k], pinches.at_start[k], pinches.at_end[k])
+      })
 
-  connected
+      edges = edges.next_eight()
+    }
+  }
+
+  count
+}
+
+// Returns the number of verdicts.
+simd fn allow(
+  step: Step,
+  standings: Standings,
+  choices: [Choice],
+  options: [Option],
+  chosen: Mask,
+  all_sums: [Sums],
+  edit verdicts: [Verdict],
+) -> Size {
+  require all_sums.size == options.size
+
+  simd512.enable()
+  var size = 0
+  for number, option in options {
+    (choice, sums) = (choices[option >> 1], all_sums[number])
+
+    // Of a pattern and its mirror image, only one is searched for.
+    open = (if choice.is_second_image { chosen & ~standings.palindromes } else { chosen })
+      & lanes.mask_of(k => sums.fewest_words[k] < standings.word_room[k])
+      & lanes.mask_of(k => sums.most_words[k] >= standings.words_needed[k])
+    needed = lanes.of(k => sums.flaws[k].saturating_add(1))
+
+    is_themed = option & 1 == 1
+    family = u32(if is_themed { choice.family } else { u16(choice.long_entries) })
+    (first, end) = step.ways_to_place(is_themed)
+    for way in first..end {
+      placement = standings.placements[4 * family + u32(way)]
+      just_fits = lanes.mask_of(k => needed[k] == placement.flaw_room[k])
+        & lanes.mask_of(k => sums.blocks[k] < placement.block_room[k])
+      fits = just_fits | lanes.mask_of(k => needed[k] < placement.flaw_room[k])
+      allowed = open & placement.possible & fits
+
+      // This is written in any case, so that there's no branch to mispredict.
+      verdicts[size] = Verdict {
+        move: (option >> 1) * 4 + u32(way),
+        row: choice.row,
+        sums: u32(number),
+        placement: 4 * family + u32(way),
+        chosen: allowed,
+      }
+
+      size += Int(allowed != 0)
+    }
+  }
+
+  size
+}
+
+// Scores the verdicts, and keeps the lanes that score less than the cutoff and stay connected. This
+// isn't for the last step, where it takes a flood to tell, and a grid goes by its cost.
+pub simd fn Judge.score(
+  edit self,
+  plan: Plan,
+  batch: Batch,
+  standings: Standings,
+  guide: Guide,
+  cutoff: u32,
+) {
+  @scores.grow_to(@size, [0; lanes.count])
+  @quarters.grow_to(4 * @size, 0)
+  var count = 0, doubts = u64(0)
+  for number, verdict in @slots[..@size] {
+    for quarter in 0..4 {
+      @quarters[count] = u32.wrap(4 * number + quarter)
+      count += Int(u16.wrap(verdict.chosen >> (16 * quarter)) != 0)
+    }
+  }
+
+  unfilled = plan.unfilled_row
+  spread_later =
+    F32(plan.steps[batch.depth].rows_left * (unfilled.most_words() - unfilled.fewest_words()))
+  for item in @quarters[..count] {
+    edit verdict = @slots[item >> 2]
+    first = Int(16 * (item & 3))
+    (sums, placement) = (@sums[verdict.sums], standings.placements[verdict.placement])
+    crowding = standings.crowding[verdict.move & 3]
+    var scores = [u32(0); 16]
+    for lane in 0..16 {
+      k = first + lane
+      fewest = F32(sums.fewest_words[k])
+      scores[lane] = guide.score(
+        flaws: standings.flaws[k] + F32(sums.flaws[k] +% placement.long_entries[k]),
+        crowding: F32(crowding[k]),
+        blocks: standings.blocks[k] + F32(sums.blocks[k]),
+        fewest_words: standings.fewest_words[k] + fewest,
+        word_spread: spread_later + (F32(sums.most_words[k]) - fewest),
+        unplaced_squares: standings.unplaced_squares[k] - F32(placement.squares[k]),
+      )
+    }
+
+    for lane in 0..16 { @scores[item >> 2][first + lane] = scores[lane] }
+    row = verdict.row
+    too_high = u64(masks.bitmask_x16(lane => scores[lane] >= cutoff)) << first
+    cut = u64(masks.bitmask_x16(lane => {
+      not bridges.are_continued(
+        standings.bridges[first + lane],
+        standings.newest[first + lane],
+        row,
+      )
+    })) << first
+
+    allowed = verdict.chosen & ~too_high
+    verdict.chosen = allowed & ~cut
+    verdict.doubtful |= allowed & cut & standings.tangled
+    doubts |= verdict.doubtful
+  }
+
+  if doubts != 0 { @settle_doubts(plan, batch) }
+}
+
+fn Judge.settle_doubts(edit self, plan: Plan, batch: Batch) {
+  hint.no_inline()
+  for edit verdict in @slots[..@size] {
+    rows.each_bit(verdict.doubtful, lane => {
+      grid = batch.rows_with(plan, lane, verdict.row)
+      verdict.chosen |= u64(floods.is_connected(grid[..plan.height])) << lane
+    })
+  }
 }
 
 // Returns a grid's cost after the last step, but for the passages where its two halves meet.
-pub fn Judge.last_cost(self, plan: Plan, step: Step, verdict: Verdict, lane: Lane) -> Int {
-  (choice, way) = (plan.menus[step.menu].choices[verdict.move >> 2], verdict.move & 3)
-  family = Int(if way != 0 { choice.family } else { choice.long_entries })
-  tally.full_cost(verdict.scores[lane], @placements[4 * family + way].lone_answers[lane])
+pub fn Judge.cost(self, batch: Batch, standings: Standings, verdict: Verdict, lane: Lane) -> Int {
+  (sums, placement) = (@sums[verdict.sums], standings.placements[verdict.placement])
+  flaws = Int(batch.sheet.get_one(batch.fields.flaws, lane))
+    + sums.flaws[lane]
+    + placement.long_entries[lane]
+  blocks = Int(batch.sheet.get_one(batch.fields.blocks, lane)) + sums.blocks[lane]
+  lone_answers =
+    Int(batch.sheet.get_one(batch.fields.lone_answers, lane)) + placement.lone_answers[lane]
+  flaws * tally.flaw_cost
+    + Int(standings.crowding[verdict.move & 3][lane]) * tally.crowding_cost
+    + blocks * tally.block_cost
+    + lone_answers * tally.lone_answer_cost
 }

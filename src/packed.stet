@@ -1,5 +1,6 @@
 // Records of bit fields, whose sizes depend on the request. They're stored one after another, and
 // turned on their side to be worked on, so that a word of 64 records is one array of lanes.
+import cpu/simd512
 import ./lanes { Lane, Lanes, Mask }
 import ./rows
 
@@ -52,6 +53,14 @@ pub inline fn Sheet.get(self, field: Field) -> Lanes<u32> {
   lanes.of(k => (word[k] >> field.shift) & field.mask)
 }
 
+// Returns a field that has at most 15 bits.
+pub inline fn Sheet.count(self, field: Field) -> Lanes<i16> {
+  require field.mask < 1 << 15
+
+  word = @words[field.word]
+  lanes.of(k => i16((word[k] >> field.shift) & field.mask & 0x7fff))
+}
+
 pub fn Sheet.get_one(self, field: Field, lane: Lane) -> u32 {
   (@words[field.word][lane] >> field.shift) & field.mask
 }
@@ -78,6 +87,7 @@ pub inline fn Sheet.set(edit self, field: Field, values: Lanes<u32>) {
 
 // Puts a record in each lane. Any fields that lie past the store's stride are left with junk.
 pub simd fn Sheet.load(edit self, store: Store, records: Lanes<u32>) {
+  simd512.enable()
   for first in 0..store.stride by block {
     edit turned = @words[first..first + block]
     for quarter in 0..4 {
@@ -96,6 +106,7 @@ pub simd fn Sheet.load(edit self, store: Store, records: Lanes<u32>) {
 
 // Adds the chosen lanes' records to the store.
 pub simd fn Sheet.save(self, chosen: Mask, edit store: Store) {
+  simd512.enable()
   (start, stride) = (store.size * store.stride, store.stride)
   store.size += chosen.count_ones()
   store.words.grow_to(store.size * stride + block, 0)

@@ -14,11 +14,22 @@ pub inline fn added_by(before: Row, row: Row, next: Row) -> Int {
   across.count_ones() + down.count_ones() + diagonal.count_ones()
 }
 
-// No legal row has an entry of one square. For such rows, what `next` adds depends only on where
-// its entries start and end, and on three masks that are the same for every choice of it.
-pub inline fn made_by(beside: Row, at_start: Row, at_end: Row, next: Row) -> u32 {
-  at_edges = (at_start & rows.starts(next)) | (at_end & ends(next))
-  u32((beside & ~pairs(next)).count_ones() + at_edges.count_ones())
+// No legal row has an entry of one square. For such rows, what `next` adds depends only on its
+// edges, and on three masks that are the same for every choice of it.
+pub type Edges { unpaired: Row, starts: Row, ends: Row }
+
+pub inline fn Edges.of(next: Row) -> Edges {
+  Edges { unpaired: ~pairs(next), starts: rows.starts(next), ends: ends(next) }
+}
+
+// Counts the passages in the first eight columns.
+pub inline fn Edges.passages(self, beside: u8, at_start: u8, at_end: u8) -> u8 {
+  at_edges = (at_start & u8.wrap(@starts)) | (at_end & u8.wrap(@ends))
+  u8((beside & u8.wrap(@unpaired)).count_ones()) + u8(at_edges.count_ones())
+}
+
+pub inline fn Edges.next_eight(self) -> Edges {
+  Edges { unpaired: @unpaired >> 8, starts: @starts >> 8, ends: @ends >> 8 }
 }
 
 // These squares start a passage unless the next row has two white squares from there.

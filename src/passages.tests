@@ -17,10 +17,10 @@ test "the three masks give the same count, for rows with no entry of one square"
   legal = rows.legal_rows(6, 2) + [0]
   for before in legal {
     for row in legal {
-      beside = pinched_beside(before, row)
-      (at_start, at_end) = (pinched_at_start(before, row), pinched_at_end(before, row))
+      beside = u8(pinched_beside(before, row))
+      (at_start, at_end) = (u8(pinched_at_start(before, row)), u8(pinched_at_end(before, row)))
       for next in legal {
-        expect made_by(beside, at_start, at_end, next) == added_by(before, row, next)
+        expect Edges.of(next).passages(beside, at_start, at_end) == added_by(before, row, next)
       }
     }
   }

@@ -49,7 +49,13 @@ pub data Menu {
 }
 
 // If a row is given no answers, it counts as one of the family whose number is its long entries.
-pub data Choice { row: Row, family: u16, long_entries: u16 }
+pub data Choice {
+  row: Row,
+  family: u16,
+  long_entries: u8,
+  is_second_image: Bool,  // If so, the row's mirror image is the lower number.
+  squares: u64,           // This has two bits for each track.
+}
 
 const any_row = 0
 const palindrome = 1
@@ -99,6 +105,8 @@ pub fn Plan.has_slot(self, length: Int) -> Bool {
 // Returns the lengths that the theme answers have.
 pub inline fn Plan.lengths(self) -> [Side] { @menus[0].families.lengths }
 
+pub fn Plan.most_families(self) -> Size { @menus.map(menu => menu.families.all.size).max() else 0 }
+
 pub fn Step.has_only_palindromes(self) -> Bool { @menu == palindrome }
 
 pub inline fn Step.row_count(self) -> RowCount {
@@ -117,6 +125,7 @@ pub inline fn Step.theme_rows(self, height: Side, move: u32) -> ThemeRows {
 
 fn menu_of(request: Request, listed: [Row]) -> Menu {
   (sorted_into, numbers) = families.of_rows(request, listed)
+  by_track = tracks.list(request.size.width, request.symmetry)
   var lengths = u32(0)
   for row in listed {
     rows.each_entry(row, (_, length) => { lengths |= u32(1) << length })
@@ -125,10 +134,12 @@ fn menu_of(request: Request, listed: [Row]) -> Menu {
   choices = List.filled_by(listed.size, at => Choice {
     row: listed[at],
     family: u16(numbers[at]),
-    long_entries: u16(sorted_into.all[numbers[at]].long_entries()),
+    long_entries: u8(sorted_into.all[numbers[at]].long_entries()),
+    is_second_image: rows.mirrored(listed[at], request.size.width) < listed[at],
+    squares: tracks.squares_of(by_track, listed[at]),
   })
 
-  trie = Trie.new(choices, sorted_into.all.size, tracks.list(request.size.width, request.symmetry))
+  trie = Trie.new(choices, sorted_into.all.size, by_track)
   Menu { choices, families: sorted_into, trie, lengths }
 }
 
@@ -153,8 +164,7 @@ fn list_steps(request: Request, columns: Columns) -> List<Step> {
     gap -= if twin == :no_twin { 1 } else { 2 }
     (top_rows, bottom_rows) = ((filled + 1) / 2, filled / 2)
     var step = Step { y, inward, twin, top_rows, bottom_rows, rows_left: gap, menu }
-    step.outlooks =
-      [false, true].map(is_pair => tracks.table_of(tracks.outlooks(columns, step, is_pair)))
+    step.outlooks = [false, true].map(is_pair => OutlookTable.new(columns, step, is_pair))
     steps.push(step)
   }
 

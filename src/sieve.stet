@@ -5,11 +5,11 @@
 // every lane has run out of one. The sieve may keep an option in vain, but never drops a useful
 // one.
 import ./guide { Guide }
-import ./judge { Judge, Option }
+import ./judge { Option }
 import ./lanes { Lanes, Mask }
-import ./batch { Batch }
 import ./plan { Plan, Step }
-import ./tally { ShortCost, Tally }
+import ./standings { Standings }
+import ./tally { Tally }
 import ./tracks { Table }
 import ./trie { Node }
 
@@ -65,7 +65,8 @@ pub type Sieve {
 
   // The sums of the tracks' least amounts.
   base_score: Lanes<u16> = [0; lanes.count],
-  base_cost: Lanes<ShortCost> = [0; lanes.count],
+  base_flaws: Lanes<u8> = [0; lanes.count],
+  base_blocks: Lanes<i16> = [0; lanes.count],
   extra_blocks: Lanes<u8> = [0; lanes.count],
 
   found: List<Option> = [],
@@ -74,13 +75,12 @@ pub type Sieve {
 }
 
 pub fn Sieve.new(plan: Plan) -> Sieve {
-  family_count = plan.menus.map(menu => menu.families.all.size).max() else 0
   word_count = plan.menus.map(menu => menu.choices.size.ceil_div(32)).max() else 0
   Sieve {
     levels: List.filled(plan.tracks.size, Level {}),
     frontiers: List.filled_by(
       plan.tracks.size + 1,
-      level => Frontier.new(if level == 0 { family_count } else { chunk }),
+      level => Frontier.new(if level == 0 { plan.most_families() } else { chunk }),
     ),
     marks: List.filled(word_count, 0),
     marks_before: List.filled(word_count, 0),
@@ -122,15 +122,13 @@ fn prices(after: [Tally; 4], flaw_score: Int) -> [u8; field_count] {
 
 fn price(amount: Int) -> u8 { u8(min(amount, 255)) }
 
-// Works out the prices for a batch, which the judge has been prepared for.
-pub simd fn Sieve.prepare(edit self, plan: Plan, batch: Batch, judge: Judge) {
-  step = plan.steps[batch.depth]
-
+// Works out the prices for a batch.
+pub simd fn Sieve.prepare(edit self, plan: Plan, step: Step, standings: Standings) {
   // As for the judge, only the black squares can add up to 256.
-  var score = [u16(0); lanes.count], blocks = [u16(0); lanes.count]
+  var score = [u16(0); lanes.count], blocks = [i16(0); lanes.count]
   var flaws = [u8(0); lanes.count], extra = [u8(0); lanes.count]
   for index, track in plan.tracks {
-    found = @tables[Int(track.is_pair())].look_up(judge.outlooks[index].states)
+    found = @tables[Int(track.is_pair())].look_up(standings.outlooks_of(index).states)
     edit level = @levels[index]
     for squares in 0..4 {
       level.track[squares].score = found[score_price + squares]
@@ -138,43 +136,40 @@ pub simd fn Sieve.prepare(edit self, plan: Plan, batch: Batch, judge: Judge) {
     }
 
     score = lanes.of(k => score[k] +% u16(found[least_score][k]))
-    blocks = lanes.of(k => blocks[k] +% u16(found[least_blocks][k]))
+    blocks = lanes.of(k => blocks[k] +% i16(found[least_blocks][k]))
     flaws = lanes.of(k => flaws[k] +% found[least_flaws][k])
     extra = lanes.of(k => extra[k].saturating_add(found[most_extra_blocks][k]))
   }
 
   @base_score = score
-  @base_cost = lanes.of(k => tally.short_cost(u32(flaws[k]), 0, u32(blocks[k]), false))
+  @base_flaws = flaws
+  @base_blocks = blocks
   @extra_blocks = extra
-  @price_borders(plan, step, judge)
+  @price_borders(plan, step, standings)
 }
 
-inline fn Sieve.price_borders(edit self, plan: Plan, step: Step, judge: Judge) {
+inline fn Sieve.price_borders(edit self, plan: Plan, step: Step, standings: Standings) {
   // If the two sides are always alike, the left pays for both.
   has_right = plan.tracks[0].is_pair() and not plan.has_only_palindromes
   times = step.row_count() * if plan.has_only_palindromes { 2 } else { 1 }
   (score, cost) = (price(times * @flaw_score), price(times * flaw_price))
   end = if has_right { plan.width - 1 } else { plan.tracks.size - 1 }
-  for first in 0..end by 8 {
-    beside = lanes.of(k => u8.wrap(judge.pinched_beside[k] >> first))
-    at_end = lanes.of(k => u8.wrap(judge.pinched_at_end[k] >> first))
-    at_start = lanes.of(k => u8.wrap(judge.pinched_at_start[k] >> (first + 1)))
 
-    // The border is between column x and the next. In the very middle, it's left to the judge.
-    for x in first..min(first + 8, end) {
-      if has_right and 2 * x + 2 == plan.width { continue }
-      edit border = if x + 1 < plan.tracks.size {
-        @levels[x + 1].left_border
-      } else {
-        @levels[plan.width - 1 - x].right_border
-      }
-
-      bit = u8(1) << (x - first)
-      both_black = Amounts {}.plus_where(beside, bit, score, cost)
-      border[0b00] = both_black
-      border[0b01] = both_black.plus_where(at_end, bit, score, cost)
-      border[0b10] = both_black.plus_where(at_start, bit, score, cost)
+  // The border is between column x and the next. In the very middle, it's left to the judge.
+  for x in 0..end {
+    if has_right and 2 * x + 2 == plan.width { continue }
+    edit border = if x + 1 < plan.tracks.size {
+      @levels[x + 1].left_border
+    } else {
+      @levels[plan.width - 1 - x].right_border
     }
+
+    (here, next) = (standings.pinches_at(x), standings.pinches_at(x + 1))
+    (bit, next_bit) = (u8(1) << (x % 8), u8(1) << ((x + 1) % 8))
+    both_black = Amounts {}.plus_where(here.beside, bit, score, cost)
+    border[0b00] = both_black
+    border[0b01] = both_black.plus_where(here.at_end, bit, score, cost)
+    border[0b10] = both_black.plus_where(next.at_start, next_bit, score, cost)
   }
 }
 
@@ -195,7 +190,7 @@ pub fn Sieve.sift(
   edit self,
   plan: Plan,
   step: Step,
-  judge: Judge,
+  standings: Standings,
   guide: Guide,
   chosen: Mask,
   cutoff: u32,
@@ -203,8 +198,8 @@ pub fn Sieve.sift(
   edit options: List<Option>,
 ) -> Bool {
   @found.clear()
-  @plant(plan, step, judge, guide, chosen, cutoff)
-  @descend(plan.menus[step.menu].trie.levels, judge, 0, limit)
+  @plant(plan, step, standings, guide, chosen, cutoff)
+  @descend(plan.menus[step.menu].trie.levels, standings, 0, limit)
   if @found.size > limit { return false }
 
   // An option's place is the number of marks before its own.
@@ -232,55 +227,67 @@ simd fn Sieve.plant(
   edit self,
   plan: Plan,
   step: Step,
-  judge: Judge,
+  standings: Standings,
   guide: Guide,
   chosen: Mask,
   cutoff: u32,
 ) {
   menu = plan.menus[step.menu]
   ceiling = Guide.ceiling(cutoff)
-  limit = i32(min(judge.limit, 1 << 30))
   edit frontier = @frontiers[0]
   frontier.visit_count = 0
   for number, family in menu.families.all {
     root = menu.trie.roots[number]
     if root.child_count() == 0 { continue }
-    var score = [F32(0); lanes.count], slack = [i32(-1); lanes.count], open = u64(0)
+    var open = u64(0), squares = [u8(0); lanes.count], flaw_room = [u8(0); lanes.count]
+    var long_entries = [u8(255); lanes.count], crowding = [u8(255); lanes.count]
+    var block_room = [i16(0); lanes.count]
     (first, end) = step.ways_to_place(family.has_slots())
     for way in first..end {
-      placement = judge.placements[4 * number + way]
-      possible = placement.possible & chosen
-      if possible == 0 { continue }
-      open |= possible
-      score = lanes.of(k => {
-        left = ceiling - guide.floor(placement.cost[k], placement.lateness[k])
-        if lanes.has(possible, k) { max(score[k], left) } else { score[k] }
-      })
-
-      slack = lanes.of(k => {
-        left = limit -% i32.wrap(placement.cost[k] +% @base_cost[k] +% 1)
-        if lanes.has(possible, k) { max(slack[k], left) } else { slack[k] }
-      })
+      placement = standings.placements[4 * number + way]
+      if placement.possible & chosen == 0 { continue }
+      open |= placement.possible & chosen
+      squares = lanes.of(k => max(squares[k], placement.squares[k]))
+      long_entries = lanes.of(k => min(long_entries[k], placement.long_entries[k]))
+      crowding = lanes.of(k => min(crowding[k], standings.crowding[way][k]))
+      flaw_room = lanes.of(k => max(flaw_room[k], placement.flaw_room[k]))
+      block_room = lanes.of(k => max(block_room[k], placement.block_room[k]))
     }
 
     if open == 0 { continue }
+    scores = lanes.of(k => {
+      floor = guide.floor(
+        flaws: standings.flaws[k] + F32(long_entries[k]),
+        crowding: F32(crowding[k]),
+        blocks: standings.blocks[k] + F32(@base_score[k]),
+        unplaced_squares: standings.unplaced_squares[k] - F32(squares[k]),
+      )
+
+      u8((ceiling - floor).to_int_clamped(0, boundless))
+    })
+
     frontier.budgets[number] = Amounts {
-      score: lanes.of(k => u8((score[k] - F32(@base_score[k])).to_int_clamped(0, boundless))),
-      cost: lanes.of(k => cost_budget(slack[k], @extra_blocks[k])),
+      score: lanes.of(k => if lanes.has(open, k) { scores[k] } else { 0 }),
+      cost: lanes.of(
+        k => cost_budget(
+          flaw_room[k].saturating_sub(@base_flaws[k]),
+          block_room[k] -% @base_blocks[k],
+          @extra_blocks[k],
+        )
+      ),
     }
 
     frontier.add_children(root, u32(number), true)
   }
 }
 
-// The tracks and passages may add this much to a short cost. A move with fewer flaws than it could
-// have may have any number of black squares.
-inline fn cost_budget(slack: i32, extra_blocks: u8) -> u8 {
-  (flaws, blocks) = tally.split_slack(slack)
-  extra = i32(extra_blocks)
-  at_most = flaws *% flaw_price +% min(blocks, extra)
-  with_fewer = if flaws > 0 { (flaws -% 1) *% flaw_price +% extra } else { -1 }
-  if slack < 0 { 0 } else { u8((max(at_most, with_fewer) +% 1).clamp(0, boundless)) }
+// The rooms are a placement's, less what the tracks add at the least. A move with fewer flaws than
+// it could have may have any number of black squares.
+inline fn cost_budget(flaw_room: u8, block_room: i16, extra_blocks: u8) -> u8 {
+  (for_flaws, for_any_blocks) = ((i16(flaw_room) - 1) * flaw_price, i16(extra_blocks) + 1)
+  at_most = for_flaws +% min(block_room, for_any_blocks)
+  with_fewer = if flaw_room > 1 { for_flaws - flaw_price + for_any_blocks } else { 0 }
+  if flaw_room == 0 { 0 } else { u8(max(at_most, with_fewer).clamp(0, boundless)) }
 }
 
 // All four places are written, so that there's no branch to mispredict.
@@ -293,21 +300,21 @@ inline fn Frontier.add_children(edit self, node: Node, parent: u32, is_alive: Bo
   @visit_count += Int(is_alive) * node.child_count()
 }
 
-fn Sieve.descend(edit self, levels: [List<Node>], judge: Judge, level: Size, limit: Size) {
+fn Sieve.descend(edit self, levels: [List<Node>], standings: Standings, level: Size, limit: Size) {
   count = @frontiers[level].visit_count
   for first in 0..count by chunk {
     if @found.size > limit { return }
     visit(
       levels[level],
       @levels[level],
-      judge.outlooks[level].possible,
+      standings.outlooks_of(level).possible,
       @frontiers[level],
       first,
       edit @frontiers[level + 1],
     )
 
     if level + 1 < levels.size {
-      @descend(levels, judge, level + 1, limit)
+      @descend(levels, standings, level + 1, limit)
     } else {
       leaves = @frontiers[level + 1]
       for leaf in leaves.visits[..leaves.visit_count] { @found.push(leaf.node) }

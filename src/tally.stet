@@ -23,43 +23,7 @@ pub inline fn rank_of(cost: Int) -> Rank {
   }
 }
 
-// A short cost fits in a lane. In place of the count of lone answers, it has one bit, which is set
-// if that count is as high as the bound's.
-pub type ShortCost = u32
-
-const shortening = block_shift - 1
-
-// The counts are a grid's, so each fits in its bits.
-pub inline fn short_cost(flaws: u32, crowding: u32, blocks: u32, loses_tie: Bool) -> ShortCost {
-  (flaws <<% (flaw_shift - shortening))
-    | (crowding <<% (crowding_shift - shortening))
-    | (blocks <<% 1)
-    | u32(loses_tie)
-}
-
-pub inline fn short_rank(cost: ShortCost) -> (i32, i32, i32) {
-  (
-    i32(cost >> (flaw_shift - shortening)),
-    i32((cost >> (crowding_shift - shortening)) & 63),
-    i32((cost >> 1) & 1023),
-  )
-}
-
-// A cost is less than the bound just if its short cost is less than this.
-pub fn short_limit(bound: Int) -> ShortCost { u32(min(bound >> shortening, u32.max_value())) | 1 }
-
-// Returns the most flaws that can be added to a short cost with this much slack, and then the most
-// black squares. That may be negative, since a column with one more flaw can need fewer.
-pub inline fn split_slack(slack: i32) -> (i32, i32) {
-  flaws = (slack +% 2 * 625) >> (flaw_shift - shortening)
-  (flaws, (slack -% (flaws <<% (flaw_shift - shortening))) >> 1)
-}
-
-pub fn lone_answers_of(cost: Int) -> u32 { u32(cost & (block_cost - 1)) }
-
-pub fn full_cost(cost: ShortCost, lone_answers: u32) -> Int {
-  (Int(cost >> 1) << block_shift) + lone_answers * lone_answer_cost
-}
+pub fn lone_answers_of(cost: Int) -> Int { cost & (block_cost - 1) }
 
 // The word counts are packed too. One may be negative in the difference of two tallies, which can
 // then be added to others, but not read.

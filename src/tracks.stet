@@ -27,6 +27,13 @@ pub inline fn Track.squares(self, row: Row) -> Squares {
   Int((row >> @left) & 1) + 2 * Int((row >> @right) & 1)
 }
 
+// Returns each track's squares, with the first's in the lowest two bits.
+pub fn squares_of(all: [Track], row: Row) -> u64 {
+  var squares = u64(0)
+  for index, track in all { squares |= u64(track.squares(row)) << (2 * index) }
+  squares
+}
+
 pub inline fn Track.is_pair(self) -> Bool { @left != @right }
 
 // A track's state is its left column's top run times a stride, plus its bottom run. Neither run is
@@ -97,54 +104,75 @@ pub inline fn Table.look_up<n>(self, states: Lanes<u8>) -> [Lanes<u8>; n] {
   found
 }
 
-// For each kind of squares, this has an outlook's flaws, black squares, and fewest and most words.
-pub type OutlookTable = Table<16>
+// What a track will add, in each lane.
+pub data Outlook {
+  flaws: Lanes<u8> = [0; lanes.count],
+  blocks: Lanes<u8> = [0; lanes.count],
+  fewest: Lanes<u8> = [0; lanes.count],  // These two count words.
+  most: Lanes<u8> = [0; lanes.count],
+}
 
 // An impossible outlook has this many flaws.
 const ruled_out = 255
 
-pub fn table_of(outlooks: [[Tally; 4]]) -> OutlookTable {
-  Table.new(outlooks.map(after => {
-    var entry = [u8(0); 16]
-    for squares, outlook in after {
-      entry[squares] = ruled_out
+// These have an outlook's four fields, for two kinds of squares each. Squares can only be unlike in
+// a pair that's mirrored by the step.
+pub type OutlookTable { alike: Table<8>, unlike: Table<8>? }
+
+const alike: [Squares; 2] = [0b00, 0b11]
+const unlike: [Squares; 2] = [0b01, 0b10]
+
+pub fn OutlookTable.new(columns: Columns, step: Step, is_pair: Bool) -> OutlookTable {
+  all = outlooks(columns, step, is_pair)
+  OutlookTable {
+    alike: table_of(all, alike),
+    unlike: if is_pair and step.twin == :mirrored { table_of(all, unlike) } else { none },
+  }
+}
+
+fn table_of(all: [[Tally; 4]], kinds: [Squares; 2]) -> Table<8> {
+  Table.new(all.map(after => {
+    var entry: [u8; 8] = [ruled_out, 0, 0, 0, ruled_out, 0, 0, 0]
+    for index, squares in kinds {
+      outlook = after[squares]
       if not outlook.is_possible() { continue }
       rank = tally.rank_of(outlook.cost)
-      entry[squares] = u8(rank.flaws)
-      entry[4 + squares] = u8(rank.blocks)
-      entry[8 + squares] = u8(outlook.fewest_words())
-      entry[12 + squares] = u8(outlook.most_words())
+      fields = [rank.flaws, rank.blocks, outlook.fewest_words(), outlook.most_words()]
+      for offset, field in fields { entry[4 * index + offset] = u8(field) }
     }
 
     entry
   }))
 }
 
-// One track's outlooks, in each lane.
+// One track's outlooks, after each kind of squares.
 pub type Outlooks {
-  fields: [Lanes<u8>; 16] = [[0; lanes.count]; 16],
+  kinds: [Outlook; 4] = [Outlook {}; 4],
   pub readonly states: Lanes<u8> = [0; lanes.count],
   pub readonly possible: [Mask; 4] = [0; 4],
 }
 
 pub fn Outlooks.new() -> Outlooks { Outlooks {} }
 
+pub inline fn Outlooks.after(self, squares: Squares) -> read Outlook { @kinds[squares] }
+
 pub inline fn Outlooks.look_up(edit self, table: OutlookTable, states: Lanes<u8>) {
   @states = states
-  found = table.look_up(states)
-  for field in 0..16 { @fields[field] = found[field] }
-  for squares in 0..4 {
-    @possible[squares] = lanes.mask_of(k => found[squares][k] != ruled_out)
+  @fill(alike, table.alike.look_up(states))
+  if table.unlike is some(more) {
+    @fill(unlike, more.look_up(states))
+  } else {
+    for squares in unlike { @possible[squares] = 0 }
   }
 }
 
-pub inline fn Outlooks.flaws(self, squares: Squares) -> read Lanes<u8> { @fields[squares] }
-pub inline fn Outlooks.blocks(self, squares: Squares) -> read Lanes<u8> { @fields[4 + squares] }
-
-pub inline fn Outlooks.fewest_words(self, squares: Squares) -> read Lanes<u8> {
-  @fields[8 + squares]
-}
-
-pub inline fn Outlooks.most_words(self, squares: Squares) -> read Lanes<u8> {
-  @fields[12 + squares]
+inline fn Outlooks.fill(edit self, kinds: [Squares; 2], found: [Lanes<u8>; 8]) {
+  for index in 0..2 {
+    edit outlook = @kinds[kinds[index]]
+    outlook.flaws = found[4 * index]
+    outlook.blocks = found[4 * index + 1]
+    outlook.fewest = found[4 * index + 2]
+    outlook.most = found[4 * index + 3]
+    @possible[kinds[index]] = lanes.mask_of(k => found[4 * index][k] != ruled_out)
+  }
 }

@@ -1,0 +1,236 @@
+// How each grid of a batch stands before its next step. This is all that's the same for every move,
+// unpacked into the narrowest lanes that hold it.
+import ./batch { Batch }
+import ./bridges { Bridges }
+import ./census { Allowed, Census }
+import ./families { Family }
+import ./lanes { Lanes, Mask }
+import ./passages
+import ./plan { Plan, Step }
+import ./rows { Row }
+import ./tally
+import ./themes
+import ./tracks { Outlooks }
+
+// What a row of one family does, with answers put in one way. Two rows have 50 squares, so none of
+// the counts can wrap.
+pub data Placement {
+  possible: Mask = 0,
+  squares: Lanes<u8> = [0; lanes.count],
+  lone_answers: Lanes<u8> = [0; lanes.count],
+  long_entries: Lanes<u8> = [0; lanes.count],  // These are the ones that hold no answer.
+
+  // To cost less than the bound, the tracks and passages have to add fewer flaws than this. If they
+  // add just one fewer, they also have to add fewer black squares than the second.
+  flaw_room: Lanes<u8> = [0; lanes.count],
+  block_room: Lanes<i16> = [0; lanes.count],
+}
+
+// A step's tracks and passages add under 200 flaws, and at most 625 black squares, so these are as
+// good as no limit.
+const any_flaws = 254
+const any_blocks = 1000
+
+// This has `Edges.passages`'s masks, for eight columns.
+pub data Pinches {
+  beside: Lanes<u8> = [0; lanes.count],
+  at_start: Lanes<u8> = [0; lanes.count],
+  at_end: Lanes<u8> = [0; lanes.count],
+}
+
+pub data Standings {
+  // These are the tracks', in fours. Any that are spare add nothing.
+  outlooks: List<[Outlooks; 4]>,
+  pinches: List<[Pinches; 2]>,
+  // A family's are at four times its number, plus the last two bits of a move.
+  placements: List<Placement>,
+  crowding: [Lanes<u8>; 4] = [[0; lanes.count]; 4],  // This is after each way of placing answers.
+
+  flaws: Lanes<F32> = [0.0; lanes.count],
+  blocks: Lanes<F32> = [0.0; lanes.count],
+  unplaced_squares: Lanes<F32> = [0.0; lanes.count],
+  fewest_words: Lanes<F32> = [0.0; lanes.count],  // This is but for the step's rows and the tracks.
+
+  // For the word count to be in range, the fewest that those add has to be less than the first, and
+  // the most that they add has to be at least the second. Neither reaches 255.
+  word_room: Lanes<u8> = [0; lanes.count],
+  words_needed: Lanes<u8> = [0; lanes.count],
+
+  newest: Lanes<Row> = [0; lanes.count],
+  bridges: Lanes<Bridges> = [0; lanes.count],
+  tangled: Mask = 0,
+  palindromes: Mask = 0,
+  unplaced: List<Lanes<u8>>,
+}
+
+pub fn Standings.new(plan: Plan) -> Standings {
+  Standings {
+    outlooks: List.filled(plan.tracks.size.ceil_div(4), [Outlooks.new(); 4]),
+    pinches: List.filled(plan.width.ceil_div(16), [Pinches {}; 2]),
+    placements: List.filled(4 * plan.most_families(), Placement {}),
+    unplaced: List.filled(plan.lengths().size, [0; lanes.count]),
+  }
+}
+
+pub inline fn Standings.outlooks_of(self, track: Size) -> read Outlooks {
+  @outlooks[track / 4][track % 4]
+}
+
+pub inline fn Standings.pinches_at(self, x: Size) -> read Pinches { @pinches[x / 16][x / 8 % 2] }
+
+// After the batch's next step, a grid has to cost less than the bound.
+pub fn Standings.prepare(edit self, plan: Plan, batch: Batch, bound: Int) {
+  step = plan.steps[batch.depth]
+  @look_down(plan, step, batch)
+  @look_across(plan, step, batch)
+  @count_words(plan, step, batch)
+  @place_answers(plan, step, batch, bound)
+}
+
+simd fn Standings.look_down(edit self, plan: Plan, step: Step, batch: Batch) {
+  for index, track in plan.tracks {
+    table = step.outlooks[Int(track.is_pair())]
+    @outlooks[index / 4][index % 4].look_up(table, batch.states(step, index))
+  }
+}
+
+simd fn Standings.look_across(edit self, plan: Plan, step: Step, batch: Batch) {
+  (before, newest, spans) = (batch.outside(plan, 2), batch.outside(plan, 1), batch.bridges(step))
+  @newest = newest
+  @bridges = spans
+  @tangled = lanes.wide_mask_of(k => bridges.is_tangled(spans[k]))
+  is_palindrome = batch.sheet.get(batch.fields.is_palindrome)
+  @palindromes = lanes.wide_mask_of(k => is_palindrome[k] != 0)
+
+  beside = lanes.of(k => passages.pinched_beside(before[k], newest[k]))
+  at_start = lanes.of(k => passages.pinched_at_start(before[k], newest[k]))
+  at_end = lanes.of(k => passages.pinched_at_end(before[k], newest[k]))
+  for index in 0..2 * @pinches.size {
+    edit pinches = @pinches[index / 2][index % 2]
+    shift = 8 * (index & 3)
+    pinches.beside = lanes.of(k => u8.wrap(beside[k] >> shift))
+    pinches.at_start = lanes.of(k => u8.wrap(at_start[k] >> shift))
+    pinches.at_end = lanes.of(k => u8.wrap(at_end[k] >> shift))
+  }
+}
+
+simd fn Standings.count_words(edit self, plan: Plan, step: Step, batch: Batch) {
+  words = batch.sheet.count(batch.fields.words)
+  fewest_later = step.rows_left * plan.unfilled_row.fewest_words()
+  most_later = step.rows_left * plan.unfilled_row.most_words()
+  room = small(plan.words.most + 1 - fewest_later)
+  needed = small(plan.words.fewest - most_later)
+  later = F32(fewest_later)
+  @fewest_words = lanes.of(k => F32(words[k]) + later)
+  @word_room = lanes.of(k => u8((room -% words[k]).clamp(0, 255)))
+  @words_needed = lanes.of(k => u8((needed -% words[k]).clamp(0, 255)))
+}
+
+// A grid's counts are under 2^11, so a limit that's beyond 2^14 either way is the same as that.
+fn small(limit: Int) -> i16 { i16(limit.clamp(-16_384, 16_384)) }
+
+simd fn Standings.place_answers(edit self, plan: Plan, step: Step, batch: Batch, bound: Int) {
+  sheet = batch.sheet
+  fields = batch.fields
+  (flaws, blocks) = (sheet.count(fields.flaws), sheet.count(fields.blocks))
+  (squares, lone) = (sheet.count(fields.unplaced_squares), sheet.count(fields.lone_answers))
+  @flaws = lanes.of(k => F32(flaws[k]))
+  @blocks = lanes.of(k => F32(blocks[k]))
+  @unplaced_squares = lanes.of(k => F32(squares[k]))
+
+  // Two rows have room for 16 answers at most.
+  for index, field in fields.unplaced {
+    unplaced = sheet.get(field)
+    @unplaced[index] = lanes.of(k => u8(min(unplaced[k], 16)))
+  }
+
+  theme_rows = sheet.get(fields.theme_rows)
+  for way in 0..2 * step.row_count() {
+    chosen = step.theme_rows(plan.height, u32(way))
+    @crowding[way] = lanes.of(k => u8(themes.crowding(theme_rows[k] | chosen, plan.height)))
+  }
+
+  limit = tally.rank_of(bound)
+  (flaw_limit, block_limit) = (small(limit.flaws + 1), small(limit.blocks))
+  (crowding_limit, lone_limit) = (u8(limit.crowding), small(tally.lone_answers_of(bound)))
+  squares_left = small(step.rows_left * plan.width)
+  overdue = lanes.of(k => u8((squares[k] -% squares_left).clamp(0, 255)))
+  flaw_room = lanes.of(k => u8((flaw_limit -% flaws[k]).clamp(0, any_flaws)))
+  block_room = lanes.of(k => block_limit -% blocks[k])
+  lone_room = lanes.of(k => u8((lone_limit -% lone[k]).clamp(0, 255)))
+  for number, family in plan.menus[step.menu].families.all {
+    (first, end) = step.ways_to_place(family.has_slots())
+    for way in first..end {
+      edit placement = @placements[4 * number + way]
+      placement.fill_slots(plan, step, family, way, @unplaced)
+      crowding = @crowding[way]
+      placement.flaw_room = lanes.of(k => flaw_room[k].saturating_sub(placement.long_entries[k]))
+      placement.block_room = lanes.of(k => {
+        tied = block_room[k] +% i16(placement.lone_answers[k] < lone_room[k])
+        untied: i16 = if crowding[k] < crowding_limit { any_blocks } else { 0 }
+        if crowding[k] == crowding_limit { tied } else { untied }
+      })
+
+      placement.possible &= lanes.mask_of(k => placement.squares[k] >= overdue[k])
+        & lanes.mask_of(k => placement.flaw_room[k] != 0)
+    }
+  }
+}
+
+// Each chosen row takes every answer that it has a slot for, and has to get one. If there are two,
+// each second answer of a length goes opposite the last.
+inline fn Placement.fill_slots(
+  edit self,
+  plan: Plan,
+  step: Step,
+  family: Family,
+  way: Int,
+  unplaced: [Lanes<u8>],
+) {
+  row_count = u8(way.count_ones())
+  counted: u8 = if step.twin == :no_twin { 0 } else if row_count == 2 { 1 } else { 255 }
+  var possible = if way == 0 { u64.max_value() } else { 0 }
+  var squares = [u8(0); lanes.count], lone = [u8(0); lanes.count]
+  var long = [u8(step.row_count() * family.long_entries()); lanes.count]
+  for index, length in plan.lengths() {
+    slots = row_count * u8(family.slots(index))
+    if slots == 0 { continue }
+    (waiting, letters) = (unplaced[index], u8(length))
+    possible |= lanes.mask_of(k => waiting[k] >= row_count)
+    taken = lanes.of(k => min(waiting[k], slots))
+    squares = lanes.of(k => squares[k] +% letters *% taken[k])
+    lone = lanes.of(k => lone[k] +% (taken[k] & counted))
+    if length >= plan.long { long = lanes.of(k => long[k] -% taken[k]) }
+  }
+
+  @possible = possible
+  @squares = squares
+  @lone_answers = lone
+  @long_entries = long
+}
+
+// Returns how many rows the chosen grids try: all that suit each of their columns, taken by itself.
+pub fn Standings.count_tries(
+  self,
+  plan: Plan,
+  step: Step,
+  chosen: Mask,
+  edit census: Census,
+) -> Int {
+  var allowed = Allowed {}
+  for index, track in plan.tracks {
+    possible = @outlooks_of(index).possible
+    allowed.black[track.right] = possible[0b00] | possible[0b01]
+    allowed.white[track.right] = possible[0b11] | possible[0b10]
+    allowed.black[track.left] = possible[0b00] | possible[0b10]
+    allowed.white[track.left] = possible[0b11] | possible[0b01]
+  }
+
+  if step.has_only_palindromes() { return census.palindromes(allowed, chosen) }
+  tries = census.rows(allowed, chosen)
+
+  // A grid that's still its own mirror image only tries one of each row and its mirror image.
+  halved = chosen & @palindromes
+  if halved == 0 { return tries }
+  tries - (census.rows(allowed, halved) - census.palindromes(allowed, halved)) / 2
+}
