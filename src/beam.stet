@@ -1,6 +1,6 @@
 // One beam search. Each step extends all the partial grids in the beam, a batch at a time, and
 // keeps the most promising results.
-import ./batch { Batch, Move }
+import ./batch { Batch }
 import ./census { Census }
 import ./floods
 import ./guide { Guide, Weights }
@@ -10,6 +10,7 @@ import ./packed { Store }
 import ./passages
 import ./plan { Plan }
 import ./request { Answer, max_side }
+import ./roster { Roster }
 import ./rows { Row }
 import ./sieve { Sieve }
 import ./shortlist { Scored, Shortlist }
@@ -27,13 +28,6 @@ pub data Pass {
 
 pub data Finished { cost: Int, rows: List<Row>, theme_rows: ThemeRows }
 
-// A grid in the beam is only built when its batch comes up. Until then it's a move from its parent.
-type Candidate { score: u32, parent: u32, move: Move }
-
-Candidate is Scored {
-  fn score(self) -> Int { @score }
-}
-
 type Ending { cost: Int, rows: [Row; max_side], theme_rows: ThemeRows }
 
 Ending is Scored {
@@ -48,10 +42,9 @@ pub type Beam {
   sieve: Sieve,
   judge: Judge = Judge.new(),
   options: List<Option> = [],
-  offers: List<Candidate> = [],
-  members: List<Candidate> = [],
-  shortlist: Shortlist<Candidate> = Shortlist.new(1),
-  endings: Shortlist<Ending> = Shortlist.new(1),
+  roster: Roster,
+  endings: Shortlist<Ending> =
+    Shortlist.new(Ending { cost: 0, rows: [0; max_side], theme_rows: 0 }),
   // Only the grids that offered a move are stored: those of the last step, and those of this one.
   grandparents: Store = Store.new(),
   parents: Store = Store.new(),
@@ -62,12 +55,13 @@ pub type Beam {
 const most_options = 2048
 
 // The caller has checked that the answers could fit in a grid.
-pub fn Beam.new(plan: Plan, answers: [Answer]) -> Beam {
+pub fn Beam.new(plan: Plan, answers: [Answer], ticket_bits: Int = 32) -> Beam {
   Beam {
     batch: Batch.new(plan, answers),
     standings: Standings.new(plan),
     census: Census.new(plan.width, plan.shortest),
     sieve: Sieve.new(plan),
+    roster: Roster.new(ticket_bits),
   }
 }
 
@@ -85,10 +79,13 @@ pub fn Beam.fill(
   for depth, step in plan.steps {
     guide = Guide.new(plan, step, answers, weights)
     swap(edit @parents, edit @grandparents)
-    @parents.reset(@batch.stride(depth))
-    @shortlist.reset(room)
+    @parents.reset(u8(@batch.stride(depth)))
     @sieve.begin_step(plan, step, guide)
-    size = if depth == 0 { 1 } else { @members.size }
+    size = if depth == 0 { 1 } else { @roster.size }
+
+    // A grid whose options are taken in parts may be stored for each.
+    choice_count = plan.menus[step.menu].choices.size
+    @roster.open(room, size * (2 * choice_count).ceil_div(most_options), 4 * choice_count)
     for first in 0..size by lanes.count {
       if depth == 0 { @batch.clear(plan, answers) } else { @build(plan, depth, first) }
       present = lanes.first(min(size - first, lanes.count))
@@ -99,13 +96,12 @@ pub fn Beam.fill(
       @extend(plan, guide, bound, present)
     }
 
-    pass.overhead += size * (20 + plan.menus[step.menu].choices.size / 64)
-    @shortlist.move_best(edit @members)
-    if @shortlist.cutoff is not none { pass.had_room = false }
+    pass.overhead += size * (20 + choice_count / 64)
+    @roster.close()
+    if @roster.cutoff() is not none { pass.had_room = false }
   }
 
-  var best = List<Ending>()
-  @endings.move_best(edit best)
+  best = @endings.finish().sorted_by(last => last.cost)
   if @endings.cutoff is not none { pass.had_room = false }
   pass.finished = best.map(last => {
     Finished { cost: last.cost, rows: copy last.rows[..plan.height], theme_rows: last.theme_rows }
@@ -115,15 +111,10 @@ pub fn Beam.fill(
 }
 
 // Makes a batch of the members from this one on. If there are too few, the last is repeated.
-fn Beam.build(edit self, plan: Plan, depth: Size, first: Size) {
-  var parents = [u32(0); lanes.count], moves = [u32(0); lanes.count]
-  last = @members.size - 1
-  for k in 0..lanes.count {
-    member = @members[min(first + k, last)]
-    (parents[k], moves[k]) = (member.parent, member.move)
-    @grandparents.prefetch(@members[min(first + lanes.count + k, last)].parent)
-  }
-
+simd fn Beam.build(edit self, plan: Plan, depth: Size, first: Size) {
+  (next_parents, _) = @roster.origins(first + lanes.count)
+  @grandparents.prefetch(next_parents)
+  (parents, moves) = @roster.origins(first)
   @batch.load(@grandparents, depth - 1, parents)
   @batch.advance(plan, moves)
 }
@@ -149,51 +140,15 @@ fn Beam.extend(edit self, plan: Plan, guide: Guide, bound: Int, chosen: Mask) {
     @judge.count(plan, step, @standings, options, chosen)
     if step.rows_left > 0 {
       @judge.score(plan, @batch, @standings, guide, @cutoff())
-      @offer()
+      fertile = @roster.offer(@judge.verdicts(), @judge.scores, u32(@parents.size))
+      if fertile != 0 { @batch.sheet.save(fertile, edit @parents) }
     } else {
       @finish(plan, bound)
     }
   }
 }
 
-fn Beam.cutoff(self) -> u32 { u32(@shortlist.cutoff else u32.max_value()) }
-
-simd fn Beam.offer(edit self) {
-  var counts = [u16(0); lanes.count], fertile = u64(0)
-  for verdict in @judge.verdicts() {
-    chosen = verdict.chosen
-
-    // There are under 2^13 verdicts.
-    counts = lanes.of(k => counts[k] +% u16(lanes.has(chosen, k)))
-    fertile |= chosen
-  }
-
-  if fertile == 0 { return }
-  var places = [u32(0); lanes.count], parents = [u32(0); lanes.count]
-  var total = u32(0), parent = u32(@parents.size)
-  for k in 0..lanes.count {
-    (places[k], parents[k]) = (total, parent)
-    total += u32(counts[k])
-    parent += u32(counts[k] != 0)
-  }
-
-  @batch.sheet.save(fertile, edit @parents)
-  @offers.grow_to(total, Candidate { score: 0, parent: 0, move: 0 })
-  for number, verdict in @judge.verdicts() {
-    scores = @judge.scores[number]
-    rows.each_bit(verdict.chosen, lane => {
-      @offers[places[lane]] = Candidate {
-        score: scores[lane],
-        parent: parents[lane],
-        move: verdict.move,
-      }
-
-      places[lane] += 1
-    })
-  }
-
-  @shortlist.offer_all(@offers[..total])
-}
+fn Beam.cutoff(self) -> u32 { @roster.cutoff() else u32.max_value() }
 
 // Offers the grids that the last step makes, at their exact costs.
 fn Beam.finish(edit self, plan: Plan, bound: Int) {

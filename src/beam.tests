@@ -19,9 +19,9 @@ fn request_of(width: Int, height: Int, symmetry: Symmetry, lengths: [Int]) -> Re
 }
 
 // Compares the two searches with no bound, and then with one that a grid they found just misses.
-fn expect_same_as_plain(request: Request, weights: Weights, room: Int) {
+fn expect_same_as_plain(request: Request, weights: Weights, room: Int, ticket_bits: Int = 32) {
   plan = Plan.new(request)
-  var beam = Beam.new(plan, request.answers)
+  var beam = Beam.new(plan, request.answers, ticket_bits)
   unbounded = plain_beam.fill(request, weights, room, no_bound)
   expect beam.fill(plan, request.answers, weights, room, no_bound) == unbounded
 
@@ -68,7 +68,7 @@ test "it's the same as the plain search on generated requests" (seed: u32) {
   }
 
   weights = guide.vary_weights(edit rng, [0, 0, 3, 5000][rng.below(4)])[rng.below(4)]
-  expect_same_as_plain(request, weights, [1, 8, 32, 100][rng.below(4)])
+  expect_same_as_plain(request, weights, [1, 8, 32, 100][rng.below(4)], [12, 32][rng.below(2)])
 }
 
 fn plain_cost(drawing: Drawing, long: Int) -> Int {

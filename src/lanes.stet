@@ -62,3 +62,14 @@ pub inline fn first(n: Int) -> Mask {
 
   u64.max_value() >> (count - n)
 }
+
+// Each lane gets the sum of its own value and those before it. The total has to fit.
+pub inline fn running_sums(values: Lanes<u32>) -> Lanes<u32> {
+  var sums = values
+  for power in 0..6 {
+    distance = 1 << power
+    sums = of(k => if k >= distance { sums[k] +% sums[(k - distance) & 63] } else { sums[k] })
+  }
+
+  sums
+}

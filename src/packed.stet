@@ -30,16 +30,19 @@ pub fn Layout.add(edit self, largest: u32) -> Field {
 const block = 8
 
 // The list is only ever made longer, so that its memory serves one step after another.
-pub type Store { words: List<u32> = [], stride: Size = 0, pub readonly size: Size = 0 }
+pub type Store { words: List<u32> = [], stride: u8 = 0, pub readonly size: Size = 0 }
 
 pub fn Store.new() -> Store { Store {} }
 
 // Empties the store, and prepares it for records of this many words.
-pub fn Store.reset(edit self, stride: Size) { (@stride, @size) = (stride, 0) }
+pub fn Store.reset(edit self, stride: u8) { (@stride, @size) = (stride, 0) }
 
-pub inline fn Store.prefetch(self, record: u32) {
-  @words.prefetch(record * @stride)
-  @words.prefetch(record * @stride + @stride - 1)
+pub fn Store.prefetch(self, records: Lanes<u32>) {
+  for record in records {
+    first = Int(record) * @stride
+    @words.prefetch(first)
+    @words.prefetch(first + @stride - 1)
+  }
 }
 
 pub type Sheet { words: List<Lanes<u32>> }
@@ -88,12 +91,12 @@ pub inline fn Sheet.set(edit self, field: Field, values: Lanes<u32>) {
 // Puts a record in each lane. Any fields that lie past the store's stride are left with junk.
 pub simd fn Sheet.load(edit self, store: Store, records: Lanes<u32>) {
   simd512.enable()
-  for first in 0..store.stride by block {
+  for first in 0..Int(store.stride) by block {
     edit turned = @words[first..first + block]
     for quarter in 0..4 {
       var read = [[u32(0); block]; 16]
       for k in 0..16 {
-        words = store.words[records[16 * quarter + k] * store.stride + first..][..block]
+        words = store.words[Int(records[16 * quarter + k]) * store.stride + first..][..block]
         for word in 0..block { read[k][word] = words[word] }
       }
 
@@ -107,7 +110,7 @@ pub simd fn Sheet.load(edit self, store: Store, records: Lanes<u32>) {
 // Adds the chosen lanes' records to the store.
 pub simd fn Sheet.save(self, chosen: Mask, edit store: Store) {
   simd512.enable()
-  (start, stride) = (store.size * store.stride, store.stride)
+  (start, stride) = (store.size * store.stride, Int(store.stride))
   store.size += chosen.count_ones()
   store.words.grow_to(store.size * stride + block, 0)
 

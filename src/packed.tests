@@ -4,7 +4,7 @@ test "each field of a saved record comes back, in whichever lane it's loaded" (s
   var rng = random.new(seed), layout = Layout.new()
   fields = List.filled_by(1 + rng.below(40), _ => layout.add(u32.wrap(rng.next()) >> rng.below(32)))
   var sheet = Sheet.new(layout), store = Store.new(), saved = List<List<u32>>()
-  store.reset(layout.word_count())
+  store.reset(u8(layout.word_count()))
   for _ in 0..2 {
     values = fields.map(field => lanes.of(_ => u32.wrap(rng.next()) & field.mask))
     for index, field in fields { sheet.set(field, values[index]) }
