@@ -4,7 +4,7 @@ import ./batch { Batch }
 import ./census { Census }
 import ./floods
 import ./guide { Guide, Weights }
-import ./judge { Judge, Option }
+import ./judge { Judge, Lead }
 import ./lanes { Mask }
 import ./packed { Store }
 import ./passages
@@ -41,7 +41,7 @@ pub type Beam {
   census: Census,
   sieve: Sieve,
   judge: Judge = Judge.new(),
-  options: List<Option> = [],
+  leads: List<Lead> = [],
   roster: Roster,
   endings: Shortlist<Ending> =
     Shortlist.new(Ending { cost: 0, rows: [0; max_side], theme_rows: 0 }),
@@ -128,16 +128,16 @@ fn Beam.extend(edit self, plan: Plan, guide: Guide, bound: Int, chosen: Mask) {
     2 * plan.menus[step.menu].choices.size
   }
 
-  if not @sieve.sift(plan, step, @standings, guide, chosen, @cutoff(), limit, edit @options) {
+  if not @sieve.sift(plan, step, @standings, guide, chosen, @cutoff(), limit, edit @leads) {
     half = chosen & ((u64(1) << (chosen.trailing_zeros() + chosen.count_ones() / 2)) - 1)
     @extend(plan, guide, bound, half)
     @extend(plan, guide, bound, chosen & ~half)
     return
   }
 
-  for start in 0..@options.size by most_options {
-    options = @options[start..min(start + most_options, @options.size)]
-    @judge.count(plan, step, @standings, options, chosen)
+  for start in 0..@leads.size by most_options {
+    leads = @leads[start..min(start + most_options, @leads.size)]
+    @judge.count(plan, step, @standings, leads)
     if step.rows_left > 0 {
       @judge.score(plan, @batch, @standings, guide, @cutoff())
       fertile = @roster.offer(@judge.verdicts(), @judge.scores, u32(@parents.size))

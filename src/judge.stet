@@ -17,6 +17,9 @@ import ./tally
 // An option is the number of a choice on the menu, times two, plus one if it's to hold answers.
 pub type Option = u32
 
+// An option, and the lanes in which it may be worth making.
+pub data Lead { option: Option = 0, lanes: Mask = 0 }
+
 // What an option's row adds to each lane's standing, with no answers put in.
 data Sums {
   flaws: Lanes<u8> = [0; lanes.count],
@@ -48,22 +51,15 @@ pub fn Judge.new() -> Judge { Judge {} }
 
 pub fn Judge.verdicts(self) -> [Verdict] { @slots[..@size] }
 
-// Gives a verdict on each of these options' moves that's allowed in any of the chosen lanes. The
+// Gives a verdict on each of these leads' moves that's allowed in any of their lanes. The
 // grid has to be able to hold the answers and the right number of words, and cost less than the
 // bound.
-pub fn Judge.count(
-  edit self,
-  plan: Plan,
-  step: Step,
-  standings: Standings,
-  options: [Option],
-  chosen: Mask,
-) {
+pub fn Judge.count(edit self, plan: Plan, step: Step, standings: Standings, leads: [Lead]) {
   choices = plan.menus[step.menu].choices
-  @sums.grow_to(options.size, Sums {})
-  add_up(standings, choices, options, step.row_count() == 2, edit @sums[..options.size])
-  @slots.grow_to(3 * options.size, Verdict {})
-  @size = allow(step, standings, choices, options, chosen, @sums[..options.size], edit @slots)
+  @sums.grow_to(leads.size, Sums {})
+  add_up(standings, choices, leads, step.row_count() == 2, edit @sums[..leads.size])
+  @slots.grow_to(3 * leads.size, Verdict {})
+  @size = allow(step, standings, choices, leads, @sums[..leads.size], edit @slots)
 }
 
 // No count of a real move reaches 255, apart from the black squares of over four tracks. A track
@@ -71,14 +67,15 @@ pub fn Judge.count(
 simd fn add_up(
   standings: Standings,
   choices: [Choice],
-  options: [Option],
+  leads: [Lead],
   is_doubled: Bool,
   edit all_sums: [Sums],
 ) {
-  require all_sums.size == options.size
+  require all_sums.size == leads.size
 
   simd512.enable()
-  for number, option in options {
+  for number, lead in leads {
+    option = lead.option
     choice = choices[option >> 1]
     passage_count = narrow_passages(standings, choice.row)
     var flaws = lanes.of(k => passage_count[k] +% if is_doubled { passage_count[k] } else { 0 })
@@ -105,11 +102,7 @@ simd fn add_up(
       remaining >>= 8
     }
 
-    edit sums = all_sums[number]
-    for k in 0..lanes.count { sums.flaws[k] = flaws[k] }
-    for k in 0..lanes.count { sums.blocks[k] = blocks[k] }
-    for k in 0..lanes.count { sums.fewest_words[k] = fewest[k] }
-    for k in 0..lanes.count { sums.most_words[k] = most[k] }
+    all_sums[number] = Sums { flaws, blocks, fewest_words: fewest, most_words: most }
   }
 }
 
@@ -134,20 +127,20 @@ simd fn allow(
   step: Step,
   standings: Standings,
   choices: [Choice],
-  options: [Option],
-  chosen: Mask,
+  leads: [Lead],
   all_sums: [Sums],
   edit verdicts: [Verdict],
 ) -> Size {
-  require all_sums.size == options.size
+  require all_sums.size == leads.size
 
   simd512.enable()
   var size = 0
-  for number, option in options {
+  for number, lead in leads {
+    option = lead.option
     (choice, sums) = (choices[option >> 1], all_sums[number])
 
     // Of a pattern and its mirror image, only one is searched for.
-    open = (if choice.is_second_image { chosen & ~standings.palindromes } else { chosen })
+    open = (if choice.is_second_image { lead.lanes & ~standings.palindromes } else { lead.lanes })
       & lanes.mask_of(k => sums.fewest_words[k] < standings.word_room[k])
       & lanes.mask_of(k => sums.most_words[k] >= standings.words_needed[k])
     needed = lanes.of(k => sums.flaws[k].saturating_add(1))
@@ -242,10 +235,14 @@ pub simd fn Judge.score(
 
 fn Judge.settle_doubts(edit self, plan: Plan, batch: Batch) {
   hint.no_inline()
+  step = plan.steps[batch.depth]
   for edit verdict in @slots[..@size] {
     rows.each_bit(verdict.doubtful, lane => {
       grid = batch.rows_with(plan, lane, verdict.row)
-      verdict.chosen |= u64(floods.is_connected(grid[..plan.height])) << lane
+
+      // The other half is connected already, and so is the gap.
+      half = if step.inward == 1 { grid[..step.y + 2] } else { grid[step.y - 1..plan.height] }
+      verdict.chosen |= u64(floods.is_connected(half)) << lane
     })
   }
 }

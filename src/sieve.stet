@@ -5,13 +5,13 @@
 // every lane has run out of one. The sieve may keep an option in vain, but never drops a useful
 // one.
 import ./guide { Guide }
-import ./judge { Option }
+import ./judge { Lead }
 import ./lanes { Lanes, Mask }
-import ./plan { Plan, Step }
+import ./plan { Menu, Plan, Step }
 import ./standings { Standings }
 import ./tally { Tally }
 import ./tracks { Table }
-import ./trie { Node }
+import ./trie { Node, Trie }
 
 // A budget is one more than what can be spent, so 0 means that a lane is out. A price of 255 stands
 // for that or more.
@@ -34,26 +34,23 @@ const least_blocks = 10  // This goes with the least flaws.
 const most_extra_blocks = 11
 const field_count = 12
 
-// The next nodes to visit, each with the place of its parent's budgets.
-type Visit { node: u32, parent: u32 }
-
 // What each kind of squares takes in one track, and across its borders with the last.
 type Level {
+  possible: [Mask; 4] = [0; 4],
   track: [Amounts; 4] = [Amounts {}; 4],
   left_border: [Amounts; 4] = [Amounts {}; 4],
   right_border: [Amounts; 4] = [Amounts {}; 4],
 }
 
 // A level's nodes are visited this many at a time, which bounds the budgets that have to be kept.
-const chunk = 256
+const chunk = 255
 
-type Frontier { budgets: List<Amounts>, visits: List<Visit>, visit_count: Size = 0 }
-
-fn Frontier.new(size: Size) -> Frontier {
-  Frontier {
-    budgets: List.filled(size + 1, Amounts {}),
-    visits: List.filled(4 * (size + 1), Visit { node: 0, parent: 0 }),
-  }
+// The nodes that are waiting for a visit, each with the place of its parent's budgets.
+type Frontier {
+  budgets: [Amounts; chunk + 1] = [Amounts {}; chunk + 1],
+  nodes: [Node; 4 * chunk + 8] = [Node {}; 4 * chunk + 8],
+  parents: [u8; 4 * chunk + 8] = [0; 4 * chunk + 8],
+  size: Size = 0,
 }
 
 pub type Sieve {
@@ -61,7 +58,7 @@ pub type Sieve {
   tables: List<Table<field_count>> = [],
   flaw_score: u8 = 0,  // This is what a flaw takes from the score's budget.
   levels: List<Level>,
-  frontiers: List<Frontier>,  // These have the visits to each level, and last those to the options.
+  frontiers: List<Frontier>,
 
   // The sums of the tracks' least amounts.
   base_score: Lanes<u16> = [0; lanes.count],
@@ -69,7 +66,7 @@ pub type Sieve {
   base_blocks: Lanes<i16> = [0; lanes.count],
   extra_blocks: Lanes<u8> = [0; lanes.count],
 
-  found: List<Option> = [],
+  finds: Finds = Finds {},
   marks: List<u64>,  // There's a bit for each option, and between calls none is set.
   marks_before: List<u32>,
 }
@@ -78,10 +75,7 @@ pub fn Sieve.new(plan: Plan) -> Sieve {
   word_count = plan.menus.map(menu => menu.choices.size.ceil_div(32)).max() else 0
   Sieve {
     levels: List.filled(plan.tracks.size, Level {}),
-    frontiers: List.filled_by(
-      plan.tracks.size + 1,
-      level => Frontier.new(if level == 0 { plan.most_families() } else { chunk }),
-    ),
+    frontiers: List.filled(plan.tracks.size + 1, Frontier {}),
     marks: List.filled(word_count, 0),
     marks_before: List.filled(word_count, 0),
   }
@@ -130,6 +124,7 @@ pub simd fn Sieve.prepare(edit self, plan: Plan, step: Step, standings: Standing
   for index, track in plan.tracks {
     found = @tables[Int(track.is_pair())].look_up(standings.outlooks_of(index).states)
     edit level = @levels[index]
+    level.possible = standings.outlooks_of(index).possible
     for squares in 0..4 {
       level.track[squares].score = found[score_price + squares]
       level.track[squares].cost = found[cost_price + squares]
@@ -195,50 +190,73 @@ pub fn Sieve.sift(
   chosen: Mask,
   cutoff: u32,
   limit: Size,
-  edit options: List<Option>,
+  edit leads: List<Lead>,
 ) -> Bool {
-  @found.clear()
-  @plant(plan, step, standings, guide, chosen, cutoff)
-  @descend(plan.menus[step.menu].trie.levels, standings, 0, limit)
-  if @found.size > limit { return false }
-
-  // An option's place is the number of marks before its own.
-  marks = plan.menus[step.menu].choices.size.ceil_div(32)
-  for option in @found { @marks[option / 64] |= u64(1) << (option % 64) }
-  var total = u32(0)
-  for word in 0..marks {
-    @marks_before[word] = total
-    total += u32(@marks[word].count_ones())
+  menu = plan.menus[step.menu]
+  (@finds.size, @finds.limit) = (0, limit)
+  for first in 0..menu.families.all.size by chunk {
+    @plant(menu, step, standings, guide, chosen, cutoff, first)
+    descend(
+      menu.trie,
+      @levels,
+      0,
+      edit @frontiers[0],
+      edit @frontiers[1],
+      edit @frontiers[2..],
+      edit @finds,
+    )
   }
 
-  options.truncate(@found.size)
-  options.grow_to(@found.size, 0)
-  for option in @found {
-    below = @marks[option / 64] & ((u64(1) << (option % 64)) - 1)
-    options[@marks_before[option / 64] + below.count_ones()] = option
-  }
-
-  @marks[..marks].fill(0)
+  if @finds.size > limit { return false }
+  leads.truncate(@finds.size)
+  leads.grow_to(@finds.size, Lead {})
+  words = menu.choices.size.ceil_div(32)
+  put_in_order(
+    @finds.leads[..@finds.size],
+    edit @marks[..words],
+    edit @marks_before[..words],
+    edit leads,
+  )
   true
+}
+
+// An option's place is the number of marks before its own.
+simd fn put_in_order(found: [Lead], edit marks: [u64], edit before: [u32], edit ordered: [Lead]) {
+  require before.size == marks.size
+
+  for lead in found { marks[lead.option / 64] |= u64(1) << (lead.option % 64) }
+  var total = 0
+  for word, bits in marks {
+    before[word] = u32.wrap(total)
+    total += bits.count_ones()
+  }
+
+  for lead in found {
+    below = marks[lead.option / 64] & ((u64(1) << (lead.option % 64)) - 1)
+    ordered[before[lead.option / 64] + below.count_ones()] = lead
+  }
+
+  marks.fill(0)
 }
 
 // Gives each family's root the largest budgets that any way of placing its answers has.
 simd fn Sieve.plant(
   edit self,
-  plan: Plan,
+  menu: Menu,
   step: Step,
   standings: Standings,
   guide: Guide,
   chosen: Mask,
   cutoff: u32,
+  first_family: Size,
 ) {
-  menu = plan.menus[step.menu]
   ceiling = Guide.ceiling(cutoff)
   edit frontier = @frontiers[0]
-  frontier.visit_count = 0
-  for number, family in menu.families.all {
+  frontier.size = 0
+  for place, family in menu.families.all[first_family..].first_items(chunk) {
+    number = first_family + place
     root = menu.trie.roots[number]
-    if root.child_count() == 0 { continue }
+    if root.child_count == 0 { continue }
     var open = u64(0), squares = [u8(0); lanes.count], flaw_room = [u8(0); lanes.count]
     var long_entries = [u8(255); lanes.count], crowding = [u8(255); lanes.count]
     var block_room = [i16(0); lanes.count]
@@ -266,7 +284,7 @@ simd fn Sieve.plant(
       u8((ceiling - floor).to_int_clamped(0, boundless))
     })
 
-    frontier.budgets[number] = Amounts {
+    frontier.budgets[place] = Amounts {
       score: lanes.of(k => if lanes.has(open, k) { scores[k] } else { 0 }),
       cost: lanes.of(
         k => cost_budget(
@@ -277,7 +295,8 @@ simd fn Sieve.plant(
       ),
     }
 
-    frontier.add_children(root, u32(number), true)
+    frontier.write_children(frontier.size, menu.trie.levels[0], root, u8(place))
+    frontier.size += root.child_count
   }
 }
 
@@ -290,68 +309,95 @@ inline fn cost_budget(flaw_room: u8, block_room: i16, extra_blocks: u8) -> u8 {
   if flaw_room == 0 { 0 } else { u8(max(at_most, with_fewer).clamp(0, boundless)) }
 }
 
-// All four places are written, so that there's no branch to mispredict.
-inline fn Frontier.add_children(edit self, node: Node, parent: u32, is_alive: Bool) {
-  edit visits = @visits[@visit_count..][..4]
-  for child in 0..4 {
-    visits[child] = Visit { node: node.first_child() + u32(child), parent }
-  }
-
-  @visit_count += Int(is_alive) * node.child_count()
+// This writes four, whether or not they're wanted, so that there's no branch to mispredict.
+inline fn Frontier.write_children(edit self, at: Size, level: [Node], node: Node, parent: u8) {
+  first = Int(node.first_child)
+  @nodes[at..at + 4].copy_from(level[first..first + 4])
+  @parents[at..][..4].store_le32(0, u32(parent) * 0x01_01_01_01)
 }
 
-fn Sieve.descend(edit self, levels: [List<Node>], standings: Standings, level: Size, limit: Size) {
-  count = @frontiers[level].visit_count
-  for first in 0..count by chunk {
-    if @found.size > limit { return }
-    visit(
-      levels[level],
-      @levels[level],
-      standings.outlooks_of(level).possible,
-      @frontiers[level],
-      first,
-      edit @frontiers[level + 1],
-    )
+// What a walk has found. The list is only ever made longer.
+type Finds { leads: List<Lead> = [], size: Size = 0, limit: Size = 0 }
 
-    if level + 1 < levels.size {
-      @descend(levels, standings, level + 1, limit)
+// Visits the waiting nodes, and all that are below them. Once a frontier is done with, a deeper
+// level takes it over, so that a walk mostly stays in the same memory.
+fn descend(
+  trie: Trie,
+  levels: [Level],
+  level: Size,
+  edit waiting: Frontier,
+  edit next: Frontier,
+  edit spare: [Frontier],
+  edit finds: Finds,
+) {
+  size = waiting.size
+  if level + 1 == levels.size {
+    finds.leads.grow_to(finds.size + size, Lead {})
+    finds.size += visit_leaves(levels[level], waiting, edit finds.leads[finds.size..])
+    return
+  }
+
+  for first in 0..size by chunk {
+    if finds.size > finds.limit { return }
+    visit(levels[level], waiting, first, trie.levels[level + 1], edit next)
+    if first + chunk >= size {
+      descend(trie, levels, level + 1, edit next, edit waiting, edit spare, edit finds)
     } else {
-      leaves = @frontiers[level + 1]
-      for leaf in leaves.visits[..leaves.visit_count] { @found.push(leaf.node) }
+      descend(trie, levels, level + 1, edit next, edit spare[0], edit spare[1..], edit finds)
     }
   }
 }
 
-// Takes a chunk of visits, and replaces the next level's with the children of the nodes that
-// survive.
-simd fn visit(
-  nodes: [Node],
-  level: Level,
-  possible: [Mask; 4],
-  from: Frontier,
-  first: Size,
-  edit next: Frontier,
-) {
-  next.visit_count = 0
-  var kept = 0
-  for waiting in from.visits[first..min(first + chunk, from.visit_count)] {
-    (node, had) = (nodes[waiting.node], from.budgets[waiting.parent])
-    track = level.track[node.squares()]
-    left = level.left_border[node.left_border()]
-    right = level.right_border[node.right_border()]
-    allowed = possible[node.squares()]
-    cost = lanes.of(k => spend(had.cost[k], track.cost[k], left.cost[k], right.cost[k]))
-    score = lanes.of(k => {
+// Visits a chunk of nodes, and fills the next frontier with the children of those that survive.
+simd fn visit(prices: Level, waiting: Frontier, first: Size, below: [Node], edit next: Frontier) {
+  require waiting.size <= 4 * chunk
+
+  var kept = 0, size = 0
+  for index in first..min(first + chunk, waiting.size) {
+    invariant 0 <= kept <= index - first, 0 <= size <= 4 * kept
+
+    node = waiting.nodes[index]
+    budgets = prices.charge(node, waiting.budgets[waiting.parents[index]])
+    survives = budgets.open_lanes() != 0
+    next.budgets[kept] = budgets
+    next.write_children(size, below, node, u8(kept))
+    kept += Int(survives)
+    size += Int(survives) * node.child_count
+  }
+
+  next.size = size
+}
+
+// Returns how many leads it found.
+simd fn visit_leaves(prices: Level, waiting: Frontier, edit found: [Lead]) -> Size {
+  require waiting.size <= 4 * chunk
+
+  var count = 0
+  for index in 0..waiting.size {
+    node = waiting.nodes[index]
+    open = prices.charge(node, waiting.budgets[waiting.parents[index]]).open_lanes()
+    found[count] = Lead { option: node.first_child, lanes: open }
+    count += Int(open != 0)
+  }
+
+  count
+}
+
+inline fn Level.charge(self, node: Node, had: Amounts) -> Amounts {
+  track = @track[node.squares]
+  left = @left_border[node.left_border]
+  right = @right_border[node.right_border]
+  allowed = @possible[node.squares]
+  Amounts {
+    score: lanes.of(k => {
       rest = spend(had.score[k], track.score[k], left.score[k], right.score[k])
       if lanes.has(allowed, k) { rest } else { 0 }
-    })
-
-    is_alive = lanes.mask_of(k => min(score[k], cost[k]) != 0) != 0
-    next.budgets[kept] = Amounts { score, cost }
-    next.add_children(node, u32(kept), is_alive)
-    kept += Int(is_alive)
+    }),
+    cost: lanes.of(k => spend(had.cost[k], track.cost[k], left.cost[k], right.cost[k])),
   }
 }
+
+inline fn Amounts.open_lanes(self) -> Mask { lanes.mask_of(k => min(@score[k], @cost[k]) != 0) }
 
 inline fn spend(budget: u8, a: u8, b: u8, c: u8) -> u8 {
   if budget == boundless {

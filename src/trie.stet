@@ -3,23 +3,25 @@
 import ./judge { Option }
 import ./plan { Choice }
 import ./rows { Row }
-import ./tracks { Squares, Track }
+import ./tracks { Track }
 
 pub data Trie {
-  roots: List<Node>,  // There's one for each family.
-  levels: List<List<Node>>,
+  roots: List<Node>,         // There's one for each family.
+  levels: List<List<Node>>,  // Each ends with spare nodes, so that four can be read at a time.
 }
 
-// From the lowest bits up, this has the node's squares, the two squares across the border with the
-// last track on the left, the same on the right, its number of children, and the first of those. In
-// the last level, its one child is an option.
-pub type Node { bits: u32 }
+type TwoBits = u8 where it < 4
+type ChildCount = u8 where it <= 4
 
-pub inline fn Node.squares(self) -> Squares { @bits & 3 }
-pub inline fn Node.left_border(self) -> Squares { (@bits >> 2) & 3 }
-pub inline fn Node.right_border(self) -> Squares { (@bits >> 4) & 3 }
-pub inline fn Node.child_count(self) -> u32 { (@bits >> 6) & 7 }
-pub inline fn Node.first_child(self) -> u32 { @bits >> 9 }
+// A border is the two squares on either side of the line between this track and the last. In the
+// last level, a node's one child is an option.
+pub data Node {
+  squares: TwoBits = 0,
+  left_border: TwoBits = 0,
+  right_border: TwoBits = 0,
+  child_count: ChildCount = 0,
+  first_child: u32 = 0,
+}
 
 type Path { key: Int, option: Option }
 
@@ -36,7 +38,7 @@ pub fn Trie.new(choices: [Choice], family_count: Size, by_track: [Track]) -> Tri
 
   paths.sort_by_int(path => path.key)
   var trie = Trie {
-    roots: List.filled(family_count, Node { bits: 0 }),
+    roots: List.filled(family_count, Node {}),
     levels: List.filled(by_track.size, List<Node>()),
   }
 
@@ -48,6 +50,7 @@ pub fn Trie.new(choices: [Choice], family_count: Size, by_track: [Track]) -> Tri
     last_key = path.key
   }
 
+  for edit level in trie.levels { level.grow_by(4, Node {}) }
   trie
 }
 
@@ -62,14 +65,18 @@ fn Trie.add(edit self, path: Path, row: Row, by_track: [Track], fork: Size) {
     }
 
     track = by_track[level]
-    (left, right) = (((row << 1) >> track.left) & 3, (row >> track.right) & 3)
-    var node = Node { bits: u32(track.squares(row)) | (left << 2) | (right << 4) }
+    var node = Node {
+      squares: u8(track.squares(row)),
+      left_border: u8(((row << 1) >> track.left) & 3),
+      right_border: u8((row >> track.right) & 3),
+    }
+
     if level == by_track.size - 1 { node.adopt(path.option) }
     @levels[level].push(node)
   }
 }
 
 fn Node.adopt(edit self, child: u32) {
-  if @child_count() == 0 { @bits |= child << 9 }
-  @bits += 1 << 6
+  if @child_count == 0 { @first_child = child }
+  @child_count += 1
 }
