@@ -1,11 +1,12 @@
 // Up to 64 partial grids that have all had the same steps, one in each lane.
+import hint
 import ./bridges { Bridges }
 import ./counters
 import ./families
 import ./lanes { Lane, Lanes, Mask }
-import ./packed { Field, Layout, Sheet, Store }
+import ./packed { Field, Layout, Sheet, Shift, Store }
 import ./passages
-import ./plan { Plan, Step }
+import ./plan { Menu, Plan, Step }
 import ./request { Answer, max_side }
 import ./rows { Row }
 import ./themes { ThemeRows }
@@ -88,11 +89,13 @@ pub fn Batch.clear(edit self, plan: Plan, answers: [Answer]) {
   }
 }
 
+pub fn Batch.save(edit self, chosen: Mask, edit store: Store) { @sheet.save(chosen, edit store) }
+
 // Returns how many words a record needs after this many steps.
 pub fn Batch.stride(self, depth: Size) -> Size { @strides[depth] }
 
 // The store has grids that have had this many steps.
-pub fn Batch.load(edit self, store: Store, depth: Size, records: Lanes<u32>) {
+pub fn Batch.load(edit self, store: Store, depth: Size, records: [u32]) {
   @depth = depth
   @sheet.load(store, records)
 }
@@ -101,10 +104,10 @@ pub fn Batch.load(edit self, store: Store, depth: Size, records: Lanes<u32>) {
 pub simd fn Batch.advance(edit self, plan: Plan, moves: Lanes<Move>) {
   step = plan.steps[@depth]
   menu = plan.menus[step.menu]
-  var row = [u32(0); lanes.count], family = [u32(0); lanes.count]
+  var row = [u32(0); lanes.count], counts = [u32(0); lanes.count]
   for k in 0..lanes.count {
     choice = menu.choices[moves[k] >> 2]
-    (row[k], family[k]) = (choice.row, choice.family)
+    (row[k], counts[k]) = (choice.row, choice.first_counts)
   }
 
   mirrored = lanes.of(k => rows.mirrored(row[k], plan.width))
@@ -133,7 +136,7 @@ pub simd fn Batch.advance(edit self, plan: Plan, moves: Lanes<Move>) {
   @extend_runs(plan, row, if step.inward == 1 { counters.top } else { counters.bottom })
   if step.twin == :copied { @extend_runs(plan, row, counters.bottom) }
   if step.twin == :mirrored { @extend_runs(plan, mirrored, counters.bottom) }
-  @place_answers(plan, moves, family)
+  @place_answers(plan, moves, counts)
 
   kept = @fields.rows[@depth]
   @sheet.set(kept, lanes.of(k => row[k] & kept.mask))
@@ -141,12 +144,12 @@ pub simd fn Batch.advance(edit self, plan: Plan, moves: Lanes<Move>) {
 }
 
 // Puts a row at one end of the columns, and counts the long down entries that it finishes.
-inline fn Batch.extend_runs(edit self, plan: Plan, row: Lanes<Row>, end: counters.End) {
+simd fn Batch.extend_runs(edit self, plan: Plan, row: Lanes<Row>, end: counters.End) {
   (long, present) = (u32(plan.long.clamp(1, 16)), (u32(1) << plan.tracks.size) - 1)
   pairs = if plan.tracks[0].is_pair() { (u32(1) << (plan.width / 2)) - 1 } else { 0 }
   var flaws = [u32(0); lanes.count]
   for index, field in @fields.counters {
-    (word, shift) = (@sheet.get(field), 4 * index)
+    (word, shift) = (@sheet.get(field), Shift(4 * index))
     squares = lanes.of(k => (row[k] & present) >> shift)
     @sheet.set(field, lanes.of(k => counters.extended(word[k], squares[k], end)))
     twice = counters.spread(pairs >> shift)
@@ -160,53 +163,45 @@ inline fn Batch.extend_runs(edit self, plan: Plan, row: Lanes<Row>, end: counter
 }
 
 // Each theme row takes every answer that it has a slot for, and its other long entries are flaws.
-inline fn Batch.place_answers(edit self, plan: Plan, moves: Lanes<Move>, family: Lanes<u32>) {
+simd fn Batch.place_answers(edit self, plan: Plan, moves: Lanes<Move>, first_counts: Lanes<u32>) {
   step = plan.steps[@depth]
-  all = plan.menus[step.menu].families.all
-  @sheet.add(@fields.theme_rows, lanes.of(k => step.theme_rows(plan.height, moves[k])))
+  (own, twin) = (step.theme_rows(plan.height, 1), step.theme_rows(plan.height, 2))
+  @sheet.add(@fields.theme_rows, lanes.of(k => {
+    (if moves[k] & 1 != 0 { own } else { 0 }) | (if moves[k] & 2 != 0 { twin } else { 0 })
+  }))
 
-  var counts = lanes.of(k => all[family[k]].counts[0]), placed = Placed {}
+  // Two rows have 50 squares, so none of these can wrap. If answers go in both rows, each second
+  // one of a length is opposite the last.
   times = u32(step.row_count())
-  long_entries = lanes.of(k => times * families.count_in(counts[k], 0))
+  var long = lanes.of(k => times * families.count_in(first_counts[k], 0))
+  var squares = lanes.of(_ => u32(0)), lone = lanes.of(_ => u32(0)), counts = first_counts
   for index, length in plan.lengths() {
     position = index + 1
-    if position % 8 == 0 { counts = lanes.of(k => all[family[k]].counts[position / 8]) }
+    if position % 8 == 0 {
+      counts = later_counts(plan.menus[step.menu], moves, position / 8)
+    }
+
     unplaced = @sheet.get(@fields.unplaced[index])
     taken = lanes.of(k => {
       min(unplaced[k], families.count_in(counts[k], position) * u32((moves[k] & 3).count_ones()))
     })
 
     @sheet.subtract(@fields.unplaced[index], taken)
-    placed.add(plan, step, length, taken, k => moves[k] & 3 == 3)
+    (letters, if_long) = (u32(length), if length >= plan.long { u32.max_value() } else { 0 })
+    squares = lanes.of(k => squares[k] +% letters *% taken[k])
+    long = lanes.of(k => long[k] -% (taken[k] & if_long))
+    lone = lanes.of(k => lone[k] +% if moves[k] & 3 == 3 { taken[k] & 1 } else { taken[k] })
   }
 
-  @sheet.add(@fields.flaws, lanes.of(k => long_entries[k] -% placed.long[k]))
-  @sheet.add(@fields.lone_answers, placed.lone)
-  @sheet.subtract(@fields.unplaced_squares, placed.squares)
+  @sheet.add(@fields.flaws, long)
+  @sheet.subtract(@fields.unplaced_squares, squares)
+  if step.twin != :no_twin { @sheet.add(@fields.lone_answers, lone) }
 }
 
-// What the answers that one move places come to. Two rows have 50 squares, so these can't wrap.
-pub data Placed {
-  squares: Lanes<u32> = [0; lanes.count],
-  long: Lanes<u32> = [0; lanes.count],
-  lone: Lanes<u32> = [0; lanes.count],
-}
-
-// Adds the answers of one length. If they go in both rows, each second one is opposite the last.
-pub inline fn Placed.add(
-  edit self,
-  plan: Plan,
-  step: Step,
-  length: Int,
-  taken: Lanes<u32>,
-  is_in_both: fn(Lane) -> Bool,
-) {
-  letters = u32(length)
-  @squares = lanes.of(k => @squares[k] +% letters *% taken[k])
-  if length >= plan.long { @long = lanes.of(k => @long[k] +% taken[k]) }
-  if step.twin != :no_twin {
-    @lone = lanes.of(k => @lone[k] +% if is_in_both(k) { taken[k] & 1 } else { taken[k] })
-  }
+// These are only needed if the answers have eight lengths or more.
+fn later_counts(menu: Menu, moves: Lanes<Move>, word: Int) -> Lanes<u32> {
+  hint.no_inline()
+  lanes.of(k => menu.families.all[menu.choices[moves[k] >> 2].family].counts[word])
 }
 
 // Returns the row that lies so far outside the next step's. Past the edge, rows are all black.

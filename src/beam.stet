@@ -1,5 +1,6 @@
 // One beam search. Each step extends all the partial grids in the beam, a batch at a time, and
 // keeps the most promising results.
+import cpu/simd512
 import ./batch { Batch }
 import ./census { Census }
 import ./floods
@@ -112,6 +113,7 @@ pub fn Beam.fill(
 
 // Makes a batch of the members from this one on. If there are too few, the last is repeated.
 simd fn Beam.build(edit self, plan: Plan, depth: Size, first: Size) {
+  simd512.enable()
   (next_parents, _) = @roster.origins(first + lanes.count)
   @grandparents.prefetch(next_parents)
   (parents, moves) = @roster.origins(first)
@@ -141,7 +143,7 @@ fn Beam.extend(edit self, plan: Plan, guide: Guide, bound: Int, chosen: Mask) {
     if step.rows_left > 0 {
       @judge.score(plan, @batch, @standings, guide, @cutoff())
       fertile = @roster.offer(@judge.verdicts(), @judge.scores, u32(@parents.size))
-      if fertile != 0 { @batch.sheet.save(fertile, edit @parents) }
+      if fertile != 0 { @batch.save(fertile, edit @parents) }
     } else {
       @finish(plan, bound)
     }

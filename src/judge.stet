@@ -191,9 +191,9 @@ pub simd fn Judge.score(
     }
   }
 
-  unfilled = plan.unfilled_row
-  spread_later =
-    F32(plan.steps[batch.depth].rows_left * (unfilled.most_words() - unfilled.fewest_words()))
+  (unfilled, rows_left) = (plan.unfilled_row, plan.steps[batch.depth].rows_left)
+  fewest_later = F32(rows_left * unfilled.fewest_words())
+  spread_later = F32(rows_left * (unfilled.most_words() - unfilled.fewest_words()))
   for item in @quarters[..count] {
     edit verdict = @slots[item >> 2]
     first = Int(16 * (item & 3))
@@ -207,7 +207,7 @@ pub simd fn Judge.score(
         flaws: standings.flaws[k] + F32(sums.flaws[k] +% placement.long_entries[k]),
         crowding: F32(crowding[k]),
         blocks: standings.blocks[k] + F32(sums.blocks[k]),
-        fewest_words: standings.fewest_words[k] + fewest,
+        fewest_words: standings.words[k] + (fewest + fewest_later),
         word_spread: spread_later + (F32(sums.most_words[k]) - fewest),
         unplaced_squares: standings.unplaced_squares[k] - F32(placement.squares[k]),
       )

@@ -1,5 +1,6 @@
 // Records of bit fields, whose sizes depend on the request. They're stored one after another, and
 // turned on their side to be worked on, so that a word of 64 records is one array of lanes.
+import hint
 import cpu/simd512
 import ./lanes { Lane, Lanes, Mask }
 import ./rows
@@ -37,7 +38,8 @@ pub fn Store.new() -> Store { Store {} }
 // Empties the store, and prepares it for records of this many words.
 pub fn Store.reset(edit self, stride: u8) { (@stride, @size) = (stride, 0) }
 
-pub fn Store.prefetch(self, records: Lanes<u32>) {
+pub fn Store.prefetch(self, records: [u32]) {
+  hint.no_inline()
   for record in records {
     first = Int(record) * @stride
     @words.prefetch(first)
@@ -45,7 +47,10 @@ pub fn Store.prefetch(self, records: Lanes<u32>) {
   }
 }
 
-pub type Sheet { words: List<Lanes<u32>> }
+pub type Sheet {
+  words: List<Lanes<u32>>,
+  records: Lanes<[u32; block]> = [[0; block]; lanes.count],  // This is where they're turned.
+}
 
 pub fn Sheet.new(layout: Layout) -> Sheet {
   Sheet { words: List.filled(layout.word_count().round_up(block), [0; lanes.count]) }
@@ -89,26 +94,25 @@ pub inline fn Sheet.set(edit self, field: Field, values: Lanes<u32>) {
 }
 
 // Puts a record in each lane. Any fields that lie past the store's stride are left with junk.
-pub simd fn Sheet.load(edit self, store: Store, records: Lanes<u32>) {
+pub simd fn Sheet.load(edit self, store: Store, records: [u32]) {
+  require records.size <= lanes.count
+
   simd512.enable()
   for first in 0..Int(store.stride) by block {
-    edit turned = @words[first..first + block]
-    for quarter in 0..4 {
-      var read = [[u32(0); block]; 16]
-      for k in 0..16 {
-        words = store.words[Int(records[16 * quarter + k]) * store.stride + first..][..block]
-        for word in 0..block { read[k][word] = words[word] }
-      }
+    for k, record in records {
+      at = Int(record) * store.stride + first
+      @records[k].copy_from(store.words[at..at + block])
+    }
 
-      for word in 0..block {
-        for k in 0..16 { turned[word][16 * quarter + k] = read[k][word] }
-      }
+    edit turned = @words[first..first + block]
+    for word in 0..block {
+      for k in 0..lanes.count { turned[word][k] = @records[k][word] }
     }
   }
 }
 
 // Adds the chosen lanes' records to the store.
-pub simd fn Sheet.save(self, chosen: Mask, edit store: Store) {
+pub simd fn Sheet.save(edit self, chosen: Mask, edit store: Store) {
   simd512.enable()
   (start, stride) = (store.size * store.stride, Int(store.stride))
   store.size += chosen.count_ones()
@@ -117,15 +121,13 @@ pub simd fn Sheet.save(self, chosen: Mask, edit store: Store) {
   // The last block may run over into the next record, so it's written first.
   for number in reverse 0..stride.ceil_div(block) {
     turned = @words[number * block..][..block]
-    var records = [[u32(0); block]; lanes.count]
     for k in 0..lanes.count {
-      for word in 0..block { records[k][word] = turned[word][k] }
+      for word in 0..block { @records[k][word] = turned[word][k] }
     }
 
     var at = start + number * block
     rows.each_bit(chosen, lane => {
-      edit words = store.words[at..][..block]
-      for word in 0..block { words[word] = records[lane][word] }
+      store.words[at..at + block].copy_from(@records[lane])
       at += stride
     })
   }

@@ -51,6 +51,7 @@ pub data Menu {
 // If a row is given no answers, it counts as one of the family whose number is its long entries.
 pub data Choice {
   row: Row,
+  first_counts: u32,  // This is the first word of its family's.
   family: u16,
   long_entries: u8,
   is_second_image: Bool,  // If so, the row's mirror image is the lower number.
@@ -133,6 +134,7 @@ fn menu_of(request: Request, listed: [Row]) -> Menu {
 
   choices = List.filled_by(listed.size, at => Choice {
     row: listed[at],
+    first_counts: sorted_into.all[numbers[at]].counts[0],
     family: u16(numbers[at]),
     long_entries: u8(sorted_into.all[numbers[at]].long_entries()),
     is_second_image: rows.mirrored(listed[at], request.size.width) < listed[at],

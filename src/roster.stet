@@ -1,5 +1,6 @@
 // The members of a beam, and the candidates for its next step. A grid is only built when its batch
 // comes up. Until then it's just a ticket, which stands for a stored parent and a move.
+import hint
 import cpu/simd512
 import ./batch { Move }
 import ./judge { Verdict }
@@ -155,13 +156,12 @@ simd fn score_range(candidates: [Candidate]) -> (u32, u32) {
 // Returns the parents and moves of a batch of members, from this one on.
 pub inline fn Roster.origins(self, first: Size) -> (Lanes<u32>, Lanes<Move>) {
   (members, tickets) = (@members[first..][..lanes.count], @member_tickets)
-  if tickets.is_listed {
-    return (
-      lanes.of(k => tickets.origins[members[k]].parent),
-      lanes.of(k => tickets.origins[members[k]].move),
-    )
-  }
-
+  if tickets.is_listed { return tickets.look_up(members) }
   shift = tickets.move_bits & 31
   (lanes.of(k => members[k] >> shift), lanes.of(k => members[k] & ((u32(1) << shift) - 1)))
+}
+
+fn Tickets.look_up(self, tickets: [u32]) -> (Lanes<u32>, Lanes<Move>) {
+  hint.no_inline()
+  (lanes.of(k => @origins[tickets[k]].parent), lanes.of(k => @origins[tickets[k]].move))
 }

@@ -161,21 +161,25 @@ inline fn Sieve.price_borders(edit self, plan: Plan, step: Step, standings: Stan
 
     (here, next) = (standings.pinches_at(x), standings.pinches_at(x + 1))
     (bit, next_bit) = (u8(1) << (x % 8), u8(1) << ((x + 1) % 8))
-    both_black = Amounts {}.plus_where(here.beside, bit, score, cost)
+    both_black = Amounts.where_set(here.beside, bit, score, cost)
     border[0b00] = both_black
-    border[0b01] = both_black.plus_where(here.at_end, bit, score, cost)
-    border[0b10] = both_black.plus_where(next.at_start, next_bit, score, cost)
+    border[0b01] = both_black.plus(Amounts.where_set(here.at_end, bit, score, cost))
+    border[0b10] = both_black.plus(Amounts.where_set(next.at_start, next_bit, score, cost))
   }
 }
 
-inline fn Amounts.plus_where(self, bits: Lanes<u8>, bit: u8, score: u8, cost: u8) -> Amounts {
+inline fn Amounts.plus(self, other: Amounts) -> Amounts {
   Amounts {
-    score: lanes.of(k => if bits[k] & bit != 0 {
-      @score[k].saturating_add(score)
-    } else {
-      @score[k]
-    }),
-    cost: lanes.of(k => if bits[k] & bit != 0 { @cost[k].saturating_add(cost) } else { @cost[k] }),
+    score: lanes.of(k => @score[k].saturating_add(other.score[k])),
+    cost: lanes.of(k => @cost[k].saturating_add(other.cost[k])),
+  }
+}
+
+// Returns the prices in the lanes that have this bit, and nothing in the others.
+inline fn Amounts.where_set(bits: Lanes<u8>, bit: u8, score: u8, cost: u8) -> Amounts {
+  Amounts {
+    score: lanes.of(k => if bits[k] & bit != 0 { score } else { 0 }),
+    cost: lanes.of(k => if bits[k] & bit != 0 { cost } else { 0 }),
   }
 }
 

@@ -49,10 +49,10 @@ pub data Standings {
   flaws: Lanes<F32> = [0.0; lanes.count],
   blocks: Lanes<F32> = [0.0; lanes.count],
   unplaced_squares: Lanes<F32> = [0.0; lanes.count],
-  fewest_words: Lanes<F32> = [0.0; lanes.count],  // This is but for the step's rows and the tracks.
+  words: Lanes<F32> = [0.0; lanes.count],
 
-  // For the word count to be in range, the fewest that those add has to be less than the first, and
-  // the most that they add has to be at least the second. Neither reaches 255.
+  // For the word count to be in range, the fewest that the step and the tracks add has to be less
+  // than the first, and the most that they add has to be at least the second. Neither reaches 255.
   word_room: Lanes<u8> = [0; lanes.count],
   words_needed: Lanes<u8> = [0; lanes.count],
 
@@ -120,8 +120,7 @@ simd fn Standings.count_words(edit self, plan: Plan, step: Step, batch: Batch) {
   most_later = step.rows_left * plan.unfilled_row.most_words()
   room = small(plan.words.most + 1 - fewest_later)
   needed = small(plan.words.fewest - most_later)
-  later = F32(fewest_later)
-  @fewest_words = lanes.of(k => F32(words[k]) + later)
+  @words = lanes.of(k => F32(words[k]))
   @word_room = lanes.of(k => u8((room -% words[k]).clamp(0, 255)))
   @words_needed = lanes.of(k => u8((needed -% words[k]).clamp(0, 255)))
 }
