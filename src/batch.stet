@@ -10,7 +10,6 @@ import ./plan { Menu, Plan, Step }
 import ./request { Answer, max_side }
 import ./rows { Row }
 import ./themes { ThemeRows }
-import ./tracks
 
 // A move is the number of a choice on the step's menu, times four, plus one if answers go in that
 // row, and two if they go in its twin.
@@ -220,11 +219,16 @@ pub inline fn Batch.bridges(self, step: Step) -> Lanes<Bridges> {
   @sheet.get(@fields.bridges[Int(step.inward == -1)])
 }
 
-// Returns a track's state, for the next step's tables.
-pub inline fn Batch.states(self, step: Step, track: Size) -> Lanes<u8> {
-  (word, shift) = (@sheet.get(@fields.counters[track / 4]), 8 * (track % 4))
-  runs = lanes.of(k => u8.wrap(word[k] >> shift))
-  lanes.of(k => tracks.state(step, runs[k] & 15, runs[k] >> 4))
+// Returns the states of a counter word's four tracks, for the next step's tables.
+pub inline fn Batch.states(self, step: Step, index: Size) -> [Lanes<u8>; 4] {
+  (word, stride) = (@sheet.get(@fields.counters[index]), step.state_stride())
+  packed = lanes.of(k => counters.states(word[k], stride))
+  [
+    lanes.of(k => u8.wrap(packed[k])),
+    lanes.of(k => u8.wrap(packed[k] >> 8)),
+    lanes.of(k => u8.wrap(packed[k] >> 16)),
+    lanes.of(k => u8.wrap(packed[k] >> 24)),
+  ]
 }
 
 // Returns one lane's rows, with this one added by the next step. The unfilled ones are all white,

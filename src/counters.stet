@@ -44,5 +44,15 @@ pub inline fn ending(word: u32, squares: Row, end: End, length: u32) -> u32 {
   ((runs + (16 - length) * each_track) >> 4) & ~spread(squares) & each_track
 }
 
+// Puts each track's state in its byte: the top run times the stride, plus the bottom run.
+pub inline fn states(word: u32, stride: u32) -> u32 {
+  require stride <= 16
+  claim every track in 0..4 {
+    (result >> (8 * track)) & 255 == run(word, track, top) * stride + run(word, track, bottom)
+  } by bits
+
+  (word & (15 * each_track)) * stride + ((word >> 4) & (15 * each_track))
+}
+
 // Gives each of the first four squares a byte.
 pub inline fn spread(squares: Row) -> u32 { ((squares & 15) * 0x20_40_81) & each_track }

@@ -11,8 +11,9 @@ pub data Family { counts: [u32; 4] = [0; 4] }
 
 pub data Families {
   lengths: List<Side>,  // The theme answers have these lengths, apart from any that can't fit.
-  // The first few have no slots, and each of those is its number of long entries.
   all: List<Family>,
+  // Families up to this one have no slots, and each is its number of long entries.
+  most_long: Size,
 }
 
 pub inline fn count_in(word: u32, position: Int) -> EntryCount {
@@ -26,7 +27,7 @@ pub inline fn Family.slots(self, index: Int) -> EntryCount {
   count_in(@counts[(index + 1) / 8], index + 1)
 }
 
-pub fn Family.has_slots(self) -> Bool { self != Family { counts: [@long_entries(), 0, 0, 0] } }
+pub inline fn Families.has_slots(self, number: Size) -> Bool { number > @most_long }
 
 // Returns the families, and the number of each row's.
 pub fn of_rows(request: Request, listed: [Row]) -> (Families, List<u32>) {
@@ -54,5 +55,5 @@ pub fn of_rows(request: Request, listed: [Row]) -> (Families, List<u32>) {
     numbers.get_or_insert(family, u32(numbers.size))
   })
 
-  (Families { lengths, all: numbers.keys() }, of_each)
+  (Families { lengths, all: numbers.keys(), most_long }, of_each)
 }

@@ -22,7 +22,8 @@ test "a row's family has its long entries and its slots" {
       expect family.slots(index) == across.count(entry => entry.length == length)
     }
 
-    expect family.has_slots() == across.any(entry => families.lengths.has(entry.length))
-    expect family.has_slots() == (numbers[at] != family.long_entries())
+    expect families.has_slots(numbers[at])
+      == across.any(entry => families.lengths.has(entry.length))
+    expect families.has_slots(numbers[at]) == (numbers[at] != family.long_entries())
   }
 }

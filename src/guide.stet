@@ -89,8 +89,9 @@ pub inline fn Guide.score(
   word_spread: F32,
   unplaced_squares: F32,
 ) -> u32 {
-  behind = -@low_pace.lead(fewest_words, word_spread)
-  drift = max(max(behind, @high_pace.lead(fewest_words, word_spread)), 0.0)
+  behind = @low_pace.words - @low_pace.reached(fewest_words, word_spread)
+  ahead = @high_pace.reached(fewest_words, word_spread) - @high_pace.words
+  drift = larger(larger(behind, ahead), 0.0)
   score_of(
     blocks
       + flaws * @weights.flaw
@@ -112,7 +113,7 @@ pub inline fn Guide.floor(
 }
 
 inline fn Guide.lateness(self, unplaced_squares: F32) -> F32 {
-  max(unplaced_squares - @unplaced_allowance, 0.0) * @weights.lateness
+  larger(unplaced_squares - @unplaced_allowance, 0.0) * @weights.lateness
 }
 
 // Returns the cutoff in black squares, plus one, and plus far more than any sum is rounded by.
@@ -134,8 +135,8 @@ const highest: F32 = 1_099_511_627_776.0
 
 inline fn score_of(blocks: F32) -> u32 {
   score = blocks * resolution
-  whole = u32(score.to_int_clamped(0, 1 << 24))
-  if score < dense { whole } else { min(score, highest).bits() -% dense.bits() +% whole }
+  beyond = larger(if score < highest { score } else { highest }, dense).bits() -% dense.bits()
+  u32(score.to_int_clamped(0, 1 << 24)) +% beyond
 }
 
 fn Pace.new(empty_grid: Tally, words: Int) -> Pace {
@@ -143,5 +144,10 @@ fn Pace.new(empty_grid: Tally, words: Int) -> Pace {
   Pace { words: F32(words), share: F32(words - empty_grid.fewest_words()) / F32(spread) }
 }
 
-// Returns how many words ahead of this pace a grid is.
-inline fn Pace.lead(self, fewest: F32, spread: F32) -> F32 { fewest + spread * @share - @words }
+// Returns the word count that a grid is on pace for.
+inline fn Pace.reached(self, fewest: F32, spread: F32) -> F32 { fewest + spread * @share }
+
+// This is one instruction, where `max` has to allow for NaN.
+inline fn larger(a: F32, b: F32) -> F32 {
+  if a > b { a } else { b }
+}

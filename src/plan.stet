@@ -108,6 +108,9 @@ pub inline fn Plan.lengths(self) -> [Side] { @menus[0].families.lengths }
 
 pub fn Plan.most_families(self) -> Size { @menus.map(menu => menu.families.all.size).max() else 0 }
 
+// This is how many lengths a bottom run may have.
+pub inline fn Step.state_stride(self) -> u32 { u32(@bottom_rows + 1) }
+
 pub fn Step.has_only_palindromes(self) -> Bool { @menu == palindrome }
 
 pub inline fn Step.row_count(self) -> RowCount {

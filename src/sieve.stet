@@ -122,10 +122,11 @@ pub simd fn Sieve.prepare(edit self, plan: Plan, step: Step, standings: Standing
   var score = [u16(0); lanes.count], blocks = [i16(0); lanes.count]
   var flaws = [u8(0); lanes.count], extra = [u8(0); lanes.count]
   for index, track in plan.tracks {
-    found = @tables[Int(track.is_pair())].look_up(standings.outlooks_of(index).states)
+    found = @tables[Int(track.is_pair())].look_up(standings.states[index / 4][index % 4])
     edit level = @levels[index]
     level.possible = standings.outlooks_of(index).possible
     for squares in 0..4 {
+      if squares is 0b01 | 0b10 and step.twin != :mirrored { continue }
       level.track[squares].score = found[score_price + squares]
       level.track[squares].cost = found[cost_price + squares]
     }
@@ -257,14 +258,13 @@ simd fn Sieve.plant(
   ceiling = Guide.ceiling(cutoff)
   edit frontier = @frontiers[0]
   frontier.size = 0
-  for place, family in menu.families.all[first_family..].first_items(chunk) {
+  for place, root in menu.trie.roots[first_family..].first_items(chunk) {
     number = first_family + place
-    root = menu.trie.roots[number]
     if root.child_count == 0 { continue }
     var open = u64(0), squares = [u8(0); lanes.count], flaw_room = [u8(0); lanes.count]
     var long_entries = [u8(255); lanes.count], crowding = [u8(255); lanes.count]
     var block_room = [i16(0); lanes.count]
-    (first, end) = step.ways_to_place(family.has_slots())
+    (first, end) = step.ways_to_place(menu.families.has_slots(number))
     for way in first..end {
       placement = standings.placements[4 * number + way]
       if placement.possible & chosen == 0 { continue }

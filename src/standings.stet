@@ -41,6 +41,7 @@ pub data Pinches {
 pub data Standings {
   // These are the tracks', in fours. Any that are spare add nothing.
   outlooks: List<[Outlooks; 4]>,
+  states: List<[Lanes<u8>; 4]>,
   pinches: List<[Pinches; 2]>,
   // A family's are at four times its number, plus the last two bits of a move.
   placements: List<Placement>,
@@ -66,6 +67,7 @@ pub data Standings {
 pub fn Standings.new(plan: Plan) -> Standings {
   Standings {
     outlooks: List.filled(plan.tracks.size.ceil_div(4), [Outlooks.new(); 4]),
+    states: List.filled(plan.tracks.size.ceil_div(4), [[0; lanes.count]; 4]),
     pinches: List.filled(plan.width.ceil_div(16), [Pinches {}; 2]),
     placements: List.filled(4 * plan.most_families(), Placement {}),
     unplaced: List.filled(plan.lengths().size, [0; lanes.count]),
@@ -88,9 +90,10 @@ pub fn Standings.prepare(edit self, plan: Plan, batch: Batch, bound: Int) {
 }
 
 simd fn Standings.look_down(edit self, plan: Plan, step: Step, batch: Batch) {
+  for index, edit four in @states { four = batch.states(step, index) }
   for index, track in plan.tracks {
     table = step.outlooks[Int(track.is_pair())]
-    @outlooks[index / 4][index % 4].look_up(table, batch.states(step, index))
+    @outlooks[index / 4][index % 4].look_up(table, @states[index / 4][index % 4])
   }
 }
 
@@ -157,17 +160,21 @@ simd fn Standings.place_answers(edit self, plan: Plan, step: Step, batch: Batch,
   flaw_room = lanes.of(k => u8((flaw_limit -% flaws[k]).clamp(0, any_flaws)))
   block_room = lanes.of(k => block_limit -% blocks[k])
   lone_room = lanes.of(k => u8((lone_limit -% lone[k]).clamp(0, 255)))
-  for number, family in plan.menus[step.menu].families.all {
-    (first, end) = step.ways_to_place(family.has_slots())
+  families = plan.menus[step.menu].families
+  for number, family in families.all {
+    (first, end) = step.ways_to_place(families.has_slots(number))
     for way in first..end {
       edit placement = @placements[4 * number + way]
       placement.fill_slots(plan, step, family, way, @unplaced)
       crowding = @crowding[way]
       placement.flaw_room = lanes.of(k => flaw_room[k].saturating_sub(placement.long_entries[k]))
+      wins_tie = lanes.mask_of(k => placement.lone_answers[k] < lone_room[k])
+      is_tied = lanes.mask_of(k => crowding[k] == crowding_limit)
+      is_ahead = lanes.mask_of(k => crowding[k] < crowding_limit)
       placement.block_room = lanes.of(k => {
-        tied = block_room[k] +% i16(placement.lone_answers[k] < lone_room[k])
-        untied: i16 = if crowding[k] < crowding_limit { any_blocks } else { 0 }
-        if crowding[k] == crowding_limit { tied } else { untied }
+        tied = if lanes.has(wins_tie, k) { block_room[k] +% 1 } else { block_room[k] }
+        untied: i16 = if lanes.has(is_ahead, k) { any_blocks } else { 0 }
+        if lanes.has(is_tied, k) { tied } else { untied }
       })
 
       placement.possible &= lanes.mask_of(k => placement.squares[k] >= overdue[k])

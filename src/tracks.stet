@@ -36,14 +36,9 @@ pub fn squares_of(all: [Track], row: Row) -> u64 {
 
 pub inline fn Track.is_pair(self) -> Bool { @left != @right }
 
-// A track's state is its left column's top run times a stride, plus its bottom run. Neither run is
-// over 12 while a row is still unfilled, so a state fits in a byte.
-pub inline fn state(step: Step, top: u8, bottom: u8) -> u8 {
-  top *% u8(step.bottom_rows + 1) +% bottom
-}
-
-// For each state, bounds all that a track will add once the step has put each kind of squares in
-// it. That includes any entries which the step finishes, but not those that were finished before.
+// For each state (see `counters.states`), this bounds all that a track will add once the step has
+// put each kind of squares in it. That includes any entries which the step finishes, but not those
+// that were finished before.
 pub fn outlooks(columns: Columns, step: Step, is_pair: Bool) -> List<[Tally; 4]> {
   var outlooks = List<[Tally; 4]>()
   for top in 0..=step.top_rows {
@@ -148,7 +143,6 @@ fn table_of(all: [[Tally; 4]], kinds: [Squares; 2]) -> Table<8> {
 // One track's outlooks, after each kind of squares.
 pub type Outlooks {
   kinds: [Outlook; 4] = [Outlook {}; 4],
-  pub readonly states: Lanes<u8> = [0; lanes.count],
   pub readonly possible: [Mask; 4] = [0; 4],
 }
 
@@ -157,7 +151,6 @@ pub fn Outlooks.new() -> Outlooks { Outlooks {} }
 pub inline fn Outlooks.after(self, squares: Squares) -> read Outlook { @kinds[squares] }
 
 pub inline fn Outlooks.look_up(edit self, table: OutlookTable, states: Lanes<u8>) {
-  @states = states
   @fill(alike, table.alike.look_up(states))
   if table.unlike is some(more) {
     @fill(unlike, more.look_up(states))

@@ -20,7 +20,7 @@ test "a pair's outlook is that of its two columns, each taken by itself" {
   for (row, left, right) in [(0b0111, Square.white, Square.black), (0b1110, :black, :white)] {
     expected = columns.after(Column { top, gap, bottom }, left, right)
       .plus(columns.after(Column { top: bottom, gap, bottom: top }, right, left))
-    found = table[state(step, u8(top), u8(bottom))][track.squares(u32(row))]
+    found = table[top * step.state_stride() + bottom][track.squares(u32(row))]
     expect found.is_possible() == expected.is_possible()
     if found.is_possible() { expect found == expected }
   }
