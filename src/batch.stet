@@ -1,5 +1,4 @@
 // Up to 64 partial grids that have all had the same steps, one in each lane.
-import hint
 import ./bridges { Bridges }
 import ./counters
 import ./families
@@ -199,7 +198,6 @@ simd fn Batch.place_answers(edit self, plan: Plan, moves: Lanes<Move>, first_cou
 
 // These are only needed if the answers have eight lengths or more.
 fn later_counts(menu: Menu, moves: Lanes<Move>, word: Int) -> Lanes<u32> {
-  hint.no_inline()
   lanes.of(k => menu.families.all[menu.choices[moves[k] >> 2].family].counts[word])
 }
 

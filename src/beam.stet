@@ -1,6 +1,5 @@
 // One beam search. Each step extends all the partial grids in the beam, a batch at a time, and
 // keeps the most promising results.
-import cpu/simd512
 import ./batch { Batch }
 import ./census { Census }
 import ./floods
@@ -113,7 +112,6 @@ pub fn Beam.fill(
 
 // Makes a batch of the members from this one on. If there are too few, the last is repeated.
 simd fn Beam.build(edit self, plan: Plan, depth: Size, first: Size) {
-  simd512.enable()
   (next_parents, _) = @roster.origins(first + lanes.count)
   @grandparents.prefetch(next_parents)
   (parents, moves) = @roster.origins(first)

@@ -1,8 +1,6 @@
 // Works out exactly how a move would turn out for each grid of a batch. It counts in bytes, and
 // then scores only those quarters of the batch in which the move is still allowed.
-import hint
 import masks
-import cpu/simd512
 import ./batch { Batch, Move }
 import ./bridges
 import ./floods
@@ -73,7 +71,6 @@ simd fn add_up(
 ) {
   require all_sums.size == leads.size
 
-  simd512.enable()
   for number, lead in leads {
     option = lead.option
     choice = choices[option >> 1]
@@ -133,7 +130,6 @@ simd fn allow(
 ) -> Size {
   require all_sums.size == leads.size
 
-  simd512.enable()
   var size = 0
   for number, lead in leads {
     option = lead.option
@@ -173,7 +169,7 @@ simd fn allow(
 
 // Scores the verdicts, and keeps the lanes that score less than the cutoff and stay connected. This
 // isn't for the last step, where it takes a flood to tell, and a grid goes by its cost.
-pub simd fn Judge.score(
+pub fn Judge.score(
   edit self,
   plan: Plan,
   batch: Batch,
@@ -183,7 +179,7 @@ pub simd fn Judge.score(
 ) {
   @scores.grow_to(@size, [0; lanes.count])
   @quarters.grow_to(4 * @size, 0)
-  var count = 0, doubts = u64(0)
+  var count = 0
   for number, verdict in @slots[..@size] {
     for quarter in 0..4 {
       @quarters[count] = u32.wrap(4 * number + quarter)
@@ -191,13 +187,40 @@ pub simd fn Judge.score(
     }
   }
 
-  (unfilled, rows_left) = (plan.unfilled_row, plan.steps[batch.depth].rows_left)
+  doubts = score_quarters(
+    plan,
+    plan.steps[batch.depth],
+    standings,
+    guide,
+    cutoff,
+    @sums,
+    @quarters[..count],
+    edit @slots,
+    edit @scores,
+  )
+  if doubts != 0 { @settle_doubts(plan, batch) }
+}
+
+// Returns the lanes that have any doubtful move.
+simd fn score_quarters(
+  plan: Plan,
+  step: Step,
+  standings: Standings,
+  guide: Guide,
+  cutoff: u32,
+  all_sums: [Sums],
+  quarters: [u32],
+  edit verdicts: [Verdict],
+  edit all_scores: [Lanes<u32>],
+) -> Mask {
+  var doubts = u64(0)
+  (unfilled, rows_left) = (plan.unfilled_row, step.rows_left)
   fewest_later = F32(rows_left * unfilled.fewest_words())
   spread_later = F32(rows_left * (unfilled.most_words() - unfilled.fewest_words()))
-  for item in @quarters[..count] {
-    edit verdict = @slots[item >> 2]
+  for item in quarters {
+    edit verdict = verdicts[item >> 2]
     first = Int(16 * (item & 3))
-    (sums, placement) = (@sums[verdict.sums], standings.placements[verdict.placement])
+    (sums, placement) = (all_sums[verdict.sums], standings.placements[verdict.placement])
     crowding = standings.crowding[verdict.move & 3]
     var scores = [u32(0); 16]
     for lane in 0..16 {
@@ -213,7 +236,7 @@ pub simd fn Judge.score(
       )
     }
 
-    for lane in 0..16 { @scores[item >> 2][first + lane] = scores[lane] }
+    for lane in 0..16 { all_scores[item >> 2][first + lane] = scores[lane] }
     row = verdict.row
     too_high = u64(masks.bitmask_x16(lane => scores[lane] >= cutoff)) << first
     cut = u64(masks.bitmask_x16(lane => {
@@ -230,11 +253,10 @@ pub simd fn Judge.score(
     doubts |= verdict.doubtful
   }
 
-  if doubts != 0 { @settle_doubts(plan, batch) }
+  doubts
 }
 
 fn Judge.settle_doubts(edit self, plan: Plan, batch: Batch) {
-  hint.no_inline()
   step = plan.steps[batch.depth]
   for edit verdict in @slots[..@size] {
     rows.each_bit(verdict.doubtful, lane => {

@@ -1,7 +1,5 @@
 // Records of bit fields, whose sizes depend on the request. They're stored one after another, and
 // turned on their side to be worked on, so that a word of 64 records is one array of lanes.
-import hint
-import cpu/simd512
 import ./lanes { Lane, Lanes, Mask }
 import ./rows
 
@@ -39,7 +37,6 @@ pub fn Store.new() -> Store { Store {} }
 pub fn Store.reset(edit self, stride: u8) { (@stride, @size) = (stride, 0) }
 
 pub fn Store.prefetch(self, records: [u32]) {
-  hint.no_inline()
   for record in records {
     first = Int(record) * @stride
     @words.prefetch(first)
@@ -97,7 +94,6 @@ pub inline fn Sheet.set(edit self, field: Field, values: Lanes<u32>) {
 pub simd fn Sheet.load(edit self, store: Store, records: [u32]) {
   require records.size <= lanes.count
 
-  simd512.enable()
   for first in 0..Int(store.stride) by block {
     for k, record in records {
       at = Int(record) * store.stride + first
@@ -113,7 +109,6 @@ pub simd fn Sheet.load(edit self, store: Store, records: [u32]) {
 
 // Adds the chosen lanes' records to the store.
 pub simd fn Sheet.save(edit self, chosen: Mask, edit store: Store) {
-  simd512.enable()
   (start, stride) = (store.size * store.stride, Int(store.stride))
   store.size += chosen.count_ones()
   store.words.grow_to(store.size * stride + block, 0)

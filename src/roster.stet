@@ -1,7 +1,5 @@
 // The members of a beam, and the candidates for its next step. A grid is only built when its batch
 // comes up. Until then it's just a ticket, which stands for a stored parent and a move.
-import hint
-import cpu/simd512
 import ./batch { Move }
 import ./judge { Verdict }
 import ./lanes { Lanes, Mask }
@@ -58,7 +56,6 @@ pub simd fn Roster.offer(
 ) -> Mask {
   require verdicts.size < 1 << 16, scores.size >= verdicts.size
 
-  simd512.enable()
   var counts = lanes.of(_ => u16(0)), fertile = u64(0)
   for verdict in verdicts {
     chosen = verdict.chosen
@@ -162,6 +159,5 @@ pub inline fn Roster.origins(self, first: Size) -> (Lanes<u32>, Lanes<Move>) {
 }
 
 fn Tickets.look_up(self, tickets: [u32]) -> (Lanes<u32>, Lanes<Move>) {
-  hint.no_inline()
   (lanes.of(k => @origins[tickets[k]].parent), lanes.of(k => @origins[tickets[k]].move))
 }
