@@ -50,10 +50,6 @@ pub type Beam {
   parents: Store = Store.new(),
 }
 
-// A batch's verdicts are all held until its offers can be put in order. With more options than
-// this, it's taken in parts.
-const most_options = 2048
-
 // The caller has checked that the answers could fit in a grid.
 pub fn Beam.new(plan: Plan, answers: [Answer], ticket_bits: Int = 32) -> Beam {
   Beam {
@@ -85,7 +81,7 @@ pub fn Beam.fill(
 
     // A grid whose options are taken in parts may be stored for each.
     choice_count = plan.menus[step.menu].choices.size
-    @roster.open(room, size * (2 * choice_count).ceil_div(most_options), 4 * choice_count)
+    @roster.open(room, size * (2 * choice_count).ceil_div(sieve.most_leads), 4 * choice_count)
     for first in 0..size by lanes.count {
       if depth == 0 { @batch.clear(plan, answers) } else { @build(plan, depth, first) }
       present = lanes.first(min(size - first, lanes.count))
@@ -122,22 +118,15 @@ simd fn Beam.build(edit self, plan: Plan, depth: Size, first: Size) {
 // Offers the chosen grids' moves: all those of one grid, in the menu's order, and then the next's.
 fn Beam.extend(edit self, plan: Plan, guide: Guide, bound: Int, chosen: Mask) {
   step = plan.steps[@batch.depth]
-  limit = if chosen.count_ones() > 1 {
-    most_options
-  } else {
-    2 * plan.menus[step.menu].choices.size
-  }
-
-  if not @sieve.sift(plan, step, @standings, guide, chosen, @cutoff(), limit, edit @leads) {
+  if not @sieve.sift(plan, step, @standings, guide, chosen, @cutoff()) {
     half = chosen & ((u64(1) << (chosen.trailing_zeros() + chosen.count_ones() / 2)) - 1)
     @extend(plan, guide, bound, half)
     @extend(plan, guide, bound, chosen & ~half)
     return
   }
 
-  for start in 0..@leads.size by most_options {
-    leads = @leads[start..min(start + most_options, @leads.size)]
-    @judge.count(plan, step, @standings, leads)
+  while @sieve.take_leads(plan.menus[step.menu], edit @leads) {
+    @judge.count(plan, step, @standings, @leads)
     if step.rows_left > 0 {
       @judge.score(plan, @batch, @standings, guide, @cutoff())
       fertile = @roster.offer(@judge.verdicts(), @judge.scores, u32(@parents.size))

@@ -48,6 +48,17 @@ test "it's the same as the plain search on real requests" {
   expect_same_as_plain(request, guide.vary_weights(edit rng, 0)[each(0, 3)], 70)
 }
 
+test "it's the same as the plain search with more leads and families than are taken at once" {
+  set_time_limit(120s)
+  symmetry = each(Symmetry.rotational, Symmetry.free)
+  request = Request { ..request_of(20, 6, symmetry, [2, 3, 4, 5, 6, 7, 8, 9, 10]), shortest: 2 }
+  plan = Plan.new(request)
+  expect plan.menus[0].choices.size > sieve.most_leads and plan.most_families() > 255
+
+  var rng = random.new(0)
+  expect_same_as_plain(request, guide.vary_weights(edit rng, 0)[0], 8)
+}
+
 test "it's the same as the plain search on generated requests" (seed: u32) {
   set_time_limit(120s)
   var rng = random.new(seed)

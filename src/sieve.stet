@@ -66,9 +66,9 @@ pub type Sieve {
   base_blocks: Lanes<i16> = [0; lanes.count],
   extra_blocks: Lanes<u8> = [0; lanes.count],
 
-  finds: Finds = Finds {},
-  marks: List<u64>,  // There's a bit for each option, and between calls none is set.
+  finds: Finds,
   marks_before: List<u32>,
+  next_word: Size = 0,  // None of the marks before this word is set.
 }
 
 pub fn Sieve.new(plan: Plan) -> Sieve {
@@ -76,7 +76,7 @@ pub fn Sieve.new(plan: Plan) -> Sieve {
   Sieve {
     levels: List.filled(plan.tracks.size, Level {}),
     frontiers: List.filled(plan.tracks.size + 1, Frontier {}),
-    marks: List.filled(word_count, 0),
+    finds: Finds { marks: List.filled(word_count, 0) },
     marks_before: List.filled(word_count, 0),
   }
 }
@@ -184,8 +184,12 @@ inline fn Amounts.where_set(bits: Lanes<u8>, bit: u8, score: u8, cost: u8) -> Am
   }
 }
 
-// Lists in order the options that may be worth making in any of the chosen lanes. If there are more
-// than the limit, it returns false instead.
+// A batch's verdicts are all held until its offers can be put in order, so it can't have more leads
+// than this at a time.
+pub const most_leads = 2048
+
+// Finds the options that may be worth making in any of the chosen lanes, which all have to be taken
+// before the next call. If there are several lanes and too many options, it returns false instead.
 pub fn Sieve.sift(
   edit self,
   plan: Plan,
@@ -194,11 +198,9 @@ pub fn Sieve.sift(
   guide: Guide,
   chosen: Mask,
   cutoff: u32,
-  limit: Size,
-  edit leads: List<Lead>,
 ) -> Bool {
   menu = plan.menus[step.menu]
-  (@finds.size, @finds.limit) = (0, limit)
+  (@finds.size, @finds.chosen, @next_word) = (0, chosen, 0)
   for first in 0..menu.families.all.size by chunk {
     @plant(menu, step, standings, guide, chosen, cutoff, first)
     descend(
@@ -212,24 +214,47 @@ pub fn Sieve.sift(
     )
   }
 
-  if @finds.size > limit { return false }
+  @finds.size <= most_leads
+}
+
+// Replaces the leads with the next that were found, in the menu's order. Returns whether there are
+// any.
+pub fn Sieve.take_leads(edit self, menu: Menu, edit leads: List<Lead>) -> Bool {
+  (words, is_for_one_lane) = (menu.choices.size.ceil_div(32), @finds.is_for_one_lane())
+  edit marks = @finds.marks[..words]
   leads.truncate(@finds.size)
-  leads.grow_to(@finds.size, Lead {})
-  words = menu.choices.size.ceil_div(32)
-  put_in_order(
-    @finds.leads[..@finds.size],
-    edit @marks[..words],
-    edit @marks_before[..words],
-    edit leads,
-  )
-  true
+  if @finds.size > 0 {
+    leads.grow_to(@finds.size, Lead {})
+    put_in_order(@finds.leads[..@finds.size], edit marks, edit @marks_before[..words], edit leads)
+    @finds.size = 0
+  } else if is_for_one_lane {
+    while leads.size < most_leads and @next_word < words {
+      bits = marks[@next_word]
+      if bits == 0 {
+        @next_word += 1
+      } else {
+        leads.push(Lead {
+          option: u32(64 * @next_word + bits.trailing_zeros()),
+          lanes: @finds.chosen,
+        })
+
+        marks[@next_word] = bits & (bits - 1)
+      }
+    }
+  }
+
+  not leads.is_empty()
+}
+
+inline fn mark(found: [Lead], edit marks: [u64]) {
+  for lead in found { marks[lead.option / 64] |= u64(1) << (lead.option % 64) }
 }
 
 // An option's place is the number of marks before its own.
 simd fn put_in_order(found: [Lead], edit marks: [u64], edit before: [u32], edit ordered: [Lead]) {
   require before.size == marks.size
 
-  for lead in found { marks[lead.option / 64] |= u64(1) << (lead.option % 64) }
+  mark(found, edit marks)
   var total = 0
   for word, bits in marks {
     before[word] = u32.wrap(total)
@@ -320,8 +345,15 @@ inline fn Frontier.write_children(edit self, at: Size, level: [Node], node: Node
   @parents[at..][..4].store_le32(0, u32(parent) * 0x01_01_01_01)
 }
 
-// What a walk has found. The list is only ever made longer.
-type Finds { leads: List<Lead> = [], size: Size = 0, limit: Size = 0 }
+// What a walk has found. A single lane may have a million leads, so those are only kept as marks.
+type Finds {
+  chosen: Mask = 0,
+  leads: List<Lead> = [],  // This is only ever made longer.
+  size: Size = 0,
+  marks: List<u64>,  // There's a bit for each option.
+}
+
+inline fn Finds.is_for_one_lane(self) -> Bool { @chosen.count_ones() == 1 }
 
 // Visits the waiting nodes, and all that are below them. Once a frontier is done with, a deeper
 // level takes it over, so that a walk mostly stays in the same memory.
@@ -337,12 +369,18 @@ fn descend(
   size = waiting.size
   if level + 1 == levels.size {
     finds.leads.grow_to(finds.size + size, Lead {})
-    finds.size += visit_leaves(levels[level], waiting, edit finds.leads[finds.size..])
+    count = visit_leaves(levels[level], waiting, edit finds.leads[finds.size..])
+    if finds.is_for_one_lane() {
+      mark(finds.leads[..count], edit finds.marks)
+    } else {
+      finds.size += count
+    }
+
     return
   }
 
   for first in 0..size by chunk {
-    if finds.size > finds.limit { return }
+    if finds.size > most_leads { return }
     visit(levels[level], waiting, first, trie.levels[level + 1], edit next)
     if first + chunk >= size {
       descend(trie, levels, level + 1, edit next, edit waiting, edit spare, edit finds)
