@@ -5,8 +5,8 @@ import ./request { Side }
 import ./rows { Row, is_white }
 
 // Above its lowest bit, this is the newest row, with the gap between two entries filled in if
-// they're known to be joined.
-// Unless it's tangled, each run stands for exactly one region of white squares.
+// they're known to be joined. Unless it's tangled, each run stands for exactly one region of white
+// squares.
 pub type Bridges = u32
 
 // A new entry that begins under a bridge isn't joined to it. One row can't show that, so the
@@ -35,7 +35,7 @@ pub inline fn after(bridges: Bridges, newest: Row, row: Row) -> Bridges {
 
 // Marks the square just past each run that holds no seed.
 inline fn past_unseeded(runs: Row, seeds: Row) -> Row {
-  claim every x in 0..31 {
+  claim every x in -1..31 {
     is_white(result, x + 1)
       == (not is_white(runs, x + 1) and any start in 0..32 {
         start <= x and not is_white(runs, start - 1) and floods.is_run(runs & ~seeds, start, x)

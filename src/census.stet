@@ -3,8 +3,7 @@
 import ./lanes { Lanes, Mask }
 import ./request { Side, max_side }
 
-// For each column, the lanes in which its next square may be white, and those where it may be
-// black.
+// For each column, these are the lanes in which its next square may be of each color.
 pub data Allowed {
   white: [Mask; max_side] = [0; max_side],
   black: [Mask; max_side] = [0; max_side],

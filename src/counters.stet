@@ -2,8 +2,7 @@
 import ./rows { Row, is_white }
 
 // A word has the counters of four tracks, with a byte for each. The run that's coming down from the
-// top is in a byte's low four bits, and the one that's coming up from the bottom is in its high
-// four.
+// top is in a byte's low half, and the one that's coming up from the bottom is in its high half.
 pub type End = Int where it == 0 or it == 4
 
 pub const top: End = 0

@@ -128,8 +128,8 @@ pub fn Guide.ceiling(cutoff: u32) -> F32 {
   score / resolution * 1.00001 + 1.001
 }
 
-// Scores go up to 2^40. Every float from 2^24 on is a whole number, so they're just counted from
-// there.
+// Scores go up to 2^40. To fit that in 32 bits and keep its order, a score from 2^24 on, where
+// every float is a whole number, goes up by one for each float.
 const dense: F32 = 16_777_216.0
 const highest: F32 = 1_099_511_627_776.0
 

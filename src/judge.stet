@@ -49,9 +49,8 @@ pub fn Judge.new() -> Judge { Judge {} }
 
 pub fn Judge.verdicts(self) -> [Verdict] { @slots[..@size] }
 
-// Gives a verdict on each of these leads' moves that's allowed in any of their lanes. The
-// grid has to be able to hold the answers and the right number of words, and cost less than the
-// bound.
+// Gives a verdict on each of these leads' moves that's allowed in any of their lanes. The grid has
+// to be able to hold the answers and the right number of words, and cost less than the bound.
 pub fn Judge.count(edit self, plan: Plan, step: Step, standings: Standings, leads: [Lead]) {
   choices = plan.menus[step.menu].choices
   @sums.grow_to(leads.size, Sums {})

@@ -28,10 +28,6 @@ pub u32 is Zero {
   inline fn zero() -> u32 { 0 }
 }
 
-pub i32 is Zero {
-  inline fn zero() -> i32 { 0 }
-}
-
 pub F32 is Zero {
   inline fn zero() -> F32 { 0.0 }
 }

@@ -48,6 +48,7 @@ pub fn Shortlist.finish(edit self) -> edit [T] {
   @slots[..@size]
 }
 
+// Which of several tied items stay, and in what order, decides which patterns are printed.
 fn Shortlist.trim(edit self) {
   if @size <= @room { return }
   sorted.select_nth(edit @slots[..@size], @room, (a, b) => a.score() < b.score())

@@ -3,7 +3,7 @@
 // Each lane starts with two budgets: how far its score is from the cutoff, and its cost from the
 // bound. Each track and each narrow passage takes something from both, and a branch is dropped once
 // every lane has run out of one. The sieve may keep an option in vain, but never drops a useful
-// one.
+// one. It puts no price on the word count, so it keeps many in vain if that's hard to reach.
 import ./guide { Guide }
 import ./judge { Lead }
 import ./lanes { Lanes, Mask }
@@ -24,8 +24,8 @@ const boundless = 255
 // black squares, so the squares that cost a track least also have the lowest price.
 const flaw_price = 64
 
-// These are a table's fields. A price is for each kind of squares, beyond what the cheapest comes
-// to.
+// These are a table's fields. Each kind of squares has a price, which is how much more it takes
+// than the cheapest.
 const score_price = 0
 const cost_price = 4
 const least_score = 8
@@ -217,8 +217,7 @@ pub fn Sieve.sift(
   @finds.size <= most_leads
 }
 
-// Replaces the leads with the next that were found, in the menu's order. Returns whether there are
-// any.
+// Replaces the leads with the next that were found, in the menu's order, and says if there are any.
 pub fn Sieve.take_leads(edit self, menu: Menu, edit leads: List<Lead>) -> Bool {
   (words, is_for_one_lane) = (menu.choices.size.ceil_div(32), @finds.is_for_one_lane())
   edit marks = @finds.marks[..words]

@@ -10,8 +10,8 @@ import ./tally { Tally }
 // Track t has column t on its left. If it has just the one column, that's its right too.
 pub data Track { left: Int, right: Int }
 
-// The squares that a row has in a track. Bit 0 is set if the left is white, and bit 1 if the right
-// is.
+// The squares that a row has in a track. Bit 0 is set if the left is white, and bit 1 is for the
+// right one.
 pub type Squares = Int where 0 <= it < 4
 
 pub fn list(width: Side, symmetry: Symmetry) -> List<Track> {
