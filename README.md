@@ -48,22 +48,35 @@ it found. The exit code is 1 if no pattern exists, 2 for a bad command line, 3 i
 one may exist, and 4 if the output couldn't be written.
 
 ## How it searches
-It lists the legal rows as bitmasks (src/rows.stet), and adds them from the outside inward
-(src/partial.stet). Packed counters hold the unfinished down entries, a table says what each column
-can still become, and a flood drops any grid that has sealed off a corner. If there are too many
-partial grids to keep, four beams each keep those that they like best (src/search.stet).
+It lists the legal rows as bitmasks (src/rows.stet), and adds them from the outside inward. If there
+are too many partial grids to keep, four beams each keep those that they like best (src/search.stet).
 
-On four cores it tries about 300 million partial grids a second. With the default effort, a request
-usually takes 1 to 4 seconds, even at 25 by 25. The slowest and largest that were tried took about
-10 seconds and 700 MB.
+A beam (src/beam.stet) works on 64 grids at once, one in each lane of a vector:
+1. It builds them from their parents, which are packed into a few words each (src/batch.stet), and
+   looks up what each column can still become (src/standings.stet).
+2. It walks a trie of the rows, and drops a whole branch once that's too costly for every one of the
+   64 (src/sieve.stet). So most rows are tried in bulk, and src/census.stet counts them.
+3. It scores the rows that are left, drops any that seal off a corner (src/judge.stet), and keeps the
+   best as eight bytes each (src/roster.stet).
+
+On four cores with AVX-512, a request with the default effort usually takes under a third of a second
+and 45 MB, even at 25 by 25. With only AVX2 it takes about 1.6 times as long. The slow requests are
+those for a large grid with nearly as many words as could fit, which can take 5 seconds or more. The
+largest that was tried took 100 MB. `PROGRAM=out/blocks slow/week.py` times an editor's week of
+eight requests, which takes about 2 seconds.
 
 ## What's proved and what's tested
 **Proved,** for every input:
 - Mirroring a row puts each square in the opposite column.
 - Within one row, a flood reaches exactly the squares that are joined to a seed. Sweeping it over the
   whole grid is only tested.
-- In a word of eight packed counters, all below 255, each goes up by one on a white square and back
-  to zero on a black one.
+- One addition finds exactly the runs of a row, short of its 32nd bit, that hold no seed. Using that
+  to tell whether a corner is sealed off is only tested.
+- In a word that packs the counters of four columns, all below 15, a white square adds one to its
+  column's counter and a black one resets it, and no other counter changes. Reading all four at once
+  gives the same as reading each, both for the runs that are long enough to count when they end, and
+  for a column's number in a table. That the counters stay below 15, that they're given the right
+  squares, and what the tables hold, are only tested.
 - The check below can't be skipped when a pattern is made. That it's the right check is only tested.
 
 **Checked on every run.** Before it's printed, each pattern is read a square at a time, by code that's
@@ -76,5 +89,8 @@ printed counts come from that same reading.
 - That a complete search misses nothing, and so that "no pattern fits" and "no other pattern ranks
   higher" are true. It's compared with brute force on small grids of every symmetry, and with the
   known numbers of rotational grids up to 8 by 8.
+- That the fast beam finds the same grids in the same order, and counts the same tries, as a plain one
+  that takes a grid and a row at a time (src/plain_beam.tests). They're compared on real and generated
+  requests.
 - That the order, the clue numbers and the drawing are right, and that an incomplete search finds
   good patterns. test/requests.py checks the built program's output on grids up to 25 by 25.
