@@ -395,6 +395,7 @@ simd fn visit(prices: Level, waiting: Frontier, first: Size, below: [Node], edit
 
   var kept = 0, size = 0
   for index in first..min(first + chunk, waiting.size) {
+    // This lets the compiler drop the guards on the next frontier.
     invariant 0 <= kept <= index - first, 0 <= size <= 4 * kept
 
     node = waiting.nodes[index]
