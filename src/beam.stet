@@ -87,7 +87,7 @@ pub fn Beam.fill(
       present = lanes.first(min(size - first, lanes.count))
       limit = min(bound, @endings.cutoff else bound)
       @standings.prepare(plan, @batch, limit)
-      @sieve.prepare(plan, step, @standings)
+      @sieve.prepare(plan, step, @standings, guide, @roster.cutoff() is not none)
       pass.tried += @standings.count_tries(plan, step, present, edit @census)
       @extend(plan, guide, bound, present)
     }

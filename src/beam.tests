@@ -35,6 +35,7 @@ test "it's the same as the plain search on real requests" {
   cases: List<(Int, Symmetry, List<Int>, Int, Int)> = [
     (15, :rotational, [11, 12, 12, 11], 72, 78),
     (15, :rotational, [10, 11, 12, 9], 72, 78),
+    (15, :rotational, [11, 11], 90, 94),
     (15, :mirror, [11, 13, 15, 9], 72, 78),
     (21, :both, [15, 17, 21, 21, 17, 15], 134, 140),
   ]

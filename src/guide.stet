@@ -148,6 +148,6 @@ fn Pace.new(empty_grid: Tally, words: Int) -> Pace {
 inline fn Pace.reached(self, fewest: F32, spread: F32) -> F32 { fewest + spread * @share }
 
 // This is one instruction, where `max` has to allow for NaN.
-inline fn larger(a: F32, b: F32) -> F32 {
+pub inline fn larger(a: F32, b: F32) -> F32 {
   if a > b { a } else { b }
 }

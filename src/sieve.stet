@@ -3,10 +3,13 @@
 // Each lane starts with two budgets: how far its score is from the cutoff, and its cost from the
 // bound. Each track and each narrow passage takes something from both, and a branch is dropped once
 // every lane has run out of one. The sieve may keep an option in vain, but never drops a useful
-// one. It puts no price on the word count, so it keeps many in vain if that's hard to reach.
+// one.
+//
+// While the bound is too far off to matter, the second budget is for words instead (see Pacing).
 import ./guide { Guide }
 import ./judge { Lead }
 import ./lanes { Lanes, Mask }
+import ./pacing { Pacing, Tolls }
 import ./plan { Menu, Plan, Step }
 import ./standings { Standings }
 import ./tally { Tally }
@@ -23,6 +26,9 @@ const boundless = 255
 // A flaw takes this much from the cost's budget, and a black square takes 1. No column has as many
 // black squares, so the squares that cost a track least also have the lowest price.
 const flaw_price = 64
+
+// With room for more flaws than this, a grid's cost would hardly ever rule out a move.
+const far_off = 8
 
 // These are a table's fields. Each kind of squares has a price, which is how much more it takes
 // than the cheapest.
@@ -66,6 +72,9 @@ pub type Sieve {
   base_blocks: Lanes<i16> = [0; lanes.count],
   extra_blocks: Lanes<u8> = [0; lanes.count],
 
+  is_for_words: Bool = false,  // This says what the second budget is for.
+  pacing: Pacing,
+
   finds: Finds,
   marks_before: List<u32>,
   next_word: Size = 0,  // None of the marks before this word is set.
@@ -76,6 +85,7 @@ pub fn Sieve.new(plan: Plan) -> Sieve {
   Sieve {
     levels: List.filled(plan.tracks.size, Level {}),
     frontiers: List.filled(plan.tracks.size + 1, Frontier {}),
+    pacing: Pacing.new(plan),
     finds: Finds { marks: List.filled(word_count, 0) },
     marks_before: List.filled(word_count, 0),
   }
@@ -117,7 +127,23 @@ fn prices(after: [Tally; 4], flaw_score: Int) -> [u8; field_count] {
 fn price(amount: Int) -> u8 { u8(min(amount, 255)) }
 
 // Works out the prices for a batch.
-pub simd fn Sieve.prepare(edit self, plan: Plan, step: Step, standings: Standings) {
+pub fn Sieve.prepare(
+  edit self,
+  plan: Plan,
+  step: Step,
+  standings: Standings,
+  guide: Guide,
+  has_cutoff: Bool,
+) {
+  @price_tracks(plan, step, standings)
+  if not @is_for_words { return }
+  @pacing.prepare(plan, step, standings, guide, has_cutoff)
+  for index, prices in @pacing.prices {
+    for squares in 0..4 { @levels[index].track[squares].cost = prices[squares] }
+  }
+}
+
+simd fn Sieve.price_tracks(edit self, plan: Plan, step: Step, standings: Standings) {
   // As for the judge, only the black squares can add up to 256.
   var score = [u16(0); lanes.count], blocks = [i16(0); lanes.count]
   var flaws = [u8(0); lanes.count], extra = [u8(0); lanes.count]
@@ -141,6 +167,8 @@ pub simd fn Sieve.prepare(edit self, plan: Plan, step: Step, standings: Standing
   @base_flaws = flaws
   @base_blocks = blocks
   @extra_blocks = extra
+  @is_for_words =
+    lanes.mask_of(k => standings.flaw_room[k].saturating_sub(flaws[k]) <= far_off) == 0
   @price_borders(plan, step, standings)
 }
 
@@ -148,7 +176,8 @@ inline fn Sieve.price_borders(edit self, plan: Plan, step: Step, standings: Stan
   // If the two sides are always alike, the left pays for both.
   has_right = plan.tracks[0].is_pair() and not plan.has_only_palindromes
   times = step.row_count() * if plan.has_only_palindromes { 2 } else { 1 }
-  (score, cost) = (price(times * @flaw_score), price(times * flaw_price))
+  score = price(times * @flaw_score)
+  cost: u8 = if @is_for_words { 0 } else { price(times * flaw_price) }
   end = if has_right { plan.width - 1 } else { plan.tracks.size - 1 }
 
   // The border is between column x and the next. In the very middle, it's left to the judge.
@@ -200,12 +229,14 @@ pub fn Sieve.sift(
   cutoff: u32,
 ) -> Bool {
   menu = plan.menus[step.menu]
+  tolls: Tolls = if @is_for_words { @pacing.tolls } else { [0; 16] }
   (@finds.size, @finds.chosen, @next_word) = (0, chosen, 0)
   for first in 0..menu.families.all.size by chunk {
     @plant(menu, step, standings, guide, chosen, cutoff, first)
     descend(
       menu.trie,
       @levels,
+      tolls,
       0,
       edit @frontiers[0],
       edit @frontiers[1],
@@ -301,26 +332,29 @@ simd fn Sieve.plant(
     }
 
     if open == 0 { continue }
-    scores = lanes.of(k => {
-      floor = guide.floor(
+    slack = lanes.of(k => {
+      ceiling - guide.floor(
         flaws: standings.flaws[k] + F32(long_entries[k]),
         crowding: F32(crowding[k]),
         blocks: standings.blocks[k] + F32(@base_score[k]),
         unplaced_squares: standings.unplaced_squares[k] - F32(squares[k]),
       )
-
-      u8((ceiling - floor).to_int_clamped(0, boundless))
     })
 
+    scores = lanes.of(k => u8(slack[k].to_int_clamped(0, boundless)))
     frontier.budgets[place] = Amounts {
       score: lanes.of(k => if lanes.has(open, k) { scores[k] } else { 0 }),
-      cost: lanes.of(
-        k => cost_budget(
-          flaw_room[k].saturating_sub(@base_flaws[k]),
-          block_room[k] -% @base_blocks[k],
-          @extra_blocks[k],
+      cost: if @is_for_words {
+        @pacing.budgets(slack)
+      } else {
+        lanes.of(
+          k => cost_budget(
+            flaw_room[k].saturating_sub(@base_flaws[k]),
+            block_room[k] -% @base_blocks[k],
+            @extra_blocks[k],
+          )
         )
-      ),
+      },
     }
 
     frontier.write_children(frontier.size, menu.trie.levels[0], root, u8(place))
@@ -359,6 +393,7 @@ inline fn Finds.is_for_one_lane(self) -> Bool { @chosen.count_ones() == 1 }
 fn descend(
   trie: Trie,
   levels: [Level],
+  tolls: Tolls,
   level: Size,
   edit waiting: Frontier,
   edit next: Frontier,
@@ -368,7 +403,7 @@ fn descend(
   size = waiting.size
   if level + 1 == levels.size {
     finds.leads.grow_to(finds.size + size, Lead {})
-    count = visit_leaves(levels[level], waiting, edit finds.leads[finds.size..])
+    count = visit_leaves(levels[level], tolls, waiting, edit finds.leads[finds.size..])
     if finds.is_for_one_lane() {
       mark(finds.leads[..count], edit finds.marks)
     } else {
@@ -380,17 +415,24 @@ fn descend(
 
   for first in 0..size by chunk {
     if finds.size > most_leads { return }
-    visit(levels[level], waiting, first, trie.levels[level + 1], edit next)
+    visit(levels[level], tolls, waiting, first, trie.levels[level + 1], edit next)
     if first + chunk >= size {
-      descend(trie, levels, level + 1, edit next, edit waiting, edit spare, edit finds)
+      descend(trie, levels, tolls, level + 1, edit next, edit waiting, edit spare, edit finds)
     } else {
-      descend(trie, levels, level + 1, edit next, edit spare[0], edit spare[1..], edit finds)
+      descend(trie, levels, tolls, level + 1, edit next, edit spare[0], edit spare[1..], edit finds)
     }
   }
 }
 
 // Visits a chunk of nodes, and fills the next frontier with the children of those that survive.
-simd fn visit(prices: Level, waiting: Frontier, first: Size, below: [Node], edit next: Frontier) {
+simd fn visit(
+  prices: Level,
+  tolls: Tolls,
+  waiting: Frontier,
+  first: Size,
+  below: [Node],
+  edit next: Frontier,
+) {
   require waiting.size <= 4 * chunk
 
   var kept = 0, size = 0
@@ -400,7 +442,7 @@ simd fn visit(prices: Level, waiting: Frontier, first: Size, below: [Node], edit
 
     node = waiting.nodes[index]
     budgets = prices.charge(node, waiting.budgets[waiting.parents[index]])
-    survives = budgets.open_lanes() != 0
+    survives = budgets.open_lanes(tolls[node.most_entries()]) != 0
     next.budgets[kept] = budgets
     next.write_children(size, below, node, u8(kept))
     kept += Int(survives)
@@ -411,13 +453,14 @@ simd fn visit(prices: Level, waiting: Frontier, first: Size, below: [Node], edit
 }
 
 // Returns how many leads it found.
-simd fn visit_leaves(prices: Level, waiting: Frontier, edit found: [Lead]) -> Size {
+simd fn visit_leaves(prices: Level, tolls: Tolls, waiting: Frontier, edit found: [Lead]) -> Size {
   require waiting.size <= 4 * chunk
 
   var count = 0
   for index in 0..waiting.size {
     node = waiting.nodes[index]
-    open = prices.charge(node, waiting.budgets[waiting.parents[index]]).open_lanes()
+    open = prices.charge(node, waiting.budgets[waiting.parents[index]])
+      .open_lanes(tolls[node.most_entries()])
     found[count] = Lead { option: node.first_child, lanes: open }
     count += Int(open != 0)
   }
@@ -426,10 +469,10 @@ simd fn visit_leaves(prices: Level, waiting: Frontier, edit found: [Lead]) -> Si
 }
 
 inline fn Level.charge(self, node: Node, had: Amounts) -> Amounts {
-  track = @track[node.squares]
+  track = @track[node.squares()]
   left = @left_border[node.left_border]
   right = @right_border[node.right_border]
-  allowed = @possible[node.squares]
+  allowed = @possible[node.squares()]
   Amounts {
     score: lanes.of(k => {
       rest = spend(had.score[k], track.score[k], left.score[k], right.score[k])
@@ -439,7 +482,9 @@ inline fn Level.charge(self, node: Node, had: Amounts) -> Amounts {
   }
 }
 
-inline fn Amounts.open_lanes(self) -> Mask { lanes.mask_of(k => min(@score[k], @cost[k]) != 0) }
+inline fn Amounts.open_lanes(self, toll: u8) -> Mask {
+  lanes.mask_of(k => (@score[k] != 0) & (@cost[k] > toll))
+}
 
 inline fn spend(budget: u8, a: u8, b: u8, c: u8) -> u8 {
   if budget == boundless {

@@ -46,6 +46,7 @@ pub data Standings {
   // A family's are at four times its number, plus the last two bits of a move.
   placements: List<Placement>,
   crowding: [Lanes<u8>; 4] = [[0; lanes.count]; 4],  // This is after each way of placing answers.
+  flaw_room: Lanes<u8> = [0; lanes.count],  // This is a placement's, before its long entries.
 
   flaws: Lanes<F32> = [0.0; lanes.count],
   blocks: Lanes<F32> = [0.0; lanes.count],
@@ -158,6 +159,7 @@ simd fn Standings.place_answers(edit self, plan: Plan, step: Step, batch: Batch,
   squares_left = small(step.rows_left * plan.width)
   overdue = lanes.of(k => u8((squares[k] -% squares_left).clamp(0, 255)))
   flaw_room = lanes.of(k => u8((flaw_limit -% flaws[k]).clamp(0, any_flaws)))
+  @flaw_room = flaw_room
   block_room = lanes.of(k => block_limit -% blocks[k])
   lone_room = lanes.of(k => u8((lone_limit -% lone[k]).clamp(0, 255)))
   families = plan.menus[step.menu].families

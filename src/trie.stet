@@ -1,5 +1,6 @@
 // A menu's options as a forest, with a tree for each family and a level for each track. Options
 // that have the same squares in their first tracks share a path, and can be ruled out together.
+import ./families { EntryCount }
 import ./judge { Option }
 import ./plan { Choice }
 import ./rows { Row }
@@ -16,12 +17,18 @@ type ChildCount = u8 where it <= 4
 // A border is the two squares on either side of the line between this track and the last. In the
 // last level, a node's one child is an option.
 pub data Node {
-  squares: TwoBits = 0,
+  // The track's squares are in the low two bits. Above them is the most entries that any of the
+  // node's rows has.
+  bits: u8 = 0,
   left_border: TwoBits = 0,
   right_border: TwoBits = 0,
   child_count: ChildCount = 0,
   first_child: u32 = 0,
 }
+
+pub inline fn Node.squares(self) -> TwoBits { @bits & 3 }
+
+pub inline fn Node.most_entries(self) -> EntryCount { u32(@bits >> 2) & 15 }
 
 type Path { key: Int, option: Option }
 
@@ -55,6 +62,12 @@ pub fn Trie.new(choices: [Choice], family_count: Size, by_track: [Track]) -> Tri
 }
 
 fn Trie.add(edit self, path: Path, row: Row, by_track: [Track], fork: Size) {
+  entries = u8(rows.starts(row).count_ones()) << 2
+  for edit level in @levels[..fork] {
+    edit node = level[level.size - 1]
+    node.bits = max(node.bits, entries | node.squares())
+  }
+
   for level in fork..by_track.size {
     position = u32(@levels[level].size)
     if level == 0 {
@@ -66,7 +79,7 @@ fn Trie.add(edit self, path: Path, row: Row, by_track: [Track], fork: Size) {
 
     track = by_track[level]
     var node = Node {
-      squares: u8(track.squares(row)),
+      bits: entries | u8(track.squares(row)),
       left_border: u8(((row << 1) >> track.left) & 3),
       right_border: u8((row >> track.right) & 3),
     }

@@ -6,11 +6,14 @@ fn options_below(trie: Trie, plan: Plan, node: Node, level: Size, row: Row) -> L
   if level == plan.tracks.size { return [(node.first_child, row)] }
   track = plan.tracks[level]
   trie.levels[level][node.first_child..][..node.child_count].flat_map(child => {
-    squares = u32(child.squares)
+    squares = u32(child.squares())
     longer = row | ((squares & 1) << track.left) | ((squares >> 1) << track.right)
     expect child.left_border == ((longer << 1) >> track.left) & 3
     if track.is_pair() { expect child.right_border == (longer >> track.right) & 3 }
-    options_below(trie, plan, child, level + 1, longer)
+    options = options_below(trie, plan, child, level + 1, longer)
+    expect options.map(option => rows.starts(option.1).count_ones()).max()
+      == Int(child.most_entries())
+    options
   })
 }
 
