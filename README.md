@@ -55,15 +55,16 @@ A beam (src/beam.stet) works on 64 grids at once, one in each lane of a vector:
 1. It builds them from their parents, which are packed into a few words each (src/batch.stet), and
    looks up what each column can still become (src/standings.stet).
 2. It walks a trie of the rows, and drops a whole branch once that's too costly for every one of the
-   64 (src/sieve.stet). So most rows are tried in bulk, and src/census.stet counts them.
+   64, or misses too many words (src/sieve.stet). So most rows are tried in bulk, and src/census.stet
+   counts them.
 3. It scores the rows that are left, drops any that seal off a corner (src/judge.stet), and keeps the
    best as eight bytes each (src/roster.stet).
 
 On four cores with AVX-512, a request with the default effort usually takes under a third of a second
 and 45 MB, even at 25 by 25. With only AVX2 it takes about 1.6 times as long. The slow requests are
-those for a large grid with nearly as many words as could fit, which can take 5 seconds or more. The
-largest that was tried took 100 MB. `PROGRAM=out/blocks slow/week.py` times an editor's week of
-eight requests, which takes about 2 seconds.
+those for a large grid with very many words, which can take about 3 seconds and 100 MB. A huge
+`--count` takes more memory. `PROGRAM=out/blocks slow/week.py` times an editor's week of eight
+requests, which takes about 2 seconds.
 
 ## What's proved and what's tested
 **Proved,** for every input:
