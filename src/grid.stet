@@ -1,5 +1,6 @@
 // A finished grid, read a square at a time. The search has faster ways to work out all of this, and
 // what's printed never relies on those.
+import ./rules
 
 // Bit x of rows[y] is set if the square in column x is white. Both count from 0, at the top left.
 pub data Grid { width: Int, rows: List<u32> } where 0 <= width <= 32
@@ -13,11 +14,20 @@ pub fn Grid.height(self) -> Int { @rows.size }
 
 // Everything outside the grid counts as black.
 pub fn Grid.is_white(self, x: Int, y: Int) -> Bool {
+  claim result == rules.is_white(self, x, y)
+
   0 <= x < @width and 0 <= y < @rows.size and (@rows[y] >> x) & 1 == 1
 }
 
 // In reading order.
 pub fn Grid.white_squares(self) -> List<(Int, Int)> {
+  claim every (x, y) in result { rules.is_white(self, x, y) }
+  claim every y in 0..@rows.size {
+    every x in 0..@width {
+      if rules.is_white(self, x, y) { result.has((x, y)) }
+    }
+  }
+
   var squares = List<(Int, Int)>()
   for y in 0..@height() {
     for x in 0..@width {
@@ -32,17 +42,71 @@ pub fn Grid.block_count(self) -> Int { @width * @height() - @white_squares().siz
 
 // In the order of their clue numbers. Even a run of one square is listed.
 pub fn Grid.entries(self) -> List<Entry> {
+  claim every entry: Entry { result.has(entry) == rules.is_entry(self, entry) }
+  claim result.size == rules.word_count(self)
+
   var entries = List<Entry>()
-  for (x, y) in @white_squares() {
-    for (direction, dx, dy) in [(Direction.across, 1, 0), (Direction.down, 0, 1)] {
-      if @is_white(x - dx, y - dy) { continue }
-      var length = 1
-      while @is_white(x + length * dx, y + length * dy) { length += 1 }
-      entries.push(Entry { x, y, direction, length })
+  for y in 0..@height() {
+    invariant every entry: Entry {
+      entries.has(entry) == (rules.is_entry(self, entry) and entry.y < y)
+    }
+
+    invariant entries.size == range_list(0, y).sum(row => rules.words_in_row(self, row, @width))
+
+    spec above = entries.size
+    for x in 0..@width {
+      invariant every entry: Entry {
+        entries.has(entry)
+          == (rules.is_entry(self, entry) and (entry.y < y or entry.y == y and entry.x < x))
+      }
+
+      invariant entries.size == above + rules.words_in_row(self, y, x)
+
+      if @entry_at(x, y, :across) is some(entry) { entries.push(entry) }
+      if @entry_at(x, y, :down) is some(entry) { entries.push(entry) }
     }
   }
 
   entries
+}
+
+// Returns the entry that starts at this square, if one does.
+pub fn Grid.entry_at(self, x: Int, y: Int, direction: Direction) -> Entry? {
+  claim (result is not none) == match direction {
+    :across => rules.starts_across(self, x, y)
+    :down => rules.starts_down(self, x, y)
+  }
+
+  claim every entry: Entry {
+    (result == entry)
+      == (rules.is_entry(self, entry)
+        and entry.x == x
+        and entry.y == y
+        and entry.direction == direction)
+  }
+
+  if not @is_white(x, y) { return none }
+  var length = 1
+  match direction {
+    :across => {
+      if @is_white(x - 1, y) { return none }
+      while @is_white(x + length, y) {
+        invariant every column in x..x + length { rules.is_white(self, column, y) }
+
+        length += 1
+      }
+    }
+    :down => {
+      if @is_white(x, y - 1) { return none }
+      while @is_white(x, y + length) {
+        invariant every row in y..y + length { rules.is_white(self, x, row) }
+
+        length += 1
+      }
+    }
+  }
+
+  Entry { x, y, direction, length }
 }
 
 pub fn Grid.is_connected(self) -> Bool {

@@ -1,0 +1,47 @@
+// The rules of NOTES.md, in terms of squares. These are only for claims: none of this runs, and it
+// calls no code that does.
+import ./grid { Direction, Entry, Grid }
+
+// Everything outside the grid counts as black.
+pub spec fn is_white(grid: Grid, x: Int, y: Int) -> Bool {
+  0 <= x < grid.width and 0 <= y < grid.rows.size and (grid.rows[y] >> x) & 1 == 1
+}
+
+// An entry is a run of white squares, with a black one at each end.
+pub spec fn is_across(grid: Grid, x: Int, y: Int, length: Int) -> Bool {
+  length > 0
+    and not is_white(grid, x - 1, y)
+    and not is_white(grid, x + length, y)
+    and every column in x..x + length { is_white(grid, column, y) }
+}
+
+pub spec fn is_down(grid: Grid, x: Int, y: Int, length: Int) -> Bool {
+  length > 0
+    and not is_white(grid, x, y - 1)
+    and not is_white(grid, x, y + length)
+    and every row in y..y + length { is_white(grid, x, row) }
+}
+
+pub spec fn is_entry(grid: Grid, entry: Entry) -> Bool {
+  match entry.direction {
+    :across => is_across(grid, entry.x, entry.y, entry.length)
+    :down => is_down(grid, entry.x, entry.y, entry.length)
+  }
+}
+
+pub spec fn starts_across(grid: Grid, x: Int, y: Int) -> Bool {
+  is_white(grid, x, y) and not is_white(grid, x - 1, y)
+}
+
+pub spec fn starts_down(grid: Grid, x: Int, y: Int) -> Bool {
+  is_white(grid, x, y) and not is_white(grid, x, y - 1)
+}
+
+// Counts the entries that start in row y, to the left of the column `end`.
+pub spec fn words_in_row(grid: Grid, y: Int, end: Int) -> Int {
+  range_list(0, end).sum(x => Int(starts_across(grid, x, y)) + Int(starts_down(grid, x, y)))
+}
+
+pub spec fn word_count(grid: Grid) -> Int {
+  range_list(0, grid.rows.size).sum(y => words_in_row(grid, y, grid.width))
+}
