@@ -1,6 +1,7 @@
 // A finished grid, read a square at a time. The search has faster ways to work out all of this, and
 // what's printed never relies on those.
-import ./rules
+import ./rules { Square }
+import ./walks
 
 // Bit x of rows[y] is set if the square in column x is white. Both count from 0, at the top left.
 pub data Grid { width: Int, rows: List<u32> } where 0 <= width <= 32
@@ -110,15 +111,47 @@ pub fn Grid.entry_at(self, x: Int, y: Int, direction: Direction) -> Entry? {
 }
 
 pub fn Grid.is_connected(self) -> Bool {
+  claim result == rules.is_connected(self)
+
   squares = @white_squares()
-  var reached = Set<(Int, Int)>(), waiting = copy squares.first_items(1)
+  first = squares.first() else return true
+  reached = @region_of(first)
+  proof walks.one_region(self, reached, Square { x: first.0, y: first.1 })
+  squares.all(square => reached.has(square))
+}
+
+// Returns the squares that can be reached from a white one.
+fn Grid.region_of(self, first: (Int, Int)) -> Set<(Int, Int)> {
+  spec start = Square { x: first.0, y: first.1 }
+  proved require rules.is_white(self, first.0, first.1)
+  claim result.has(first) and walks.is_fenced(self, result, [])
+  claim every (x, y) in result { rules.are_joined(self, start, Square { x, y }) }
+
+  proof walks.stay(self, start)
+  var reached = Set<(Int, Int)>(), waiting: List<(Int, Int)> = [first]
   while waiting.pop() is some((x, y)) {
+    invariant reached.has(first) or waiting.has(first)
+    invariant every (x, y) in reached { rules.are_joined(self, start, Square { x, y }) }
+    invariant every (x, y) in waiting {
+      if rules.is_white(self, x, y) { rules.are_joined(self, start, Square { x, y }) }
+    }
+
+    invariant walks.is_fenced(self, reached, waiting)
+
     if not @is_white(x, y) or reached.has((x, y)) { continue }
     reached.add((x, y))
+    prove every next: Square {
+      if rules.are_neighbors(Square { x, y }, next) and rules.is_white(self, next.x, next.y) {
+        rules.are_joined(self, start, next)
+      }
+    } by {
+      walks.go_on(self, start, Square { x, y }, next)
+    }
+
     waiting.extend([(x - 1, y), (x + 1, y), (x, y - 1), (x, y + 1)])
   }
 
-  reached.size == squares.size
+  reached
 }
 
 // Counts the gaps that are one square wide. Here are a straight one and a diagonal one:

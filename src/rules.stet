@@ -45,3 +45,37 @@ pub spec fn words_in_row(grid: Grid, y: Int, end: Int) -> Int {
 pub spec fn word_count(grid: Grid) -> Int {
   range_list(0, grid.rows.size).sum(y => words_in_row(grid, y, grid.width))
 }
+
+pub spec data Square { x: Int, y: Int }
+
+pub spec data Walk { squares: List<Square> }
+
+// Squares that only touch at a corner aren't neighbors.
+pub spec fn are_neighbors(a: Square, b: Square) -> Bool {
+  a.y == b.y and (a.x == b.x + 1 or b.x == a.x + 1)
+    or a.x == b.x and (a.y == b.y + 1 or b.y == a.y + 1)
+}
+
+// A walk goes from neighbor to neighbor, and stays on white squares.
+pub spec fn is_walk(grid: Grid, squares: [Square], from: Square, to: Square) -> Bool {
+  squares.size > 0
+    and squares[0] == from
+    and squares[squares.size - 1] == to
+    and (every square in squares { is_white(grid, square.x, square.y) })
+    and every i in 1..squares.size { are_neighbors(squares[i - 1], squares[i]) }
+}
+
+pub spec fn are_joined(grid: Grid, from: Square, to: Square) -> Bool {
+  any walk: Walk { is_walk(grid, walk.squares, from, to) }
+}
+
+// Rule 2.
+pub spec fn is_connected(grid: Grid) -> Bool {
+  every from: Square {
+    every to: Square {
+      if is_white(grid, from.x, from.y) and is_white(grid, to.x, to.y) {
+        are_joined(grid, from, to)
+      }
+    }
+  }
+}
