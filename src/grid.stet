@@ -4,7 +4,8 @@ import ./rules { Square }
 import ./walks
 
 // Bit x of rows[y] is set if the square in column x is white. Both count from 0, at the top left.
-pub data Grid { width: Int, rows: List<u32> } where 0 <= width <= 32
+pub data Grid { width: Int, rows: List<u32> }
+  where 0 <= width <= 32 and every row in rows { u64(row) >> width == 0 }
 
 pub type Direction = across | down
 
@@ -181,10 +182,62 @@ fn Grid.is_open(self, x: Int, y: Int) -> Bool {
 
 // Swaps left and right.
 pub fn Grid.mirrored(self) -> Grid {
-  var rows = List.filled(@height(), u32(0))
-  for (x, y) in @white_squares() { rows[y] |= u32(1) << (@width - 1 - x) }
-  Grid { width: @width, rows }
+  claim result.width == @width and result.rows.size == @rows.size
+  claim every y in 0..@rows.size {
+    every x in 0..@width {
+      rules.is_white(result, x, y) == rules.is_white(self, @width - 1 - x, y)
+    }
+  }
+
+  Grid { width: @width, rows: @rows.map(row => mirror_image(row, @width)) }
+}
+
+fn mirror_image(row: u32, width: Int) -> u32 {
+  require 0 <= width <= 32
+  claim every x in 0..width { (result >> x) & 1 == (row >> (width - 1 - x)) & 1 }
+
+  var image = u32(0)
+  for x in 0..width {
+    invariant u64(image) >> x == 0
+    invariant every done in 0..x { (image >> done) & 1 == (row >> (width - 1 - done)) & 1 }
+
+    image |= ((row >> (width - 1 - x)) & 1) << x
+  }
+
+  image
 }
 
 // Swaps top and bottom.
-pub fn Grid.flipped(self) -> Grid { Grid { width: @width, rows: @rows.reversed() } }
+pub fn Grid.flipped(self) -> Grid {
+  claim result.width == @width and result.rows.size == @rows.size
+  claim every y in 0..@rows.size {
+    every x in 0..@width {
+      rules.is_white(result, x, y) == rules.is_white(self, x, @rows.size - 1 - y)
+    }
+  }
+
+  Grid { width: @width, rows: @rows.reversed() }
+}
+
+// No bit lies outside a grid, so two that look the same are equal.
+pub proof fn equal_by_squares(a: Grid, b: Grid) {
+  require a.width == b.width, a.rows.size == b.rows.size
+  claim (a == b) == every y in 0..a.rows.size {
+    every x in 0..a.width { rules.is_white(a, x, y) == rules.is_white(b, x, y) }
+  }
+
+  prove every y in 0..a.rows.size {
+    if every x in 0..a.width { rules.is_white(a, x, y) == rules.is_white(b, x, y) } {
+      a.rows[y] == b.rows[y]
+    }
+  } by {
+    equal_by_bits(a.rows[y], b.rows[y], a.width)
+  }
+}
+
+proof fn equal_by_bits(a: u32, b: u32, width: Int) {
+  require 0 <= width <= 32, u64(a) >> width == 0, u64(b) >> width == 0
+  claim if every x in 0..32 { x >= width or ((a >> x) & 1 == 1) == ((b >> x) & 1 == 1) } {
+    a == b
+  } by bits
+}

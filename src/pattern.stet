@@ -1,7 +1,8 @@
 // A grid that's been checked against the request. Only a Pattern can be printed, so a mistake in
 // the search can't put a bad grid in front of the editor.
-import ./grid { Entry, Grid }
+import ./grid { Entry, Grid, equal_by_squares }
 import ./request { Request, Symmetry }
+import ./rules
 
 pub type Pattern {
   pub readonly grid: Grid,
@@ -74,11 +75,21 @@ fn holds_answers(request: Request, entries: [Entry], slots: [Entry]) -> Bool {
 }
 
 fn is_symmetric(grid: Grid, symmetry: Symmetry) -> Bool {
+  claim result == rules.is_symmetric(grid, symmetry)
+
+  (mirrored, flipped) = (grid.mirrored(), grid.flipped())
+  turned = mirrored.flipped()
+  proof {
+    equal_by_squares(grid, mirrored)
+    equal_by_squares(grid, flipped)
+    equal_by_squares(grid, turned)
+  }
+
   match symmetry {
-    :rotational => grid == grid.mirrored().flipped()
-    :mirror => grid == grid.mirrored()
-    :flip => grid == grid.flipped()
-    :both => grid == grid.mirrored() and grid == grid.flipped()
+    :rotational => grid == turned
+    :mirror => grid == mirrored
+    :flip => grid == flipped
+    :both => grid == mirrored and grid == flipped
     :free => true
   }
 }

@@ -1,6 +1,7 @@
 // The rules of NOTES.md, in terms of squares. These are only for claims: none of this runs, and it
 // calls no code that does.
-import ./grid { Direction, Entry, Grid }
+import ./grid { Entry, Grid }
+import ./request { Symmetry }
 
 // Everything outside the grid counts as black.
 pub spec fn is_white(grid: Grid, x: Int, y: Int) -> Bool {
@@ -75,6 +76,23 @@ pub spec fn is_connected(grid: Grid) -> Bool {
     every to: Square {
       if is_white(grid, from.x, from.y) and is_white(grid, to.x, to.y) {
         are_joined(grid, from, to)
+      }
+    }
+  }
+}
+
+// Rule 4.
+pub spec fn is_symmetric(grid: Grid, symmetry: Symmetry) -> Bool {
+  (right, bottom) = (grid.width - 1, grid.rows.size - 1)
+  every y in 0..grid.rows.size {
+    every x in 0..grid.width {
+      here = is_white(grid, x, y)
+      match symmetry {
+        :rotational => here == is_white(grid, right - x, bottom - y)
+        :mirror => here == is_white(grid, right - x, y)
+        :flip => here == is_white(grid, x, bottom - y)
+        :both => here == is_white(grid, right - x, y) and here == is_white(grid, x, bottom - y)
+        :free => true
       }
     }
   }
