@@ -1,5 +1,6 @@
 // A grid that's been checked against the request. Only a Pattern can be printed, so a mistake in
 // the search can't put a bad grid in front of the editor.
+import ./crossings
 import ./grid { Entry, Grid, equal_by_squares }
 import ./request { Request, Symmetry }
 import ./rules
@@ -20,14 +21,18 @@ pub Rank is Ordered
 pub const theme_margin = 2
 
 pub fn Pattern.checked(request: Request, take grid: Grid, take slots: List<Entry>) -> Pattern {
-  claim succeeds == (find_fault(request, old grid, old slots) is none)
+  claim succeeds == rules.are_kept(request, old grid, old slots)
   claim if succeeds { result.grid == old grid and result.slots == old slots }
 
   if find_fault(request, grid, slots) is some(fault) { fail fault }
   Pattern { grid, slots }
 }
 
-pub fn Pattern.word_count(self) -> Int { @grid.entries().size }
+pub fn Pattern.word_count(self) -> Int {
+  claim result == rules.word_count(@grid)
+
+  @grid.entries().size
+}
 
 pub fn Pattern.long_entries(self, long: Int) -> Int {
   @grid.entries().count(entry => entry.length >= long and not @slots.has(entry))
@@ -49,11 +54,14 @@ fn Pattern.crowding(self) -> Int {
 }
 
 fn find_fault(request: Request, grid: Grid, slots: [Entry]) -> Fault? {
+  claim (result is none) == rules.are_kept(request, grid, slots)
+
+  proof crossings.no_short_entry(grid, request.shortest)
   entries = grid.entries()
   if not has_size(request, grid) { return :wrong_size }
   if entries.any(entry => entry.length < request.shortest) { return :short_entry }
   if not grid.is_connected() { return :disconnected }
-  if not holds_answers(request, entries, slots) { return :missing_slot }
+  if not holds_answers(request, grid, slots) { return :missing_slot }
   if not is_symmetric(grid, request.symmetry) { return :asymmetric }
   if not request.words.has(entries.size) { return :word_count }
   none
@@ -61,17 +69,36 @@ fn find_fault(request: Request, grid: Grid, slots: [Entry]) -> Fault? {
 
 // A grid whose edge is all black is really a smaller one.
 fn has_size(request: Request, grid: Grid) -> Bool {
-  squares = grid.white_squares()
+  claim result == rules.has_size(grid, request.size)
+
   grid.width == request.size.width
     and grid.height() == request.size.height
-    and Set.of(squares.map(((x, _)) => x)).size == grid.width
-    and Set.of(squares.map(((_, y)) => y)).size == grid.height()
+    and (every y in 0..grid.height() { uses_row(grid, y) })
+    and (every x in 0..grid.width { uses_column(grid, x) })
 }
 
-fn holds_answers(request: Request, entries: [Entry], slots: [Entry]) -> Bool {
-  slots.map(slot => slot.length) == request.answers.map(answer => answer.length())
-    and slots.all(slot => slot.direction == :across and entries.has(slot))
-    and Set.of(slots).size == slots.size
+fn uses_row(grid: Grid, y: Int) -> Bool {
+  claim result == rules.uses_row(grid, y)
+
+  any x in 0..grid.width { grid.is_white(x, y) }
+}
+
+fn uses_column(grid: Grid, x: Int) -> Bool {
+  claim result == rules.uses_column(grid, x)
+
+  any y in 0..grid.height() { grid.is_white(x, y) }
+}
+
+fn holds_answers(request: Request, grid: Grid, slots: [Entry]) -> Bool {
+  claim result == rules.holds_answers(grid, request.answers, slots)
+
+  entries = grid.entries()
+  slots.size == request.answers.size and every i, slot in slots {
+    slot.direction == :across
+      and slot.length == request.answers[i].length()
+      and entries.has(slot)
+      and not slots[..i].has(slot)
+  }
 }
 
 fn is_symmetric(grid: Grid, symmetry: Symmetry) -> Bool {

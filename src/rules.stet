@@ -1,7 +1,17 @@
 // The rules of NOTES.md, in terms of squares. These are only for claims: none of this runs, and it
 // calls no code that does.
-import ./grid { Entry, Grid }
-import ./request { Symmetry }
+import ./grid { Direction, Entry, Grid }
+import ./request { Answer, GridSize, Request, Symmetry }
+
+// A pattern is this grid, with each theme answer in the slot that has its position in the list.
+pub spec fn are_kept(request: Request, grid: Grid, slots: [Entry]) -> Bool {
+  has_size(grid, request.size)
+    and is_fully_crossed(grid, request.shortest)
+    and is_connected(grid)
+    and holds_answers(grid, request.answers, slots)
+    and is_symmetric(grid, request.symmetry)
+    and request.words.fewest <= word_count(grid) <= request.words.most
+}
 
 // Everything outside the grid counts as black.
 pub spec fn is_white(grid: Grid, x: Int, y: Int) -> Bool {
@@ -47,6 +57,49 @@ pub spec fn word_count(grid: Grid) -> Int {
   range_list(0, grid.rows.size).sum(y => words_in_row(grid, y, grid.width))
 }
 
+// No row or column is all black.
+pub spec fn has_size(grid: Grid, size: GridSize) -> Bool {
+  grid.width == size.width
+    and grid.rows.size == size.height
+    and (every y in 0..size.height { uses_row(grid, y) })
+    and (every x in 0..size.width { uses_column(grid, x) })
+}
+
+pub spec fn uses_row(grid: Grid, y: Int) -> Bool {
+  any x in 0..grid.width { is_white(grid, x, y) }
+}
+
+pub spec fn uses_column(grid: Grid, x: Int) -> Bool {
+  any y in 0..grid.rows.size { is_white(grid, x, y) }
+}
+
+pub spec fn covers(entry: Entry, x: Int, y: Int) -> Bool {
+  match entry.direction {
+    :across => y == entry.y and entry.x <= x < entry.x + entry.length
+    :down => x == entry.x and entry.y <= y < entry.y + entry.length
+  }
+}
+
+pub spec fn is_in_word(grid: Grid, x: Int, y: Int, direction: Direction, shortest: Int) -> Bool {
+  any entry: Entry {
+    is_entry(grid, entry)
+      and entry.direction == direction
+      and covers(entry, x, y)
+      and entry.length >= shortest
+  }
+}
+
+// Rule 1.
+pub spec fn is_fully_crossed(grid: Grid, shortest: Int) -> Bool {
+  every y in 0..grid.rows.size {
+    every x in 0..grid.width {
+      if is_white(grid, x, y) {
+        is_in_word(grid, x, y, :across, shortest) and is_in_word(grid, x, y, :down, shortest)
+      }
+    }
+  }
+}
+
 pub spec data Square { x: Int, y: Int }
 
 pub spec data Walk { squares: List<Square> }
@@ -78,6 +131,13 @@ pub spec fn is_connected(grid: Grid) -> Bool {
         are_joined(grid, from, to)
       }
     }
+  }
+}
+
+// Rule 3.
+pub spec fn holds_answers(grid: Grid, answers: [Answer], slots: [Entry]) -> Bool {
+  slots.size == answers.size and slots.all_distinct(slot => slot) and every i, slot in slots {
+    is_entry(grid, slot) and slot.direction == :across and slot.length == answers[i].letters.size
   }
 }
 
