@@ -161,19 +161,34 @@ fn Grid.region_of(self, first: (Int, Int)) -> Set<(Int, Int)> {
 //     . . #    . . .
 //              . . #
 pub fn Grid.narrow_passages(self) -> Int {
+  claim result == rules.narrow_passages(self)
+
   var count = 0
-  for (x, y) in @white_squares() {
-    // Which of the four 2 by 2 areas that hold this square are all white?
-    (north_west, north_east) = (@is_open(x - 1, y - 1), @is_open(x, y - 1))
-    (south_west, south_east) = (@is_open(x - 1, y), @is_open(x, y))
-    if @is_white(x + 1, y) and not north_east and not south_east { count += 1 }
-    if @is_white(x, y + 1) and not south_west and not south_east { count += 1 }
-    if north_west == south_east and north_east == south_west and north_west != north_east {
-      count += 1
+  for y in 0..@height() {
+    invariant count == range_list(0, y).sum(row => rules.passages_in_row(self, row, @width))
+
+    spec above = count
+    for x in 0..@width {
+      invariant count == above + rules.passages_in_row(self, y, x)
+
+      count += @passages_at(x, y)
     }
   }
 
   count
+}
+
+fn Grid.passages_at(self, x: Int, y: Int) -> Int {
+  claim result == rules.passages_at(self, x, y)
+
+  if not @is_white(x, y) { return 0 }
+
+  // Which of the four 2 by 2 areas that hold this square are all white?
+  (north_west, north_east) = (@is_open(x - 1, y - 1), @is_open(x, y - 1))
+  (south_west, south_east) = (@is_open(x - 1, y), @is_open(x, y))
+  Int(@is_white(x + 1, y) and not north_east and not south_east)
+    + Int(@is_white(x, y + 1) and not south_west and not south_east)
+    + Int(north_west == south_east and north_east == south_west and north_west != north_east)
 }
 
 fn Grid.is_open(self, x: Int, y: Int) -> Bool {

@@ -5,6 +5,13 @@ import ./rows { Row }
 import ./tally
 
 pub type Leaders { width: Side, room: Int, pub readonly grids: List<Finished> = [] } where room > 0
+  claim @grids.size <= @room and is_cheapest_first(@grids)
+
+spec fn is_cheapest_first(grids: [Finished]) -> Bool {
+  every j in 0..grids.size {
+    every i in 0..j { grids[i].cost <= grids[j].cost }
+  }
+}
 
 pub fn Leaders.new(width: Side, room: Int) -> Leaders { Leaders { width, room } }
 
@@ -15,14 +22,36 @@ pub fn Leaders.bound(self) -> Int {
 
 // If two grids cost the same, the one that came first stays ahead.
 pub fn Leaders.merge(edit self, take newcomers: List<Finished>) {
+  // A grid is only left out for a reflection that costs no more, or if the list is full of grids
+  // that cost no more.
+  claim every grid in old @grids + newcomers { is_matched(@grids, @room, @width, grid) }
+
   var contenders = replace(edit @grids, []) + newcomers, shapes = Set<List<Row>>()
   contenders.sort_by_int(grid => grid.cost)
-  for grid in take contenders {
+  spec sorted = contenders
+  for at, grid in take contenders {
+    invariant @grids.size <= @room and is_cheapest_first(@grids)
+    invariant every kept in @grids {
+      every later in sorted[at..] { kept.cost <= later.cost }
+    }
+
+    invariant every shape in shapes {
+      any kept in @grids { shape_of(kept.rows, @width) == shape }
+    }
+
+    invariant every done in sorted[..at] { is_matched(@grids, @room, @width, done) }
+
     if @grids.size == @room { break }
     shape = shape_of(grid.rows, @width)
     if shapes.has(shape) { continue }
     shapes.add(shape)
     @grids.push(grid)
+  }
+}
+
+spec fn is_matched(kept: [Finished], room: Int, width: Side, grid: Finished) -> Bool {
+  kept.size == room and (every other in kept { other.cost <= grid.cost }) or any other in kept {
+    other.cost <= grid.cost and shape_of(other.rows, width) == shape_of(grid.rows, width)
   }
 }
 

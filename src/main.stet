@@ -27,6 +27,11 @@ Options is cli.Cli {
   answers as "ANSWER", size as "--size SIZE", symmetry as "--symmetry", words as "--words RANGE"
 }
 
+// Patterns only get out through `report.text`, whose callers have to prove that they keep the
+// rules.
+claim before io.write_stdout(printed) { last report.text returned text and printed == text.bytes }
+claim never uses Stdout except [io.write_stdout, cli.read, cli.report]
+
 fn main() -> u8 {
   options = cli.read<Options>("blocks") catch e { return cli.report(e) }
   Options { answers, size, symmetry, shortest, words, long, count, effort } = take options

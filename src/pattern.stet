@@ -1,7 +1,7 @@
 // A grid that's been checked against the request. Only a Pattern can be printed, so a mistake in
 // the search can't put a bad grid in front of the editor.
 import ./crossings
-import ./grid { Entry, Grid, equal_by_squares }
+import ./grid { Direction, Entry, Grid, equal_by_squares }
 import ./request { Request, Symmetry }
 import ./rules
 
@@ -35,7 +35,28 @@ pub fn Pattern.word_count(self) -> Int {
 }
 
 pub fn Pattern.long_entries(self, long: Int) -> Int {
-  @grid.entries().count(entry => entry.length >= long and not @slots.has(entry))
+  claim result == rules.long_entries(@grid, @slots, long)
+
+  var count = 0
+  for y in 0..@grid.height() {
+    invariant count == range_list(0, y)
+      .sum(row => rules.long_entries_in_row(@grid, @slots, long, row, @grid.width))
+
+    spec above = count
+    for x in 0..@grid.width {
+      invariant count == above + rules.long_entries_in_row(@grid, @slots, long, y, x)
+
+      count += Int(@starts_long(long, x, y, :across)) + Int(@starts_long(long, x, y, :down))
+    }
+  }
+
+  count
+}
+
+fn Pattern.starts_long(self, long: Int, x: Int, y: Int, direction: Direction) -> Bool {
+  claim result == rules.starts_long(@grid, @slots, long, x, y, direction)
+
+  @grid.entry_at(x, y, direction) is some(entry) and entry.length >= long and not @slots.has(entry)
 }
 
 pub fn Pattern.rank(self, long: Int) -> Rank {

@@ -5,6 +5,8 @@ import ./request { Request }
 import ./search { Misfit, Outcome }
 
 pub fn text(request: Request, outcome: Outcome) -> Text {
+  proved require search.is_fit_to_print(request, outcome.patterns)
+
   var text = ""
   for index, pattern in outcome.patterns {
     text.add("Pattern {index + 1}: {summary(request, pattern)}\n\n")

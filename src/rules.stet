@@ -157,3 +157,68 @@ pub spec fn is_symmetric(grid: Grid, symmetry: Symmetry) -> Bool {
     }
   }
 }
+
+// Rule 6 goes by this.
+pub spec fn flaws(request: Request, grid: Grid, slots: [Entry]) -> Int {
+  long_entries(grid, slots, request.long) + narrow_passages(grid)
+}
+
+pub spec fn long_entries(grid: Grid, slots: [Entry], long: Int) -> Int {
+  range_list(0, grid.rows.size).sum(y => long_entries_in_row(grid, slots, long, y, grid.width))
+}
+
+pub spec fn long_entries_in_row(grid: Grid, slots: [Entry], long: Int, y: Int, end: Int) -> Int {
+  range_list(0, end).sum(x => {
+    Int(starts_long(grid, slots, long, x, y, :across))
+      + Int(starts_long(grid, slots, long, x, y, :down))
+  })
+}
+
+// A theme answer isn't a long entry.
+pub spec fn starts_long(
+  grid: Grid,
+  slots: [Entry],
+  long: Int,
+  x: Int,
+  y: Int,
+  direction: Direction,
+) -> Bool {
+  any entry: Entry {
+    is_entry(grid, entry)
+      and entry.x == x
+      and entry.y == y
+      and entry.direction == direction
+      and entry.length >= long
+      and not slots.has(entry)
+  }
+}
+
+pub spec fn narrow_passages(grid: Grid) -> Int {
+  range_list(0, grid.rows.size).sum(y => passages_in_row(grid, y, grid.width))
+}
+
+pub spec fn passages_in_row(grid: Grid, y: Int, end: Int) -> Int {
+  range_list(0, end).sum(x => passages_at(grid, x, y))
+}
+
+// A straight passage is two white neighbors with a black square on each side of them. A diagonal
+// one is a white square whose only black neighbors are at two opposite corners.
+pub spec fn passages_at(grid: Grid, x: Int, y: Int) -> Int {
+  is_across_one = is_pair(grid, x, y, 1, 0)
+    and not is_pair(grid, x, y - 1, 1, 0)
+    and not is_pair(grid, x, y + 1, 1, 0)
+  is_down_one = is_pair(grid, x, y, 0, 1)
+    and not is_pair(grid, x - 1, y, 0, 1)
+    and not is_pair(grid, x + 1, y, 0, 1)
+  is_diagonal_one = is_white(grid, x, y)
+    and is_pair(grid, x - 1, y, 2, 0)
+    and is_pair(grid, x, y - 1, 0, 2)
+    and is_white(grid, x - 1, y - 1) == is_white(grid, x + 1, y + 1)
+    and is_white(grid, x + 1, y - 1) == is_white(grid, x - 1, y + 1)
+    and is_white(grid, x - 1, y - 1) != is_white(grid, x + 1, y - 1)
+  Int(is_across_one) + Int(is_down_one) + Int(is_diagonal_one)
+}
+
+spec fn is_pair(grid: Grid, x: Int, y: Int, dx: Int, dy: Int) -> Bool {
+  is_white(grid, x, y) and is_white(grid, x + dx, y + dy)
+}

@@ -10,6 +10,7 @@ import ./leaders { Leaders }
 import ./pattern { Pattern }
 import ./plan { Plan }
 import ./request { Answer, Request }
+import ./rules
 import ./tally
 import ./themes
 
@@ -28,9 +29,23 @@ pub data Outcome {
 // A reason that no pattern fits, which can be seen without a search.
 pub type Misfit = no_slot(Answer) | too_many_letters | odd_word_count
 
+// Each pattern keeps rules 1 to 5, and together they keep rule 6.
+pub spec fn is_fit_to_print(request: Request, patterns: [Pattern]) -> Bool {
+  (every pattern in patterns { rules.are_kept(request, pattern.grid, pattern.slots) })
+    and every j in 0..patterns.size {
+      every i in 0..j { flaws(request, patterns[i]) <= flaws(request, patterns[j]) }
+    }
+}
+
+spec fn flaws(request: Request, pattern: Pattern) -> Int {
+  rules.flaws(request, pattern.grid, pattern.slots)
+}
+
 // Finds up to `count` patterns, in about the time that it takes to try `effort` partial grids. It
 // always runs one round.
 pub fn run(request: Request, count: Int, effort: Int) -> Outcome {
+  claim if succeeds { is_fit_to_print(request, result.patterns) }
+
   plan = Plan.new(request)
   if find_misfit(request, plan) is some(misfit) { fail misfit }
 
@@ -85,6 +100,9 @@ fn find_misfit(request: Request, plan: Plan) -> Misfit? {
 }
 
 fn pattern_of(request: Request, plan: Plan, finished: Finished) -> Pattern {
+  claim rules.are_kept(request, result.grid, result.slots)
+  claim flaws(request, result) == tally.rank_of(finished.cost).flaws
+
   grid = Grid { width: plan.width, rows: finished.rows }
   slots = themes.slots(plan, request.answers, grid.rows, finished.theme_rows)
   pattern = Pattern.checked(request, grid, slots) catch fault {
