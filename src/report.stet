@@ -2,6 +2,7 @@
 import ./grid { Grid }
 import ./pattern { Pattern }
 import ./request { Request }
+import ./rules
 import ./search { Misfit, Outcome }
 
 pub fn text(request: Request, outcome: Outcome) -> Text {
@@ -42,12 +43,29 @@ pub fn explain(request: Request, misfit: Misfit) -> Text {
 }
 
 fn summary(request: Request, pattern: Pattern) -> Text {
+  claim result
+    == counted(rules.word_count(pattern.grid), "word", "words")
+      + ", "
+      + counted(
+        rules.long_entries(pattern.grid, pattern.slots, request.long),
+        "long entry",
+        "long entries",
+      )
+      + ", "
+      + counted(rules.narrow_passages(pattern.grid), "narrow passage", "narrow passages")
+      + ", "
+      + counted(pattern.grid.block_count(), "black square", "black squares")
+
   [
     pattern.word_count().with_noun("word", "words"),
     pattern.long_entries(request.long).with_noun("long entry", "long entries"),
     pattern.grid.narrow_passages().with_noun("narrow passage", "narrow passages"),
     pattern.grid.block_count().with_noun("black square", "black squares"),
   ].join(", ")
+}
+
+spec fn counted(count: Int, one: [u8], many: [u8]) -> [u8] {
+  decimal_with_commas(count) + " " + if count == 1 { one } else { many }
 }
 
 // Draws the grid twice, side by side. The first has its theme answers, and the second its clue
@@ -92,10 +110,37 @@ fn theme_list(request: Request, pattern: Pattern) -> Text {
 
 // An across entry and a down entry that start on the same square share a number.
 fn clue_numbers(grid: Grid) -> Map<(Int, Int), Int> {
+  claim has_numbers_before(grid, result, 0, grid.rows.size)
+
   var numbers = Map<(Int, Int), Int>()
-  for entry in grid.entries() {
-    if not numbers.has((entry.x, entry.y)) { numbers[(entry.x, entry.y)] = numbers.size + 1 }
+  for y in 0..grid.height() {
+    invariant has_numbers_before(grid, numbers, 0, y)
+
+    for x in 0..grid.width {
+      invariant has_numbers_before(grid, numbers, x, y)
+
+      if grid.entry_at(x, y, :across) is not none or grid.entry_at(x, y, :down) is not none {
+        numbers[(x, y)] = numbers.size + 1
+      }
+    }
   }
 
   numbers
+}
+
+// Up to this square, each that starts an entry has the next number from 1, and no other has one.
+spec fn has_numbers_before(
+  grid: Grid,
+  numbers: Map<(Int, Int), Int>,
+  end_x: Int,
+  end_y: Int,
+) -> Bool {
+  numbers.size == rules.numbered_before(grid, end_x, end_y) and every square: (Int, Int) {
+    (x, y) = square
+    if rules.is_numbered(grid, x, y) and (y < end_y or y == end_y and x < end_x) {
+      numbers.get(square) is some(number) and number == rules.numbered_before(grid, x, y) + 1
+    } else {
+      not numbers.has(square)
+    }
+  }
 }

@@ -57,6 +57,19 @@ pub spec fn word_count(grid: Grid) -> Int {
   range_list(0, grid.rows.size).sum(y => words_in_row(grid, y, grid.width))
 }
 
+pub spec fn is_numbered(grid: Grid, x: Int, y: Int) -> Bool {
+  starts_across(grid, x, y) or starts_down(grid, x, y)
+}
+
+// Counts the numbered squares that come before this one, in reading order.
+pub spec fn numbered_before(grid: Grid, x: Int, y: Int) -> Int {
+  range_list(0, y).sum(row => numbered_in_row(grid, row, grid.width)) + numbered_in_row(grid, y, x)
+}
+
+pub spec fn numbered_in_row(grid: Grid, y: Int, end: Int) -> Int {
+  range_list(0, end).count(x => is_numbered(grid, x, y))
+}
+
 // No row or column is all black.
 pub spec fn has_size(grid: Grid, size: GridSize) -> Bool {
   grid.width == size.width
