@@ -1,7 +1,7 @@
 // A finished grid, read a square at a time. The search has faster ways to work out all of this, and
 // what's printed never relies on those.
 import ./rules { Square }
-import ./walks
+import ./proofs/walks
 
 // Bit x of rows[y] is set if the square in column x is white. Both count from 0, at the top left.
 pub data Grid { width: Int, rows: List<u32> }

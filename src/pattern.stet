@@ -1,6 +1,6 @@
 // A grid that's been checked against the request. Only a Pattern can be printed, so a mistake in
 // the search can't put a bad grid in front of the editor.
-import ./crossings
+import ./proofs/crossings
 import ./grid { Direction, Entry, Grid, equal_by_squares }
 import ./request { Request, Symmetry }
 import ./rules

@@ -1,6 +1,6 @@
 // Lemmas about the entries that run through a square.
-import ./grid { Direction, Entry, Grid }
-import ./rules { covers, is_entry, is_in_word, is_white }
+import ../grid { Direction, Entry, Grid }
+import ../rules { covers, is_entry, is_in_word, is_white }
 
 // To keep rule 1, a grid only has to have no run that's too short.
 pub proof fn no_short_entry(grid: Grid, shortest: Int) {

@@ -1,6 +1,6 @@
 // Lemmas about walks, for the proof that a grid's connection test is right.
-import ./grid { Grid }
-import ./rules { Square, Walk, are_joined, are_neighbors, is_walk, is_white }
+import ../grid { Grid }
+import ../rules { Square, Walk, are_joined, are_neighbors, is_walk, is_white }
 
 proof fn joins(grid: Grid, walk: Walk, from: Square, to: Square) {
   require is_walk(grid, walk.squares, from, to)
