@@ -1,8 +1,11 @@
 // The order in which rows are filled, and all that can be worked out before the search begins.
 import ./columns { Column, Columns }
 import ./families { Families }
+import ./grid { Grid }
+import ./proofs/legal
 import ./request { Request, Side, WordRange }
 import ./rows { Row }
+import ./rules
 import ./tally { Tally }
 import ./themes { ThemeRows }
 import ./tracks { OutlookTable, Track }
@@ -61,15 +64,34 @@ pub data Choice {
 const any_row = 0
 const palindrome = 1
 
+// At every step, the row that this grid has there is on the menu.
+spec fn offers(menus: [Menu], steps: [Step], grid: Grid) -> Bool {
+  every step in steps {
+    0 <= step.menu < menus.size
+      and 0 <= step.y < grid.rows.size
+      and any choice in menus[step.menu].choices { choice.row == grid.rows[step.y] }
+  }
+}
+
+spec fn is_wanted(request: Request, grid: Grid) -> Bool {
+  rules.has_size(grid, request.size)
+    and rules.is_fully_crossed(grid, request.shortest)
+    and rules.is_symmetric(grid, request.symmetry)
+}
+
 pub fn Plan.new(request: Request) -> Plan {
+  claim every grid: Grid {
+    if is_wanted(request, grid) { offers(result.menus, result.steps, grid) }
+  }
+
   (width, height) = (request.size.width, request.size.height)
 
   // This order settles ties, in favor of the rows with fewer black squares.
-  var legal = rows.legal_rows(width, request.shortest)
-  legal.sort_by_int(row => -row.count_ones())
-  palindromes = legal.filter(row => row == rows.mirrored(row, width))
+  var listed = rows.legal_rows(width, request.shortest)
+  listed.sort_by_int(row => -row.count_ones())
+  palindromes = listed.filter(row => row == rows.mirrored(row, width))
   has_only_palindromes = request.symmetry is :mirror | :both
-  if has_only_palindromes { legal.clear() }
+  if has_only_palindromes { listed.clear() }
   columns = Columns.new(height, request.shortest, request.long)
 
   // Until it's filled, a row is only known to have from one entry to as many as will fit.
@@ -80,8 +102,24 @@ pub fn Plan.new(request: Request) -> Plan {
     empty_grid = empty_grid.plus(columns.outlook(Column { top: 0, gap: height, bottom: 0 }))
   }
 
-  menus = [legal, palindromes].map(listed => menu_of(request, listed))
+  menus: List<Menu> = [menu_of(request, listed), menu_of(request, palindromes)]
   steps = list_steps(request, columns)
+  prove every grid: Grid {
+    every step in steps {
+      if is_wanted(request, grid) {
+        if step.menu == palindrome {
+          palindromes.has(grid.rows[step.y])
+        } else {
+          listed.has(grid.rows[step.y])
+        }
+      }
+    }
+  } by {
+    legal.row_is_legal(request, grid, step.y)
+    legal.equals_its_image(grid.rows[step.y], width)
+    if step.menu == palindrome { prove legal.is_palindrome(grid.rows[step.y], width) }
+  }
+
   Plan {
     width,
     height,
@@ -128,6 +166,9 @@ pub inline fn Step.theme_rows(self, height: Side, move: u32) -> ThemeRows {
 }
 
 fn menu_of(request: Request, listed: [Row]) -> Menu {
+  claim result.choices.size == listed.size
+  claim every at, row in listed { result.choices[at].row == row }
+
   (sorted_into, numbers) = families.of_rows(request, listed)
   by_track = tracks.list(request.size.width, request.symmetry)
   var lengths = u32(0)
@@ -148,10 +189,27 @@ fn menu_of(request: Request, listed: [Row]) -> Menu {
   Menu { choices, families: sorted_into, trie, lengths }
 }
 
+// A row has to be its own mirror image if the symmetry says so, or a half turn leaves it in place.
+spec fn menu_for(request: Request, y: Int) -> Int {
+  is_middle = 2 * y + 1 == request.size.height
+  if request.symmetry is :mirror | :both or request.symmetry == :rotational and is_middle {
+    palindrome
+  } else {
+    any_row
+  }
+}
+
 fn list_steps(request: Request, columns: Columns) -> List<Step> {
+  claim every step in result {
+    0 <= step.y < request.size.height and step.menu == menu_for(request, step.y)
+  }
+
   height = request.size.height
   var steps = List<Step>(), gap: Int = height
   while gap > 0 {
+    invariant 0 <= gap <= height
+    invariant gap == 0 or request.symmetry is :mirror | :free or (height - gap) % 2 == 0
+
     twin: Twin = match request.symmetry {
       :rotational if gap > 1 => :mirrored
       :flip | :both if gap > 1 => :copied

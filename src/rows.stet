@@ -1,5 +1,7 @@
 // Rows as bitmasks, and the list of all the legal ones.
-import ./request { Length, Side }
+part proofs/prefixes
+
+import ./request { Side }
 
 // Bit x is set if the square in column x is white.
 pub type Row = u32
@@ -33,17 +35,74 @@ pub inline fn each_entry(row: Row, visit: fn(Int, Int)) {
   each_bit(starts(row), x => visit(x, (~(row >> x)).trailing_zeros()))
 }
 
-// Lists the rows that have at least one entry, and none that's too short.
-pub fn legal_rows(width: Side, shortest: Length) -> List<Row> {
+// A legal row has at least one entry, and none that's too short.
+pub spec fn is_legal(row: Row, width: Int, shortest: Int) -> Bool {
+  row != 0 and is_within(row, width) and has_long_runs(row, shortest)
+}
+
+pub spec fn is_within(row: Row, width: Int) -> Bool {
+  every x in 0..32 { x < width or not is_white(row, x) }
+}
+
+// From the first square of a run, it's at least this far to a black one.
+pub spec fn has_long_runs(row: Row, shortest: Int) -> Bool {
+  every start in 0..32 {
+    every x in 0..33 {
+      if is_white(row, start) and not is_white(row, start - 1) and start < x < start + shortest {
+        is_white(row, x)
+      }
+    }
+  }
+}
+
+pub fn legal_rows(width: Side, shortest: Side) -> List<Row> {
+  claim every row: Row { result.has(row) == is_legal(row, width, shortest) }
+
   // prefixes[n] has each way to fill the first n squares so that an entry may start at the next.
   // The row is given an extra black square at its end, to close its last entry.
   var prefixes: List<List<Row>> = [[0]]
-  for n in 1..=width + 1 {
+  proof first_prefix(shortest)
+  for n in 1..width + 2 {
+    invariant prefixes.size == n
+    invariant every size in 0..n {
+      every row: Row { prefixes[size].has(row) == is_prefix(row, size, shortest) }
+    }
+
     var longer = copy prefixes[n - 1]
+    prove every row: Row { longer.has(row) == ends_sooner(row, n, shortest, shortest) } by {
+      black_added(row, n, shortest)
+    }
+
     for length in shortest..n {
+      invariant every row: Row { longer.has(row) == ends_sooner(row, n, shortest, length) }
+
       start = n - 1 - length
       entry = ((u32(1) << length) - 1) << start
-      for prefix in prefixes[start] { longer.push(prefix | entry) }
+      spec shorter = longer
+      for at, prefix in prefixes[start] {
+        invariant every row: Row {
+          longer.has(row)
+            == (shorter.has(row) or any done in prefixes[start][..at] { done | entry == row })
+        }
+
+        longer.push(prefix | entry)
+      }
+
+      prove every prefix in prefixes[start] {
+        ends_sooner(prefix | entry, n, shortest, length + 1)
+      } by {
+        entry_added(prefix, entry, start, length, shortest)
+      }
+
+      prove every row: Row {
+        if ends_sooner(row, n, shortest, length + 1) { longer.has(row) }
+      } by {
+        entry_removed(row, entry, start, length, shortest)
+      }
+
+      prove every row: Row {
+        if shorter.has(row) { ends_sooner(row, n, shortest, length + 1) }
+      }
     }
 
     prefixes.push(longer)
