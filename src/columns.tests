@@ -31,8 +31,8 @@ test "an outlook has the best and the worst of all the ways to fill the gap" {
         expect outlook.is_possible() == not fillings.is_empty()
         if fillings.is_empty() { continue }
         expect tally.rank_of(outlook.cost) == fillings.map(((rank, _)) => rank).min()
-        expect outlook.fewest_words() == fillings.map(((_, words)) => words).min()
-        expect outlook.most_words() == fillings.map(((_, words)) => words).max()
+        expect outlook.fewest_words == fillings.map(((_, words)) => words).min()
+        expect outlook.most_words == fillings.map(((_, words)) => words).max()
       }
     }
   }

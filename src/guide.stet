@@ -74,7 +74,7 @@ pub fn Guide.new(plan: Plan, step: Step, answers: [Answer], weights: Weights) ->
       lateness: weights.lateness * urgency,
     },
     low_pace: Pace.new(plan.empty_grid, plan.words.fewest),
-    high_pace: Pace.new(plan.empty_grid, min(plan.words.most, plan.empty_grid.most_words())),
+    high_pace: Pace.new(plan.empty_grid, min(plan.words.most, plan.empty_grid.most_words)),
     unplaced_allowance: F32(answers.sum(answer => answer.length())) * share_left,
   }
 }
@@ -140,8 +140,8 @@ inline fn score_of(blocks: F32) -> u32 {
 }
 
 fn Pace.new(empty_grid: Tally, words: Int) -> Pace {
-  spread = max(empty_grid.most_words() - empty_grid.fewest_words(), 1)
-  Pace { words: F32(words), share: F32(words - empty_grid.fewest_words()) / F32(spread) }
+  spread = max(empty_grid.most_words - empty_grid.fewest_words, 1)
+  Pace { words: F32(words), share: F32(words - empty_grid.fewest_words) / F32(spread) }
 }
 
 // Returns the word count that a grid is on pace for.

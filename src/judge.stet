@@ -214,8 +214,8 @@ simd fn score_quarters(
 ) -> Mask {
   var doubts = u64(0)
   (unfilled, rows_left) = (plan.unfilled_row, step.rows_left)
-  fewest_later = F32(rows_left * unfilled.fewest_words())
-  spread_later = F32(rows_left * (unfilled.most_words() - unfilled.fewest_words()))
+  fewest_later = F32(rows_left * unfilled.fewest_words)
+  spread_later = F32(rows_left * (unfilled.most_words - unfilled.fewest_words))
   for item in quarters {
     edit verdict = verdicts[item >> 2]
     first = Int(16 * (item & 3))

@@ -172,8 +172,8 @@ fn Search.with_answers(self, step: Step, plain: Partial, chosen: ThemeRows) -> P
 
 // Returns none if the grid is to be dropped. In the last step, a score is a cost.
 fn Search.score(self, step: Step, guide: Guide, grid: Partial) -> Int? {
-  if grid.tally.fewest_words() > @request.words.most
-      or grid.tally.most_words() < @request.words.fewest
+  if grid.tally.fewest_words > @request.words.most
+      or grid.tally.most_words < @request.words.fewest
       or grid.tally.cost >= @bound
       or grid.unplaced.squares > step.rows_left * @plan.width
       or not floods.is_connected(grid.rows) {
@@ -201,5 +201,5 @@ fn guess(guide: Guide, grid: Partial) -> Int {
 }
 
 fn lead(pace: Pace, grid: Tally) -> F32 {
-  F32(grid.fewest_words()) + F32(grid.most_words() - grid.fewest_words()) * pace.share - pace.words
+  F32(grid.fewest_words) + F32(grid.most_words - grid.fewest_words) * pace.share - pace.words
 }

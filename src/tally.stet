@@ -25,23 +25,18 @@ pub inline fn rank_of(cost: Int) -> Rank {
 
 pub fn lone_answers_of(cost: Int) -> Int { cost & (block_cost - 1) }
 
-// The word counts are packed too. One may be negative in the difference of two tallies, which can
-// then be added to others, but not read.
-pub type Tally { pub cost: Int, words: Int }
+pub data Tally { cost: Int, fewest_words: Int, most_words: Int }
 
 pub fn Tally.new(cost: Int = 0, fewest_words: Int = 0, most_words: Int = 0) -> Tally {
-  Tally { cost, words: fewest_words + (most_words << 16) }
+  Tally { cost, fewest_words, most_words }
 }
 
-pub inline fn Tally.fewest_words(self) -> Int { @words & 0xffff }
-pub inline fn Tally.most_words(self) -> Int { @words >> 16 }
-
 pub inline fn Tally.plus(self, other: Tally) -> Tally {
-  Tally { cost: @cost + other.cost, words: @words + other.words }
+  Tally(@cost + other.cost, @fewest_words + other.fewest_words, @most_words + other.most_words)
 }
 
 pub inline fn Tally.minus(self, other: Tally) -> Tally {
-  Tally { cost: @cost - other.cost, words: @words - other.words }
+  Tally(@cost - other.cost, @fewest_words - other.fewest_words, @most_words - other.most_words)
 }
 
 pub fn Tally.is_possible(self) -> Bool { @cost < impossible / 2 }
@@ -52,8 +47,8 @@ pub fn Tally.either(self, other: Tally) -> Tally {
   b = if other.is_possible() { other } else { self }
   Tally(
     cost: min(a.cost, b.cost),
-    fewest_words: min(a.fewest_words(), b.fewest_words()),
-    most_words: max(a.most_words(), b.most_words()),
+    fewest_words: min(a.fewest_words, b.fewest_words),
+    most_words: max(a.most_words, b.most_words),
   )
 }
 

@@ -132,7 +132,7 @@ fn table_of(all: [[Tally; 4]], kinds: [Squares; 2]) -> Table<8> {
       outlook = after[squares]
       if not outlook.is_possible() { continue }
       rank = tally.rank_of(outlook.cost)
-      fields = [rank.flaws, rank.blocks, outlook.fewest_words(), outlook.most_words()]
+      fields = [rank.flaws, rank.blocks, outlook.fewest_words, outlook.most_words]
       for offset, field in fields { entry[4 * index + offset] = u8(field) }
     }
 
