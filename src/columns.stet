@@ -2,53 +2,143 @@
 //
 // The grid fills from the outside in, so an unfinished column is just three numbers: the white run
 // that's coming down from the top, the one that's coming up from the bottom, and the gap between.
+part proofs/outlooks
+
+import ./fillings { Filling }
 import ./request { Side }
 import ./tally { Tally, impossible }
 
-pub type Columns { height: Side, shortest: Int, long: Int, outlooks: List<Tally> }
+pub type Columns { pub readonly height: Side, pub readonly lengths: Lengths, outlooks: List<Tally> }
+  claim @outlooks.size == (@height + 1) * (@height + 1) * (@height + 1)
+  claim every column: Column {
+    if fits(column, @height) {
+      @outlooks.get(position(column, @height)) is some(outlook)
+        and is_bound(outlook, @lengths, column, :unchanged, :unchanged)
+    }
+  }
+
+pub data Lengths { shortest: Int, long: Int }
 
 pub data Column { top: Int, gap: Int, bottom: Int }
 
 // What a step does to one end of a column.
 pub type Square = unchanged | white | black
 
+pub spec fn fits(column: Column, height: Int) -> Bool {
+  column.top >= 0
+    and column.gap >= 0
+    and column.bottom >= 0
+    and column.top + column.gap + column.bottom <= height
+}
+
+// It's a bound for each way to fill the gap that has these squares at its ends.
+pub spec fn is_bound(
+  bound: Tally,
+  lengths: Lengths,
+  column: Column,
+  at_top: Square,
+  at_bottom: Square,
+) -> Bool {
+  every filling: Filling {
+    if filling.squares.size == column.gap and has_ends(filling.squares, at_top, at_bottom) {
+      fillings.is_bound(bound, fillings.read(lengths, column.top, filling.squares, column.bottom))
+    }
+  }
+}
+
+spec fn has_ends(squares: [Bool], at_top: Square, at_bottom: Square) -> Bool {
+  (at_top == :unchanged or squares.size > 0 and squares[0] == (at_top == :white))
+    and (at_bottom == :unchanged
+      or squares.size > 0 and squares[squares.size - 1] == (at_bottom == :white))
+}
+
 pub fn Columns.new(height: Side, shortest: Int, long: Int) -> Columns {
-  outlooks = List.filled((height + 1).pow(3), Tally(cost: impossible))
-  var columns = Columns { height, shortest, long, outlooks }
+  claim result.height == height and result.lengths == Lengths { shortest, long }
+
+  // Each outlook starts as one that's true of any column, and is tightened from the smallest gap
+  // up.
+  outlooks = List.filled((height + 1).pow(3), Tally(most_words: height + 1))
+  prove every column: Column {
+    if fits(column, height) { 0 <= position(column, height) < outlooks.size }
+  } by {
+    has_place(column, height)
+  }
+
+  var columns = Columns { height, lengths: Lengths { shortest, long }, outlooks }
   for gap in 0..=height {
     for top in 0..=height - gap {
-      for bottom in 0..=height - gap - top {
-        column = Column { top, gap, bottom }
-        columns.outlooks[columns.index(column)] = if gap == 0 {
-          tally.of_run(top + bottom, shortest, long)
-        } else {
-          columns.after(column, :white, :unchanged)
-            .either(columns.after(column, :black, :unchanged))
-        }
-      }
+      for bottom in 0..=height - gap - top { columns.tighten(Column { top, gap, bottom }) }
     }
   }
 
   columns
 }
 
+fn Columns.tighten(edit self, column: Column) {
+  proved require fits(column, @height)
+  claim @height == old @height and @lengths == old @lengths
+
+  outlook = if column.gap == 0 {
+    tally.of_run(column.top + column.bottom, @lengths.shortest, @lengths.long)
+  } else {
+    @after(column, :white, :unchanged).either(@after(column, :black, :unchanged))
+  }
+
+  prove is_bound(outlook, @lengths, column, :unchanged, :unchanged)
+  prove every other: Column {
+    if fits(other, @height) and position(other, @height) == position(column, @height) {
+      other == column
+    }
+  } by {
+    has_own_place(column, other, @height)
+  }
+
+  @outlooks[@index(column)] = outlook
+}
+
 // Bounds what the two runs and the gap will add, over all the legal ways to fill the gap.
-pub fn Columns.outlook(self, column: Column) -> Tally { @outlooks[@index(column)] }
+pub fn Columns.outlook(self, column: Column) -> Tally {
+  claim if fits(column, @height) { is_bound(result, @lengths, column, :unchanged, :unchanged) }
+
+  @outlooks[@index(column)]
+}
 
 // The same, once these squares have been placed at the ends of the gap.
 pub fn Columns.after(self, column: Column, at_top: Square, at_bottom: Square) -> Tally {
+  claim if fits(column, @height) and column.gap >= size_of(at_top) + size_of(at_bottom) {
+    is_bound(result, @lengths, column, at_top, at_bottom)
+  }
+
   (top, above) = @extend(column.top, at_top)
   (bottom, below) = @extend(column.bottom, at_bottom)
   gap = column.gap - Int(at_top != :unchanged) - Int(at_bottom != :unchanged)
-  @outlook(Column { top, gap, bottom }).plus(above).plus(below)
+  inner = @outlook(Column { top, gap, bottom })
+  lower = inner.plus(below)
+  proof if fits(column, @height) and gap >= 0 {
+    bottom_placed(@lengths, Column { top, gap, bottom }, inner, column.bottom, at_bottom, below)
+    top_placed(
+      @lengths,
+      Column { top, gap: gap + size_of(at_bottom), bottom: column.bottom },
+      lower,
+      column.top,
+      at_top,
+      above,
+      at_bottom,
+    )
+  }
+
+  lower.plus(above)
 }
 
 // Returns the run's new length, and the tally of whatever was finished.
 fn Columns.extend(self, run: Int, square: Square) -> (Int, Tally) {
+  claim if run >= 0 { is_extension(@lengths, run, square, result.0, result.1) }
+
   match square {
     :unchanged => (run, Tally())
     :white => (run + 1, Tally())
-    :black => (0, tally.of_run(run, @shortest, @long).plus(Tally(cost: tally.block_cost)))
+    :black =>
+      (0, tally.of_run(run, @lengths.shortest, @lengths.long).plus(Tally(cost: tally.block_cost)))
   }
 }
 

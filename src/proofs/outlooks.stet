@@ -1,0 +1,112 @@
+// Why an outlook for a gap follows from the outlooks for smaller ones.
+part of columns
+
+spec fn position(column: Column, height: Int) -> Int {
+  (column.gap * (height + 1) + column.top) * (height + 1) + column.bottom
+}
+
+proof fn has_place(column: Column, height: Side) {
+  require fits(column, height)
+  claim 0 <= position(column, height) < (height + 1) * (height + 1) * (height + 1) by {
+    cases height
+  }
+}
+
+proof fn has_own_place(a: Column, b: Column, height: Side) {
+  require fits(a, height), fits(b, height), position(a, height) == position(b, height)
+  claim a == b by { cases height }
+}
+
+spec fn size_of(square: Square) -> Int { Int(square != :unchanged) }
+
+// The square turns a run into one of the new length, and `finished` bounds what it leaves behind.
+spec fn is_extension(
+  lengths: Lengths,
+  run: Int,
+  square: Square,
+  new_run: Int,
+  finished: Tally,
+) -> Bool {
+  if square == :black {
+    new_run == 0
+      and fillings.is_bound(
+        finished,
+        fillings.with_block(fillings.of_run(lengths, run), fillings.Reading {}),
+      )
+  } else {
+    new_run == run + size_of(square) and finished == Tally()
+  }
+}
+
+proof fn bottom_placed(
+  lengths: Lengths,
+  inner: Column,
+  bound: Tally,
+  run: Int,
+  square: Square,
+  finished: Tally,
+) {
+  require 0 <= inner.gap <= 25, is_bound(bound, lengths, inner, :unchanged, :unchanged)
+  require is_extension(lengths, run, square, inner.bottom, finished)
+
+  spec outer = Column { top: inner.top, gap: inner.gap + size_of(square), bottom: run }
+  claim is_bound(bound.plus(finished), lengths, outer, :unchanged, square)
+
+  if square != :unchanged {
+    prove every filling: Filling {
+      if filling.squares.size == outer.gap and has_ends(filling.squares, :unchanged, square) {
+        fillings.is_bound(
+          bound.plus(finished),
+          fillings.read(lengths, outer.top, filling.squares, run),
+        )
+      }
+    } by {
+      fillings.read_last(lengths, outer.top, filling.squares, run)
+      holds_for(bound, lengths, inner, :unchanged, Filling {
+        squares: filling.squares[..inner.gap],
+      })
+    }
+  }
+}
+
+proof fn top_placed(
+  lengths: Lengths,
+  inner: Column,
+  bound: Tally,
+  run: Int,
+  square: Square,
+  finished: Tally,
+  at_bottom: Square,
+) {
+  require size_of(at_bottom) <= inner.gap <= 25,
+    is_bound(bound, lengths, inner, :unchanged, at_bottom)
+  require is_extension(lengths, run, square, inner.top, finished)
+
+  spec outer = Column { top: run, gap: inner.gap + size_of(square), bottom: inner.bottom }
+  claim is_bound(bound.plus(finished), lengths, outer, square, at_bottom)
+
+  if square != :unchanged {
+    prove every filling: Filling {
+      if filling.squares.size == outer.gap and has_ends(filling.squares, square, at_bottom) {
+        fillings.is_bound(
+          bound.plus(finished),
+          fillings.read(lengths, run, filling.squares, outer.bottom),
+        )
+      }
+    } by {
+      holds_for(bound, lengths, inner, at_bottom, Filling { squares: filling.squares[1..] })
+    }
+  }
+}
+
+proof fn holds_for(
+  bound: Tally,
+  lengths: Lengths,
+  column: Column,
+  at_bottom: Square,
+  filling: Filling,
+) {
+  require is_bound(bound, lengths, column, :unchanged, at_bottom)
+  require filling.squares.size == column.gap, has_ends(filling.squares, :unchanged, at_bottom)
+  claim fillings.is_bound(bound, fillings.read(lengths, column.top, filling.squares, column.bottom))
+}
