@@ -44,12 +44,7 @@ pub type RowCount = Int where 1 <= it <= 2
 pub type Twin = no_twin | copied | mirrored
 
 // The rows that a step may choose from.
-pub data Menu {
-  choices: List<Choice>,
-  families: Families,
-  trie: Trie,
-  lengths: u32,  // Bit n is set if a row has an entry of length n.
-}
+pub data Menu { choices: List<Choice>, families: Families, trie: Trie }
 
 // If a row is given no answers, it counts as one of the family whose number is its long entries.
 pub data Choice {
@@ -136,11 +131,6 @@ pub fn Plan.new(request: Request) -> Plan {
   }
 }
 
-// Says whether any row that the search can choose has an entry of this length.
-pub fn Plan.has_slot(self, length: Int) -> Bool {
-  length <= @width and @steps.any(step => (@menus[step.menu].lengths >> length) & 1 == 1)
-}
-
 // Returns the lengths that the theme answers have.
 pub inline fn Plan.lengths(self) -> [Side] { @menus[0].families.lengths }
 
@@ -171,11 +161,6 @@ fn menu_of(request: Request, listed: [Row]) -> Menu {
 
   (sorted_into, numbers) = families.of_rows(request, listed)
   by_track = tracks.list(request.size.width, request.symmetry)
-  var lengths = u32(0)
-  for row in listed {
-    rows.each_entry(row, (_, length) => { lengths |= u32(1) << length })
-  }
-
   choices = List.filled_by(listed.size, at => Choice {
     row: listed[at],
     first_counts: sorted_into.all[numbers[at]].counts[0],
@@ -186,7 +171,7 @@ fn menu_of(request: Request, listed: [Row]) -> Menu {
   })
 
   trie = Trie.new(choices, sorted_into.all.size, by_track)
-  Menu { choices, families: sorted_into, trie, lengths }
+  Menu { choices, families: sorted_into, trie }
 }
 
 // A row has to be its own mirror image if the symmetry says so, or a half turn leaves it in place.

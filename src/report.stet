@@ -1,9 +1,10 @@
 // What the editor sees.
 import ./grid { Grid }
+import ./misfits { Misfit }
 import ./pattern { Pattern }
 import ./request { Request }
 import ./rules
-import ./search { Misfit, Outcome }
+import ./search { Outcome }
 
 pub fn text(request: Request, outcome: Outcome) -> Text {
   proved require search.is_fit_to_print(request, outcome.patterns)

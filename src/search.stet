@@ -7,9 +7,10 @@ import ./beam { Beam, Finished, Pass }
 import ./grid { Grid }
 import ./guide
 import ./leaders { Leaders }
+import ./misfits
 import ./pattern { Pattern }
 import ./plan { Plan }
-import ./request { Answer, Request }
+import ./request { Request }
 import ./rules
 import ./tally
 import ./themes
@@ -25,9 +26,6 @@ pub data Outcome {
   tried: Int,               // This counts partial grids.
   is_exhaustive: Bool,      // If so, no pattern that was left out ranks above one that's here.
 }
-
-// A reason that no pattern fits, which can be seen without a search.
-pub type Misfit = no_slot(Answer) | too_many_letters | odd_word_count
 
 // Each pattern keeps rules 1 to 5, and together they keep rule 6.
 pub spec fn is_fit_to_print(request: Request, patterns: [Pattern]) -> Bool {
@@ -45,9 +43,10 @@ spec fn flaws(request: Request, pattern: Pattern) -> Int {
 // always runs one round.
 pub fn run(request: Request, count: Int, effort: Int) -> Outcome {
   claim if succeeds { is_fit_to_print(request, result.patterns) }
+  claim if fails { misfits.has_no_pattern(request) }
 
+  if misfits.find(request) is some(misfit) { fail misfit }
   plan = Plan.new(request)
-  if find_misfit(request, plan) is some(misfit) { fail misfit }
 
   // The seed is fixed, so a request gets the same patterns every time, on any number of cores.
   var rng = random.new(0)
@@ -78,25 +77,6 @@ pub fn run(request: Request, count: Int, effort: Int) -> Outcome {
     if leaders.grids.is_empty() { empty_rounds += 1 }
     if room < widest_beam and spent + growth * round <= effort { room *= growth }
   }
-}
-
-fn find_misfit(request: Request, plan: Plan) -> Misfit? {
-  if request.answers.first_where(answer => not plan.has_slot(answer.length())) is some(answer) {
-    return :no_slot(answer)
-  }
-
-  if request.answers.sum(answer => answer.length()) > plan.width * plan.height {
-    return :too_many_letters
-  }
-
-  // A half turn pairs up the entries, apart from any that run through the very center. If both
-  // sides are odd, those come in a pair too, and if both are even there are none.
-  has_pairs = request.symmetry is :rotational | :both and plan.width % 2 == plan.height % 2
-  if has_pairs and plan.words.fewest == plan.words.most and plan.words.most % 2 == 1 {
-    return :odd_word_count
-  }
-
-  none
 }
 
 fn pattern_of(request: Request, plan: Plan, finished: Finished) -> Pattern {

@@ -2,7 +2,7 @@ import ./drawing { drawn, lines_of }
 import ./grid { Entry }
 import ./model { Drawing }
 import ./pattern { Rank }
-import ./request { GridSize, Symmetry, WordRange }
+import ./request { Answer, GridSize, Symmetry, WordRange }
 
 const unlimited = 1 << 40
 
