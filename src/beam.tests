@@ -1,10 +1,14 @@
 import random
+import ./batch { Move }
 import ./drawing { drawn, lines_of }
 import ./grid { Grid }
 import ./model { Drawing }
+import ./pattern { Pattern }
 import ./plain_beam
+import ./planting
 import ./request { GridSize, Request, Symmetry, WordRange }
 import ./tally
+import ./themes { Unplaced }
 
 const no_bound = tally.impossible / 2
 
@@ -111,4 +115,136 @@ test "the moves lead to every legal grid and to no other, each at its true cost"
   })
 
   expect Set.of(found) == Set.of(expected)
+}
+
+// Takes the beam's own steps, but only extends the grid that these moves make. It returns the cost
+// of the last, or none if a step dropped it.
+fn follow(plan: Plan, answers: [Answer], moves: [Move], weights: Weights, bound: Int) -> Int? {
+  var beam = Beam.new(plan, answers), place = 0, theme_rows = u32(0)
+  beam.batch.clear(plan, answers)
+  beam.endings.reset(1 << 30)
+  for depth, step in plan.steps {
+    guide = Guide.new(plan, step, answers, weights)
+    swap(edit beam.parents, edit beam.grandparents)
+    beam.parents.reset(u8(beam.batch.stride(depth)))
+    if depth > 0 { beam.build(plan, depth, place.round_down(lanes.count)) }
+    beam.roster.open(1 << 30, 1000, 4 * plan.menus[step.menu].choices.size)
+    beam.sieve.begin_step(plan, step, guide)
+    beam.standings.prepare(plan, beam.batch, bound)
+    beam.sieve.prepare(plan, step, beam.standings, guide, has_cutoff: false)
+    beam.extend(plan, guide, bound, u64(1) << (place % lanes.count))
+    beam.roster.close()
+    theme_rows |= step.theme_rows(plan.height, moves[depth])
+    if step.rows_left > 0 { place = try place_of(beam.roster, moves[depth]) }
+  }
+
+  last = plan.steps[plan.steps.size - 1]
+  row = plan.menus[last.menu].choices[moves[moves.size - 1] >> 2].row
+  endings = copy beam.endings.finish()
+  endings.first_where(end => end.rows[last.y] == row and end.theme_rows == theme_rows)?.cost
+}
+
+fn place_of(roster: Roster, move: Move) -> Int? {
+  for first in 0..roster.size by lanes.count {
+    if roster.origins(first).1.find(move) is some(lane) { return first + lane }
+  }
+
+  none
+}
+
+// Returns the moves that make the grid, with answers in each row that has a slot for one.
+fn moves_to(plan: Plan, answers: [Answer], grid: Grid) -> (List<Move>, ThemeRows) {
+  var moves = List<Move>(), unplaced = Unplaced.of(answers), theme_rows = u32(0)
+  for step in plan.steps {
+    row = grid.rows[step.y]
+    number = plan.menus[step.menu].choices.find_where(choice => choice.row == row)
+    var move = u32(4 * (number else panic("the row isn't on the menu")))
+    unplaced.place(plan, step, row, u32.max_value(), slot => {
+      move |= if slot.y == step.y { 1 } else { 2 }
+      theme_rows |= u32(1) << slot.y
+    })
+
+    moves.push(move)
+  }
+
+  (moves, theme_rows)
+}
+
+// The grid has to get through with no bound, at the rank that the proved code gives it, and then
+// with the tightest bound and word count that it meets.
+fn expect_never_dropped(request: Request, planted: Grid, others: [Row], weights: Weights) {
+  listed = Set.of(planting.rows_of([planted]) + others).keys()
+  plan = Plan.of_rows(request, listed)
+
+  // Of a pattern and its mirror image, only one is searched for.
+  images = [planted, planted.mirrored()]
+  grid = images.min_by(image => plan.steps.map(step => image.rows[step.y])) else planted
+  (moves, theme_rows) = moves_to(plan, request.answers, grid)
+  pattern =
+    Pattern.checked(request, grid, themes.slots(plan, request.answers, grid.rows, theme_rows))
+  cost = follow(plan, request.answers, moves, weights, no_bound)
+  expect cost.map(tally.rank_of) == pattern.rank(request.long)
+
+  exact = Plan {
+    ..plan,
+    words: WordRange { fewest: pattern.word_count(), most: pattern.word_count() },
+  }
+
+  expect follow(exact, request.answers, moves, weights, no_bound) == cost
+  expect follow(exact, request.answers, moves, weights, (cost else 0) + 1) == cost
+  expect follow(exact, request.answers, moves, weights, cost else 0) is none
+}
+
+fn expect_planted_grid_kept(edit rng: random.Rng, open: Request) {
+  area = open.size.width * open.size.height
+  grid = planting.any_grid(edit rng, open, [area / 60, area / 10, area][rng.below(3)])
+  request = Request {
+    ..open,
+    answers: planting.any_answers(edit rng, grid, [0, 1, 4, 8][rng.below(4)]),
+    long: [2, 3, 8, 8, 13, 17, 99][rng.below(7)],
+  }
+
+  // The highest effort has time for about 100,000 rounds.
+  weights = guide.vary_weights(edit rng, [0, 3, 100_000][rng.below(3)])[rng.below(4)]
+  expect_never_dropped(request, grid, planting.any_grid(edit rng, open, area / 10).rows, weights)
+}
+
+test "a beam that has room never drops a planted pattern" (seed: u32) {
+  set_time_limit(120s)
+  var rng = random.new(seed)
+  shortest = [2, 3, 3, 4, 7, 13][rng.below(6)]
+  (width, height) = (rng.between(shortest, 25), rng.between(shortest, 25))
+  expect_planted_grid_kept(
+    edit rng,
+    planting.open_request(width, height, Symmetry.all[rng.below(5)], shortest),
+  )
+}
+
+test "nor on the largest grids" {
+  set_time_limit(120s)
+  (symmetry, shortest, seed) = (each(Symmetry.all), each(2, 3), each(0..6))
+  var rng = random.new(u64(100 * seed + 10 * shortest + Int(symmetry)))
+  expect_planted_grid_kept(edit rng, planting.open_request(25, each(24, 25), symmetry, shortest))
+}
+
+test "nor one that takes the counts to their extremes" {
+  set_time_limit(120s)
+  (open, stem) = (".".repeat(25), "#".repeat(11) + "..." + "#".repeat(11))
+  comb = "..#".repeat(3) + "..###.." + "#..".repeat(3)
+  lines = each(
+    List.filled(25, open),  // This has the longest runs, and the most theme letters.
+    List.filled_by(25, y => if 11 <= y <= 13 { open } else { stem }),  // This is mostly black.
+    // This has the most entries in a row.
+    List.filled_by(25, y => if 11 <= y <= 13 { open } else { comb }),
+  )
+
+  grid = drawn(lines.join(" "))
+  var rng = random.new(0)
+  request = Request {
+    ..planting.open_request(25, 25, each(Symmetry.all), 2),
+    answers: planting.any_answers(edit rng, grid, each(0, 8)),
+    long: each(2, 25),
+  }
+
+  expect_never_dropped(request, grid, [], guide.vary_weights(edit rng, each(0, 100_000))[2])
 }

@@ -118,7 +118,9 @@ inline fn Guide.lateness(self, unplaced_squares: F32) -> F32 {
 
 // Returns the cutoff in black squares, plus one, and plus far more than any sum is rounded by.
 pub fn Guide.ceiling(cutoff: u32) -> F32 {
-  if cutoff > score_of(highest) { return highest }
+  // With no cutoff, no floor may reach it, however heavy the weights have grown. A grid that was
+  // dropped then wouldn't be missed, and the search would pass for complete.
+  if cutoff > score_of(highest) { return F32.max_value() }
   score = if cutoff < 1 << 24 {
     F32(cutoff)
   } else {

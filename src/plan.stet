@@ -79,10 +79,23 @@ pub fn Plan.new(request: Request) -> Plan {
     if is_wanted(request, grid) { offers(result.menus, result.steps, grid) }
   }
 
+  Plan.of_rows(request, rows.legal_rows(request.size.width, request.shortest))
+}
+
+// Tests pass a few of the legal rows, so that they can afford the largest grids.
+pub fn Plan.of_rows(request: Request, take given: List<Row>) -> Plan {
+  spec has_all = every row: Row {
+    if rows.is_legal(row, request.size.width, request.shortest) { (old given).has(row) }
+  }
+
+  claim every grid: Grid {
+    if has_all and is_wanted(request, grid) { offers(result.menus, result.steps, grid) }
+  }
+
   (width, height) = (request.size.width, request.size.height)
 
   // This order settles ties, in favor of the rows with fewer black squares.
-  var listed = rows.legal_rows(width, request.shortest)
+  var listed = given
   listed.sort_by_int(row => -row.count_ones())
   palindromes = listed.filter(row => row == rows.mirrored(row, width))
   has_only_palindromes = request.symmetry is :mirror | :both
@@ -101,7 +114,7 @@ pub fn Plan.new(request: Request) -> Plan {
   steps = list_steps(request, columns)
   prove every grid: Grid {
     every step in steps {
-      if is_wanted(request, grid) {
+      if has_all and is_wanted(request, grid) {
         if step.menu == palindrome {
           palindromes.has(grid.rows[step.y])
         } else {

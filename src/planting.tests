@@ -1,0 +1,82 @@
+// Makes legal patterns of any size without a search, along with requests that they meet. A complete
+// search has to find them, so they test it where brute force can't.
+import random
+import ./floods
+import ./grid { Grid }
+import ./request { Answer, GridSize, Request, Symmetry, WordRange }
+import ./rows { Row }
+
+// Starts from an all-white grid, and keeps each try at more black squares that leaves it legal.
+pub fn any_grid(edit rng: random.Rng, request: Request, tries: Int) -> Grid {
+  (width, height) = (request.size.width, request.size.height)
+  var grid = Grid { width, rows: List.filled(height, rows.all_white(width)) }
+  for _ in 0..tries {
+    var darker = copy grid.rows
+    blacken(edit darker, request, rng.below(width), rng.below(height))
+    while short_square(darker, request.shortest) is some((x, y)) {
+      blacken(edit darker, request, x, y)
+    }
+
+    var used_columns = u32(0)
+    for row in darker { used_columns |= row }
+    if darker.has(0) or used_columns != rows.all_white(width) { continue }
+    if floods.is_connected(darker) { grid.rows = darker }
+  }
+
+  grid
+}
+
+fn blacken(edit grid: [Row], request: Request, x: Int, y: Int) {
+  (far_x, far_y) = (request.size.width - 1 - x, request.size.height - 1 - y)
+  images: List<(Int, Int)> = match request.symmetry {
+    :rotational => [(far_x, far_y)]
+    :mirror => [(far_x, y)]
+    :flip => [(x, far_y)]
+    :both => [(far_x, y), (x, far_y), (far_x, far_y)]
+    :free => []
+  }
+
+  for (column, row) in images + [(x, y)] { grid[row] &= ~(u32(1) << column) }
+}
+
+// Returns the first square of an entry that's too short.
+fn short_square(grid: [Row], shortest: Int) -> (Int, Int)? {
+  for y, row in grid {
+    (across, down) = (rows.starts(row), row & ~(grid.get(y - 1) else 0))
+    var short = u32(0)
+    for offset in 1..shortest {
+      short |= (across & ~(row >> offset)) | (down & ~(grid.get(y + offset) else 0))
+    }
+
+    if short != 0 { return (short.trailing_zeros(), y) }
+  }
+
+  none
+}
+
+// The request has no answers yet, and any word count will do.
+pub fn open_request(width: Int, height: Int, symmetry: Symmetry, shortest: Int) -> Request {
+  Request {
+    size: GridSize { width, height },
+    symmetry,
+    shortest,
+    words: WordRange { fewest: 0, most: 1 << 56 },
+  }
+}
+
+// Makes theme answers of about so many in eight of the grid's across entries.
+pub fn any_answers(edit rng: random.Rng, grid: Grid, eighths: Int) -> List<Answer> {
+  var answers = List<Answer>()
+  for entry in grid.entries() {
+    if entry.direction == :across and rng.below(8) < eighths {
+      answers.push(Answer { letters: List.filled(entry.length, Char('A')) })
+    }
+  }
+
+  answers
+}
+
+// Lists the grids' rows and their mirror images.
+pub fn rows_of(grids: [Grid]) -> List<Row> {
+  Set.of(grids.flat_map(grid => grid.rows + grid.mirrored().rows)).keys()
+}
