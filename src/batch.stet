@@ -153,7 +153,7 @@ simd fn Batch.extend_runs(edit self, plan: Plan, row: Lanes<Row>, end: counters.
     twice = counters.spread(pairs >> shift)
     flaws = lanes.of(k => {
       ended = counters.ending(word[k], squares[k], end, long)
-      flaws[k] +% u32((ended | ((ended & twice) <<% 1)).count_ones())
+      flaws[k] + u32((ended | ((ended & twice) <<% 1)).count_ones())
     })
   }
 
@@ -186,9 +186,9 @@ simd fn Batch.place_answers(edit self, plan: Plan, moves: Lanes<Move>, first_cou
 
     @sheet.subtract(@fields.unplaced[index], taken)
     (letters, if_long) = (u32(length), if length >= plan.long { u32.max_value() } else { 0 })
-    squares = lanes.of(k => squares[k] +% letters *% taken[k])
-    long = lanes.of(k => long[k] -% (taken[k] & if_long))
-    lone = lanes.of(k => lone[k] +% if moves[k] & 3 == 3 { taken[k] & 1 } else { taken[k] })
+    squares = lanes.of(k => squares[k] + letters * taken[k])
+    long = lanes.of(k => long[k] - (taken[k] & if_long))
+    lone = lanes.of(k => lone[k] + if moves[k] & 3 == 3 { taken[k] & 1 } else { taken[k] })
   }
 
   @sheet.add(@fields.flaws, long)

@@ -223,10 +223,11 @@ simd fn score_quarters(
     crowding = standings.crowding[verdict.move & 3]
     var scores = [u32(0); 16]
     for lane in 0..16 {
+      // A lane that's ruled out is scored too, and its flaws are already at 255.
       k = first + lane
       fewest = F32(sums.fewest_words[k])
       scores[lane] = guide.score(
-        flaws: standings.flaws[k] + F32(sums.flaws[k] +% placement.long_entries[k]),
+        flaws: standings.flaws[k] + F32(sums.flaws[k].saturating_add(placement.long_entries[k])),
         crowding: F32(crowding[k]),
         blocks: standings.blocks[k] + F32(sums.blocks[k]),
         fewest_words: standings.words[k] + (fewest + fewest_later),

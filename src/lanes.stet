@@ -64,7 +64,7 @@ pub inline fn running_sums(values: Lanes<u32>) -> Lanes<u32> {
   var sums = values
   for power in 0..6 {
     distance = 1 << power
-    sums = of(k => if k >= distance { sums[k] +% sums[(k - distance) & 63] } else { sums[k] })
+    sums = of(k => if k >= distance { sums[k] + sums[(k - distance) & 63] } else { sums[k] })
   }
 
   sums

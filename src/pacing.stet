@@ -47,16 +47,16 @@ pub simd fn Pacing.prepare(
       if squares is 0b01 | 0b10 and not may_differ { continue }
       outlook = standings.outlooks_of(index).after(squares)
       reached[squares] =
-        lanes.of(k => u16(outlook.fewest[k]) *% (parts - share) +% u16(outlook.most[k]) *% share)
+        lanes.of(k => u16(outlook.fewest[k]) * (parts - share) + u16(outlook.most[k]) * share)
       best = lanes.of(k => max(best[k], reached[squares][k]))
     }
 
     for squares in 0..4 {
       @prices[index][squares] =
-        lanes.of(k => u8(min((best[k] -% reached[squares][k]) / (parts / word_price), 255)))
+        lanes.of(k => u8(min((best[k] - reached[squares][k]) / (parts / word_price), 255)))
     }
 
-    total = lanes.of(k => total[k] +% u32(best[k]))
+    total = lanes.of(k => total[k] + u32(best[k]))
   }
 
   @spare_words =

@@ -59,7 +59,7 @@ pub simd fn Roster.offer(
   var counts = lanes.of(_ => u16(0)), fertile = u64(0)
   for verdict in verdicts {
     chosen = verdict.chosen
-    counts = lanes.of(k => counts[k] +% u16(lanes.has(chosen, k)))
+    counts = lanes.of(k => counts[k] + u16(lanes.has(chosen, k)))
     fertile |= chosen
   }
 
@@ -68,8 +68,8 @@ pub simd fn Roster.offer(
   // One running sum counts both the offers, in 22 bits, and the parents above those.
   own = lanes.of(k => u32(counts[k]) | (u32(counts[k] != 0) << 22))
   through = lanes.running_sums(own)
-  var places = lanes.of(k => (through[k] -% own[k]) & ((1 << 22) - 1))
-  parents = lanes.of(k => first_parent +% ((through[k] -% own[k]) >> 22))
+  var places = lanes.of(k => (through[k] - own[k]) & ((1 << 22) - 1))
+  parents = lanes.of(k => first_parent + ((through[k] - own[k]) >> 22))
 
   edit tickets = @candidate_tickets
   @candidates.offer_many(through[lanes.count - 1] & ((1 << 22) - 1), (edit slots) => {

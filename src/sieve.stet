@@ -157,9 +157,9 @@ simd fn Sieve.price_tracks(edit self, plan: Plan, step: Step, standings: Standin
       level.track[squares].cost = found[cost_price + squares]
     }
 
-    score = lanes.of(k => score[k] +% u16(found[least_score][k]))
-    blocks = lanes.of(k => blocks[k] +% i16(found[least_blocks][k]))
-    flaws = lanes.of(k => flaws[k] +% found[least_flaws][k])
+    score = lanes.of(k => score[k] + u16(found[least_score][k]))
+    blocks = lanes.of(k => blocks[k] + i16(found[least_blocks][k]))
+    flaws = lanes.of(k => flaws[k] + found[least_flaws][k])
     extra = lanes.of(k => extra[k].saturating_add(found[most_extra_blocks][k]))
   }
 
@@ -350,7 +350,7 @@ simd fn Sieve.plant(
         lanes.of(
           k => cost_budget(
             flaw_room[k].saturating_sub(@base_flaws[k]),
-            block_room[k] -% @base_blocks[k],
+            block_room[k] - @base_blocks[k],
             @extra_blocks[k],
           )
         )
@@ -366,7 +366,7 @@ simd fn Sieve.plant(
 // it could have may have any number of black squares.
 inline fn cost_budget(flaw_room: u8, block_room: i16, extra_blocks: u8) -> u8 {
   (for_flaws, for_any_blocks) = ((i16(flaw_room) - 1) * flaw_price, i16(extra_blocks) + 1)
-  at_most = for_flaws +% min(block_room, for_any_blocks)
+  at_most = for_flaws + min(block_room, for_any_blocks)
   with_fewer = if flaw_room > 1 { for_flaws - flaw_price + for_any_blocks } else { 0 }
   if flaw_room == 0 { 0 } else { u8(max(at_most, with_fewer).clamp(0, boundless)) }
 }

@@ -125,8 +125,8 @@ simd fn Standings.count_words(edit self, plan: Plan, step: Step, batch: Batch) {
   room = small(plan.words.most + 1 - fewest_later)
   needed = small(plan.words.fewest - most_later)
   @words = lanes.of(k => F32(words[k]))
-  @word_room = lanes.of(k => u8((room -% words[k]).clamp(0, 255)))
-  @words_needed = lanes.of(k => u8((needed -% words[k]).clamp(0, 255)))
+  @word_room = lanes.of(k => u8((room - words[k]).clamp(0, 255)))
+  @words_needed = lanes.of(k => u8((needed - words[k]).clamp(0, 255)))
 }
 
 // A grid's counts are under 2^11, so a limit that's beyond 2^14 either way is the same as that.
@@ -157,11 +157,11 @@ simd fn Standings.place_answers(edit self, plan: Plan, step: Step, batch: Batch,
   (flaw_limit, block_limit) = (small(limit.flaws + 1), small(limit.blocks))
   (crowding_limit, lone_limit) = (u8(limit.crowding), small(tally.lone_answers_of(bound)))
   squares_left = small(step.rows_left * plan.width)
-  overdue = lanes.of(k => u8((squares[k] -% squares_left).clamp(0, 255)))
-  flaw_room = lanes.of(k => u8((flaw_limit -% flaws[k]).clamp(0, any_flaws)))
+  overdue = lanes.of(k => u8((squares[k] - squares_left).clamp(0, 255)))
+  flaw_room = lanes.of(k => u8((flaw_limit - flaws[k]).clamp(0, any_flaws)))
   @flaw_room = flaw_room
-  block_room = lanes.of(k => block_limit -% blocks[k])
-  lone_room = lanes.of(k => u8((lone_limit -% lone[k]).clamp(0, 255)))
+  block_room = lanes.of(k => block_limit - blocks[k])
+  lone_room = lanes.of(k => u8((lone_limit - lone[k]).clamp(0, 255)))
   families = plan.menus[step.menu].families
   for number, family in families.all {
     (first, end) = step.ways_to_place(families.has_slots(number))
@@ -174,7 +174,7 @@ simd fn Standings.place_answers(edit self, plan: Plan, step: Step, batch: Batch,
       is_tied = lanes.mask_of(k => crowding[k] == crowding_limit)
       is_ahead = lanes.mask_of(k => crowding[k] < crowding_limit)
       placement.block_room = lanes.of(k => {
-        tied = if lanes.has(wins_tie, k) { block_room[k] +% 1 } else { block_room[k] }
+        tied = if lanes.has(wins_tie, k) { block_room[k] + 1 } else { block_room[k] }
         untied: i16 = if lanes.has(is_ahead, k) { any_blocks } else { 0 }
         if lanes.has(is_tied, k) { tied } else { untied }
       })
@@ -206,9 +206,9 @@ inline fn Placement.fill_slots(
     (waiting, letters) = (unplaced[index], u8(length))
     possible |= lanes.mask_of(k => waiting[k] >= row_count)
     taken = lanes.of(k => min(waiting[k], slots))
-    squares = lanes.of(k => squares[k] +% letters *% taken[k])
-    lone = lanes.of(k => lone[k] +% (taken[k] & counted))
-    if length >= plan.long { long = lanes.of(k => long[k] -% taken[k]) }
+    squares = lanes.of(k => squares[k] + letters * taken[k])
+    lone = lanes.of(k => lone[k] + (taken[k] & counted))
+    if length >= plan.long { long = lanes.of(k => long[k] - taken[k]) }
   }
 
   @possible = possible
