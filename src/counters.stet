@@ -18,13 +18,12 @@ pub inline fn run(word: u32, track: Int, end: End) -> u32 {
 
 // At one end, a white square makes its track's run longer, and a black one ends it.
 pub inline fn extended(word: u32, squares: Row, end: End) -> u32 {
-  // No run disturbs another, unless it has reached 15, which no grid allows.
-  claim if every track in 0..4 { run(word, track, end) < 15 } {
-    every track in 0..4 {
-      run(result, track, 4 - end) == run(word, track, 4 - end)
-        and run(result, track, end)
-          == if is_white(squares, track) { run(word, track, end) + 1 } else { 0 }
-    }
+  // A run of 15 would carry into its neighbor. No step leaves more than 12 rows at one end.
+  require word & (word >> 1) & (word >> 2) & (word >> 3) & 0x11_11_11_11 == 0
+  claim every track in 0..4 {
+    run(result, track, 4 - end) == run(word, track, 4 - end)
+      and run(result, track, end)
+        == if is_white(squares, track) { run(word, track, end) + 1 } else { 0 }
   } by bits
 
   blacks = spread(squares) ^ each_track

@@ -1,5 +1,7 @@
 // Records of bit fields, whose sizes depend on the request. They're stored one after another, and
 // turned on their side to be worked on, so that a word of 64 records is one array of lanes.
+part proofs/fields
+
 import ./lanes { Lane, Lanes, Mask }
 import ./rows
 
@@ -8,8 +10,20 @@ pub type Shift = Int where 0 <= it < 32
 // A field never crosses from one word into the next.
 pub data Field { word: Size, shift: Shift, mask: u32 }
 
+pub spec fn Field.fits_its_word(self) -> Bool { (@mask <<% @shift) >> @shift == @mask }
+
+pub spec fn are_apart(a: Field, b: Field) -> Bool {
+  a.word != b.word or (a.mask <<% a.shift) & (b.mask <<% b.shift) == 0
+}
+
 // This has the number of bits that are taken in each word.
 pub type Layout { taken: List<Int> = [] }
+  claim every bits in @taken { 0 <= bits <= 32 }
+
+// The field lies within the bits that have been handed out.
+pub spec fn Layout.has(self, field: Field) -> Bool {
+  field.word < @taken.size and (u64(field.mask) <<% field.shift) >> @taken[field.word] == 0
+}
 
 pub fn Layout.new() -> Layout { Layout {} }
 
@@ -17,10 +31,27 @@ pub fn Layout.word_count(self) -> Size { @taken.size }
 
 // Adds a field for numbers up to the largest, in the first word that has room for it.
 pub fn Layout.add(edit self, largest: u32) -> Field {
+  claim result.fits_its_word() and @has(result)
+  claim every value: u32 {
+    if value <= largest { value & ~result.mask == 0 }
+  }
+
+  claim every other: Field {
+    if (old self).has(other) { @has(other) and are_apart(other, result) }
+  }
+
   bits = max(largest.bit_width(), 1)
   word = @taken.find_where(taken => taken + bits <= 32) else @taken.size
   @taken.grow_to(word + 1, 0)
   shift = @taken[word]
+  prove every other: Field {
+    if (old self).has(other) and other.word == word {
+      (other.mask <<% other.shift) & ((u32.max_value() >> (32 - bits)) <<% shift) == 0
+    }
+  } by {
+    lies_above(other.mask, other.shift, u32.max_value() >> (32 - bits), shift)
+  }
+
   @taken[word] += bits
   Field { word, shift, mask: u32.max_value() >> (32 - bits) }
 }
@@ -53,7 +84,13 @@ pub fn Sheet.new(layout: Layout) -> Sheet {
   Sheet { words: List.filled(layout.word_count().round_up(block), [0; lanes.count]) }
 }
 
+pub spec fn Sheet.value(self, field: Field, lane: Lane) -> u32 {
+  if field.word < @words.size { (@words[field.word][lane] >> field.shift) & field.mask } else { 0 }
+}
+
 pub inline fn Sheet.get(self, field: Field) -> Lanes<u32> {
+  claim every k in 0..lanes.count { result[k] == @value(field, k) }
+
   word = @words[field.word]
   lanes.of(k => (word[k] >> field.shift) & field.mask)
 }
@@ -72,22 +109,55 @@ pub fn Sheet.get_one(self, field: Field, lane: Lane) -> u32 {
 
 pub fn Sheet.clear(edit self) { @words.fill([0; lanes.count]) }
 
-// The sums have to fit in the field.
 pub inline fn Sheet.add(edit self, field: Field, amounts: Lanes<u32>) {
-  word = @words[field.word]
-  @words[field.word] = lanes.of(k => word[k] +% (amounts[k] <<% field.shift))
+  had = @get(field)
+  @set(field, lanes.of(k => had[k] + amounts[k]))
 }
 
-// No amount may be more than its lane has.
 pub inline fn Sheet.subtract(edit self, field: Field, amounts: Lanes<u32>) {
-  word = @words[field.word]
-  @words[field.word] = lanes.of(k => word[k] -% (amounts[k] <<% field.shift))
+  had = @get(field)
+  @set(field, lanes.of(k => had[k] - amounts[k]))
 }
 
-// The values have to fit in the field.
+// A value that's too large stops the program. It would spoil the next field, and a good grid might
+// then be dropped without a sign.
 pub inline fn Sheet.set(edit self, field: Field, values: Lanes<u32>) {
-  (word, others) = (@words[field.word], ~(field.mask <<% field.shift))
-  @words[field.word] = lanes.of(k => (word[k] & others) | (values[k] <<% field.shift))
+  claim if field.fits_its_word() {
+    every k in 0..lanes.count { @value(field, k) == values[k] }
+  }
+
+  claim every other: Field {
+    every k in 0..lanes.count {
+      if other.word < @words.size and are_apart(field, other) {
+        @value(other, k) == (old self).value(other, k)
+      }
+    }
+  }
+
+  var used = u32(0)
+  for k in 0..lanes.count {
+    invariant every done in 0..k { values[done] & ~used == 0 }
+
+    used |= values[k]
+  }
+
+  if used & ~field.mask != 0 { panic("a value doesn't fit in its field") }
+  word = @words[field.word]
+  @words[field.word] = lanes.of(k => field.written(word[k], values[k]))
+}
+
+inline fn Field.written(self, word: u32, value: u32) -> u32 {
+  claim if @fits_its_word() and value & ~@mask == 0 { (result >> @shift) & @mask == value } by bits
+  claim every other: Field {
+    if value & ~@mask == 0 and other.word == @word and are_apart(self, other) {
+      (result >> other.shift) & other.mask == (word >> other.shift) & other.mask
+    }
+  } by {
+    stays_inside(word, value, @mask, @shift)
+    is_unseen(word, result, @mask <<% @shift, other.mask, other.shift)
+  }
+
+  (word & ~(@mask <<% @shift)) | (value <<% @shift)
 }
 
 // Puts a record in each lane. Any fields that lie past the store's stride are left with junk.

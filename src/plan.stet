@@ -202,6 +202,9 @@ fn list_steps(request: Request, columns: Columns) -> List<Step> {
     0 <= step.y < request.size.height and step.menu == menu_for(request, step.y)
   }
 
+  // So a run fits in a counter, and a track's state in a byte.
+  claim every step in result { 0 <= step.bottom_rows <= step.top_rows <= 12 }
+
   height = request.size.height
   var steps = List<Step>(), gap: Int = height
   while gap > 0 {
