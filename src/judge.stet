@@ -1,5 +1,7 @@
 // Works out exactly how a move would turn out for each grid of a batch. It counts in bytes, and
 // then scores only those quarters of the batch in which the move is still allowed.
+part proofs/sums
+
 import masks
 import ./batch { Batch, Move }
 import ./bridges
@@ -8,9 +10,11 @@ import ./guide { Guide }
 import ./lanes { Lane, Lanes, Mask }
 import ./passages
 import ./plan { Choice, Plan, Step }
+import ./request { max_side }
 import ./rows { Row }
-import ./standings { Standings }
+import ./standings { Standings, any_blocks, any_flaws }
 import ./tally
+import ./tracks { Outlook, Outlooks }
 
 // An option is the number of a choice on the menu, times two, plus one if it's to hold answers.
 pub type Option = u32
@@ -59,8 +63,6 @@ pub fn Judge.count(edit self, plan: Plan, step: Step, standings: Standings, lead
   @size = allow(step, standings, choices, leads, @sums[..leads.size], edit @slots)
 }
 
-// No count of a real move reaches 255, apart from the black squares of over four tracks. A track
-// that's ruled out has 255 flaws.
 simd fn add_up(
   standings: Standings,
   choices: [Choice],
@@ -69,43 +71,83 @@ simd fn add_up(
   edit all_sums: [Sums],
 ) {
   require all_sums.size == leads.size
+  require standings.outlooks.size <= 8, standings.pinches.size <= 2
+  require standings.outlooks.sum(columns_of) <= max_side
 
   for number, lead in leads {
-    option = lead.option
-    choice = choices[option >> 1]
-    passage_count = narrow_passages(standings, choice.row)
-    var flaws = lanes.of(k => passage_count[k] +% if is_doubled { passage_count[k] } else { 0 })
-    across = u8.wrap(rows.starts(choice.row).count_ones() << Int(is_doubled))
-    var fewest = lanes.of(_ => across), most = lanes.of(_ => across)
-    var blocks = lanes.of(_ => i16(0)), remaining = choice.squares
-    for four in standings.outlooks {
-      a = four[0].after(Int(remaining & 3))
-      b = four[1].after(Int((remaining >> 2) & 3))
-      c = four[2].after(Int((remaining >> 4) & 3))
-      d = four[3].after(Int((remaining >> 6) & 3))
-      flaws = lanes.of(k => {
-        flaws[k]
-          .saturating_add(a.flaws[k])
-          .saturating_add(b.flaws[k])
-          .saturating_add(c.flaws[k])
-          .saturating_add(d.flaws[k])
-      })
-
-      blocks =
-        lanes.of(k => blocks[k] +% i16(a.blocks[k] +% b.blocks[k] +% c.blocks[k] +% d.blocks[k]))
-      fewest = lanes.of(k => fewest[k] +% a.fewest[k] +% b.fewest[k] +% c.fewest[k] +% d.fewest[k])
-      most = lanes.of(k => most[k] +% a.most[k] +% b.most[k] +% c.most[k] +% d.most[k])
-      remaining >>= 8
-    }
-
-    all_sums[number] = Sums { flaws, blocks, fewest_words: fewest, most_words: most }
+    all_sums[number] = sums_of(standings, choices[lead.option >> 1], is_doubled)
   }
 }
 
+inline fn columns_of(four: [Outlooks; 4]) -> Int {
+  four[0].columns + four[1].columns + four[2].columns + four[3].columns
+}
+
+// Guards here would slow the whole search, so it's proved instead that nothing wraps.
+inline fn sums_of(standings: Standings, choice: Choice, is_doubled: Bool) -> Sums {
+  spec fours = standings.outlooks
+  proved require fours.size <= 8, standings.pinches.size <= 2
+  proved require fours.sum(columns_of) <= max_side
+  claim every k in 0..lanes.count {
+    exact = with_tracks(of_row(standings, choice.row, is_doubled, k), fours, choice.squares, k)
+    result.agrees(k, exact) and is_below_limits(exact)
+  }
+
+  passage_count = narrow_passages(standings, choice.row)
+  var flaws = lanes.of(k => passage_count[k] +% if is_doubled { passage_count[k] } else { 0 })
+  across = u8.wrap(rows.starts(choice.row).count_ones() << Int(is_doubled))
+  var fewest = lanes.of(_ => across), most = lanes.of(_ => across)
+  var blocks = lanes.of(_ => i16(0)), remaining = choice.squares
+  proof few_entries(choice.row)
+  for index, four in standings.outlooks {
+    invariant index == 8 or remaining == choice.squares >> (8 * index)
+    invariant every k in 0..lanes.count {
+      exact =
+        with_tracks(of_row(standings, choice.row, is_doubled, k), fours[..index], choice.squares, k)
+      Sums { flaws, blocks, fewest_words: fewest, most_words: most }.agrees(k, exact)
+        and is_within(exact, fours[..index].sum(columns_of))
+    }
+
+    prove fours[..index].sum(columns_of) + columns_of(four) <= max_side
+    a = four[0].after(Int(remaining & 3))
+    b = four[1].after(Int((remaining >> 2) & 3))
+    c = four[2].after(Int((remaining >> 4) & 3))
+    d = four[3].after(Int((remaining >> 6) & 3))
+    flaws = lanes.of(k => {
+      flaws[k]
+        .saturating_add(a.flaws[k])
+        .saturating_add(b.flaws[k])
+        .saturating_add(c.flaws[k])
+        .saturating_add(d.flaws[k])
+    })
+
+    blocks =
+      lanes.of(k => blocks[k] +% i16(a.blocks[k] +% b.blocks[k] +% c.blocks[k] +% d.blocks[k]))
+    fewest = lanes.of(k => fewest[k] +% a.fewest[k] +% b.fewest[k] +% c.fewest[k] +% d.fewest[k])
+    most = lanes.of(k => most[k] +% a.most[k] +% b.most[k] +% c.most[k] +% d.most[k])
+    remaining >>= 8
+  }
+
+  Sums { flaws, blocks, fewest_words: fewest, most_words: most }
+}
+
 inline fn narrow_passages(standings: Standings, row: Row) -> Lanes<u8> {
+  proved require standings.pinches.size <= 2
+  claim every k in 0..lanes.count {
+    result[k] == passages_in(standings, row, k, 2 * standings.pinches.size)
+  }
+
   var count = lanes.of(_ => u8(0)), edges = passages.Edges.of(row)
-  for pair in standings.pinches {
+  for index, pair in standings.pinches {
+    invariant edges == edges_from(row, 2 * index)
+    invariant every k in 0..lanes.count { count[k] == passages_in(standings, row, k, 2 * index) }
+
     for half in 0..2 {
+      invariant edges == edges_from(row, 2 * index + half)
+      invariant every k in 0..lanes.count {
+        count[k] == passages_in(standings, row, k, 2 * index + half)
+      }
+
       pinches = pair[half]
       count = lanes.of(k => {
         count[k] +% edges.passages(pinches.beside[k], pinches.at_start[k], pinches.at_end[k])

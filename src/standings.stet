@@ -28,8 +28,8 @@ pub data Placement {
 
 // A step's tracks and passages add under 200 flaws, and at most 625 black squares, so these are as
 // good as no limit.
-const any_flaws = 254
-const any_blocks = 1000
+pub const any_flaws = 254
+pub const any_blocks = 1000
 
 // This has `Edges.passages`'s masks, for eight columns.
 pub data Pinches {

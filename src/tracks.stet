@@ -3,7 +3,7 @@
 import ./columns { Column, Columns, Square }
 import ./lanes { Lanes, Mask }
 import ./plan { Step }
-import ./request { Side, Symmetry }
+import ./request { Side, Symmetry, max_side }
 import ./rows { Row }
 import ./tally { Tally }
 
@@ -84,12 +84,30 @@ pub fn Table.new<n>(entries: [[u8; n]]) -> Table<n> {
 }
 
 pub inline fn Table.look_up<n>(self, states: Lanes<u8>) -> [Lanes<u8>; n] {
+  claim @blocks.size > 0 and @has_found(result, states, @blocks.size)
+
   var found = [states; n]
   first = @blocks[0]
-  for field in 0..n { found[field] = lanes.of(k => first[field][states[k] & 63]) }
+  for field in 0..n {
+    invariant every done in 0..field {
+      every k in 0..lanes.count { found[done][k] == first[done][states[k] & 63] }
+    }
+
+    found[field] = lanes.of(k => first[field][states[k] & 63])
+  }
+
   for number in 1..@blocks.size {
+    invariant @has_found(found, states, number)
+
     (block, high) = (@blocks[number], u8(number))
     for field in 0..n {
+      invariant every other in 0..n {
+        every k in 0..lanes.count {
+          found[other][k]
+            == @byte(other, states[k], if other < field { number + 1 } else { number })
+        }
+      }
+
       found[field] = lanes.of(k => {
         if states[k] >> 6 == high { block[field][states[k] & 63] } else { found[field][k] }
       })
@@ -97,6 +115,21 @@ pub inline fn Table.look_up<n>(self, states: Lanes<u8>) -> [Lanes<u8>; n] {
   }
 
   found
+}
+
+// A state that's past the first so many blocks is looked up in the first.
+spec fn Table.byte<n>(self, field: Int, state: u8, blocks: Int) -> u8 {
+  require 0 <= field < n, 0 < blocks <= @blocks.size
+
+  @blocks[if state >> 6 < blocks { state >> 6 } else { 0 }][field][state & 63]
+}
+
+spec fn Table.has_found<n>(self, found: [Lanes<u8>; n], states: Lanes<u8>, blocks: Int) -> Bool {
+  require 0 < blocks <= @blocks.size
+
+  every field in 0..n {
+    every k in 0..lanes.count { found[field][k] == @byte(field, states[k], blocks) }
+  }
 }
 
 // What a track will add, in each lane.
@@ -108,11 +141,37 @@ pub data Outlook {
 }
 
 // An impossible outlook has this many flaws.
-const ruled_out = 255
+pub const ruled_out = 255
+
+// A column can always be finished with no entries but the two that it has begun, and has room for
+// eight at most. The judge adds these up in bytes.
+pub const most_flaws = 2
+pub const most_words = (max_side + 1) / 3
+
+// A spare track has no columns.
+pub type ColumnCount = Int where 0 <= it <= 2
+
+pub fn is_small(flaws: u8, blocks: u8, fewest: u8, most: u8, columns: ColumnCount) -> Bool {
+  (flaws == ruled_out or flaws <= most_flaws * columns)
+    and blocks <= max_side * columns
+    and fewest <= most_words * columns
+    and most <= most_words * columns
+}
 
 // These have an outlook's four fields, for two kinds of squares each. Squares can only be unlike in
 // a pair that's mirrored by the step.
-pub type OutlookTable { alike: Table<8>, unlike: Table<8>? }
+pub type OutlookTable { columns: ColumnCount, alike: Table<8>, unlike: Table<8>? }
+  where has_small_entries(@alike, @columns)
+    and if @unlike is some(more) { has_small_entries(more, @columns) } else { true }
+
+fn has_small_entries(table: Table<8>, columns: ColumnCount) -> Bool {
+  every _, block in table.blocks {
+    every k in 0..lanes.count {
+      is_small(block[0][k], block[1][k], block[2][k], block[3][k], columns)
+        and is_small(block[4][k], block[5][k], block[6][k], block[7][k], columns)
+    }
+  }
+}
 
 const alike: [Squares; 2] = [0b00, 0b11]
 const unlike: [Squares; 2] = [0b01, 0b10]
@@ -120,6 +179,7 @@ const unlike: [Squares; 2] = [0b01, 0b10]
 pub fn OutlookTable.new(columns: Columns, step: Step, is_pair: Bool) -> OutlookTable {
   all = outlooks(columns, step, is_pair)
   OutlookTable {
+    columns: 1 + Int(is_pair),
     alike: table_of(all, alike),
     unlike: if is_pair and step.twin == :mirrored { table_of(all, unlike) } else { none },
   }
@@ -142,8 +202,16 @@ fn table_of(all: [[Tally; 4]], kinds: [Squares; 2]) -> Table<8> {
 
 // One track's outlooks, after each kind of squares.
 pub type Outlooks {
+  pub readonly columns: ColumnCount = 0,
   kinds: [Outlook; 4] = [Outlook {}; 4],
   pub readonly possible: [Mask; 4] = [0; 4],
+}
+  claim every outlook in @kinds { outlook.is_small(@columns) }
+
+pub spec fn Outlook.is_small(self, columns: ColumnCount) -> Bool {
+  every k in 0..lanes.count {
+    is_small(@flaws[k], @blocks[k], @fewest[k], @most[k], columns)
+  }
 }
 
 pub fn Outlooks.new() -> Outlooks { Outlooks {} }
@@ -151,6 +219,7 @@ pub fn Outlooks.new() -> Outlooks { Outlooks {} }
 pub inline fn Outlooks.after(self, squares: Squares) -> read Outlook { @kinds[squares] }
 
 pub inline fn Outlooks.look_up(edit self, table: OutlookTable, states: Lanes<u8>) {
+  @columns = max(@columns, table.columns)
   @fill(alike, table.alike.look_up(states))
   if table.unlike is some(more) {
     @fill(unlike, more.look_up(states))
@@ -160,6 +229,13 @@ pub inline fn Outlooks.look_up(edit self, table: OutlookTable, states: Lanes<u8>
 }
 
 inline fn Outlooks.fill(edit self, kinds: [Squares; 2], found: [Lanes<u8>; 8]) {
+  proved require every k in 0..lanes.count {
+    is_small(found[0][k], found[1][k], found[2][k], found[3][k], @columns)
+      and is_small(found[4][k], found[5][k], found[6][k], found[7][k], @columns)
+  }
+
+  claim @columns == old @columns
+
   for index in 0..2 {
     edit outlook = @kinds[kinds[index]]
     outlook.flaws = found[4 * index]

@@ -32,3 +32,25 @@ test "a table gives each lane the entry for its state" (picks: [u8; 64]) {
   found = Table.new(entries).look_up(states)
   for k in 0..lanes.count { expect [found[0][k], found[1][k]] == entries[states[k]] }
 }
+
+// An outlook doesn't depend on the grid's height, and has the most flaws if every entry is long.
+test "no column has more flaws or words than a table allows" {
+  set_time_limit(120s)
+  columns = Columns.new(max_side, each(2..=max_side), 2)
+  for gap in 1..=max_side {
+    for top in 0..=min(max_side - gap, 12) {
+      for bottom in 0..=min(max_side - gap - top, 12) {
+        for at_top in Square.all {
+          for at_bottom in Square.all {
+            if gap == 1 and at_top != :unchanged and at_bottom != :unchanged { continue }
+            outlook = columns.after(Column { top, gap, bottom }, at_top, at_bottom)
+            if not outlook.is_possible() { continue }
+            rank = tally.rank_of(outlook.cost)
+            expect rank.flaws <= most_flaws and rank.blocks <= max_side
+            expect outlook.fewest_words <= outlook.most_words <= most_words
+          }
+        }
+      }
+    }
+  }
+}
