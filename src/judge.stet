@@ -9,6 +9,7 @@ import ./floods
 import ./guide { Guide }
 import ./lanes { Lane, Lanes, Mask }
 import ./passages
+import ./pattern { Rank }
 import ./plan { Choice, Plan, Step }
 import ./request { max_side }
 import ./rows { Row }
@@ -320,8 +321,6 @@ pub fn Judge.cost(self, batch: Batch, standings: Standings, verdict: Verdict, la
   blocks = Int(batch.sheet.get_one(batch.fields.blocks, lane)) + sums.blocks[lane]
   lone_answers =
     Int(batch.sheet.get_one(batch.fields.lone_answers, lane)) + placement.lone_answers[lane]
-  flaws * tally.flaw_cost
-    + Int(standings.crowding[verdict.move & 3][lane]) * tally.crowding_cost
-    + blocks * tally.block_cost
-    + lone_answers * tally.lone_answer_cost
+  crowding = standings.crowding[verdict.move & 3][lane]
+  tally.cost_of(Rank { flaws, crowding, blocks }, lone_answers)
 }

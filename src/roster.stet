@@ -79,7 +79,12 @@ pub simd fn Roster.offer(
         u32(tickets.origins.size - 1)
       })
     } else {
+      // A parent that lost its high bits would stand for another grid.
       shift = tickets.move_bits & 31
+      if (Int(first_parent) + fertile.count_ones() - 1) << shift > u32.max_value() {
+        panic("a step has more parents than it was opened for")
+      }
+
       highs = lanes.of(k => parents[k] <<% shift)
       deal(verdicts, scores, edit places, edit slots, (lane, move) => highs[lane] | move)
     }

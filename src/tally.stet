@@ -25,6 +25,30 @@ pub inline fn rank_of(cost: Int) -> Rank {
 
 pub fn lone_answers_of(cost: Int) -> Int { cost & (block_cost - 1) }
 
+pub inline fn cost_of(rank: Rank, lone_answers: Int) -> Int {
+  require fits(rank, lone_answers)
+  claim rank_of(result) == rank and lone_answers_of(result) == lone_answers
+  claim result < impossible / 2
+
+  rank.flaws * flaw_cost
+    + rank.crowding * crowding_cost
+    + rank.blocks * block_cost
+    + lone_answers * lone_answer_cost
+}
+
+inline fn fits(rank: Rank, lone_answers: Int) -> Bool {
+  0 <= rank.flaws < 1 << 20
+    and 0 <= rank.crowding < flaw_cost / crowding_cost
+    and 0 <= rank.blocks < crowding_cost / block_cost
+    and 0 <= lone_answers < block_cost
+}
+
+// A pattern that ranks higher always costs less, whatever the tie-break says.
+pub proof fn costs_keep_order(a: Rank, a_lone: Int, b: Rank, b_lone: Int) {
+  require fits(a, a_lone), fits(b, b_lone)
+  claim if a < b { cost_of(a, a_lone) < cost_of(b, b_lone) }
+}
+
 pub data Tally { cost: Int, fewest_words: Int, most_words: Int }
 
 pub fn Tally.new(cost: Int = 0, fewest_words: Int = 0, most_words: Int = 0) -> Tally {
