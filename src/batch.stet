@@ -148,6 +148,7 @@ simd fn Batch.extend_runs(edit self, plan: Plan, row: Lanes<Row>, end: counters.
   var flaws = [u32(0); lanes.count]
   for index, field in @fields.counters {
     (word, shift) = (@sheet.get(field), Shift(4 * index))
+    if lanes.union(lanes.of(k => counters.full(word[k]))) != 0 { panic("a counter is full") }
     squares = lanes.of(k => (row[k] & present) >> shift)
     @sheet.set(field, lanes.of(k => counters.extended(word[k], squares[k], end)))
     twice = counters.spread(pairs >> shift)

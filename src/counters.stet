@@ -16,10 +16,15 @@ pub inline fn run(word: u32, track: Int, end: End) -> u32 {
   (word >> (8 * track + end)) & 15
 }
 
+// Sets the low bit of each counter that has reached 15, and would carry into its neighbor.
+pub inline fn full(word: u32) -> u32 {
+  pairs = word & (word >> 1)
+  pairs & (pairs >> 2) & 0x11_11_11_11
+}
+
 // At one end, a white square makes its track's run longer, and a black one ends it.
 pub inline fn extended(word: u32, squares: Row, end: End) -> u32 {
-  // A run of 15 would carry into its neighbor. No step leaves more than 12 rows at one end.
-  require word & (word >> 1) & (word >> 2) & (word >> 3) & 0x11_11_11_11 == 0
+  proved require full(word) == 0
   claim every track in 0..4 {
     run(result, track, 4 - end) == run(word, track, 4 - end)
       and run(result, track, end)

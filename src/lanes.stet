@@ -59,6 +59,20 @@ pub inline fn first(n: Int) -> Mask {
   u64.max_value() >> (count - n)
 }
 
+// Returns the bits that any lane has.
+pub inline fn union(values: Lanes<u32>) -> u32 {
+  claim every k in 0..count { values[k] & ~result == 0 }
+
+  var bits = u32(0)
+  for k in 0..count {
+    invariant every done in 0..k { values[done] & ~bits == 0 }
+
+    bits |= values[k]
+  }
+
+  bits
+}
+
 // Each lane gets the sum of its own value and those before it. The total has to fit.
 pub inline fn running_sums(values: Lanes<u32>) -> Lanes<u32> {
   var sums = values

@@ -134,14 +134,10 @@ pub inline fn Sheet.set(edit self, field: Field, values: Lanes<u32>) {
     }
   }
 
-  var used = u32(0)
-  for k in 0..lanes.count {
-    invariant every done in 0..k { values[done] & ~used == 0 }
-
-    used |= values[k]
+  if field.mask != u32.max_value() and lanes.union(values) & ~field.mask != 0 {
+    panic("a value doesn't fit in its field")
   }
 
-  if used & ~field.mask != 0 { panic("a value doesn't fit in its field") }
   word = @words[field.word]
   @words[field.word] = lanes.of(k => field.written(word[k], values[k]))
 }
