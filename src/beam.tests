@@ -26,11 +26,11 @@ fn request_of(width: Int, height: Int, symmetry: Symmetry, lengths: [Int]) -> Re
 fn expect_same_as_plain(request: Request, weights: Weights, room: Int, ticket_bits: Int = 32) {
   plan = Plan.new(request)
   var beam = Beam.new(plan, request.answers, ticket_bits)
-  unbounded = plain_beam.fill(request, weights, room, no_bound)
+  unbounded = plain_beam.fill(request, plan, weights, room, no_bound)
   expect beam.fill(plan, request.answers, weights, room, no_bound) == unbounded
 
   bound = unbounded.finished.get(unbounded.finished.size / 2)?.cost else (2 * tally.flaw_cost)
-  bounded = plain_beam.fill(request, weights, room, bound)
+  bounded = plain_beam.fill(request, plan, weights, room, bound)
   expect beam.fill(plan, request.answers, weights, room, bound) == bounded
 }
 
@@ -85,6 +85,35 @@ test "it's the same as the plain search on generated requests" (seed: u32) {
 
   weights = guide.vary_weights(edit rng, [0, 0, 3, 5000][rng.below(4)])[rng.below(4)]
   expect_same_as_plain(request, weights, [1, 8, 32, 100][rng.below(4)], [12, 32][rng.below(2)])
+}
+
+// With every legal row, the plain search would be far too slow here. The census counts them all
+// whatever the menu has, so the tries aren't compared.
+test "it's the same as the plain search on the largest grids, with a few patterns' rows" {
+  set_time_limit(120s)
+  (symmetry, shortest, eighths) = (each(Symmetry.all), each(2, 3), each(0, 2))
+  var rng = random.new(u64(10 * shortest + Int(symmetry)))
+  open = planting.open_request(25, 25, symmetry, shortest)
+  grids = [20, 60, 200].map(tries => planting.any_grid(edit rng, open, tries))
+  words = grids[1].entries().size
+  request = Request {
+    ..open,
+    answers: planting.any_answers(edit rng, grids[1], eighths),
+    words: WordRange { fewest: words - 10, most: words + 10 },
+  }
+
+  plan = Plan.of_rows(request, planting.rows_of(grids))
+  weights = guide.vary_weights(edit rng, 0)[2]
+  var beam = Beam.new(plan, request.answers), bound = no_bound
+  for _ in 0..2 {
+    plain = plain_beam.fill(request, plan, weights, 70, bound)
+    fast = beam.fill(plan, request.answers, weights, 70, bound)
+    expect fast == Pass { ..plain, tried: fast.tried }
+
+    // Dozens of answers can defeat so narrow a beam, but with none it gets to the last step.
+    if eighths == 0 and bound == no_bound { expect not plain.finished.is_empty() }
+    bound = plain.finished.last()?.cost else (40 * tally.flaw_cost)
+  }
 }
 
 fn plain_cost(drawing: Drawing, long: Int) -> Int {

@@ -48,6 +48,24 @@ test "theme answers are written in, and equal ones go in the order given" with s
   })
 }
 
+test "a search that isn't complete never says that it found the best" with scenarios {
+  with_tool(() => {
+    output = run_command("--size 13 --words 56-60 --effort 1").stdout
+    expect output.ends_with(" partial grids. A higher --effort may find better patterns.\n")
+  })
+}
+
+test "the largest count, effort, word range and long length change nothing else" with scenarios {
+  most = Int.max_value()
+  with_tool(() => {
+    modest = run_command("--size 6 --words 0-99 --long 7 --count 99 --effort 1 news")
+    expect modest.stdout.ends_with("No other pattern ranks higher.\n")
+    expect run_command(
+      "--size 6 --words 0-{1 << 56} --long {most} --count {most} --effort 1000000 news"
+    ) == modest
+  })
+}
+
 test "it says why an answer can't fit" with scenarios {
   (arguments, reason) = each(
     ("op", "OP has 2 letters, but the shortest word allowed has 3"),

@@ -24,8 +24,7 @@ type Partial {
 
 type Scored { score: Int, grid: Partial }
 
-pub fn fill(request: Request, weights: Weights, room: Int, bound: Int) -> Pass {
-  plan = Plan.new(request)
+pub fn fill(request: Request, plan: Plan, weights: Weights, room: Int, bound: Int) -> Pass {
   columns = Columns.new(plan.height, request.shortest, request.long)
   search = Search { request, plan, columns, bound }
   empty = Partial {

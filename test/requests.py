@@ -13,7 +13,7 @@ def runs(lines):
     return [(i, m.start(), m[0]) for i, line in enumerate(lines) for m in re.finditer("[^#]+", line)]
 
 
-def check_pattern(heading, picture, width, height, symmetry, shortest, words, answers):
+def check_pattern(heading, picture, listing, width, height, symmetry, shortest, words, answers):
     cells = [line.split() for line in picture.splitlines()]
     assert len(cells) == height and all(len(row) == 2 * width for row in cells)
     rows = ["".join(row[:width]) for row in cells]
@@ -42,6 +42,9 @@ def check_pattern(heading, picture, width, height, symmetry, shortest, words, an
                for x, label in enumerate(row[width:]) if label.isdigit()]
     assert numbers == [(start, i + 1) for i, start in enumerate(starts)]
 
+    assert listing.splitlines() == [f"  {starts.index((y, x)) + 1}-Across: {text} ({len(text)})"
+                                    for y, x, text in across if text.strip(".")]
+
     _, word_count, long_entries, passages, blocks = map(int, re.findall(r"\d+", heading))
     assert word_count == len(across + down) and words[0] <= word_count <= words[1]
     assert long_entries == sum(len(text) >= 8 and text not in answers for _, _, text in across + down)
@@ -56,8 +59,8 @@ def check_request(width, height, symmetry, shortest, words, lengths, effort=100)
                f"--shortest={shortest}", f"--words={words[0]}-{words[1]}", f"--effort={effort}", *answers]
     print(*command[1:], flush=True)
     output = subprocess.run(command, stdout=subprocess.PIPE, text=True, check=True).stdout
-    flaws = [check_pattern(heading, picture, width, height, symmetry, shortest, words, answers)
-             for heading, picture in re.findall(r"(Pattern .*)\n\n((?:.+\n)+)", output)]
+    flaws = [check_pattern(*parts, width, height, symmetry, shortest, words, answers)
+             for parts in re.findall(r"(Pattern .*)\n\n((?:.+\n)+)\n((?:.+\n)+)", output)]
     assert flaws and flaws == sorted(flaws)
     return flaws[0]
 
@@ -78,6 +81,9 @@ if __name__ == "__main__":
     # These word counts are so high that the first rounds find nothing.
     check_request(15, 18, "flip", 2, (119, 125), [2, 13, 6, 4])
     check_request(25, 16, "both", 3, (153, 153), [5, 11, 5, 11])
+
+    # This has an answer in every row, and so more letters than any other request can.
+    check_request(25, 25, "rotational", 3, (50, 50), [25] * 25)
 
     # This has the most legal rows and the most steps.
     check_request(25, 25, "free", 2, (190, 220), [25, 20, 15, 15])
