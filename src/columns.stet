@@ -58,11 +58,6 @@ pub fn Columns.new(height: Side, shortest: Int, long: Int) -> Columns {
   // Each outlook starts as one that's true of any column, and is tightened from the smallest gap
   // up.
   outlooks = List.filled((height + 1).pow(3), Tally(most_words: height + 1))
-  prove every column: Column {
-    if fits(column, height) { 0 <= position(column, height) < outlooks.size }
-  } by {
-    has_place(column, height)
-  }
 
   var columns = Columns { height, lengths: Lengths { shortest, long }, outlooks }
   for gap in 0..=height {
@@ -85,13 +80,6 @@ fn Columns.tighten(edit self, column: Column) {
   }
 
   prove is_bound(outlook, @lengths, column, :unchanged, :unchanged)
-  prove every other: Column {
-    if fits(other, @height) and position(other, @height) == position(column, @height) {
-      other == column
-    }
-  } by {
-    has_own_place(column, other, @height)
-  }
 
   @outlooks[@index(column)] = outlook
 }

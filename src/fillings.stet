@@ -65,6 +65,5 @@ pub proof fn read_last(lengths: Lengths, top: Int, squares: [Bool], bottom: Int)
 
   if squares.size > 1 {
     read_last(lengths, if squares[0] { top + 1 } else { 0 }, squares[1..], bottom)
-    prove squares[1..][..squares.size - 2] == rest[1..]
   }
 }

@@ -53,8 +53,6 @@ pub fn Grid.entries(self) -> List<Entry> {
       entries.has(entry) == (rules.is_entry(self, entry) and entry.y < y)
     }
 
-    invariant entries.size == range_list(0, y).sum(row => rules.words_in_row(self, row, @width))
-
     spec above = entries.size
     for x in 0..@width {
       invariant every entry: Entry {
@@ -101,6 +99,7 @@ pub fn Grid.entry_at(self, x: Int, y: Int, direction: Direction) -> Entry? {
     :down => {
       if @is_white(x, y - 1) { return none }
       while @is_white(x, y + length) {
+        // As above, the entry is white so far.
         invariant every row in y..y + length { rules.is_white(self, x, row) }
 
         length += 1
@@ -165,8 +164,6 @@ pub fn Grid.narrow_passages(self) -> Int {
 
   var count = 0
   for y in 0..@height() {
-    invariant count == range_list(0, y).sum(row => rules.passages_in_row(self, row, @width))
-
     spec above = count
     for x in 0..@width {
       invariant count == above + rules.passages_in_row(self, y, x)
@@ -214,7 +211,6 @@ fn mirror_image(row: u32, width: Int) -> u32 {
   var image = u32(0)
   for x in 0..width {
     invariant u64(image) >> x == 0
-    invariant every done in 0..x { (image >> done) & 1 == (row >> (width - 1 - done)) & 1 }
 
     image |= ((row >> (width - 1 - x)) & 1) << x
   }

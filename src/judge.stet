@@ -141,7 +141,6 @@ inline fn narrow_passages(standings: Standings, row: Row) -> Lanes<u8> {
   var count = lanes.of(_ => u8(0)), edges = passages.Edges.of(row)
   for index, pair in standings.pinches {
     invariant edges == edges_from(row, 2 * index)
-    invariant every k in 0..lanes.count { count[k] == passages_in(standings, row, k, 2 * index) }
 
     for half in 0..2 {
       invariant edges == edges_from(row, 2 * index + half)

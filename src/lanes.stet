@@ -64,11 +64,7 @@ pub inline fn union(values: Lanes<u32>) -> u32 {
   claim every k in 0..count { values[k] & ~result == 0 }
 
   var bits = u32(0)
-  for k in 0..count {
-    invariant every done in 0..k { values[done] & ~bits == 0 }
-
-    bits |= values[k]
-  }
+  for k in 0..count { bits |= values[k] }
 
   bits
 }

@@ -30,7 +30,6 @@ pub fn Leaders.merge(edit self, take newcomers: List<Finished>) {
   contenders.sort_by_int(grid => grid.cost)
   spec sorted = contenders
   for at, grid in take contenders {
-    invariant @grids.size <= @room and is_cheapest_first(@grids)
     invariant every kept in @grids {
       every later in sorted[at..] { kept.cost <= later.cost }
     }

@@ -39,9 +39,6 @@ pub fn Pattern.long_entries(self, long: Int) -> Int {
 
   var count = 0
   for y in 0..@grid.height() {
-    invariant count == range_list(0, y)
-      .sum(row => rules.long_entries_in_row(@grid, @slots, long, row, @grid.width))
-
     spec above = count
     for x in 0..@grid.width {
       invariant count == above + rules.long_entries_in_row(@grid, @slots, long, y, x)

@@ -208,7 +208,6 @@ fn list_steps(request: Request, columns: Columns) -> List<Step> {
   height = request.size.height
   var steps = List<Step>(), gap: Int = height
   while gap > 0 {
-    invariant 0 <= gap <= height
     invariant gap == 0 or request.symmetry is :mirror | :free or (height - gap) % 2 == 0
 
     twin: Twin = match request.symmetry {

@@ -99,10 +99,6 @@ pub fn legal_rows(width: Side, shortest: Side) -> List<Row> {
       } by {
         entry_removed(row, entry, start, length, shortest)
       }
-
-      prove every row: Row {
-        if shorter.has(row) { ends_sooner(row, n, shortest, length + 1) }
-      }
     }
 
     prefixes.push(longer)

@@ -88,17 +88,9 @@ pub inline fn Table.look_up<n>(self, states: Lanes<u8>) -> [Lanes<u8>; n] {
 
   var found = [states; n]
   first = @blocks[0]
-  for field in 0..n {
-    invariant every done in 0..field {
-      every k in 0..lanes.count { found[done][k] == first[done][states[k] & 63] }
-    }
-
-    found[field] = lanes.of(k => first[field][states[k] & 63])
-  }
+  for field in 0..n { found[field] = lanes.of(k => first[field][states[k] & 63]) }
 
   for number in 1..@blocks.size {
-    invariant @has_found(found, states, number)
-
     (block, high) = (@blocks[number], u8(number))
     for field in 0..n {
       invariant every other in 0..n {

@@ -22,24 +22,6 @@ pub proof fn no_short_entry(grid: Grid, shortest: Int) {
       grow_down(grid, x, y, y, y + 1)
     }
   }
-
-  if rules.is_fully_crossed(grid, shortest) {
-    prove every entry: Entry {
-      if is_entry(grid, entry) { entry.length >= shortest }
-    } by {
-      prove is_white(grid, entry.x, entry.y)
-      prove is_in_word(grid, entry.x, entry.y, entry.direction, shortest)
-      prove every other: Entry {
-        if is_entry(grid, other)
-            and other.direction == entry.direction
-            and covers(other, entry.x, entry.y) {
-          other == entry
-        }
-      } by {
-        only_one(grid, entry, other, entry.x, entry.y)
-      }
-    }
-  }
 }
 
 // Two entries that run the same way don't share a square.

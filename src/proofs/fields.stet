@@ -4,8 +4,6 @@ part of packed
 proof fn lies_above(below: u32, below_shift: Shift, mask: u32, shift: Shift) {
   claim if (u64(below) <<% below_shift) >> shift == 0 {
     (below <<% below_shift) & (mask <<% shift) == 0
-  } by {
-    cases shift
   }
 }
 

@@ -15,10 +15,6 @@ pub proof fn row_is_legal(request: Request, grid: Grid, y: Int) {
   require 0 <= y < grid.rows.size
   claim rows.is_legal(grid.rows[y], grid.width, request.shortest)
 
-  row = grid.rows[y]
-  no_stray_bits(row, grid.width)
-  prove rules.uses_row(grid, y)
-  prove every x in -1..33 { rows.is_white(row, x) == rules.is_white(grid, x, y) }
   prove every start in 0..32 {
     if rules.starts_across(grid, start, y) {
       every x in start..start + request.shortest { rules.is_white(grid, x, y) }
@@ -26,11 +22,6 @@ pub proof fn row_is_legal(request: Request, grid: Grid, y: Int) {
   } by {
     prove rules.is_in_word(grid, start, y, :across, request.shortest)
   }
-}
-
-proof fn no_stray_bits(row: Row, width: Int) {
-  require 0 <= width <= 32, u64(row) >> width == 0
-  claim rows.is_within(row, width) by bits
 }
 
 pub proof fn equals_its_image(row: Row, width: Side) {

@@ -5,18 +5,6 @@ spec fn position(column: Column, height: Int) -> Int {
   (column.gap * (height + 1) + column.top) * (height + 1) + column.bottom
 }
 
-proof fn has_place(column: Column, height: Side) {
-  require fits(column, height)
-  claim 0 <= position(column, height) < (height + 1) * (height + 1) * (height + 1) by {
-    cases height
-  }
-}
-
-proof fn has_own_place(a: Column, b: Column, height: Side) {
-  require fits(a, height), fits(b, height), position(a, height) == position(b, height)
-  claim a == b by { cases height }
-}
-
 spec fn size_of(square: Square) -> Int { Int(square != :unchanged) }
 
 // The square turns a run into one of the new length, and `finished` bounds what it leaves behind.
@@ -62,9 +50,6 @@ proof fn bottom_placed(
       }
     } by {
       fillings.read_last(lengths, outer.top, filling.squares, run)
-      holds_for(bound, lengths, inner, :unchanged, Filling {
-        squares: filling.squares[..inner.gap],
-      })
     }
   }
 }
@@ -84,29 +69,4 @@ proof fn top_placed(
 
   spec outer = Column { top: run, gap: inner.gap + size_of(square), bottom: inner.bottom }
   claim is_bound(bound.plus(finished), lengths, outer, square, at_bottom)
-
-  if square != :unchanged {
-    prove every filling: Filling {
-      if filling.squares.size == outer.gap and has_ends(filling.squares, square, at_bottom) {
-        fillings.is_bound(
-          bound.plus(finished),
-          fillings.read(lengths, run, filling.squares, outer.bottom),
-        )
-      }
-    } by {
-      holds_for(bound, lengths, inner, at_bottom, Filling { squares: filling.squares[1..] })
-    }
-  }
-}
-
-proof fn holds_for(
-  bound: Tally,
-  lengths: Lengths,
-  column: Column,
-  at_bottom: Square,
-  filling: Filling,
-) {
-  require is_bound(bound, lengths, column, :unchanged, at_bottom)
-  require filling.squares.size == column.gap, has_ends(filling.squares, :unchanged, at_bottom)
-  claim fillings.is_bound(bound, fillings.read(lengths, column.top, filling.squares, column.bottom))
 }

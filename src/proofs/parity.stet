@@ -12,14 +12,6 @@ pub proof fn has_even_words(grid: Grid, symmetry: Symmetry) {
   require grid.width % 2 == grid.rows.size % 2, grid.width > 0
   claim rules.word_count(grid) % 2 == 0
 
-  prove every y in 0..grid.rows.size {
-    every x in 0..grid.width {
-      is_white(grid, x, y) == is_white(grid, x, grid.rows.size - 1 - y) or symmetry == :rotational
-    }
-  }
-
-  prove rules.is_symmetric(grid, :rotational)
-
   words_and_links(grid, grid.rows.size)
   has_even_links(grid, 1, 0)
   has_even_links(grid, 0, 1)
@@ -89,10 +81,7 @@ proof fn sum_backward(f: fn(Int) -> Int, g: fn(Int) -> Int, from: Int, to: Int, 
   decreases to - from
   claim range_list(from, to).sum(f) == range_list(pivot - to, pivot - from).sum(g)
 
-  if from < to {
-    sum_backward(f, g, from, to - 1, pivot)
-    range_list_join(pivot - to, pivot - to + 1, pivot - from)
-  }
+  if from < to { sum_backward(f, g, from, to - 1, pivot) }
 }
 
 // All but a middle term come in pairs.
@@ -105,8 +94,5 @@ proof fn sum_of_palindrome(f: fn(Int) -> Int, from: Int, to: Int) {
 
   claim (range_list(from, to).sum(f) - middle) % 2 == 0
 
-  if to - from >= 2 {
-    sum_of_palindrome(f, from + 1, to - 1)
-    range_list_join(from, from + 1, to - 1)
-  }
+  if to - from >= 2 { sum_of_palindrome(f, from + 1, to - 1) }
 }

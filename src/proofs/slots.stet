@@ -11,14 +11,6 @@ pub proof fn lengths(request: Request, grid: Grid, slot: Entry) {
   claim if request.symmetry is :mirror | :both {
     2 * slot.x + slot.length == grid.width or 2 * slot.length < grid.width
   }
-
-  crossings.no_short_entry(grid, request.shortest)
-  end = slot.x + slot.length
-  prove is_white(grid, slot.x, slot.y) and is_white(grid, end - 1, slot.y)
-  if request.symmetry is :mirror | :both {
-    prove not is_white(grid, grid.width - slot.x, slot.y)
-    prove not is_white(grid, grid.width - 1 - end, slot.y)
-  }
 }
 
 // Each square is in one slot at most, so the slots have no more squares than the grid.
@@ -44,8 +36,6 @@ pub proof fn fit_in_area(grid: Grid, answers: [Answer], slots: [Entry]) {
   prove every square in squares { 0 <= users(grid, slots, square) <= 1 } by {
     has_one_user(grid, slots, square)
   }
-
-  sum_bounds(squares, square => users(grid, slots, square), 0, 1)
 }
 
 proof fn same_total(answers: [Answer], slots: [Entry]) {
@@ -71,8 +61,6 @@ proof fn has_own_squares(grid: Grid, slot: Entry) {
   spec area = grid.width * grid.rows.size
   claim range_list(0, area).sum(square => share(grid, slot, square)) == slot.length
 
-  prove is_white(grid, slot.x, slot.y) and is_white(grid, slot.x + slot.length - 1, slot.y)
-  prove 0 <= first_square(grid, slot) <= area - slot.length by { cases grid.width }
   squares_before(grid, slot, area)
 }
 
@@ -104,12 +92,4 @@ proof fn are_apart(grid: Grid, a: Entry, b: Entry, square: Int) {
     b.direction == :across,
     a != b
   claim share(grid, a, square) + share(grid, b, square) <= 1
-
-  prove is_white(grid, a.x, a.y) and is_white(grid, a.x + a.length - 1, a.y)
-  prove is_white(grid, b.x, b.y) and is_white(grid, b.x + b.length - 1, b.y)
-
-  if share(grid, a, square) + share(grid, b, square) == 2 {
-    prove a.y == b.y by { cases grid.width }
-    crossings.only_one(grid, a, b, square - a.y * grid.width, a.y)
-  }
 }
