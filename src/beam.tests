@@ -220,13 +220,20 @@ fn expect_never_dropped(request: Request, planted: Grid, others: [Row], weights:
   }
 
   expect follow(exact, request.answers, moves, weights, no_bound) == cost
-  expect follow(exact, request.answers, moves, weights, (cost else 0) + 1) == cost
+
+  // It only just wins on the tie-break, the black squares, the crowding or the flaws.
+  for unit in [1, tally.block_cost, tally.crowding_cost, tally.flaw_cost] {
+    expect follow(exact, request.answers, moves, weights, ((cost else 0) + 1).round_up(unit))
+      == cost
+  }
+
   expect follow(exact, request.answers, moves, weights, cost else 0) is none
 }
 
 fn expect_planted_grid_kept(edit rng: random.Rng, open: Request) {
   area = open.size.width * open.size.height
-  grid = planting.any_grid(edit rng, open, [area / 60, area / 10, area][rng.below(3)])
+  tries = [area / 60, area / 10, area][rng.below(3)]
+  grid = planting.any_grid(edit rng, open, tries, is_wordy: rng.below(2) == 0)
   request = Request {
     ..open,
     answers: planting.any_answers(edit rng, grid, [0, 1, 4, 8][rng.below(4)]),
@@ -276,4 +283,12 @@ test "nor one that takes the counts to their extremes" {
   }
 
   expect_never_dropped(request, grid, [], guide.vary_weights(edit rng, each(0, 100_000))[2])
+}
+
+test "nor one with hundreds of flaws" {
+  var rng = random.new(0)
+  request = Request { ..planting.open_request(25, 25, each(Symmetry.all), 2), long: 2 }
+  grid = planting.any_grid(edit rng, request, 2000, is_wordy: true)
+  expect grid.entries().size + grid.narrow_passages() > 350
+  expect_never_dropped(request, grid, [], guide.vary_weights(edit rng, 0)[0])
 }

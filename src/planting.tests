@@ -6,13 +6,20 @@ import ./grid { Grid }
 import ./request { Answer, GridSize, Request, Symmetry, WordRange }
 import ./rows { Row }
 
-// Starts from an all-white grid, and keeps each try at more black squares that leaves it legal.
-pub fn any_grid(edit rng: random.Rng, request: Request, tries: Int) -> Grid {
+// Starts from an all-white grid, and keeps each try at more black squares that leaves it legal. A
+// try that cuts an entry too short blackens the rest of it, unless the grid is to have many words.
+pub fn any_grid(
+  edit rng: random.Rng,
+  request: Request,
+  tries: Int,
+  is_wordy: Bool = false,
+) -> Grid {
   (width, height) = (request.size.width, request.size.height)
   var grid = Grid { width, rows: List.filled(height, rows.all_white(width)) }
   for _ in 0..tries {
     var darker = copy grid.rows
     blacken(edit darker, request, rng.below(width), rng.below(height))
+    if is_wordy and short_square(darker, request.shortest) is not none { continue }
     while short_square(darker, request.shortest) is some((x, y)) {
       blacken(edit darker, request, x, y)
     }

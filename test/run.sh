@@ -16,3 +16,7 @@ if command -v taskset > /dev/null && taskset -c 0 true; then
   taskset -c 0 "$PROGRAM" --words 72-78 --effort 50 'front page' 'masthead' 'deadline' 'headlines' > one
   cmp one many
 fi
+
+# Even the widest beam has no room for all of these, so the search mustn't pass for complete.
+"$PROGRAM" --words 72-78 --effort 5000 letterpress 'breaking news' 'front-page ads' 'copy editors' > wide
+grep -qF 'A higher --effort may find better patterns.' wide
