@@ -13,7 +13,7 @@ import ./pattern { Rank }
 import ./plan { Choice, Plan, Step }
 import ./request { max_side }
 import ./rows { Row }
-import ./standings { Standings, any_blocks, any_flaws }
+import ./standings { Standings, any_blocks, any_flaws, any_words }
 import ./tally
 import ./tracks { Outlook, Outlooks }
 

@@ -26,10 +26,11 @@ pub data Placement {
   block_room: Lanes<i16> = [0; lanes.count],
 }
 
-// A step's tracks and passages add under 200 flaws, and at most 625 black squares, so these are as
-// good as no limit.
+// A step and its tracks never add this many (see `judge.sums_of`), so these are as good as no
+// limit.
 pub const any_flaws = 254
 pub const any_blocks = 1000
+pub const any_words = 255
 
 // This has `Edges.passages`'s masks, for eight columns.
 pub data Pinches {
@@ -54,7 +55,7 @@ pub data Standings {
   words: Lanes<F32> = [0.0; lanes.count],
 
   // For the word count to be in range, the fewest that the step and the tracks add has to be less
-  // than the first, and the most that they add has to be at least the second. Neither reaches 255.
+  // than the first, and the most that they add has to be at least the second.
   word_room: Lanes<u8> = [0; lanes.count],
   words_needed: Lanes<u8> = [0; lanes.count],
 
@@ -125,8 +126,8 @@ simd fn Standings.count_words(edit self, plan: Plan, step: Step, batch: Batch) {
   room = small(plan.words.most + 1 - fewest_later)
   needed = small(plan.words.fewest - most_later)
   @words = lanes.of(k => F32(words[k]))
-  @word_room = lanes.of(k => u8((room - words[k]).clamp(0, 255)))
-  @words_needed = lanes.of(k => u8((needed - words[k]).clamp(0, 255)))
+  @word_room = lanes.of(k => u8((room - words[k]).clamp(0, any_words)))
+  @words_needed = lanes.of(k => u8((needed - words[k]).clamp(0, any_words)))
 }
 
 // A grid's counts are under 2^11, so a limit that's beyond 2^14 either way is the same as that.

@@ -16,8 +16,8 @@ spec fn Sums.agrees(self, k: Lane, exact: Totals) -> Bool {
 spec fn is_below_limits(exact: Totals) -> Bool {
   exact.flaws + 2 * 15 + 1 < any_flaws
     and exact.blocks < any_blocks
-    and exact.fewest < 255
-    and exact.most < 255
+    and exact.fewest < any_words
+    and exact.most < any_words
 }
 
 // A row of 32 squares has at most 16 entries and 64 passages, and a step fills two rows.
