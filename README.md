@@ -67,31 +67,66 @@ those for a large grid with very many words, which can take about 3 seconds and 
 requests, which takes about 2 seconds.
 
 ## What's proved and what's tested
-**Proved,** for every input:
-- Mirroring a row puts each square in the opposite column.
-- Within one row, a flood reaches exactly the squares that are joined to a seed. Sweeping it over the
-  whole grid is only tested.
-- One addition finds exactly the runs of a row, short of its 32nd bit, that hold no seed. Using that
-  to tell whether a corner is sealed off is only tested.
-- In a word that packs the counters of four columns, all below 15, a white square adds one to its
-  column's counter and a black one resets it, and no other counter changes. Reading all four at once
-  gives the same as reading each, both for the runs that are long enough to count when they end, and
-  for a column's number in a table. That the counters stay below 15, that they're given the right
-  squares, and what the tables hold, are only tested.
-- The check below can't be skipped when a pattern is made. That it's the right check is only tested.
+The rules are numbered as in NOTES.md, and src/rules.stet states them in terms of squares. A proof
+covers every input, but not a run that panics.
 
-**Checked on every run.** Before it's printed, each pattern is read a square at a time, by code that's
-separate from the search. The program stops if the pattern has an entry that's too short, white
-squares that don't connect, a theme answer without its own slot of the right length, the wrong
-symmetry or size, a word count outside the range, or a rank other than the one it was sorted by. The
-printed counts come from that same reading.
+### The patterns that are printed (rules 1 to 6)
+**Checked on every run,** by code that's separate from the search. The program stops if a pattern
+breaks any of rules 1 to 5, has the wrong size or an all-black row or column, or has a rank other
+than the one that it was sorted by. That the search never makes such a pattern is only tested.
 
-**Only tested:**
-- That a complete search misses nothing, and so that "no pattern fits" and "no other pattern ranks
-  higher" are true. It's compared with brute force on small grids of every symmetry, and with the
-  known numbers of rotational grids up to 8 by 8.
-- That the fast beam finds the same grids in the same order, and counts the same tries, as a plain one
-  that takes a grid and a row at a time (src/plain_beam.tests). They're compared on real and generated
-  requests.
-- That the order, the clue numbers and the drawing are right, and that an incomplete search finds
-  good patterns. test/requests.py checks the built program's output on grids up to 25 by 25.
+**Proved:**
+- The check accepts a pattern if it keeps those rules, and only then. Its entries, its connection
+  test and its reflections are right.
+- The patterns that are handed over to be printed have all passed it, and none comes after one with
+  more long entries and narrow passages.
+- A pattern's heading has its true numbers of words, long entries and narrow passages.
+- The clue numbers go to just the squares that start an entry, from 1 in reading order.
+
+**Only tested:** reading the command line, the order of ties, the count of black squares, and
+laying all of this out as text, in the order given. test/requests.py checks the built program's
+output on grids up to 25 by 25.
+
+### That there's no pattern, or no better one (rule 7)
+**Proved:**
+- When a request is refused without a search, no pattern meets it. Those refusals are for an answer
+  with no slot, for too many letters, and for an odd word count.
+- The list of rows has all the legal ones and no others. Each step's menu has the row that any
+  pattern would have there.
+- A column's bounds hold for every legal way to finish it: they never call it impossible, overstate
+  its cost, or miss its word count. Choosing the bounds for a grid's columns is only tested.
+- When rounds are merged, a grid is only left out for a reflection that costs no more, or for a full
+  list of grids that cost no more. Telling what's a reflection is only tested.
+- A pattern that ranks higher always costs less.
+- Mirroring a row, flooding one row from its seeds, and finding the runs that hold no seed (short of
+  the 32nd bit) are exact. Using those to tell whether a partial grid is connected is only tested.
+
+**Only tested: that a complete search misses nothing.** So "no pattern fits" and "no other pattern
+ranks higher" aren't proved. These check them:
+- Brute force on small grids of every symmetry, and the known numbers of rotational grids up to 8
+  by 8.
+- A second search at 15 by 15, which shares no code with the program (test/complete.stet). It covers
+  four requests whose best patterns are flawless, with `rotational` or `both` symmetry.
+- Patterns up to 25 by 25 that are made without a search, and then followed through the beam
+  (src/beam.tests). No step may drop one, even if it only just beats the bound.
+- A plain beam that takes a grid and a row at a time (src/plain_beam.tests). The fast one has to
+  find the same grids in the same order, and count the same tries.
+
+That an incomplete search finds good patterns is only tested too.
+
+### Narrow numbers
+**Checked on every run.** The program stops if a packed field, a column's counter, a ticket's parent
+or a part of a cost would overflow, or if a table of bounds has an entry too large to add up in
+bytes. It also stops if any sum overflows, apart from those below. That none of this ever happens is
+only tested, on grids up to 25 by 25 with two-letter words and every across entry a theme answer.
+
+**Proved,** given those checks:
+- Fields are laid out apart, each wide enough for the largest value that's asked for. Writing one
+  changes no other. Saving and loading whole records is only tested.
+- In a word that packs four columns' counters, a white square adds one to its column's and a black
+  one resets it, and no other changes. Reading all four at once gives the same as reading each. That
+  they're given the right squares is only tested.
+- The judge's sums never wrap, and never reach the caps on the limits that they're compared with.
+
+**Only tested:** the sieve's budgets, which saturate and round, the four-bit counts in a family of
+rows, and the census's sums, which wrap unchecked but only count tries.
