@@ -16,3 +16,7 @@ test "an answer keeps only its letters and digits, in capitals" {
   expect Answer.read(each("café", "cafe\u{301}"))?.text() == "CAFÉ"
   expect Answer.read(each("", "?!", "red\u{1b}[31m")) is none
 }
+
+test "an answer with a symbol is refused, since it would be another answer without it" {
+  expect Answer.read(each("C++ code", "$100 bill", "I ♥ NY", "pizza🍕", "Ⓐ-list")) is none
+}
