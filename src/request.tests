@@ -20,3 +20,15 @@ test "an answer keeps only its letters and digits, in capitals" {
 test "an answer with a symbol is refused, since it would be another answer without it" {
   expect Answer.read(each("C++ code", "$100 bill", "I ♥ NY", "pizza🍕", "Ⓐ-list")) is none
 }
+
+test "a character is dropped just if it's a space or punctuation" {
+  set_time_limit(120s)
+  ranges = unicode.category_ranges("P") else panic("P is a category")
+  punctuation = ranges.chunks(2).map(range => (range[0], range[1]))
+  for code in u32(0)..0x11_00_00 {
+    c = Char.of(code) else continue
+    is_dropped = Answer.read("1{c}2")?.text() == "12"
+    is_punctuation = punctuation.any(((first, last)) => first <= code <= last)
+    expect (c, is_dropped) == (c, c.is_space() or is_punctuation)
+  }
+}
