@@ -77,7 +77,7 @@ pub Answer is FromText {
     for c in unicode.nfc(text).chars {
       if unicode.is_letter(c) or unicode.is_digit(c) {
         letters.push(unicode.upper_char(c))
-      } else if not c.is_space() and not unicode.is_punctuation_or_symbol(c) {
+      } else if not c.is_space() and not is_punctuation(c) {
         return none
       }
     }
@@ -85,6 +85,9 @@ pub Answer is FromText {
     if letters.is_empty() { none } else { Answer { letters } }
   }
 }
+
+// A symbol such as $ or + isn't punctuation. It stands for a word, which only the editor can spell.
+fn is_punctuation(c: Char) -> Bool { unicode.category(c).label.starts_with("P") }
 
 // Reads two numbers with a separator between them, or one number that stands for both.
 fn read_pair(text: Str, separator: Ascii) -> (Int, Int)? {
