@@ -32,3 +32,8 @@ test "a character is dropped just if it's a space or punctuation" {
     expect (c, is_dropped) == (c, c.is_space() or is_punctuation)
   }
 }
+
+test "a letter whose capital is two letters takes two squares" {
+  (typed, printed) = each(("Straße", "STRASSE"), ("\u{fb01}ne print", "FINEPRINT"))
+  expect Answer.read(typed)?.text() == printed
+}
