@@ -75,8 +75,8 @@ pub Answer is FromText {
   fn read(text: Str) -> Answer? {
     var letters = List<Char>()
     for c in unicode.nfc(text).chars {
-      if unicode.is_letter(c) or unicode.is_digit(c) {
-        letters.push(unicode.upper_char(c))
+      if is_letter_or_digit(c) {
+        letters.extend(capitals_of(c))
       } else if not c.is_space() and not is_punctuation(c) {
         return none
       }
@@ -85,6 +85,13 @@ pub Answer is FromText {
     if letters.is_empty() { none } else { Answer { letters } }
   }
 }
+
+// A ligature or a sharp s has several. An accent that can't be joined to a capital is left off.
+fn capitals_of(c: Char) -> List<Char> {
+  unicode.nfc(unicode.upper("{c}")).char_list().filter(is_letter_or_digit)
+}
+
+fn is_letter_or_digit(c: Char) -> Bool { unicode.is_letter(c) or unicode.is_digit(c) }
 
 // A symbol such as $ or + isn't punctuation. It stands for a word, which only the editor can spell.
 fn is_punctuation(c: Char) -> Bool { unicode.category(c).label.starts_with("P") }

@@ -14,6 +14,7 @@ test "an answer keeps only its letters and digits, in capitals" {
   expect Answer.read("Rock 'n' roll!")?.text() == "ROCKNROLL"
   expect Answer.read("R2-D2")?.length() == 4
   expect Answer.read(each("café", "cafe\u{301}"))?.text() == "CAFÉ"
+  expect Answer.read("πρωτεΐνη")?.text() == "ΠΡΩΤΕΪΝΗ"
   expect Answer.read(each("", "?!", "red\u{1b}[31m")) is none
 }
 
