@@ -48,6 +48,16 @@ test "theme answers are written in, and equal ones go in the order given" with s
   })
 }
 
+test "a wide letter takes no more room than any other square" with scenarios {
+  with_tool(() => {
+    expect run_command("--size 3x5 --words 8 --count 1 東京都").stdout.lines()[3..6] == [
+      "  . . .    4 . .",
+      " 東京都    5 . .",
+      "  . . .    6 . .",
+    ]
+  })
+}
+
 test "a search that isn't complete never says that it found the best" with scenarios {
   with_tool(() => {
     output = run_command("--size 13 --words 56-60 --effort 1").stdout
