@@ -1,4 +1,5 @@
 // What the editor sees.
+import unicode
 import ./grid { Grid }
 import ./misfits { Misfit }
 import ./pattern { Pattern }
@@ -88,7 +89,8 @@ fn drawing(request: Request, pattern: Pattern) -> Text {
     for x in 0..grid.width {
       symbol = if grid.is_white(x, y) { "." } else { "#" }
       label = if numbers.get((x, y)) is some(number) { "{number}" } else { symbol }
-      left.add(if letters.get((x, y)) is some(letter) { " {letter}" } else { " {symbol}" })
+      shown = if letters.get((x, y)) is some(letter) { "{letter}" } else { symbol }
+      left.add(unicode.pad_start(shown, 2))
       right.add(" {label.pad_start(digits, if grid.is_white(x, y) { ' ' } else { '#' })}")
     }
 
