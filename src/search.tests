@@ -106,6 +106,22 @@ test "equal answers go opposite each other, where that costs nothing" {
   }
 }
 
+test "they do even if one row has a slot for each of them" {
+  cases: List<(Int, Int, Int, List<Int>)> = [(15, 70, 78, [4, 4, 3]), (13, 51, 59, [3, 3, 12, 12])]
+  (side, fewest, most, lengths) = each(cases)
+  request = Request {
+    size: GridSize { width: side, height: side },
+    symmetry: :rotational,
+    shortest: 3,
+    words: WordRange { fewest, most },
+    answers: answers_of(lengths),
+  }
+
+  slots = run(request, 3, 100_000_000).patterns[0].slots
+  first = slots[0]
+  expect slots[1] == Entry { ..first, x: side - first.x - first.length, y: side - 1 - first.y }
+}
+
 test "a search that runs out of effort says so" {
   request = Request {
     size: GridSize { width: 11, height: 11 },
