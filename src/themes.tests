@@ -1,0 +1,77 @@
+import random
+import ./grid { Grid }
+import ./pattern { Pattern }
+import ./planting
+import ./request { Request, Symmetry }
+
+// Returns the slot that has this one's squares once the symmetry has swapped top and bottom.
+fn image_of(request: Request, slot: Entry) -> Entry {
+  (right, bottom) = (request.size.width - 1, request.size.height - 1)
+  last = slot.x + slot.length - 1
+  x = if request.symmetry == :rotational { right - last } else { slot.x }
+  Entry { ..slot, x, y: bottom - slot.y }
+}
+
+fn paired_answers(request: Request, taken: [Entry]) -> Int {
+  taken.count(slot => taken.any(other => other != slot and other == image_of(request, slot)))
+}
+
+// Returns the pattern for each way to give the answers their slots.
+fn every_placement(request: Request, grid: Grid) -> List<Pattern> {
+  across = grid.entries().filter(entry => entry.direction == :across)
+  var ways: List<List<Entry>> = [[]]
+  for answer in request.answers {
+    fitting = across.filter(slot => slot.length == answer.length())
+    ways = ways.flat_map(way => {
+      // Answers of one length are only tried in reading order.
+      after = fitting.find_last_where(slot => way.has(slot)) else -1
+      fitting[after + 1..].map(slot => way + [slot])
+    })
+  }
+
+  ways.map(way => Pattern.checked(request, grid, way))
+}
+
+// Chooses rows in any order until they hold all the answers, and returns those that got one.
+fn any_theme_rows(edit rng: random.Rng, plan: Plan, answers: [Answer], grid: Grid) -> ThemeRows {
+  var order = List.filled_by(plan.height, y => y), chosen = u32(0)
+  rng.shuffle(edit order)
+  for y in order {
+    chosen |= u32(1) << y
+    var unplaced = Unplaced.of(answers), used = u32(0)
+    for step in plan.steps {
+      unplaced.place(plan, step, grid.rows[step.y], chosen, slot => { used |= u32(1) << slot.y })
+    }
+
+    if unplaced.squares == 0 { return used }
+  }
+
+  panic("the grid doesn't hold the answers")
+}
+
+test "of the placements that rank best, the one that's used has the most pairs" (seed: u32) {
+  set_time_limit(120s)
+  var rng = random.new(seed)
+  symmetry = [Symmetry.rotational, Symmetry.flip, Symmetry.both][rng.below(3)]
+  open = planting.open_request(rng.between(5, 11), rng.between(3, 9), symmetry, rng.between(2, 3))
+  grid = planting.any_grid(edit rng, open, 40, is_wordy: true)
+  var answers = planting.any_answers(edit rng, grid, 8)
+  rng.shuffle(edit answers)
+  answers.truncate(rng.between(2, 6))
+  request = Request { ..open, answers }
+  plan = Plan.of_rows(request, planting.rows_of([grid]))
+  placements = every_placement(request, grid)
+  best = placements.min_by(
+    pattern => (pattern.rank(request.long), -paired_answers(request, pattern.slots))
+  ) else panic("the answers were taken from the grid")
+
+  for _ in 0..20 {
+    theme_rows = any_theme_rows(edit rng, plan, answers, grid)
+    pattern = Pattern.checked(request, grid, slots(plan, answers, grid.rows, theme_rows))
+    rank = pattern.rank(request.long)
+    expect rank.crowding == crowding(theme_rows, plan.height)
+    if rank == best.rank(request.long) {
+      expect paired_answers(request, pattern.slots) == paired_answers(request, best.slots)
+    }
+  }
+}
