@@ -33,6 +33,8 @@ SPEC.md leaves these open. Each says what the program does today.
   the bottom two, and once if it's directly below another. So answers may be stacked, or at the edge,
   if that saves a long entry or a narrow passage.
 - If all else is equal, answers of one length go opposite each other, in a symmetry that pairs up rows.
+  With more than six answers, or if the search missed a less crowded placement in the same grid, a
+  pair may be missed.
 - The same request always prints the same patterns, on any number of cores.
 - The search always runs one round, however low `--effort` is. On the largest grids that's about 200
   million partial grids.

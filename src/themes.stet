@@ -1,6 +1,7 @@
 // Gives theme answers their slots. The search only chooses which rows hold them, and such a row
 // then takes every answer that it has a slot for.
 import ./grid { Entry }
+import ./pairing
 import ./pattern { theme_margin }
 import ./plan { Plan, Step }
 import ./request { Answer, max_side }
@@ -62,12 +63,12 @@ pub inline fn crowding(theme_rows: ThemeRows, height: Int) -> Int {
 
 // Returns each answer's slot in a finished grid. Those of one length go in reading order.
 pub fn slots(plan: Plan, answers: [Answer], grid: [Row], theme_rows: ThemeRows) -> List<Entry> {
-  var unplaced = Unplaced.of(answers), free = List<Entry>()
+  var unplaced = Unplaced.of(answers), placed = List<Entry>()
   for step in plan.steps {
-    unplaced.place(plan, step, grid[step.y], theme_rows, slot => free.push(slot))
+    unplaced.place(plan, step, grid[step.y], theme_rows, slot => placed.push(slot))
   }
 
-  free.sort_by(slot => (slot.y, slot.x))
+  var free = pairing.improved(plan, grid, placed).sorted_by(slot => (slot.y, slot.x))
   answers.map(answer => {
     index = free.find_where(slot => slot.length == answer.length())
     free.remove(index else panic("the search left an answer without a slot"))

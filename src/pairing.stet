@@ -1,0 +1,95 @@
+// Puts theme answers of one length opposite each other, in a finished grid. The search can't be
+// left to do that, since a theme row takes every answer that it can, and a full beam keeps any
+// placement.
+import ./grid { Entry }
+import ./plan { Plan }
+import ./rows { Row }
+import ./themes { ThemeRows }
+
+// Every set of theme rows is tried. For this many answers there are 250,000 at most, and each
+// further answer would multiply that by about three.
+const most_answers = 6
+
+// Returns slots of the same lengths, with as many pairs as it finds. The crowding stays the same,
+// since the grid has been ranked by it.
+pub fn improved(plan: Plan, grid: [Row], given: [Entry]) -> List<Entry> {
+  var best = copy given
+  if plan.steps[0].twin == :no_twin or given.size > most_answers { return best }
+
+  lengths = given.map(slot => slot.length)
+  usable = slots_with(grid, lengths)
+  ideal = fill(plan, usable, lengths) else panic("the given slots are among the grid's")
+  most_paired = paired_count(plan, ideal)
+  if paired_count(plan, best) == most_paired { return best }
+
+  crowding = themes.crowding(rows_of(given), plan.height)
+  for theme_rows in row_sets(plan, rows_of(usable), given.size, crowding) {
+    open = usable.filter(slot => (theme_rows >> slot.y) & 1 == 1)
+    filled = fill(plan, open, lengths) else continue
+    if themes.crowding(rows_of(filled), plan.height) != crowding { continue }
+    if paired_count(plan, filled) > paired_count(plan, best) { best = filled }
+    if paired_count(plan, best) == most_paired { break }
+  }
+
+  best
+}
+
+fn slots_with(grid: [Row], lengths: [Int]) -> List<Entry> {
+  var found = List<Entry>()
+  for y, row in grid {
+    rows.each_entry(row, (x, length) => {
+      if lengths.has(length) { found.push(Entry { x, y, direction: :across, length }) }
+    })
+  }
+
+  found
+}
+
+// Lists the ways to choose among these rows that keep within both limits.
+fn row_sets(plan: Plan, among: ThemeRows, most_rows: Int, most_crowding: Int) -> List<ThemeRows> {
+  var sets: List<ThemeRows> = [0]
+  rows.each_bit(among, y => {
+    larger = sets.map(set => set | (u32(1) << y))
+    sets += larger.filter(set => {
+      set.count_ones() <= most_rows and themes.crowding(set, plan.height) <= most_crowding
+    })
+  })
+
+  sets
+}
+
+// Takes a slot for each length. Those that have a twin go first, each along with its twin.
+fn fill(plan: Plan, open: [Entry], lengths: [Int]) -> List<Entry>? {
+  var free = open.sorted_by(slot => {
+    twin = opposite(plan, slot)
+    (not is_paired(plan, open, slot), min((slot.y, slot.x), (twin.y, twin.x)))
+  })
+
+  var filled = List<Entry>()
+  for length in lengths {
+    index = try free.find_where(slot => slot.length == length)
+    filled.push(free.remove(index))
+  }
+
+  filled
+}
+
+fn paired_count(plan: Plan, slots: [Entry]) -> Int {
+  slots.count(slot => is_paired(plan, slots, slot))
+}
+
+fn is_paired(plan: Plan, slots: [Entry], slot: Entry) -> Bool {
+  twin = opposite(plan, slot)
+  twin != slot and slots.has(twin)
+}
+
+fn opposite(plan: Plan, slot: Entry) -> Entry {
+  x = if plan.steps[0].twin == :mirrored { plan.width - slot.x - slot.length } else { slot.x }
+  Entry { ..slot, x, y: plan.height - 1 - slot.y }
+}
+
+fn rows_of(slots: [Entry]) -> ThemeRows {
+  var theme_rows = u32(0)
+  for slot in slots { theme_rows |= u32(1) << slot.y }
+  theme_rows
+}
