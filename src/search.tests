@@ -2,6 +2,7 @@ import ./drawing { drawn, lines_of }
 import ./grid { Entry }
 import ./model { Drawing }
 import ./pattern { Rank }
+import ./planting
 import ./request { Answer, GridSize, Symmetry, WordRange }
 
 const unlimited = 1 << 40
@@ -149,6 +150,19 @@ test "unequal answers and unusual word counts are within reach" {
     shortest: 3,
     words: WordRange { fewest, most },
     answers: answers_of(lengths),
+  }
+
+  expect run(request, 1, 10_000_000).patterns.size == 1
+}
+
+// Only a grid with one word in each row and column has so few. The all-white one will do.
+test "so is the lowest word count" {
+  set_time_limit(120s)
+  (width, height, symmetry, shortest) =
+    each((15, 15, Symmetry.flip, 3), (15, 15, :free, 3), (25, 7, :free, 4))
+  request = Request {
+    ..planting.open_request(width, height, symmetry, shortest),
+    words: WordRange { fewest: width + height, most: width + height },
   }
 
   expect run(request, 1, 10_000_000).patterns.size == 1
