@@ -146,23 +146,69 @@ test "the moves lead to every legal grid and to no other, each at its true cost"
   expect Set.of(found) == Set.of(expected)
 }
 
+// Takes one of the beam's own steps, but only extends the member at this place.
+fn Beam.extend_one(
+  edit self,
+  plan: Plan,
+  answers: [Answer],
+  depth: Size,
+  place: Size,
+  weights: Weights,
+  bound: Int,
+) {
+  step = plan.steps[depth]
+  guide = Guide.new(plan, step, answers, weights)
+  swap(edit @parents, edit @grandparents)
+  @parents.reset(u8(@batch.stride(depth)))
+  if depth == 0 {
+    @batch.clear(plan, answers)
+  } else {
+    @build(plan, depth, place.round_down(lanes.count))
+  }
+
+  @roster.open(1 << 30, 1000, 4 * plan.menus[step.menu].choices.size)
+  @endings.reset(1 << 30)
+  @sieve.begin_step(plan, step, guide)
+  @standings.prepare(plan, @batch, bound)
+  @sieve.prepare(plan, step, @standings, guide, has_cutoff: false)
+  @extend(plan, guide, bound, u64(1) << (place % lanes.count))
+  @roster.close()
+}
+
+// A doomed grid would take the room of one that could become a pattern.
+test "the beam only keeps a grid if each of its columns can be finished" (seed: u32) {
+  var rng = random.new(seed)
+  shortest = rng.between(2, 4)
+  (width, height) = (rng.between(shortest, 10), rng.between(shortest, 12))
+  plan = Plan.new(planting.open_request(width, height, Symmetry.all[rng.below(5)], shortest))
+  legal_columns = rows.legal_rows(height, shortest)
+  weights = guide.vary_weights(edit rng, 0)[0]
+  var beam = Beam.new(plan, []), place = 0
+  for depth, step in plan.steps[..plan.steps.size - 1] {
+    beam.extend_one(plan, [], depth, place, weights, no_bound)
+    next = plan.steps[depth + 1]
+    gap = ((u32(1) << (height - next.top_rows - next.bottom_rows)) - 1) << next.top_rows
+    for member in 0..beam.roster.size {
+      row = plan.menus[step.menu].choices[beam.roster.origins(member).1[0] >> 2].row
+      grid = beam.batch.rows_with(plan, place % lanes.count, row)
+      for x in 0..width {
+        var column = u32(0)
+        for y in 0..height { column |= ((grid[y] >> x) & 1) << y }
+        expect legal_columns.any(legal => legal | gap == column)
+      }
+    }
+
+    if beam.roster.size == 0 { return }
+    place = rng.below(beam.roster.size)
+  }
+}
+
 // Takes the beam's own steps, but only extends the grid that these moves make. It returns the cost
 // of the last, or none if a step dropped it.
 fn follow(plan: Plan, answers: [Answer], moves: [Move], weights: Weights, bound: Int) -> Int? {
   var beam = Beam.new(plan, answers), place = 0, theme_rows = u32(0)
-  beam.batch.clear(plan, answers)
-  beam.endings.reset(1 << 30)
   for depth, step in plan.steps {
-    guide = Guide.new(plan, step, answers, weights)
-    swap(edit beam.parents, edit beam.grandparents)
-    beam.parents.reset(u8(beam.batch.stride(depth)))
-    if depth > 0 { beam.build(plan, depth, place.round_down(lanes.count)) }
-    beam.roster.open(1 << 30, 1000, 4 * plan.menus[step.menu].choices.size)
-    beam.sieve.begin_step(plan, step, guide)
-    beam.standings.prepare(plan, beam.batch, bound)
-    beam.sieve.prepare(plan, step, beam.standings, guide, has_cutoff: false)
-    beam.extend(plan, guide, bound, u64(1) << (place % lanes.count))
-    beam.roster.close()
+    beam.extend_one(plan, answers, depth, place, weights, bound)
     theme_rows |= step.theme_rows(plan.height, moves[depth])
     if step.rows_left > 0 { place = try place_of(beam.roster, moves[depth]) }
   }
