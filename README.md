@@ -26,7 +26,7 @@ finds. Build it with `stet release -o out/blocks`.
       43-Across: FRONTPAGEADS (12)
       56-Across: COPYEDITORS (11)
 
-    Tried 396,990,035 partial grids. A higher --effort may find better patterns.
+    Tried 400,997,443 partial grids. A higher --effort may find better patterns.
 
 | Option | What it sets | Default |
 |-|-|-|

@@ -25,6 +25,7 @@ pub data Fields {
   unplaced_squares: Field,
   unplaced: List<Field>,  // These count the answers of each of the families' lengths.
   counters: List<Field>,
+  used_tracks: Field,   // A track's bit is set once it has a white square.
   bridges: [Field; 2],  // The second is for the bottom half, if that's filled by steps of its own.
   rows: List<Field>,    // There's one for each step but the last.
 }
@@ -47,6 +48,7 @@ pub fn Batch.new(plan: Plan, answers: [Answer]) -> Batch {
   has_two_halves = plan.steps.any(step => step.inward == -1)
   var fields = Fields {
     counters: counter_words,
+    used_tracks: layout.add((u32(1) << plan.tracks.size) - 1),
     bridges: [top, if has_two_halves { layout.add(bridges.largest(plan.width)) } else { top }],
     theme_rows: layout.add((u32(1) << plan.height) - 1),
     // Each square has two passages at most, and each entry two squares at least.
@@ -145,6 +147,8 @@ pub simd fn Batch.advance(edit self, plan: Plan, moves: Lanes<Move>) {
 simd fn Batch.extend_runs(edit self, plan: Plan, row: Lanes<Row>, end: counters.End) {
   (long, present) = (u32(plan.long.clamp(1, 16)), (u32(1) << plan.tracks.size) - 1)
   pairs = if plan.tracks[0].is_pair() { (u32(1) << (plan.width / 2)) - 1 } else { 0 }
+  used = @sheet.get(@fields.used_tracks)
+  @sheet.set(@fields.used_tracks, lanes.of(k => used[k] | (row[k] & present)))
   var flaws = [u32(0); lanes.count]
   for index, field in @fields.counters {
     (word, shift) = (@sheet.get(field), Shift(4 * index))
@@ -221,7 +225,11 @@ pub inline fn Batch.bridges(self, step: Step) -> Lanes<Bridges> {
 // Returns the states of a counter word's four tracks, for the next step's tables.
 pub inline fn Batch.states(self, step: Step, index: Size) -> [Lanes<u8>; 4] {
   (word, stride) = (@sheet.get(@fields.counters[index]), step.state_stride())
-  packed = lanes.of(k => counters.states(word[k], stride))
+  (used, shift, blank) = (@sheet.get(@fields.used_tracks), Shift(4 * index), step.blank_state())
+
+  // A blank track has no runs, so its byte is free.
+  packed =
+    lanes.of(k => counters.states(word[k], stride) | (counters.spread(~used[k] >> shift) * blank))
   [
     lanes.of(k => u8.wrap(packed[k])),
     lanes.of(k => u8.wrap(packed[k] >> 8)),

@@ -161,12 +161,9 @@ fn Beam.finish(edit self, plan: Plan, bound: Int) {
   })
 }
 
-// Returns the cost of the passages that no step could see, or none if the grid isn't connected, or
-// has an edge that's all black.
+// Returns the cost of the passages that no step could see, or none if the grid isn't connected.
 fn cost_of_meeting(plan: Plan, grid: [Row]) -> Int? {
-  var used_columns = u32(0)
-  for row in grid { used_columns |= row }
-  if used_columns != rows.all_white(plan.width) or not floods.is_connected(grid) { return none }
+  if not floods.is_connected(grid) { return none }
 
   seen = plan.steps.sum(step => {
     before = grid.get(step.y - 2 * step.inward) else 0

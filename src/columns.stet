@@ -2,6 +2,7 @@
 //
 // The grid fills from the outside in, so an unfinished column is just three numbers: the white run
 // that's coming down from the top, the one that's coming up from the bottom, and the gap between.
+// No column may end up all black, so it also matters whether it has a white square yet.
 part proofs/outlooks
 
 import ./fillings { Filling }
@@ -9,7 +10,7 @@ import ./request { Side }
 import ./tally { Tally, impossible }
 
 pub type Columns { pub readonly height: Side, pub readonly lengths: Lengths, outlooks: List<Tally> }
-  claim @outlooks.size == (@height + 1) * (@height + 1) * (@height + 1)
+  claim @outlooks.size == 2 * ((@height + 1) * (@height + 1) * (@height + 1))
   claim every column: Column {
     if fits(column, @height) {
       @outlooks.get(position(column, @height)) is some(outlook)
@@ -19,7 +20,10 @@ pub type Columns { pub readonly height: Side, pub readonly lengths: Lengths, out
 
 pub data Lengths { shortest: Int, long: Int }
 
-pub data Column { top: Int, gap: Int, bottom: Int }
+// A blank column has no white square yet.
+pub data Column { top: Int, gap: Int, bottom: Int, is_blank: Bool = false }
+
+pub fn Column.blank(gap: Int) -> Column { Column { top: 0, gap, bottom: 0, is_blank: true } }
 
 // What a step does to one end of a column.
 pub type Square = unchanged | white | black
@@ -29,9 +33,11 @@ pub spec fn fits(column: Column, height: Int) -> Bool {
     and column.gap >= 0
     and column.bottom >= 0
     and column.top + column.gap + column.bottom <= height
+    and (not column.is_blank or column.top == 0 and column.bottom == 0)
 }
 
-// It's a bound for each way to fill the gap that has these squares at its ends.
+// It's a bound for each way to fill the gap that has these squares at its ends, and that leaves the
+// column with a word.
 pub spec fn is_bound(
   bound: Tally,
   lengths: Lengths,
@@ -40,8 +46,11 @@ pub spec fn is_bound(
   at_bottom: Square,
 ) -> Bool {
   every filling: Filling {
-    if filling.squares.size == column.gap and has_ends(filling.squares, at_top, at_bottom) {
-      fillings.is_bound(bound, fillings.read(lengths, column.top, filling.squares, column.bottom))
+    reading = fillings.read(lengths, column.top, filling.squares, column.bottom)
+    if filling.squares.size == column.gap
+        and has_ends(filling.squares, at_top, at_bottom)
+        and (not column.is_blank or reading.words > 0) {
+      fillings.is_bound(bound, reading)
     }
   }
 }
@@ -57,10 +66,11 @@ pub fn Columns.new(height: Side, shortest: Int, long: Int) -> Columns {
 
   // Each outlook starts as one that's true of any column, and is tightened from the smallest gap
   // up.
-  outlooks = List.filled((height + 1).pow(3), Tally(most_words: height + 1))
+  outlooks = List.filled(2 * (height + 1).pow(3), Tally(most_words: height + 1))
 
   var columns = Columns { height, lengths: Lengths { shortest, long }, outlooks }
   for gap in 0..=height {
+    columns.tighten(Column.blank(gap))
     for top in 0..=height - gap {
       for bottom in 0..=height - gap - top { columns.tighten(Column { top, gap, bottom }) }
     }
@@ -73,7 +83,9 @@ fn Columns.tighten(edit self, column: Column) {
   proved require fits(column, @height)
   claim @height == old @height and @lengths == old @lengths
 
-  outlook = if column.gap == 0 {
+  outlook = if column.gap == 0 and column.is_blank {
+    Tally(cost: impossible)
+  } else if column.gap == 0 {
     tally.of_run(column.top + column.bottom, @lengths.shortest, @lengths.long)
   } else {
     @after(column, :white, :unchanged).either(@after(column, :black, :unchanged))
@@ -100,13 +112,15 @@ pub fn Columns.after(self, column: Column, at_top: Square, at_bottom: Square) ->
   (top, above) = @extend(column.top, at_top)
   (bottom, below) = @extend(column.bottom, at_bottom)
   gap = column.gap - Int(at_top != :unchanged) - Int(at_bottom != :unchanged)
-  inner = @outlook(Column { top, gap, bottom })
+  is_blank = column.is_blank and at_top != :white and at_bottom != :white
+  rest = Column { top, gap, bottom, is_blank }
+  inner = @outlook(rest)
   lower = inner.plus(below)
   proof if fits(column, @height) and gap >= 0 {
-    bottom_placed(@lengths, Column { top, gap, bottom }, inner, column.bottom, at_bottom, below)
+    bottom_placed(@lengths, rest, inner, column.bottom, at_bottom, below)
     top_placed(
       @lengths,
-      Column { top, gap: gap + size_of(at_bottom), bottom: column.bottom },
+      Column { top, gap: gap + size_of(at_bottom), bottom: column.bottom, is_blank },
       lower,
       column.top,
       at_top,
@@ -131,5 +145,6 @@ fn Columns.extend(self, run: Int, square: Square) -> (Int, Tally) {
 }
 
 fn Columns.index(self, column: Column) -> Int {
-  (column.gap * (@height + 1) + column.top) * (@height + 1) + column.bottom
+  2 * ((column.gap * (@height + 1) + column.top) * (@height + 1) + column.bottom)
+    + Int(column.is_blank)
 }

@@ -11,7 +11,10 @@ fn every_filling(column: Column, shortest: Int, long: Int) -> List<(Rank, Int)> 
 
     squares.add(".".repeat(column.bottom))
     lengths = squares.split('#').map(run => run.size).filter(length => length > 0)
-    if lengths.any(length => length < shortest) { continue }
+    if lengths.any(length => length < shortest) or column.is_blank and lengths.is_empty() {
+      continue
+    }
+
     flaws = lengths.count(length => length >= long)
     fillings.push((Rank { flaws, crowding: 0, blocks: squares.count("#") }, lengths.size))
   }
@@ -23,17 +26,19 @@ test "an outlook has the best and the worst of all the ways to fill the gap" {
   (shortest, long) = (each(2, 3, 5), each(4, 6))
   columns = Columns.new(15, shortest, long)
   for gap in 0..=7 {
+    var cases: List<Column> = [Column.blank(gap)]
     for top in 0..=4 {
-      for bottom in 0..=4 {
-        column = Column { top, gap, bottom }
-        fillings = every_filling(column, shortest, long)
-        outlook = columns.outlook(column)
-        expect outlook.is_possible() == not fillings.is_empty()
-        if fillings.is_empty() { continue }
-        expect tally.rank_of(outlook.cost) == fillings.map(((rank, _)) => rank).min()
-        expect outlook.fewest_words == fillings.map(((_, words)) => words).min()
-        expect outlook.most_words == fillings.map(((_, words)) => words).max()
-      }
+      for bottom in 0..=4 { cases.push(Column { top, gap, bottom }) }
+    }
+
+    for column in cases {
+      fillings = every_filling(column, shortest, long)
+      outlook = columns.outlook(column)
+      expect outlook.is_possible() == not fillings.is_empty()
+      if fillings.is_empty() { continue }
+      expect tally.rank_of(outlook.cost) == fillings.map(((rank, _)) => rank).min()
+      expect outlook.fewest_words == fillings.map(((_, words)) => words).min()
+      expect outlook.most_words == fillings.map(((_, words)) => words).max()
     }
   }
 }

@@ -27,9 +27,15 @@ type Scored { score: Int, grid: Partial }
 pub fn fill(request: Request, plan: Plan, weights: Weights, room: Int, bound: Int) -> Pass {
   columns = Columns.new(plan.height, request.shortest, request.long)
   search = Search { request, plan, columns, bound }
+  var start = Tally()
+  for _ in 0..plan.height { start = start.plus(plan.unfilled_row) }
+  for _ in 0..plan.width {
+    start = start.plus(columns.outlook(Column.blank(plan.height)))
+  }
+
   empty = Partial {
     rows: List.filled(plan.height, rows.all_white(plan.width)),
-    tally: plan.empty_grid,
+    tally: start,
     unplaced: Unplaced.of(request.answers),
   }
 
@@ -71,10 +77,12 @@ fn Search.each_child(self, step: Step, menu: [Row], parent: Partial, visit: fn(P
   (width, twin_y) = (@plan.width, @plan.height - 1 - step.y)
   gap = step.rows_left + step.row_count()
   far_edge = step.y + gap * step.inward
+  filled = parent.rows[..step.top_rows] + parent.rows.last_items(step.bottom_rows)
   columns = List.filled_by(width, x => Column {
     top: run_length(parent.rows, x, step.y - step.inward, -step.inward),
     gap,
     bottom: run_length(parent.rows, x, far_edge, step.inward),
+    is_blank: filled.all(row => square(row, x) == :black),
   })
 
   (may_be_white, may_be_black) = (@allowed(step, columns, :white), @allowed(step, columns, :black))

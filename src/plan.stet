@@ -23,6 +23,8 @@ pub data Plan {
   steps: List<Step>,
   menus: List<Menu>,
   unfilled_row: Tally,
+  // The guide's pace is measured from this. It lets a column have no word, since a pace that starts
+  // from one in each finds worse patterns for low word counts.
   empty_grid: Tally,
 }
 
@@ -151,6 +153,9 @@ pub fn Plan.most_families(self) -> Size { @menus.map(menu => menu.families.all.s
 
 // This is how many lengths a bottom run may have.
 pub inline fn Step.state_stride(self) -> u32 { u32(@bottom_rows + 1) }
+
+// This is the state of a track that has no white square yet. It comes after those of all the runs.
+pub inline fn Step.blank_state(self) -> u32 { u32(@top_rows + 1) * @state_stride() }
 
 pub fn Step.has_only_palindromes(self) -> Bool { @menu == palindrome }
 

@@ -165,5 +165,5 @@ test "so is the lowest word count" {
     words: WordRange { fewest: width + height, most: width + height },
   }
 
-  expect run(request, 1, 10_000_000).patterns.size == 1
+  expect run(request, 1, 1_000_000).patterns.size == 1
 }

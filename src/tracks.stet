@@ -36,35 +36,36 @@ pub fn squares_of(all: [Track], row: Row) -> u64 {
 
 pub inline fn Track.is_pair(self) -> Bool { @left != @right }
 
-// For each state (see `counters.states`), this bounds all that a track will add once the step has
-// put each kind of squares in it. That includes any entries which the step finishes, but not those
-// that were finished before.
+// For each state (see `Batch.states`), this bounds all that a track will add once the step has put
+// each kind of squares in it. That includes any entries which the step finishes, but not those that
+// were finished before.
 pub fn outlooks(columns: Columns, step: Step, is_pair: Bool) -> List<[Tally; 4]> {
-  var outlooks = List<[Tally; 4]>()
+  gap = step.rows_left + step.row_count()
+  var states = List<Column>()
   for top in 0..=step.top_rows {
-    for bottom in 0..=step.bottom_rows {
-      column = Column { top, gap: step.rows_left + step.row_count(), bottom }
-      var after = [Tally(cost: tally.impossible); 4]
-      for squares in 0..4 {
-        // Only a half turn lets a pair's columns differ. Each is then the other upside down.
-        (left, right) = (square(squares & 1), square(squares >> 1))
-        if left != right and step.twin != :mirrored { continue }
-        one = if step.twin != :no_twin {
-          columns.after(column, left, right)
-        } else if step.inward == 1 {
-          columns.after(column, left, :unchanged)
-        } else {
-          columns.after(column, :unchanged, left)
-        }
-
-        after[squares] = if is_pair { one.plus(one) } else { one }
-      }
-
-      outlooks.push(after)
-    }
+    for bottom in 0..=step.bottom_rows { states.push(Column { top, gap, bottom }) }
   }
 
-  outlooks
+  states.push(Column.blank(gap))
+  states.map(column => {
+    var after = [Tally(cost: tally.impossible); 4]
+    for squares in 0..4 {
+      // Only a half turn lets a pair's columns differ. Each is then the other upside down.
+      (left, right) = (square(squares & 1), square(squares >> 1))
+      if left != right and step.twin != :mirrored { continue }
+      one = if step.twin != :no_twin {
+        columns.after(column, left, right)
+      } else if step.inward == 1 {
+        columns.after(column, left, :unchanged)
+      } else {
+        columns.after(column, :unchanged, left)
+      }
+
+      after[squares] = if is_pair { one.plus(one) } else { one }
+    }
+
+    after
+  })
 }
 
 fn square(bit: Int) -> Square {

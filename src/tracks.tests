@@ -38,17 +38,20 @@ test "no column has more flaws or words than a table allows" {
   set_time_limit(120s)
   columns = Columns.new(max_side, each(2..=max_side), 2)
   for gap in 1..=max_side {
+    var cases: List<Column> = [Column.blank(gap)]
     for top in 0..=min(max_side - gap, 12) {
-      for bottom in 0..=min(max_side - gap - top, 12) {
-        for at_top in Square.all {
-          for at_bottom in Square.all {
-            if gap == 1 and at_top != :unchanged and at_bottom != :unchanged { continue }
-            outlook = columns.after(Column { top, gap, bottom }, at_top, at_bottom)
-            if not outlook.is_possible() { continue }
-            rank = tally.rank_of(outlook.cost)
-            expect rank.flaws <= most_flaws and rank.blocks <= max_side
-            expect outlook.fewest_words <= outlook.most_words <= most_words
-          }
+      for bottom in 0..=min(max_side - gap - top, 12) { cases.push(Column { top, gap, bottom }) }
+    }
+
+    for column in cases {
+      for at_top in Square.all {
+        for at_bottom in Square.all {
+          if gap == 1 and at_top != :unchanged and at_bottom != :unchanged { continue }
+          outlook = columns.after(column, at_top, at_bottom)
+          if not outlook.is_possible() { continue }
+          rank = tally.rank_of(outlook.cost)
+          expect rank.flaws <= most_flaws and rank.blocks <= max_side
+          expect outlook.fewest_words <= outlook.most_words <= most_words
         }
       }
     }

@@ -2,7 +2,8 @@
 part of columns
 
 spec fn position(column: Column, height: Int) -> Int {
-  (column.gap * (height + 1) + column.top) * (height + 1) + column.bottom
+  2 * ((column.gap * (height + 1) + column.top) * (height + 1) + column.bottom)
+    + Int(column.is_blank)
 }
 
 spec fn size_of(square: Square) -> Int { Int(square != :unchanged) }
@@ -36,17 +37,18 @@ proof fn bottom_placed(
 ) {
   require 0 <= inner.gap <= 25, is_bound(bound, lengths, inner, :unchanged, :unchanged)
   require is_extension(lengths, run, square, inner.bottom, finished)
+  require not inner.is_blank or run == 0 and square != :white
 
-  spec outer = Column { top: inner.top, gap: inner.gap + size_of(square), bottom: run }
+  spec outer = Column { ..inner, gap: inner.gap + size_of(square), bottom: run }
   claim is_bound(bound.plus(finished), lengths, outer, :unchanged, square)
 
   if square != :unchanged {
     prove every filling: Filling {
-      if filling.squares.size == outer.gap and has_ends(filling.squares, :unchanged, square) {
-        fillings.is_bound(
-          bound.plus(finished),
-          fillings.read(lengths, outer.top, filling.squares, run),
-        )
+      reading = fillings.read(lengths, outer.top, filling.squares, run)
+      if filling.squares.size == outer.gap
+          and has_ends(filling.squares, :unchanged, square)
+          and (not outer.is_blank or reading.words > 0) {
+        fillings.is_bound(bound.plus(finished), reading)
       }
     } by {
       fillings.read_last(lengths, outer.top, filling.squares, run)
@@ -66,7 +68,8 @@ proof fn top_placed(
   require size_of(at_bottom) <= inner.gap <= 25,
     is_bound(bound, lengths, inner, :unchanged, at_bottom)
   require is_extension(lengths, run, square, inner.top, finished)
+  require not inner.is_blank or run == 0 and square != :white
 
-  spec outer = Column { top: run, gap: inner.gap + size_of(square), bottom: inner.bottom }
+  spec outer = Column { ..inner, top: run, gap: inner.gap + size_of(square) }
   claim is_bound(bound.plus(finished), lengths, outer, square, at_bottom)
 }
