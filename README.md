@@ -97,6 +97,8 @@ output on grids up to 25 by 25.
   its cost, or miss its word count. Choosing the bounds for a grid's columns is only tested.
 - When rounds are merged, a grid is only left out for a reflection that costs no more, or for a full
   list of grids that cost no more. Telling what's a reflection is only tested.
+- The bound that's handed to the next round only rules out a grid if the list is full of grids that
+  cost no more. Pruning by that bound is only tested.
 - A pattern that ranks higher always costs less.
 - Mirroring a row, flooding one row from its seeds, and finding the runs that hold no seed (short of
   the 32nd bit) are exact. Using those to tell whether a partial grid is connected is only tested.

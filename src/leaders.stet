@@ -17,6 +17,10 @@ pub fn Leaders.new(width: Side, room: Int) -> Leaders { Leaders { width, room } 
 
 // Only a grid that costs less than this can gain a place.
 pub fn Leaders.bound(self) -> Int {
+  // No grid is ruled out while there's room for it, or a costlier one that it could replace.
+  claim result >= tally.impossible / 2
+    or @grids.size == @room and every grid in @grids { grid.cost <= result }
+
   if @grids.size < @room { tally.impossible / 2 } else { @grids[@room - 1].cost }
 }
 
