@@ -11,6 +11,11 @@ SPEC.md leaves these open. Each says what the program does today.
 - **May a theme answer run down?** No. They all run across, so two never cross.
 - **How large can a grid be?** 25 by 25, the largest that newspapers print. The list of legal rows
   grows about 1.7 times with each further column.
+- **What should an answer's & % # or @ become?** Unicode calls them punctuation, so they're dropped,
+  and AT&T takes three squares. They could be refused instead, as $ and + are.
+- **Should an accented letter keep its accent?** It does, so CAFÉ is printed with one.
+- **Should equal answers have to be opposite each other,** as most editors want? It's only a
+  tie-break, so one fewer black square outweighs it.
 - **Does "numbered patterns" mean ranks or clue numbers?** Both are printed.
 
 ## Rules that must always hold
@@ -26,7 +31,8 @@ SPEC.md leaves these open. Each says what the program does today.
 - No row or column is all black, since the grid would really be a smaller one.
 - A pattern's left-to-right and top-to-bottom reflections aren't printed as further patterns.
 - An answer is printed in capitals, with one letter or digit in each square. Its spaces and
-  punctuation are dropped, and any other character is refused.
+  punctuation are dropped, and any other character is refused. A letter whose capital is several
+  letters, such as ß, takes a square for each.
 - Answers of one length go in the order given, from the top down. Otherwise the search chooses where
   each goes.
 - In a tie, each row with a theme answer counts once against a pattern if it's among the top two or

@@ -62,7 +62,8 @@ A beam (src/beam.stet) works on 64 grids at once, one in each lane of a vector:
 
 On four cores with AVX-512, a request with the default effort usually takes under a third of a second
 and 45 MB, even at 25 by 25. With only AVX2 it takes about 1.6 times as long. The slow requests are
-those for a large grid with very many words, which can take about 3 seconds and 100 MB. A huge
+unusual ones for a wide grid, such as those with a very high or low word count, a low `--long` or no
+left-to-right symmetry. They can take 15 seconds, and a high `--shortest` can take 250 MB. A huge
 `--count` takes more memory. `PROGRAM=out/blocks slow/week.py` times an editor's week of eight
 requests, which takes about 2 seconds.
 
@@ -83,9 +84,9 @@ than the one that it was sorted by. That the search never makes such a pattern i
 - A pattern's heading has its true numbers of words, long entries and narrow passages.
 - The clue numbers go to just the squares that start an entry, from 1 in reading order.
 
-**Only tested:** reading the command line, the order of ties, the count of black squares, and
-laying all of this out as text, in the order given. test/requests.py checks the built program's
-output on grids up to 25 by 25.
+**Only tested:** reading the command line, the order of ties, putting equal answers opposite each
+other, the count of black squares, and laying all of this out as text, in the order given.
+test/requests.py checks the built program's output on grids up to 25 by 25.
 
 ### That there's no pattern, or no better one (rule 7)
 **Proved:**
@@ -131,4 +132,5 @@ only tested, on grids up to 25 by 25 with two-letter words and every across entr
 - The judge's sums never wrap, and never reach the caps on the limits that they're compared with.
 
 **Only tested:** the sieve's budgets, which saturate and round, the four-bit counts in a family of
-rows, and the census's sums, which wrap unchecked but only count tries.
+rows, and the census's sums, which wrap unchecked but only count tries. A score's top bits and the
+places of a batch's leads and offers are also added up unchecked.
