@@ -118,6 +118,14 @@ test "it says when its output is lost" with scenarios {
   })
 }
 
+test "it says when its help is lost" with scenarios {
+  with_tool(() => {
+    process = start_command(each("--help", "-h"))
+    process.close_output()
+    expect process.wait_for_exit(1m) == 4
+  })
+}
+
 test "a bad command line is refused, and the message names the option" with scenarios {
   (arguments, name) = each(
     ("pencil", "--words"),

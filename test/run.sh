@@ -4,6 +4,14 @@ set -eu
 
 "$PROGRAM" --help | grep -q usage
 
+# The help can be lost to a full disk, like any other output.
+if [ -w /dev/full ]; then
+  code=0
+  "$PROGRAM" --help > /dev/full 2> err || code=$?
+  [ "$code" = 4 ]
+  grep -qF 'the output is incomplete' err
+fi
+
 # Each row and column needs a word, and that makes 27.
 code=0
 timeout 60 "$PROGRAM" --size 25x2 --shortest 2 --symmetry free --words 20-22 2> err || code=$?
