@@ -30,9 +30,13 @@ Options is cli.Cli {
 // Patterns only get out through `report.text`, whose callers have to prove that they keep the
 // rules.
 claim before io.write_stdout(printed) { last report.text returned text and printed == text.bytes }
-claim never uses Stdout except [io.write_stdout, cli.read, cli.report]
+
+// Any other way to print would choose the exit code itself, if its output were lost.
+claim never uses Stdout except [io.write_stdout]
 
 fn main() -> u8 {
+  claim result == 4 or io.write_stdout never failed
+
   options = cli.read<Options>("blocks") catch e { return cli.report(e) }
   Options { answers, size, symmetry, shortest, words, long, count, effort } = take options
   request = Request { size, symmetry, shortest, words, answers, long }
