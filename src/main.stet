@@ -28,8 +28,11 @@ Options is cli.Cli {
 }
 
 // Patterns only get out through `report.text`, whose callers have to prove that they keep the
-// rules.
-claim before io.write_stdout(printed) { last report.text returned text and printed == text.bytes }
+// rules. Nothing else is printed but the help.
+claim before io.write_stdout(printed) {
+  (last report.text returned text and printed == text.bytes)
+    or (last help_of returned help and printed == help.bytes)
+}
 
 // Any other way to print would choose the exit code itself, if its output were lost.
 claim never uses Stdout except [io.write_stdout]
@@ -37,7 +40,11 @@ claim never uses Stdout except [io.write_stdout]
 fn main() -> u8 {
   claim result == 4 or io.write_stdout never failed
 
-  options = cli.read<Options>("blocks") catch e { return cli.report(e) }
+  options = cli.parse<Options>("blocks", Env.args().map(argument => argument[..])) catch e {
+    if e.reason == :help { return print(help_of(e)) }
+    return io.report(2, "blocks: {e} (see --help)")
+  }
+
   Options { answers, size, symmetry, shortest, words, long, count, effort } = take options
   request = Request { size, symmetry, shortest, words, answers, long }
   outcome = search.run(request, count, effort * million) catch misfit {
@@ -49,9 +56,13 @@ fn main() -> u8 {
     return io.report(3, "blocks: found no pattern, but a higher --effort may find one")
   }
 
-  io.write_stdout(report.text(request, outcome)) catch e {
-    return io.report(4, "blocks: the output is incomplete: {e}")
-  }
+  print(report.text(request, outcome))
+}
 
+fn help_of(stop: cli.Error) -> Text { stop.help.map(line => "{line}\n").join("") }
+
+// Returns the exit code.
+fn print(text: Str) -> u8 {
+  io.write_stdout(text) catch e { return io.report(4, "blocks: the output is incomplete: {e}") }
   0
 }

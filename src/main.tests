@@ -118,6 +118,15 @@ test "it says when its output is lost" with scenarios {
   })
 }
 
+test "it prints its help, and points to it after a mistake" with scenarios {
+  with_tool(() => {
+    help = run_command("--help")
+    expect help.exit_code == 0 and help.stdout.starts_with("usage: blocks [options] [ANSWER...]\n")
+    expect run_command("pencil")
+      == CommandResult { exit_code: 2, stderr: "blocks: --words is needed (see --help)\n" }
+  })
+}
+
 test "it says when its help is lost" with scenarios {
   with_tool(() => {
     process = start_command(each("--help", "-h"))
