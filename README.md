@@ -38,6 +38,9 @@ finds. Build it with `stet release -o out/blocks`.
 | `--count` | The most patterns to print | 3 |
 | `--effort` | About how many million partial grids to try | 500 |
 
+An answer's spaces and punctuation are dropped, and its accents are kept. But an answer with & % # or
+@ is refused, as is one with a symbol such as $ or +. Spell the sign out, or leave it off.
+
 Patterns are ranked by their long entries plus their narrow passages, fewest first. A theme answer
 doesn't count as long, and a narrow passage is a gap one square wide. Ties go to the pattern whose
 theme answers keep away from each other and from the top and bottom, and then to the one with fewer

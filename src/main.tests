@@ -153,3 +153,34 @@ test "a bad command line is refused, and the message names the option" with scen
     expect outcome.exit_code == 2 and outcome.stdout == "" and outcome.stderr.contains(name)
   })
 }
+
+test "an answer with a sign that stands for a word is refused" with scenarios {
+  answers = each("'Salt & pepper'", "letterpress '100% cotton'", "'#1 fan'", "me@home", "AT＆T")
+  with_tool(() => {
+    expect run_command("--words 72-78 {answers}") == CommandResult {
+      exit_code: 2,
+      stderr: "blocks: ANSWER must be letters or digits, with any spaces and punctuation. "
+        + "Spell out signs such as & % # and @, or leave them off (see --help)\n",
+    }
+  })
+}
+
+test "other punctuation is dropped, and an accent is kept" with scenarios {
+  expected = """
+    Pattern 1: 10 words, 0 long entries, 0 narrow passages, 2 black squares
+
+      C A F É #    1 2 3 4 #
+      . . . . .    5 . . . 6
+      . . . . .    7 . . . .
+      . . . . .    8 . . . .
+      # . . . .    # 9 . . .
+
+      1-Across: CAFÉ (4)
+
+    Tried 164 partial grids. No other pattern ranks higher.
+
+    """
+  with_tool(() => {
+    expect run_command("--size 5 --words 10 --count 1 café!") == CommandResult { stdout: expected }
+  })
+}

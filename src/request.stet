@@ -69,10 +69,14 @@ pub Answer is Shown {
 }
 
 pub Answer is FromText {
-  misfit = "must be letters or digits, with any spaces and punctuation"
+  misfit = "must be letters or digits, with any spaces and punctuation. Spell out signs such as & % # and @, or leave them off"
 
   // As in any crossword, spaces and punctuation take no squares.
   fn read(text: Str) -> Answer? {
+    // Rule 9.
+    claim if text.chars.any(c => c is '&' | '%' | '#' | '@') { result is none }
+
+    if text.chars.any(stands_for_word) { return none }
     var letters = List<Char>()
     for c in unicode.nfc(text).chars {
       if is_letter_or_digit(c) {
@@ -93,7 +97,13 @@ fn capitals_of(c: Char) -> List<Char> {
 
 fn is_letter_or_digit(c: Char) -> Bool { unicode.is_letter(c) or unicode.is_digit(c) }
 
-// A symbol such as $ or + isn't punctuation. It stands for a word, which only the editor can spell.
+// Only the editor can spell these, though Unicode calls them punctuation. Each has a wide and a
+// small form too.
+fn stands_for_word(c: Char) -> Bool {
+  c is '&' | '%' | '#' | '@' | '＆' | '％' | '＃' | '＠' | '﹠' | '﹪' | '﹟' | '﹫'
+}
+
+// A symbol such as $ or + isn't punctuation, so it's refused too.
 fn is_punctuation(c: Char) -> Bool { unicode.category(c).label.starts_with("P") }
 
 // Reads two numbers with a separator between them, or one number that stands for both.

@@ -22,7 +22,7 @@ test "an answer with a symbol is refused, since it would be another answer witho
   expect Answer.read(each("C++ code", "$100 bill", "I ♥ NY", "pizza🍕", "Ⓐ-list")) is none
 }
 
-test "a character is dropped just if it's a space or punctuation" {
+test "a character is dropped just if it's a space, or punctuation but & % # or @ in any form" {
   set_time_limit(120s)
   ranges = unicode.category_ranges("P") else panic("P is a category")
   punctuation = ranges.chunks(2).map(range => (range[0], range[1]))
@@ -30,7 +30,8 @@ test "a character is dropped just if it's a space or punctuation" {
     c = Char.of(code) else continue
     is_dropped = Answer.read("1{c}2")?.text() == "12"
     is_punctuation = punctuation.any(((first, last)) => first <= code <= last)
-    expect (c, is_dropped) == (c, c.is_space() or is_punctuation)
+    is_sign = is_punctuation and "&%#@".contains(unicode.nfkc("{c}"))
+    expect (c, is_dropped) == (c, c.is_space() or is_punctuation and not is_sign)
   }
 }
 
