@@ -14,7 +14,8 @@ pub data Request {
   shortest: Side,
   words: WordRange,
   answers: List<Answer> = [],
-  long: Length = 8,  // An entry with at least this many letters counts against a pattern.
+  long: Length = 8,           // An entry with at least this many letters counts against a pattern.
+  is_lopsided: Bool = false,  // If so, the theme never has to be balanced.
 }
 
 pub data GridSize { width: Side, height: Side }

@@ -171,6 +171,52 @@ pub spec fn is_symmetric(grid: Grid, symmetry: Symmetry) -> Bool {
   }
 }
 
+// Rule 8.
+pub spec fn keeps_balance(request: Request, slots: [Entry]) -> Bool {
+  if needs_balance(request) { is_balanced(request, slots) }
+}
+
+pub spec fn needs_balance(request: Request) -> Bool {
+  answers = request.answers
+  not request.is_lopsided
+    and request.symmetry is :rotational | :flip | :both
+    and answers.size > 0
+    and every answer in answers {
+      length = answer.letters.size
+      if has_odd_count(answers, length) {
+        (every other in answers {
+          other.letters.size == length or not has_odd_count(answers, other.letters.size)
+        })
+          and request.size.height % 2 == 1
+          and (request.symmetry != :rotational or (length + request.size.width) % 2 == 0)
+      }
+    }
+}
+
+// If so, an answer of this length is left over once the others have paired off.
+pub spec fn has_odd_count(answers: [Answer], length: Int) -> Bool {
+  answers.count(answer => answer.letters.size == length) % 2 == 1
+}
+
+pub spec fn is_balanced(request: Request, slots: [Entry]) -> Bool {
+  every slot in slots {
+    any other in slots { are_opposite(request, slot, other) }
+  }
+}
+
+// A half turn takes a slot's first square to the other's last, and a reflection to its first.
+spec fn are_opposite(request: Request, slot: Entry, other: Entry) -> Bool {
+  (right, bottom) = (request.size.width - 1, request.size.height - 1)
+  other.direction == slot.direction
+    and other.length == slot.length
+    and other.y == bottom - slot.y
+    and if request.symmetry == :rotational {
+      other.x + other.length - 1 == right - slot.x
+    } else {
+      other.x == slot.x
+    }
+}
+
 // Rule 6 goes by this.
 pub spec fn flaws(request: Request, grid: Grid, slots: [Entry]) -> Int {
   long_entries(grid, slots, request.long) + narrow_passages(grid)

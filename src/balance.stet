@@ -1,0 +1,39 @@
+// When a theme has to be balanced, and whether it is.
+import ./grid { Entry }
+import ./request { Answer, Request }
+import ./rules
+
+pub fn is_required(request: Request) -> Bool {
+  claim result == rules.needs_balance(request)
+
+  if request.is_lopsided or request.symmetry is :mirror | :free or request.answers.is_empty() {
+    return false
+  }
+
+  length = left_over(request.answers) else return true
+  request.answers.all(answer => answer.length() == length or pair_off(request.answers, answer))
+    and request.size.height % 2 == 1
+    and (request.symmetry != :rotational or length % 2 == request.size.width % 2)
+}
+
+// Returns the length of the first answer that's left over, once the others have paired off.
+pub fn left_over(answers: [Answer]) -> Int? {
+  answers.first_where(answer => not pair_off(answers, answer))?.length()
+}
+
+// Says whether the answers of this one's length do.
+fn pair_off(answers: [Answer], answer: Answer) -> Bool {
+  claim result == not rules.has_odd_count(answers, answer.letters.size)
+
+  answers.count(other => other.letters.size == answer.letters.size) % 2 == 0
+}
+
+pub fn holds(request: Request, slots: [Entry]) -> Bool {
+  claim result == rules.is_balanced(request, slots)
+
+  (width, height) = (request.size.width, request.size.height)
+  slots.all(slot => {
+    x = if request.symmetry == :rotational { width - slot.x - slot.length } else { slot.x }
+    slots.has(Entry { ..slot, x, y: height - 1 - slot.y })
+  })
+}
