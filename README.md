@@ -35,11 +35,17 @@ finds. Build it with `stet release -o out/blocks`.
 | `--symmetry` | `rotational`, `mirror` (left to right), `flip` (top to bottom), `both` or `free` | `rotational` |
 | `--shortest` | The shortest word allowed, from 2 | 3 |
 | `--long` | How many letters make an entry long | 8 |
+| `--lopsided` | Don't require a balanced theme | Off |
 | `--count` | The most patterns to print | 3 |
 | `--effort` | About how many million partial grids to try | 500 |
 
 An answer's spaces and punctuation are dropped, and its accents are kept. But an answer with & % # or
 @ is refused, as is one with a symbol such as $ or +. Spell the sign out, or leave it off.
+
+With `rotational`, `flip` or `both`, answers that pair off by length have to be balanced: each one's
+slot is opposite a theme slot, which may be that same slot. So one that's left over goes in the middle
+row, and for `rotational` in the very center. NOTES.md says just when this is required. Then only
+balanced patterns count, and the messages say so.
 
 Patterns are ranked by their long entries plus their narrow passages, fewest first. A theme answer
 doesn't count as long, and a narrow passage is a gap one square wide. Ties go to the pattern whose

@@ -165,7 +165,8 @@ simd fn Batch.extend_runs(edit self, plan: Plan, row: Lanes<Row>, end: counters.
   @sheet.add(@fields.flaws, flaws)
 }
 
-// Each theme row takes every answer that it has a slot for, and its other long entries are flaws.
+// Each theme row takes every answer or pair that it has slots for, and its other long entries are
+// flaws. The middle row is never built, since it's the last.
 simd fn Batch.place_answers(edit self, plan: Plan, moves: Lanes<Move>, first_counts: Lanes<u32>) {
   step = plan.steps[@depth]
   (own, twin) = (step.theme_rows(plan.height, 1), step.theme_rows(plan.height, 2))
@@ -175,7 +176,7 @@ simd fn Batch.place_answers(edit self, plan: Plan, moves: Lanes<Move>, first_cou
 
   // Two rows have 50 squares, so none of these can wrap. If answers go in both rows, each second
   // one of a length is opposite the last.
-  times = u32(step.row_count())
+  (times, odd_one) = (u32(step.row_count()), u32(step.takes_pairs))
   var long = lanes.of(k => times * families.count_in(first_counts[k], 0))
   var squares = lanes.of(_ => u32(0)), lone = lanes.of(_ => u32(0)), counts = first_counts
   for index, length in plan.lengths() {
@@ -186,7 +187,8 @@ simd fn Batch.place_answers(edit self, plan: Plan, moves: Lanes<Move>, first_cou
 
     unplaced = @sheet.get(@fields.unplaced[index])
     taken = lanes.of(k => {
-      min(unplaced[k], families.count_in(counts[k], position) * u32((moves[k] & 3).count_ones()))
+      slots = families.count_in(counts[k], position) * u32((moves[k] & 3).count_ones())
+      min(unplaced[k] & ~odd_one, slots)
     })
 
     @sheet.subtract(@fields.unplaced[index], taken)

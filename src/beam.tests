@@ -40,6 +40,8 @@ test "it's the same as the plain search on real requests" {
     (15, :rotational, [11, 12, 12, 11], 72, 78),
     (15, :rotational, [10, 11, 12, 9], 72, 78),
     (15, :rotational, [11, 11], 90, 94),
+    (15, :rotational, [10, 11, 7, 11, 10], 72, 78),
+    (13, :flip, [9, 10, 9], 54, 60),
     (15, :mirror, [11, 13, 15, 9], 72, 78),
     (21, :both, [15, 17, 21, 21, 17, 15], 134, 140),
   ]
@@ -47,6 +49,7 @@ test "it's the same as the plain search on real requests" {
   request = Request {
     ..request_of(side, side, symmetry, lengths),
     words: WordRange { fewest, most },
+    is_lopsided: each(false, true),
   }
 
   var rng = random.new(0)
@@ -73,8 +76,12 @@ test "it's the same as the plain search on generated requests" (seed: u32) {
   // The plain search is only quick enough if there are few legal rows.
   widest = if symmetry is :mirror | :both { 7 * shortest } else { 3 * shortest + 2 }
   (width, height) = (min(shortest + rng.below(widest - shortest + 1), 25), 2 + rng.below(24))
-  lengths =
+  var lengths =
     List.filled_by(rng.below(7), _ => shortest + rng.below(1 + rng.below(width - shortest + 1)))
+  if rng.below(2) == 0 {
+    lengths = lengths + lengths.last_items(max(lengths.size - rng.below(2), 0))
+  }
+
   fewest = rng.below(width * height / shortest + 2) * rng.below(2)
   request = Request {
     ..request_of(width, height, symmetry, lengths),
@@ -280,9 +287,14 @@ fn expect_planted_grid_kept(edit rng: random.Rng, open: Request) {
   area = open.size.width * open.size.height
   tries = [area / 60, area / 10, area][rng.below(3)]
   grid = planting.any_grid(edit rng, open, tries, is_wordy: rng.below(2) == 0)
+  eighths = [0, 1, 4, 8][rng.below(4)]
   request = Request {
     ..open,
-    answers: planting.any_answers(edit rng, grid, [0, 1, 4, 8][rng.below(4)]),
+    answers: if open.is_lopsided {
+      planting.any_answers(edit rng, grid, eighths)
+    } else {
+      planting.balanced_answers(edit rng, grid, open.symmetry, eighths)
+    },
     long: [2, 3, 8, 8, 13, 17, 99][rng.below(7)],
   }
 
@@ -296,17 +308,26 @@ test "a beam that has room never drops a planted pattern" (seed: u32) {
   var rng = random.new(seed)
   shortest = [2, 3, 3, 4, 7, 13][rng.below(6)]
   (width, height) = (rng.between(shortest, 25), rng.between(shortest, 25))
-  expect_planted_grid_kept(
-    edit rng,
-    planting.open_request(width, height, Symmetry.all[rng.below(5)], shortest),
-  )
+  open = planting.open_request(width, height, Symmetry.all[rng.below(5)], shortest)
+  expect_planted_grid_kept(edit rng, Request { ..open, is_lopsided: true })
+}
+
+test "nor a balanced one" (seed: u32) {
+  set_time_limit(120s)
+  var rng = random.new(seed)
+  shortest = [2, 3, 3, 4, 7, 13][rng.below(6)]
+  (width, height) = (rng.between(shortest, 25), rng.between(shortest, 25) | rng.below(2))
+  symmetry = [Symmetry.rotational, Symmetry.flip, Symmetry.both][rng.below(3)]
+  expect_planted_grid_kept(edit rng, planting.open_request(width, height, symmetry, shortest))
 }
 
 test "nor on the largest grids" {
   set_time_limit(120s)
   (symmetry, shortest, seed) = (each(Symmetry.all), each(2, 3), each(0..6))
   var rng = random.new(u64(100 * seed + 10 * shortest + Int(symmetry)))
-  expect_planted_grid_kept(edit rng, planting.open_request(25, each(24, 25), symmetry, shortest))
+  open = planting.open_request(25, each(24, 25), symmetry, shortest)
+  is_lopsided = symmetry is :mirror | :free or each(false, true)
+  expect_planted_grid_kept(edit rng, Request { ..open, is_lopsided })
 }
 
 test "nor one that takes the counts to their extremes" {
@@ -326,6 +347,7 @@ test "nor one that takes the counts to their extremes" {
     ..planting.open_request(25, 25, each(Symmetry.all), 2),
     answers: planting.any_answers(edit rng, grid, each(0, 8)),
     long: each(2, 25),
+    is_lopsided: each(false, true),
   }
 
   expect_never_dropped(request, grid, [], guide.vary_weights(edit rng, each(0, 100_000))[2])

@@ -2,6 +2,7 @@
 import cli
 import io
 import system
+import ./balance
 import ./report
 import ./request { Answer, GridSize, Length, Request, Side, Symmetry, WordRange }
 import ./search
@@ -19,6 +20,7 @@ data Options {
   shortest: Side = 3,  // the shortest word allowed
   words: WordRange,  // how many words, as in 72-78
   long: Length = 8,  // an entry of this many letters or more is long
+  lopsided: Bool,  // don't require equal answers to be opposite each other
   count: Count = 3,  // how many patterns to print
   effort: Effort = 500,  // about how many million partial grids to try
 }
@@ -45,15 +47,16 @@ fn main() -> u8 {
     return io.report(2, "blocks: {e} (see --help)")
   }
 
-  Options { answers, size, symmetry, shortest, words, long, count, effort } = take options
-  request = Request { size, symmetry, shortest, words, answers, long }
+  Options { answers, size, symmetry, shortest, words, long, lopsided, count, effort } = take options
+  request = Request { size, symmetry, shortest, words, answers, long, is_lopsided: lopsided }
   outcome = search.run(request, count, effort * million) catch misfit {
     return io.report(1, "blocks: {system.unquoted_line(report.explain(request, misfit))}")
   }
 
   if outcome.patterns.is_empty() {
-    if outcome.is_exhaustive { return io.report(1, "blocks: no pattern fits this request") }
-    return io.report(3, "blocks: found no pattern, but a higher --effort may find one")
+    reason = report.nothing_found(outcome.is_exhaustive, balance.is_required(request))
+    code: u8 = if outcome.is_exhaustive { 1 } else { 3 }
+    return io.report(code, "blocks: {system.unquoted_line(reason)}")
   }
 
   print(report.text(request, outcome))

@@ -1,6 +1,6 @@
 // The plain version of the search. It tries every way to color a small grid, and shares no code
 // with the program.
-import ./request { Request, Symmetry }
+import ./request { GridSize, Request, Symmetry }
 
 // A drawing has a text for each row, in which # is a black square and a period is a white one.
 pub type Drawing = List<Text>
@@ -32,26 +32,62 @@ pub fn entry_lengths(drawing: Drawing) -> List<Int> {
   (drawing + columns_of(drawing)).flat_map(line => runs_of(line))
 }
 
-// Returns the rows of the answers' slots, for each way to give each answer a slot of its own.
-pub fn placements(drawing: Drawing, answer_lengths: [Int]) -> List<Set<Int>> {
-  var slots = List<(Int, Int)>()
+// Returns the rows of the answers' slots, for each way to give each answer a slot of its own. If
+// the theme has to be balanced, so does each of those.
+pub fn placements(request: Request, drawing: Drawing) -> List<Set<Int>> {
+  var slots = List<Slot>()
   for y, line in drawing {
-    for length in runs_of(line) { slots.push((y, length)) }
-  }
-
-  var ways: List<List<Int>> = [[]]
-  for length in answer_lengths {
-    var longer = List<List<Int>>()
-    for way in ways {
-      for index, slot in slots {
-        if slot.1 == length and not way.has(index) { longer.push(way + [index]) }
-      }
+    var x = 0
+    for run in line.split('#') {
+      slots.push(Slot { x, y, length: run.size })
+      x += run.size + 1
     }
-
-    ways = longer
   }
 
-  ways.map(way => Set.of(way.map(index => slots[index].0)))
+  var ways: List<List<Slot>> = [[]]
+  for answer in request.answers {
+    fitting = slots.filter(slot => slot.length == answer.letters.size)
+    ways = ways.flat_map(way => fitting.filter(slot => not way.has(slot)).map(slot => way + [slot]))
+  }
+
+  if needs_balance(request) { ways.retain(way => is_balanced(request, way)) }
+  ways.map(way => Set.of(way.map(slot => slot.y)))
+}
+
+data Slot { x: Int, y: Int, length: Int }
+
+fn needs_balance(request: Request) -> Bool {
+  var single = List<Int>()
+  for answer in request.answers {
+    length = answer.letters.size
+    if single.has(length) { single.retain(other => other != length) } else { single.push(length) }
+  }
+
+  GridSize { width, height } = request.size
+  pairs_off = match single {
+    [] => not request.answers.is_empty()
+    [length] => height % 2 == 1 and (request.symmetry != :rotational or (width - length) % 2 == 0)
+    else => false
+  }
+
+  pairs_off and request.symmetry is :rotational | :flip | :both and not request.is_lopsided
+}
+
+// It is if a drawing of just the theme's squares survives the turn or the reflection.
+fn is_balanced(request: Request, slots: [Slot]) -> Bool {
+  theme = List.filled_by(request.size.height, y => {
+    List
+      .filled_by(request.size.width, x => {
+        if slots.any(slot => slot.y == y and slot.x <= x < slot.x + slot.length) {
+          "A"
+        } else {
+          "."
+        }
+      })
+      .join("")
+  })
+
+  is_symmetric(theme, if request.symmetry == :rotational { :rotational } else { :flip })
 }
 
 fn runs_of(line: Str) -> List<Int> {

@@ -14,7 +14,8 @@ const most_answers = 6
 // since the grid has been ranked by it.
 pub fn improved(plan: Plan, grid: [Row], given: [Entry]) -> List<Entry> {
   var best = copy given
-  if plan.steps[0].twin == :no_twin or given.size > most_answers { return best }
+  first = plan.steps[0]
+  if first.twin == :no_twin or first.takes_pairs or given.size > most_answers { return best }
 
   lengths = given.map(slot => slot.length)
   usable = slots_with(grid, lengths)
@@ -61,7 +62,7 @@ fn row_sets(plan: Plan, among: ThemeRows, most_rows: Int, most_crowding: Int) ->
 // Takes a slot for each length. Those that have a twin go first, each along with its twin.
 fn fill(plan: Plan, open: [Entry], lengths: [Int]) -> List<Entry>? {
   var free = open.sorted_by(slot => {
-    twin = opposite(plan, slot)
+    twin = plan.opposite(slot)
     (not is_paired(plan, open, slot), min((slot.y, slot.x), (twin.y, twin.x)))
   })
 
@@ -79,13 +80,8 @@ fn paired_count(plan: Plan, slots: [Entry]) -> Int {
 }
 
 fn is_paired(plan: Plan, slots: [Entry], slot: Entry) -> Bool {
-  twin = opposite(plan, slot)
+  twin = plan.opposite(slot)
   twin != slot and slots.has(twin)
-}
-
-fn opposite(plan: Plan, slot: Entry) -> Entry {
-  x = if plan.steps[0].twin == :mirrored { plan.width - slot.x - slot.length } else { slot.x }
-  Entry { ..slot, x, y: plan.height - 1 - slot.y }
 }
 
 fn rows_of(slots: [Entry]) -> ThemeRows {

@@ -1,5 +1,6 @@
 // A grid that's been checked against the request. Only a Pattern can be printed, so a mistake in
 // the search can't put a bad grid in front of the editor.
+import ./balance
 import ./proofs/crossings
 import ./grid { Direction, Entry, Grid, equal_by_squares }
 import ./request { Request, Symmetry }
@@ -10,7 +11,14 @@ pub type Pattern {
   pub readonly slots: List<Entry>,  // There's one for each theme answer, in the same order.
 }
 
-pub type Fault = wrong_size | short_entry | disconnected | missing_slot | asymmetric | word_count
+pub type Fault =
+  | wrong_size
+  | short_entry
+  | disconnected
+  | missing_slot
+  | asymmetric
+  | word_count
+  | lopsided
 
 // Patterns are compared by these fields in order, and less is better.
 pub data Rank { flaws: Int, crowding: Int, blocks: Int }
@@ -21,7 +29,7 @@ pub Rank is Ordered
 pub const theme_margin = 2
 
 pub fn Pattern.checked(request: Request, take grid: Grid, take slots: List<Entry>) -> Pattern {
-  claim succeeds == rules.are_kept(request, old grid, old slots)
+  claim succeeds == rules.may_be_shown(request, old grid, old slots)
   claim if succeeds { result.grid == old grid and result.slots == old slots }
 
   if find_fault(request, grid, slots) is some(fault) { fail fault }
@@ -72,7 +80,7 @@ fn Pattern.crowding(self) -> Int {
 }
 
 fn find_fault(request: Request, grid: Grid, slots: [Entry]) -> Fault? {
-  claim (result is none) == rules.are_kept(request, grid, slots)
+  claim (result is none) == rules.may_be_shown(request, grid, slots)
 
   proof crossings.no_short_entry(grid, request.shortest)
   entries = grid.entries()
@@ -82,6 +90,7 @@ fn find_fault(request: Request, grid: Grid, slots: [Entry]) -> Fault? {
   if not holds_answers(request, grid, slots) { return :missing_slot }
   if not is_symmetric(grid, request.symmetry) { return :asymmetric }
   if not request.words.has(entries.size) { return :word_count }
+  if balance.is_required(request) and not balance.holds(request, slots) { return :lopsided }
   none
 }
 

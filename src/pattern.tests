@@ -69,3 +69,12 @@ test "a theme answer isn't a long entry, and crowding counts stacks and margins"
   expect pattern.word_count() == 10
   expect pattern.rank(5) == Rank { flaws: 4, crowding: 2, blocks: 2 }
 }
+
+test "a lopsided theme is a fault, unless the editor allows it" {
+  grid = drawn("..... ..... ..... ..... .....")
+  request = request_for(grid, :rotational, ["PRESS", "PRINT"])
+  lopsided = [across(0, 1, 5), across(0, 2, 5)]
+  expect find_fault(request, grid, [across(0, 1, 5), across(0, 3, 5)]) is none
+  expect find_fault(request, grid, lopsided) == :lopsided
+  expect find_fault(Request { ..request, is_lopsided: true }, grid, lopsided) is none
+}

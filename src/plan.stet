@@ -1,7 +1,8 @@
 // The order in which rows are filled, and all that can be worked out before the search begins.
+import ./balance
 import ./columns { Column, Columns }
 import ./families { Families }
-import ./grid { Grid }
+import ./grid { Entry, Grid }
 import ./proofs/legal
 import ./request { Request, Side, WordRange }
 import ./rows { Row }
@@ -37,6 +38,9 @@ pub data Step {
   bottom_rows: Int,
   rows_left: Int,
   menu: Int,
+  // If so, an answer only goes in along with one opposite it, unless its slot is in the very
+  // center.
+  takes_pairs: Bool,
   // The first is for a single column, and the second for a pair.
   outlooks: List<OutlookTable> = [],
 }
@@ -151,6 +155,12 @@ pub inline fn Plan.lengths(self) -> [Side] { @menus[0].families.lengths }
 
 pub fn Plan.most_families(self) -> Size { @menus.map(menu => menu.families.all.size).max() else 0 }
 
+// This is only for a symmetry that pairs up rows.
+pub fn Plan.opposite(self, slot: Entry) -> Entry {
+  x = if @steps[0].twin == :mirrored { @width - slot.x - slot.length } else { slot.x }
+  Entry { ..slot, x, y: @height - 1 - slot.y }
+}
+
 // This is how many lengths a bottom run may have.
 pub inline fn Step.state_stride(self) -> u32 { u32(@bottom_rows + 1) }
 
@@ -166,7 +176,8 @@ pub inline fn Step.row_count(self) -> RowCount {
 // The last two bits of a move say which of the step's rows hold answers. This returns the range of
 // them for a row that holds none, or for one that does.
 pub inline fn Step.ways_to_place(self, is_themed: Bool) -> (Int, Int) {
-  if is_themed { (1, 2 * @row_count()) } else { (0, 1) }
+  end = 2 * @row_count()
+  if not is_themed { (0, 1) } else if @takes_pairs { (end - 1, end) } else { (1, end) }
 }
 
 pub inline fn Step.theme_rows(self, height: Side, move: u32) -> ThemeRows {
@@ -210,7 +221,7 @@ fn list_steps(request: Request, columns: Columns) -> List<Step> {
   // So a run fits in a counter, and a track's state in a byte.
   claim every step in result { 0 <= step.bottom_rows <= step.top_rows <= 12 }
 
-  height = request.size.height
+  (height, is_balanced) = (request.size.height, balance.is_required(request))
   var steps = List<Step>(), gap: Int = height
   while gap > 0 {
     invariant gap == 0 or request.symmetry is :mirror | :free or (height - gap) % 2 == 0
@@ -231,7 +242,10 @@ fn list_steps(request: Request, columns: Columns) -> List<Step> {
     (y, inward) = if filled % 2 == 0 { (filled / 2, 1) } else { (height - 1 - filled / 2, -1) }
     gap -= if twin == :no_twin { 1 } else { 2 }
     (top_rows, bottom_rows) = ((filled + 1) / 2, filled / 2)
-    var step = Step { y, inward, twin, top_rows, bottom_rows, rows_left: gap, menu }
+
+    // A reflection leaves every slot of the middle row in place.
+    takes_pairs = is_balanced and (twin != :no_twin or request.symmetry == :rotational)
+    var step = Step { y, inward, twin, top_rows, bottom_rows, rows_left: gap, menu, takes_pairs }
     step.outlooks = [false, true].map(is_pair => OutlookTable.new(columns, step, is_pair))
     steps.push(step)
   }

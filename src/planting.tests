@@ -83,6 +83,38 @@ pub fn any_answers(edit rng: random.Rng, grid: Grid, eighths: Int) -> List<Answe
   answers
 }
 
+// The same, but each answer has one opposite it, and the grid's middle row may hold an odd one out.
+// The symmetry has to pair up rows.
+pub fn balanced_answers(
+  edit rng: random.Rng,
+  grid: Grid,
+  symmetry: Symmetry,
+  eighths: Int,
+) -> List<Answer> {
+  across = grid.entries().filter(entry => entry.direction == :across)
+  var lengths = List<Int>(), singles = List<Int>()
+  for entry in across {
+    (is_middle, is_left) =
+      (2 * entry.y + 1 == grid.height(), 2 * entry.x + entry.length < grid.width)
+    if 2 * entry.y + 1 < grid.height() or is_middle and is_left and symmetry == :rotational {
+      if rng.below(8) < eighths { lengths += [entry.length, entry.length] }
+    } else if is_middle and (symmetry != :rotational or 2 * entry.x + entry.length == grid.width) {
+      singles.push(entry.length)
+    }
+  }
+
+  rng.shuffle(edit singles)
+  while singles.pop() is some(length) {
+    if singles.find(length) is some(twin) and rng.below(2) == 0 {
+      lengths += [length, singles.remove(twin)]
+    } else if lengths.size % 2 == 0 and rng.below(4) > 0 {
+      lengths.push(length)
+    }
+  }
+
+  lengths.map(length => Answer { letters: List.filled(length, Char('A')) })
+}
+
 // Lists the grids' rows and their mirror images.
 pub fn rows_of(grids: [Grid]) -> List<Row> {
   Set.of(grids.flat_map(grid => grid.rows + grid.mirrored().rows)).keys()

@@ -1,5 +1,6 @@
 // What the editor sees.
 import unicode
+import ./balance
 import ./grid { Grid }
 import ./misfits { Misfit }
 import ./pattern { Pattern }
@@ -17,13 +18,23 @@ pub fn text(request: Request, outcome: Outcome) -> Text {
     if not pattern.slots.is_empty() { text.add("{theme_list(request, pattern)}\n") }
   }
 
-  verdict = if outcome.is_exhaustive {
-    "No other pattern ranks higher."
-  } else {
+  verdict = if not outcome.is_exhaustive {
     "A higher --effort may find better patterns."
+  } else if balance.is_required(request) {
+    "No other balanced pattern ranks higher."
+  } else {
+    "No other pattern ranks higher."
   }
 
   text + "Tried {outcome.tried.with_commas()} partial grids. {verdict}\n"
+}
+
+// Says why a search ended with no pattern.
+pub table nothing_found(is_exhaustive: Bool, is_balanced: Bool) -> Str {
+  true  | false => "no pattern fits this request"
+  true  | true  => "no balanced pattern fits this request (see --lopsided)"
+  false | false => "found no pattern, but a higher --effort may find one"
+  false | true  => "found no balanced pattern, but a higher --effort or --lopsided may find one"
 }
 
 pub fn explain(request: Request, misfit: Misfit) -> Text {

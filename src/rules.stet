@@ -13,6 +13,11 @@ pub spec fn are_kept(request: Request, grid: Grid, slots: [Entry]) -> Bool {
     and request.words.fewest <= word_count(grid) <= request.words.most
 }
 
+// A grid that keeps rules 1 to 5 is a pattern, but it may have to keep rule 8 too.
+pub spec fn may_be_shown(request: Request, grid: Grid, slots: [Entry]) -> Bool {
+  are_kept(request, grid, slots) and if needs_balance(request) { is_balanced(request, slots) }
+}
+
 // Everything outside the grid counts as black.
 pub spec fn is_white(grid: Grid, x: Int, y: Int) -> Bool {
   0 <= x < grid.width and 0 <= y < grid.rows.size and (grid.rows[y] >> x) & 1 == 1
@@ -171,11 +176,7 @@ pub spec fn is_symmetric(grid: Grid, symmetry: Symmetry) -> Bool {
   }
 }
 
-// Rule 8.
-pub spec fn keeps_balance(request: Request, slots: [Entry]) -> Bool {
-  if needs_balance(request) { is_balanced(request, slots) }
-}
-
+// Rule 8 holds for these requests.
 pub spec fn needs_balance(request: Request) -> Bool {
   answers = request.answers
   not request.is_lopsided

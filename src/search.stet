@@ -27,9 +27,9 @@ pub data Outcome {
   is_exhaustive: Bool,      // If so, no pattern that was left out ranks above one that's here.
 }
 
-// Each pattern keeps rules 1 to 5, and together they keep rule 6.
+// Each pattern keeps rules 1 to 5 and 8, and together they keep rule 6.
 pub spec fn is_fit_to_print(request: Request, patterns: [Pattern]) -> Bool {
-  (every pattern in patterns { rules.are_kept(request, pattern.grid, pattern.slots) })
+  (every pattern in patterns { rules.may_be_shown(request, pattern.grid, pattern.slots) })
     and every j in 0..patterns.size {
       every i in 0..j { flaws(request, patterns[i]) <= flaws(request, patterns[j]) }
     }
@@ -80,7 +80,7 @@ pub fn run(request: Request, count: Int, effort: Int) -> Outcome {
 }
 
 fn pattern_of(request: Request, plan: Plan, finished: Finished) -> Pattern {
-  claim rules.are_kept(request, result.grid, result.slots)
+  claim rules.may_be_shown(request, result.grid, result.slots)
   claim flaws(request, result) == tally.rank_of(finished.cost).flaws
 
   grid = Grid { width: plan.width, rows: finished.rows }

@@ -14,7 +14,7 @@ fn plain_rank(request: Request, drawing: Drawing) -> Rank? {
   long_entries = model.entry_lengths(drawing).count(length => length >= request.long)
     - lengths.count(length => length >= request.long)
   margins = [0, 1, drawing.size - 2, drawing.size - 1]
-  crowdings = model.placements(drawing, lengths)
+  crowdings = model.placements(request, drawing)
     .map(ys => { ys.count(y => margins.has(y)) + ys.count(y => ys.has(y + 1)) })
 
   Rank {
@@ -72,6 +72,37 @@ test "so it does with theme answers" {
     words: WordRange { fewest: 0, most: 99 },
     answers: answers_of(each(lengths)),
     long: 4,
+    is_lopsided: true,
+  }
+
+  expect_same_as_model(request, each(2, 1000))
+}
+
+// These grids have room for pairs in one row, in the middle row, and around its center.
+test "and with a theme that may have to be balanced" {
+  set_time_limit(120s)
+  (width, height, shortest) = each((5, 4, 2), (4, 8, 3), (5, 7, 3), (5, 5, 2), (8, 3, 2))
+  lengths: List<List<Int>> = [
+    [2],
+    [3],
+    [4],
+    [2, 2],
+    [3, 3],
+    [2, 2, 2],
+    [3, 3, 3],
+    [2, 3, 2],
+    [3, 4, 3],
+    [4, 5, 4],
+    [2, 2, 2, 2],
+    [4, 4, 4, 4],
+    [2, 4, 4, 2],
+    [2, 2, 2, 2, 2],
+    [3, 5, 4],
+  ]
+  request = Request {
+    ..planting.open_request(width, height, each(Symmetry.rotational, :flip, :both), shortest),
+    answers: answers_of(each(lengths)),
+    long: 4,
   }
 
   expect_same_as_model(request, each(2, 1000))
@@ -99,6 +130,7 @@ test "equal answers go opposite each other, where that costs nothing" {
     shortest: 3,
     words: WordRange { fewest: 40, most: 44 },
     answers: answers_of(each([6, 6, 6, 6], [5, 5, 4, 4], [7, 7, 3, 3])),
+    is_lopsided: each(false, true),
   }
 
   slots = run(request, 1, 3_000_000).patterns[0].slots
@@ -116,6 +148,7 @@ test "they do even if one row has a slot for each of them" {
     shortest: 3,
     words: WordRange { fewest, most },
     answers: answers_of(lengths),
+    is_lopsided: each(false, true),
   }
 
   slots = run(request, 3, 100_000_000).patterns[0].slots

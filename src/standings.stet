@@ -187,7 +187,8 @@ simd fn Standings.place_answers(edit self, plan: Plan, step: Step, batch: Batch,
 }
 
 // Each chosen row takes every answer that it has a slot for, and has to get one. If there are two,
-// each second answer of a length goes opposite the last.
+// each second answer of a length goes opposite the last. If the step takes pairs, an odd answer out
+// needs an odd number of slots, since only then is one of them in the very center.
 inline fn Placement.fill_slots(
   edit self,
   plan: Plan,
@@ -205,8 +206,9 @@ inline fn Placement.fill_slots(
     slots = row_count * u8(family.slots(index))
     if slots == 0 { continue }
     (waiting, letters) = (unplaced[index], u8(length))
+    odd_one = u8(step.takes_pairs and slots % 2 == 0)
     possible |= lanes.mask_of(k => waiting[k] >= row_count)
-    taken = lanes.of(k => min(waiting[k], slots))
+    taken = lanes.of(k => min(waiting[k] & ~odd_one, slots))
     squares = lanes.of(k => squares[k] + letters * taken[k])
     lone = lanes.of(k => lone[k] + (taken[k] & counted))
     if length >= plan.long { long = lanes.of(k => long[k] - taken[k]) }

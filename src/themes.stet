@@ -1,5 +1,8 @@
 // Gives theme answers their slots. The search only chooses which rows hold them, and such a row
-// then takes every answer that it has a slot for.
+// then takes every answer that it has a slot for. In a balanced theme, it takes every pair.
+//
+// That loses no grid. Any other way to fill the same rows leaves at least as many answers of each
+// length for the rows further in, and pairs never change whether that's an odd number.
 import ./grid { Entry }
 import ./pairing
 import ./pattern { theme_margin }
@@ -36,6 +39,12 @@ pub inline fn Unplaced.place(
 ) {
   twin_y = plan.height - 1 - step.y
   rows.each_entry(row, (x, length) => {
+    if step.takes_pairs {
+      slot = Entry { x, y: step.y, direction: :across, length }
+      if (theme_rows >> step.y) & 1 == 1 { @place_pair(slot, plan.opposite(slot), visit) }
+      return
+    }
+
     if (theme_rows >> step.y) & 1 == 1 and @take_one(length) {
       visit(Entry { x, y: step.y, direction: :across, length })
     }
@@ -45,6 +54,19 @@ pub inline fn Unplaced.place(
       visit(Entry { x: twin_x, y: twin_y, direction: :across, length })
     }
   })
+}
+
+// A slot that's its own opposite is for the answer that's left over. The middle row's other pairs
+// come up twice, and are only filled from the left.
+inline fn Unplaced.place_pair(edit self, slot: Entry, opposite: Entry, visit: fn(Entry)) {
+  waiting = @counts[slot.length]
+  if opposite == slot {
+    if waiting % 2 == 1 and @take_one(slot.length) { visit(slot) }
+  } else if waiting >= 2 and (slot.y, slot.x) < (opposite.y, opposite.x) {
+    for half in [slot, opposite] {
+      if @take_one(half.length) { visit(half) }
+    }
+  }
 }
 
 inline fn Unplaced.take_one(edit self, length: Int) -> Bool {

@@ -58,7 +58,7 @@ test "of the placements that rank best, the one that's used has the most pairs" 
   var answers = planting.any_answers(edit rng, grid, 8)
   rng.shuffle(edit answers)
   answers.truncate(rng.between(2, 6))
-  request = Request { ..open, answers }
+  request = Request { ..open, answers, is_lopsided: true }
   plan = Plan.of_rows(request, planting.rows_of([grid]))
   placements = every_placement(request, grid)
   best = placements.min_by(
