@@ -59,6 +59,7 @@ one may exist, and 4 if the output couldn't be written.
 ## How it searches
 It lists the legal rows as bitmasks (src/rows.stet), and adds them from the outside inward. If there
 are too many partial grids to keep, four beams each keep those that they like best (src/search.stet).
+If an answer has to go in the middle row, the columns' bounds allow for its squares from the start.
 
 A beam (src/beam.stet) works on 64 grids at once, one in each lane of a vector:
 1. It builds them from their parents, which are packed into a few words each (src/batch.stet), and

@@ -2,7 +2,8 @@
 //
 // The grid fills from the outside in, so an unfinished column is just three numbers: the white run
 // that's coming down from the top, the one that's coming up from the bottom, and the gap between.
-// No column may end up all black, so it also matters whether it has a white square yet.
+// No column may end up all black, so it also matters whether it has a white square yet. And if a
+// theme answer has to go in the middle row, the column's square there may be known in advance.
 part proofs/outlooks
 
 import ./fillings { Filling }
@@ -10,7 +11,7 @@ import ./request { Side }
 import ./tally { Tally, impossible }
 
 pub type Columns { pub readonly height: Side, pub readonly lengths: Lengths, outlooks: List<Tally> }
-  claim @outlooks.size == 2 * ((@height + 1) * (@height + 1) * (@height + 1))
+  claim @outlooks.size == 6 * ((@height + 1) * (@height + 1) * (@height + 1))
   claim every column: Column {
     if fits(column, @height) {
       @outlooks.get(position(column, @height)) is some(outlook)
@@ -20,8 +21,13 @@ pub type Columns { pub readonly height: Side, pub readonly lengths: Lengths, out
 
 pub data Lengths { shortest: Int, long: Int }
 
-// A blank column has no white square yet.
-pub data Column { top: Int, gap: Int, bottom: Int, is_blank: Bool = false }
+pub data Column {
+  top: Int,
+  gap: Int,
+  bottom: Int,
+  is_blank: Bool = false,       // If so, it has no white square yet.
+  middle: Square = :unchanged,  // Unless it's unchanged, the gap's middle square has to be this.
+}
 
 pub fn Column.blank(gap: Int) -> Column { Column { top: 0, gap, bottom: 0, is_blank: true } }
 
@@ -36,8 +42,8 @@ pub spec fn fits(column: Column, height: Int) -> Bool {
     and (not column.is_blank or column.top == 0 and column.bottom == 0)
 }
 
-// It's a bound for each way to fill the gap that has these squares at its ends, and that leaves the
-// column with a word.
+// It's a bound for each way to fill the gap that has these squares at its ends and in its middle,
+// and that leaves the column with a word.
 pub spec fn is_bound(
   bound: Tally,
   lengths: Lengths,
@@ -45,10 +51,23 @@ pub spec fn is_bound(
   at_top: Square,
   at_bottom: Square,
 ) -> Bool {
+  is_bound_at(bound, lengths, column, at_top, at_bottom, column.gap / 2)
+}
+
+// The same, with the middle square this far down the gap.
+spec fn is_bound_at(
+  bound: Tally,
+  lengths: Lengths,
+  column: Column,
+  at_top: Square,
+  at_bottom: Square,
+  middle_at: Int,
+) -> Bool {
   every filling: Filling {
     reading = fillings.read(lengths, column.top, filling.squares, column.bottom)
     if filling.squares.size == column.gap
         and has_ends(filling.squares, at_top, at_bottom)
+        and has_square(filling.squares, middle_at, column.middle)
         and (not column.is_blank or reading.words > 0) {
       fillings.is_bound(bound, reading)
     }
@@ -61,18 +80,27 @@ spec fn has_ends(squares: [Bool], at_top: Square, at_bottom: Square) -> Bool {
       or squares.size > 0 and squares[squares.size - 1] == (at_bottom == :white))
 }
 
+spec fn has_square(squares: [Bool], at: Int, square: Square) -> Bool {
+  if square != :unchanged and 0 <= at < squares.size { squares[at] == (square == :white) }
+}
+
 pub fn Columns.new(height: Side, shortest: Int, long: Int) -> Columns {
   claim result.height == height and result.lengths == Lengths { shortest, long }
 
   // Each outlook starts as one that's true of any column, and is tightened from the smallest gap
   // up.
-  outlooks = List.filled(2 * (height + 1).pow(3), Tally(most_words: height + 1))
+  outlooks = List.filled(6 * (height + 1).pow(3), Tally(most_words: height + 1))
 
   var columns = Columns { height, lengths: Lengths { shortest, long }, outlooks }
   for gap in 0..=height {
-    columns.tighten(Column.blank(gap))
-    for top in 0..=height - gap {
-      for bottom in 0..=height - gap - top { columns.tighten(Column { top, gap, bottom }) }
+    for middle in Square.all {
+      if middle != :unchanged and gap % 2 == 0 { continue }
+      columns.tighten(Column { ..Column.blank(gap), middle })
+      for top in 0..=height - gap {
+        for bottom in 0..=height - gap - top {
+          columns.tighten(Column { top, gap, bottom, middle })
+        }
+      }
     }
   }
 
@@ -87,8 +115,14 @@ fn Columns.tighten(edit self, column: Column) {
     Tally(cost: impossible)
   } else if column.gap == 0 {
     tally.of_run(column.top + column.bottom, @lengths.shortest, @lengths.long)
-  } else {
+  } else if column.middle == :unchanged {
     @after(column, :white, :unchanged).either(@after(column, :black, :unchanged))
+  } else if column.gap == 1 {
+    @after(column, column.middle, :unchanged)
+  } else {
+    @after(column, :white, :white)
+      .either(@after(column, :white, :black))
+      .either(@after(column, :black, :white).either(@after(column, :black, :black)))
   }
 
   prove is_bound(outlook, @lengths, column, :unchanged, :unchanged)
@@ -113,19 +147,23 @@ pub fn Columns.after(self, column: Column, at_top: Square, at_bottom: Square) ->
   (bottom, below) = @extend(column.bottom, at_bottom)
   gap = column.gap - Int(at_top != :unchanged) - Int(at_bottom != :unchanged)
   is_blank = column.is_blank and at_top != :white and at_bottom != :white
-  rest = Column { top, gap, bottom, is_blank }
+
+  // The gap only keeps its middle if it shrinks at both ends.
+  middle = if column.gap - gap == 2 { column.middle } else { Square.unchanged }
+  rest = Column { top, gap, bottom, is_blank, middle }
   inner = @outlook(rest)
   lower = inner.plus(below)
   proof if fits(column, @height) and gap >= 0 {
-    bottom_placed(@lengths, rest, inner, column.bottom, at_bottom, below)
+    bottom_placed(@lengths, rest, inner, column.bottom, at_bottom, below, gap / 2)
     top_placed(
       @lengths,
-      Column { top, gap: gap + size_of(at_bottom), bottom: column.bottom, is_blank },
+      Column { ..rest, gap: gap + size_of(at_bottom), bottom: column.bottom },
       lower,
       column.top,
       at_top,
       above,
       at_bottom,
+      gap / 2,
     )
   }
 
@@ -145,6 +183,7 @@ fn Columns.extend(self, run: Int, square: Square) -> (Int, Tally) {
 }
 
 fn Columns.index(self, column: Column) -> Int {
-  2 * ((column.gap * (@height + 1) + column.top) * (@height + 1) + column.bottom)
+  6 * ((column.gap * (@height + 1) + column.top) * (@height + 1) + column.bottom)
+    + 2 * Int(column.middle)
     + Int(column.is_blank)
 }

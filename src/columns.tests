@@ -10,6 +10,11 @@ fn every_filling(column: Column, shortest: Int, long: Int) -> List<(Rank, Int)> 
     }
 
     squares.add(".".repeat(column.bottom))
+    if column.middle != :unchanged
+        and (squares[column.top + column.gap / 2] == '.') != (column.middle == :white) {
+      continue
+    }
+
     lengths = squares.split('#').map(run => run.size).filter(length => length > 0)
     if lengths.any(length => length < shortest) or column.is_blank and lengths.is_empty() {
       continue
@@ -23,12 +28,13 @@ fn every_filling(column: Column, shortest: Int, long: Int) -> List<(Rank, Int)> 
 }
 
 test "an outlook has the best and the worst of all the ways to fill the gap" {
-  (shortest, long) = (each(2, 3, 5), each(4, 6))
+  (shortest, long, middle) = (each(2, 3, 5), each(4, 6), each(Square.all))
   columns = Columns.new(15, shortest, long)
   for gap in 0..=7 {
-    var cases: List<Column> = [Column.blank(gap)]
+    if middle != :unchanged and gap % 2 == 0 { continue }
+    var cases: List<Column> = [Column { ..Column.blank(gap), middle }]
     for top in 0..=4 {
-      for bottom in 0..=4 { cases.push(Column { top, gap, bottom }) }
+      for bottom in 0..=4 { cases.push(Column { top, gap, bottom, middle }) }
     }
 
     for column in cases {

@@ -29,8 +29,9 @@ pub fn fill(request: Request, plan: Plan, weights: Weights, room: Int, bound: In
   search = Search { request, plan, columns, bound }
   var start = Tally()
   for _ in 0..plan.height { start = start.plus(plan.unfilled_row) }
-  for _ in 0..plan.width {
-    start = start.plus(columns.outlook(Column.blank(plan.height)))
+  for x in 0..plan.width {
+    column = Column { ..Column.blank(plan.height), middle: middle_of(plan, x) }
+    start = start.plus(columns.outlook(column))
   }
 
   empty = Partial {
@@ -83,6 +84,7 @@ fn Search.each_child(self, step: Step, menu: [Row], parent: Partial, visit: fn(P
     gap,
     bottom: run_length(parent.rows, x, far_edge, step.inward),
     is_blank: filled.all(row => square(row, x) == :black),
+    middle: middle_of(@plan, x),
   })
 
   (may_be_white, may_be_black) = (@allowed(step, columns, :white), @allowed(step, columns, :black))
@@ -123,6 +125,11 @@ fn Search.each_child(self, step: Step, menu: [Row], parent: Partial, visit: fn(P
   tried
 }
 
+fn middle_of(plan: Plan, x: Int) -> Square {
+  track = plan.tracks.first_where(track => x == track.left or x == track.right)
+  track?.middle else panic("each column is in a track")
+}
+
 fn run_length(grid: [Row], x: Int, y: Int, direction: Int) -> Int {
   var length = 0
   while grid.get(y + length * direction) is some(row) and square(row, x) == :white { length += 1 }
@@ -135,14 +142,14 @@ fn square(row: Row, x: Int) -> Square {
 
 // Returns the columns that could still be finished with this square in the step's row.
 fn Search.allowed(self, step: Step, columns: [Column], color: Square) -> Row {
-  far_ends: List<Square> = match step.twin {
-    :no_twin => [:unchanged]
-    :copied => [color]
-    :mirrored => [:white, :black]
-  }
-
   var allowed = u32(0)
   for x, column in columns {
+    far_ends: List<Square> = match step.twin {
+      :no_twin => [:unchanged]
+      :mirrored if 2 * x + 1 != @plan.width => [:white, :black]
+      :mirrored | :copied => [color]
+    }
+
     allowed |= u32(far_ends.any(far => @columns.after(column, color, far).is_possible())) << x
   }
 

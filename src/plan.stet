@@ -9,7 +9,7 @@ import ./rows { Row }
 import ./rules
 import ./tally { Tally }
 import ./themes { ThemeRows }
-import ./tracks { OutlookTable, Track }
+import ./tracks { Kind, OutlookTable, Track }
 import ./trie { Trie }
 
 pub data Plan {
@@ -41,8 +41,7 @@ pub data Step {
   // If so, an answer only goes in along with one opposite it, unless its slot is in the very
   // center.
   takes_pairs: Bool,
-  // The first is for a single column, and the second for a pair.
-  outlooks: List<OutlookTable> = [],
+  outlooks: List<OutlookTable> = [],  // There's one for each kind of track.
 }
 
 pub type RowCount = Int where 1 <= it <= 2
@@ -117,7 +116,8 @@ pub fn Plan.of_rows(request: Request, take given: List<Row>) -> Plan {
   }
 
   menus: List<Menu> = [menu_of(request, listed), menu_of(request, palindromes)]
-  steps = list_steps(request, columns)
+  by_track = tracks_for(request, if request.symmetry == :flip { listed } else { palindromes })
+  steps = list_steps(request, columns, tracks.kinds(by_track))
   prove every grid: Grid {
     every step in steps {
       if has_all and is_wanted(request, grid) {
@@ -142,7 +142,7 @@ pub fn Plan.of_rows(request: Request, take given: List<Row>) -> Plan {
     long: request.long,
     has_only_palindromes,
     columns,
-    tracks: tracks.list(width, request.symmetry),
+    tracks: by_track,
     steps,
     menus,
     unfilled_row,
@@ -184,6 +184,31 @@ pub inline fn Step.theme_rows(self, height: Side, move: u32) -> ThemeRows {
   ((move & 1) <<% @y) | (((move >> 1) & 1) <<% (height - 1 - @y))
 }
 
+// An answer that's left over has to go in the middle row, which is filled last. So each track is
+// told of a square that all the rows with a slot for it agree on.
+fn tracks_for(request: Request, middle_rows: [Row]) -> List<Track> {
+  var all = tracks.list(request.size.width, request.symmetry)
+  if not balance.is_required(request) { return all }
+  wanted = balance.left_over(request.answers) else return all
+  var ever_white = u32(0), ever_black = u32(0)
+  for row in middle_rows {
+    rows.each_entry(row, (x, length) => {
+      is_centered = 2 * x + length == request.size.width
+      if length == wanted and (is_centered or request.symmetry != :rotational) {
+        ever_white |= row
+        ever_black |= ~row
+      }
+    })
+  }
+
+  for edit track in all {
+    if (ever_white >> track.left) & 1 == 0 { track.middle = :black }
+    if (ever_black >> track.left) & 1 == 0 { track.middle = :white }
+  }
+
+  all
+}
+
 fn menu_of(request: Request, listed: [Row]) -> Menu {
   claim result.choices.size == listed.size
   claim every at, row in listed { result.choices[at].row == row }
@@ -213,7 +238,7 @@ spec fn menu_for(request: Request, y: Int) -> Int {
   }
 }
 
-fn list_steps(request: Request, columns: Columns) -> List<Step> {
+fn list_steps(request: Request, columns: Columns, kinds: [Kind]) -> List<Step> {
   claim every step in result {
     0 <= step.y < request.size.height and step.menu == menu_for(request, step.y)
   }
@@ -246,7 +271,7 @@ fn list_steps(request: Request, columns: Columns) -> List<Step> {
     // A reflection leaves every slot of the middle row in place.
     takes_pairs = is_balanced and (twin != :no_twin or request.symmetry == :rotational)
     var step = Step { y, inward, twin, top_rows, bottom_rows, rows_left: gap, menu, takes_pairs }
-    step.outlooks = [false, true].map(is_pair => OutlookTable.new(columns, step, is_pair))
+    step.outlooks = kinds.map(kind => OutlookTable.new(columns, step, kind))
     steps.push(step)
   }
 

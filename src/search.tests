@@ -188,6 +188,17 @@ test "unequal answers and unusual word counts are within reach" {
   expect run(request, 1, 10_000_000).patterns.size == 1
 }
 
+// A beam that didn't look ahead to the middle row found nothing for these.
+test "so is a long answer that's left over" {
+  request = Request {
+    ..planting.open_request(15, 15, :flip, 3),
+    words: WordRange { fewest: 72, most: 78 },
+    answers: answers_of([9, 10, each(10, 13, 15), 10, 9]),
+  }
+
+  expect run(request, 1, 10_000_000).patterns.size == 1
+}
+
 // Only a grid with one word in each row and column has so few. The all-white one will do.
 test "so is the lowest word count" {
   set_time_limit(120s)

@@ -8,7 +8,22 @@ import ./rows { Row }
 import ./tally { Tally }
 
 // Track t has column t on its left. If it has just the one column, that's its right too.
-pub data Track { left: Int, right: Int }
+pub data Track {
+  left: Int,
+  right: Int,
+  middle: Square = :unchanged,  // This is what the middle row has to have there, if that's known.
+}
+
+// Tracks of one kind share their tables.
+pub data Kind { is_pair: Bool, middle: Square }
+
+// Lists the kinds by their numbers, as far as these tracks need.
+pub fn kinds(all: [Track]) -> List<Kind> {
+  count = (all.map(track => track.kind()).max() else 0) + 1
+  List.filled_by(count, number => Kind { is_pair: number % 2 == 1, middle: Square.all[number / 2] })
+}
+
+pub inline fn Track.kind(self) -> Size { 2 * Int(@middle) + Int(@is_pair()) }
 
 // The squares that a row has in a track. Bit 0 is set if the left is white, and bit 1 is for the
 // right one.
@@ -39,7 +54,7 @@ pub inline fn Track.is_pair(self) -> Bool { @left != @right }
 // For each state (see `Batch.states`), this bounds all that a track will add once the step has put
 // each kind of squares in it. That includes any entries which the step finishes, but not those that
 // were finished before.
-pub fn outlooks(columns: Columns, step: Step, is_pair: Bool) -> List<[Tally; 4]> {
+pub fn outlooks(columns: Columns, step: Step, kind: Kind) -> List<[Tally; 4]> {
   gap = step.rows_left + step.row_count()
   var states = List<Column>()
   for top in 0..=step.top_rows {
@@ -47,7 +62,8 @@ pub fn outlooks(columns: Columns, step: Step, is_pair: Bool) -> List<[Tally; 4]>
   }
 
   states.push(Column.blank(gap))
-  states.map(column => {
+  states.map(state => {
+    column = Column { ..state, middle: kind.middle }
     var after = [Tally(cost: tally.impossible); 4]
     for squares in 0..4 {
       // Only a half turn lets a pair's columns differ. Each is then the other upside down.
@@ -61,7 +77,7 @@ pub fn outlooks(columns: Columns, step: Step, is_pair: Bool) -> List<[Tally; 4]>
         columns.after(column, :unchanged, left)
       }
 
-      after[squares] = if is_pair { one.plus(one) } else { one }
+      after[squares] = if kind.is_pair { one.plus(one) } else { one }
     }
 
     after
@@ -136,9 +152,9 @@ pub data Outlook {
 // An impossible outlook has this many flaws.
 pub const ruled_out = 255
 
-// A column can always be finished with no entries but the two that it has begun, and has room for
-// eight at most. The judge adds these up in bytes.
-pub const most_flaws = 2
+// A column can always be finished with no entries but the two that it has begun and one through its
+// middle square, and has room for eight at most. The judge adds these up in bytes.
+pub const most_flaws = 3
 pub const most_words = (max_side + 1) / 3
 
 // A spare track has no columns.
@@ -169,12 +185,12 @@ fn has_small_entries(table: Table<8>, columns: ColumnCount) -> Bool {
 const alike: [Squares; 2] = [0b00, 0b11]
 const unlike: [Squares; 2] = [0b01, 0b10]
 
-pub fn OutlookTable.new(columns: Columns, step: Step, is_pair: Bool) -> OutlookTable {
-  all = outlooks(columns, step, is_pair)
+pub fn OutlookTable.new(columns: Columns, step: Step, kind: Kind) -> OutlookTable {
+  all = outlooks(columns, step, kind)
   OutlookTable {
-    columns: 1 + Int(is_pair),
+    columns: 1 + Int(kind.is_pair),
     alike: table_of(all, alike),
-    unlike: if is_pair and step.twin == :mirrored { table_of(all, unlike) } else { none },
+    unlike: if kind.is_pair and step.twin == :mirrored { table_of(all, unlike) } else { none },
   }
 }
 

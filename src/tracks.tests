@@ -1,5 +1,5 @@
 import ./plan { Plan }
-import ./request { GridSize, Request, WordRange }
+import ./request { Answer, GridSize, Request, WordRange }
 
 test "each column is in one track" {
   width = each(2, 3, 15, 16)
@@ -14,7 +14,7 @@ test "a pair's outlook is that of its two columns, each taken by itself" {
   words = WordRange { fewest: 0, most: 999 }
   step = Plan.new(Request { size, symmetry: :rotational, shortest: 3, words }).steps[each(0, 4, 11)]
   columns = Columns.new(25, 3, 8)
-  table = outlooks(columns, step, is_pair: true)
+  table = outlooks(columns, step, Kind { is_pair: true, middle: :unchanged })
   (top, bottom) = (each(0, step.y), each(0, step.y / 2))
   (gap, track) = (step.rows_left + 2, Track { left: 0, right: 3 })
   for (row, left, right) in [(0b0111, Square.white, Square.black), (0b1110, :black, :white)] {
@@ -43,6 +43,10 @@ test "no column has more flaws or words than a table allows" {
       for bottom in 0..=min(max_side - gap - top, 12) { cases.push(Column { top, gap, bottom }) }
     }
 
+    if gap % 2 == 1 {
+      cases = cases.flat_map(column => Square.all.map(middle => Column { ..column, middle }))
+    }
+
     for column in cases {
       for at_top in Square.all {
         for at_bottom in Square.all {
@@ -56,4 +60,26 @@ test "no column has more flaws or words than a table allows" {
       }
     }
   }
+}
+
+test "a track knows its middle square if an answer that's left over settles it" {
+  cases: List<(Symmetry, List<Int>, Text)> = [
+    (:rotational, [10, 7, 10], "???#...."),
+    (:rotational, [9], "###....."),
+    (:both, [7], "????...?"),
+    (:both, [11], "##......"),
+    (:flip, [10], "?????.....?????"),
+    (:rotational, [9, 9], "????????"),
+    (:rotational, [9, 11], "????????"),
+  ]
+  (symmetry, lengths, expected) = each(cases)
+  plan = Plan.new(Request {
+    size: GridSize { width: 15, height: 7 },
+    symmetry,
+    shortest: 3,
+    words: WordRange { fewest: 0, most: 999 },
+    answers: lengths.map(length => Answer { letters: List.filled(length, Char('A')) }),
+  })
+
+  expect plan.tracks.map(track => ["?", ".", "#"][Int(track.middle)]).join("") == expected
 }

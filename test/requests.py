@@ -13,6 +13,13 @@ def runs(lines):
     return [(i, m.start(), m[0]) for i, line in enumerate(lines) for m in re.finditer("[^#]+", line)]
 
 
+def needs_balance(width, height, symmetry, answers):
+    lengths = [len(answer) for answer in answers]
+    odd = [length for length in set(lengths) if lengths.count(length) % 2]
+    has_middle = len(odd) == 1 and height % 2 and (symmetry != "rotational" or odd[0] % 2 == width % 2)
+    return symmetry in ("rotational", "flip", "both") and (not odd or has_middle)
+
+
 def check_pattern(heading, picture, listing, width, height, symmetry, shortest, words, answers):
     cells = [line.split() for line in picture.splitlines()]
     assert len(cells) == height and all(len(row) == 2 * width for row in cells)
@@ -36,6 +43,10 @@ def check_pattern(heading, picture, listing, width, height, symmetry, shortest, 
     flipped = {(x, height - 1 - y) for x, y in white}
     images = dict(rotational=[turned], mirror=[mirrored], flip=[flipped], both=[mirrored, flipped], free=[])
     assert all(image == white for image in images[symmetry])
+
+    if needs_balance(width, height, symmetry, answers):
+        theme = {(x, y) for x, y in white if rows[y][x] != "."}
+        assert theme == {(width - 1 - x if symmetry == "rotational" else x, height - 1 - y) for x, y in theme}
 
     starts = sorted({(y, x) for y, x, _ in across} | {(y, x) for x, y, _ in down})
     numbers = [((y, x), int(label)) for y, row in enumerate(cells)
@@ -70,6 +81,11 @@ if __name__ == "__main__":
     assert check_request(15, 15, "rotational", 3, (72, 78), [11, 13, 13, 11], effort=500) == 0
     assert check_request(15, 15, "rotational", 3, (74, 78), [15, 15, 15, 15], effort=500) == 0
     assert check_request(21, 21, "rotational", 3, (130, 140), [12, 12, 14, 14], effort=500) == 0
+
+    # These have an answer for the middle row. The first is the editor's TABLOID.
+    assert check_request(15, 15, "rotational", 3, (72, 78), [10, 11, 7, 11, 10], effort=500) == 0
+    assert check_request(15, 15, "rotational", 3, (72, 78), [10, 11, 13, 11, 10], effort=500) == 0
+    check_request(15, 15, "flip", 3, (72, 78), [9, 10, 12, 10, 9])
 
     check_request(15, 15, "rotational", 3, (72, 78), [9, 10, 11, 12])
     check_request(15, 16, "rotational", 4, (60, 72), [10, 10, 15, 15])

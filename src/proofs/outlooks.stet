@@ -2,7 +2,8 @@
 part of columns
 
 spec fn position(column: Column, height: Int) -> Int {
-  2 * ((column.gap * (height + 1) + column.top) * (height + 1) + column.bottom)
+  6 * ((column.gap * (height + 1) + column.top) * (height + 1) + column.bottom)
+    + 2 * Int(column.middle)
     + Int(column.is_blank)
 }
 
@@ -34,19 +35,22 @@ proof fn bottom_placed(
   run: Int,
   square: Square,
   finished: Tally,
+  middle_at: Int,
 ) {
-  require 0 <= inner.gap <= 25, is_bound(bound, lengths, inner, :unchanged, :unchanged)
+  require 0 <= inner.gap <= 25,
+    is_bound_at(bound, lengths, inner, :unchanged, :unchanged, middle_at)
   require is_extension(lengths, run, square, inner.bottom, finished)
   require not inner.is_blank or run == 0 and square != :white
 
   spec outer = Column { ..inner, gap: inner.gap + size_of(square), bottom: run }
-  claim is_bound(bound.plus(finished), lengths, outer, :unchanged, square)
+  claim is_bound_at(bound.plus(finished), lengths, outer, :unchanged, square, middle_at)
 
   if square != :unchanged {
     prove every filling: Filling {
       reading = fillings.read(lengths, outer.top, filling.squares, run)
       if filling.squares.size == outer.gap
           and has_ends(filling.squares, :unchanged, square)
+          and has_square(filling.squares, middle_at, outer.middle)
           and (not outer.is_blank or reading.words > 0) {
         fillings.is_bound(bound.plus(finished), reading)
       }
@@ -64,12 +68,20 @@ proof fn top_placed(
   square: Square,
   finished: Tally,
   at_bottom: Square,
+  middle_at: Int,
 ) {
   require size_of(at_bottom) <= inner.gap <= 25,
-    is_bound(bound, lengths, inner, :unchanged, at_bottom)
+    is_bound_at(bound, lengths, inner, :unchanged, at_bottom, middle_at)
   require is_extension(lengths, run, square, inner.top, finished)
   require not inner.is_blank or run == 0 and square != :white
 
   spec outer = Column { ..inner, top: run, gap: inner.gap + size_of(square) }
-  claim is_bound(bound.plus(finished), lengths, outer, square, at_bottom)
+  claim is_bound_at(
+    bound.plus(finished),
+    lengths,
+    outer,
+    square,
+    at_bottom,
+    middle_at + size_of(square),
+  )
 }
