@@ -11,11 +11,10 @@ import ./themes { ThemeRows }
 const most_answers = 6
 
 // Returns slots of the same lengths, with as many pairs as it finds. The crowding stays the same,
-// since the grid has been ranked by it.
+// since the grid has been ranked by it, and a theme that has to be balanced stays so.
 pub fn improved(plan: Plan, grid: [Row], given: [Entry]) -> List<Entry> {
   var best = copy given
-  first = plan.steps[0]
-  if first.twin == :no_twin or first.takes_pairs or given.size > most_answers { return best }
+  if plan.steps[0].twin == :no_twin or given.size > most_answers { return best }
 
   lengths = given.map(slot => slot.length)
   usable = slots_with(grid, lengths)
@@ -66,9 +65,18 @@ fn fill(plan: Plan, open: [Entry], lengths: [Int]) -> List<Entry>? {
     (not is_paired(plan, open, slot), min((slot.y, slot.x), (twin.y, twin.x)))
   })
 
+  // In a balanced theme, an answer that's left over needs a slot that's its own opposite.
+  is_balanced = plan.steps[0].takes_pairs
+  if is_balanced { free.retain(slot => open.has(plan.opposite(slot))) }
   var filled = List<Entry>()
-  for length in lengths {
-    index = try free.find_where(slot => slot.length == length)
+  for at, length in lengths {
+    is_left_over = is_balanced
+      and not lengths[at + 1..].has(length)
+      and lengths.count(other => other == length) % 2 == 1
+    index = try free.find_where(slot => {
+      slot.length == length and (not is_left_over or plan.opposite(slot) == slot)
+    })
+
     filled.push(free.remove(index))
   }
 

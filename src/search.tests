@@ -156,6 +156,22 @@ test "they do even if one row has a slot for each of them" {
   expect slots[1] == Entry { ..first, x: side - first.x - first.length, y: side - 1 - first.y }
 }
 
+test "nor do they share the middle row for nothing, though that's balanced too" {
+  request = Request {
+    ..planting.open_request(9, 9, each(Symmetry.flip, Symmetry.both), 3),
+    answers: answers_of([4, 4]),
+  }
+
+  for pattern in run(request, 20, 1_000_000).patterns {
+    (first, second) = (pattern.slots[0], pattern.slots[1])
+    has_opposite_slots = pattern.grid.entries().any(entry => {
+      entry.direction == :across and entry.length == 4 and entry.y is 2 | 3
+    })
+
+    expect first.y + second.y == 8 and (first.y != second.y or not has_opposite_slots)
+  }
+}
+
 test "a search that runs out of effort says so" {
   request = Request {
     size: GridSize { width: 11, height: 11 },

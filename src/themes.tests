@@ -1,4 +1,5 @@
 import random
+import ./balance
 import ./grid { Grid }
 import ./pattern { Pattern }
 import ./planting
@@ -29,6 +30,7 @@ fn every_placement(request: Request, grid: Grid) -> List<Pattern> {
     })
   }
 
+  if balance.is_required(request) { ways.retain(way => balance.holds(request, way)) }
   ways.map(way => Pattern.checked(request, grid, way))
 }
 
@@ -49,16 +51,8 @@ fn any_theme_rows(edit rng: random.Rng, plan: Plan, answers: [Answer], grid: Gri
   panic("the grid doesn't hold the answers")
 }
 
-test "of the placements that rank best, the one that's used has the most pairs" (seed: u32) {
-  set_time_limit(120s)
-  var rng = random.new(seed)
-  symmetry = [Symmetry.rotational, Symmetry.flip, Symmetry.both][rng.below(3)]
-  open = planting.open_request(rng.between(5, 11), rng.between(3, 9), symmetry, rng.between(2, 3))
-  grid = planting.any_grid(edit rng, open, 40, is_wordy: true)
-  var answers = planting.any_answers(edit rng, grid, 8)
-  rng.shuffle(edit answers)
-  answers.truncate(rng.between(2, 6))
-  request = Request { ..open, answers, is_lopsided: true }
+fn expect_most_pairs(edit rng: random.Rng, request: Request, grid: Grid) {
+  answers = request.answers
   plan = Plan.of_rows(request, planting.rows_of([grid]))
   placements = every_placement(request, grid)
   best = placements.min_by(
@@ -74,4 +68,30 @@ test "of the placements that rank best, the one that's used has the most pairs" 
       expect paired_answers(request, pattern.slots) == paired_answers(request, best.slots)
     }
   }
+}
+
+test "of the placements that rank best, the one that's used has the most pairs" (seed: u32) {
+  set_time_limit(120s)
+  var rng = random.new(seed)
+  symmetry = [Symmetry.rotational, Symmetry.flip, Symmetry.both][rng.below(3)]
+  open = planting.open_request(rng.between(5, 11), rng.between(3, 9), symmetry, rng.between(2, 3))
+  grid = planting.any_grid(edit rng, open, 40, is_wordy: true)
+  var answers = planting.any_answers(edit rng, grid, 8)
+  rng.shuffle(edit answers)
+  answers.truncate(rng.between(2, 6))
+  expect_most_pairs(edit rng, Request { ..open, answers, is_lopsided: true }, grid)
+}
+
+// These grids are wide and low, so that the middle row often has room for a pair.
+test "so it has among the balanced placements" (seed: u32) {
+  set_time_limit(120s)
+  var rng = random.new(seed)
+  symmetry = [Symmetry.rotational, Symmetry.flip, Symmetry.both][rng.below(3)]
+  open = planting.open_request(rng.between(7, 11), 2 * rng.between(1, 4) + 1, symmetry, 2)
+  grid = planting.any_grid(edit rng, open, 40, is_wordy: true)
+  answers = planting.balanced_answers(edit rng, grid, symmetry, 1)
+
+  // The pairs come first, so it stays balanced without some of them.
+  kept = copy answers[max(answers.size - 5, 0).round_down(2)..]
+  expect_most_pairs(edit rng, Request { ..open, answers: kept }, grid)
 }
