@@ -24,7 +24,11 @@ test "a lane's counts are those of its rows, read a square at a time" (seed: u32
   var passage_count = 0
   for step in plan.steps[..plan.steps.size - 1] {
     choices = plan.menus[step.menu].choices
-    moves = lanes.of(_ => u32(4 * rng.below(choices.size) + rng.below(2 * step.row_count())))
+    moves = lanes.of(_ => {
+      (first, end) = step.ways_to_place(rng.below(2 * step.row_count()) > 0)
+      u32(4 * rng.below(choices.size) + first + rng.below(end - first))
+    })
+
     row = choices[moves[lane] >> 2].row
     outside = [2, 1].map(distance => grid.rows.get(step.y - distance * step.inward) else 0)
     passage_count += step.row_count() * passages.added_by(outside[0], outside[1], row)
