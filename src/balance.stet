@@ -16,8 +16,13 @@ pub fn is_required(request: Request) -> Bool {
     and (request.symmetry != :rotational or length % 2 == request.size.width % 2)
 }
 
+// Returns the length of the answer that has to go in the middle row, if one does.
+pub fn middle_length(request: Request) -> Int? {
+  if is_required(request) { left_over(request.answers) } else { none }
+}
+
 // Returns the length of the first answer that's left over, once the others have paired off.
-pub fn left_over(answers: [Answer]) -> Int? {
+fn left_over(answers: [Answer]) -> Int? {
   answers.first_where(answer => not pair_off(answers, answer))?.length()
 }
 

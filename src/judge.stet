@@ -229,7 +229,6 @@ pub fn Judge.score(
   }
 
   doubts = score_quarters(
-    plan,
     plan.steps[batch.depth],
     standings,
     guide,
@@ -244,7 +243,6 @@ pub fn Judge.score(
 
 // Returns the lanes that have any doubtful move.
 simd fn score_quarters(
-  plan: Plan,
   step: Step,
   standings: Standings,
   guide: Guide,
@@ -255,9 +253,8 @@ simd fn score_quarters(
   edit all_scores: [Lanes<u32>],
 ) -> Mask {
   var doubts = u64(0)
-  (unfilled, rows_left) = (plan.unfilled_row, step.rows_left)
-  fewest_later = F32(rows_left * unfilled.fewest_words)
-  spread_later = F32(rows_left * (unfilled.most_words - unfilled.fewest_words))
+  fewest_later = F32(step.later.fewest_words)
+  spread_later = F32(step.later.most_words - step.later.fewest_words)
   for item in quarters {
     edit verdict = verdicts[item >> 2]
     first = Int(16 * (item & 3))

@@ -37,8 +37,8 @@ pub simd fn Pacing.prepare(
 ) {
   exact_share = if has_cutoff { guide.low_pace.share } else { 1.0 }
   share = u16((exact_share * F32(parts) + 1.0).to_int_clamped(0, parts))
-  (fewest, most) = (plan.unfilled_row.fewest_words, plan.unfilled_row.most_words)
-  later = step.rows_left * (fewest * (parts - share) + most * share)
+  most = plan.unfilled_row.most_words
+  later = step.later.fewest_words * (parts - share) + step.later.most_words * share
   var total = [u32(later + step.row_count() * most * parts); lanes.count]
   for index, track in plan.tracks {
     may_differ = step.twin == :mirrored and track.is_pair()

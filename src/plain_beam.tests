@@ -15,8 +15,8 @@ import ./themes { ThemeRows, Unplaced }
 type Search { request: Request, plan: Plan, columns: Columns, bound: Int }
 
 type Partial {
-  rows: List<Row>,  // The unfilled ones are all white, so that a flood passes through them.
-  tally: Tally,
+  rows: List<Row>,    // The unfilled ones are all white, so that a flood passes through them.
+  tally: Tally,       // This leaves out the unfilled rows' across entries.
   passages: Int = 0,  // The tally has the cost of this many.
   theme_rows: ThemeRows = 0,
   unplaced: Unplaced,
@@ -28,7 +28,6 @@ pub fn fill(request: Request, plan: Plan, weights: Weights, room: Int, bound: In
   columns = Columns.new(plan.height, request.shortest, request.long)
   search = Search { request, plan, columns, bound }
   var start = Tally()
-  for _ in 0..plan.height { start = start.plus(plan.unfilled_row) }
   for x in 0..plan.width {
     column = Column { ..Column.blank(plan.height), middle: middle_of(plan, x) }
     start = start.plus(columns.outlook(column))
@@ -156,10 +155,9 @@ fn Search.allowed(self, step: Step, columns: [Column], color: Square) -> Row {
   allowed
 }
 
-// Returns what a row's across entries add, in place of an unfilled row's.
+// Returns what a row's across entries add.
 fn Search.tally_of(self, row: Row) -> Tally {
-  most_words = (@plan.width + 1) / (@request.shortest + 1)
-  var total = Tally().minus(Tally(fewest_words: 1, most_words: most_words))
+  var total = Tally()
   rows.each_entry(row, (_, length) => {
     total = total.plus(tally.of_run(length, @request.shortest, @request.long))
   })
@@ -185,7 +183,8 @@ fn Search.with_answers(self, step: Step, plain: Partial, chosen: ThemeRows) -> P
 }
 
 // Returns none if the grid is to be dropped. In the last step, a score is a cost.
-fn Search.score(self, step: Step, guide: Guide, grid: Partial) -> Int? {
+fn Search.score(self, step: Step, guide: Guide, filled: Partial) -> Int? {
+  grid = Partial { ..filled, tally: filled.tally.plus(step.later) }
   if grid.tally.fewest_words > @request.words.most
       or grid.tally.most_words < @request.words.fewest
       or grid.tally.cost >= @bound

@@ -37,6 +37,7 @@ pub data Step {
   top_rows: Int,  // This many are filled at the top before the step.
   bottom_rows: Int,
   rows_left: Int,
+  later: Tally,  // This bounds the across entries of the rows that are left.
   menu: Int,
   // If so, an answer only goes in along with one opposite it, unless its slot is in the very
   // center.
@@ -107,8 +108,7 @@ pub fn Plan.of_rows(request: Request, take given: List<Row>) -> Plan {
   if has_only_palindromes { listed.clear() }
   columns = Columns.new(height, request.shortest, request.long)
 
-  // Until it's filled, a row is only known to have from one entry to as many as will fit.
-  unfilled_row = Tally(fewest_words: 1, most_words: (width + 1) / (request.shortest + 1))
+  unfilled_row = row_with(request, request.shortest)
   var empty_grid = Tally()
   for _ in 0..height { empty_grid = empty_grid.plus(unfilled_row) }
   for _ in 0..width {
@@ -184,12 +184,32 @@ pub inline fn Step.theme_rows(self, height: Side, move: u32) -> ThemeRows {
   ((move & 1) <<% @y) | (((move >> 1) & 1) <<% (height - 1 - @y))
 }
 
+// Until it's filled, a row is only known to have from one entry to as many as will fit beside one
+// of this length.
+fn row_with(request: Request, length: Int) -> Tally {
+  others = (request.size.width - length).floor_div(request.shortest + 1)
+  Tally(fewest_words: 1, most_words: 1 + others)
+}
+
+// Bounds the across entries of this many rows in the middle of the grid. An answer that's left over
+// takes up room in the middle one. If the halves reflect each other, so do its down entries, in
+// each row that they need to be long enough.
+fn inner_rows(request: Request, count: Int) -> Tally {
+  var total = Tally(), taken = 0
+  if balance.middle_length(request) is some(length) {
+    taken = min(count, if request.symmetry == :rotational { 1 } else { request.shortest | 1 })
+    for _ in 0..taken { total = total.plus(row_with(request, length)) }
+  }
+
+  for _ in taken..count { total = total.plus(row_with(request, request.shortest)) }
+  total
+}
+
 // An answer that's left over has to go in the middle row, which is filled last. So each track is
 // told of a square that all the rows with a slot for it agree on.
 fn tracks_for(request: Request, middle_rows: [Row]) -> List<Track> {
   var all = tracks.list(request.size.width, request.symmetry)
-  if not balance.is_required(request) { return all }
-  wanted = balance.left_over(request.answers) else return all
+  wanted = balance.middle_length(request) else return all
   var ever_white = u32(0), ever_black = u32(0)
   for row in middle_rows {
     rows.each_entry(row, (x, length) => {
@@ -270,7 +290,18 @@ fn list_steps(request: Request, columns: Columns, kinds: [Kind]) -> List<Step> {
 
     // A reflection leaves every slot of the middle row in place.
     takes_pairs = is_balanced and (twin != :no_twin or request.symmetry == :rotational)
-    var step = Step { y, inward, twin, top_rows, bottom_rows, rows_left: gap, menu, takes_pairs }
+    var step = Step {
+      y,
+      inward,
+      twin,
+      top_rows,
+      bottom_rows,
+      rows_left: gap,
+      later: inner_rows(request, gap),
+      menu,
+      takes_pairs,
+    }
+
     step.outlooks = kinds.map(kind => OutlookTable.new(columns, step, kind))
     steps.push(step)
   }

@@ -215,6 +215,18 @@ test "so is a long answer that's left over" {
   expect run(request, 1, 10_000_000).patterns.size == 1
 }
 
+// Its row and the two beside it have one word each.
+test "even if the word count is high" {
+  request = Request {
+    ..planting.open_request(15, 15, :both, 3),
+    words: WordRange { fewest: 78, most: 78 },
+    answers: answers_of([11, 15, 11]),
+  }
+
+  outcome = run(request, 1, 20_000_000)
+  expect outcome.patterns.size == 1 and outcome.is_exhaustive
+}
+
 // Only a grid with one word in each row and column has so few. The all-white one will do.
 test "so is the lowest word count" {
   set_time_limit(120s)

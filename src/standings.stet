@@ -121,10 +121,8 @@ simd fn Standings.look_across(edit self, plan: Plan, step: Step, batch: Batch) {
 
 simd fn Standings.count_words(edit self, plan: Plan, step: Step, batch: Batch) {
   words = batch.sheet.count(batch.fields.words)
-  fewest_later = step.rows_left * plan.unfilled_row.fewest_words
-  most_later = step.rows_left * plan.unfilled_row.most_words
-  room = small(plan.words.most + 1 - fewest_later)
-  needed = small(plan.words.fewest - most_later)
+  room = small(plan.words.most + 1 - step.later.fewest_words)
+  needed = small(plan.words.fewest - step.later.most_words)
   @words = lanes.of(k => F32(words[k]))
   @word_room = lanes.of(k => u8((room - words[k]).clamp(0, any_words)))
   @words_needed = lanes.of(k => u8((needed - words[k]).clamp(0, any_words)))

@@ -87,6 +87,10 @@ if __name__ == "__main__":
     assert check_request(15, 15, "rotational", 3, (72, 78), [10, 11, 13, 11, 10], effort=500) == 0
     check_request(15, 15, "flip", 3, (72, 78), [9, 10, 12, 10, 9])
 
+    # A long one leaves the rows beside it few words too, and the rest have to make up for that.
+    check_request(15, 15, "flip", 3, (76, 78), [11, 15, 11], effort=500)
+    check_request(25, 25, "both", 3, (187, 195), [25], effort=500)
+
     check_request(15, 15, "rotational", 3, (72, 78), [9, 10, 11, 12])
     check_request(15, 16, "rotational", 4, (60, 72), [10, 10, 15, 15])
     check_request(15, 15, "mirror", 3, (72, 78), [9, 11, 13, 15])
