@@ -9,14 +9,15 @@ import subprocess
 import time
 
 WEEK = [
-    ("--words 72-78", [11, 12, 12, 11], "4750fcb92cd5b895"),
-    ("--words 72-78", [11, 15, 15, 11], "bdea7c6b422b80b5"),
-    ("--words 72-78", [10, 13, 13, 10], "ccf8502d81b7bcb9"),
-    ("--words 72-78", [9, 14, 14, 9], "20479a81a473a6cc"),
+    ("--words 72-78", [11, 12, 12, 11], "c662175439577f4b"),
+    ("--words 72-78 --lopsided", [11, 12, 12, 11], "4750fcb92cd5b895"),
+    ("--words 72-78", [11, 15, 15, 11], "e65efe571cc6ea8c"),
+    ("--words 72-78", [10, 13, 13, 10], "963be5acd94175f6"),
+    ("--words 72-78", [9, 14, 14, 9], "891792e7528b848e"),
     ("--words 72-78", [11, 14, 14, 12], "7f3da467a8b30493"),
     ("--words 72-78", [10, 11, 12, 9], "82b351ee0e5e4f3a"),
     ("--words 72-78 --symmetry mirror", [11, 13, 15, 9], "417baed393b2714d"),
-    ("--words 134-140 --size 21", [15, 17, 21, 21, 17, 15], "b520d4e412289153"),
+    ("--words 134-140 --size 21", [15, 17, 21, 21, 17, 15], "6771556d4e65886c"),
 ]
 
 total = 0

@@ -1,9 +1,10 @@
-// Checks "No other pattern ranks higher" at 15 by 15, against a search that shares no code with the
-// program. This one fills rows from the top down, and has no beam, no tables and no packed counts.
+// Checks "No other balanced pattern ranks higher" at 15 by 15, against a search that shares no code
+// with the program. This one fills rows from the top down, and has no beam, no tables and no packed
+// counts.
 //
 // It's only for requests whose best patterns have no flaws and no crowding, and whose answers are
 // all long. A pattern that ranks as high then has just the answers as its long entries, and ranks
-// by its black squares.
+// by its black squares. It's also balanced, so --lopsided mustn't find a better one.
 import exec
 
 const side = 15
@@ -166,14 +167,19 @@ fn is_connected(grid: Grid) -> Bool {
 }
 
 // Returns the patterns that the program prints, once it has said that they're the best.
-fn printed_by(program: Setting, request: Request) -> List<Grid> {
+fn printed_by(program: Setting, request: Request, is_lopsided: Bool) -> List<Grid> {
   answers = exec.any_argument(request.answers.map(length => "A".repeat(length)))
   words = exec.any_argument("{request.fewest_words}-{request.most_words}")
   (count, symmetry) = (request.count, exec.any_argument(request.symmetry.name))
-  command: Command =
+  command: Command = if is_lopsided {
+    "{program} --lopsided --effort 2000 --count {count} --words {words} --symmetry {symmetry} {answers}"
+  } else {
     "{program} --effort 2000 --count {count} --words {words} --symmetry {symmetry} {answers}"
+  }
+
   output = exec.output(command, timeout: 5m)
-  if not output.contains("No other pattern ranks higher.") { panic("the search wasn't complete") }
+  kind = if is_lopsided { "pattern" } else { "balanced pattern" }
+  if not output.contains("No other {kind} ranks higher.") { panic("the search wasn't complete") }
 
   var rows = List<u32>()
   for line in output.lines() {
@@ -189,7 +195,7 @@ fn printed_by(program: Setting, request: Request) -> List<Grid> {
 
 fn main() -> u8 {
   program = Env.get("PROGRAM") else panic("PROGRAM isn't set")
-  requests = [
+  var requests: List<Request> = [
     Request {
       symmetry: :rotational,
       fewest_words: 72,
@@ -214,14 +220,24 @@ fn main() -> u8 {
     Request { symmetry: :both, fewest_words: 60, most_words: 90, answers: [15, 15], count: 100 },
   ]
 
+  // This one takes minutes, so it's left to slow/center.sh.
+  if Env.args().any(argument => argument[..] == "center") {
+    requests = [Request { ..requests[1], answers: [15, 13, 15] }]
+  }
+
   for request in requests {
-    printed = printed_by(program, request)
-    if printed.size != request.count { panic("too few patterns were printed") }
+    // With --lopsided, an answer that's left over has too many places for a complete search.
+    modes: List<Bool> = if request.answers.size % 2 == 0 { [false, true] } else { [false] }
+    outputs = modes.map(is_lopsided => printed_by(program, request, is_lopsided))
+    if outputs.any(printed => printed.size != request.count) {
+      panic("too few patterns were printed")
+    }
+
     lines = lines_for(request)
     palindromes = lines.filter(line => line.row == mirrored(line.row))
     var search = Search {
       request,
-      most_blocks: blocks_of(printed[request.count - 1]),
+      most_blocks: blocks_of(outputs[0][request.count - 1]),
       lines,
       palindromes,
     }
@@ -231,9 +247,11 @@ fn main() -> u8 {
     Console.print(
       "{request}: {search.found.size} patterns have up to {search.most_blocks} black squares"
     )
-    if not search.found.has_all(Set.of(printed)) { panic("a printed pattern wasn't found here") }
-    if Set.of(printed).size != printed.size { panic("a pattern was printed twice") }
-    if printed.map(grid => blocks_of(grid)) != best { panic("a better pattern was missed") }
+    for printed in outputs {
+      if not search.found.has_all(Set.of(printed)) { panic("a printed pattern wasn't found here") }
+      if Set.of(printed).size != printed.size { panic("a pattern was printed twice") }
+      if printed.map(grid => blocks_of(grid)) != best { panic("a better pattern was missed") }
+    }
   }
 
   0
