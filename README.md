@@ -26,7 +26,7 @@ finds. Build it with `stet release -o out/blocks`.
       43-Across: FRONTPAGEADS (12)
       56-Across: COPYEDITORS (11)
 
-    Tried 400,997,443 partial grids. A higher --effort may find better patterns.
+    Tried 401,027,932 partial grids. A higher --effort may find better patterns.
 
 | Option | What it sets | Default |
 |-|-|-|
@@ -43,9 +43,9 @@ An answer's spaces and punctuation are dropped, and its accents are kept. But an
 @ is refused, as is one with a symbol such as $ or +. Spell the sign out, or leave it off.
 
 With `rotational`, `flip` or `both`, answers that pair off by length have to be balanced: each one's
-slot is opposite a theme slot, which may be that same slot. So one that's left over goes in the middle
-row, and for `rotational` in the very center. NOTES.md says just when this is required. Then only
-balanced patterns count, and the messages say so.
+slot is opposite a theme slot, which may be that same slot. So one that's left over goes in the
+middle row, and for `rotational` in the very center. NOTES.md says just when this is required. Then
+only balanced patterns count, and the messages say so. `--lopsided` lifts the requirement.
 
 Patterns are ranked by their long entries plus their narrow passages, fewest first. A theme answer
 doesn't count as long, and a narrow passage is a gap one square wide. Ties go to the pattern whose
@@ -54,12 +54,13 @@ black squares.
 
 The last line says whether the search was complete. If it wasn't, the patterns are just the best that
 it found. The exit code is 1 if no pattern exists, 2 for a bad command line, 3 if none was found but
-one may exist, and 4 if the output couldn't be written.
+one may exist, and 4 if the output couldn't be written. An incomplete search can end with 3 though a
+pattern exists, and a very high `--shortest` can cause this at any effort.
 
 ## How it searches
 It lists the legal rows as bitmasks (src/rows.stet), and adds them from the outside inward. If there
 are too many partial grids to keep, four beams each keep those that they like best (src/search.stet).
-If an answer has to go in the middle row, the columns' bounds allow for its squares from the start.
+If an answer has to go in the middle row, the bounds allow for it from the start (src/plan.stet).
 
 A beam (src/beam.stet) works on 64 grids at once, one in each lane of a vector:
 1. It builds them from their parents, which are packed into a few words each (src/batch.stet), and
@@ -74,38 +75,46 @@ On four cores with AVX-512, a request with the default effort usually takes unde
 and 45 MB, even at 25 by 25. With only AVX2 it takes about 1.6 times as long. The slow requests are
 unusual ones for a wide grid, such as those with a very high or low word count, a low `--long` or no
 left-to-right symmetry. They can take 15 seconds, and a high `--shortest` can take 250 MB. A huge
-`--count` takes more memory. `PROGRAM=out/blocks slow/week.py` times an editor's week of eight
-requests, which takes about 2 seconds.
+`--count` takes more memory. `PROGRAM=out/blocks slow/week.py` times an editor's week of nine
+requests, which takes about 3 seconds.
 
 ## What's proved and what's tested
 The rules are numbered as in NOTES.md, and src/rules.stet states them in terms of squares. A proof
 covers every input, but not a run that panics.
 
-### The patterns that are printed (rules 1 to 6)
+### The patterns that are printed (rules 1 to 6, and 8)
 **Checked on every run,** by code that's separate from the search. The program stops if a pattern
-breaks any of rules 1 to 5, has the wrong size or an all-black row or column, or has a rank other
-than the one that it was sorted by. That the search never makes such a pattern is only tested.
+breaks any of rules 1 to 5 or 8, has the wrong size or an all-black row or column, or has a rank
+other than the one that it was sorted by. That the search never makes such a pattern is only tested.
 
 **Proved:**
 - The check accepts a pattern if it keeps those rules, and only then. Its entries, its connection
-  test and its reflections are right.
+  test and its reflections are right, and so are its tests of whether balance is required, and of
+  whether a theme has it.
 - The patterns that are handed over to be printed have all passed it, and none comes after one with
   more long entries and narrow passages.
 - A pattern's heading has its true numbers of words, long entries and narrow passages.
 - The clue numbers go to just the squares that start an entry, from 1 in reading order.
 
 **Only tested:** reading the command line, the order of ties, putting equal answers opposite each
-other, the count of black squares, and laying all of this out as text, in the order given.
-test/requests.py checks the built program's output on grids up to 25 by 25.
+other where that's only a tie-break, the count of black squares, and laying all of this out as text,
+in the order given. test/requests.py checks the built program's output on grids up to 25 by 25.
+
+### Signs in an answer (rule 9), and lost output
+**Proved:**
+- A text with & % # or @ is never read as an answer. Their wide and small forms, the message, and
+  dropping other punctuation are only tested.
+- If a write of the patterns or the help fails, the exit code is 4.
 
 ### That there's no pattern, or no better one (rule 7)
 **Proved:**
-- When a request is refused without a search, no pattern meets it. Those refusals are for an answer
-  with no slot, for too many letters, and for an odd word count.
+- When a request is refused without a search, no pattern meets it, balanced or not. Those refusals
+  are for an answer with no slot, for too many letters, and for an odd word count.
 - The list of rows has all the legal ones and no others. Each step's menu has the row that any
   pattern would have there.
 - A column's bounds hold for every legal way to finish it: they never call it impossible, overstate
-  its cost, or miss its word count. Choosing the bounds for a grid's columns is only tested.
+  its cost, or miss its word count. Choosing the bounds for a grid's columns is only tested. So is
+  what an answer that's left over says of their middle squares, and of the middle rows' words.
 - When rounds are merged, a grid is only left out for a reflection that costs no more, or for a full
   list of grids that cost no more. Telling what's a reflection is only tested.
 - The bound that's handed to the next round only rules out a grid if the list is full of grids that
@@ -115,11 +124,12 @@ test/requests.py checks the built program's output on grids up to 25 by 25.
   the 32nd bit) are exact. Using those to tell whether a partial grid is connected is only tested.
 
 **Only tested: that a complete search misses nothing.** So "no pattern fits" and "no other pattern
-ranks higher" aren't proved. These check them:
-- Brute force on small grids of every symmetry, and the known numbers of rotational grids up to 8
-  by 8.
+ranks higher" aren't proved, with or without "balanced". These check them:
+- Brute force on small grids of every symmetry, with balanced and lopsided themes, and the known
+  numbers of rotational grids up to 8 by 8.
 - A second search at 15 by 15, which shares no code with the program (test/complete.stet). It covers
-  four requests whose best patterns are flawless, with `rotational` or `both` symmetry.
+  four requests whose best patterns are flawless, with `rotational` or `both` symmetry, each with and
+  without `--lopsided`. slow/center.sh runs a fifth, with an answer in the very center.
 - Patterns up to 25 by 25 that are made without a search, and then followed through the beam
   (src/beam.tests). No step may drop one, even if it only just beats the bound.
 - A plain beam that takes a grid and a row at a time (src/plain_beam.tests). The fast one has to
