@@ -1,8 +1,10 @@
 # Notes
 
 ## Open questions
-- **Are the wide and small forms of & % # and @ refused too?** Yes, as in ＆ and ﹠, which a Chinese
-  or Japanese keyboard types. They're the same signs, and the wide $ and + are refused already.
+- **If I give the same ANSWER twice and pin it once, which one is the pinned one?** The first. That
+  only matters to the order of the others of its length.
+- **Is a byte-order mark at the start of a sketch "any other character"?** No, it's skipped. Some
+  Windows editors add one, and I couldn't see it to take it out.
 
 ## Rules that must always hold
 1. Every white square is in an across entry and a down entry, and neither is shorter than I allowed.
@@ -12,9 +14,11 @@
 5. The printed word count is exact, and it's within my range.
 6. A pattern with fewer long entries and narrow passages is never printed after one with more.
 7. I'm only told that there's no pattern, or no better one, if that's true. The same goes for no
-   balanced pattern, or no better balanced one.
+   balanced pattern, or no better balanced one, and for my sketch.
 8. When balance is required, every pattern that I'm shown is balanced.
 9. No & % # or @ is ever silently dropped from an answer.
+10. Every pattern that I'm shown keeps every square that I drew, with each pinned answer where I
+    wrote it.
 
 ## Other rules
 - A slot's opposite is a half turn away for `rotational`, and its top-to-bottom reflection for `flip`
@@ -31,19 +35,26 @@
 - A grid is 25 by 25 at most, the largest that newspapers print.
 - Both a pattern's rank and its clue numbers are printed.
 - No row or column is all black, since the grid would really be a smaller one.
-- A pattern's left-to-right and top-to-bottom reflections aren't printed as further patterns.
+- A pattern's left-to-right and top-to-bottom reflections aren't printed as further patterns. With a
+  sketch, the one that's printed is the best of those that fit it.
 - An answer is printed in capitals, with one letter or digit in each square, and keeps its accents.
-  Its spaces and punctuation are dropped, but & % # and @ are refused, as is any other character. A
-  letter whose capital is several letters, such as ß, takes a square for each.
-- Answers of one length go in the order given, from the top down. Otherwise the search chooses where
-  each goes.
+  Its spaces and punctuation are dropped, but & % # and @ are refused, as are their wide and small
+  forms and any other character. A letter whose capital is several letters, such as ß, takes a
+  square for each, in a sketch too.
+- Answers of one length that aren't pinned go in the order given, from the top down. Otherwise the
+  search chooses where each goes.
+- Pinned answers are theme answers in every other rule, including balance, long entries and ties.
+- A sketch is UTF-8 text. Unlike an answer, it can't have punctuation, or any space but a plain one
+  or a tab. A tab doesn't count toward the four spaces that end a row.
+- A mistake in one of a sketch's lines is reported before a wrong size. A contradiction is reported
+  before any other reason that there's no pattern.
 - In a tie, each row with a theme answer counts once against a pattern if it's among the top two or
   the bottom two, and once if it's directly below another. So answers may be stacked, or at the edge,
   if that saves a long entry or a narrow passage.
 - If all else is equal, answers of one length go opposite each other, in a symmetry that pairs up rows.
-  With more than six answers, or if the search missed a less crowded placement in the same grid, a
-  pair may be missed. Where balance is required, that only leaves two equal answers side by side in
-  the middle row, for `flip` or `both`.
+  With more than six answers that aren't pinned, or if the search missed a less crowded placement in
+  the same grid, a pair may be missed. Where balance is required, that only leaves two equal answers
+  side by side in the middle row, for `flip` or `both`.
 - The same request always prints the same patterns, on any number of cores.
 - The search always runs one round, however low `--effort` is. On the largest grids that's about 200
   million partial grids.
