@@ -92,11 +92,11 @@ pub Answer is FromText {
 }
 
 // A ligature or a sharp s has several. An accent that can't be joined to a capital is left off.
-fn capitals_of(c: Char) -> List<Char> {
+pub fn capitals_of(c: Char) -> List<Char> {
   unicode.nfc(unicode.upper("{c}")).char_list().filter(is_letter_or_digit)
 }
 
-fn is_letter_or_digit(c: Char) -> Bool { unicode.is_letter(c) or unicode.is_digit(c) }
+pub fn is_letter_or_digit(c: Char) -> Bool { unicode.is_letter(c) or unicode.is_digit(c) }
 
 // Only the editor can spell these, though Unicode calls them punctuation. Each has a wide and a
 // small form too.
