@@ -1,5 +1,7 @@
 // A helper for the other tests.
 import ./grid { Grid }
+import ./request { Request }
+import ./sketch { Sketch }
 
 // Reads rows with spaces between them, in which # is a black square.
 pub fn drawn(drawing: Str) -> Grid {
@@ -18,4 +20,10 @@ pub fn lines_of(grid: Grid) -> List<Text> {
   List.filled_by(grid.height(), y => {
     List.filled_by(grid.width, x => if grid.is_white(x, y) { "." } else { "#" }).join("")
   })
+}
+
+// Adds a sketch to a request. It's written with a space between its rows, too.
+pub fn sketched(request: Request, drawing: Str) -> Request {
+  sketch = Sketch.read(drawing.replace(" ", "\n")) catch _ { panic("the sketch has a mistake") }
+  Request { ..request, size: sketch.size, answers: sketch.theme(request.answers), sketch }
 }

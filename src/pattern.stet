@@ -19,6 +19,7 @@ pub type Fault =
   | asymmetric
   | word_count
   | lopsided
+  | unlike_sketch
 
 // Patterns are compared by these fields in order, and less is better.
 pub data Rank { flaws: Int, crowding: Int, blocks: Int }
@@ -91,6 +92,7 @@ fn find_fault(request: Request, grid: Grid, slots: [Entry]) -> Fault? {
   if not is_symmetric(grid, request.symmetry) { return :asymmetric }
   if not request.words.has(entries.size) { return :word_count }
   if balance.is_required(request) and not balance.holds(request, slots) { return :lopsided }
+  if not keeps_sketch(request, grid, slots) { return :unlike_sketch }
   none
 }
 
@@ -125,6 +127,26 @@ fn holds_answers(request: Request, grid: Grid, slots: [Entry]) -> Bool {
       and slot.length == request.answers[i].length()
       and entries.has(slot)
       and not slots[..i].has(slot)
+  }
+}
+
+fn keeps_sketch(request: Request, grid: Grid, slots: [Entry]) -> Bool {
+  require slots.size == request.answers.size
+  claim result == rules.keeps_sketch(request, grid, slots)
+
+  every y in 0..grid.height() {
+    every x in 0..grid.width { keeps_square(request, grid, slots, x, y) }
+  }
+}
+
+fn keeps_square(request: Request, grid: Grid, slots: [Entry], x: Int, y: Int) -> Bool {
+  require slots.size == request.answers.size
+  claim result == rules.keeps_square(request, grid, slots, x, y)
+
+  if request.rules_out(x, y, grid.is_white(x, y)) { return false }
+  :letter(letter) = request.mark(x, y) else return true
+  any i in 0..slots.size {
+    slots[i].y == y and request.answers[i].letters.get(x - slots[i].x) == letter
   }
 }
 

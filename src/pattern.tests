@@ -1,4 +1,4 @@
-import ./drawing { drawn }
+import ./drawing { drawn, sketched }
 import ./request { Answer, GridSize, WordRange }
 
 // A request that the grid's size and word count can't fail.
@@ -77,4 +77,28 @@ test "a lopsided theme is a fault, unless the editor allows it" {
   expect find_fault(request, grid, [across(0, 1, 5), across(0, 3, 5)]) is none
   expect find_fault(request, grid, lopsided) == :lopsided
   expect find_fault(Request { ..request, is_lopsided: true }, grid, lopsided) is none
+}
+
+test "a pattern has to keep each square of the sketch, and each pinned answer where it's written" {
+  grid = drawn("#.... ..... ..... ..... ....#")
+  (sketch, y, is_kept) = each(
+    ("#.??? ????? PRESS ????? ???.#", 2, true),
+    ("????? ????? ????? ????? ?????", 1, true),
+    (".???? ????? PRESS ????? ?????", 2, false),
+    ("????# ????? PRESS ????? ?????", 2, false),
+    ("????? ????? PRESS ????? ?????", 1, false),
+  )
+
+  request = sketched(request_for(grid, answers: ["PRESS"]), sketch)
+  expect find_fault(request, grid, [across(0, y, 5)])
+    == if is_kept { none } else { Fault.unlike_sketch }
+}
+
+test "another answer can't stand in for a pinned one, even if it starts with its letters" {
+  grid = drawn("#.... ..... ..... ..... ....#")
+  swapped = sketched(request_for(grid, answers: ["PRINT"]), "????? PRESS ????? ????? ?????")
+  expect find_fault(swapped, grid, [across(0, 3, 5), across(0, 1, 5)]) == :unlike_sketch
+
+  longer = sketched(request_for(grid, answers: ["PAGES"]), "????? PAGE? ????? ????? ?????")
+  expect find_fault(longer, grid, [across(1, 0, 4), across(0, 1, 5)]) == :unlike_sketch
 }

@@ -1,5 +1,7 @@
 // What the editor asks for.
 import unicode
+import ./rules
+import ./sketch { Mark, Sketch }
 
 // The largest grids that newspapers print are 25 by 25. The search lists every legal row, and each
 // further column would make that list about 1.7 times as long.
@@ -16,6 +18,29 @@ pub data Request {
   answers: List<Answer> = [],
   long: Length = 8,           // An entry with at least this many letters counts against a pattern.
   is_lopsided: Bool = false,  // If so, the theme never has to be balanced.
+  sketch: Sketch? = none,     // If there's one, the answers are its `theme`.
+}
+
+// Without a sketch, every square is open. So is everything outside one.
+pub fn Request.mark(self, x: Int, y: Int) -> Mark {
+  claim result == rules.mark_at(self, x, y)
+
+  @sketch?.rows.get(y)?.get(x) else :open
+}
+
+// Says whether the sketch keeps a square from having this color. A pinned answer has a black square
+// at each end.
+pub fn Request.rules_out(self, x: Int, y: Int, is_white: Bool) -> Bool {
+  claim result
+    == if is_white { rules.is_drawn_black(self, x, y) } else { rules.is_drawn_white(self, x, y) }
+
+  is_at_end = @mark(x - 1, y) is :letter(_) or @mark(x + 1, y) is :letter(_)
+  match @mark(x, y) {
+    :open => is_white and is_at_end
+    :black => is_white
+    :white => not is_white or is_at_end
+    :letter(_) => not is_white
+  }
 }
 
 pub data GridSize { width: Side, height: Side }

@@ -2,6 +2,7 @@
 // calls no code that does.
 import ./grid { Direction, Entry, Grid }
 import ./request { Answer, GridSize, Request, Symmetry }
+import ./sketch { Mark }
 
 // A pattern is this grid, with each theme answer in the slot that has its position in the list.
 pub spec fn are_kept(request: Request, grid: Grid, slots: [Entry]) -> Bool {
@@ -11,9 +12,10 @@ pub spec fn are_kept(request: Request, grid: Grid, slots: [Entry]) -> Bool {
     and holds_answers(grid, request.answers, slots)
     and is_symmetric(grid, request.symmetry)
     and request.words.fewest <= word_count(grid) <= request.words.most
+    and keeps_sketch(request, grid, slots)
 }
 
-// A grid that keeps rules 1 to 5 is a pattern, but it may have to keep rule 8 too.
+// A grid that keeps rules 1 to 5 and 10 is a pattern, but it may have to keep rule 8 too.
 pub spec fn may_be_shown(request: Request, grid: Grid, slots: [Entry]) -> Bool {
   are_kept(request, grid, slots) and if needs_balance(request) { is_balanced(request, slots) }
 }
@@ -216,6 +218,42 @@ spec fn are_opposite(request: Request, slot: Entry, other: Entry) -> Bool {
     } else {
       other.x == slot.x
     }
+}
+
+// Rule 10.
+pub spec fn keeps_sketch(request: Request, grid: Grid, slots: [Entry]) -> Bool {
+  every y in 0..grid.rows.size {
+    every x in 0..grid.width { keeps_square(request, grid, slots, x, y) }
+  }
+}
+
+pub spec fn keeps_square(request: Request, grid: Grid, slots: [Entry], x: Int, y: Int) -> Bool {
+  (if is_drawn_white(request, x, y) { is_white(grid, x, y) })
+    and (if is_drawn_black(request, x, y) { not is_white(grid, x, y) })
+    and if mark_at(request, x, y) is :letter(letter) { shows(request.answers, slots, x, y, letter) }
+}
+
+pub spec fn mark_at(request: Request, x: Int, y: Int) -> Mark {
+  sketch = request.sketch else return :open
+  if 0 <= y < sketch.rows.size and 0 <= x < sketch.rows[y].size { sketch.rows[y][x] } else { :open }
+}
+
+pub spec fn is_drawn_white(request: Request, x: Int, y: Int) -> Bool {
+  mark_at(request, x, y) is :white | :letter(_)
+}
+
+// A square at the end of a pinned answer is black too.
+pub spec fn is_drawn_black(request: Request, x: Int, y: Int) -> Bool {
+  mark_at(request, x, y) is :black
+    or mark_at(request, x, y) is not :letter(_)
+      and (mark_at(request, x - 1, y) is :letter(_) or mark_at(request, x + 1, y) is :letter(_))
+}
+
+// A theme answer has this letter in this square.
+pub spec fn shows(answers: [Answer], slots: [Entry], x: Int, y: Int, letter: Char) -> Bool {
+  any i in 0..min(slots.size, answers.size) {
+    slots[i].y == y and answers[i].letters.get(x - slots[i].x) == letter
+  }
 }
 
 // Rule 6 goes by this.
