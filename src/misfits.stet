@@ -5,7 +5,11 @@ import ./proofs/slots
 import ./request { Answer, Request }
 import ./rules
 
-pub type Misfit = no_slot(Answer) | too_many_letters | odd_word_count
+pub type Misfit =
+  | contradiction(x: Int, y: Int)
+  | no_slot(Answer)
+  | too_many_letters
+  | odd_word_count
 
 pub spec fn has_no_pattern(request: Request) -> Bool {
   every grid: Grid {
@@ -16,6 +20,8 @@ pub spec fn has_no_pattern(request: Request) -> Bool {
 pub fn find(request: Request) -> Misfit? {
   // Rule 7.
   claim if result is not none { has_no_pattern(request) }
+
+  if find_contradiction(request) is some((x, y)) { return :contradiction(x, y) }
 
   (width, height, words) = (request.size.width, request.size.height, request.words)
   if request.answers.first_where(answer => not has_slot(request, answer.length())) is some(answer) {
@@ -51,6 +57,20 @@ pub fn find(request: Request) -> Misfit? {
     }
 
     return :odd_word_count
+  }
+
+  none
+}
+
+// Returns the first square that's drawn, and that would have to be both black and white.
+fn find_contradiction(request: Request) -> (Int, Int)? {
+  claim if result is not none { has_no_pattern(request) }
+
+  for y in 0..request.size.height {
+    for x in 0..request.size.width {
+      if request.mark(x, y) == :open { continue }
+      if not request.allows(x, y, true) and not request.allows(x, y, false) { return (x, y) }
+    }
   }
 
   none

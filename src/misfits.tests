@@ -1,3 +1,5 @@
+import ./drawing { sketched }
+import ./planting
 import ./request { GridSize, Symmetry, WordRange }
 import ./rows
 
@@ -18,4 +20,32 @@ test "a length has a slot just if one of the legal rows has it" {
   }
 
   for length in 0..=26 { expect has_slot(request, length) == lengths.has(length) }
+}
+
+test "a contradiction is named by the first of its squares that's drawn" {
+  cases: List<(Symmetry, Text, (Int, Int)?)> = [
+    (:rotational, "?#?? ???? ??.?", (1, 0)),
+    (:mirror, "?#?? ???? ??.?", none),
+    (:mirror, "???? ???? .??#", (0, 2)),
+    (:flip, "???? ???? .??#", none),
+    (:flip, "???. ???? ???#", (3, 0)),
+    (:both, "???? ???? .??#", (0, 2)),
+    (:both, "???. ???? #???", (3, 0)),
+    (:free, "???. ???? #???", none),
+    (:free, "???? ink. ????", (3, 1)),
+    (:free, "???? .ink ????", (0, 1)),
+    (:free, "ink# ?ink ????", none),
+    (:rotational, "ink? ???? .???", (0, 2)),
+    (:rotational, "???? ink? ????", (0, 1)),
+    (:mirror, "???? ???? ?ink", (3, 2)),
+    (:rotational, "???# ???? ink?", (3, 0)),
+  ]
+  (symmetry, drawing, square) = each(cases)
+  request = sketched(planting.open_request(4, 3, symmetry, 3), drawing)
+  expect find(request) == square.map(((x, y)) => Misfit.contradiction(x, y))
+}
+
+test "it's named before an answer that has no slot" {
+  request = sketched(planting.open_request(4, 3, :free, 3), "op.? ???? ????")
+  expect find(request) == :contradiction(2, 0)
 }

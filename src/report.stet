@@ -39,6 +39,7 @@ pub table nothing_found(is_exhaustive: Bool, is_balanced: Bool) -> Str {
 
 pub fn explain(request: Request, misfit: Misfit) -> Text {
   match misfit {
+    :contradiction(x, y) => "the sketch contradicts itself at row {y + 1}, column {x + 1}"
     :too_many_letters => "the answers have more letters than the grid has squares"
     :odd_word_count => "a grid of this size and symmetry always has an even number of words"
     :no_slot(answer) => {

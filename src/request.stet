@@ -43,6 +43,15 @@ pub fn Request.rules_out(self, x: Int, y: Int, is_white: Bool) -> Bool {
   }
 }
 
+// Says whether the sketch and the symmetry let a square have this color.
+pub fn Request.allows(self, x: Int, y: Int, is_white: Bool) -> Bool {
+  (far_x, far_y) = (@size.width - 1 - x, @size.height - 1 - y)
+  not (@rules_out(x, y, is_white)
+    or @symmetry is :mirror | :both and @rules_out(far_x, y, is_white)
+    or @symmetry is :flip | :both and @rules_out(x, far_y, is_white)
+    or @symmetry is :rotational | :both and @rules_out(far_x, far_y, is_white))
+}
+
 pub data GridSize { width: Side, height: Side }
 
 // A rotational pattern survives a half turn. Mirror swaps left and right, and flip top and bottom.
