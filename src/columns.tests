@@ -1,7 +1,7 @@
 import ./pattern { Rank }
 
 // Returns the rank and the word count of each legal way to fill the gap.
-fn every_filling(column: Column, shortest: Int, long: Int) -> List<(Rank, Int)> {
+fn every_filling(column: Column, shortest: Int, long: Int, known: Str) -> List<(Rank, Int)> {
   var fillings = List<(Rank, Int)>()
   for mask in 0..1 << column.gap {
     var squares = ".".repeat(column.top)
@@ -9,11 +9,12 @@ fn every_filling(column: Column, shortest: Int, long: Int) -> List<(Rank, Int)> 
       squares.push(if (mask >> y) & 1 == 1 { '#' } else { '.' })
     }
 
-    squares.add(".".repeat(column.bottom))
-    if column.middle != :unchanged
-        and (squares[column.top + column.gap / 2] == '.') != (column.middle == :white) {
+    drawn = known[(known.size - column.gap + 1) / 2..][..column.gap]
+    if any y in 0..column.gap { drawn[y] != '?' and drawn[y] != squares[column.top + y] } {
       continue
     }
+
+    squares.add(".".repeat(column.bottom))
 
     lengths = squares.split('#').map(run => run.size).filter(length => length > 0)
     if lengths.any(length => length < shortest) or column.is_blank and lengths.is_empty() {
@@ -28,17 +29,28 @@ fn every_filling(column: Column, shortest: Int, long: Int) -> List<(Rank, Int)> 
 }
 
 test "an outlook has the best and the worst of all the ways to fill the gap" {
-  (shortest, long, middle) = (each(2, 3, 5), each(4, 6), each(Square.all))
-  columns = Columns.new(15, shortest, long)
+  (shortest, long) = (each(2, 3, 5), each(4, 6))
+  known = each(
+    "???????????????",
+    "???????.???????",
+    "???????#???????",
+    "????#???.?.????",
+    "?????..??#??????",
+  )
+  var palette = Palette {}
+  for y, square in known.bytes {
+    if square != '?' { palette.remove(y, is_white: square == '#') }
+  }
+
+  columns = Columns.new(known.size, shortest, long, palette)
   for gap in 0..=7 {
-    if middle != :unchanged and gap % 2 == 0 { continue }
-    var cases: List<Column> = [Column { ..Column.blank(gap), middle }]
+    var cases: List<Column> = [Column.blank(gap)]
     for top in 0..=4 {
-      for bottom in 0..=4 { cases.push(Column { top, gap, bottom, middle }) }
+      for bottom in 0..=4 { cases.push(Column { top, gap, bottom }) }
     }
 
     for column in cases {
-      fillings = every_filling(column, shortest, long)
+      fillings = every_filling(column, shortest, long, known)
       outlook = columns.outlook(column)
       expect outlook.is_possible() == not fillings.is_empty()
       if fillings.is_empty() { continue }

@@ -5,6 +5,7 @@ import ./beam { Finished, Pass }
 import ./columns { Column, Columns, Square }
 import ./floods
 import ./guide { Guide, Pace, Weights }
+import ./palette { Palette }
 import ./passages
 import ./plan { Plan, Step }
 import ./request { Request }
@@ -12,7 +13,7 @@ import ./rows { Row }
 import ./tally { Tally, crowding_cost, flaw_cost, lone_answer_cost }
 import ./themes { ThemeRows, Unplaced }
 
-type Search { request: Request, plan: Plan, columns: Columns, bound: Int }
+type Search { request: Request, plan: Plan, columns: List<Columns>, bound: Int }
 
 type Partial {
   rows: List<Row>,    // The unfilled ones are all white, so that a flood passes through them.
@@ -25,12 +26,15 @@ type Partial {
 type Scored { score: Int, grid: Partial }
 
 pub fn fill(request: Request, plan: Plan, weights: Weights, room: Int, bound: Int) -> Pass {
-  columns = Columns.new(plan.height, request.shortest, request.long)
+  // Each column has bounds of its own, though the fast beam only has those of a track's left one.
+  columns = List.filled_by(plan.width, x => {
+    Columns.new(plan.height, request.shortest, request.long, palette_of(request, plan, x))
+  })
+
   search = Search { request, plan, columns, bound }
   var start = Tally()
-  for x in 0..plan.width {
-    column = Column { ..Column.blank(plan.height), middle: middle_of(plan, x) }
-    start = start.plus(columns.outlook(column))
+  for bounds in search.columns {
+    start = start.plus(bounds.outlook(Column.blank(plan.height)))
   }
 
   empty = Partial {
@@ -76,14 +80,12 @@ fn trim(edit grids: List<Scored>, room: Int) -> Int {
 fn Search.each_child(self, step: Step, menu: [Row], parent: Partial, visit: fn(Partial)) -> Int {
   (width, twin_y) = (@plan.width, @plan.height - 1 - step.y)
   gap = step.rows_left + step.row_count()
-  far_edge = step.y + gap * step.inward
   filled = parent.rows[..step.top_rows] + parent.rows.last_items(step.bottom_rows)
   columns = List.filled_by(width, x => Column {
-    top: run_length(parent.rows, x, step.y - step.inward, -step.inward),
+    top: run_length(parent.rows, x, step.top_rows - 1, -1),
     gap,
-    bottom: run_length(parent.rows, x, far_edge, step.inward),
+    bottom: run_length(parent.rows, x, step.top_rows + gap, 1),
     is_blank: filled.all(row => square(row, x) == :black),
-    middle: middle_of(@plan, x),
   })
 
   (may_be_white, may_be_black) = (@allowed(step, columns, :white), @allowed(step, columns, :black))
@@ -102,8 +104,8 @@ fn Search.each_child(self, step: Step, menu: [Row], parent: Partial, visit: fn(P
     if step.twin == :mirrored { child.rows[twin_y] = rows.mirrored(row, width) }
     for x, column in columns {
       far_end = if step.twin == :no_twin { :unchanged } else { square(child.rows[twin_y], x) }
-      after = @columns.after(column, square(row, x), far_end)
-      child.tally = child.tally.plus(after).minus(@columns.outlook(column))
+      after = @after(step, x, column, square(row, x), far_end)
+      child.tally = child.tally.plus(after).minus(@columns[x].outlook(column))
     }
 
     if not child.tally.is_possible() { continue }
@@ -124,9 +126,22 @@ fn Search.each_child(self, step: Step, menu: [Row], parent: Partial, visit: fn(P
   tried
 }
 
-fn middle_of(plan: Plan, x: Int) -> Square {
+// A half turn makes a track's right column its left one upside down.
+fn palette_of(request: Request, plan: Plan, x: Int) -> Palette {
   track = plan.tracks.first_where(track => x == track.left or x == track.right)
-  track?.middle else panic("each column is in a track")
+    else panic("each column is in a track")
+  left = plan.kinds[track.kind].columns.palette
+  if x == track.left or request.symmetry != :rotational { return left }
+  Palette {
+    white: rows.mirrored(left.white, plan.height),
+    black: rows.mirrored(left.black, plan.height),
+  }
+}
+
+// The near square is in the step's own row.
+fn Search.after(self, step: Step, x: Int, column: Column, near: Square, far: Square) -> Tally {
+  (at_top, at_bottom) = if step.inward == 1 { (near, far) } else { (far, near) }
+  @columns[x].after(column, at_top, at_bottom)
 }
 
 fn run_length(grid: [Row], x: Int, y: Int, direction: Int) -> Int {
@@ -149,7 +164,7 @@ fn Search.allowed(self, step: Step, columns: [Column], color: Square) -> Row {
       :mirrored | :copied => [color]
     }
 
-    allowed |= u32(far_ends.any(far => @columns.after(column, color, far).is_possible())) << x
+    allowed |= u32(far_ends.any(far => @after(step, x, column, color, far).is_possible())) << x
   }
 
   allowed

@@ -3,6 +3,7 @@ import ./balance
 import ./columns { Column, Columns }
 import ./families { Families }
 import ./grid { Entry, Grid }
+import ./palette { Palette }
 import ./proofs/legal
 import ./request { Request, Side, WordRange }
 import ./rows { Row }
@@ -19,8 +20,8 @@ pub data Plan {
   words: WordRange,
   long: Int,
   has_only_palindromes: Bool,
-  columns: Columns,
   tracks: List<Track>,
+  kinds: List<Kind>,
   steps: List<Step>,
   menus: List<Menu>,
   unfilled_row: Tally,
@@ -116,8 +117,10 @@ pub fn Plan.of_rows(request: Request, take given: List<Row>) -> Plan {
   }
 
   menus: List<Menu> = [menu_of(request, listed), menu_of(request, palindromes)]
-  by_track = tracks_for(request, if request.symmetry == :flip { listed } else { palindromes })
-  steps = list_steps(request, columns, tracks.kinds(by_track))
+  palettes = column_palettes(request, if request.symmetry == :flip { listed } else { palindromes })
+  var by_track = tracks.list(width, request.symmetry)
+  kinds = tracks.sort_into_kinds(edit by_track, request, palettes)
+  steps = list_steps(request, kinds)
   prove every grid: Grid {
     every step in steps {
       if has_all and is_wanted(request, grid) {
@@ -141,8 +144,8 @@ pub fn Plan.of_rows(request: Request, take given: List<Row>) -> Plan {
     words: request.words,
     long: request.long,
     has_only_palindromes,
-    columns,
     tracks: by_track,
+    kinds,
     steps,
     menus,
     unfilled_row,
@@ -205,10 +208,10 @@ fn inner_rows(request: Request, count: Int) -> Tally {
   total
 }
 
-// An answer that's left over has to go in the middle row, which is filled last. So each track is
+// An answer that's left over has to go in the middle row, which is filled last. So each column is
 // told of a square that all the rows with a slot for it agree on.
-fn tracks_for(request: Request, middle_rows: [Row]) -> List<Track> {
-  var all = tracks.list(request.size.width, request.symmetry)
+fn column_palettes(request: Request, middle_rows: [Row]) -> List<Palette> {
+  var all = List.filled(request.size.width, Palette {})
   wanted = balance.middle_length(request) else return all
   var ever_white = u32(0), ever_black = u32(0)
   for row in middle_rows {
@@ -221,9 +224,12 @@ fn tracks_for(request: Request, middle_rows: [Row]) -> List<Track> {
     })
   }
 
-  for edit track in all {
-    if (ever_white >> track.left) & 1 == 0 { track.middle = :black }
-    if (ever_black >> track.left) & 1 == 0 { track.middle = :white }
+  for x, edit palette in all {
+    if (ever_black >> x) & 1 == 0 {
+      palette.remove(request.size.height / 2, is_white: false)
+    } else if (ever_white >> x) & 1 == 0 {
+      palette.remove(request.size.height / 2, is_white: true)
+    }
   }
 
   all
@@ -258,7 +264,7 @@ spec fn menu_for(request: Request, y: Int) -> Int {
   }
 }
 
-fn list_steps(request: Request, columns: Columns, kinds: [Kind]) -> List<Step> {
+fn list_steps(request: Request, kinds: [Kind]) -> List<Step> {
   claim every step in result {
     0 <= step.y < request.size.height and step.menu == menu_for(request, step.y)
   }
@@ -302,7 +308,7 @@ fn list_steps(request: Request, columns: Columns, kinds: [Kind]) -> List<Step> {
       takes_pairs,
     }
 
-    step.outlooks = kinds.map(kind => OutlookTable.new(columns, step, kind))
+    step.outlooks = kinds.map(kind => OutlookTable.new(step, kind))
     steps.push(step)
   }
 

@@ -93,8 +93,8 @@ pub fn Sieve.new(plan: Plan) -> Sieve {
 pub fn Sieve.begin_step(edit self, plan: Plan, step: Step, guide: Guide) {
   flaw_score = guide.weights.flaw.to_int_clamped(0, 255)
   @flaw_score = u8(flaw_score)
-  @tables = tracks.kinds(plan.tracks).map(kind => {
-    Table.new(tracks.outlooks(plan.columns, step, kind).map(after => prices(after, flaw_score)))
+  @tables = plan.kinds.map(kind => {
+    Table.new(tracks.outlooks(step, kind).map(after => prices(after, flaw_score)))
   })
 }
 
@@ -147,7 +147,7 @@ simd fn Sieve.price_tracks(edit self, plan: Plan, step: Step, standings: Standin
   var score = [u16(0); lanes.count], blocks = [i16(0); lanes.count]
   var flaws = [u8(0); lanes.count], extra = [u8(0); lanes.count]
   for index, track in plan.tracks {
-    found = @tables[track.kind()].look_up(standings.states[index / 4][index % 4])
+    found = @tables[track.kind].look_up(standings.states[index / 4][index % 4])
     edit level = @levels[index]
     level.possible = standings.outlooks_of(index).possible
     for squares in 0..4 {

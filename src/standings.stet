@@ -94,7 +94,7 @@ pub fn Standings.prepare(edit self, plan: Plan, batch: Batch, bound: Int) {
 simd fn Standings.look_down(edit self, plan: Plan, step: Step, batch: Batch) {
   for index, edit four in @states { four = batch.states(step, index) }
   for index, track in plan.tracks {
-    table = step.outlooks[track.kind()]
+    table = step.outlooks[track.kind]
     @outlooks[index / 4][index % 4].look_up(table, @states[index / 4][index % 4])
   }
 }

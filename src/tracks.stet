@@ -2,28 +2,30 @@
 // search keeps one counter for each track, and looks up what a row does to it in a small table.
 import ./columns { Column, Columns, Square }
 import ./lanes { Lanes, Mask }
+import ./palette { Palette }
 import ./plan { Step }
-import ./request { Side, Symmetry, max_side }
+import ./request { Request, Side, Symmetry, max_side }
 import ./rows { Row }
 import ./tally { Tally }
 
 // Track t has column t on its left. If it has just the one column, that's its right too.
-pub data Track {
-  left: Int,
-  right: Int,
-  middle: Square = :unchanged,  // This is what the middle row has to have there, if that's known.
+pub data Track { left: Int, right: Int, kind: Size = 0 }
+
+// Tracks of one kind share their tables. The columns are for the one on the left.
+pub data Kind { is_pair: Bool, columns: Columns }
+
+// Gives each track the number of its kind, and returns the kinds. Each column has a palette.
+pub fn sort_into_kinds(edit all: [Track], request: Request, palettes: [Palette]) -> List<Kind> {
+  var numbers = Map<(Bool, Palette), Size>()
+  for edit track in all {
+    track.kind = numbers.get_or_insert((track.is_pair(), palettes[track.left]), numbers.size)
+  }
+
+  numbers.keys().map(((is_pair, palette)) => Kind {
+    is_pair,
+    columns: Columns.new(request.size.height, request.shortest, request.long, palette),
+  })
 }
-
-// Tracks of one kind share their tables.
-pub data Kind { is_pair: Bool, middle: Square }
-
-// Lists the kinds by their numbers, as far as these tracks need.
-pub fn kinds(all: [Track]) -> List<Kind> {
-  count = (all.map(track => track.kind()).max() else 0) + 1
-  List.filled_by(count, number => Kind { is_pair: number % 2 == 1, middle: Square.all[number / 2] })
-}
-
-pub inline fn Track.kind(self) -> Size { 2 * Int(@middle) + Int(@is_pair()) }
 
 // The squares that a row has in a track. Bit 0 is set if the left is white, and bit 1 is for the
 // right one.
@@ -54,7 +56,7 @@ pub inline fn Track.is_pair(self) -> Bool { @left != @right }
 // For each state (see `Batch.states`), this bounds all that a track will add once the step has put
 // each kind of squares in it. That includes any entries which the step finishes, but not those that
 // were finished before.
-pub fn outlooks(columns: Columns, step: Step, kind: Kind) -> List<[Tally; 4]> {
+pub fn outlooks(step: Step, kind: Kind) -> List<[Tally; 4]> {
   gap = step.rows_left + step.row_count()
   var states = List<Column>()
   for top in 0..=step.top_rows {
@@ -62,19 +64,18 @@ pub fn outlooks(columns: Columns, step: Step, kind: Kind) -> List<[Tally; 4]> {
   }
 
   states.push(Column.blank(gap))
-  states.map(state => {
-    column = Column { ..state, middle: kind.middle }
+  states.map(column => {
     var after = [Tally(cost: tally.impossible); 4]
     for squares in 0..4 {
       // Only a half turn lets a pair's columns differ. Each is then the other upside down.
       (left, right) = (square(squares & 1), square(squares >> 1))
       if left != right and step.twin != :mirrored { continue }
       one = if step.twin != :no_twin {
-        columns.after(column, left, right)
+        kind.columns.after(column, left, right)
       } else if step.inward == 1 {
-        columns.after(column, left, :unchanged)
+        kind.columns.after(column, left, :unchanged)
       } else {
-        columns.after(column, :unchanged, left)
+        kind.columns.after(column, :unchanged, left)
       }
 
       after[squares] = if kind.is_pair { one.plus(one) } else { one }
@@ -185,8 +186,8 @@ fn has_small_entries(table: Table<8>, columns: ColumnCount) -> Bool {
 const alike: [Squares; 2] = [0b00, 0b11]
 const unlike: [Squares; 2] = [0b01, 0b10]
 
-pub fn OutlookTable.new(columns: Columns, step: Step, kind: Kind) -> OutlookTable {
-  all = outlooks(columns, step, kind)
+pub fn OutlookTable.new(step: Step, kind: Kind) -> OutlookTable {
+  all = outlooks(step, kind)
   OutlookTable {
     columns: 1 + Int(kind.is_pair),
     alike: table_of(all, alike),

@@ -14,7 +14,7 @@ test "a pair's outlook is that of its two columns, each taken by itself" {
   words = WordRange { fewest: 0, most: 999 }
   step = Plan.new(Request { size, symmetry: :rotational, shortest: 3, words }).steps[each(0, 4, 11)]
   columns = Columns.new(25, 3, 8)
-  table = outlooks(columns, step, Kind { is_pair: true, middle: :unchanged })
+  table = outlooks(step, Kind { is_pair: true, columns })
   (top, bottom) = (each(0, step.y), each(0, step.y / 2))
   (gap, track) = (step.rows_left + 2, Track { left: 0, right: 3 })
   for (row, left, right) in [(0b0111, Square.white, Square.black), (0b1110, :black, :white)] {
@@ -36,15 +36,14 @@ test "a table gives each lane the entry for its state" (picks: [u8; 64]) {
 // An outlook doesn't depend on the grid's height, and has the most flaws if every entry is long.
 test "no column has more flaws or words than a table allows" {
   set_time_limit(120s)
-  columns = Columns.new(max_side, each(2..=max_side), 2)
+  var palette = Palette {}
+  middle = each(Square.all)
+  if middle != :unchanged { palette.remove(max_side / 2, is_white: middle == :black) }
+  columns = Columns.new(max_side, each(2..=max_side), 2, palette)
   for gap in 1..=max_side {
     var cases: List<Column> = [Column.blank(gap)]
     for top in 0..=min(max_side - gap, 12) {
       for bottom in 0..=min(max_side - gap - top, 12) { cases.push(Column { top, gap, bottom }) }
-    }
-
-    if gap % 2 == 1 {
-      cases = cases.flat_map(column => Square.all.map(middle => Column { ..column, middle }))
     }
 
     for column in cases {
@@ -81,5 +80,10 @@ test "a track knows its middle square if an answer that's left over settles it" 
     answers: lengths.map(length => Answer { letters: List.filled(length, Char('A')) }),
   })
 
-  expect plan.tracks.map(track => ["?", ".", "#"][Int(track.middle)]).join("") == expected
+  middles = plan.tracks.map(track => {
+    palette = plan.kinds[track.kind].columns.palette
+    if not palette.has(3, true) { "#" } else if not palette.has(3, false) { "." } else { "?" }
+  })
+
+  expect middles.join("") == expected
 }

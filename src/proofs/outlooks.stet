@@ -2,8 +2,7 @@
 part of columns
 
 spec fn position(column: Column, height: Int) -> Int {
-  6 * ((column.gap * (height + 1) + column.top) * (height + 1) + column.bottom)
-    + 2 * Int(column.middle)
+  2 * ((column.gap * (height + 1) + column.top) * (height + 1) + column.bottom)
     + Int(column.is_blank)
 }
 
@@ -30,27 +29,28 @@ spec fn is_extension(
 
 proof fn bottom_placed(
   lengths: Lengths,
+  palette: Palette,
   inner: Column,
   bound: Tally,
   run: Int,
   square: Square,
   finished: Tally,
-  middle_at: Int,
+  start: Int,
 ) {
   require 0 <= inner.gap <= 25,
-    is_bound_at(bound, lengths, inner, :unchanged, :unchanged, middle_at)
+    is_bound(bound, lengths, palette, inner, start, :unchanged, :unchanged)
   require is_extension(lengths, run, square, inner.bottom, finished)
   require not inner.is_blank or run == 0 and square != :white
 
   spec outer = Column { ..inner, gap: inner.gap + size_of(square), bottom: run }
-  claim is_bound_at(bound.plus(finished), lengths, outer, :unchanged, square, middle_at)
+  claim is_bound(bound.plus(finished), lengths, palette, outer, start, :unchanged, square)
 
   if square != :unchanged {
     prove every filling: Filling {
       reading = fillings.read(lengths, outer.top, filling.squares, run)
       if filling.squares.size == outer.gap
           and has_ends(filling.squares, :unchanged, square)
-          and has_square(filling.squares, middle_at, outer.middle)
+          and suits(filling.squares, palette, start)
           and (not outer.is_blank or reading.words > 0) {
         fillings.is_bound(bound.plus(finished), reading)
       }
@@ -62,26 +62,28 @@ proof fn bottom_placed(
 
 proof fn top_placed(
   lengths: Lengths,
+  palette: Palette,
   inner: Column,
   bound: Tally,
   run: Int,
   square: Square,
   finished: Tally,
   at_bottom: Square,
-  middle_at: Int,
+  start: Int,
 ) {
   require size_of(at_bottom) <= inner.gap <= 25,
-    is_bound_at(bound, lengths, inner, :unchanged, at_bottom, middle_at)
+    is_bound(bound, lengths, palette, inner, start, :unchanged, at_bottom)
   require is_extension(lengths, run, square, inner.top, finished)
   require not inner.is_blank or run == 0 and square != :white
 
   spec outer = Column { ..inner, top: run, gap: inner.gap + size_of(square) }
-  claim is_bound_at(
+  claim is_bound(
     bound.plus(finished),
     lengths,
+    palette,
     outer,
+    start - size_of(square),
     square,
     at_bottom,
-    middle_at + size_of(square),
   )
 }
