@@ -21,7 +21,7 @@ pub data Fields {
   words: Field,
   lone_answers: Field,
   theme_rows: Field,
-  is_palindrome: Field,
+  is_palindrome: Field,  // This is never set unless the plan skips mirror images.
   unplaced_squares: Field,
   unplaced: List<Field>,  // These count the answers of each of the families' lengths.
   counters: List<Field>,
@@ -81,7 +81,7 @@ fn count_of(answers: [Answer], length: Int) -> u32 {
 pub fn Batch.clear(edit self, plan: Plan, answers: [Answer]) {
   @depth = 0
   @sheet.clear()
-  @sheet.set(@fields.is_palindrome, [1; lanes.count])
+  @sheet.set(@fields.is_palindrome, [u32(plan.skips_mirror_images); lanes.count])
   letters = u32(answers.sum(answer => answer.length()))
   @sheet.set(@fields.unplaced_squares, [letters; lanes.count])
   for index, length in plan.lengths() {

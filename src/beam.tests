@@ -1,6 +1,6 @@
 import random
 import ./batch { Move }
-import ./drawing { drawn, lines_of }
+import ./drawing { drawn, lines_of, sketched }
 import ./grid { Grid }
 import ./model { Drawing }
 import ./pattern { Pattern }
@@ -92,6 +92,26 @@ test "it's the same as the plain search on generated requests" (seed: u32) {
 
   weights = guide.vary_weights(edit rng, [0, 0, 3, 5000][rng.below(4)])[rng.below(4)]
   expect_same_as_plain(request, weights, [1, 8, 32, 100][rng.below(4)], [12, 32][rng.below(2)])
+}
+
+test "it's the same as the plain search with a sketch" (seed: u32) {
+  set_time_limit(120s)
+  var rng = random.new(seed)
+  shortest = rng.between(2, 3)
+  (width, height) = (rng.between(shortest, 3 * shortest + 2), rng.between(shortest, 25))
+  open = planting.open_request(width, height, Symmetry.all[rng.below(5)], shortest)
+  grid = planting.any_grid(edit rng, open, width * height / 4, is_wordy: rng.below(2) == 0)
+  (words, slack) = (grid.entries().size, [0, 3, 999][rng.below(3)])
+  request = Request {
+    ..open,
+    words: WordRange { fewest: max(words - slack, 0), most: words + slack },
+    answers: planting.any_answers(edit rng, grid, rng.below(3)),
+    long: [2, 5, 8][rng.below(3)],
+  }
+
+  drawing = planting.any_sketch(edit rng, grid)
+  weights = guide.vary_weights(edit rng, [0, 3][rng.below(2)])[rng.below(4)]
+  expect_same_as_plain(sketched(request, drawing), weights, [1, 8, 70][rng.below(3)])
 }
 
 // With every legal row, the plain search would be far too slow here. The census counts them all
@@ -259,7 +279,7 @@ fn expect_never_dropped(request: Request, planted: Grid, others: [Row], weights:
   plan = Plan.of_rows(request, listed)
 
   // Of a pattern and its mirror image, only one is searched for.
-  images = [planted, planted.mirrored()]
+  images = [planted, if plan.skips_mirror_images { planted.mirrored() } else { planted }]
   grid = images.min_by(image => plan.steps.map(step => image.rows[step.y])) else planted
   (moves, theme_rows) = moves_to(plan, request.answers, grid)
   pattern =
@@ -283,12 +303,12 @@ fn expect_never_dropped(request: Request, planted: Grid, others: [Row], weights:
   expect follow(exact, request.answers, moves, weights, cost else 0) is none
 }
 
-fn expect_planted_grid_kept(edit rng: random.Rng, open: Request) {
+fn expect_planted_grid_kept(edit rng: random.Rng, open: Request, has_sketch: Bool = false) {
   area = open.size.width * open.size.height
   tries = [area / 60, area / 10, area][rng.below(3)]
   grid = planting.any_grid(edit rng, open, tries, is_wordy: rng.below(2) == 0)
   eighths = [0, 1, 4, 8][rng.below(4)]
-  request = Request {
+  var request = Request {
     ..open,
     answers: if open.is_lopsided {
       planting.any_answers(edit rng, grid, eighths)
@@ -296,6 +316,10 @@ fn expect_planted_grid_kept(edit rng: random.Rng, open: Request) {
       planting.balanced_answers(edit rng, grid, open.symmetry, eighths)
     },
     long: [2, 3, 8, 8, 13, 17, 99][rng.below(7)],
+  }
+
+  if has_sketch {
+    request = sketched(request, planting.any_sketch(edit rng, grid))
   }
 
   // The highest effort has time for about 100,000 rounds.
@@ -319,6 +343,16 @@ test "nor a balanced one" (seed: u32) {
   (width, height) = (rng.between(shortest, 25), rng.between(shortest, 25) | rng.below(2))
   symmetry = [Symmetry.rotational, Symmetry.flip, Symmetry.both][rng.below(3)]
   expect_planted_grid_kept(edit rng, planting.open_request(width, height, symmetry, shortest))
+}
+
+test "nor one that a sketch was drawn from" (seed: u32) {
+  set_time_limit(120s)
+  var rng = random.new(seed)
+  shortest = [2, 3, 3, 4, 7][rng.below(5)]
+  (width, height) = (rng.between(shortest, 25), rng.between(shortest, 25) | rng.below(2))
+  open = planting.open_request(width, height, Symmetry.all[rng.below(5)], shortest)
+  is_lopsided = open.symmetry is :mirror | :free or rng.below(2) == 0
+  expect_planted_grid_kept(edit rng, Request { ..open, is_lopsided }, has_sketch: true)
 }
 
 test "nor on the largest grids" {
@@ -355,8 +389,11 @@ test "nor one that takes the counts to their extremes" {
 
 test "nor one with hundreds of flaws" {
   var rng = random.new(0)
-  request = Request { ..planting.open_request(25, 25, each(Symmetry.all), 2), long: 2 }
+  var request = Request { ..planting.open_request(25, 25, each(Symmetry.all), 2), long: 2 }
   grid = planting.any_grid(edit rng, request, 2000, is_wordy: true)
   expect grid.entries().size + grid.narrow_passages() > 350
+
+  // If they're drawn, a column can't avoid any of them.
+  if each(false, true) { request = sketched(request, lines_of(grid).join(" ")) }
   expect_never_dropped(request, grid, [], guide.vary_weights(edit rng, 0)[0])
 }

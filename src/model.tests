@@ -25,7 +25,15 @@ pub fn legal_drawings(request: Request) -> List<Drawing> {
       and is_symmetric(drawing, request.symmetry)
       and request.words.has(entry_lengths(drawing).size)
       and is_connected(drawing)
+      and fits_sketch(request, drawing)
   })
+}
+
+fn fits_sketch(request: Request, drawing: Drawing) -> Bool {
+  sketch = request.sketch else return true
+  every y, row in sketch.rows {
+    every x, mark in row { mark == :open or (mark == :black) == (drawing[y][x] == '#') }
+  }
 }
 
 pub fn entry_lengths(drawing: Drawing) -> List<Int> {

@@ -12,13 +12,15 @@ import ./request { Request }
 import ./rows { Row }
 import ./tally { Tally, crowding_cost, flaw_cost, lone_answer_cost }
 import ./themes { ThemeRows, Unplaced }
+import ./tracks
 
 type Search { request: Request, plan: Plan, columns: List<Columns>, bound: Int }
 
 type Partial {
-  rows: List<Row>,    // The unfilled ones are all white, so that a flood passes through them.
-  tally: Tally,       // This leaves out the unfilled rows' across entries.
-  passages: Int = 0,  // The tally has the cost of this many.
+  rows: List<Row>,        // The unfilled ones are all white, so that a flood passes through them.
+  tally: Tally,           // This leaves out the unfilled rows' across entries.
+  outlooks: List<Tally>,  // The tally has this much for what each column has still to finish.
+  passages: Int = 0,      // The tally has the cost of this many.
   theme_rows: ThemeRows = 0,
   unplaced: Unplaced,
 }
@@ -32,14 +34,10 @@ pub fn fill(request: Request, plan: Plan, weights: Weights, room: Int, bound: In
   })
 
   search = Search { request, plan, columns, bound }
-  var start = Tally()
-  for bounds in search.columns {
-    start = start.plus(bounds.outlook(Column.blank(plan.height)))
-  }
-
   empty = Partial {
     rows: List.filled(plan.height, rows.all_white(plan.width)),
-    tally: start,
+    tally: Tally(),
+    outlooks: List.filled(plan.width, Tally()),
     unplaced: Unplaced.of(request.answers),
   }
 
@@ -89,7 +87,8 @@ fn Search.each_child(self, step: Step, menu: [Row], parent: Partial, visit: fn(P
   })
 
   (may_be_white, may_be_black) = (@allowed(step, columns, :white), @allowed(step, columns, :black))
-  is_palindrome = parent.rows.all(row => row == rows.mirrored(row, width))
+  is_palindrome =
+    @plan.skips_mirror_images and parent.rows.all(row => row == rows.mirrored(row, width))
   var tried = 0
   for row in menu {
     if row & ~may_be_white != 0 or rows.all_white(width) & ~row & ~may_be_black != 0 { continue }
@@ -105,7 +104,8 @@ fn Search.each_child(self, step: Step, menu: [Row], parent: Partial, visit: fn(P
     for x, column in columns {
       far_end = if step.twin == :no_twin { :unchanged } else { square(child.rows[twin_y], x) }
       after = @after(step, x, column, square(row, x), far_end)
-      child.tally = child.tally.plus(after).minus(@columns[x].outlook(column))
+      child.tally = child.tally.plus(after).minus(child.outlooks[x])
+      child.outlooks[x] = after.minus(@finished_by(step, column, square(row, x), far_end))
     }
 
     if not child.tally.is_possible() { continue }
@@ -141,7 +141,28 @@ fn palette_of(request: Request, plan: Plan, x: Int) -> Palette {
 // The near square is in the step's own row.
 fn Search.after(self, step: Step, x: Int, column: Column, near: Square, far: Square) -> Tally {
   (at_top, at_bottom) = if step.inward == 1 { (near, far) } else { (far, near) }
-  @columns[x].after(column, at_top, at_bottom)
+  if @request.sketch is none { return @columns[x].after(column, at_top, at_bottom) }
+
+  // The fast beam's tables only count so many flaws.
+  var after = @columns[x].if_allowed(column, at_top, at_bottom)
+  while after.is_possible() and tally.rank_of(after.cost).flaws > tracks.most_flaws {
+    after.cost -= flaw_cost
+  }
+
+  after
+}
+
+// Returns the black squares that a step puts in a column, and the entries that those finish.
+fn Search.finished_by(self, step: Step, column: Column, near: Square, far: Square) -> Tally {
+  runs = if step.inward == 1 { [column.top, column.bottom] } else { [column.bottom, column.top] }
+  var total = Tally()
+  for end, color in [near, far] {
+    if color != :black { continue }
+    total = total.plus(tally.of_run(runs[end], @request.shortest, @request.long))
+    total.cost += tally.block_cost
+  }
+
+  total
 }
 
 fn run_length(grid: [Row], x: Int, y: Int, direction: Int) -> Int {

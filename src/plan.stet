@@ -8,6 +8,7 @@ import ./proofs/legal
 import ./request { Request, Side, WordRange }
 import ./rows { Row }
 import ./rules
+import ./survey { Survey }
 import ./tally { Tally }
 import ./themes { ThemeRows }
 import ./tracks { Kind, OutlookTable, Track }
@@ -20,6 +21,8 @@ pub data Plan {
   words: WordRange,
   long: Int,
   has_only_palindromes: Bool,
+  // If so, a pattern's mirror image is as good as the pattern, so only one is searched for.
+  skips_mirror_images: Bool,
   tracks: List<Track>,
   kinds: List<Kind>,
   steps: List<Step>,
@@ -117,7 +120,14 @@ pub fn Plan.of_rows(request: Request, take given: List<Row>) -> Plan {
   }
 
   menus: List<Menu> = [menu_of(request, listed), menu_of(request, palindromes)]
-  palettes = column_palettes(request, if request.symmetry == :flip { listed } else { palindromes })
+  survey = Survey.new(request)
+  middle_rows = if request.symmetry == :flip { listed[..] } else { palindromes[..] }
+  palettes = if request.sketch is none {
+    column_palettes(request, middle_rows)
+  } else {
+    copy survey.columns
+  }
+
   var by_track = tracks.list(width, request.symmetry)
   kinds = tracks.sort_into_kinds(edit by_track, request, palettes)
   steps = list_steps(request, kinds)
@@ -144,6 +154,7 @@ pub fn Plan.of_rows(request: Request, take given: List<Row>) -> Plan {
     words: request.words,
     long: request.long,
     has_only_palindromes,
+    skips_mirror_images: survey.is_own_mirror_image(),
     tracks: by_track,
     kinds,
     steps,

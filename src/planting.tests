@@ -115,6 +115,23 @@ pub fn balanced_answers(
   lengths.map(length => Answer { letters: List.filled(length, Char('A')) })
 }
 
+// Draws a few of the grid's squares, or a block of them, or all but a block, or all of them.
+pub fn any_sketch(edit rng: random.Rng, grid: Grid) -> Text {
+  (left, top) = (rng.below(grid.width), rng.below(grid.height()))
+  (right, bottom) = (rng.between(left, grid.width), rng.between(top, grid.height()))
+  (inside, outside) = [(1, 1), (3, 3), (16, 0), (0, 16), (8, 0), (16, 16)][rng.below(6)]
+  lines = List.filled_by(grid.height(), y => {
+    squares = List.filled_by(grid.width, x => {
+      sixteenths = if left <= x <= right and top <= y <= bottom { inside } else { outside }
+      if rng.below(16) >= sixteenths { "?" } else if grid.is_white(x, y) { "." } else { "#" }
+    })
+
+    squares.join("")
+  })
+
+  lines.join(" ")
+}
+
 // Lists the grids' rows and their mirror images.
 pub fn rows_of(grids: [Grid]) -> List<Row> {
   Set.of(grids.flat_map(grid => grid.rows + grid.mirrored().rows)).keys()

@@ -1,4 +1,5 @@
-import ./drawing { drawn, lines_of }
+import random
+import ./drawing { drawn, lines_of, sketched }
 import ./grid { Entry }
 import ./model { Drawing }
 import ./pattern { Rank }
@@ -29,17 +30,26 @@ fn answers_of(lengths: [Int]) -> List<Answer> {
 }
 
 fn expect_same_as_model(request: Request, count: Int) {
-  drawings = Set.of(model.legal_drawings(request).map(model.canonical))
-  expected = drawings.filter_map(drawing => plain_rank(request, drawing)).sorted()
+  // A drawing and its reflections have one place. Only a sketch can make their ranks differ.
+  drawings = Set.of(model.legal_drawings(request))
+  var best = Map<Drawing, Rank>()
+  for drawing in drawings {
+    shape = model.canonical(drawing)
+    if request.sketch is none and drawing != shape { continue }
+    rank = plain_rank(request, drawing) else continue
+    best[shape] = min(best.get(shape) else rank, rank)
+  }
+
+  expected = best.values().sorted()
 
   outcome = run(request, count, unlimited) catch _ {
     expect expected.is_empty()
     return
   }
 
-  found = outcome.patterns.map(pattern => model.canonical(lines_of(pattern.grid)))
+  found = outcome.patterns.map(pattern => lines_of(pattern.grid))
   expect outcome.is_exhaustive
-  expect drawings.has_all(Set.of(found)) and Set.of(found).size == found.size
+  expect drawings.has_all(Set.of(found)) and Set.of(found.map(model.canonical)).size == found.size
   expect found.filter_map(drawing => plain_rank(request, drawing)) == expected.first_items(count)
   expect outcome.patterns.map(pattern => pattern.rank(request.long)) == expected.first_items(count)
 }
@@ -106,6 +116,33 @@ test "and with a theme that may have to be balanced" {
   }
 
   expect_same_as_model(request, each(2, 1000))
+}
+
+fn any_small_request(edit rng: random.Rng) -> Request {
+  sizes = [(4, 4, 2), (5, 4, 2), (4, 5, 2), (8, 3, 2), (5, 5, 3), (5, 7, 3), (4, 8, 3), (7, 5, 3)]
+  (width, height, shortest) = sizes[rng.below(sizes.size)]
+  open = planting.open_request(width, height, Symmetry.all[rng.below(5)], shortest)
+  Request { ..open, long: [2, 4, 8][rng.below(3)] }
+}
+
+test "and with a sketch" (seed: u32) {
+  set_time_limit(120s)
+  var rng = random.new(seed), request = any_small_request(edit rng)
+
+  // Sometimes it's drawn from a grid that breaks the request's rules.
+  unruly = Request { ..request, symmetry: :free, shortest: 2 }
+  grid =
+    planting.any_grid(edit rng, if rng.below(4) == 0 { unruly } else { request }, rng.below(12))
+  if rng.below(2) == 0 { request.answers = planting.any_answers(edit rng, grid, 2) }
+  request.answers.truncate(4)
+  request = sketched(request, planting.any_sketch(edit rng, grid))
+  expect_same_as_model(request, [1, 3, 1000][rng.below(3)])
+}
+
+test "a pattern isn't passed over for a reflection that doesn't fit the sketch" {
+  drawing = each("#???? ????? ????? ????? ?????", "????# ????? ????? ????? ?????")
+  request = planting.open_request(5, 5, each(Symmetry.all), 3)
+  expect_same_as_model(sketched(request, drawing), 1000)
 }
 
 // The counts are OEIS A323839's, for American grids with no all-black edge. A grid that isn't its

@@ -12,7 +12,24 @@ import ./tally { Tally }
 pub data Track { left: Int, right: Int, kind: Size = 0 }
 
 // Tracks of one kind share their tables. The columns are for the one on the left.
-pub data Kind { is_pair: Bool, columns: Columns }
+pub data Kind {
+  is_pair: Bool,
+  columns: Columns,
+  // If so, a step has to keep to the palette. Otherwise that only tightens the bounds before it.
+  is_sketched: Bool = false,
+}
+
+// Bounds all that one of the columns will add, once these squares are at the ends of its gap.
+pub fn Kind.after(self, column: Column, at_top: Square, at_bottom: Square) -> Tally {
+  if not @is_sketched { return @columns.after(column, at_top, at_bottom) }
+
+  // A sketch can force more long entries on a column than a table has room for. A bound that leaves
+  // some out still holds, and none is left out by the last step, which can only finish two.
+  outlook = @columns.if_allowed(column, at_top, at_bottom)
+  if not outlook.is_possible() { return outlook }
+  left_out = max(tally.rank_of(outlook.cost).flaws - most_flaws, 0)
+  outlook.minus(Tally(cost: left_out * tally.flaw_cost))
+}
 
 // Gives each track the number of its kind, and returns the kinds. Each column has a palette.
 pub fn sort_into_kinds(edit all: [Track], request: Request, palettes: [Palette]) -> List<Kind> {
@@ -24,6 +41,7 @@ pub fn sort_into_kinds(edit all: [Track], request: Request, palettes: [Palette])
   numbers.keys().map(((is_pair, palette)) => Kind {
     is_pair,
     columns: Columns.new(request.size.height, request.shortest, request.long, palette),
+    is_sketched: request.sketch is not none,
   })
 }
 
@@ -71,11 +89,11 @@ pub fn outlooks(step: Step, kind: Kind) -> List<[Tally; 4]> {
       (left, right) = (square(squares & 1), square(squares >> 1))
       if left != right and step.twin != :mirrored { continue }
       one = if step.twin != :no_twin {
-        kind.columns.after(column, left, right)
+        kind.after(column, left, right)
       } else if step.inward == 1 {
-        kind.columns.after(column, left, :unchanged)
+        kind.after(column, left, :unchanged)
       } else {
-        kind.columns.after(column, :unchanged, left)
+        kind.after(column, :unchanged, left)
       }
 
       after[squares] = if kind.is_pair { one.plus(one) } else { one }
@@ -153,8 +171,9 @@ pub data Outlook {
 // An impossible outlook has this many flaws.
 pub const ruled_out = 255
 
-// A column can always be finished with no entries but the two that it has begun and one through its
-// middle square, and has room for eight at most. The judge adds these up in bytes.
+// Without a sketch, a column can always be finished with no entries but the two that it has begun
+// and one through its middle square. It has room for eight at most. The judge adds these up in
+// bytes.
 pub const most_flaws = 3
 pub const most_words = (max_side + 1) / 3
 
