@@ -36,9 +36,11 @@ fn pair_off(answers: [Answer], answer: Answer) -> Bool {
 pub fn holds(request: Request, slots: [Entry]) -> Bool {
   claim result == rules.is_balanced(request, slots)
 
+  slots.all(slot => slots.has(opposite(request, slot)))
+}
+
+pub fn opposite(request: Request, slot: Entry) -> Entry {
   (width, height) = (request.size.width, request.size.height)
-  slots.all(slot => {
-    x = if request.symmetry == :rotational { width - slot.x - slot.length } else { slot.x }
-    slots.has(Entry { ..slot, x, y: height - 1 - slot.y })
-  })
+  x = if request.symmetry == :rotational { width - slot.x - slot.length } else { slot.x }
+  Entry { ..slot, x, y: height - 1 - slot.y }
 }

@@ -20,7 +20,7 @@ pub data Fields {
   blocks: Field,
   words: Field,
   lone_answers: Field,
-  theme_rows: Field,
+  theme_rows: Field,     // These are the rows that hold a loose answer.
   is_palindrome: Field,  // This is never set unless the plan skips mirror images.
   unplaced_squares: Field,
   unplaced: List<Field>,  // These count the answers of each of the families' lengths.
@@ -56,7 +56,7 @@ pub fn Batch.new(plan: Plan, answers: [Answer]) -> Batch {
     blocks: layout.add(area),
     words: layout.add(area),
     unplaced_squares: layout.add(u32(answers.sum(answer => answer.length()))),
-    lone_answers: layout.add(u32(answers.size)),
+    lone_answers: layout.add(u32(answers.size + plan.theme.fixed.size)),
     is_palindrome: layout.add(1),
     unplaced: plan.lengths().map(length => layout.add(count_of(answers, length))),
     rows: [],
@@ -174,20 +174,22 @@ simd fn Batch.place_answers(edit self, plan: Plan, moves: Lanes<Move>, first_cou
     (if moves[k] & 1 != 0 { own } else { 0 }) | (if moves[k] & 2 != 0 { twin } else { 0 })
   }))
 
-  // Two rows have 50 squares, so none of these can wrap. If answers go in both rows, each second
-  // one of a length is opposite the last.
+  // Two rows have 50 squares, so none of these can wrap. The partners are filled first. After that,
+  // if answers go in both rows, each second one of a length is opposite the last.
   (times, odd_one) = (u32(step.row_count()), u32(step.takes_pairs))
-  var long = lanes.of(k => times * families.count_in(first_counts[k], 0))
-  var squares = lanes.of(_ => u32(0)), lone = lanes.of(_ => u32(0)), counts = first_counts
+  var long =
+    lanes.of(k => times * families.count_in(first_counts[k], 0) - u32(step.pins.long_answers))
+  var lone = [u32(step.pins.partners.size); lanes.count]
+  var squares = lanes.of(_ => u32(0)), counts = first_counts
   for index, length in plan.lengths() {
     position = index + 1
     if position % 8 == 0 {
       counts = later_counts(plan.menus[step.menu], moves, position / 8)
     }
 
-    unplaced = @sheet.get(@fields.unplaced[index])
+    (unplaced, share) = (@sheet.get(@fields.unplaced[index]), step.pins.shares[index])
     taken = lanes.of(k => {
-      slots = families.count_in(counts[k], position) * u32((moves[k] & 3).count_ones())
+      slots = share.slots(moves[k], families.count_in(counts[k], position))
       min(unplaced[k] & ~odd_one, slots)
     })
 
@@ -195,7 +197,11 @@ simd fn Batch.place_answers(edit self, plan: Plan, moves: Lanes<Move>, first_cou
     (letters, if_long) = (u32(length), if length >= plan.long { u32.max_value() } else { 0 })
     squares = lanes.of(k => squares[k] + letters * taken[k])
     long = lanes.of(k => long[k] - (taken[k] & if_long))
-    lone = lanes.of(k => lone[k] + if moves[k] & 3 == 3 { taken[k] & 1 } else { taken[k] })
+    lone = lanes.of(k => {
+      matched = min(taken[k], share.partners(moves[k]))
+      others = taken[k] - matched
+      lone[k] - matched + if moves[k] & 3 == 3 { others & 1 } else { others }
+    })
   }
 
   @sheet.add(@fields.flaws, long)

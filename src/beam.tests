@@ -25,13 +25,13 @@ fn request_of(width: Int, height: Int, symmetry: Symmetry, lengths: [Int]) -> Re
 // Compares the two searches with no bound, and then with one that a grid they found just misses.
 fn expect_same_as_plain(request: Request, weights: Weights, room: Int, ticket_bits: Int = 32) {
   plan = Plan.new(request)
-  var beam = Beam.new(plan, request.answers, ticket_bits)
+  var beam = Beam.new(plan, plan.theme.loose, ticket_bits)
   unbounded = plain_beam.fill(request, plan, weights, room, no_bound)
-  expect beam.fill(plan, request.answers, weights, room, no_bound) == unbounded
+  expect beam.fill(plan, plan.theme.loose, weights, room, no_bound) == unbounded
 
   bound = unbounded.finished.get(unbounded.finished.size / 2)?.cost else (2 * tally.flaw_cost)
   bounded = plain_beam.fill(request, plan, weights, room, bound)
-  expect beam.fill(plan, request.answers, weights, room, bound) == bounded
+  expect beam.fill(plan, plan.theme.loose, weights, room, bound) == bounded
 }
 
 test "it's the same as the plain search on real requests" {
@@ -102,14 +102,16 @@ test "it's the same as the plain search with a sketch" (seed: u32) {
   open = planting.open_request(width, height, Symmetry.all[rng.below(5)], shortest)
   grid = planting.any_grid(edit rng, open, width * height / 4, is_wordy: rng.below(2) == 0)
   (words, slack) = (grid.entries().size, [0, 3, 999][rng.below(3)])
+  is_lopsided = open.symmetry is :mirror | :free or rng.below(2) == 0
   request = Request {
     ..open,
     words: WordRange { fewest: max(words - slack, 0), most: words + slack },
-    answers: planting.any_answers(edit rng, grid, rng.below(3)),
+    answers: planting.any_theme(edit rng, Request { ..open, is_lopsided }, grid, rng.below(4)),
+    is_lopsided,
     long: [2, 5, 8][rng.below(3)],
   }
 
-  drawing = planting.any_sketch(edit rng, grid)
+  drawing = planting.any_sketch(edit rng, request, grid)
   weights = guide.vary_weights(edit rng, [0, 3][rng.below(2)])[rng.below(4)]
   expect_same_as_plain(sketched(request, drawing), weights, [1, 8, 70][rng.below(3)])
 }
@@ -281,10 +283,10 @@ fn expect_never_dropped(request: Request, planted: Grid, others: [Row], weights:
   // Of a pattern and its mirror image, only one is searched for.
   images = [planted, if plan.skips_mirror_images { planted.mirrored() } else { planted }]
   grid = images.min_by(image => plan.steps.map(step => image.rows[step.y])) else planted
-  (moves, theme_rows) = moves_to(plan, request.answers, grid)
+  (moves, theme_rows) = moves_to(plan, plan.theme.loose, grid)
   pattern =
     Pattern.checked(request, grid, themes.slots(plan, request.answers, grid.rows, theme_rows))
-  cost = follow(plan, request.answers, moves, weights, no_bound)
+  cost = follow(plan, plan.theme.loose, moves, weights, no_bound)
   expect cost.map(tally.rank_of) == pattern.rank(request.long)
 
   exact = Plan {
@@ -292,15 +294,15 @@ fn expect_never_dropped(request: Request, planted: Grid, others: [Row], weights:
     words: WordRange { fewest: pattern.word_count(), most: pattern.word_count() },
   }
 
-  expect follow(exact, request.answers, moves, weights, no_bound) == cost
+  expect follow(exact, plan.theme.loose, moves, weights, no_bound) == cost
 
   // It only just wins on the tie-break, the black squares, the crowding or the flaws.
   for unit in [1, tally.block_cost, tally.crowding_cost, tally.flaw_cost] {
-    expect follow(exact, request.answers, moves, weights, ((cost else 0) + 1).round_up(unit))
+    expect follow(exact, plan.theme.loose, moves, weights, ((cost else 0) + 1).round_up(unit))
       == cost
   }
 
-  expect follow(exact, request.answers, moves, weights, cost else 0) is none
+  expect follow(exact, plan.theme.loose, moves, weights, cost else 0) is none
 }
 
 fn expect_planted_grid_kept(edit rng: random.Rng, open: Request, has_sketch: Bool = false) {
@@ -310,16 +312,12 @@ fn expect_planted_grid_kept(edit rng: random.Rng, open: Request, has_sketch: Boo
   eighths = [0, 1, 4, 8][rng.below(4)]
   var request = Request {
     ..open,
-    answers: if open.is_lopsided {
-      planting.any_answers(edit rng, grid, eighths)
-    } else {
-      planting.balanced_answers(edit rng, grid, open.symmetry, eighths)
-    },
+    answers: planting.any_theme(edit rng, open, grid, eighths),
     long: [2, 3, 8, 8, 13, 17, 99][rng.below(7)],
   }
 
   if has_sketch {
-    request = sketched(request, planting.any_sketch(edit rng, grid))
+    request = sketched(request, planting.any_sketch(edit rng, request, grid))
   }
 
   // The highest effort has time for about 100,000 rounds.

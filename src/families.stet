@@ -1,6 +1,6 @@
 // Rows of one family have as many long entries, and as many slots for each length of theme answer.
 // So whatever those do to a grid only has to be worked out once for the whole family.
-import ./request { Request, Side }
+import ./request { Answer, Request, Side }
 import ./rows { Row }
 
 // A row has at most 8 entries.
@@ -10,7 +10,7 @@ pub type EntryCount = u32 where it < 16
 pub data Family { counts: [u32; 4] = [0; 4] }
 
 pub data Families {
-  lengths: List<Side>,  // The theme answers have these lengths, apart from any that can't fit.
+  lengths: List<Side>,  // The loose answers have these lengths, apart from any that can't fit.
   all: List<Family>,
   // Families up to this one have no slots, and each is its number of long entries.
   most_long: Size,
@@ -30,9 +30,9 @@ pub inline fn Family.slots(self, index: Int) -> EntryCount {
 pub inline fn Families.has_slots(self, number: Size) -> Bool { number > @most_long }
 
 // Returns the families, and the number of each row's.
-pub fn of_rows(request: Request, listed: [Row]) -> (Families, List<u32>) {
+pub fn of_rows(request: Request, loose: [Answer], listed: [Row]) -> (Families, List<u32>) {
   width = request.size.width
-  var lengths = request.answers.filter_map(answer => Side.of(answer.length())).sorted()
+  var lengths = loose.filter_map(answer => Side.of(answer.length())).sorted()
   lengths.dedup()
 
   // An entry of each length adds this much to its row's counts.

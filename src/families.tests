@@ -13,7 +13,7 @@ test "a row's family has its long entries and its slots" {
   }
 
   legal = rows.legal_rows(11, 2)
-  (families, numbers) = of_rows(request, legal)
+  (families, numbers) = of_rows(request, request.answers, legal)
   for at, row in legal {
     across = Grid { width: 11, rows: [row] }.entries().filter(entry => entry.direction == :across)
     family = families.all[numbers[at]]

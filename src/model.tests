@@ -58,11 +58,26 @@ pub fn placements(request: Request, drawing: Drawing) -> List<Set<Int>> {
     ways = ways.flat_map(way => fitting.filter(slot => not way.has(slot)).map(slot => way + [slot]))
   }
 
+  ways.retain(way => keeps_letters(request, way))
   if needs_balance(request) { ways.retain(way => is_balanced(request, way)) }
   ways.map(way => Set.of(way.map(slot => slot.y)))
 }
 
 data Slot { x: Int, y: Int, length: Int }
+
+// Each run of the sketch's letters has to be just the slot of an answer that spells it.
+fn keeps_letters(request: Request, slots: [Slot]) -> Bool {
+  sketch = request.sketch else return true
+  every y, row in sketch.rows {
+    every x, mark in row {
+      mark is not :letter(_) or any i, slot in slots {
+        slot.y == y
+          and slot.x <= x < slot.x + slot.length
+          and every at, letter in request.answers[i].letters { row[slot.x + at] == :letter(letter) }
+      }
+    }
+  }
+}
 
 fn needs_balance(request: Request) -> Bool {
   var single = List<Int>()

@@ -10,28 +10,32 @@ import ./themes { ThemeRows }
 // further answer would multiply that by about three.
 const most_answers = 6
 
-// Returns slots of the same lengths, with as many pairs as it finds. The crowding stays the same,
-// since the grid has been ranked by it, and a theme that has to be balanced stays so.
+// Returns slots for the same loose answers, with as many pairs as it finds. The crowding stays the
+// same, since the grid has been ranked by it, and a theme that has to be balanced stays so.
 pub fn improved(plan: Plan, grid: [Row], given: [Entry]) -> List<Entry> {
   var best = copy given
   if plan.steps[0].twin == :no_twin or given.size > most_answers { return best }
 
   lengths = given.map(slot => slot.length)
-  usable = slots_with(grid, lengths)
+  usable = slots_with(grid, lengths).filter(slot => not plan.theme.fixed.has(slot))
   ideal = fill(plan, usable, lengths) else panic("the given slots are among the grid's")
   most_paired = paired_count(plan, ideal)
   if paired_count(plan, best) == most_paired { return best }
 
-  crowding = themes.crowding(rows_of(given), plan.height)
-  for theme_rows in row_sets(plan, rows_of(usable), given.size, crowding) {
+  crowding = crowding_of(plan, themes.rows_of(given))
+  for theme_rows in row_sets(plan, themes.rows_of(usable), given.size, crowding) {
     open = usable.filter(slot => (theme_rows >> slot.y) & 1 == 1)
     filled = fill(plan, open, lengths) else continue
-    if themes.crowding(rows_of(filled), plan.height) != crowding { continue }
+    if crowding_of(plan, themes.rows_of(filled)) != crowding { continue }
     if paired_count(plan, filled) > paired_count(plan, best) { best = filled }
     if paired_count(plan, best) == most_paired { break }
   }
 
   best
+}
+
+fn crowding_of(plan: Plan, loose_rows: ThemeRows) -> Int {
+  themes.crowding(loose_rows | plan.fixed_rows, plan.height)
 }
 
 fn slots_with(grid: [Row], lengths: [Int]) -> List<Entry> {
@@ -51,18 +55,23 @@ fn row_sets(plan: Plan, among: ThemeRows, most_rows: Int, most_crowding: Int) ->
   rows.each_bit(among, y => {
     larger = sets.map(set => set | (u32(1) << y))
     sets += larger.filter(set => {
-      set.count_ones() <= most_rows and themes.crowding(set, plan.height) <= most_crowding
+      set.count_ones() <= most_rows and crowding_of(plan, set) <= most_crowding
     })
   })
 
   sets
 }
 
-// Takes a slot for each length. Those that have a twin go first, each along with its twin.
+// Takes a slot for each length. Those that are opposite a fixed slot go first, and then those that
+// have a twin, each along with its twin.
 fn fill(plan: Plan, open: [Entry], lengths: [Int]) -> List<Entry>? {
   var free = open.sorted_by(slot => {
     twin = plan.opposite(slot)
-    (not is_paired(plan, open, slot), min((slot.y, slot.x), (twin.y, twin.x)))
+    (
+      not plan.theme.fixed.has(twin),
+      not is_paired(plan, open, slot),
+      min((slot.y, slot.x), (twin.y, twin.x)),
+    )
   })
 
   // In a balanced theme, an answer that's left over needs a slot that's its own opposite.
@@ -83,17 +92,12 @@ fn fill(plan: Plan, open: [Entry], lengths: [Int]) -> List<Entry>? {
   filled
 }
 
-fn paired_count(plan: Plan, slots: [Entry]) -> Int {
+fn paired_count(plan: Plan, loose: [Entry]) -> Int {
+  slots = plan.theme.fixed + loose
   slots.count(slot => is_paired(plan, slots, slot))
 }
 
 fn is_paired(plan: Plan, slots: [Entry], slot: Entry) -> Bool {
   twin = plan.opposite(slot)
   twin != slot and slots.has(twin)
-}
-
-fn rows_of(slots: [Entry]) -> ThemeRows {
-  var theme_rows = u32(0)
-  for slot in slots { theme_rows |= u32(1) << slot.y }
-  theme_rows
 }

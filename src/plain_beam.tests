@@ -4,6 +4,7 @@ import sorted
 import ./beam { Finished, Pass }
 import ./columns { Column, Columns, Square }
 import ./floods
+import ./grid { Entry }
 import ./guide { Guide, Pace, Weights }
 import ./palette { Palette }
 import ./passages
@@ -36,14 +37,14 @@ pub fn fill(request: Request, plan: Plan, weights: Weights, room: Int, bound: In
   search = Search { request, plan, columns, bound }
   empty = Partial {
     rows: List.filled(plan.height, rows.all_white(plan.width)),
-    tally: Tally(),
+    tally: Tally(cost: crowding_cost * themes.crowding(plan.fixed_rows, plan.height)),
     outlooks: List.filled(plan.width, Tally()),
-    unplaced: Unplaced.of(request.answers),
+    unplaced: Unplaced.of(plan.theme.loose),
   }
 
   var beam: List<Scored> = [Scored { score: 0, grid: empty }], pass = Pass {}
   for step in plan.steps {
-    guide = Guide.new(plan, step, request.answers, weights)
+    guide = Guide.new(plan, step, plan.theme.loose, weights)
     menu = plan.menus[step.menu].choices.map(choice => choice.row)
     var next = List<Scored>(), cutoff: Int? = none
     for parent in beam {
@@ -116,9 +117,8 @@ fn Search.each_child(self, step: Step, menu: [Row], parent: Partial, visit: fn(P
       child.tally = child.tally.plus(@tally_of(row)).plus(Tally(cost: flaw_cost * added))
     }
 
-    visit(child)
     (own, twin) = (u32(1) << step.y, u32(1) << twin_y)
-    for chosen in [own, twin, own | twin].first_items(2 * step.row_count() - 1) {
+    for chosen in [0, own, twin, own | twin].first_items(2 * step.row_count()) {
       if @with_answers(step, child, chosen) is some(themed) { visit(themed) }
     }
   }
@@ -203,18 +203,20 @@ fn Search.tally_of(self, row: Row) -> Tally {
 
 // Puts answers in the chosen rows, or returns none if one of them would get none.
 fn Search.with_answers(self, step: Step, plain: Partial, chosen: ThemeRows) -> Partial? {
-  var unplaced = plain.unplaced, cost = 0, used = u32(0), imbalance = 0
-  unplaced.place(@plan, step, plain.rows[step.y], chosen, slot => {
-    used |= u32(1) << slot.y
-    imbalance += if slot.y == step.y { 1 } else { -1 }
-    if slot.length >= @request.long { cost -= flaw_cost }
-  })
+  var unplaced = plain.unplaced, placed = List<Entry>()
+  unplaced.place(@plan, step, plain.rows[step.y], chosen, slot => placed.push(slot))
+  if themes.rows_of(placed) != chosen { return none }
 
-  if used != chosen { return none }
-  theme_rows = plain.theme_rows | chosen
+  in_step = step.theme_rows(@plan.height, u32(2 * step.row_count() - 1))
+  slots = placed + @plan.theme.fixed.filter(slot => (in_step >> slot.y) & 1 == 1)
+  var cost = -flaw_cost * slots.count(slot => slot.length >= @request.long)
+  (theme_rows, before) = (plain.theme_rows | chosen, plain.theme_rows | @plan.fixed_rows)
   cost += crowding_cost
-    * (themes.crowding(theme_rows, @plan.height) - themes.crowding(plain.theme_rows, @plan.height))
-  if step.twin != :no_twin { cost += lone_answer_cost * imbalance.abs() }
+    * (themes.crowding(before | chosen, @plan.height) - themes.crowding(before, @plan.height))
+  if step.twin != :no_twin {
+    cost += lone_answer_cost * slots.count(slot => not slots.has(@plan.opposite(slot)))
+  }
+
   Partial { ..plain, tally: plain.tally.plus(Tally(cost: cost)), theme_rows, unplaced }
 }
 

@@ -4,8 +4,9 @@ import ./columns { Column, Columns }
 import ./families { Families }
 import ./grid { Entry, Grid }
 import ./palette { Palette }
+import ./pins { Pins, Theme }
 import ./proofs/legal
-import ./request { Request, Side, WordRange }
+import ./request { Answer, Request, Side, WordRange }
 import ./rows { Row }
 import ./rules
 import ./survey { Survey }
@@ -23,6 +24,8 @@ pub data Plan {
   has_only_palindromes: Bool,
   // If so, a pattern's mirror image is as good as the pattern, so only one is searched for.
   skips_mirror_images: Bool,
+  theme: Theme,
+  fixed_rows: ThemeRows,  // These hold a theme answer, wherever the loose ones go.
   tracks: List<Track>,
   kinds: List<Kind>,
   steps: List<Step>,
@@ -47,6 +50,8 @@ pub data Step {
   // center.
   takes_pairs: Bool,
   outlooks: List<OutlookTable> = [],  // There's one for each kind of track.
+  pins: Pins = Pins {},
+  has_family: List<Bool> = [],  // This says which of the menu's families the sketch allows here.
 }
 
 pub type RowCount = Int where 1 <= it <= 2
@@ -119,7 +124,11 @@ pub fn Plan.of_rows(request: Request, take given: List<Row>) -> Plan {
     empty_grid = empty_grid.plus(columns.outlook(Column { top: 0, gap: height, bottom: 0 }))
   }
 
-  menus: List<Menu> = [menu_of(request, listed), menu_of(request, palindromes)]
+  theme = Theme.new(request)
+  menus: List<Menu> = [
+    menu_of(request, theme.loose, listed),
+    menu_of(request, theme.loose, palindromes),
+  ]
   survey = Survey.new(request)
   middle_rows = if request.symmetry == :flip { listed[..] } else { palindromes[..] }
   palettes = if request.sketch is none {
@@ -130,7 +139,7 @@ pub fn Plan.of_rows(request: Request, take given: List<Row>) -> Plan {
 
   var by_track = tracks.list(width, request.symmetry)
   kinds = tracks.sort_into_kinds(edit by_track, request, palettes)
-  steps = list_steps(request, kinds)
+  steps = list_steps(request, theme, survey, menus, kinds)
   prove every grid: Grid {
     every step in steps {
       if has_all and is_wanted(request, grid) {
@@ -155,6 +164,8 @@ pub fn Plan.of_rows(request: Request, take given: List<Row>) -> Plan {
     long: request.long,
     has_only_palindromes,
     skips_mirror_images: survey.is_own_mirror_image(),
+    fixed_rows: themes.rows_of(theme.fixed),
+    theme,
     tracks: by_track,
     kinds,
     steps,
@@ -164,7 +175,7 @@ pub fn Plan.of_rows(request: Request, take given: List<Row>) -> Plan {
   }
 }
 
-// Returns the lengths that the theme answers have.
+// Returns the lengths that the loose answers have.
 pub inline fn Plan.lengths(self) -> [Side] { @menus[0].families.lengths }
 
 pub fn Plan.most_families(self) -> Size { @menus.map(menu => menu.families.all.size).max() else 0 }
@@ -246,11 +257,11 @@ fn column_palettes(request: Request, middle_rows: [Row]) -> List<Palette> {
   all
 }
 
-fn menu_of(request: Request, listed: [Row]) -> Menu {
+fn menu_of(request: Request, loose: [Answer], listed: [Row]) -> Menu {
   claim result.choices.size == listed.size
   claim every at, row in listed { result.choices[at].row == row }
 
-  (sorted_into, numbers) = families.of_rows(request, listed)
+  (sorted_into, numbers) = families.of_rows(request, loose, listed)
   by_track = tracks.list(request.size.width, request.symmetry)
   choices = List.filled_by(listed.size, at => Choice {
     row: listed[at],
@@ -265,6 +276,18 @@ fn menu_of(request: Request, listed: [Row]) -> Menu {
   Menu { choices, families: sorted_into, trie }
 }
 
+fn Menu.families_within(self, palette: Palette) -> List<Bool> {
+  var found = List.filled(@families.all.size, palette == Palette {})
+  if palette == Palette {} { return found }
+  for choice in @choices {
+    if palette.admits(choice.row) {
+      (found[choice.family], found[choice.long_entries]) = (true, true)
+    }
+  }
+
+  found
+}
+
 // A row has to be its own mirror image if the symmetry says so, or a half turn leaves it in place.
 spec fn menu_for(request: Request, y: Int) -> Int {
   is_middle = 2 * y + 1 == request.size.height
@@ -275,7 +298,13 @@ spec fn menu_for(request: Request, y: Int) -> Int {
   }
 }
 
-fn list_steps(request: Request, kinds: [Kind]) -> List<Step> {
+fn list_steps(
+  request: Request,
+  theme: Theme,
+  survey: Survey,
+  menus: [Menu],
+  kinds: [Kind],
+) -> List<Step> {
   claim every step in result {
     0 <= step.y < request.size.height and step.menu == menu_for(request, step.y)
   }
@@ -320,6 +349,8 @@ fn list_steps(request: Request, kinds: [Kind]) -> List<Step> {
     }
 
     step.outlooks = kinds.map(kind => OutlookTable.new(step, kind))
+    step.pins = Pins.new(request, theme, step, menus[menu].families.lengths)
+    step.has_family = menus[menu].families_within(survey.rows[y])
     steps.push(step)
   }
 

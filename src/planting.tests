@@ -1,8 +1,9 @@
 // Makes legal patterns of any size without a search, along with requests that they meet. A complete
 // search has to find them, so they test it where brute force can't.
 import random
+import ./balance
 import ./floods
-import ./grid { Grid }
+import ./grid { Entry, Grid }
 import ./request { Answer, GridSize, Request, Symmetry, WordRange }
 import ./rows { Row }
 
@@ -115,13 +116,50 @@ pub fn balanced_answers(
   lengths.map(length => Answer { letters: List.filled(length, Char('A')) })
 }
 
-// Draws a few of the grid's squares, or a block of them, or all but a block, or all of them.
-pub fn any_sketch(edit rng: random.Rng, grid: Grid) -> Text {
+pub fn any_theme(edit rng: random.Rng, request: Request, grid: Grid, eighths: Int) -> List<Answer> {
+  if request.is_lopsided or request.symmetry is :mirror | :free {
+    any_answers(edit rng, grid, eighths)
+  } else {
+    balanced_answers(edit rng, grid, request.symmetry, eighths)
+  }
+}
+
+// Chooses slots for some of the answers. If the grid can hold them all, it still can.
+fn any_pins(edit rng: random.Rng, request: Request, grid: Grid) -> List<Entry> {
+  var lengths = request.answers.map(answer => answer.length()), pinned = List<Entry>()
+  var free = grid.entries().filter(entry => entry.direction == :across)
+  rng.shuffle(edit free)
+  quarters = rng.below(5)
+  while free.pop() is some(slot) {
+    // In a balanced theme, an answer is pinned or passed over along with the one opposite it.
+    var together: List<Entry> = [slot]
+    waiting = lengths.count(length => length == slot.length)
+    if balance.is_required(request) {
+      together.push_unique(balance.opposite(request, slot))
+      free.retain(other => not together.has(other))
+      if together.size == 1 and waiting % 2 == 0 { continue }
+    }
+
+    if waiting < together.size { continue }
+    for taken in together {
+      if lengths.find(taken.length) is some(at) { _ = lengths.remove(at) }
+      if rng.below(4) < quarters { pinned.push(taken) }
+    }
+  }
+
+  pinned
+}
+
+// Draws a few of the grid's squares, or a block of them, or all but a block, or all of them. It
+// also pins some of the answers, whose letters are all A.
+pub fn any_sketch(edit rng: random.Rng, request: Request, grid: Grid) -> Text {
+  pinned = any_pins(edit rng, request, grid)
   (left, top) = (rng.below(grid.width), rng.below(grid.height()))
   (right, bottom) = (rng.between(left, grid.width), rng.between(top, grid.height()))
   (inside, outside) = [(1, 1), (3, 3), (16, 0), (0, 16), (8, 0), (16, 16)][rng.below(6)]
   lines = List.filled_by(grid.height(), y => {
     squares = List.filled_by(grid.width, x => {
+      if pinned.any(slot => slot.y == y and slot.x <= x < slot.x + slot.length) { return "A" }
       sixteenths = if left <= x <= right and top <= y <= bottom { inside } else { outside }
       if rng.below(16) >= sixteenths { "?" } else if grid.is_white(x, y) { "." } else { "#" }
     })

@@ -47,11 +47,14 @@ pub fn run(request: Request, count: Int, effort: Int) -> Outcome {
 
   if misfits.find(request) is some(misfit) { fail misfit }
   plan = Plan.new(request)
+  if plan.theme.is_short {
+    return Outcome { patterns: [], tried: 0, is_exhaustive: true }
+  }
 
   // The seed is fixed, so a request gets the same patterns every time, on any number of cores.
   var rng = random.new(0)
   var leaders = Leaders.new(plan.width, count)
-  var beams = List.filled_by(guide.style_count, _ => Beam.new(plan, request.answers))
+  var beams = List.filled_by(guide.style_count, _ => Beam.new(plan, plan.theme.loose))
   var room = narrowest_beam
   var tried = 0
   var spent = 0
@@ -61,7 +64,7 @@ pub fn run(request: Request, count: Int, effort: Int) -> Outcome {
     weights = guide.vary_weights(edit rng, empty_rounds)
     var passes = List.filled(weights.size, Pass {})
     parallel.each_index(weights.size, index => {
-      passes[index] = beams[index].fill(plan, request.answers, weights[index], room, bound)
+      passes[index] = beams[index].fill(plan, plan.theme.loose, weights[index], room, bound)
     })
 
     round = passes.sum(pass => pass.tried + pass.overhead)

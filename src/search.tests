@@ -133,10 +133,44 @@ test "and with a sketch" (seed: u32) {
   unruly = Request { ..request, symmetry: :free, shortest: 2 }
   grid =
     planting.any_grid(edit rng, if rng.below(4) == 0 { unruly } else { request }, rng.below(12))
-  if rng.below(2) == 0 { request.answers = planting.any_answers(edit rng, grid, 2) }
-  request.answers.truncate(4)
-  request = sketched(request, planting.any_sketch(edit rng, grid))
+  request.is_lopsided = rng.below(3) == 0
+  request.answers = planting.any_theme(edit rng, request, grid, rng.below(6))
+  request.answers.truncate(5)
+
+  // Sometimes it pins answers where they can't be balanced.
+  pinning = Request { ..request, is_lopsided: request.is_lopsided or rng.below(3) == 0 }
+  request = sketched(request, planting.any_sketch(edit rng, pinning, grid))
   expect_same_as_model(request, [1, 3, 1000][rng.below(3)])
+}
+
+test "and with answers that are pinned in one row, or in opposite rows, or in the middle" {
+  set_time_limit(120s)
+  drawing = each(
+    "aa?????? ???????? ????????",
+    "aa????aa ???????? ????????",
+    "aa?????? ???????? ???aaaaa",
+    "aa?????? ???????? aaa?????",
+    "???????? aa?????? ????????",
+    "???????? ???aa??? ????????",
+    "???????? aa?aaaaa ????????",
+  )
+  lengths: List<List<Int>> = [
+    [],
+    [2, 2],
+    [2, 2, 2],
+    [2, 2, 2, 2],
+    [2, 2, 5, 5],
+    [2, 2, 3, 3],
+    [2, 4],
+  ]
+  request = Request {
+    ..planting.open_request(8, 3, each(Symmetry.rotational, :flip, :both), 2),
+    answers: answers_of(each(lengths)),
+    long: 4,
+    is_lopsided: each(false, true),
+  }
+
+  expect_same_as_model(sketched(request, drawing), 1000)
 }
 
 test "a pattern isn't passed over for a reflection that doesn't fit the sketch" {

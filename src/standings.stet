@@ -148,7 +148,7 @@ simd fn Standings.place_answers(edit self, plan: Plan, step: Step, batch: Batch,
 
   theme_rows = sheet.get(fields.theme_rows)
   for way in 0..2 * step.row_count() {
-    chosen = step.theme_rows(plan.height, u32(way))
+    chosen = step.theme_rows(plan.height, u32(way)) | plan.fixed_rows
     @crowding[way] = lanes.of(k => u8(themes.crowding(theme_rows[k] | chosen, plan.height)))
   }
 
@@ -166,6 +166,11 @@ simd fn Standings.place_answers(edit self, plan: Plan, step: Step, batch: Batch,
     (first, end) = step.ways_to_place(families.has_slots(number))
     for way in first..end {
       edit placement = @placements[4 * number + way]
+      if not step.has_family[number] {
+        placement.possible = 0
+        continue
+      }
+
       placement.fill_slots(plan, step, family, way, @unplaced)
       crowding = @crowding[way]
       placement.flaw_room = lanes.of(k => flaw_room[k].saturating_sub(placement.long_entries[k]))
@@ -184,9 +189,10 @@ simd fn Standings.place_answers(edit self, plan: Plan, step: Step, batch: Batch,
   }
 }
 
-// Each chosen row takes every answer that it has a slot for, and has to get one. If there are two,
-// each second answer of a length goes opposite the last. If the step takes pairs, an odd answer out
-// needs an odd number of slots, since only then is one of them in the very center.
+// Each chosen row takes every answer that it has a slot for, and has to get one. The partners are
+// filled first. After that, if there are two rows, each second answer of a length goes opposite the
+// last. If the step takes pairs, an odd answer out needs an odd number of slots, since only then is
+// one of them in the very center.
 inline fn Placement.fill_slots(
   edit self,
   plan: Plan,
@@ -197,22 +203,29 @@ inline fn Placement.fill_slots(
 ) {
   row_count = u8(way.count_ones())
   counted: u8 = if step.twin == :no_twin { 0 } else if row_count == 2 { 1 } else { 255 }
-  var possible = if way == 0 { u64.max_value() } else { 0 }
-  var squares = [u8(0); lanes.count], lone = [u8(0); lanes.count]
-  var long = [u8(step.row_count() * family.long_entries()); lanes.count]
+  var own_gets_one = if way == 0 { u64.max_value() } else { 0 }, twin_gets_one = own_gets_one
+  var squares = [u8(0); lanes.count], lone = [u8(step.pins.partners.size); lanes.count]
+  var long = [u8(step.row_count() * family.long_entries()) - step.pins.long_answers; lanes.count]
   for index, length in plan.lengths() {
-    slots = row_count * u8(family.slots(index))
+    share = step.pins.shares[index]
+    slots = u8(share.slots(u32(way), family.slots(index)))
     if slots == 0 { continue }
-    (waiting, letters) = (unplaced[index], u8(length))
+    (waiting, letters, partners) = (unplaced[index], u8(length), u8(share.partners(u32(way))))
     odd_one = u8(step.takes_pairs and slots % 2 == 0)
-    possible |= lanes.mask_of(k => waiting[k] >= row_count)
     taken = lanes.of(k => min(waiting[k] & ~odd_one, slots))
+    (own_turn, twin_turn) = if row_count == 2 { share.turns() } else { (1, 1) }
+    own_gets_one |= lanes.mask_of(k => taken[k] >= own_turn)
+    twin_gets_one |= lanes.mask_of(k => taken[k] >= twin_turn)
     squares = lanes.of(k => squares[k] + letters * taken[k])
-    lone = lanes.of(k => lone[k] + (taken[k] & counted))
+    lone = lanes.of(k => {
+      matched = min(taken[k], partners)
+      lone[k] - matched + ((taken[k] - matched) & counted)
+    })
+
     if length >= plan.long { long = lanes.of(k => long[k] - taken[k]) }
   }
 
-  @possible = possible
+  @possible = own_gets_one & twin_gets_one
   @squares = squares
   @lone_answers = lone
   @long_entries = long

@@ -1,5 +1,5 @@
-// Gives theme answers their slots. The search only chooses which rows hold them, and such a row
-// then takes every answer that it has a slot for. In a balanced theme, it takes every pair.
+// Gives the loose theme answers their slots. The search only chooses which rows hold them, and such
+// a row then takes every answer that it has a slot for. In a balanced theme, it takes every pair.
 //
 // That loses no grid. Any other way to fill the same rows leaves at least as many answers of each
 // length for the rows further in, and pairs never change whether that's an odd number.
@@ -28,7 +28,8 @@ pub fn Unplaced.of(answers: [Answer]) -> Unplaced {
 }
 
 // Places all the answers that fit in those of the step's rows that are theme rows, and visits their
-// slots. A slot's twin is filled straight after it, so equal answers end up opposite each other.
+// slots. The partners of fixed slots go first, and any other slot's twin is filled straight after
+// it, so equal answers end up opposite each other.
 pub inline fn Unplaced.place(
   edit self,
   plan: Plan,
@@ -37,8 +38,13 @@ pub inline fn Unplaced.place(
   theme_rows: ThemeRows,
   visit: fn(Entry),
 ) {
+  for slot in step.pins.partners {
+    if (theme_rows >> slot.y) & 1 == 1 and @take_one(slot.length) { visit(slot) }
+  }
+
   twin_y = plan.height - 1 - step.y
   rows.each_entry(row, (x, length) => {
+    if (step.pins.reserved >> x) & 1 == 1 { return }
     if step.takes_pairs {
       slot = Entry { x, y: step.y, direction: :across, length }
       if (theme_rows >> step.y) & 1 == 1 { @place_pair(slot, plan.opposite(slot), visit) }
@@ -76,6 +82,12 @@ inline fn Unplaced.take_one(edit self, length: Int) -> Bool {
   true
 }
 
+pub fn rows_of(taken: [Entry]) -> ThemeRows {
+  var theme_rows = u32(0)
+  for slot in taken { theme_rows |= u32(1) << slot.y }
+  theme_rows
+}
+
 // `Pattern.crowding` says what this counts.
 pub inline fn crowding(theme_rows: ThemeRows, height: Int) -> Int {
   inner_count = max(height - 2 * theme_margin, 0)
@@ -83,15 +95,19 @@ pub inline fn crowding(theme_rows: ThemeRows, height: Int) -> Int {
   (theme_rows & ~inner).count_ones() + (theme_rows & (theme_rows >> 1)).count_ones()
 }
 
-// Returns each answer's slot in a finished grid. Those of one length go in reading order.
+// Returns each answer's slot in a finished grid. Those of one length that aren't pinned go in
+// reading order.
 pub fn slots(plan: Plan, answers: [Answer], grid: [Row], theme_rows: ThemeRows) -> List<Entry> {
-  var unplaced = Unplaced.of(answers), placed = List<Entry>()
+  var unplaced = Unplaced.of(plan.theme.loose), placed = List<Entry>()
   for step in plan.steps {
     unplaced.place(plan, step, grid[step.y], theme_rows, slot => placed.push(slot))
   }
 
-  var free = pairing.improved(plan, grid, placed).sorted_by(slot => (slot.y, slot.x))
-  answers.map(answer => {
+  (fixed, pinned_count) = (plan.theme.fixed, plan.theme.pinned_count)
+  var free = pairing.improved(plan, grid, placed)
+  free.extend(fixed[pinned_count..])
+  free.sort_by(slot => (slot.y, slot.x))
+  (copy fixed[..pinned_count]) + answers[pinned_count..].map(answer => {
     index = free.find_where(slot => slot.length == answer.length())
     free.remove(index else panic("the search left an answer without a slot"))
   })

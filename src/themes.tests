@@ -1,5 +1,6 @@
 import random
 import ./balance
+import ./drawing { sketched }
 import ./grid { Grid }
 import ./pattern { Pattern }
 import ./planting
@@ -19,9 +20,10 @@ fn paired_answers(request: Request, taken: [Entry]) -> Int {
 
 // Returns the pattern for each way to give the answers their slots.
 fn every_placement(request: Request, grid: Grid) -> List<Pattern> {
-  across = grid.entries().filter(entry => entry.direction == :across)
-  var ways: List<List<Entry>> = [[]]
-  for answer in request.answers {
+  pinned = (request.sketch?.pinned() else []).map(pin => pin.slot)
+  across = grid.entries().filter(entry => entry.direction == :across and not pinned.has(entry))
+  var ways: List<List<Entry>> = [pinned]
+  for answer in request.answers[pinned.size..] {
     fitting = across.filter(slot => slot.length == answer.length())
     ways = ways.flat_map(way => {
       // Answers of one length are only tried in reading order.
@@ -60,10 +62,10 @@ fn expect_most_pairs(edit rng: random.Rng, request: Request, grid: Grid) {
   ) else panic("the answers were taken from the grid")
 
   for _ in 0..20 {
-    theme_rows = any_theme_rows(edit rng, plan, answers, grid)
+    theme_rows = any_theme_rows(edit rng, plan, plan.theme.loose, grid)
     pattern = Pattern.checked(request, grid, slots(plan, answers, grid.rows, theme_rows))
     rank = pattern.rank(request.long)
-    expect rank.crowding == crowding(theme_rows, plan.height)
+    expect rank.crowding == crowding(theme_rows | plan.fixed_rows, plan.height)
     if rank == best.rank(request.long) {
       expect paired_answers(request, pattern.slots) == paired_answers(request, best.slots)
     }
@@ -94,4 +96,17 @@ test "so it has among the balanced placements" (seed: u32) {
   // The pairs come first, so it stays balanced without some of them.
   kept = copy answers[max(answers.size - 5, 0).round_down(2)..]
   expect_most_pairs(edit rng, Request { ..open, answers: kept }, grid)
+}
+
+test "and if some of the answers are pinned" (seed: u32) {
+  set_time_limit(120s)
+  var rng = random.new(seed)
+  symmetry = [Symmetry.rotational, Symmetry.flip, Symmetry.both][rng.below(3)]
+  var request = planting.open_request(rng.between(7, 11), rng.between(3, 9), symmetry, 2)
+  grid = planting.any_grid(edit rng, request, 40, is_wordy: true)
+  request.is_lopsided = rng.below(3) > 0
+  var answers = planting.any_theme(edit rng, request, grid, if request.is_lopsided { 8 } else { 1 })
+  if request.is_lopsided { rng.shuffle(edit answers) }
+  request.answers = copy answers[max(answers.size - 5, 0).round_down(2)..]
+  expect_most_pairs(edit rng, sketched(request, planting.any_sketch(edit rng, request, grid)), grid)
 }
