@@ -25,5 +25,5 @@ pub fn lines_of(grid: Grid) -> List<Text> {
 // Adds a sketch to a request. It's written with a space between its rows, too.
 pub fn sketched(request: Request, drawing: Str) -> Request {
   sketch = Sketch.read(drawing.replace(" ", "\n")) catch _ { panic("the sketch has a mistake") }
-  Request { ..request, size: sketch.size, answers: sketch.theme(request.answers), sketch }
+  request.with_sketch(sketch)
 }

@@ -6,8 +6,10 @@ import ./balance
 import ./report
 import ./request { Answer, GridSize, Length, Request, Side, Symmetry, WordRange }
 import ./search
+import ./sketch { Sketch }
 
 const million = 1_000_000
+const usual_size = GridSize { width: 15, height: 15 }
 
 type Count = Int where it >= 1
 type Effort = Int where 1 <= it <= million
@@ -15,7 +17,9 @@ type Effort = Int where 1 <= it <= million
 // Places a crossword's black squares around its theme answers.
 data Options {
   answers: List<Answer>,  // the theme answers, which all run across
-  size: GridSize = GridSize { width: 15, height: 15 },  // squares on a side, or WIDTHxHEIGHT
+  // a drawing to keep: # is black, . is white, ? is open, and letters pin an answer
+  sketch: cli.File?,
+  size: GridSize?,  // squares on a side, or WIDTHxHEIGHT (the sketch's size, or 15x15 by default)
   symmetry: Symmetry = :rotational,  // mirror is left to right, and flip is top to bottom
   shortest: Side = 3,  // the shortest word allowed
   words: WordRange,  // how many words, as in 72-78
@@ -26,7 +30,11 @@ data Options {
 }
 
 Options is cli.Cli {
-  answers as "ANSWER", size as "--size SIZE", symmetry as "--symmetry", words as "--words RANGE"
+  answers as "ANSWER",
+  sketch as "--sketch FILE",
+  size as "--size SIZE",
+  symmetry as "--symmetry",
+  words as "--words RANGE"
 }
 
 // Patterns only get out through `report.text`, whose callers have to prove that they keep the
@@ -42,14 +50,20 @@ claim never uses Stdout except [io.write_stdout]
 fn main() -> u8 {
   claim result == 4 or io.write_stdout never failed
 
-  options = cli.parse<Options>("blocks", Env.args().map(argument => argument[..])) catch e {
+  options = cli.given<Options>() catch e {
     if e.reason == :help { return print(help_of(e)) }
     return io.report(2, "blocks: {e} (see --help)")
   }
 
-  Options { answers, size, symmetry, shortest, words, long, lopsided, count, effort } = take options
-  request = Request { size, symmetry, shortest, words, answers, long, is_lopsided: lopsided }
-  outcome = search.run(request, count, effort * million) catch misfit {
+  request = request_of(options) catch e {
+    return match e {
+      io.Error(reason) => io.report(2, "blocks: can't read the sketch: {reason}")
+      sketch.Mistake(mistake) =>
+        io.report(2, "blocks: {system.unquoted_line(report.describe(mistake))}")
+    }
+  }
+
+  outcome = search.run(request, options.count, options.effort * million) catch misfit {
     return io.report(1, "blocks: {system.unquoted_line(report.explain(request, misfit))}")
   }
 
@@ -62,7 +76,33 @@ fn main() -> u8 {
   print(report.text(request, outcome))
 }
 
-fn help_of(stop: cli.Error) -> Text { stop.help.map(line => "{line}\n").join("") }
+fn request_of(options: Options) -> Request {
+  Options { answers, size, symmetry, shortest, words, long, lopsided, .. } = options
+  request = Request {
+    size: size else usual_size,
+    symmetry,
+    shortest,
+    words,
+    answers,
+    long,
+    is_lopsided: lopsided,
+  }
+
+  file = options.sketch else return request
+
+  // A byte that isn't UTF-8 becomes a stray character, so that its line is named.
+  drawn = Sketch.read(io.read(file.path()).utf8_lossy())
+  if size is some(given) and given != drawn.size {
+    fail sketch.Mistake.other_size(drawn.size, given)
+  }
+
+  request.with_sketch(drawn)
+}
+
+// `cli.given` doesn't know the program's name. `cli.read` does, but it's another way to print.
+fn help_of(stop: cli.Error) -> Text {
+  stop.help.map(line => "{line}\n").join("").replace("usage:  ", "usage: blocks ")
+}
 
 // Returns the exit code.
 fn print(text: Str) -> u8 {

@@ -7,6 +7,7 @@ import ./pattern { Pattern }
 import ./request { Request }
 import ./rules
 import ./search { Outcome }
+import ./sketch { Mistake }
 
 pub fn text(request: Request, outcome: Outcome) -> Text {
   proved require search.is_fit_to_print(request, outcome.patterns)
@@ -18,15 +19,19 @@ pub fn text(request: Request, outcome: Outcome) -> Text {
     if not pattern.slots.is_empty() { text.add("{theme_list(request, pattern)}\n") }
   }
 
-  verdict = if not outcome.is_exhaustive {
-    "A higher --effort may find better patterns."
-  } else if balance.is_required(request) {
-    "No other balanced pattern ranks higher."
-  } else {
-    "No other pattern ranks higher."
-  }
+  text + "{verdict(request, outcome)}\n"
+}
 
-  text + "Tried {outcome.tried.with_commas()} partial grids. {verdict}\n"
+fn verdict(request: Request, outcome: Outcome) -> Text {
+  tried = "Tried {outcome.tried.with_commas()} partial grids."
+  kind = if balance.is_required(request) { "balanced pattern" } else { "pattern" }
+  if not outcome.is_exhaustive {
+    "{tried} A higher --effort may find better patterns."
+  } else if request.sketch is none {
+    "{tried} No other {kind} ranks higher."
+  } else {
+    "No other {kind} for this sketch ranks higher."
+  }
 }
 
 // Says why a search ended with no pattern.
@@ -53,6 +58,22 @@ pub fn explain(request: Request, misfit: Misfit) -> Text {
 
       "{answer} has {answer.length().with_noun("letter", "letters")}, but {reason}"
     }
+  }
+}
+
+pub fn describe(mistake: Mistake) -> Text {
+  match mistake {
+    :stray(line, '\u{fffd}') => "line {line} of the sketch isn't UTF-8 text"
+    :stray(line, character) => {
+      "line {line} of the sketch has '{character}' (U+{Int(character).hex(4).upper_ascii()}), "
+        + "which isn't # . ? or a letter or digit"
+    }
+    :ragged(line, width, first_width) => {
+      "line {line} of the sketch has {width.with_noun("square", "squares")}, "
+        + "but the first row has {first_width}"
+    }
+    :bad_size(width, height) => "the sketch is {width}x{height}, but each side must be from 2 to 25"
+    :other_size(drawn, given) => "the sketch is {drawn}, but --size is {given}"
   }
 }
 

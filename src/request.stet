@@ -21,6 +21,11 @@ pub data Request {
   sketch: Sketch? = none,     // If there's one, the answers are its `theme`.
 }
 
+// The sketch sets the size, and its pinned answers join the theme.
+pub fn Request.with_sketch(self, take sketch: Sketch) -> Request {
+  Request { ..self, size: sketch.size, answers: sketch.theme(@answers), sketch }
+}
+
 // Without a sketch, every square is open. So is everything outside one.
 pub fn Request.mark(self, x: Int, y: Int) -> Mark {
   claim result == rules.mark_at(self, x, y)

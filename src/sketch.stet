@@ -16,6 +16,7 @@ pub type Mistake =
   | stray(line: Int, character: Char)
   | ragged(line: Int, width: Int, first_width: Int)
   | bad_size(width: Int, height: Int)
+  | other_size(drawn: GridSize, given: GridSize)
 
 // A printed row has this between its squares and its clue numbers.
 const end_of_row = "    "
