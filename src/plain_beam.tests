@@ -132,10 +132,7 @@ fn palette_of(request: Request, plan: Plan, x: Int) -> Palette {
     else panic("each column is in a track")
   left = plan.kinds[track.kind].columns.palette
   if x == track.left or request.symmetry != :rotational { return left }
-  Palette {
-    white: rows.mirrored(left.white, plan.height),
-    black: rows.mirrored(left.black, plan.height),
-  }
+  left.reversed(plan.height)
 }
 
 // The near square is in the step's own row.

@@ -1,7 +1,11 @@
-// What a sketch says of each row and column, before the search begins.
+// What a sketch says of each row and column, before the search begins. The middle rows are filled
+// last, so all that follows from what's drawn there has to be known from the start.
+import ./floods
 import ./palette { Palette }
-import ./request { Request }
+import ./request { Request, Side }
+import ./rows
 
+// If no pattern fits, a square may be left with no color.
 pub type Survey { pub readonly rows: List<Palette>, pub readonly columns: List<Palette> }
 
 pub fn Survey.new(request: Request) -> Survey {
@@ -14,7 +18,37 @@ pub fn Survey.new(request: Request) -> Survey {
     }
   }
 
+  if request.sketch is not none { settle(edit by_row, request) }
   Survey { columns: transposed(by_row, request.size.width), rows: by_row }
+}
+
+// Takes away the colors that would cut an entry short or a white square off, until none is left.
+fn settle(edit by_row: List<Palette>, request: Request) {
+  (width, height) = (request.size.width, request.size.height)
+  loop {
+    across = by_row.map(row => row.narrowed(width, request.shortest))
+    down = transposed(across, width).map(column => column.narrowed(height, request.shortest))
+    var next = transposed(down, height)
+    blacken_islands(edit next, width)
+    if next == by_row { return }
+    by_row = next
+  }
+}
+
+// A square can't be white unless it can be joined to the first that has to be.
+fn blacken_islands(edit by_row: [Palette], width: Side) {
+  first = by_row.find_where(row => row.black != u32.max_value()) else return
+  open = by_row.map(row => row.white & rows.all_white(width))
+  var reached = List.filled(open.size, u32(0))
+  reached[first] = floods.spread(u32(1) << (~by_row[first].black).trailing_zeros(), open[first])
+  loop {
+    before = copy reached
+    for y in 1..open.size { reached[y] |= floods.spread(reached[y - 1], open[y]) }
+    for y in reverse 1..open.size { reached[y - 1] |= floods.spread(reached[y], open[y - 1]) }
+    if reached == before { break }
+  }
+
+  for y, edit row in by_row { row.white &= ~(open[y] & ~reached[y]) }
 }
 
 // Turns the rows' palettes into the columns', or back. Each line has this many squares.
