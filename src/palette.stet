@@ -12,6 +12,18 @@ pub fn Palette.has(self, at: Int, is_white: Bool) -> Bool {
 // Says whether each square of a line has one of its colors. A bit is set if its square is white.
 pub inline fn Palette.admits(self, line: u32) -> Bool { (line & ~@white) | (~line & ~@black) == 0 }
 
+// Returns just the colors of those lines that it admits.
+pub fn Palette.among(self, lines: [u32], size: Side) -> Palette {
+  var found = Palette { white: ~rows.all_white(size), black: ~rows.all_white(size) }
+  for line in lines {
+    if @admits(line) {
+      (found.white, found.black) = (found.white | line, found.black | ~line)
+    }
+  }
+
+  found
+}
+
 pub fn Palette.remove(edit self, at: Int, is_white: Bool) {
   if is_white { @white &= ~(u32(1) << at) } else { @black &= ~(u32(1) << at) }
 }

@@ -37,6 +37,26 @@ pub fn Theme.new(request: Request) -> Theme {
   theme
 }
 
+// Lists the lengths of the loose answers that have to go in the middle row, to be balanced.
+pub fn Theme.left_over(self, request: Request) -> List<Int> {
+  if not balance.is_required(request) { return [] }
+  lengths = @loose.map(answer => answer.length())
+  Set.of(lengths).keys().filter(length => lengths.count(other => other == length) % 2 == 1)
+}
+
+// Says whether a loose answer of this length could be its own opposite in this middle row.
+pub fn Theme.fits_middle(self, request: Request, row: Row, length: Int) -> Bool {
+  var fits = false
+  rows.each_entry(row, (x, found) => {
+    slot = Entry { x, y: request.size.height / 2, direction: :across, length }
+    if found == length and balance.opposite(request, slot) == slot and not @fixed.has(slot) {
+      fits = true
+    }
+  })
+
+  fits
+}
+
 // What the fixed slots in a step's rows mean for the loose answers.
 pub data Pins {
   // These start the entries of the step's own row that are fixed, or whose twins are.

@@ -129,8 +129,9 @@ pub fn Plan.of_rows(request: Request, take given: List<Row>) -> Plan {
     menu_of(request, theme.loose, listed),
     menu_of(request, theme.loose, palindromes),
   ]
-  survey = Survey.new(request)
-  middle_rows = if request.symmetry == :flip { listed[..] } else { palindromes[..] }
+  middle_rows =
+    rows_for_middle(request, theme, if request.symmetry == :flip { listed } else { palindromes })
+  survey = Survey.new(request, middle_rows)
   palettes = if request.sketch is none {
     column_palettes(request, middle_rows)
   } else {
@@ -230,26 +231,24 @@ fn inner_rows(request: Request, count: Int) -> Tally {
   total
 }
 
-// An answer that's left over has to go in the middle row, which is filled last. So each column is
-// told of a square that all the rows with a slot for it agree on.
-fn column_palettes(request: Request, middle_rows: [Row]) -> List<Palette> {
-  var all = List.filled(request.size.width, Palette {})
-  wanted = balance.middle_length(request) else return all
-  var ever_white = u32(0), ever_black = u32(0)
-  for row in middle_rows {
-    rows.each_entry(row, (x, length) => {
-      is_centered = 2 * x + length == request.size.width
-      if length == wanted and (is_centered or request.symmetry != :rotational) {
-        ever_white |= row
-        ever_black |= ~row
-      }
-    })
-  }
+// An answer that's left over has to go in the middle row. If there's any, this lists the rows that
+// have a slot for each.
+fn rows_for_middle(request: Request, theme: Theme, listed: [Row]) -> List<Row>? {
+  lengths = theme.left_over(request)
+  if lengths.is_empty() { return none }
+  listed.filter(row => lengths.all(length => theme.fits_middle(request, row, length)))
+}
 
+// The middle row is filled last. So even without a sketch, each column is told of a square that all
+// the rows for it agree on.
+fn column_palettes(request: Request, middle_rows: List<Row>?) -> List<Palette> {
+  var all = List.filled(request.size.width, Palette {})
+  listed = middle_rows else return all
+  agreed = Palette {}.among(listed, request.size.width)
   for x, edit palette in all {
-    if (ever_black >> x) & 1 == 0 {
+    if not agreed.has(x, false) {
       palette.remove(request.size.height / 2, is_white: false)
-    } else if (ever_white >> x) & 1 == 0 {
+    } else if not agreed.has(x, true) {
       palette.remove(request.size.height / 2, is_white: true)
     }
   }

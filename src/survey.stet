@@ -3,12 +3,13 @@
 import ./floods
 import ./palette { Palette }
 import ./request { Request, Side }
-import ./rows
+import ./rows { Row }
 
 // If no pattern fits, a square may be left with no color.
 pub type Survey { pub readonly rows: List<Palette>, pub readonly columns: List<Palette> }
 
-pub fn Survey.new(request: Request) -> Survey {
+// The middle rows are those that have room for the answers that are left over, if there are any.
+pub fn Survey.new(request: Request, middle_rows: List<Row>? = none) -> Survey {
   var by_row = List.filled(request.size.height, Palette {})
   for y, edit palette in by_row {
     for x in 0..request.size.width {
@@ -18,15 +19,16 @@ pub fn Survey.new(request: Request) -> Survey {
     }
   }
 
-  if request.sketch is not none { settle(edit by_row, request) }
+  if request.sketch is not none { settle(edit by_row, request, middle_rows) }
   Survey { columns: transposed(by_row, request.size.width), rows: by_row }
 }
 
 // Takes away the colors that would cut an entry short or a white square off, until none is left.
-fn settle(edit by_row: List<Palette>, request: Request) {
+fn settle(edit by_row: List<Palette>, request: Request, middle_rows: List<Row>?) {
   (width, height) = (request.size.width, request.size.height)
   loop {
-    across = by_row.map(row => row.narrowed(width, request.shortest))
+    var across = by_row.map(row => row.narrowed(width, request.shortest))
+    if middle_rows is some(listed) { across[height / 2] = across[height / 2].among(listed, width) }
     down = transposed(across, width).map(column => column.narrowed(height, request.shortest))
     var next = transposed(down, height)
     blacken_islands(edit next, width)

@@ -1,6 +1,7 @@
 import ./drawing { sketched }
+import ./plan { Plan }
 import ./planting
-import ./request { Symmetry }
+import ./request { Answer, Request, Symmetry }
 
 // Draws what's known of each square. An ! has no color left.
 fn surveyed(symmetry: Symmetry, drawing: Str) -> Text {
@@ -30,4 +31,16 @@ test "the symmetry draws the other half, and a pinned answer its ends" {
 test "squares that are walled off have to be black" {
   expect surveyed(:free, ".??#??? ???#??? ???#???") == "...#### ...#### ...####"
   expect surveyed(:free, ".??#??. ???#??? ???#???") == "!!!!!!! !!!!!!! !!!!!!!"
+}
+
+test "an answer that's left over settles squares too, in a slot that isn't pinned" {
+  request = Request {
+    ..planting.open_request(9, 7, :flip, 3),
+    answers: [Answer { letters: "PAD".char_list() }],
+  }
+
+  open = "????????? ".repeat(3)
+  plan = Plan.new(sketched(request, "{open}ink?????? {open}"))
+  may_be_black = plan.tracks.map(track => plan.kinds[track.kind].columns.palette.has(3, false))
+  expect may_be_black == [false, false, false, true, true, true, false, true, true]
 }
