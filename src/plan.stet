@@ -6,6 +6,7 @@ import ./grid { Entry, Grid }
 import ./palette { Palette }
 import ./pins { Pins, Theme }
 import ./proofs/legal
+import ./prospects
 import ./request { Answer, Request, Side, WordRange }
 import ./rows { Row }
 import ./rules
@@ -140,7 +141,15 @@ pub fn Plan.of_rows(request: Request, take given: List<Row>) -> Plan {
 
   var by_track = tracks.list(width, request.symmetry)
   kinds = tracks.sort_into_kinds(edit by_track, request, palettes)
-  steps = list_steps(request, theme, survey, menus, kinds)
+  var steps = list_steps(request, theme, survey, menus, kinds)
+  if request.sketch is not none {
+    empty_grid = prospects.look_ahead(edit steps, menus, survey.rows)
+    for track in by_track {
+      column = kinds[track.kind].columns.outlook(Column { top: 0, gap: height, bottom: 0 })
+      empty_grid = empty_grid.plus(if track.is_pair() { column.plus(column) } else { column })
+    }
+  }
+
   prove every grid: Grid {
     every step in steps {
       if has_all and is_wanted(request, grid) {

@@ -298,6 +298,25 @@ test "even if the word count is high" {
   expect outcome.patterns.size == 1 and outcome.is_exhaustive
 }
 
+// Draws these rows from this one down, and leaves the rest of a square grid open.
+fn drawn_from(top: Int, lines: [Str]) -> Text {
+  open = "{"?".repeat(lines[0].size)} "
+  open.repeat(top) + lines.join(" ") + " " + open.repeat(lines[0].size - top - lines.size)
+}
+
+// A beam that took the rows further in for open ones found nothing for this.
+test "a sketch is within reach if its middle rows have few words" {
+  request = Request {
+    ..planting.open_request(15, 15, :rotational, 3),
+    words: WordRange { fewest: 78, most: 78 },
+  }
+
+  (answer, open) = ("AAAAAAAAAAAAA??", "???????????????")
+  drawing = drawn_from(2, [answer, open, open, open, answer, "###...###...###"])
+  themed = Request { ..request, answers: answers_of([13, 13, 13, 13]) }
+  expect run(sketched(themed, drawing), 1, 10_000_000).patterns.size == 1
+}
+
 // Only a grid with one word in each row and column has so few. The all-white one will do.
 test "so is the lowest word count" {
   set_time_limit(120s)
