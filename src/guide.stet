@@ -67,6 +67,19 @@ pub fn Guide.new(plan: Plan, step: Step, answers: [Answer], weights: Weights) ->
     F32(step.rows_left) / F32(theme_span)
   }
 
+  // A sketch may leave an answer only a few of those rows, so then each goes by its own.
+  var unplaced_allowance = F32(answers.sum(answer => answer.length())) * share_left
+  outermost = plan.steps.first_where(outer => outer.rows_left <= theme_span)
+  if share_left < 1.0 and step.later_room is some(left) and outermost?.later_room is some(whole) {
+    unplaced_allowance = 0.0
+    for index, length in plan.lengths() {
+      letters = length * answers.count(answer => answer.length() == length)
+      if whole.rows[index] > 0 {
+        unplaced_allowance += F32(letters * left.rows[index]) / F32(whole.rows[index])
+      }
+    }
+  }
+
   Guide {
     weights: Weights {
       ..weights,
@@ -75,7 +88,7 @@ pub fn Guide.new(plan: Plan, step: Step, answers: [Answer], weights: Weights) ->
     },
     low_pace: Pace.new(plan.empty_grid, plan.words.fewest),
     high_pace: Pace.new(plan.empty_grid, min(plan.words.most, plan.empty_grid.most_words)),
-    unplaced_allowance: F32(answers.sum(answer => answer.length())) * share_left,
+    unplaced_allowance,
   }
 }
 

@@ -224,6 +224,7 @@ fn Search.score(self, step: Step, guide: Guide, filled: Partial) -> Int? {
       or grid.tally.most_words < @request.words.fewest
       or grid.tally.cost >= @bound
       or grid.unplaced.squares > step.rows_left * @plan.width
+      or not @has_room(step, grid.unplaced)
       or not floods.is_connected(grid.rows) {
     return none
   }
@@ -234,6 +235,12 @@ fn Search.score(self, step: Step, guide: Guide, filled: Partial) -> Int? {
   for row in grid.rows { used_columns |= row }
   cost = grid.tally.cost + flaw_cost * (passages.count(grid.rows) - grid.passages)
   if used_columns == rows.all_white(@plan.width) and cost < @bound { cost } else { none }
+}
+
+fn Search.has_room(self, step: Step, unplaced: Unplaced) -> Bool {
+  room = step.later_room else return true
+  unplaced.squares <= room.letters
+    and every index, length in @plan.lengths() { unplaced.count(length) <= room.slots[index] }
 }
 
 fn guess(guide: Guide, grid: Partial) -> Int {

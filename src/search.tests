@@ -317,6 +317,30 @@ test "a sketch is within reach if its middle rows have few words" {
   expect run(sketched(themed, drawing), 1, 10_000_000).patterns.size == 1
 }
 
+// A beam that put its answers off until those rows found nothing for this.
+test "or if they have no room for the answers" {
+  request = Request {
+    ..planting.open_request(15, 15, :rotational, 3),
+    words: WordRange { fewest: 72, most: 78 },
+    answers: answers_of([15, 11, 11, 15]),
+  }
+
+  drawing =
+    drawn_from(4, ["????#?????#????", "???????#???????", "??????#????????", "???#???????#???"])
+  expect run(sketched(request, drawing), 1, 1_000_000).patterns.size == 1
+}
+
+test "if no row has room for an answer, the first round shows it" {
+  blocks = [4, 4, 4, 6, 8, 5, 9, 7, 3, 11, 6, 8, 10, 10, 10]
+  drawing = blocks.map(x => "?".repeat(x) + "#" + "?".repeat(14 - x)).join(" ")
+  open = sketched(planting.open_request(15, 15, :free, 3), drawing)
+  outcome = run(Request { ..open, answers: answers_of([12]) }, 1, 1)
+  expect outcome.patterns.is_empty() and outcome.is_exhaustive
+
+  // Two rows near the middle have room for this one, so it just takes a wider beam.
+  expect run(Request { ..open, answers: answers_of([11]) }, 1, 30_000_000).patterns.size == 1
+}
+
 // Only a grid with one word in each row and column has so few. The all-white one will do.
 test "so is the lowest word count" {
   set_time_limit(120s)

@@ -7,6 +7,7 @@ import ./families { Family }
 import ./lanes { Lanes, Mask }
 import ./passages
 import ./plan { Plan, Step }
+import ./prospects { Room }
 import ./rows { Row }
 import ./tally
 import ./themes
@@ -89,6 +90,7 @@ pub fn Standings.prepare(edit self, plan: Plan, batch: Batch, bound: Int) {
   @look_across(plan, step, batch)
   @count_words(plan, step, batch)
   @place_answers(plan, step, batch, bound)
+  if step.later_room is some(room) { @place_due_answers(plan, step, batch, room) }
 }
 
 simd fn Standings.look_down(edit self, plan: Plan, step: Step, batch: Batch) {
@@ -155,7 +157,7 @@ simd fn Standings.place_answers(edit self, plan: Plan, step: Step, batch: Batch,
   limit = tally.rank_of(bound)
   (flaw_limit, block_limit) = (small(limit.flaws + 1), small(limit.blocks))
   (crowding_limit, lone_limit) = (u8(limit.crowding), small(tally.lone_answers_of(bound)))
-  squares_left = small(step.rows_left * plan.width)
+  squares_left = small(step.later_room?.letters else (step.rows_left * plan.width))
   overdue = lanes.of(k => u8((squares[k] - squares_left).clamp(0, 255)))
   flaw_room = lanes.of(k => u8((flaw_limit - flaws[k]).clamp(0, any_flaws)))
   @flaw_room = flaw_room
@@ -185,6 +187,23 @@ simd fn Standings.place_answers(edit self, plan: Plan, step: Step, batch: Batch,
 
       placement.possible &= lanes.mask_of(k => placement.squares[k] >= overdue[k])
         & lanes.mask_of(k => placement.flaw_room[k] != 0)
+    }
+  }
+}
+
+// Rules out the placements that leave more answers of a length than the later rows have slots for.
+simd fn Standings.place_due_answers(edit self, plan: Plan, step: Step, batch: Batch, room: Room) {
+  families = plan.menus[step.menu].families
+  for index, field in batch.fields.unplaced {
+    (unplaced, later) = (batch.sheet.count(field), small(room.slots[index]))
+    if lanes.mask_of(k => unplaced[k] > later) == 0 { continue }
+    for number, family in families.all {
+      if not step.has_family[number] { continue }
+      (first, end) = step.ways_to_place(families.has_slots(number))
+      for way in first..end {
+        slots = later + i16(step.pins.shares[index].slots(u32(way), family.slots(index)))
+        @placements[4 * number + way].possible &= lanes.mask_of(k => unplaced[k] <= slots)
+      }
     }
   }
 }

@@ -7,7 +7,7 @@ import ./grid { Entry }
 import ./pairing
 import ./pattern { theme_margin }
 import ./plan { Plan, Step }
-import ./request { Answer, max_side }
+import ./request { Answer, Side, max_side }
 import ./rows { Row }
 
 // Bit y is set if row y holds a theme answer.
@@ -74,6 +74,8 @@ inline fn Unplaced.place_pair(edit self, slot: Entry, opposite: Entry, visit: fn
     }
   }
 }
+
+pub fn Unplaced.count(self, length: Side) -> Int { @counts[length] }
 
 inline fn Unplaced.take_one(edit self, length: Int) -> Bool {
   if @counts[length] == 0 { return false }
