@@ -36,18 +36,25 @@ pub spec fn is_run(row: Row, a: Int, b: Int) -> Bool {
   }
 }
 
-// Floods from one square of the middle row, sweeping up and down until nothing changes.
+// Floods from one square of the middle row.
 pub fn is_connected(grid: [Row]) -> Bool {
   require 0 < grid.size <= max_side, grid[grid.size / 2] != 0
 
   middle = grid.size / 2
+  region(grid, middle, grid[middle] & ~(grid[middle] - 1))[..grid.size] == grid
+}
+
+// Returns the squares that are joined to these seeds in row y. It sweeps up and down until nothing
+// changes.
+pub inline fn region(grid: [Row], y: Size, seeds: Row) -> [Row; max_side] {
+  require y < grid.size <= max_side
+
   var reached = [u32(0); max_side]
-  reached[middle] = spread(grid[middle] & ~(grid[middle] - 1), grid[middle])
+  reached[y] = spread(seeds, grid[y])
   loop {
     before = reached
-    for y in reverse 1..grid.size { reached[y - 1] |= spread(reached[y], grid[y - 1]) }
-    for y in 1..grid.size { reached[y] |= spread(reached[y - 1], grid[y]) }
-    if reached[..grid.size] == grid { return true }
-    if reached == before { return false }
+    for at in reverse 1..grid.size { reached[at - 1] |= spread(reached[at], grid[at - 1]) }
+    for at in 1..grid.size { reached[at] |= spread(reached[at - 1], grid[at]) }
+    if reached[..grid.size] == grid or reached == before { return reached }
   }
 }

@@ -37,20 +37,18 @@ fn settle(edit by_row: List<Palette>, request: Request, middle_rows: List<Row>?)
   }
 }
 
-// A square can't be white unless it can be joined to the first that has to be.
+// A pattern's white squares are all joined, and reach each side of the grid. No two regions can do
+// that, so any other has to be black.
 fn blacken_islands(edit by_row: [Palette], width: Side) {
-  first = by_row.find_where(row => row.black != u32.max_value()) else return
   open = by_row.map(row => row.white & rows.all_white(width))
-  var reached = List.filled(open.size, u32(0))
-  reached[first] = floods.spread(u32(1) << (~by_row[first].black).trailing_zeros(), open[first])
-  loop {
-    before = copy reached
-    for y in 1..open.size { reached[y] |= floods.spread(reached[y - 1], open[y]) }
-    for y in reverse 1..open.size { reached[y - 1] |= floods.spread(reached[y], open[y - 1]) }
-    if reached == before { break }
-  }
+  var mainland = List.filled(open.size, u32(0))
+  rows.each_entry(open[0], (x, _) => {
+    region = floods.region(open, 0, u32(1) << x)
+    reaches_sides = region.any(row => row & 1 != 0) and region.any(row => row >> (width - 1) != 0)
+    if reaches_sides and region[open.size - 1] != 0 { mainland = copy region[..open.size] }
+  })
 
-  for y, edit row in by_row { row.white &= ~(open[y] & ~reached[y]) }
+  for y, edit row in by_row { row.white &= ~(open[y] & ~mainland[y]) }
 }
 
 // Turns the rows' palettes into the columns', or back. Each line has this many squares.

@@ -28,9 +28,12 @@ test "the symmetry draws the other half, and a pinned answer its ends" {
   expect surveyed(:mirror, "??ink?? ??????? ??????? ???????") == "##...## ??...?? ??...?? ???????"
 }
 
-test "squares that are walled off have to be black" {
-  expect surveyed(:free, ".??#??? ???#??? ???#???") == "...#### ...#### ...####"
-  expect surveyed(:free, ".??#??. ???#??? ???#???") == "!!!!!!! !!!!!!! !!!!!!!"
+test "squares that are walled off have to be black, and a wall can't cut off a whole side" {
+  open = " ???????".repeat(3)
+  expect surveyed(:free, "???#??? ???#??? ???#??? ####???{open}")
+    == "####??? ####??? ####??? ####???{open}"
+  expect surveyed(:free, "???#??? ???#??? ???#???") == "####### ####### #######"
+  expect surveyed(:free, ".??#??? ???#??? ???#??? ####???{open}").starts_with("!")
 }
 
 test "an answer that's left over settles squares too, in a slot that isn't pinned" {
