@@ -1,4 +1,5 @@
 // Counts narrow passages a row at a time. `Grid.narrow_passages` says what they are.
+import ./palette { Palette }
 import ./rows { Row }
 
 // Counts the passages that become known when `next` is placed beside `row`, which has `before` on
@@ -12,6 +13,19 @@ pub inline fn added_by(before: Row, row: Row, next: Row) -> Int {
   down = row & next & ~front_left & ~front_right
   diagonal = (back_left ^ back_right) & ~(back_left ^ front_right) & ~(back_right ^ front_left)
   across.count_ones() + down.count_ones() + diagonal.count_ones()
+}
+
+// The same, but it only counts those that all the rows in these palettes have.
+pub fn surely_added_by(before: Palette, row: Palette, next: Palette) -> Int {
+  // A 2 by 2 area is sure to be open if none of it may be black, and closed if any can't be white.
+  (back_open, front_open) = (pairs(~(before.black | row.black)), pairs(~(row.black | next.black)))
+  (back_may, front_may) = (pairs(before.white & row.white), pairs(row.white & next.white))
+
+  across = pairs(~row.black) & ~back_may & ~front_may
+  down = ~(row.black | next.black) & ~(front_may <<% 1) & ~front_may
+  falling = (back_open <<% 1) & front_open & ~back_may & ~(front_may <<% 1)
+  rising = back_open & (front_open <<% 1) & ~(back_may <<% 1) & ~front_may
+  across.count_ones() + down.count_ones() + (falling | rising).count_ones()
 }
 
 // No legal row has an entry of one square. For such rows, what `next` adds depends only on its

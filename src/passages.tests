@@ -1,3 +1,4 @@
+import random
 import ./grid { Grid }
 
 test "every 4 by 3 grid has as many passages as are counted a square at a time" {
@@ -24,4 +25,18 @@ test "the three masks give the same count, for rows with no entry of one square"
       }
     }
   }
+}
+
+test "a passage is only sure if no open square can avoid it" (seed: u32) {
+  var rng = random.new(seed)
+  three = List.filled_by(3, _ => u32(rng.below(256) | rng.below(256)))
+  drawn = three.map(row => Palette { white: row, black: ~row })
+  expect surely_added_by(drawn[0], drawn[1], drawn[2]) == added_by(three[0], three[1], three[2])
+
+  rubbed = drawn.map(palette => {
+    open = u32(rng.below(256) & rng.below(256))
+    Palette { white: palette.white | open, black: palette.black | open }
+  })
+
+  expect surely_added_by(rubbed[0], rubbed[1], rubbed[2]) <= added_by(three[0], three[1], three[2])
 }

@@ -222,7 +222,7 @@ fn Search.score(self, step: Step, guide: Guide, filled: Partial) -> Int? {
   grid = Partial { ..filled, tally: filled.tally.plus(step.later) }
   if grid.tally.fewest_words > @request.words.most
       or grid.tally.most_words < @request.words.fewest
-      or grid.tally.cost >= @bound
+      or grid.tally.cost + flaw_cost * step.later_flaws >= @bound
       or grid.unplaced.squares > step.rows_left * @plan.width
       or not @has_room(step, grid.unplaced)
       or not floods.is_connected(grid.rows) {

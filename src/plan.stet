@@ -45,8 +45,11 @@ pub data Step {
   top_rows: Int,  // This many are filled at the top before the step.
   bottom_rows: Int,
   rows_left: Int,
-  later: Tally,              // This bounds the across entries of the rows that are left.
-  later_room: Room? = none,  // This is only worked out for a sketch.
+  later: Tally,  // This bounds the across entries of the rows that are left.
+  // These two are only worked out for a sketch. The flaws are the long across entries and the
+  // passages that are sure to come after the step.
+  later_room: Room? = none,
+  later_flaws: Int = 0,
   menu: Int,
   // If so, an answer only goes in along with one opposite it, unless its slot is in the very
   // center.
@@ -144,7 +147,7 @@ pub fn Plan.of_rows(request: Request, take given: List<Row>) -> Plan {
   kinds = tracks.sort_into_kinds(edit by_track, request, palettes)
   var steps = list_steps(request, theme, survey, menus, kinds)
   if request.sketch is not none {
-    empty_grid = prospects.look_ahead(edit steps, menus, survey.rows, theme.loose)
+    empty_grid = prospects.look_ahead(edit steps, request, menus, survey.rows, theme.loose)
     for track in by_track {
       column = kinds[track.kind].columns.outlook(Column { top: 0, gap: height, bottom: 0 })
       empty_grid = empty_grid.plus(if track.is_pair() { column.plus(column) } else { column })

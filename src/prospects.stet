@@ -2,40 +2,11 @@
 // so each step has to know what the rows further in will ask of them.
 import ./families { Families }
 import ./palette { Palette }
+import ./passages
 import ./plan { Menu, Step }
-import ./request { Answer }
+import ./request { Answer, Request }
 import ./rows
 import ./tally { Tally }
-
-// Bounds the across entries of a step's rows.
-fn words_in(step: Step, menu: Menu, palette: Palette) -> Tally {
-  var total = Tally(cost: tally.impossible)
-  for choice in menu.choices {
-    if not palette.admits(choice.row) { continue }
-    words = step.row_count() * rows.starts(choice.row).count_ones()
-    total = total.either(Tally(fewest_words: words, most_words: words))
-  }
-
-  total
-}
-
-// Tightens what each step knows of the later ones. It returns the bounds for all the rows.
-pub fn look_ahead(edit steps: [Step], menus: [Menu], by_row: [Palette], loose: [Answer]) -> Tally {
-  var later = Tally(), room = Room.empty(menus[0].families.lengths.size)
-  for depth in reverse 0..steps.size {
-    edit step = steps[depth]
-    step.later = Tally(
-      fewest_words: max(step.later.fewest_words, later.fewest_words),
-      most_words: min(step.later.most_words, later.most_words),
-    )
-
-    step.later_room = room
-    later = step.later.plus(words_in(step, menus[step.menu], by_row[step.y]))
-    room.add(step, menus[step.menu].families, loose)
-  }
-
-  later
-}
 
 // The most that some rows can hold of the loose answers.
 pub data Room {
@@ -44,24 +15,72 @@ pub data Room {
   letters: Int = 0,
 }
 
-fn Room.empty(length_count: Size) -> Room {
-  Room { slots: List.filled(length_count, 0), rows: List.filled(length_count, 0) }
+// Tightens what each step knows of the later ones. It returns the bounds for all the rows' words.
+pub fn look_ahead(
+  edit steps: [Step],
+  request: Request,
+  menus: [Menu],
+  by_row: [Palette],
+  loose: [Answer],
+) -> Tally {
+  claim steps.size == (old steps).size
+  claim every at, step in steps {
+    step.y == (old steps)[at].y and step.menu == (old steps)[at].menu
+  }
+
+  lengths = menus[0].families.lengths
+  waiting = lengths.map(length => loose.count(answer => answer.length() == length))
+  var room = Room { slots: List.filled(lengths.size, 0), rows: List.filled(lengths.size, 0) }
+  var words = Tally()
+
+  // No step sees the passages where the two halves meet.
+  var flaws = List.filled_by(by_row.size + 1, y => sure_passages(request, by_row, y, 1)).sum()
+    - steps.sum(step => step.row_count() * sure_passages(request, by_row, step.y, step.inward))
+  for depth in reverse 0..steps.size {
+    edit step = steps[depth]
+    step.later.fewest_words = max(step.later.fewest_words, words.fewest_words)
+    step.later.most_words = min(step.later.most_words, words.most_words)
+    step.later_room = room
+    step.later_flaws = flaws
+
+    menu = menus[step.menu]
+    words = step.later.plus(words_in(step, menu, by_row[step.y]))
+    flaws += room.add(step, menu.families, waiting, request.long)
+    flaws += step.row_count() * sure_passages(request, by_row, step.y, step.inward)
+  }
+
+  words
 }
 
-// Adds the room in a step's rows.
-fn Room.add(edit self, step: Step, families: Families, loose: [Answer]) {
-  var slots = List.filled(families.lengths.size, 0), letters = 0
-  waiting = families.lengths.map(length => loose.count(answer => answer.length() == length))
+// Bounds the across entries of a step's rows. If the sketch allows no row, any bounds will do.
+fn words_in(step: Step, menu: Menu, palette: Palette) -> Tally {
+  counts = menu.choices.filter_map(choice => {
+    if palette.admits(choice.row) { rows.starts(choice.row).count_ones() } else { none }
+  })
+
+  (fewest, most) = (counts.min() else 0, counts.max() else 0)
+  Tally(fewest_words: step.row_count() * fewest, most_words: step.row_count() * most)
+}
+
+// Adds the room in a step's rows, and returns the fewest long entries that they can be left with.
+// So many answers of each length are waiting.
+fn Room.add(edit self, step: Step, families: Families, waiting: [Int], long: Int) -> Int {
+  all_rows = u32(2 * step.row_count() - 1)
+  var slots = List.filled(waiting.size, 0), letters = 0, fewest_long: Int? = none
   for number, family in families.all {
-    if not step.has_family[number] or not families.has_slots(number) { continue }
-    var held = 0
-    for index, length in families.lengths {
-      open = Int(step.pins.shares[index].slots(u32(2 * step.row_count() - 1), family.slots(index)))
-      slots[index] = max(slots[index], open)
-      held += length * min(open, waiting[index])
+    if not step.has_family[number] { continue }
+    var held = 0, long_entries = step.row_count() * family.long_entries() - step.pins.long_answers
+    if families.has_slots(number) {
+      for index, length in families.lengths {
+        open = Int(step.pins.shares[index].slots(all_rows, family.slots(index)))
+        slots[index] = max(slots[index], open)
+        held += length * min(open, waiting[index])
+        if length >= long { long_entries -= min(open, waiting[index]) }
+      }
     }
 
     letters = max(letters, held)
+    fewest_long = min(fewest_long else long_entries, long_entries)
   }
 
   for index, count in slots {
@@ -70,4 +89,15 @@ fn Room.add(edit self, step: Step, families: Families, loose: [Answer]) {
   }
 
   @letters += letters
+  fewest_long else 0
+}
+
+// Counts the passages that a row is sure to add, if it's placed after the two outside it.
+fn sure_passages(request: Request, by_row: [Palette], y: Int, inward: Int) -> Int {
+  three = [y - 2 * inward, y - inward, y].map(at => {
+    palette = by_row.get(at) else Palette { white: 0 }
+    Palette { ..palette, white: palette.white & rows.all_white(request.size.width) }
+  })
+
+  passages.surely_added_by(three[0], three[1], three[2])
 }

@@ -353,3 +353,20 @@ test "so is the lowest word count" {
 
   expect run(request, 1, 1_000_000).patterns.size == 1
 }
+
+// A beam that didn't count on the passages further in couldn't rule out enough.
+test "a search of two corners is complete, even if they're unlike and the rest has flaws" {
+  request = Request {
+    ..planting.open_request(15, 15, :free, 3),
+    words: WordRange { fewest: 72, most: 78 },
+    answers: answers_of([3, 3]),
+  }
+
+  drawing = """
+    .......#..????? .......#..????? .......#..????? ...#......????? ....#.....?????
+    .....#...#..... ......###...... ###...###...### ......#.......# .....#...#.....
+    ?????.....#.... ?????......#... ?????..#....... ?????..#....... ?????..#.......
+    """
+  outcome = run(sketched(request, drawing), 1, 5_000_000)
+  expect outcome.patterns.size == 1 and outcome.is_exhaustive
+}

@@ -155,7 +155,7 @@ simd fn Standings.place_answers(edit self, plan: Plan, step: Step, batch: Batch,
   }
 
   limit = tally.rank_of(bound)
-  (flaw_limit, block_limit) = (small(limit.flaws + 1), small(limit.blocks))
+  (flaw_limit, block_limit) = (small(limit.flaws + 1 - step.later_flaws), small(limit.blocks))
   (crowding_limit, lone_limit) = (u8(limit.crowding), small(tally.lone_answers_of(bound)))
   squares_left = small(step.later_room?.letters else (step.rows_left * plan.width))
   overdue = lanes.of(k => u8((squares[k] - squares_left).clamp(0, 255)))
