@@ -48,7 +48,7 @@ pub fn Column.blank(gap: Int) -> Column { Column { top: 0, gap, bottom: 0, is_bl
 pub type Square = unchanged | white | black
 
 // Returns the gap's first row. If a step only fills one row, the top goes before the bottom.
-fn gap_start(height: Int, gap: Int) -> Int { (height - gap + 1) / 2 }
+spec fn gap_start(height: Int, gap: Int) -> Int { (height - gap + 1) / 2 }
 
 pub spec fn fits(column: Column, height: Int) -> Bool {
   column.top >= 0
@@ -87,7 +87,7 @@ spec fn has_ends(squares: [Bool], at_top: Square, at_bottom: Square) -> Bool {
 }
 
 spec fn suits(squares: [Bool], palette: Palette, start: Int) -> Bool {
-  every at in 0..squares.size { palette.has(start + at, squares[at]) }
+  every at in 0..squares.size { palette.allows(start + at, squares[at]) }
 }
 
 // The step follows the order in which rows are filled.
@@ -162,7 +162,7 @@ pub fn Columns.if_allowed(self, column: Column, at_top: Square, at_bottom: Squar
     @bounds(result, column, at_top, at_bottom)
   }
 
-  start = gap_start(@height, column.gap)
+  start = (@height - column.gap + 1) / 2
   if at_top != :unchanged and not @palette.has(start, at_top == :white)
       or at_bottom != :unchanged and not @palette.has(start + column.gap - 1, at_bottom == :white) {
     return Tally(cost: impossible)

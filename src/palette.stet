@@ -5,7 +5,13 @@ import ./rows
 // The first square is in the lowest bit, and the bits beyond the last are all set.
 pub data Palette { white: u32 = u32.max_value(), black: u32 = u32.max_value() }
 
+pub spec fn Palette.allows(self, at: Int, is_white: Bool) -> Bool {
+  rows.is_white(if is_white { @white } else { @black }, at)
+}
+
 pub fn Palette.has(self, at: Int, is_white: Bool) -> Bool {
+  claim result == @allows(at, is_white)
+
   0 <= at < 32 and ((if is_white { @white } else { @black }) >> at) & 1 == 1
 }
 
@@ -14,6 +20,10 @@ pub inline fn Palette.admits(self, line: u32) -> Bool { (line & ~@white) | (~lin
 
 // Returns just the colors of those lines that it admits.
 pub fn Palette.among(self, lines: [u32], size: Side) -> Palette {
+  claim every line in lines {
+    if @admits(line) { result.admits(line) }
+  }
+
   var found = Palette { white: ~rows.all_white(size), black: ~rows.all_white(size) }
   for line in lines {
     if @admits(line) {

@@ -1,5 +1,6 @@
 // What the editor asks for.
 import unicode
+import ./grid { Entry, Grid }
 import ./rules
 import ./sketch { Mark, Sketch }
 
@@ -50,6 +51,15 @@ pub fn Request.rules_out(self, x: Int, y: Int, is_white: Bool) -> Bool {
 
 // Says whether the sketch and the symmetry let a square have this color.
 pub fn Request.allows(self, x: Int, y: Int, is_white: Bool) -> Bool {
+  // Rule 7: no pattern is lost to this.
+  claim every grid: Grid {
+    every slots: List<Entry> {
+      if rules.are_kept(self, grid, slots) and 0 <= x < @size.width and 0 <= y < @size.height {
+        result or rules.is_white(grid, x, y) != is_white
+      }
+    }
+  }
+
   (far_x, far_y) = (@size.width - 1 - x, @size.height - 1 - y)
   not (@rules_out(x, y, is_white)
     or @symmetry is :mirror | :both and @rules_out(far_x, y, is_white)

@@ -21,6 +21,11 @@ pub data Kind {
 
 // Bounds all that one of the columns will add, once these squares are at the ends of its gap.
 pub fn Kind.after(self, column: Column, at_top: Square, at_bottom: Square) -> Tally {
+  claim if columns.fits(column, @columns.height)
+      and columns.is_next(@columns.height, column.gap, at_top, at_bottom) {
+    @columns.bounds(result, column, at_top, at_bottom)
+  }
+
   if not @is_sketched { return @columns.after(column, at_top, at_bottom) }
 
   // A sketch can force more long entries on a column than a table has room for. A bound that leaves
