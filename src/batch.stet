@@ -187,21 +187,27 @@ simd fn Batch.place_answers(edit self, plan: Plan, moves: Lanes<Move>, first_cou
       counts = later_counts(plan.menus[step.menu], moves, position / 8)
     }
 
+    // Most steps have no fixed slots, and mustn't pay for them.
     (unplaced, share) = (@sheet.get(@fields.unplaced[index]), step.pins.shares[index])
-    taken = lanes.of(k => {
-      slots = share.slots(moves[k], families.count_in(counts[k], position))
-      min(unplaced[k] & ~odd_one, slots)
-    })
+    slots = if share.reserved == 0 {
+      lanes.of(k => families.count_in(counts[k], position) * u32((moves[k] & 3).count_ones()))
+    } else {
+      lanes.of(k => share.slots(moves[k], families.count_in(counts[k], position)))
+    }
 
+    taken = lanes.of(k => min(unplaced[k] & ~odd_one, slots[k]))
     @sheet.subtract(@fields.unplaced[index], taken)
     (letters, if_long) = (u32(length), if length >= plan.long { u32.max_value() } else { 0 })
     squares = lanes.of(k => squares[k] + letters * taken[k])
     long = lanes.of(k => long[k] - (taken[k] & if_long))
-    lone = lanes.of(k => {
-      matched = min(taken[k], share.partners(moves[k]))
-      others = taken[k] - matched
-      lone[k] - matched + if moves[k] & 3 == 3 { others & 1 } else { others }
-    })
+    var others = taken
+    if share.reserved != 0 {
+      matched = lanes.of(k => min(taken[k], share.partners(moves[k])))
+      lone = lanes.of(k => lone[k] - matched[k])
+      others = lanes.of(k => taken[k] - matched[k])
+    }
+
+    lone = lanes.of(k => lone[k] + if moves[k] & 3 == 3 { others[k] & 1 } else { others[k] })
   }
 
   @sheet.add(@fields.flaws, long)

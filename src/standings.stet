@@ -236,11 +236,13 @@ inline fn Placement.fill_slots(
     own_gets_one |= lanes.mask_of(k => taken[k] >= own_turn)
     twin_gets_one |= lanes.mask_of(k => taken[k] >= twin_turn)
     squares = lanes.of(k => squares[k] + letters * taken[k])
-    lone = lanes.of(k => {
-      matched = min(taken[k], partners)
-      lone[k] - matched + ((taken[k] - matched) & counted)
-    })
+    var others = taken
+    if partners != 0 {
+      lone = lanes.of(k => lone[k] - min(taken[k], partners))
+      others = lanes.of(k => taken[k] - min(taken[k], partners))
+    }
 
+    lone = lanes.of(k => lone[k] + (others[k] & counted))
     if length >= plan.long { long = lanes.of(k => long[k] - taken[k]) }
   }
 
