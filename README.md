@@ -55,8 +55,8 @@ black squares.
 
 The last line says whether the search was complete. If it wasn't, the patterns are just the best that
 it found. The exit code is 1 if no pattern exists, 2 for a bad command line or sketch, 3 if none was
-found but one may exist, and 4 if the output couldn't be written. An incomplete search can end with 3
-though a pattern exists, and a very high `--shortest` can cause this at any effort.
+found but one may exist, and 4 if the output couldn't be written. An incomplete search can end with
+3 though a pattern exists, and a very high `--shortest` can cause this at any effort.
 
 ## Starting from a sketch
 A sketch has a line for each row, and sets the size. `#` is black, `.` is white, and `?` is left to
@@ -106,8 +106,9 @@ Add `--sketch` to the same command:
 
     No other balanced pattern for this sketch ranks higher.
 
-Exit 1 names a square if the sketch contradicts itself. A sketch that only just leaves room for the
-answers and the word count can still end with 3, and so can one that only just doesn't.
+If the sketch contradicts itself, the exit code is 1 and the message names the square. If it leaves
+hardly any way to fit the answers and the word count, the search can still end with 3, as it can for
+such a request without a sketch.
 
 ## How it searches
 It lists the legal rows as bitmasks (src/rows.stet), and adds them from the outside inward. If there
