@@ -1,10 +1,7 @@
 # Notes
 
 ## Open questions
-- **If I give the same ANSWER twice and pin it once, which one is the pinned one?** The first. That
-  only matters to the order of the others of its length.
-- **Is a byte-order mark at the start of a sketch "any other character"?** No, it's skipped. Some
-  Windows editors add one, and I couldn't see it to take it out.
+None.
 
 ## Rules that must always hold
 1. Every white square is in an across entry and a down entry, and neither is shorter than I allowed.
@@ -14,11 +11,14 @@
 5. The printed word count is exact, and it's within my range.
 6. A pattern with fewer long entries and narrow passages is never printed after one with more.
 7. I'm only told that there's no pattern, or no better one, if that's true. The same goes for no
-   balanced pattern, or no better balanced one, and for my sketch.
+   balanced pattern, or no better balanced one, and for my sketch. If I give `--most-blacks`, only
+   the patterns within it count.
 8. When balance is required, every pattern that I'm shown is balanced.
 9. No & % # or @ is ever silently dropped from an answer.
 10. Every pattern that I'm shown keeps every square that I drew, with each pinned answer where I
     wrote it.
+11. I'm never shown a pattern with more black squares than I allowed. That's the number in its
+    heading, for the whole grid, and exactly my limit is allowed.
 
 ## Other rules
 - A slot's opposite is a half turn away for `rotational`, and its top-to-bottom reflection for `flip`
@@ -43,9 +43,11 @@
   square for each, in a sketch too.
 - Answers of one length that aren't pinned go in the order given, from the top down. Otherwise the
   search chooses where each goes.
+- If I give the same ANSWER twice and pin it once, the first is the pinned one.
 - Pinned answers are theme answers in every other rule, including balance, long entries and ties.
 - A sketch is UTF-8 text. Unlike an answer, it can't have punctuation, or any space but a plain one
-  or a tab. A tab doesn't count toward the four spaces that end a row.
+  or a tab. A tab doesn't count toward the four spaces that end a row. A byte-order mark at its
+  start is skipped.
 - A mistake in one of a sketch's lines is reported before a wrong size. A contradiction is reported
   before any other reason that there's no pattern.
 - In a tie, each row with a theme answer counts once against a pattern if it's among the top two or
@@ -55,6 +57,8 @@
   With more than six answers that aren't pinned, or if the search missed a less crowded placement in
   the same grid, a pair may be missed. Where balance is required, that only leaves two equal answers
   side by side in the middle row, for `flip` or `both`.
+- `--most-blacks` takes digits alone, however many. A limit that nothing fits gets the usual message
+  for no pattern, or no balanced one, even if my sketch already has too many black squares.
 - The same request always prints the same patterns, on any number of cores.
 - The search always runs one round, however low `--effort` is. On the largest grids that's about 200
   million partial grids.
