@@ -40,7 +40,21 @@ pub fn Grid.white_squares(self) -> List<(Int, Int)> {
   squares
 }
 
-pub fn Grid.block_count(self) -> Int { @width * @height() - @white_squares().size }
+pub fn Grid.block_count(self) -> Int {
+  claim result == rules.black_squares(self)
+
+  var count = 0
+  for y in 0..@height() {
+    spec above = count
+    for x in 0..@width {
+      invariant count == above + rules.blacks_in_row(self, y, x)
+
+      count += Int(not @is_white(x, y))
+    }
+  }
+
+  count
+}
 
 // In the order of their clue numbers. Even a run of one square is listed.
 pub fn Grid.entries(self) -> List<Entry> {

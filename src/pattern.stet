@@ -20,6 +20,7 @@ pub type Fault =
   | word_count
   | lopsided
   | unlike_sketch
+  | too_dark
 
 // Patterns are compared by these fields in order, and less is better.
 pub data Rank { flaws: Int, crowding: Int, blocks: Int }
@@ -93,6 +94,7 @@ fn find_fault(request: Request, grid: Grid, slots: [Entry]) -> Fault? {
   if not request.words.has(entries.size) { return :word_count }
   if balance.is_required(request) and not balance.holds(request, slots) { return :lopsided }
   if not keeps_sketch(request, grid, slots) { return :unlike_sketch }
+  if request.most_blacks is some(most) and grid.block_count() > most { return :too_dark }
   none
 }
 

@@ -102,3 +102,12 @@ test "another answer can't stand in for a pinned one, even if it starts with its
   longer = sketched(request_for(grid, answers: ["PAGES"]), "????? PAGE? ????? ????? ?????")
   expect find_fault(longer, grid, [across(1, 0, 4), across(0, 1, 5)]) == :unlike_sketch
 }
+
+test "a pattern may have as many black squares as the editor allows, and no more" {
+  (drawing, blacks) = each(("... ... ...", 0), ("#.... ..... ..... ....# ....#", 3))
+  grid = drawn(drawing)
+  for most in 0..=4 {
+    request = Request { ..request_for(grid), most_blacks: most }
+    expect find_fault(request, grid, []) == if most < blacks { Fault.too_dark } else { none }
+  }
+}

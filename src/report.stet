@@ -89,7 +89,7 @@ fn summary(request: Request, pattern: Pattern) -> Text {
       + ", "
       + counted(rules.narrow_passages(pattern.grid), "narrow passage", "narrow passages")
       + ", "
-      + counted(pattern.grid.block_count(), "black square", "black squares")
+      + counted(rules.black_squares(pattern.grid), "black square", "black squares")
 
   [
     pattern.word_count().with_noun("word", "words"),

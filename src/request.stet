@@ -20,6 +20,7 @@ pub data Request {
   long: Length = 8,           // An entry with at least this many letters counts against a pattern.
   is_lopsided: Bool = false,  // If so, the theme never has to be balanced.
   sketch: Sketch? = none,     // If there's one, the answers are its `theme`.
+  most_blacks: Size? = none,  // This is for the whole grid.
 }
 
 // The sketch sets the size, and its pinned answers join the theme.

@@ -13,9 +13,10 @@ pub spec fn are_kept(request: Request, grid: Grid, slots: [Entry]) -> Bool {
     and is_symmetric(grid, request.symmetry)
     and request.words.fewest <= word_count(grid) <= request.words.most
     and keeps_sketch(request, grid, slots)
+    and is_light_enough(request, grid)
 }
 
-// A grid that keeps rules 1 to 5 and 10 is a pattern, but it may have to keep rule 8 too.
+// A grid that keeps rules 1 to 5, 10 and 11 is a pattern, but it may have to keep rule 8 too.
 pub spec fn may_be_shown(request: Request, grid: Grid, slots: [Entry]) -> Bool {
   are_kept(request, grid, slots) and if needs_balance(request) { is_balanced(request, slots) }
 }
@@ -254,6 +255,19 @@ pub spec fn shows(answers: [Answer], slots: [Entry], x: Int, y: Int, letter: Cha
   any i in 0..min(slots.size, answers.size) {
     slots[i].y == y and answers[i].letters.get(x - slots[i].x) == letter
   }
+}
+
+// Rule 11.
+pub spec fn is_light_enough(request: Request, grid: Grid) -> Bool {
+  if request.most_blacks is some(most) { black_squares(grid) <= most } else { true }
+}
+
+pub spec fn black_squares(grid: Grid) -> Int {
+  range_list(0, grid.rows.size).sum(y => blacks_in_row(grid, y, grid.width))
+}
+
+pub spec fn blacks_in_row(grid: Grid, y: Int, end: Int) -> Int {
+  range_list(0, end).count(x => not is_white(grid, x, y))
 }
 
 // Rule 6 goes by this.

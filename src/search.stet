@@ -27,7 +27,7 @@ pub data Outcome {
   is_exhaustive: Bool,      // If so, no pattern that was left out ranks above one that's here.
 }
 
-// Each pattern keeps rules 1 to 5, 8 and 10, and together they keep rule 6.
+// Each pattern keeps rules 1 to 5, 8, 10 and 11, and together they keep rule 6.
 pub spec fn is_fit_to_print(request: Request, patterns: [Pattern]) -> Bool {
   (every pattern in patterns { rules.may_be_shown(request, pattern.grid, pattern.slots) })
     and every j in 0..patterns.size {
