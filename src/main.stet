@@ -4,7 +4,7 @@ import io
 import system
 import ./balance
 import ./report
-import ./request { Answer, GridSize, Length, Request, Side, Symmetry, WordRange }
+import ./request { Answer, BlackLimit, GridSize, Length, Request, Side, Symmetry, WordRange }
 import ./search
 import ./sketch { Sketch }
 
@@ -23,6 +23,7 @@ data Options {
   symmetry: Symmetry = :rotational,  // mirror is left to right, and flip is top to bottom
   shortest: Side = 3,  // the shortest word allowed
   words: WordRange,  // how many words, as in 72-78
+  most_blacks: BlackLimit?,  // the most black squares in the whole grid (no limit by default)
   long: Length = 8,  // an entry of this many letters or more is long
   lopsided: Bool,  // don't require equal answers to be opposite each other
   count: Count = 3,  // how many patterns to print
@@ -34,7 +35,8 @@ Options is cli.Cli {
   sketch as "--sketch FILE",
   size as "--size SIZE",
   symmetry as "--symmetry",
-  words as "--words RANGE"
+  words as "--words RANGE",
+  most_blacks as "--most-blacks N"
 }
 
 // Patterns only get out through `report.text`, whose callers have to prove that they keep the
@@ -86,6 +88,7 @@ fn request_of(options: Options) -> Request {
     answers,
     long,
     is_lopsided: lopsided,
+    most_blacks: options.most_blacks?.most,
   }
 
   file = options.sketch else return request

@@ -172,6 +172,7 @@ test "it prints its help, and points to it after a mistake" with scenarios {
   with_tool(() => {
     help = run_command("--help")
     expect help.exit_code == 0 and help.stdout.starts_with("usage: blocks [options] [ANSWER...]\n")
+    expect help.stdout.contains("--most-blacks N")
     expect run_command("pencil")
       == CommandResult { exit_code: 2, stderr: "blocks: --words is needed (see --help)\n" }
   })
@@ -195,6 +196,9 @@ test "a bad command line is refused, and the message names the option" with scen
     ("--words 78 --symmetry spiral", "--symmetry"),
     ("--words 78 --count 0", "--count"),
     ("--words 78 --effort 0", "--effort"),
+    ("--words 72-78 --most-blacks 36-38", "--most-blacks"),
+    ("--words 72-78 --most-blacks -1", "--most-blacks"),
+    ("--words 72-78 --most-blacks", "--most-blacks"),
     ("--words 78 ...", "ANSWER"),
   )
 
@@ -288,8 +292,9 @@ test "a corner of a printed pattern can be redrawn, by adding --sketch to the la
 
     """
   arguments = "--words 72-78 --count 1 letterpress 'breaking news' 'front-page ads' 'copy editors'"
+  limit = each("", " --most-blacks 38")
   with_tool(() => {
-    expect run_with_sketch(drawing, arguments) == CommandResult { stdout: expected }
+    expect run_with_sketch(drawing, arguments + limit) == CommandResult { stdout: expected }
   })
 }
 
@@ -432,5 +437,94 @@ test "a search from a sketch that isn't complete ends like any other" with scena
     output = run_with_sketch(drawing, "--words 56-60 --effort 1").stdout
     expect output.contains("\nTried ")
     expect output.ends_with(" partial grids. A higher --effort may find better patterns.\n")
+  })
+}
+
+test "only the patterns within --most-blacks are printed, even if that's fewer than --count"
+    with scenarios {
+  drawing = "???????\n???????\n??press\n???????\n???????\n???????\n???????\n"
+  expected = """
+    Pattern 1: 16 words, 0 long entries, 2 narrow passages, 13 black squares
+
+      # # . . . . .    ## ##  1  2  3  4  5
+      # # . . . . .    ## ##  6  .  .  .  .
+      # # P R E S S    ## ##  7  .  .  .  .
+      . . . # . . .     8  9  . ## 10  .  .
+      P R I N T # #    11  .  . 12  . ## ##
+      . . . . . # #    13  .  .  .  . ## ##
+      . . . . . # #    14  .  .  .  . ## ##
+
+      7-Across: PRESS (5)
+      11-Across: PRINT (5)
+
+    No other balanced pattern for this sketch ranks higher.
+
+    """
+  arguments = "--words 16-22 --most-blacks 14 print press"
+  with_tool(() => {
+    expect run_with_sketch(drawing, arguments) == CommandResult { stdout: expected }
+  })
+}
+
+test "the limit may be 0" with scenarios {
+  drawing = "?????\n?????\npress\n?????\n?????\n"
+  expected = """
+    Pattern 1: 10 words, 0 long entries, 0 narrow passages, 0 black squares
+
+      . . . . .    1 2 3 4 5
+      . . . . .    6 . . . .
+      P R E S S    7 . . . .
+      . . . . .    8 . . . .
+      . . . . .    9 . . . .
+
+      7-Across: PRESS (5)
+
+    No other balanced pattern for this sketch ranks higher.
+
+    """
+  arguments = "--words 10 --most-blacks 0"
+  with_tool(() => {
+    expect run_with_sketch(drawing, arguments) == CommandResult { stdout: expected }
+  })
+}
+
+test "or more than the grid has squares" with scenarios {
+  drawing = "cafe?\n?????\n?????\n?????\n?????\n"
+  expected = """
+    Pattern 1: 10 words, 0 long entries, 0 narrow passages, 2 black squares
+
+      C A F E #    1 2 3 4 #
+      . . . . .    5 . . . 6
+      . . . . .    7 . . . .
+      . . . . .    8 . . . .
+      # . . . .    # 9 . . .
+
+      1-Across: CAFE (4)
+
+    Pattern 2: 10 words, 0 long entries, 0 narrow passages, 4 black squares
+
+      C A F E #    1 2 3 4 #
+      . . . . #    5 . . . #
+      . . . . .    6 . . . 7
+      # . . . .    # 8 . . .
+      # . . . .    # 9 . . .
+
+      1-Across: CAFE (4)
+
+    No other pattern for this sketch ranks higher.
+
+    """
+  arguments = "--words 10 --most-blacks 1000"
+  with_tool(() => {
+    expect run_with_sketch(drawing, arguments) == CommandResult { stdout: expected }
+  })
+}
+
+test "the black squares that are drawn count, and so do those that the symmetry adds"
+    with scenarios {
+  drawing = "#????\n?????\n?????\n?????\n?????\n"
+  with_tool(() => {
+    expect run_with_sketch(drawing, "--words 10 --most-blacks {each(0, 1)}")
+      == CommandResult { exit_code: 1, stderr: "blocks: no pattern fits this request\n" }
   })
 }

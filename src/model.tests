@@ -26,6 +26,7 @@ pub fn legal_drawings(request: Request) -> List<Drawing> {
       and request.words.has(entry_lengths(drawing).size)
       and is_connected(drawing)
       and fits_sketch(request, drawing)
+      and drawing.join("").count("#") <= (request.most_blacks else Size.largest())
   })
 }
 

@@ -21,6 +21,7 @@ pub data Plan {
   height: Side,
   shortest: Side,
   words: WordRange,
+  most_blacks: Size?,
   long: Int,
   has_only_palindromes: Bool,
   // If so, a pattern's mirror image is as good as the pattern, so only one is searched for.
@@ -175,6 +176,7 @@ pub fn Plan.of_rows(request: Request, take given: List<Row>) -> Plan {
     height,
     shortest: request.shortest,
     words: request.words,
+    most_blacks: request.most_blacks,
     long: request.long,
     has_only_palindromes,
     skips_mirror_images: survey.is_own_mirror_image(),

@@ -75,6 +75,8 @@ pub type Symmetry = rotational | mirror | flip | both | free
 
 pub data WordRange { fewest: Size, most: Size } where fewest <= most
 
+pub data BlackLimit { most: Size }
+
 // It has one letter for each square of its slot.
 pub data Answer { letters: List<Char> }
 
@@ -109,6 +111,17 @@ pub WordRange is FromText {
     if fewest > most { return none }
     WordRange { fewest: try Size.of(fewest), most: try Size.of(most) }
   }
+}
+
+pub BlackLimit is Shown {
+  fn text(self) -> Text { "{@most}" }
+}
+
+pub BlackLimit is FromText {
+  misfit = "must be a whole number, 0 or more"
+
+  // A number that's too large to hold rules out no more than the largest that isn't.
+  fn read(text: Str) -> BlackLimit? { BlackLimit { most: try text.parse_size_clamped() } }
 }
 
 pub Answer is Shown {

@@ -10,6 +10,12 @@ test "a word count is one number or a range" {
   expect WordRange.read(each("", "78-72", "-78", "72-", "1-99999999999999999999")) is none
 }
 
+test "a limit on black squares is one whole number, however large" {
+  expect BlackLimit.read("0")?.most == 0 and BlackLimit.read("38")?.most == 38
+  expect BlackLimit.read("9".repeat(30))?.most == Size.largest()
+  expect BlackLimit.read(each("", "-1", "+1", "36-38", "38.0", "1e2", " 38", "many")) is none
+}
+
 test "an answer keeps only its letters and digits, in capitals" {
   expect Answer.read("Rock 'n' roll!")?.text() == "ROCKNROLL"
   expect Answer.read("R2-D2")?.length() == 4

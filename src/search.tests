@@ -173,6 +173,24 @@ test "and with answers that are pinned in one row, or in opposite rows, or in th
   expect_same_as_model(sketched(request, drawing), 1000)
 }
 
+// With a low --long, black squares save flaws, so the limit rules out the patterns that rank
+// highest.
+test "and with a limit on black squares" (seed: u32) {
+  set_time_limit(120s)
+  var rng = random.new(seed), request = any_small_request(edit rng)
+  grid = planting.any_grid(edit rng, request, rng.below(12), is_wordy: rng.below(2) == 0)
+  request.most_blacks = max(grid.block_count() + rng.between(-2, 1), 0)
+  if rng.below(2) == 0 { request.words.fewest = grid.entries().size }
+  request.is_lopsided = rng.below(3) == 0
+  request.answers = planting.any_theme(edit rng, request, grid, rng.below(4))
+  request.answers.truncate(4)
+  if rng.below(2) == 0 {
+    request = sketched(request, planting.any_sketch(edit rng, request, grid))
+  }
+
+  expect_same_as_model(request, [1, 3, 1000][rng.below(3)])
+}
+
 test "a pattern isn't passed over for a reflection that doesn't fit the sketch" {
   drawing = each("#???? ????? ????? ????? ?????", "????# ????? ????? ????? ?????")
   request = planting.open_request(5, 5, each(Symmetry.all), 3)
