@@ -116,6 +116,35 @@ test "it's the same as the plain search with a sketch" (seed: u32) {
   expect_same_as_plain(sketched(request, drawing), weights, [1, 8, 70][rng.below(3)])
 }
 
+test "it's the same as the plain search with a limit on black squares" (seed: u32) {
+  set_time_limit(120s)
+  var rng = random.new(seed)
+  (symmetry, shortest) = (Symmetry.all[rng.below(5)], rng.between(2, 3))
+  widest = if symmetry is :mirror | :both { 7 * shortest } else { 3 * shortest + 2 }
+  (width, height) = (rng.between(shortest, widest), rng.between(shortest, 25))
+  open = Request {
+    ..planting.open_request(width, height, symmetry, shortest),
+    is_lopsided: rng.below(2) == 0,
+  }
+
+  grid =
+    planting.any_grid(edit rng, open, rng.below(width * height / 4), is_wordy: rng.below(2) == 0)
+  var request = Request {
+    ..open,
+    words: WordRange { fewest: max(grid.entries().size - [0, 3, 999][rng.below(3)], 0), most: 999 },
+    answers: planting.any_theme(edit rng, open, grid, rng.below(2)),
+    long: [2, 5, 8][rng.below(3)],
+    most_blacks: max(grid.block_count() + rng.between(-4, 4), 0),
+  }
+
+  if rng.below(3) == 0 {
+    request = sketched(request, planting.any_sketch(edit rng, request, grid))
+  }
+
+  weights = guide.vary_weights(edit rng, [0, 0, 3, 5000][rng.below(4)])[rng.below(4)]
+  expect_same_as_plain(request, weights, [1, 8, 70][rng.below(3)])
+}
+
 // With every legal row, the plain search would be far too slow here. The census counts them all
 // whatever the menu has, so the tries aren't compared.
 test "it's the same as the plain search on the largest grids, with a few patterns' rows" {
@@ -275,7 +304,7 @@ fn moves_to(plan: Plan, answers: [Answer], grid: Grid) -> (List<Move>, ThemeRows
 }
 
 // The grid has to get through with no bound, at the rank that the proved code gives it, and then
-// with the tightest bound and word count that it meets.
+// with the tightest bound, word count and limit on black squares that it meets.
 fn expect_never_dropped(request: Request, planted: Grid, others: [Row], weights: Weights) {
   listed = Set.of(planting.rows_of([planted]) + others).keys()
   plan = Plan.of_rows(request, listed)
@@ -303,6 +332,11 @@ fn expect_never_dropped(request: Request, planted: Grid, others: [Row], weights:
   }
 
   expect follow(exact, plan.theme.loose, moves, weights, cost else 0) is none
+
+  for words in [request.words, exact.words] {
+    limited = Plan.of_rows(Request { ..request, words, most_blacks: grid.block_count() }, listed)
+    expect follow(limited, plan.theme.loose, moves, weights, no_bound) == cost
+  }
 }
 
 fn expect_planted_grid_kept(edit rng: random.Rng, open: Request, has_sketch: Bool = false) {

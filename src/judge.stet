@@ -11,7 +11,8 @@ import ./lanes { Lane, Lanes, Mask }
 import ./passages
 import ./pattern { Rank }
 import ./plan { Choice, Plan, Step }
-import ./request { max_side }
+import ./rations
+import ./request { Side, max_side }
 import ./rows { Row }
 import ./standings { Standings, any_blocks, any_flaws, any_words }
 import ./tally
@@ -208,8 +209,9 @@ simd fn allow(
   size
 }
 
-// Scores the verdicts, and keeps the lanes that score less than the cutoff and stay connected. This
-// isn't for the last step, where it takes a flood to tell, and a grid goes by its cost.
+// Scores the verdicts, and keeps the lanes that score less than the cutoff, keep to any ration and
+// stay connected. This isn't for the last step, where it takes a flood to tell, and a grid goes by
+// its cost.
 pub fn Judge.score(
   edit self,
   plan: Plan,
@@ -230,6 +232,7 @@ pub fn Judge.score(
 
   doubts = score_quarters(
     plan.steps[batch.depth],
+    plan.width,
     standings,
     guide,
     cutoff,
@@ -244,6 +247,7 @@ pub fn Judge.score(
 // Returns the lanes that have any doubtful move.
 simd fn score_quarters(
   step: Step,
+  width: Side,
   standings: Standings,
   guide: Guide,
   cutoff: u32,
@@ -260,6 +264,10 @@ simd fn score_quarters(
     first = Int(16 * (item & 3))
     (sums, placement) = (all_sums[verdict.sums], standings.placements[verdict.placement])
     crowding = standings.crowding[verdict.move & 3]
+    if step.ration is not none {
+      verdict.chosen &= ~over_ration(step, width, standings, verdict.row, first)
+    }
+
     var scores = [u32(0); 16]
     for lane in 0..16 {
       // A lane that's ruled out is scored too, and its flaws are already at 255.
@@ -293,6 +301,16 @@ simd fn score_quarters(
   }
 
   doubts
+}
+
+// Returns the lanes that can't afford this row, among the quarter that starts at the first.
+inline fn over_ration(step: Step, width: Side, standings: Standings, row: Row, first: Int) -> Mask {
+  blacks = step.row_count() * rations.blacks_in(row, width)
+  u64(masks.bitmask_x16(lane => {
+    k = first + lane
+    touches = step.row_count() * rations.touches_added_by(standings.newest[k], row, width)
+    (blacks > standings.spare_blacks[k]) | (touches > standings.spare_touches[k])
+  })) << first
 }
 
 fn Judge.settle_doubts(edit self, plan: Plan, batch: Batch) {

@@ -22,6 +22,8 @@ type Partial {
   tally: Tally,           // This leaves out the unfilled rows' across entries.
   outlooks: List<Tally>,  // The tally has this much for what each column has still to finish.
   passages: Int = 0,      // The tally has the cost of this many.
+  blacks: Int = 0,        // These two are for the filled rows.
+  touches: Int = 0,
   theme_rows: ThemeRows = 0,
   unplaced: Unplaced,
 }
@@ -114,6 +116,8 @@ fn Search.each_child(self, step: Step, menu: [Row], parent: Partial, visit: fn(P
     for _ in 0..step.row_count() {
       added = passages.added_by(outside[0], outside[1], row)
       child.passages += added
+      child.blacks += width - row.count_ones()
+      child.touches += touches_of(outside[1], row, width)
       child.tally = child.tally.plus(@tally_of(row)).plus(Tally(cost: flaw_cost * added))
     }
 
@@ -124,6 +128,18 @@ fn Search.each_child(self, step: Step, menu: [Row], parent: Partial, visit: fn(P
   }
 
   tried
+}
+
+// All that's beyond a row's ends counts as black.
+fn touches_of(outer: Row, row: Row, width: Int) -> Int {
+  var touches = 0
+  for x in 0..=width {
+    if square(row, x) == :white { continue }
+    touches += Int(x == 0 or square(row, x - 1) == :black)
+      + Int(x < width and square(outer, x) == :black)
+  }
+
+  touches
 }
 
 // A half turn makes a track's right column its left one upside down.
@@ -225,6 +241,8 @@ fn Search.score(self, step: Step, guide: Guide, filled: Partial) -> Int? {
       or grid.tally.cost + flaw_cost * step.later_flaws >= @bound
       or grid.unplaced.squares > step.rows_left * @plan.width
       or not @has_room(step, grid.unplaced)
+      or step.ration is some(ration)
+        and (grid.blacks > ration.blacks or grid.touches > ration.touches)
       or not floods.is_connected(grid.rows) {
     return none
   }

@@ -7,6 +7,7 @@ import ./palette { Palette }
 import ./pins { Pins, Theme }
 import ./proofs/legal
 import ./prospects { Room }
+import ./rations { Ration }
 import ./request { Answer, Request, Side, WordRange }
 import ./rows { Row }
 import ./rules
@@ -21,7 +22,6 @@ pub data Plan {
   height: Side,
   shortest: Side,
   words: WordRange,
-  most_blacks: Size?,
   long: Int,
   has_only_palindromes: Bool,
   // If so, a pattern's mirror image is as good as the pattern, so only one is searched for.
@@ -51,6 +51,7 @@ pub data Step {
   // passages that are sure to come after the step.
   later_room: Room? = none,
   later_flaws: Int = 0,
+  ration: Ration? = none,  // There's only one if the black squares are limited.
   menu: Int,
   // If so, an answer only goes in along with one opposite it, unless its slot is in the very
   // center.
@@ -147,6 +148,7 @@ pub fn Plan.of_rows(request: Request, take given: List<Row>) -> Plan {
   var by_track = tracks.list(width, request.symmetry)
   kinds = tracks.sort_into_kinds(edit by_track, request, palettes)
   var steps = list_steps(request, theme, survey, menus, kinds)
+  rations.hand_out(edit steps, request, palettes)
   if request.sketch is not none {
     empty_grid = prospects.look_ahead(edit steps, request, menus, survey.rows, theme.loose)
     for track in by_track {
@@ -176,7 +178,6 @@ pub fn Plan.of_rows(request: Request, take given: List<Row>) -> Plan {
     height,
     shortest: request.shortest,
     words: request.words,
-    most_blacks: request.most_blacks,
     long: request.long,
     has_only_palindromes,
     skips_mirror_images: survey.is_own_mirror_image(),

@@ -388,3 +388,21 @@ test "a search of two corners is complete, even if they're unlike and the rest h
   outcome = run(sketched(request, drawing), 1, 5_000_000)
   expect outcome.patterns.size == 1 and outcome.is_exhaustive
 }
+
+// 72 words take 21 black squares, even if none of them touches another or the edge.
+test "if a limit leaves too few black squares for the word count, the first round shows it" {
+  request = Request {
+    ..planting.open_request(15, 15, each(Symmetry.all), 3),
+    words: WordRange { fewest: 72, most: 78 },
+  }
+
+  outcome = run(Request { ..request, most_blacks: 20 }, 1, 1)
+  expect outcome.patterns.is_empty() and outcome.is_exhaustive
+}
+
+test "so it does if a sketch has too many, even in the rows that are filled last" {
+  request = Request { ..planting.open_request(15, 15, each(Symmetry.all), 3), most_blacks: 11 }
+  sides = "##???????????##"
+  outcome = run(sketched(request, drawn_from(6, [sides, sides, sides])), 1, 1)
+  expect outcome.patterns.is_empty() and outcome.is_exhaustive
+}

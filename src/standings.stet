@@ -8,6 +8,7 @@ import ./lanes { Lanes, Mask }
 import ./passages
 import ./plan { Plan, Step }
 import ./prospects { Room }
+import ./rations { Ration }
 import ./rows { Row }
 import ./tally
 import ./themes
@@ -55,6 +56,10 @@ pub data Standings {
   unplaced_squares: Lanes<F32> = [0.0; lanes.count],
   words: Lanes<F32> = [0.0; lanes.count],
 
+  // If the step has a ration, this is how much of it is left for the step's own rows.
+  spare_blacks: Lanes<i16> = [0; lanes.count],
+  spare_touches: Lanes<i16> = [0; lanes.count],
+
   // For the word count to be in range, the fewest that the step and the tracks add has to be less
   // than the first, and the most that they add has to be at least the second.
   word_room: Lanes<u8> = [0; lanes.count],
@@ -91,6 +96,7 @@ pub fn Standings.prepare(edit self, plan: Plan, batch: Batch, bound: Int) {
   @count_words(plan, step, batch)
   @place_answers(plan, step, batch, bound)
   if step.later_room is some(room) { @place_due_answers(plan, step, batch, room) }
+  if step.ration is some(ration) { @count_spares(step, batch, ration) }
 }
 
 simd fn Standings.look_down(edit self, plan: Plan, step: Step, batch: Batch) {
@@ -128,6 +134,16 @@ simd fn Standings.count_words(edit self, plan: Plan, step: Step, batch: Batch) {
   @words = lanes.of(k => F32(words[k]))
   @word_room = lanes.of(k => u8((room - words[k]).clamp(0, any_words)))
   @words_needed = lanes.of(k => u8((needed - words[k]).clamp(0, any_words)))
+}
+
+// A row's touches needn't be stored. It has one, plus two for each black square, less one for each
+// word that it finishes.
+simd fn Standings.count_spares(edit self, step: Step, batch: Batch, ration: Ration) {
+  (blocks, words) = (batch.sheet.count(batch.fields.blocks), batch.sheet.count(batch.fields.words))
+  (blacks, touches) =
+    (small(ration.blacks), small(ration.touches - step.top_rows - step.bottom_rows))
+  @spare_blacks = lanes.of(k => blacks - blocks[k])
+  @spare_touches = lanes.of(k => touches - (2 * blocks[k] - words[k]))
 }
 
 // A grid's counts are under 2^11, so a limit that's beyond 2^14 either way is the same as that.
