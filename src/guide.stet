@@ -1,5 +1,5 @@
 // Guesses how well a partial grid will turn out. Its cost alone would favor the grids that put off
-// their theme answers, or that drift away from the word count until it's too late.
+// their theme answers, drift away from the word count, or use up a ration until it's too late.
 //
 // A guess only decides what stays in a full beam, so a bad one can't make a pattern wrong.
 import random
@@ -14,14 +14,15 @@ pub data Weights {
   crowding: F32,
   drift: F32,  // This is for the square of the number of words by which the grid is off the pace.
   lateness: F32,  // This is for each theme letter that should have been placed by now.
+  darkness: F32,  // This is for the square of the number of touches that it took from its reserve.
 }
 
 // No one set of weights suits every request, so each round tries all of these.
 const styles = [
-  Weights { flaw: 40.0, crowding: 10.0, drift: 0.3, lateness: 0.3 },
-  Weights { flaw: 15.0, crowding: 12.0, drift: 0.4, lateness: 0.9 },
-  Weights { flaw: 8.0, crowding: 3.0, drift: 1.5, lateness: 1.0 },
-  Weights { flaw: 4.0, crowding: 1.5, drift: 0.2, lateness: 0.5 },
+  Weights { flaw: 40.0, crowding: 10.0, drift: 0.3, lateness: 0.3, darkness: 1.0 },
+  Weights { flaw: 15.0, crowding: 12.0, drift: 0.4, lateness: 0.9, darkness: 0.4 },
+  Weights { flaw: 8.0, crowding: 3.0, drift: 1.5, lateness: 1.0, darkness: 0.2 },
+  Weights { flaw: 4.0, crowding: 1.5, drift: 0.2, lateness: 0.5, darkness: 0.1 },
 ]
 
 pub const style_count = styles.size
@@ -39,6 +40,7 @@ pub fn vary_weights(edit rng: random.Rng, empty_rounds: Int) -> List<Weights> {
       crowding: style.crowding * jitter(edit rng),
       drift: style.drift * jitter(edit rng) * pressure,
       lateness: style.lateness * jitter(edit rng) * pressure,
+      darkness: style.darkness * pressure,
     }
   })
 }
@@ -46,7 +48,13 @@ pub fn vary_weights(edit rng: random.Rng, empty_rounds: Int) -> List<Weights> {
 fn jitter(edit rng: random.Rng) -> F32 { F32(0.7 + 0.6 * rng.float()) }
 
 // A guide is for one step.
-pub data Guide { weights: Weights, low_pace: Pace, high_pace: Pace, unplaced_allowance: F32 }
+pub data Guide {
+  weights: Weights,
+  low_pace: Pace,
+  high_pace: Pace,
+  unplaced_allowance: F32,
+  reserve: F32,
+}
 
 // A word count lies some share of the way from the fewest words that the empty grid could have to
 // the most. A grid is on pace for it if it's still that far between its own fewest and most.
@@ -89,10 +97,11 @@ pub fn Guide.new(plan: Plan, step: Step, answers: [Answer], weights: Weights) ->
     low_pace: Pace.new(plan.empty_grid, plan.words.fewest),
     high_pace: Pace.new(plan.empty_grid, min(plan.words.most, plan.empty_grid.most_words)),
     unplaced_allowance,
+    reserve: F32(step.ration?.reserve else 0),
   }
 }
 
-// Lower is better. Each argument is a whole number.
+// Lower is better. Each argument but the last is a whole number.
 pub inline fn Guide.score(
   self,
   flaws: F32,
@@ -101,6 +110,7 @@ pub inline fn Guide.score(
   fewest_words: F32,
   word_spread: F32,
   unplaced_squares: F32,
+  darkness: F32,
 ) -> u32 {
   behind = @low_pace.words - @low_pace.reached(fewest_words, word_spread)
   ahead = @high_pace.reached(fewest_words, word_spread) - @high_pace.words
@@ -111,6 +121,7 @@ pub inline fn Guide.score(
       + crowding * @weights.crowding
       + drift * drift * @weights.drift
       + @lateness(unplaced_squares)
+      + darkness
   )
 }
 
@@ -127,6 +138,12 @@ pub inline fn Guide.floor(
 
 inline fn Guide.lateness(self, unplaced_squares: F32) -> F32 {
   larger(unplaced_squares - @unplaced_allowance, 0.0) * @weights.lateness
+}
+
+// This is for a grid that has so many of its ration's touches to spare.
+pub inline fn Guide.darkness(self, spare_touches: F32) -> F32 {
+  taken = larger(@reserve - spare_touches, 0.0)
+  taken * taken * @weights.darkness
 }
 
 // Returns the cutoff in black squares, plus one, and plus far more than any sum is rounded by.

@@ -264,8 +264,17 @@ simd fn score_quarters(
     first = Int(16 * (item & 3))
     (sums, placement) = (all_sums[verdict.sums], standings.placements[verdict.placement])
     crowding = standings.crowding[verdict.move & 3]
+    var darkness = [F32(0.0); 16]
     if step.ration is not none {
-      verdict.chosen &= ~over_ration(step, width, standings, verdict.row, first)
+      verdict.chosen &= ~over_ration(
+        step,
+        width,
+        standings,
+        guide,
+        verdict.row,
+        first,
+        edit darkness,
+      )
     }
 
     var scores = [u32(0); 16]
@@ -280,6 +289,7 @@ simd fn score_quarters(
         fewest_words: standings.words[k] + (fewest + fewest_later),
         word_spread: spread_later + (F32(sums.most_words[k]) - fewest),
         unplaced_squares: standings.unplaced_squares[k] - F32(placement.squares[k]),
+        darkness: darkness[lane],
       )
     }
 
@@ -303,13 +313,27 @@ simd fn score_quarters(
   doubts
 }
 
-// Returns the lanes that can't afford this row, among the quarter that starts at the first.
-inline fn over_ration(step: Step, width: Side, standings: Standings, row: Row, first: Int) -> Mask {
-  blacks = step.row_count() * rations.blacks_in(row, width)
+// Returns the lanes that can't afford this row, among the quarter that starts at the first. It also
+// gives each of that quarter its darkness.
+inline fn over_ration(
+  step: Step,
+  width: Side,
+  standings: Standings,
+  guide: Guide,
+  row: Row,
+  first: Int,
+  edit darkness: [F32; 16],
+) -> Mask {
+  (times, blacks) = (F32(step.row_count()), F32(rations.blacks_in(row, width)))
+  var spare = [F32(0.0); 16]
+  for lane in 0..16 {
+    touches = F32(u8(rations.touches_added_by(standings.newest[first + lane], row, width)))
+    spare[lane] = F32(standings.spare_touches[first + lane]) - times * touches
+    darkness[lane] = guide.darkness(spare[lane])
+  }
+
   u64(masks.bitmask_x16(lane => {
-    k = first + lane
-    touches = step.row_count() * rations.touches_added_by(standings.newest[k], row, width)
-    (blacks > standings.spare_blacks[k]) | (touches > standings.spare_touches[k])
+    (spare[lane] < 0.0) | (F32(standings.spare_blacks[first + lane]) < times * blacks)
   })) << first
 }
 

@@ -247,7 +247,7 @@ fn Search.score(self, step: Step, guide: Guide, filled: Partial) -> Int? {
     return none
   }
 
-  if step.rows_left > 0 { return guess(guide, grid) }
+  if step.rows_left > 0 { return guess(step, guide, grid) }
 
   var used_columns = u32(0)
   for row in grid.rows { used_columns |= row }
@@ -261,15 +261,17 @@ fn Search.has_room(self, step: Step, unplaced: Unplaced) -> Bool {
     and every index, length in @plan.lengths() { unplaced.count(length) <= room.slots[index] }
 }
 
-fn guess(guide: Guide, grid: Partial) -> Int {
+fn guess(step: Step, guide: Guide, grid: Partial) -> Int {
   (rank, weights) = (tally.rank_of(grid.tally.cost), guide.weights)
   drift = max(max(-lead(guide.low_pace, grid.tally), lead(guide.high_pace, grid.tally)), 0.0)
   lateness = max(F32(grid.unplaced.squares) - guide.unplaced_allowance, 0.0)
+  early = F32(max(step.ration.map(own => grid.touches + own.reserve - own.touches) else 0, 0))
   score = F32(rank.blocks)
     + F32(rank.flaws) * weights.flaw
     + F32(rank.crowding) * weights.crowding
     + drift * drift * weights.drift
     + lateness * weights.lateness
+    + early * early * weights.darkness
   (score * 256.0).to_int_clamped(0, 1 << 40)
 }
 

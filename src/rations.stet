@@ -9,7 +9,11 @@ import ./request { Request, Side }
 import ./rows { Row }
 
 // After a step, a grid may have this many of each. What the later rows are sure to add is left out.
-pub data Ration { blacks: Int, touches: Int }
+pub data Ration {
+  blacks: Int,
+  touches: Int,
+  reserve: Int = 0,  // The guide would rather that this many of the touches were still spare.
+}
 
 // Gives each step its ration, unless the request rules out no grid. Each column has a palette.
 pub fn hand_out(edit steps: [Step], request: Request, columns: [Palette]) {
@@ -26,22 +30,29 @@ pub fn hand_out(edit steps: [Step], request: Request, columns: [Palette]) {
   for depth in reverse 0..steps.size {
     edit step = steps[depth]
     step.ration = ration
-    row = may_be(columns, step.y, true)
-    outer = if 0 <= step.y - step.inward < height {
-      may_be(columns, step.y - step.inward, true)
-    } else {
-      0
-    }
-
+    row = may_be_white(columns, height, step.y)
+    outer = may_be_white(columns, height, step.y - step.inward)
     ration.blacks -= step.row_count() * blacks_in(row, width)
     ration.touches -= step.row_count() * touches_added_by(outer, row, width)
   }
+
+  // The touches that are left to choose are shared out by the squares that are.
+  open = steps.map(step => step.row_count() * open_squares(columns, step.y))
+  for depth, edit step in steps {
+    if edit step.ration is some(own) {
+      own.reserve = ration.touches * open[depth + 1..].sum() / max(open.sum(), 1)
+    }
+  }
 }
 
-// Returns the squares of row y that may have this color.
-fn may_be(columns: [Palette], y: Int, is_white: Bool) -> Row {
+fn open_squares(columns: [Palette], y: Int) -> Int {
+  columns.count(column => column.has(y, true) and column.has(y, false))
+}
+
+// Returns the squares of row y that may be white. Beyond the edge there are none.
+fn may_be_white(columns: [Palette], height: Side, y: Int) -> Row {
   var row = u32(0)
-  for x, column in columns { row |= u32(column.has(y, is_white)) << x }
+  for x, column in columns { row |= u32(y < height and column.has(y, true)) << x }
   row
 }
 

@@ -38,6 +38,19 @@ test "a ration leaves out what the rows further in are sure to add" {
     == [(6, 8), (10, 16), (10, 16), (10, 16)]
 }
 
+test "the reserve is for the squares that are still open" {
+  request = Request {
+    ..planting.open_request(7, 7, :rotational, 3),
+    words: WordRange { fewest: 20, most: 22 },
+    most_blacks: 10,
+  }
+
+  expect Plan.new(request).steps.map(step => step.ration?.reserve else -1) == [10, 6, 2, 0]
+
+  drawn = sketched(request, "??????? ??????? ....... ....... ??????? ??????? ???????")
+  expect Plan.new(drawn).steps.map(step => step.ration?.reserve else -1) == [7, 0, 0, 0]
+}
+
 test "there's none without a limit, or with one that no grid could exceed" {
   request = planting.open_request(7, 7, each(Symmetry.all), 3)
   expect rations_of(request).is_empty()

@@ -406,3 +406,20 @@ test "so it does if a sketch has too many, even in the rows that are filled last
   outcome = run(sketched(request, drawn_from(6, [sides, sides, sides])), 1, 1)
   expect outcome.patterns.is_empty() and outcome.is_exhaustive
 }
+
+// A beam that spent its touches in the outer rows found nothing for these.
+test "a limit that leaves few black squares to spare is within reach" {
+  cases: List<(Symmetry, List<Int>, Size)> = [
+    (:free, [9, 10, 11, 12], 27),
+    (:free, [11, 13, 13, 11, 9], 28),
+  ]
+  (symmetry, lengths, most_blacks) = each(cases)
+  request = Request {
+    ..planting.open_request(15, 15, symmetry, 3),
+    words: WordRange { fewest: 72, most: 78 },
+    answers: answers_of(lengths),
+    most_blacks,
+  }
+
+  expect run(request, 1, 30_000_000).patterns.size == 1
+}
