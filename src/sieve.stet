@@ -6,11 +6,13 @@
 // one.
 //
 // While the bound is too far off to matter, the second budget is for words instead (see Pacing).
+// If the step has a ration, there's a third budget, for touches (see rationing.stet).
 import ./guide { Guide }
 import ./judge { Lead }
 import ./lanes { Lanes, Mask }
 import ./pacing { Pacing, Tolls }
 import ./plan { Menu, Plan, Step }
+import ./rationing
 import ./standings { Standings }
 import ./tally { Tally }
 import ./tracks { Table }
@@ -46,6 +48,8 @@ type Level {
   track: [Amounts; 4] = [Amounts {}; 4],
   left_border: [Amounts; 4] = [Amounts {}; 4],
   right_border: [Amounts; 4] = [Amounts {}; 4],
+  has_ration: Bool = false,
+  touches: rationing.Prices = rationing.Prices.new(),
 }
 
 // A level's nodes are visited this many at a time, which bounds the budgets that have to be kept.
@@ -54,6 +58,7 @@ const chunk = 255
 // The nodes that are waiting for a visit, each with the place of its parent's budgets.
 type Frontier {
   budgets: [Amounts; chunk + 1] = [Amounts {}; chunk + 1],
+  touches: [Lanes<u8>; chunk + 1] = [[0; lanes.count]; chunk + 1],  // These are the third budgets.
   nodes: [Node; 4 * chunk + 8] = [Node {}; 4 * chunk + 8],
   parents: [u8; 4 * chunk + 8] = [0; 4 * chunk + 8],
   size: Size = 0,
@@ -93,6 +98,7 @@ pub fn Sieve.new(plan: Plan) -> Sieve {
 pub fn Sieve.begin_step(edit self, plan: Plan, step: Step, guide: Guide) {
   flaw_score = guide.weights.flaw.to_int_clamped(0, 255)
   @flaw_score = u8(flaw_score)
+  for edit level in @levels { level.has_ration = step.ration is not none }
   @tables = plan.kinds.map(kind => {
     Table.new(tracks.outlooks(step, kind).map(after => prices(after, flaw_score)))
   })
@@ -135,6 +141,10 @@ pub fn Sieve.prepare(
   has_cutoff: Bool,
 ) {
   @price_tracks(plan, step, standings)
+  if step.ration is not none {
+    for index, track in plan.tracks { @levels[index].touches.prepare(plan, step, standings, track) }
+  }
+
   if not @is_for_words { return }
   @pacing.prepare(plan, step, standings, guide, has_cutoff)
   for index, prices in @pacing.prices {
@@ -356,6 +366,10 @@ simd fn Sieve.plant(
       },
     }
 
+    if step.ration is not none {
+      frontier.touches[place] = rationing.budgets(standings, guide, slack)
+    }
+
     frontier.write_children(frontier.size, menu.trie.levels[0], root, u8(place))
     frontier.size += root.child_count
   }
@@ -432,6 +446,23 @@ simd fn visit(
   below: [Node],
   edit next: Frontier,
 ) {
+  // Each has a loop of its own, so that a search with no limit doesn't pay for one.
+  if prices.has_ration {
+    visit_each(prices, tolls, waiting, first, below, edit next, has_ration: true)
+  } else {
+    visit_each(prices, tolls, waiting, first, below, edit next, has_ration: false)
+  }
+}
+
+inline fn visit_each(
+  prices: Level,
+  tolls: Tolls,
+  waiting: Frontier,
+  first: Size,
+  below: [Node],
+  edit next: Frontier,
+  has_ration: Bool,
+) {
   require waiting.size <= 4 * chunk
 
   var kept = 0, size = 0
@@ -441,7 +472,14 @@ simd fn visit(
 
     node = waiting.nodes[index]
     budgets = prices.charge(node, waiting.budgets[waiting.parents[index]])
-    survives = budgets.open_lanes(tolls[node.most_entries()]) != 0
+    var open = budgets.open_lanes(tolls[node.most_entries()])
+    if has_ration {
+      touches = prices.touches.charge(node, waiting.touches[waiting.parents[index]])
+      open &= lanes.mask_of(k => touches[k] != 0)
+      next.touches[kept] = touches
+    }
+
+    survives = open != 0
     next.budgets[kept] = budgets
     next.write_children(size, below, node, u8(kept))
     kept += Int(survives)
@@ -458,8 +496,13 @@ simd fn visit_leaves(prices: Level, tolls: Tolls, waiting: Frontier, edit found:
   var count = 0
   for index in 0..waiting.size {
     node = waiting.nodes[index]
-    open = prices.charge(node, waiting.budgets[waiting.parents[index]])
+    var open = prices.charge(node, waiting.budgets[waiting.parents[index]])
       .open_lanes(tolls[node.most_entries()])
+    if prices.has_ration {
+      touches = prices.touches.charge(node, waiting.touches[waiting.parents[index]])
+      open &= lanes.mask_of(k => touches[k] != 0)
+    }
+
     found[count] = Lead { option: node.first_child, lanes: open }
     count += Int(open != 0)
   }
