@@ -116,9 +116,10 @@ test "it's the same as the plain search with a sketch" (seed: u32) {
   expect_same_as_plain(sketched(request, drawing), weights, [1, 8, 70][rng.below(3)])
 }
 
-test "it's the same as the plain search with a limit on black squares" (seed: u32) {
+// A test with generated inputs would get too few runs to meet each edge of a ration.
+test "it's the same as the plain search with a limit on black squares" {
   set_time_limit(120s)
-  var rng = random.new(seed)
+  var rng = random.new(u64(each(0..120)))
   (symmetry, shortest) = (Symmetry.all[rng.below(5)], rng.between(2, 3))
   widest = if symmetry is :mirror | :both { 7 * shortest } else { 3 * shortest + 2 }
   (width, height) = (rng.between(shortest, widest), rng.between(shortest, 25))
@@ -143,6 +144,26 @@ test "it's the same as the plain search with a limit on black squares" (seed: u3
 
   weights = guide.vary_weights(edit rng, [0, 0, 3, 5000][rng.below(4)])[rng.below(4)]
   expect_same_as_plain(request, weights, [1, 8, 70][rng.below(3)])
+}
+
+test "and on real requests with one" {
+  set_time_limit(120s)
+  cases: List<(Symmetry, List<Int>, Int, Size)> = [
+    (:rotational, [10, 11, 13, 11, 10], 72, 36),
+    (:rotational, [11, 12, 12, 11], 72, 28),
+    (:rotational, [], 0, 20),
+    (:mirror, [11, 13, 15, 9], 72, 32),
+    (:flip, [9, 10, 9], 72, 32),
+  ]
+  (symmetry, lengths, fewest, most_blacks) = each(cases)
+  request = Request {
+    ..request_of(15, 15, symmetry, lengths),
+    words: WordRange { fewest, most: 78 },
+    most_blacks,
+  }
+
+  var rng = random.new(0)
+  expect_same_as_plain(request, guide.vary_weights(edit rng, 0)[each(0, 3)], 70)
 }
 
 // With every legal row, the plain search would be far too slow here. The census counts them all

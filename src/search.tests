@@ -175,9 +175,9 @@ test "and with answers that are pinned in one row, or in opposite rows, or in th
 
 // With a low --long, black squares save flaws, so the limit rules out the patterns that rank
 // highest.
-test "and with a limit on black squares" (seed: u32) {
+test "and with a limit on black squares" {
   set_time_limit(120s)
-  var rng = random.new(seed), request = any_small_request(edit rng)
+  var rng = random.new(u64(each(0..200))), request = any_small_request(edit rng)
   grid = planting.any_grid(edit rng, request, rng.below(12), is_wordy: rng.below(2) == 0)
   request.most_blacks = max(grid.block_count() + rng.between(-2, 1), 0)
   if rng.below(2) == 0 { request.words.fewest = grid.entries().size }
