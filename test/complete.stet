@@ -166,13 +166,21 @@ fn is_connected(grid: Grid) -> Bool {
   unreached.all(row => row == 0)
 }
 
-// Returns the patterns that the program prints, once it has said that they're the best.
-fn printed_by(program: Setting, request: Request, is_lopsided: Bool) -> List<Grid> {
+// Returns the patterns that the program prints, once it has said that they're the best. A limit on
+// black squares is only given for a balanced theme.
+fn printed_by(
+  program: Setting,
+  request: Request,
+  is_lopsided: Bool,
+  limit: Int? = none,
+) -> List<Grid> {
   answers = exec.any_argument(request.answers.map(length => "A".repeat(length)))
   words = exec.any_argument("{request.fewest_words}-{request.most_words}")
   (count, symmetry) = (request.count, exec.any_argument(request.symmetry.name))
   command: Command = if is_lopsided {
     "{program} --lopsided --effort 2000 --count {count} --words {words} --symmetry {symmetry} {answers}"
+  } else if limit is some(most) {
+    "{program} --most-blacks {most} --effort 2000 --count {count} --words {words} --symmetry {symmetry} {answers}"
   } else {
     "{program} --effort 2000 --count {count} --words {words} --symmetry {symmetry} {answers}"
   }
@@ -228,19 +236,18 @@ fn main() -> u8 {
   for request in requests {
     // With --lopsided, an answer that's left over has too many places for a complete search.
     modes: List<Bool> = if request.answers.size % 2 == 0 { [false, true] } else { [false] }
-    outputs = modes.map(is_lopsided => printed_by(program, request, is_lopsided))
+    var outputs = modes.map(is_lopsided => printed_by(program, request, is_lopsided))
     if outputs.any(printed => printed.size != request.count) {
       panic("too few patterns were printed")
     }
 
+    // Nor may a limit that these only just meet lose any of them.
+    most_blocks = blocks_of(outputs[0][request.count - 1])
+    outputs.push(printed_by(program, request, is_lopsided: false, limit: most_blocks))
+
     lines = lines_for(request)
     palindromes = lines.filter(line => line.row == mirrored(line.row))
-    var search = Search {
-      request,
-      most_blocks: blocks_of(outputs[0][request.count - 1]),
-      lines,
-      palindromes,
-    }
+    var search = Search { request, most_blocks, lines, palindromes }
 
     search.extend(0, request.answers.size, false)
     best = search.found.map(grid => blocks_of(grid)).sorted().first_items(request.count)

@@ -63,15 +63,18 @@ def check_pattern(heading, picture, listing, width, height, symmetry, shortest, 
     return long_entries + passages
 
 
-def check_request(width, height, symmetry, shortest, words, lengths, effort=100):
+def check_request(width, height, symmetry, shortest, words, lengths, effort=100, most_blacks=None):
     """Returns how many long entries and narrow passages the best pattern has."""
     answers = [chr(ord("A") + i) * length for i, length in enumerate(lengths)]
     command = [os.environ["PROGRAM"], f"--size={width}x{height}", f"--symmetry={symmetry}",
                f"--shortest={shortest}", f"--words={words[0]}-{words[1]}", f"--effort={effort}", *answers]
+    command += [] if most_blacks is None else [f"--most-blacks={most_blacks}"]
     print(*command[1:], flush=True)
     output = subprocess.run(command, stdout=subprocess.PIPE, text=True, check=True).stdout
     flaws = [check_pattern(*parts, width, height, symmetry, shortest, words, answers)
-             for parts in re.findall(r"(Pattern .*)\n\n((?:.+\n)+)\n((?:.+\n)+)", output)]
+             for parts in re.findall(r"(Pattern .*)\n\n((?:.+\n)+)\n((?:  .+\n)*)", output)]
+    blacks = [int(count) for count in re.findall(r"(\d+) black square", output)]
+    assert most_blacks is None or max(blacks) <= most_blacks
     assert flaws and flaws == sorted(flaws)
     return flaws[0]
 
@@ -107,3 +110,16 @@ if __name__ == "__main__":
 
     # This has the most legal rows and the most steps.
     check_request(25, 25, "free", 2, (190, 220), [25, 20, 15, 15])
+
+    # Without a limit, the first pattern for each of these has more black squares.
+    assert check_request(15, 15, "rotational", 3, (72, 78), [10, 11, 13, 11, 10], 500, most_blacks=40) <= 2
+    assert check_request(15, 15, "rotational", 3, (72, 78), [14, 13, 13, 13, 14], 500, most_blacks=40) <= 4
+    assert check_request(21, 21, "rotational", 3, (134, 140), [15, 17, 11, 17, 15], 1000, most_blacks=74) == 0
+    assert check_request(25, 25, "rotational", 3, (190, 200), [20, 15, 15, 20], 500, most_blacks=96) <= 4
+    check_request(15, 15, "mirror", 3, (72, 78), [11, 13, 15, 9], most_blacks=32)
+    check_request(15, 15, "flip", 3, (72, 78), [9, 10, 12, 10, 9], most_blacks=34)
+    check_request(15, 15, "both", 3, (72, 78), [9, 9, 15, 15], most_blacks=32)
+    check_request(25, 25, "free", 2, (190, 220), [25, 20, 15, 15], most_blacks=85)
+
+    # No grid with so many words has fewer.
+    check_request(15, 15, "rotational", 3, (72, 78), [], most_blacks=21)
