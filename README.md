@@ -31,6 +31,7 @@ finds. Build it with `stet release -o out/blocks`.
 | Option | What it sets | Default |
 |-|-|-|
 | `--words` | The word count, as `76` or `72-78` | It's required |
+| `--most-blacks` | The most black squares in the whole grid, from 0 | No limit |
 | `--sketch` | A file with a drawing that every pattern has to keep | None |
 | `--size` | Squares on a side, from 2 to 25, or `WIDTHxHEIGHT` | The sketch's, or 15 |
 | `--symmetry` | `rotational`, `mirror` (left to right), `flip` (top to bottom), `both` or `free` | `rotational` |
@@ -52,6 +53,11 @@ Patterns are ranked by their long entries plus their narrow passages, fewest fir
 doesn't count as long, and a narrow passage is a gap one square wide. Ties go to the pattern whose
 theme answers keep away from each other and from the top and bottom, and then to the one with fewer
 black squares.
+
+`--most-blacks` goes by the number in a pattern's heading, so it counts the squares in a sketch and
+those that the symmetry adds. The patterns within it are ranked as usual, and the last line and the
+exit code are about those alone. Fewer black squares usually mean more long entries. A limit that's
+close to the fewest that the answers and the word count allow can end with exit code 3.
 
 The last line says whether the search was complete. If it wasn't, the patterns are just the best that
 it found. The exit code is 1 if no pattern exists, 2 for a bad command line or sketch, 3 if none was
@@ -119,31 +125,38 @@ So they do for a sketch. The squares that follow from it are worked out first (s
 each column gets bounds of its own. Each step knows the words, the flaws and the room for answers in
 the rows further in (src/prospects.stet), and which of its own slots are fixed (src/pins.stet).
 
+A limit on black squares gives each step a ration (src/rations.stet). A black square adds two words,
+less one for each side that it shares with another or the edge. So the word count rations those
+touches too, and the beams try to spread them over the rows.
+
 A beam (src/beam.stet) works on 64 grids at once, one in each lane of a vector:
 1. It builds them from their parents, which are packed into a few words each (src/batch.stet), and
    looks up what each column can still become (src/standings.stet).
 2. It walks a trie of the rows, and drops a whole branch once that's too costly for every one of the
-   64, or misses too many words (src/sieve.stet). So most rows are tried in bulk, and src/census.stet
-   counts them.
+   64, misses too many words or makes too many touches (src/sieve.stet). So most rows are tried in
+   bulk, and src/census.stet counts them.
 3. It scores the rows that are left, drops any that seal off a corner (src/judge.stet), and keeps the
    best as eight bytes each (src/roster.stet).
 
-On four cores with AVX-512, a request with the default effort usually takes under a third of a second
-and 45 MB, even at 25 by 25. With only AVX2 it takes about 1.6 times as long. The slow requests are
-unusual ones for a wide grid, such as those with a very high or low word count, a low `--long` or no
-left-to-right symmetry. They can take 15 seconds, and a high `--shortest` can take 250 MB. A huge
-`--count` takes more memory. `PROGRAM=out/blocks slow/week.py` times an editor's week of nine
-requests, which takes about 3 seconds. A sketch takes about as long as the same request without it,
-or less, and a repaired corner takes a few hundredths of a second.
+On four cores with AVX-512, a request with the default effort usually takes under a third of a
+second and 45 MB, even at 25 by 25. With only AVX2 it takes about 1.6 times as long. The slow
+requests are unusual ones for a wide grid, such as those with a very high or low word count, a low
+`--long` or no left-to-right symmetry. They can take 15 seconds, and a high `--shortest` can take
+250 MB. A huge `--count` takes more memory. `PROGRAM=out/blocks slow/week.py` times an editor's week
+of nine requests, which takes about 3 seconds. A sketch takes about as long as the same request
+without it, or less, and a repaired corner takes a few hundredths of a second. An ordinary request
+takes about as long with `--most-blacks` as without it. A tight limit can take a few times as long,
+or ten times on a large grid with a wide word range.
 
 ## What's proved and what's tested
 The rules are numbered as in NOTES.md, and src/rules.stet states them in terms of squares. A proof
 covers every input, but not a run that panics.
 
-### The patterns that are printed (rules 1 to 6, 8 and 10)
+### The patterns that are printed (rules 1 to 6, 8, 10 and 11)
 **Checked on every run,** by code that's separate from the search. The program stops if a pattern
-breaks any of rules 1 to 5, 8 or 10, has the wrong size or an all-black row or column, or has a rank
-other than the one that it was sorted by. That the search never makes such a pattern is only tested.
+breaks any of rules 1 to 5, 8, 10 or 11, has the wrong size or an all-black row or column, or has a
+rank other than the one that it was sorted by. That the search never makes such a pattern is only
+tested.
 
 **Proved:**
 - The check accepts a pattern if it keeps those rules, and only then. Its entries, its connection
@@ -151,15 +164,16 @@ other than the one that it was sorted by. That the search never makes such a pat
   whether a theme has it.
 - So a pattern that passes has each square of the sketch as it was read, each of its letters from a
   theme answer, and a black square or the edge at each end of a run of them.
+- It also has no more black squares than the limit, as that was read.
 - The patterns that are handed over to be printed have all passed it, and none comes after one with
   more long entries and narrow passages.
-- A pattern's heading has its true numbers of words, long entries and narrow passages.
+- A pattern's heading has its true numbers of words, long entries, narrow passages and black squares.
 - The clue numbers go to just the squares that start an entry, from 1 in reading order.
 
-**Only tested:** reading the command line and the sketch, matching ANSWERs with pinned ones, the order
-of ties, putting equal answers opposite each other where that's only a tie-break, the count of black
-squares, and laying all of this out as text, in the order given. test/requests.py and
-test/sketches.py check the built program's output on grids up to 25 by 25.
+**Only tested:** reading the command line and the sketch, matching ANSWERs with pinned ones, the
+order of ties, putting equal answers opposite each other where that's only a tie-break, and laying
+all of this out as text, in the order given. test/requests.py and test/sketches.py check the built
+program's output on grids up to 25 by 25.
 
 ### Signs in an answer (rule 9), and lost output
 **Proved:**
@@ -190,15 +204,17 @@ test/sketches.py check the built program's output on grids up to 25 by 25.
   the 32nd bit) are exact. Using those to tell whether a partial grid is connected is only tested.
 
 **Only tested: that a complete search misses nothing.** So "no pattern fits" and "no other pattern
-ranks higher" aren't proved, with or without "balanced" or a sketch. These check them:
-- Brute force on small grids of every symmetry, with balanced and lopsided themes, sketches and
-  pinned answers, and the known numbers of rotational grids up to 8 by 8.
+ranks higher" aren't proved, with or without "balanced", a sketch or a limit on black squares. Nor is
+it proved that the rations lose no pattern. These check them:
+- Brute force on small grids of every symmetry, with balanced and lopsided themes, sketches, pinned
+  answers and limits, and the known numbers of rotational grids up to 8 by 8.
 - A second search at 15 by 15, which shares no code with the program (test/complete.stet). It covers
   four requests whose best patterns are flawless, with `rotational` or `both` symmetry, each with and
-  without `--lopsided`. slow/center.sh runs a fifth, with an answer in the very center.
+  without `--lopsided`, and with a limit that they only just meet. slow/center.sh runs a fifth, with
+  an answer in the very center.
 - Patterns up to 25 by 25 that are made without a search, and then followed through the beam
   (src/beam.tests), with and without a sketch that's drawn from them. No step may drop one, even if
-  it only just beats the bound.
+  it only just beats the bound or meets the limit.
 - A plain beam that takes a grid and a row at a time (src/plain_beam.tests). The fast one has to
   find the same grids in the same order, and count the same tries.
 
