@@ -150,90 +150,92 @@ or ten times on a large grid with a wide word range.
 
 ## What's proved and what's tested
 The rules are numbered as in NOTES.md, and src/rules.stet states them in terms of squares. A proof
-covers every input, but not a run that panics.
+covers every input, but not a run that stops with an internal error (a panic).
+
+**Reading and printing are only tested,** except where this section says otherwise. That includes
+reading the options and the sketch, matching ANSWERs with pinned ones, and laying out the patterns
+and the messages. So the proofs are about your request as it was read. test/requests.py and
+test/sketches.py check the built program's output on grids up to 25 by 25.
 
 ### The patterns that are printed (rules 1 to 6, 8, 10 and 11)
-**Checked on every run,** by code that's separate from the search. The program stops if a pattern
-breaks any of rules 1 to 5, 8, 10 or 11, has the wrong size or an all-black row or column, or has a
-rank other than the one that it was sorted by. That the search never makes such a pattern is only
-tested.
+**Checked on every run,** by code that's separate from the search. If a pattern fails this check,
+the program stops and prints none. That the search never makes such a pattern is only tested.
+- Each white square is in an across and a down entry of allowed length, and they all connect.
+- The size, the symmetry and the word count are as you asked, and no row or column is all black.
+- Each answer has a slot of its own, of exactly its length. The theme is balanced if it has to be.
+- Each square of your sketch is kept, with each pinned answer's letters where you wrote them, and a
+  black square or the edge at each end.
+- There are no more black squares than your limit.
+- The pattern has the rank that it was sorted by.
 
 **Proved:**
-- The check accepts a pattern if it keeps those rules, and only then. Its entries, its connection
-  test and its reflections are right, and so are its tests of whether balance is required, and of
-  whether a theme has it.
-- So a pattern that passes has each square of the sketch as it was read, each of its letters from a
-  theme answer, and a black square or the edge at each end of a run of them.
-- It also has no more black squares than the limit, as that was read.
-- The patterns that are handed over to be printed have all passed it, and none comes after one with
-  more long entries and narrow passages.
+- The check accepts a pattern just if it keeps the first five of those, and no pattern skips it.
+- Given the check of ranks, no pattern comes after one with more long entries and narrow passages.
 - A pattern's heading has its true numbers of words, long entries, narrow passages and black squares.
 - The clue numbers go to just the squares that start an entry, from 1 in reading order.
 
-**Only tested:** reading the command line and the sketch, matching ANSWERs with pinned ones, the
-order of ties, putting equal answers opposite each other where that's only a tie-break, and laying
-all of this out as text, in the order given. test/requests.py and test/sketches.py check the built
-program's output on grids up to 25 by 25.
+**Only tested:** the order of ties, which includes putting equal answers opposite each other where
+balance isn't required, and that answers of one length go in the order given.
 
 ### Signs in an answer (rule 9), and lost output
 **Proved:**
-- A text with & % # or @ is never read as an answer. Their wide and small forms, the message, and
-  dropping other punctuation are only tested.
+- An ANSWER with & % # or @ is never accepted. Refusing their wide and small forms is only tested,
+  and so is refusing & % and @ in a sketch, where # is a black square.
 - If a write of the patterns or the help fails, the exit code is 4.
 
 ### That there's no pattern, or no better one (rule 7)
-**Proved:**
-- When a request is refused for a sketch that contradicts itself, an answer with no slot, too many
-  letters or an odd word count, no pattern meets it, balanced or not. That every contradiction is
-  found, and its first square named, is only tested. So is the refusal of a balanced theme that has
-  no answer to go opposite a pinned one.
-- No pattern has a color that the sketch and the symmetry are taken to rule out for a square. The
-  squares that are worked out from those are only tested.
-- The list of rows has all the legal ones and no others. Each step's menu has the row that any
-  pattern would have there.
-- A column's bounds hold for every legal way to finish it that keeps its known squares: they never
-  call it impossible, overstate its cost, or miss its word count. Choosing the bounds for a grid's
-  columns is only tested. So is what an answer that's left over says of their middle squares, and
-  what it or a sketch says of the inner rows' words, flaws and room for answers.
-- When rounds are merged, a grid is only left out for a reflection that costs no more, or for a full
-  list of grids that cost no more. Telling what's a reflection is only tested.
-- The bound that's handed to the next round only rules out a grid if the list is full of grids that
-  cost no more. Pruning by that bound is only tested.
-- A pattern that ranks higher always costs less.
-- Mirroring a row, flooding one row from its seeds, and finding the runs that hold no seed (short of
-  the 32nd bit) are exact. Using those to tell whether a partial grid is connected is only tested.
+**Proved:** no pattern exists, balanced or not, if you're told that the sketch contradicts itself,
+that an answer can't have a slot, that the answers have too many letters, or that the word count has
+to be even. That every contradiction is found, and its first square named, is only tested.
 
-**Only tested: that a complete search misses nothing.** So "no pattern fits" and "no other pattern
-ranks higher" aren't proved, with or without "balanced", a sketch or a limit on black squares. Nor is
-it proved that the rations lose no pattern. These check them:
+**Only tested: "no pattern fits" and "no other pattern ranks higher",** with or without "balanced",
+a sketch or a limit on black squares. Those rest on a complete search missing nothing, which is
+tested against:
 - Brute force on small grids of every symmetry, with balanced and lopsided themes, sketches, pinned
   answers and limits, and the known numbers of rotational grids up to 8 by 8.
 - A second search at 15 by 15, which shares no code with the program (test/complete.stet). It covers
   four requests whose best patterns are flawless, with `rotational` or `both` symmetry, each with and
   without `--lopsided`, and with a limit that they only just meet. slow/center.sh runs a fifth, with
   an answer in the very center.
-- Patterns up to 25 by 25 that are made without a search, and then followed through the beam
-  (src/beam.tests), with and without a sketch that's drawn from them. No step may drop one, even if
-  it only just beats the bound or meets the limit.
-- A plain beam that takes a grid and a row at a time (src/plain_beam.tests). The fast one has to
-  find the same grids in the same order, and count the same tries.
+- Patterns up to 25 by 25 that are made without a search, with and without a sketch that's drawn
+  from them (src/beam.tests). The search may not drop one at any step, even if it only just ranks
+  high enough or meets the limit.
+- A plain version of the search, which takes a grid and a row at a time (src/plain_beam.tests). The
+  fast one has to find the same grids in the same order, and count the same tries.
 
 That an incomplete search finds good patterns is only tested too.
 
-### Narrow numbers
-**Checked on every run.** The program stops if a packed field, a column's counter, a ticket's parent
-or a part of a cost would overflow, or if a table of bounds has an entry too large to add up in
-bytes. It also stops if any sum overflows, apart from those below. That none of this ever happens is
-only tested, on grids up to 25 by 25 with two-letter words and every across entry a theme answer.
+**These parts of the search are proved.** The code that joins them up is only tested, and so is every
+other reason for dropping a partial grid, including the limit on black squares.
+- A square that's ruled black or white straight from the sketch and the symmetry has that color in
+  every pattern. What's then worked out from such squares isn't proved.
+- The list of rows has all the legal ones and no others, and each step may choose from a list that
+  has the row that any pattern would have there.
+- The forecast for an unfinished column holds for every legal way to finish it that keeps its known
+  squares. It never calls the column impossible, makes it out worse than it is, or rules out its
+  word count.
+- The formula that turns a rank into one number keeps the order of ranks.
+- A finished grid is only left off the list of the best for a reflection that's as good, or if the
+  list is full of grids that are as good. Telling what's a reflection isn't proved.
+- The mark that later grids have to beat only rules one out if that list is full of grids that are
+  as good.
+- Mirroring a row is exact, and so is finding which of a row's entries hold given squares.
+
+### Overflow
+The search keeps its counts in very few bits, and one that overflowed could lose a pattern.
+
+**Checked on every run.** The program stops if a count wouldn't fit where it's stored, or if any sum
+overflows, apart from those below. That this never happens is only tested, on grids up to 25 by 25
+with two-letter words and every across entry a theme answer.
 
 **Proved,** given those checks:
-- Fields are laid out apart, each wide enough for the largest value that's asked for. Writing one
-  changes no other. Saving and loading whole records is only tested.
-- In a word that packs four columns' counters, a white square adds one to its column's and a black
-  one resets it, and no other changes. Reading all four at once gives the same as reading each. That
-  they're given the right squares is only tested.
-- The judge's sums never wrap, and never reach the caps on the limits that they're compared with.
+- Counts that are packed together each have room for the largest value that's asked for, and writing
+  one changes no other (src/packed.stet). Saving and loading them is only tested.
+- A white square adds one to the length of its column's unfinished entry, a black one resets it, and
+  no other length changes (src/counters.stet). That each is given the right square is only tested.
+- The sums of what a new row adds to a grid never wrap, and never reach the caps on the limits that
+  they're compared with (src/judge.stet).
 
-**Only tested:** the sieve's budgets, which saturate and round, the four-bit counts in a family of
-rows, and the census's sums, which wrap unchecked but only count tries. A score's top bits and the
-places of a batch's leads and offers are also added up unchecked.
+**Only tested:** the rounded and capped budgets in src/sieve.stet, the four-bit counts in
+src/families.stet, and the unchecked sums for the number of tries, for a score's top bits and for
+places in a batch's lists.
