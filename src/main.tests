@@ -528,3 +528,55 @@ test "the black squares that are drawn count, and so do those that the symmetry 
       == CommandResult { exit_code: 1, stderr: "blocks: no pattern fits this request\n" }
   })
 }
+
+test "an apostrophe that Unicode calls a letter takes no square" with scenarios {
+  drawing = "DONT#\n.....\n.....\n.....\n#....\n"
+  expected = """
+    Pattern 1: 10 words, 0 long entries, 0 narrow passages, 2 black squares
+
+      D O N T #    1 2 3 4 #
+      . . . . .    5 . . . 6
+      . . . . .    7 . . . .
+      . . . . .    8 . . . .
+      # . . . .    # 9 . . .
+
+      1-Across: DONT (4)
+
+    No other pattern for this sketch ranks higher.
+
+    """
+  with_tool(() => {
+    expect run_with_sketch(drawing, "--words 10 don\u{2bc}t") == CommandResult { stdout: expected }
+  })
+}
+
+test "nor does an okina" with scenarios {
+  drawing = "#.....\n......\n.....#\n"
+  expected = """
+    Pattern 1: 9 words, 0 long entries, 0 narrow passages, 2 black squares
+
+      # . . . . .    # 1 2 3 4 5
+      H A W A I I    6 . . . . .
+      . . . . . #    7 . . . . #
+
+      6-Across: HAWAII (6)
+
+    No other balanced pattern for this sketch ranks higher.
+
+    """
+  arguments = "--words 9 --shortest 2 Hawai\u{2bb}i"
+  with_tool(() => {
+    expect run_with_sketch(drawing, arguments) == CommandResult { stdout: expected }
+  })
+}
+
+test "a sketch can't have such an apostrophe" with scenarios {
+  drawing = "?????\nDON\u{2bc}T\n?????\n?????\n?????\n"
+  with_tool(() => {
+    expect run_with_sketch(drawing, "--words 10 --lopsided") == CommandResult {
+      exit_code: 2,
+      stderr: "blocks: line 2 of the sketch has '\u{2bc}' (U+02BC), "
+        + "which isn't # . ? or a letter or digit\n",
+    }
+  })
+}
