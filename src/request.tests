@@ -28,17 +28,23 @@ test "an answer with a symbol is refused, since it would be another answer witho
   expect Answer.read(each("C++ code", "$100 bill", "I ♥ NY", "pizza🍕", "Ⓐ-list")) is none
 }
 
-test "a character is dropped just if it's a space, or punctuation but & % # or @ in any form" {
+test "a character is dropped just if it's a space, an apostrophe, or punctuation that isn't a sign" {
   set_time_limit(120s)
   ranges = unicode.category_ranges("P") else panic("P is a category")
   punctuation = ranges.chunks(2).map(range => (range[0], range[1]))
   for code in u32(0)..0x11_00_00 {
     c = Char.of(code) else continue
     is_dropped = Answer.read("1{c}2")?.text() == "12"
-    is_punctuation = punctuation.any(((first, last)) => first <= code <= last)
+    is_punctuation =
+      code is 0x2bb | 0x2bc or punctuation.any(((first, last)) => first <= code <= last)
     is_sign = is_punctuation and "&%#@".contains(unicode.nfkc("{c}"))
     expect (c, is_dropped) == (c, c.is_space() or is_punctuation and not is_sign)
   }
+}
+
+test "an answer reads the same whichever apostrophe it's typed with" (before: Text, after: Text) {
+  apostrophe = each("\u{2018}", "\u{2019}", "\u{2bb}", "\u{2bc}")
+  expect Answer.read(before + apostrophe + after) == Answer.read(before + "'" + after)
 }
 
 test "a letter whose capital is two letters takes two squares" {

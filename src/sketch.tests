@@ -35,6 +35,17 @@ test "letters are read as in an answer" {
   expect text_of(Sketch.read("cafe\u{301}\nmaß\n東京23")) == "CAFÉ MASS 東京23"
 }
 
+test "a character takes the squares that it would in an answer, and is refused if that's none" {
+  set_time_limit(120s)
+  for code in u32(0)..0x11_00_00 {
+    c = Char.of(code) else continue
+    if c is ' ' | '\t' | '?' | '#' | '.' { continue }
+    letters = Answer.read("{c}")?.letters else []
+    marks = read_row("{c}", 1) catch _ { List<Mark>() }
+    expect (c, marks) == (c, letters.map(letter => Mark.letter(letter)))
+  }
+}
+
 test "the first line with a mistake is named" {
   expect Sketch.read("???\n\n???\n??\n?!?") fails :ragged(4, 2, 3)
   expect Sketch.read("???\n\n?!?\n??") fails :stray(3, '!')
