@@ -1,7 +1,8 @@
 # Notes
 
 ## Open questions
-None.
+- Should the old Afrikaans letter ŉ take one square? Its capital is the apostrophe U+02BC and an N.
+  It still takes a square for each, since I asked for every other character to be read as before.
 
 ## Rules that must always hold
 1. Every white square is in an across entry and a down entry, and neither is shorter than I allowed.
@@ -41,6 +42,7 @@ None.
   Its spaces and punctuation are dropped, but & % # and @ are refused, as are their wide and small
   forms and any other character. A letter whose capital is several letters, such as ß, takes a
   square for each, in a sketch too.
+- The apostrophe U+02BC and the okina U+02BB are punctuation, though Unicode calls them letters.
 - Answers of one length that aren't pinned go in the order given, from the top down. Otherwise the
   search chooses where each goes.
 - If I give the same ANSWER twice and pin it once, the first is the pinned one.

@@ -143,7 +143,7 @@ pub Answer is FromText {
     if text.chars.any(stands_for_word) { return none }
     var letters = List<Char>()
     for c in unicode.nfc(text).chars {
-      if is_letter_or_digit(c) {
+      if takes_square(c) {
         letters.extend(capitals_of(c))
       } else if not c.is_space() and not is_punctuation(c) {
         return none
@@ -159,7 +159,9 @@ pub fn capitals_of(c: Char) -> List<Char> {
   unicode.nfc(unicode.upper("{c}")).char_list().filter(is_letter_or_digit)
 }
 
-pub fn is_letter_or_digit(c: Char) -> Bool { unicode.is_letter(c) or unicode.is_digit(c) }
+pub fn takes_square(c: Char) -> Bool { is_letter_or_digit(c) and not is_punctuation(c) }
+
+fn is_letter_or_digit(c: Char) -> Bool { unicode.is_letter(c) or unicode.is_digit(c) }
 
 // Only the editor can spell these, though Unicode calls them punctuation. Each has a wide and a
 // small form too.
@@ -167,8 +169,11 @@ fn stands_for_word(c: Char) -> Bool {
   c is '&' | '%' | '#' | '@' | '＆' | '％' | '＃' | '＠' | '﹠' | '﹪' | '﹟' | '﹫'
 }
 
-// A symbol such as $ or + isn't punctuation, so it's refused too.
-fn is_punctuation(c: Char) -> Bool { unicode.category(c).label.starts_with("P") }
+// A symbol such as $ or + isn't punctuation, so it's refused too. The okina and the apostrophe
+// U+02BC are, though Unicode calls them letters.
+fn is_punctuation(c: Char) -> Bool {
+  c is '\u{2bb}' | '\u{2bc}' or unicode.category(c).label.starts_with("P")
+}
 
 // Reads two numbers with a separator between them, or one number that stands for both.
 fn read_pair(text: Str, separator: Ascii) -> (Int, Int)? {

@@ -48,6 +48,7 @@ test "an answer reads the same whichever apostrophe it's typed with" (before: Te
 }
 
 test "a letter whose capital is two letters takes two squares" {
-  (typed, printed) = each(("Straße", "STRASSE"), ("\u{fb01}ne print", "FINEPRINT"))
+  (typed, printed) =
+    each(("Straße", "STRASSE"), ("\u{fb01}ne print", "FINEPRINT"), ("ŉ", "\u{2bc}N"))
   expect Answer.read(typed)?.text() == printed
 }

@@ -49,7 +49,7 @@ fn read_row(line: Str, number: Int) -> List<Mark> {
       '#' => row.push(:black)
       '.' => row.push(:white)
       else => {
-        if not request.is_letter_or_digit(c) { fail Mistake.stray(number, c) }
+        if not request.takes_square(c) { fail Mistake.stray(number, c) }
         for capital in request.capitals_of(c) { row.push(:letter(capital)) }
       }
     }
