@@ -209,7 +209,15 @@ test "a bad command line is refused, and the message names the option" with scen
 }
 
 test "an answer with a sign that stands for a word is refused" with scenarios {
-  answers = each("'Salt & pepper'", "letterpress '100% cotton'", "'#1 fan'", "me@home", "AT＆T")
+  answers = each(
+    "'Salt & pepper'",
+    "letterpress '100% cotton'",
+    "'#1 fan'",
+    "me@home",
+    "AT＆T",
+    "§230",
+    "letterpress '50\u{66a} off'",
+  )
   with_tool(() => {
     expect run_command("--words 72-78 {answers}") == CommandResult {
       exit_code: 2,
