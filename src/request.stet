@@ -138,7 +138,9 @@ pub Answer is FromText {
   // As in any crossword, spaces and punctuation take no squares.
   fn read(text: Str) -> Answer? {
     // Rule 9.
-    claim if text.chars.any(c => c is '&' | '%' | '#' | '@') { result is none }
+    claim if text.chars.any(c => c is '&' | '%' | '#' | '@' | '§' | '¶' | '‰' | '\u{66a}') {
+      result is none
+    }
 
     if text.chars.any(stands_for_word) { return none }
     var letters = List<Char>()

@@ -37,7 +37,7 @@ test "a character is dropped just if it's a space, an apostrophe, or punctuation
     is_dropped = Answer.read("1{c}2")?.text() == "12"
     is_punctuation =
       code is 0x2bb | 0x2bc or punctuation.any(((first, last)) => first <= code <= last)
-    is_sign = is_punctuation and "&%#@".contains(unicode.nfkc("{c}"))
+    is_sign = is_punctuation and "&%#@§¶‰\u{66a}".contains(unicode.nfkc("{c}"))
     expect (c, is_dropped) == (c, c.is_space() or is_punctuation and not is_sign)
   }
 }
