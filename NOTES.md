@@ -15,7 +15,7 @@
    balanced pattern, or no better balanced one, and for my sketch. If I give `--most-blacks`, only
    the patterns within it count.
 8. When balance is required, every pattern that I'm shown is balanced.
-9. No & % # or @ is ever silently dropped from an answer.
+9. No & % # @ § ¶ ‰ or ٪ is ever silently dropped from an answer.
 10. Every pattern that I'm shown keeps every square that I drew, with each pinned answer where I
     wrote it.
 11. I'm never shown a pattern with more black squares than I allowed. That's the number in its
@@ -39,9 +39,9 @@
 - A pattern's left-to-right and top-to-bottom reflections aren't printed as further patterns. With a
   sketch, the one that's printed is the best of those that fit it.
 - An answer is printed in capitals, with one letter or digit in each square, and keeps its accents.
-  Its spaces and punctuation are dropped, but & % # and @ are refused, as are their wide and small
-  forms and any other character. A letter whose capital is several letters, such as ß, takes a
-  square for each, in a sketch too.
+  Its spaces and punctuation are dropped, but the signs that README.md lists are refused, as is any
+  other character. A letter whose capital is several letters, such as ß, takes a square for each, in
+  a sketch too.
 - The apostrophe U+02BC and the okina U+02BB are punctuation, though Unicode calls them letters.
 - Answers of one length that aren't pinned go in the order given, from the top down. Otherwise the
   search chooses where each goes.

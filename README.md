@@ -41,8 +41,16 @@ finds. Build it with `stet release -o out/blocks`.
 | `--count` | The most patterns to print | 3 |
 | `--effort` | About how many million partial grids to try | 500 |
 
-An answer's spaces and punctuation are dropped, and its accents are kept. But an answer with & % # or
-@ is refused, as is one with a symbol such as $ or +. Spell the sign out, or leave it off.
+An answer's spaces and punctuation are dropped, including the apostrophe ʼ (U+02BC) and the okina ʻ
+(U+02BB), which a sketch refuses like any other punctuation. But an answer with one of these signs is
+refused, as is one with a symbol such as $ or +. Spell the sign out, or leave it off.
+- & % # and @, and their wide and small forms
+- § ¶ and ‰
+- ٪ (U+066A), the Arabic percent sign
+
+Accents are kept, if Unicode has one character for the capital with its accent. If it only has one
+for the small letter, an accent that can't be joined to the capital is left off, so `ǰ` becomes J. If
+it has none for the letter as you typed it, as for `ọ̀`, the answer is refused.
 
 With `rotational`, `flip` or `both`, answers that pair off by length have to be balanced: each one's
 slot is opposite a theme slot, which may be that same slot. So one that's left over goes in the
@@ -179,8 +187,8 @@ balance isn't required, and that answers of one length go in the order given.
 
 ### Signs in an answer (rule 9), and lost output
 **Proved:**
-- An ANSWER with & % # or @ is never accepted. Refusing their wide and small forms is only tested,
-  and so is refusing & % and @ in a sketch, where # is a black square.
+- An ANSWER with & % # @ § ¶ ‰ or ٪ is never accepted. Refusing the wide and small forms is only
+  tested, and so is refusing the signs in a sketch, where # is a black square.
 - If a write of the patterns or the help fails, the exit code is 4.
 
 ### That there's no pattern, or no better one (rule 7)

@@ -165,10 +165,11 @@ pub fn takes_square(c: Char) -> Bool { is_letter_or_digit(c) and not is_punctuat
 
 fn is_letter_or_digit(c: Char) -> Bool { unicode.is_letter(c) or unicode.is_digit(c) }
 
-// Only the editor can spell these, though Unicode calls them punctuation. Each has a wide and a
-// small form too.
+// Only the editor can spell these, though Unicode calls them punctuation. U+066A is the Arabic
+// percent sign, and the second line has the wide and small forms of the first four.
 fn stands_for_word(c: Char) -> Bool {
-  c is '&' | '%' | '#' | '@' | '＆' | '％' | '＃' | '＠' | '﹠' | '﹪' | '﹟' | '﹫'
+  c is '&' | '%' | '#' | '@' | '§' | '¶' | '‰' | '\u{66a}'
+    or c is '＆' | '％' | '＃' | '＠' | '﹠' | '﹪' | '﹟' | '﹫'
 }
 
 // A symbol such as $ or + isn't punctuation, so it's refused too. The okina and the apostrophe
