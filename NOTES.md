@@ -20,6 +20,7 @@
     wrote it.
 11. I'm never shown a pattern with more black squares than I allowed. That's the number in its
     heading, for the whole grid, and exactly my limit is allowed.
+12. Of two patterns that otherwise tie, the one with fewer pairs is never printed first.
 
 ## Other rules
 - A slot's opposite is a half turn away for `rotational`, and its top-to-bottom reflection for `flip`

@@ -39,6 +39,20 @@ pub fn holds(request: Request, slots: [Entry]) -> Bool {
   slots.all(slot => slots.has(opposite(request, slot)))
 }
 
+// Counts the slots that aren't in a pair, even if they're their own opposites.
+pub fn lone_answers(request: Request, slots: [Entry]) -> Int {
+  claim result == rules.lone_answers(request, slots)
+
+  slots.count(slot => not is_paired(request, slots, slot))
+}
+
+fn is_paired(request: Request, slots: [Entry], slot: Entry) -> Bool {
+  claim result == rules.is_paired(request, slots, slot)
+
+  other = opposite(request, slot)
+  request.symmetry is not :mirror | :free and other != slot and slots.has(other)
+}
+
 pub fn opposite(request: Request, slot: Entry) -> Entry {
   (width, height) = (request.size.width, request.size.height)
   x = if request.symmetry == :rotational { width - slot.x - slot.length } else { slot.x }

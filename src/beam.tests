@@ -337,7 +337,7 @@ fn expect_never_dropped(request: Request, planted: Grid, others: [Row], weights:
   pattern =
     Pattern.checked(request, grid, themes.slots(plan, request.answers, grid.rows, theme_rows))
   cost = follow(plan, plan.theme.loose, moves, weights, no_bound)
-  expect cost.map(tally.rank_of) == pattern.rank(request.long)
+  expect cost.map(tally.rank_of) == pattern.rank(request)
 
   exact = Plan {
     ..plan,

@@ -360,5 +360,5 @@ pub fn Judge.cost(self, batch: Batch, standings: Standings, verdict: Verdict, la
   lone_answers =
     Int(batch.sheet.get_one(batch.fields.lone_answers, lane)) + placement.lone_answers[lane]
   crowding = standings.crowding[verdict.move & 3][lane]
-  tally.cost_of(Rank { flaws, crowding, blocks }, lone_answers)
+  tally.cost_of(Rank { flaws, crowding, blocks, lone_answers })
 }

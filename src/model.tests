@@ -12,7 +12,9 @@ pub fn legal_drawings(request: Request) -> List<Drawing> {
 
   var drawings: List<Drawing> = [[]]
   for _ in 0..request.size.height {
-    drawings = drawings.flat_map(drawing => lines.map(line => drawing + [line]))
+    drawings = drawings.flat_map(drawing => {
+      next_lines(request, drawing, lines).map(line => drawing + [line])
+    })
 
     // A down entry that has ended too soon can't be mended by the rows below it.
     drawings.retain(drawing => columns_of(drawing).all(column => {
@@ -30,6 +32,16 @@ pub fn legal_drawings(request: Request) -> List<Drawing> {
   })
 }
 
+// In the bottom half, the symmetry may leave no choice.
+fn next_lines(request: Request, drawing: Drawing, lines: List<Text>) -> List<Text> {
+  twin = drawing.get(request.size.height - 1 - drawing.size) else return lines
+  match request.symmetry {
+    :rotational => mirrored([twin])
+    :flip | :both => [twin]
+    :mirror | :free => lines
+  }
+}
+
 fn fits_sketch(request: Request, drawing: Drawing) -> Bool {
   sketch = request.sketch else return true
   every y, row in sketch.rows {
@@ -41,9 +53,11 @@ pub fn entry_lengths(drawing: Drawing) -> List<Int> {
   (drawing + columns_of(drawing)).flat_map(line => runs_of(line))
 }
 
-// Returns the rows of the answers' slots, for each way to give each answer a slot of its own. If
-// the theme has to be balanced, so does each of those.
-pub fn placements(request: Request, drawing: Drawing) -> List<Set<Int>> {
+pub data Placement { rows: Set<Int>, pairs: Int }
+
+// Lists each way to give each answer a slot of its own. If the theme has to be balanced, so does
+// each of those.
+pub fn placements(request: Request, drawing: Drawing) -> List<Placement> {
   var slots = List<Slot>()
   for y, line in drawing {
     var x = 0
@@ -61,7 +75,25 @@ pub fn placements(request: Request, drawing: Drawing) -> List<Set<Int>> {
 
   ways.retain(way => keeps_letters(request, way))
   if needs_balance(request) { ways.retain(way => is_balanced(request, way)) }
-  ways.map(way => Set.of(way.map(slot => slot.y)))
+  ways.map(way => Placement {
+    rows: Set.of(way.map(slot => slot.y)),
+    pairs: pairs_in(request, way),
+  })
+}
+
+fn pairs_in(request: Request, slots: [Slot]) -> Int {
+  var pairs = 0
+  for at, a in slots {
+    pairs += slots[..at].count(b => {
+      a.length == b.length and a.y + b.y == request.size.height - 1 and match request.symmetry {
+        :rotational => a.x + a.length + b.x == request.size.width
+        :flip | :both => a.x == b.x
+        :mirror | :free => false
+      }
+    })
+  }
+
+  pairs
 }
 
 data Slot { x: Int, y: Int, length: Int }

@@ -22,8 +22,9 @@ pub type Fault =
   | unlike_sketch
   | too_dark
 
-// Patterns are compared by these fields in order, and less is better.
-pub data Rank { flaws: Int, crowding: Int, blocks: Int }
+// Patterns are compared by these fields in order, and less is better. Each pair that a pattern has
+// makes two fewer of its answers lone.
+pub data Rank { flaws: Int, crowding: Int, blocks: Int, lone_answers: Int = 0 }
 
 pub Rank is Ordered
 
@@ -66,11 +67,16 @@ fn Pattern.starts_long(self, long: Int, x: Int, y: Int, direction: Direction) ->
   @grid.entry_at(x, y, direction) is some(entry) and entry.length >= long and not @slots.has(entry)
 }
 
-pub fn Pattern.rank(self, long: Int) -> Rank {
+pub fn Pattern.rank(self, request: Request) -> Rank {
+  claim result.flaws == rules.flaws(request, @grid, @slots)
+  claim result.blocks == rules.black_squares(@grid)
+  claim result.lone_answers == rules.lone_answers(request, @slots)
+
   Rank {
-    flaws: @long_entries(long) + @grid.narrow_passages(),
+    flaws: @long_entries(request.long) + @grid.narrow_passages(),
     crowding: @crowding(),
     blocks: @grid.block_count(),
+    lone_answers: balance.lone_answers(request, @slots),
   }
 }
 

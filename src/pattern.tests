@@ -67,7 +67,16 @@ test "a theme answer isn't a long entry, and crowding counts stacks and margins"
   request = request_for(grid, answers: ["PRESS", "PRINT"])
   pattern = Pattern.checked(request, grid, [across(0, 1, 5), across(0, 2, 5)])
   expect pattern.word_count() == 10
-  expect pattern.rank(5) == Rank { flaws: 4, crowding: 2, blocks: 2 }
+  expect pattern.rank(Request { ..request, long: 5 })
+    == Rank { flaws: 4, crowding: 2, blocks: 2, lone_answers: 2 }
+}
+
+test "two answers in the middle row are only a pair after a half turn" {
+  grid = drawn("....... ....... ....... ...#... ....... ....... .......")
+  symmetry = each(Symmetry.all)
+  request = request_for(grid, symmetry, ["INK", "PEN"])
+  pattern = Pattern.checked(request, grid, [across(0, 3, 3), across(4, 3, 3)])
+  expect pattern.rank(request).lone_answers == if symmetry == :rotational { 0 } else { 2 }
 }
 
 test "a lopsided theme is a fault, unless the editor allows it" {

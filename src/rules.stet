@@ -208,6 +208,17 @@ pub spec fn is_balanced(request: Request, slots: [Entry]) -> Bool {
   }
 }
 
+// Rule 12 goes by this.
+pub spec fn lone_answers(request: Request, slots: [Entry]) -> Int {
+  slots.count(slot => not is_paired(request, slots, slot))
+}
+
+// A pair is two different theme slots that are opposite each other.
+pub spec fn is_paired(request: Request, slots: [Entry], slot: Entry) -> Bool {
+  request.symmetry is :rotational | :flip | :both
+    and any other in slots { other != slot and are_opposite(request, slot, other) }
+}
+
 // A half turn takes a slot's first square to the other's last, and a reflection to its first.
 spec fn are_opposite(request: Request, slot: Entry, other: Entry) -> Bool {
   (right, bottom) = (request.size.width - 1, request.size.height - 1)

@@ -27,11 +27,14 @@ pub data Outcome {
   is_exhaustive: Bool,      // If so, no pattern that was left out ranks above one that's here.
 }
 
-// Each pattern keeps rules 1 to 5, 8, 10 and 11, and together they keep rule 6.
+// Each pattern keeps rules 1 to 5, 8, 10 and 11, and together they keep rules 6 and 12.
 pub spec fn is_fit_to_print(request: Request, patterns: [Pattern]) -> Bool {
   (every pattern in patterns { rules.may_be_shown(request, pattern.grid, pattern.slots) })
     and every j in 0..patterns.size {
-      every i in 0..j { flaws(request, patterns[i]) <= flaws(request, patterns[j]) }
+      every i in 0..j {
+        flaws(request, patterns[i]) <= flaws(request, patterns[j])
+          and patterns[i].rank(request) <= patterns[j].rank(request)
+      }
     }
 }
 
@@ -85,6 +88,7 @@ pub fn run(request: Request, count: Int, effort: Int) -> Outcome {
 fn pattern_of(request: Request, plan: Plan, finished: Finished) -> Pattern {
   claim rules.may_be_shown(request, result.grid, result.slots)
   claim flaws(request, result) == tally.rank_of(finished.cost).flaws
+  claim result.rank(request) == tally.rank_of(finished.cost)
 
   grid = Grid { width: plan.width, rows: finished.rows }
   slots = themes.slots(plan, request.answers, grid.rows, finished.theme_rows)
@@ -92,9 +96,7 @@ fn pattern_of(request: Request, plan: Plan, finished: Finished) -> Pattern {
     panic("the search made a grid that breaks a rule: {fault.name}")
   }
 
-  if pattern.rank(request.long) != tally.rank_of(finished.cost) {
-    panic("the search misjudged a rank")
-  }
+  if pattern.rank(request) != tally.rank_of(finished.cost) { panic("the search misjudged a rank") }
 
   pattern
 }

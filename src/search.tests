@@ -15,13 +15,17 @@ fn plain_rank(request: Request, drawing: Drawing) -> Rank? {
   long_entries = model.entry_lengths(drawing).count(length => length >= request.long)
     - lengths.count(length => length >= request.long)
   margins = [0, 1, drawing.size - 2, drawing.size - 1]
-  crowdings = model.placements(request, drawing)
-    .map(ys => { ys.count(y => margins.has(y)) + ys.count(y => ys.has(y + 1)) })
+  tie_breaks = model.placements(request, drawing).map(way => {
+    ys = way.rows
+    (ys.count(y => margins.has(y)) + ys.count(y => ys.has(y + 1)), lengths.size - 2 * way.pairs)
+  })
 
+  (crowding, lone_answers) = try tie_breaks.min()
   Rank {
     flaws: long_entries + grid.narrow_passages(),
-    crowding: try crowdings.min(),
+    crowding,
     blocks: grid.block_count(),
+    lone_answers,
   }
 }
 
@@ -51,7 +55,7 @@ fn expect_same_as_model(request: Request, count: Int) {
   expect outcome.is_exhaustive
   expect drawings.has_all(Set.of(found)) and Set.of(found.map(model.canonical)).size == found.size
   expect found.filter_map(drawing => plain_rank(request, drawing)) == expected.first_items(count)
-  expect outcome.patterns.map(pattern => pattern.rank(request.long)) == expected.first_items(count)
+  expect outcome.patterns.map(pattern => pattern.rank(request)) == expected.first_items(count)
 }
 
 test "an exhaustive search finds the best patterns that the model does" {
@@ -123,6 +127,22 @@ fn any_small_request(edit rng: random.Rng) -> Request {
   (width, height, shortest) = sizes[rng.below(sizes.size)]
   open = planting.open_request(width, height, Symmetry.all[rng.below(5)], shortest)
   Request { ..open, long: [2, 4, 8][rng.below(3)] }
+}
+
+// A row of these has two slots of one length, so a pair can be split, or share the middle row. They
+// also have the height for a pair that's no more crowded than that.
+test "and with short answers, whose pairs settle many ties" {
+  set_time_limit(120s)
+  (width, height, symmetry) =
+    each((7, 9, Symmetry.rotational), (9, 7, :rotational), (7, 9, :flip), (9, 9, :both))
+  lengths: List<List<Int>> = [[3, 3], [3, 3, 3], [3, 3, 4]]
+  request = Request {
+    ..planting.open_request(width, height, symmetry, 3),
+    answers: answers_of(each(lengths)),
+    is_lopsided: each(false, true),
+  }
+
+  expect_same_as_model(request, each(2, 1000))
 }
 
 test "and with a sketch" (seed: u32) {

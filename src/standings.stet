@@ -172,7 +172,7 @@ simd fn Standings.place_answers(edit self, plan: Plan, step: Step, batch: Batch,
 
   limit = tally.rank_of(bound)
   (flaw_limit, block_limit) = (small(limit.flaws + 1 - step.later_flaws), small(limit.blocks))
-  (crowding_limit, lone_limit) = (u8(limit.crowding), small(tally.lone_answers_of(bound)))
+  (crowding_limit, lone_limit) = (u8(limit.crowding), small(limit.lone_answers))
   squares_left = small(step.later_room?.letters else (step.rows_left * plan.width))
   overdue = lanes.of(k => u8((squares[k] - squares_left).clamp(0, 255)))
   flaw_room = lanes.of(k => u8((flaw_limit - flaws[k]).clamp(0, any_flaws)))

@@ -1,9 +1,8 @@
 // What a part of a grid adds to the whole. Where that part is unfinished, these are bounds.
 import ./pattern { Rank }
 
-// A cost is a Rank packed into one number, so that it can be added up and compared. Its lowest bits
-// break ties, by counting the theme answers that have no other opposite them. A grid has at most
-// 625 black squares or answers, and its crowding is at most 28.
+// A cost is a Rank packed into one number, so that it can be added up and compared. A grid has at
+// most 625 black squares or answers, and its crowding is at most 28.
 const block_shift = 10
 const crowding_shift = 20
 const flaw_shift = 26
@@ -20,33 +19,32 @@ pub inline fn rank_of(cost: Int) -> Rank {
     flaws: cost >> flaw_shift,
     crowding: (cost & (flaw_cost - 1)) >> crowding_shift,
     blocks: (cost & (crowding_cost - 1)) >> block_shift,
+    lone_answers: cost & (block_cost - 1),
   }
 }
 
-pub fn lone_answers_of(cost: Int) -> Int { cost & (block_cost - 1) }
-
-pub inline fn cost_of(rank: Rank, lone_answers: Int) -> Int {
-  require fits(rank, lone_answers)
-  claim rank_of(result) == rank and lone_answers_of(result) == lone_answers
+pub inline fn cost_of(rank: Rank) -> Int {
+  require fits(rank)
+  claim rank_of(result) == rank
   claim result < impossible / 2
 
   rank.flaws * flaw_cost
     + rank.crowding * crowding_cost
     + rank.blocks * block_cost
-    + lone_answers * lone_answer_cost
+    + rank.lone_answers * lone_answer_cost
 }
 
-inline fn fits(rank: Rank, lone_answers: Int) -> Bool {
+inline fn fits(rank: Rank) -> Bool {
   0 <= rank.flaws < 1 << 20
     and 0 <= rank.crowding < flaw_cost / crowding_cost
     and 0 <= rank.blocks < crowding_cost / block_cost
-    and 0 <= lone_answers < block_cost
+    and 0 <= rank.lone_answers < block_cost
 }
 
-// A pattern that ranks higher always costs less, whatever the tie-break says.
-pub proof fn costs_keep_order(a: Rank, a_lone: Int, b: Rank, b_lone: Int) {
-  require fits(a, a_lone), fits(b, b_lone)
-  claim if a < b { cost_of(a, a_lone) < cost_of(b, b_lone) }
+// A pattern that ranks higher always costs less.
+pub proof fn costs_keep_order(a: Rank, b: Rank) {
+  require fits(a), fits(b)
+  claim if a < b { cost_of(a) < cost_of(b) }
 }
 
 pub data Tally { cost: Int, fewest_words: Int, most_words: Int }

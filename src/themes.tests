@@ -57,16 +57,15 @@ fn expect_most_pairs(edit rng: random.Rng, request: Request, grid: Grid) {
   answers = request.answers
   plan = Plan.of_rows(request, planting.rows_of([grid]))
   placements = every_placement(request, grid)
-  best = placements.min_by(
-    pattern => (pattern.rank(request.long), -paired_answers(request, pattern.slots))
-  ) else panic("the answers were taken from the grid")
+  best = placements.min_by(pattern => pattern.rank(request))
+    else panic("the answers were taken from the grid")
 
   for _ in 0..20 {
     theme_rows = any_theme_rows(edit rng, plan, plan.theme.loose, grid)
     pattern = Pattern.checked(request, grid, slots(plan, answers, grid.rows, theme_rows))
-    rank = pattern.rank(request.long)
+    rank = pattern.rank(request)
     expect rank.crowding == crowding(theme_rows | plan.fixed_rows, plan.height)
-    if rank == best.rank(request.long) {
+    if rank.crowding == best.rank(request).crowding {
       expect paired_answers(request, pattern.slots) == paired_answers(request, best.slots)
     }
   }
