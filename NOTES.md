@@ -56,12 +56,13 @@
 - In a tie, each row with a theme answer counts once against a pattern if it's among the top two or
   the bottom two, and once if it's directly below another. So answers may be stacked, or at the edge,
   if that saves a long entry or a narrow passage.
-- If all else is equal, answers of one length go opposite each other, in a symmetry that pairs up rows.
-  With more than six answers that aren't pinned, or if the search missed a less crowded placement in
-  the same grid, a pair may be missed. Where balance is required, that only leaves two equal answers
-  side by side in the middle row, for `flip` or `both`.
+- A pair is two different theme slots that are opposite each other, so `mirror` and `free` have none.
+  With `flip` or `both`, two answers side by side in the middle row are balanced, but aren't a pair.
+- If flaws, crowding and black squares are all equal, the pattern with more pairs ranks higher. With
+  more than six answers that aren't pinned, or if the search missed a less crowded placement in the
+  same grid, a pair may be missed.
 - `--most-blacks` takes digits alone, however many. A limit that nothing fits gets the usual message
   for no pattern, or no balanced one, even if my sketch already has too many black squares.
 - The same request always prints the same patterns, on any number of cores.
 - The search always runs one round, however low `--effort` is. On the largest grids that's about 200
-  million partial grids.
+  million partial grids. A search that's complete but for the pairs in a tie gets one more.

@@ -59,8 +59,8 @@ only balanced patterns count, and the messages say so. `--lopsided` lifts the re
 
 Patterns are ranked by their long entries plus their narrow passages, fewest first. A theme answer
 doesn't count as long, and a narrow passage is a gap one square wide. Ties go to the pattern whose
-theme answers keep away from each other and from the top and bottom, and then to the one with fewer
-black squares.
+theme answers keep away from each other and from the top and bottom, then to the one with fewer
+black squares, and then to the one with more pairs of answers opposite each other.
 
 `--most-blacks` goes by the number in a pattern's heading, so it counts the squares in a sketch and
 those that the symmetry adds. The patterns within it are ranked as usual, and the last line and the

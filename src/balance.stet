@@ -46,6 +46,13 @@ pub fn lone_answers(request: Request, slots: [Entry]) -> Int {
   slots.count(slot => not is_paired(request, slots, slot))
 }
 
+// No pattern has fewer.
+pub fn fewest_lone_answers(request: Request) -> Int {
+  if request.symmetry is :mirror | :free { return request.answers.size }
+  odd_ones = request.answers.filter(answer => not pair_off(request.answers, answer))
+  Set.of(odd_ones.map(answer => answer.length())).size
+}
+
 fn is_paired(request: Request, slots: [Entry], slot: Entry) -> Bool {
   claim result == rules.is_paired(request, slots, slot)
 

@@ -3,6 +3,7 @@
 import ./batch { Batch }
 import ./census { Census }
 import ./floods
+import ./grid { Entry }
 import ./guide { Guide, Weights }
 import ./judge { Judge, Lead }
 import ./lanes { Mask }
@@ -26,7 +27,8 @@ pub data Pass {
   had_room: Bool = true,  // If so, nothing that could cost less than the bound was left out.
 }
 
-pub data Finished { cost: Int, rows: List<Row>, theme_rows: ThemeRows }
+// A beam leaves the slots to `ties.Referee`, so in its costs the lone answers are only an estimate.
+pub data Finished { cost: Int, rows: List<Row>, theme_rows: ThemeRows, slots: List<Entry> = [] }
 
 type Ending { cost: Int, rows: [Row; max_side], theme_rows: ThemeRows }
 

@@ -3,7 +3,7 @@ import ./batch { Move }
 import ./drawing { drawn, lines_of, sketched }
 import ./grid { Grid }
 import ./model { Drawing }
-import ./pattern { Pattern }
+import ./pattern { Pattern, Rank }
 import ./plain_beam
 import ./planting
 import ./request { GridSize, Request, Symmetry, WordRange }
@@ -337,7 +337,8 @@ fn expect_never_dropped(request: Request, planted: Grid, others: [Row], weights:
   pattern =
     Pattern.checked(request, grid, themes.slots(plan, request.answers, grid.rows, theme_rows))
   cost = follow(plan, plan.theme.loose, moves, weights, no_bound)
-  expect cost.map(tally.rank_of) == pattern.rank(request)
+  expect cost.map(own => tally.rank_of(own.round_down(tally.block_cost)))
+    == Rank { ..pattern.rank(request), lone_answers: 0 }
 
   exact = Plan {
     ..plan,

@@ -598,8 +598,16 @@ fn theme_lines(arguments: Str) -> List<Text> {
 test "a complete search doesn't leave out a pattern for a tied one with fewer pairs"
     with scenarios {
   with_tool(() => {
-    expect theme_lines("--size 10 --words 30-40 --count 8 ink pen news print")[28..]
-      == ["1-Across: NEWS (4)", "11-Across: PRINT (5)", "12-Across: INK (3)", "21-Across: PEN (3)"]
+    expect theme_lines("--size 10 --words 30-40 --count 8 ink pen news print")[24..] == [
+      "1-Across: NEWS (4)",
+      "11-Across: PRINT (5)",
+      "12-Across: INK (3)",
+      "21-Across: PEN (3)",
+      "1-Across: NEWS (4)",
+      "11-Across: PRINT (5)",
+      "12-Across: INK (3)",
+      "19-Across: PEN (3)",
+    ]
   })
 }
 

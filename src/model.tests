@@ -9,6 +9,7 @@ pub fn legal_drawings(request: Request) -> List<Drawing> {
   var lines: List<Text> = [""]
   for _ in 0..request.size.width { lines = lines.flat_map(line => [line + ".", line + "#"]) }
   lines.retain(line => is_legal_line(line, request.shortest))
+  if request.symmetry is :mirror | :both { lines.retain(line => is_symmetric([line], :mirror)) }
 
   var drawings: List<Drawing> = [[]]
   for _ in 0..request.size.height {

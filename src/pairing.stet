@@ -10,6 +10,11 @@ import ./themes { ThemeRows }
 // further answer would multiply that by about three.
 const most_answers = 6
 
+// Says whether `improved` finds as many pairs as a grid can have, whichever slots it's given.
+pub fn finds_most(plan: Plan) -> Bool {
+  plan.steps[0].twin == :no_twin or plan.theme.loose.size <= most_answers
+}
+
 // Returns slots for the same loose answers, with as many pairs as it finds. The crowding stays the
 // same, since the grid has been ranked by it, and a theme that has to be balanced stays so.
 pub fn improved(plan: Plan, grid: [Row], given: [Entry]) -> List<Entry> {
@@ -23,7 +28,12 @@ pub fn improved(plan: Plan, grid: [Row], given: [Entry]) -> List<Entry> {
   if paired_count(plan, best) == most_paired { return best }
 
   crowding = crowding_of(plan, themes.rows_of(given))
+
+  // Most sets have no slot at all for one of the answers, and that's quick to see.
+  rows_by_answer =
+    lengths.map(length => themes.rows_of(usable.filter(slot => slot.length == length)))
   for theme_rows in row_sets(plan, themes.rows_of(usable), given.size, crowding) {
+    if rows_by_answer.any(own => own & theme_rows == 0) { continue }
     open = usable.filter(slot => (theme_rows >> slot.y) & 1 == 1)
     filled = fill(plan, open, lengths) else continue
     if crowding_of(plan, themes.rows_of(filled)) != crowding { continue }

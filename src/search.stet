@@ -13,7 +13,7 @@ import ./plan { Plan }
 import ./request { Request }
 import ./rules
 import ./tally
-import ./themes
+import ./ties { Referee }
 
 const narrowest_beam = 8
 const growth = 4
@@ -57,13 +57,15 @@ pub fn run(request: Request, count: Int, effort: Int) -> Outcome {
   // The seed is fixed, so a request gets the same patterns every time, on any number of cores.
   var rng = random.new(0)
   var leaders = Leaders.new(plan.width, count)
+  var referee = Referee.new(request, count)
   var beams = List.filled_by(guide.style_count, _ => Beam.new(plan, plan.theme.loose))
   var room = narrowest_beam
   var tried = 0
   var spent = 0
   var empty_rounds = 0
+  var is_for_ties = false
   loop {
-    bound = leaders.bound()
+    bound = if is_for_ties { referee.bound() } else { leaders.bound() }
     weights = guide.vary_weights(edit rng, empty_rounds)
     var passes = List.filled(weights.size, Pass {})
     parallel.each_index(weights.size, index => {
@@ -73,10 +75,22 @@ pub fn run(request: Request, count: Int, effort: Int) -> Outcome {
     round = passes.sum(pass => pass.tried + pass.overhead)
     spent += round
     tried += passes.sum(pass => pass.tried)
-    is_exhaustive = passes.any(pass => pass.had_room)
-    for pass in take passes { leaders.merge(take pass.finished) }
+    had_room = passes.any(pass => pass.had_room)
+    for pass in take passes {
+      referee.consider(request, plan, pass.finished)
+      leaders.merge(take pass.finished)
+    }
+
+    // The leaders go by the beams' costs, so their bound may have cut a tie that has more pairs.
+    is_exhaustive = had_room and bound >= referee.bound()
+    if had_room and not is_exhaustive {
+      is_for_ties = true
+      room = min(growth * room, widest_beam)
+      continue
+    }
+
     if is_exhaustive or spent + round > effort {
-      patterns = parallel.map(leaders.grids, grid => pattern_of(request, plan, grid))
+      patterns = parallel.map(referee.leaders.grids, grid => pattern_of(request, grid))
       return Outcome { patterns, tried, is_exhaustive }
     }
 
@@ -85,14 +99,13 @@ pub fn run(request: Request, count: Int, effort: Int) -> Outcome {
   }
 }
 
-fn pattern_of(request: Request, plan: Plan, finished: Finished) -> Pattern {
+fn pattern_of(request: Request, finished: Finished) -> Pattern {
   claim rules.may_be_shown(request, result.grid, result.slots)
   claim flaws(request, result) == tally.rank_of(finished.cost).flaws
   claim result.rank(request) == tally.rank_of(finished.cost)
 
-  grid = Grid { width: plan.width, rows: finished.rows }
-  slots = themes.slots(plan, request.answers, grid.rows, finished.theme_rows)
-  pattern = Pattern.checked(request, grid, slots) catch fault {
+  grid = Grid { width: request.size.width, rows: finished.rows }
+  pattern = Pattern.checked(request, grid, finished.slots) catch fault {
     panic("the search made a grid that breaks a rule: {fault.name}")
   }
 

@@ -281,6 +281,22 @@ test "nor do they share the middle row for nothing, though that's balanced too" 
   }
 }
 
+// The narrow beams find a tied pattern with no pair first, and the one with a pair costs no less.
+test "a search isn't complete until it has seen the ties that may have more pairs" {
+  cases: List<(Int, Int, List<Int>, Int)> = [(9, 8, [3, 3, 7, 4], 25), (10, 10, [3, 3, 4, 6], 11)]
+  (width, long, lengths, blocks) = each(cases)
+  request = Request {
+    ..planting.open_request(width, 9, :flip, 3),
+    answers: answers_of(lengths),
+    long,
+  }
+
+  outcome = run(request, 1, 20_000_000)
+  expect outcome.is_exhaustive
+  expect outcome.patterns[0].rank(request)
+    == Rank { flaws: 0, crowding: 1, blocks, lone_answers: 2 }
+}
+
 test "a search that runs out of effort says so" {
   request = Request {
     size: GridSize { width: 11, height: 11 },
