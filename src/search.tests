@@ -459,3 +459,53 @@ test "a limit that leaves few black squares to spare is within reach" {
 
   expect run(request, 1, 30_000_000).patterns.size == 1
 }
+
+// Each pattern that `before` is shown and `after` allows has to be matched, place for place.
+fn expect_nothing_lost(before: Request, after: Request, count: Int, effort: Int) {
+  ranks = run(before, count, effort).patterns.map(pattern => pattern.rank(before))
+  kept = ranks.filter(rank => rank.blocks <= (after.most_blacks else rank.blocks))
+  found = run(after, count, effort).patterns.map(pattern => pattern.rank(after))
+  expect found.size >= kept.size
+  for place, rank in kept { expect found[place] <= rank }
+}
+
+fn expect_options_lose_nothing(plain: Request, most_blacks: Size, count: Int, effort: Int) {
+  (lopsided, limited) = (Request { ..plain, is_lopsided: true }, Request { ..plain, most_blacks })
+  both = Request { ..lopsided, most_blacks }
+  for (before, after) in [(plain, lopsided), (plain, limited), (lopsided, both), (limited, both)] {
+    expect_nothing_lost(before, after, count, effort)
+  }
+}
+
+// The effort is so low that few of these searches are complete, and some find nothing.
+test "adding --lopsided or a limit never loses a pattern that still qualifies" {
+  set_time_limit(120s)
+  var rng = random.new(u64(each(0..80)))
+  symmetry = [Symmetry.rotational, :rotational, :flip, :both, :mirror, :free][rng.below(6)]
+  var request = planting.open_request(rng.between(9, 12), rng.between(9, 13), symmetry, 3)
+  grid = planting.any_grid(edit rng, request, 30, is_wordy: true)
+  request.words = WordRange {
+    fewest: grid.entries().size,
+    most: grid.entries().size + rng.below(6),
+  }
+
+  request.answers = planting.any_theme(edit rng, request, grid, rng.between(1, 3))
+  if rng.below(3) == 0 {
+    request = sketched(request, planting.any_sketch(edit rng, request, grid))
+  }
+
+  most_blacks = grid.block_count() + rng.below(20)
+  expect_options_lose_nothing(request, most_blacks, rng.between(1, 5), [1, 100_000][rng.below(2)])
+}
+
+// The pairing gives up on so many answers, and a lopsided theme fills the middle row from the left.
+test "not even if a complete search misses a pair" {
+  (open, split) = ("...........", "...#...#...")
+  drawing = [open, open, open, split, open, open, open].join(" ")
+  request = Request {
+    ..planting.open_request(11, 7, :rotational, 3),
+    answers: answers_of([11, 11, 11, 11, 11, 11, 3, 3]),
+  }
+
+  expect_options_lose_nothing(sketched(request, drawing), 2, 1, unlimited)
+}
