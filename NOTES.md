@@ -21,6 +21,8 @@
 11. I'm never shown a pattern with more black squares than I allowed. That's the number in its
     heading, for the whole grid, and exactly my limit is allowed.
 12. Of two patterns that otherwise tie, the one with fewer pairs is never printed first.
+13. Adding `--lopsided` or `--most-blacks` never replaces a pattern that still qualifies with one
+    that ranks lower, or with nothing. That goes for the runners-up, a sketch and both options too.
 
 ## Other rules
 - A slot's opposite is a half turn away for `rotational`, and its top-to-bottom reflection for `flip`
@@ -63,6 +65,8 @@
   same grid, a pair may be missed.
 - `--most-blacks` takes digits alone, however many. A limit that nothing fits gets the usual message
   for no pattern, or no balanced one, even if my sketch already has too many black squares.
+- The count of tries includes those of any search without `--lopsided` or the limit. Whether the
+  search was complete goes by the one with all my options alone.
 - The same request always prints the same patterns, on any number of cores.
 - The search always runs one round, however low `--effort` is. On the largest grids that's about 200
   million partial grids. A search that's complete but for the pairs in a tie gets one more.

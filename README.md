@@ -67,6 +67,10 @@ those that the symmetry adds. The patterns within it are ranked as usual, and th
 exit code are about those alone. Fewer black squares usually mean more long entries. A limit that's
 close to the fewest that the answers and the word count allow can end with exit code 3.
 
+Adding `--lopsided` or `--most-blacks` never costs you a pattern that still qualifies: you get that
+one, or one that ranks at least as high. If the search with the option isn't complete, the program
+searches without it too, so each option may double the time and the tries.
+
 The last line says whether the search was complete. If it wasn't, the patterns are just the best that
 it found. The exit code is 1 if no pattern exists, 2 for a bad command line or sketch, 3 if none was
 found but one may exist, and 4 if the output couldn't be written. An incomplete search can end with
@@ -146,6 +150,9 @@ A beam (src/beam.stet) works on 64 grids at once, one in each lane of a vector:
 3. It scores the rows that are left, drops any that seal off a corner (src/judge.stet), and keeps the
    best as eight bytes each (src/roster.stet).
 
+The finished grids that may gain a place then get their slots, and are ranked by their pairs too
+(src/ties.stet).
+
 On four cores with AVX-512, a request with the default effort usually takes under a third of a
 second and 45 MB, even at 25 by 25. With only AVX2 it takes about 1.6 times as long. The slow
 requests are unusual ones for a wide grid, such as those with a very high or low word count, a low
@@ -153,8 +160,9 @@ requests are unusual ones for a wide grid, such as those with a very high or low
 250 MB. A huge `--count` takes more memory. `PROGRAM=out/blocks slow/week.py` times an editor's week
 of nine requests, which takes about 3 seconds. A sketch takes about as long as the same request
 without it, or less, and a repaired corner takes a few hundredths of a second. An ordinary request
-takes about as long with `--most-blacks` as without it. A tight limit can take a few times as long,
-or ten times on a large grid with a wide word range.
+takes about twice as long with `--most-blacks` or `--lopsided`, and four times with both, unless its
+search is complete. A tight limit can take a few times as long as that, or ten times on a large grid
+with a wide word range.
 
 ## What's proved and what's tested
 The rules are numbered as in NOTES.md, and src/rules.stet states them in terms of squares. A proof

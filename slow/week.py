@@ -10,7 +10,7 @@ import time
 
 WEEK = [
     ("--words 72-78", [11, 12, 12, 11], "c662175439577f4b"),
-    ("--words 72-78 --lopsided", [11, 12, 12, 11], "4750fcb92cd5b895"),
+    ("--words 72-78 --lopsided", [11, 12, 12, 11], "d50114a0776f4fec"),
     ("--words 72-78", [11, 15, 15, 11], "e65efe571cc6ea8c"),
     ("--words 72-78", [10, 13, 13, 10], "963be5acd94175f6"),
     ("--words 72-78", [9, 14, 14, 9], "891792e7528b848e"),

@@ -744,3 +744,12 @@ test "with both symmetries, an answer goes opposite a pinned one where that cost
     expect run_with_sketch(drawing, arguments) == CommandResult { stdout: expected }
   })
 }
+
+test "the last line is about the request that was made, even if a balanced search is complete"
+    with scenarios {
+  arguments = "--size 9 --words 28-29 --effort 1 masthead deadline tabloid"
+  with_tool(() => {
+    expect run_command(arguments).stdout.ends_with("No other balanced pattern ranks higher.\n")
+    expect run_command("--lopsided {arguments}").stdout.ends_with("may find better patterns.\n")
+  })
+}

@@ -1,8 +1,12 @@
 // Runs rounds of beam searches. The beams of a round run side by side, each with its own idea of
 // what's promising, and the patterns that they find let the next round prune harder. The beams
 // widen until one has room for everything that could beat the leaders, or the effort is spent.
+//
+// An option changes what a full beam keeps, for better or worse. So a request with --lopsided or a
+// limit may be searched for without them too.
 import parallel
 import random
+import ./balance
 import ./beam { Beam, Finished, Pass }
 import ./grid { Grid }
 import ./guide
@@ -42,22 +46,58 @@ spec fn flaws(request: Request, pattern: Pattern) -> Int {
   rules.flaws(request, pattern.grid, pattern.slots)
 }
 
-// Finds up to `count` patterns, in about the time that it takes to try `effort` partial grids. It
-// always runs one round.
+// Finds up to `count` patterns. Each search takes about as long as trying `effort` partial grids.
 pub fn run(request: Request, count: Int, effort: Int) -> Outcome {
   claim if succeeds { is_fit_to_print(request, result.patterns) }
   claim if fails { misfits.has_no_pattern(request) }
 
   if misfits.find(request) is some(misfit) { fail misfit }
+  own = search(request, count, effort)
+  var leaders = copy own.leaders, tried = own.tried
+
+  // Rule 13. Even a complete search may miss a pair that a balanced one has to find.
+  if not own.is_exhaustive or request.is_lopsided and own.may_miss_pairs {
+    for plainer in plainer_requests(request) {
+      other = search(plainer, count, effort)
+      tried += other.tried
+      leaders.merge(other.leaders.grids.filter(grid => is_light_enough(request, grid)))
+    }
+  }
+
+  patterns = parallel.map(leaders.grids, grid => pattern_of(request, grid))
+  Outcome { patterns, tried, is_exhaustive: own.is_exhaustive }
+}
+
+// Lists the request without --lopsided, without its limit and without either, where those differ.
+fn plainer_requests(request: Request) -> List<Request> {
+  var all: List<Request> = [request]
+  balanced = Request { ..request, is_lopsided: false }
+  if request.is_lopsided and balance.is_required(balanced) { all.push(balanced) }
+  if request.most_blacks is not none {
+    all += all.map(limited => Request { ..limited, most_blacks: none })
+  }
+
+  all.split_off(1)
+}
+
+fn is_light_enough(request: Request, grid: Finished) -> Bool {
+  most = request.most_blacks else return true
+  tally.rank_of(grid.cost).blocks <= most
+}
+
+type Findings { leaders: Leaders, tried: Int, is_exhaustive: Bool, may_miss_pairs: Bool = false }
+
+// The caller has checked for misfits. It always runs one round.
+fn search(request: Request, count: Int, effort: Int) -> Findings {
   plan = Plan.new(request)
+  var referee = Referee.new(request, count)
   if plan.theme.is_short {
-    return Outcome { patterns: [], tried: 0, is_exhaustive: true }
+    return Findings { leaders: referee.leaders, tried: 0, is_exhaustive: true }
   }
 
   // The seed is fixed, so a request gets the same patterns every time, on any number of cores.
   var rng = random.new(0)
   var leaders = Leaders.new(plan.width, count)
-  var referee = Referee.new(request, count)
   var beams = List.filled_by(guide.style_count, _ => Beam.new(plan, plan.theme.loose))
   var room = narrowest_beam
   var tried = 0
@@ -90,8 +130,8 @@ pub fn run(request: Request, count: Int, effort: Int) -> Outcome {
     }
 
     if is_exhaustive or spent + round > effort {
-      patterns = parallel.map(referee.leaders.grids, grid => pattern_of(request, grid))
-      return Outcome { patterns, tried, is_exhaustive }
+      may_miss_pairs = referee.may_miss_pairs(plan)
+      return Findings { leaders: referee.leaders, tried, is_exhaustive, may_miss_pairs }
     }
 
     if leaders.grids.is_empty() { empty_rounds += 1 }

@@ -249,6 +249,7 @@ test "equal answers go opposite each other, where that costs nothing" {
 }
 
 test "they do even if one row has a slot for each of them" {
+  set_time_limit(120s)
   cases: List<(Int, Int, Int, List<Int>)> = [(15, 70, 78, [4, 4, 3]), (13, 51, 59, [3, 3, 12, 12])]
   (side, fewest, most, lengths) = each(cases)
   request = Request {

@@ -30,6 +30,12 @@ pub fn Referee.new(request: Request, count: Int) -> Referee {
 // have. That includes those that tie with the last leader, unless it has as many as there can be.
 pub fn Referee.bound(self) -> Int { (@leaders.bound() - @fewest_lone).round_up(tally.block_cost) }
 
+// Says whether a leader might have had more pairs, had its slots been chosen some other way.
+pub fn Referee.may_miss_pairs(self, plan: Plan) -> Bool {
+  not pairing.finds_most(plan)
+    and @leaders.grids.any(grid => tally.rank_of(grid.cost).lone_answers > @fewest_lone)
+}
+
 // The cheapest grid is first. Choosing slots takes time, so it stops when the rest can't gain a
 // place.
 pub fn Referee.consider(edit self, request: Request, plan: Plan, finished: [Finished]) {
