@@ -76,6 +76,13 @@ it found. The exit code is 1 if no pattern exists, 2 for a bad command line or s
 found but one may exist, and 4 if the output couldn't be written. An incomplete search can end with
 3 though a pattern exists, and a very high `--shortest` can cause this at any effort.
 
+**A higher `--effort` or `--count` can lose the best pattern,** though that's rare. Each changes which
+partial grids an incomplete search keeps, so save a pattern that you like before you run it again.
+This request starts with a flawless pattern, but has two long entries with `--effort 1000` or
+`--count 10`:
+
+    $ out/blocks --size 21 --words 134-140 "student newspaper ads" "letters to the editors" headlines deadlines "front page stories" "sports page editor" newsprint
+
 ## Starting from a sketch
 A sketch has a line for each row, and sets the size. `#` is black, `.` is white, and `?` is left to
 the search. Blank lines, spaces and tabs are ignored, but four spaces after a row's first square end
