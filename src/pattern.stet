@@ -68,9 +68,7 @@ fn Pattern.starts_long(self, long: Int, x: Int, y: Int, direction: Direction) ->
 }
 
 pub fn Pattern.rank(self, request: Request) -> Rank {
-  claim result.flaws == rules.flaws(request, @grid, @slots)
-  claim result.blocks == rules.black_squares(@grid)
-  claim result.lone_answers == rules.lone_answers(request, @slots)
+  claim result == rules.rank(request, @grid, @slots)
 
   Rank {
     flaws: @long_entries(request.long) + @grid.narrow_passages(),
@@ -82,9 +80,16 @@ pub fn Pattern.rank(self, request: Request) -> Rank {
 
 // Counts each theme row that's within the margin, and each that's directly below another.
 fn Pattern.crowding(self) -> Int {
-  rows = Set.of(@slots.map(slot => slot.y))
-  rows.count(y => y < theme_margin or y >= @grid.height() - theme_margin)
-    + rows.count(y => rows.has(y - 1))
+  claim result == rules.crowding(@grid, @slots)
+
+  var count = 0
+  for y in 0..@grid.height() {
+    if not @slots.any(slot => slot.y == y) { continue }
+    count += Int(y < theme_margin or y >= @grid.height() - theme_margin)
+      + Int(@slots.any(slot => slot.y == y - 1))
+  }
+
+  count
 }
 
 fn find_fault(request: Request, grid: Grid, slots: [Entry]) -> Fault? {

@@ -1,6 +1,7 @@
 // The rules of NOTES.md, in terms of squares. These are only for claims: none of this runs, and it
 // calls no code that does.
 import ./grid { Direction, Entry, Grid }
+import ./pattern { Rank }
 import ./request { Answer, GridSize, Request, Symmetry }
 import ./sketch { Mark }
 
@@ -208,7 +209,6 @@ pub spec fn is_balanced(request: Request, slots: [Entry]) -> Bool {
   }
 }
 
-// Rule 12 goes by this.
 pub spec fn lone_answers(request: Request, slots: [Entry]) -> Int {
   slots.count(slot => not is_paired(request, slots, slot))
 }
@@ -281,7 +281,27 @@ pub spec fn blacks_in_row(grid: Grid, y: Int, end: Int) -> Int {
   range_list(0, end).count(x => not is_white(grid, x, y))
 }
 
-// Rule 6 goes by this.
+// Rules 6 and 12 go by this.
+pub spec fn rank(request: Request, grid: Grid, slots: [Entry]) -> Rank {
+  Rank {
+    flaws: flaws(request, grid, slots),
+    crowding: crowding(grid, slots),
+    blocks: black_squares(grid),
+    lone_answers: lone_answers(request, slots),
+  }
+}
+
+pub spec fn crowding(grid: Grid, slots: [Entry]) -> Int {
+  range_list(0, grid.rows.size).sum(y => {
+    Int(is_theme_row(slots, y) and not (2 <= y < grid.rows.size - 2))
+      + Int(is_theme_row(slots, y) and is_theme_row(slots, y - 1))
+  })
+}
+
+pub spec fn is_theme_row(slots: [Entry], y: Int) -> Bool {
+  any slot in slots { slot.y == y }
+}
+
 pub spec fn flaws(request: Request, grid: Grid, slots: [Entry]) -> Int {
   long_entries(grid, slots, request.long) + narrow_passages(grid)
 }

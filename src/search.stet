@@ -12,7 +12,7 @@ import ./grid { Grid }
 import ./guide
 import ./leaders { Leaders }
 import ./misfits
-import ./pattern { Pattern }
+import ./pattern { Pattern, Rank }
 import ./plan { Plan }
 import ./request { Request }
 import ./rules
@@ -35,15 +35,12 @@ pub data Outcome {
 pub spec fn is_fit_to_print(request: Request, patterns: [Pattern]) -> Bool {
   (every pattern in patterns { rules.may_be_shown(request, pattern.grid, pattern.slots) })
     and every j in 0..patterns.size {
-      every i in 0..j {
-        flaws(request, patterns[i]) <= flaws(request, patterns[j])
-          and patterns[i].rank(request) <= patterns[j].rank(request)
-      }
+      every i in 0..j { rank(request, patterns[i]) <= rank(request, patterns[j]) }
     }
 }
 
-spec fn flaws(request: Request, pattern: Pattern) -> Int {
-  rules.flaws(request, pattern.grid, pattern.slots)
+spec fn rank(request: Request, pattern: Pattern) -> Rank {
+  rules.rank(request, pattern.grid, pattern.slots)
 }
 
 // Finds up to `count` patterns. Each search takes about as long as trying `effort` partial grids.
@@ -64,8 +61,7 @@ pub fn run(request: Request, count: Int, effort: Int) -> Outcome {
     }
   }
 
-  patterns = parallel.map(leaders.grids, grid => pattern_of(request, grid))
-  Outcome { patterns, tried, is_exhaustive: own.is_exhaustive }
+  Outcome { patterns: patterns_of(request, leaders), tried, is_exhaustive: own.is_exhaustive }
 }
 
 // Lists the request without --lopsided, without its limit and without either, where those differ.
@@ -139,10 +135,23 @@ fn search(request: Request, count: Int, effort: Int) -> Findings {
   }
 }
 
+fn patterns_of(request: Request, leaders: Leaders) -> List<Pattern> {
+  claim is_fit_to_print(request, result)
+
+  grids = leaders.grids
+  patterns = parallel.map(grids, grid => pattern_of(request, grid))
+  prove every j in 0..grids.size {
+    every i in 0..j { rank(request, patterns[i]) <= rank(request, patterns[j]) }
+  } by {
+    tally.ranks_keep_order(grids[i].cost, grids[j].cost)
+  }
+
+  patterns
+}
+
 fn pattern_of(request: Request, finished: Finished) -> Pattern {
   claim rules.may_be_shown(request, result.grid, result.slots)
-  claim flaws(request, result) == tally.rank_of(finished.cost).flaws
-  claim result.rank(request) == tally.rank_of(finished.cost)
+  claim rank(request, result) == tally.rank_of(finished.cost)
 
   grid = Grid { width: request.size.width, rows: finished.rows }
   pattern = Pattern.checked(request, grid, finished.slots) catch fault {
