@@ -142,8 +142,6 @@ fn patterns_of(request: Request, leaders: Leaders) -> List<Pattern> {
   patterns = parallel.map(grids, grid => pattern_of(request, grid))
   prove every j in 0..grids.size {
     every i in 0..j { rank(request, patterns[i]) <= rank(request, patterns[j]) }
-  } by {
-    tally.ranks_keep_order(grids[i].cost, grids[j].cost)
   }
 
   patterns

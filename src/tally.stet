@@ -47,11 +47,6 @@ pub proof fn costs_keep_order(a: Rank, b: Rank) {
   claim if a < b { cost_of(a) < cost_of(b) }
 }
 
-// So grids in order of cost are in order of rank.
-pub proof fn ranks_keep_order(a: Int, b: Int) {
-  claim if a <= b { rank_of(a) <= rank_of(b) }
-}
-
 pub data Tally { cost: Int, fewest_words: Int, most_words: Int }
 
 pub fn Tally.new(cost: Int = 0, fewest_words: Int = 0, most_words: Int = 0) -> Tally {
