@@ -44,3 +44,7 @@ assert check_adding(["--size=21", "--words=120-144"], most_blacks=200) == 0
 assert check_adding(FOUR, most_blacks=53) == 0
 assert check_adding(FIVE, is_lopsided=True, most_blacks=60) == 0
 assert check_adding(FOUR, is_lopsided=True, most_blacks=53) == 0
+
+# This has the most legal rows, and takes all four searches.
+LARGEST = ["--size=25", "--shortest=2", "--words=190-220", "--effort=100", *("A" * n for n in (20, 15, 15, 20))]
+check_adding(LARGEST, is_lopsided=True, most_blacks=100)
