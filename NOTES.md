@@ -69,4 +69,4 @@
   search was complete goes by the one with all my options alone.
 - The same request always prints the same patterns, on any number of cores.
 - The search always runs one round, however low `--effort` is. On the largest grids that's about 200
-  million partial grids. A search that's complete but for the pairs in a tie gets one more.
+  million partial grids. A search that's complete but for the pairs in a tie gets at least one more.

@@ -180,7 +180,7 @@ reading the options and the sketch, matching ANSWERs with pinned ones, and layin
 and the messages. So the proofs are about your request as it was read. test/requests.py and
 test/sketches.py check the built program's output on grids up to 25 by 25.
 
-### The patterns that are printed (rules 1 to 6, 8, 10 and 11)
+### The patterns that are printed (rules 1 to 6, 8 and 10 to 13)
 **Checked on every run,** by code that's separate from the search. If a pattern fails this check,
 the program stops and prints none. That the search never makes such a pattern is only tested.
 - Each white square is in an across and a down entry of allowed length, and they all connect.
@@ -193,12 +193,16 @@ the program stops and prints none. That the search never makes such a pattern is
 
 **Proved:**
 - The check accepts a pattern just if it keeps the first five of those, and no pattern skips it.
-- Given the check of ranks, no pattern comes after one with more long entries and narrow passages.
+- Given the check of ranks, no pattern comes after one that ranks lower: by its long entries and
+  narrow passages, then its crowding, then its black squares, and then its pairs.
 - A pattern's heading has its true numbers of words, long entries, narrow passages and black squares.
 - The clue numbers go to just the squares that start an entry, from 1 in reading order.
 
-**Only tested:** the order of ties, which includes putting equal answers opposite each other where
-balance isn't required, and that answers of one length go in the order given.
+**Only tested:**
+- That a grid's answers are placed to make as many pairs as they can, and that answers of one length
+  go in the order given.
+- That adding `--lopsided` or `--most-blacks` loses no pattern. That's tried on drawn requests with a
+  low effort, and on real ones in test/options.py.
 
 ### Signs in an answer (rule 9), and lost output
 **Proved:**
@@ -215,7 +219,7 @@ to be even. That every contradiction is found, and its first square named, is on
 a sketch or a limit on black squares. Those rest on a complete search missing nothing, which is
 tested against:
 - Brute force on small grids of every symmetry, with balanced and lopsided themes, sketches, pinned
-  answers and limits, and the known numbers of rotational grids up to 8 by 8.
+  answers, limits and ties that pairs settle, and the known numbers of rotational grids up to 8 by 8.
 - A second search at 15 by 15, which shares no code with the program (test/complete.stet). It covers
   four requests whose best patterns are flawless, with `rotational` or `both` symmetry, each with and
   without `--lopsided`, and with a limit that they only just meet. slow/center.sh runs a fifth, with
@@ -239,9 +243,10 @@ other reason for dropping a partial grid, including the limit on black squares.
   word count.
 - The formula that turns a rank into one number keeps the order of ranks.
 - A finished grid is only left off the list of the best for a reflection that's as good, or if the
-  list is full of grids that are as good. Telling what's a reflection isn't proved.
+  list is full of grids that are as good. Telling what's a reflection isn't proved, and nor is
+  choosing which grids are offered to that list.
 - The mark that later grids have to beat only rules one out if that list is full of grids that are
-  as good.
+  as good. Allowing for the pairs that a tied grid may turn out to have is only tested.
 - Mirroring a row is exact, and so is finding which of a row's entries hold given squares.
 
 ### Overflow
