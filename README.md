@@ -180,7 +180,7 @@ reading the options and the sketch, matching ANSWERs with pinned ones, and layin
 and the messages. So the proofs are about your request as it was read. test/requests.py and
 test/sketches.py check the built program's output on grids up to 25 by 25.
 
-### The patterns that are printed (rules 1 to 6, 8 and 10 to 13)
+### The patterns that are printed (rules 1 to 6, 8 and 10 to 12)
 **Checked on every run,** by code that's separate from the search. If a pattern fails this check,
 the program stops and prints none. That the search never makes such a pattern is only tested.
 - Each white square is in an across and a down entry of allowed length, and they all connect.

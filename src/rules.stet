@@ -281,7 +281,7 @@ pub spec fn blacks_in_row(grid: Grid, y: Int, end: Int) -> Int {
   range_list(0, end).count(x => not is_white(grid, x, y))
 }
 
-// Rules 6 and 12 go by this.
+// Rule 6 goes by this.
 pub spec fn rank(request: Request, grid: Grid, slots: [Entry]) -> Rank {
   Rank {
     flaws: flaws(request, grid, slots),

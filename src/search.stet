@@ -31,7 +31,7 @@ pub data Outcome {
   is_exhaustive: Bool,      // If so, no pattern that was left out ranks above one that's here.
 }
 
-// Each pattern keeps rules 1 to 5, 8, 10 and 11, and together they keep rules 6 and 12.
+// Each pattern keeps rules 1 to 5, 8, 10 and 11, and together they keep rule 6.
 pub spec fn is_fit_to_print(request: Request, patterns: [Pattern]) -> Bool {
   (every pattern in patterns { rules.may_be_shown(request, pattern.grid, pattern.slots) })
     and every j in 0..patterns.size {
@@ -52,7 +52,7 @@ pub fn run(request: Request, count: Int, effort: Int) -> Outcome {
   own = search(request, count, effort)
   var leaders = copy own.leaders, tried = own.tried
 
-  // Rule 13. Even a complete search may miss a pair that a balanced one has to find.
+  // Rule 12. Even a complete search may miss a pair that a balanced one has to find.
   if not own.is_exhaustive or request.is_lopsided and own.may_miss_pairs {
     for plainer in plainer_requests(request) {
       other = search(plainer, count, effort)
