@@ -753,3 +753,111 @@ test "the last line is about the request that was made, even if a balanced searc
     expect run_command("--lopsided {arguments}").stdout.ends_with("may find better patterns.\n")
   })
 }
+
+test "with a mirror, two answers of one length may share a row" with scenarios {
+  expected = """
+    Pattern 1: 17 words, 0 long entries, 0 narrow passages, 3 black squares
+
+      . . . . . . .     1  2  3  4  5  6  7
+      . . . . . . .     8  .  .  .  .  .  .
+      T A B L O I D     9  .  .  .  .  .  .
+      . . . . . . .    10  .  .  .  .  .  .
+      I N K # P E N    11  .  . ## 12  .  .
+      . . . # . . .    13  .  . ## 14  .  .
+      . . . # . . .    15  .  . ## 16  .  .
+
+      9-Across: TABLOID (7)
+      11-Across: INK (3)
+      12-Across: PEN (3)
+
+    Pattern 2: 18 words, 0 long entries, 0 narrow passages, 4 black squares
+
+      . . . . . . .     1  2  3  4  5  6  7
+      . . . . . . .     8  .  .  .  .  .  .
+      T A B L O I D     9  .  .  .  .  .  .
+      . . . # . . .    10  .  . ## 11  .  .
+      I N K # P E N    12  .  . ## 13  .  .
+      . . . # . . .    14  .  . ## 15  .  .
+      . . . # . . .    16  .  . ## 17  .  .
+
+      9-Across: TABLOID (7)
+      12-Across: INK (3)
+      13-Across: PEN (3)
+
+    Tried 1,092 partial grids. No other pattern ranks higher.
+
+    """
+  arguments = "--size 7 --symmetry mirror --words 16-22 --count 2 ink pen tabloid"
+  with_tool(() => {
+    expect run_command(arguments) == CommandResult { stdout: expected }
+  })
+}
+
+test "a tie goes to the pattern with a pair, though both answers would fit in one row"
+    with scenarios {
+  expected = """
+    Pattern 1: 26 words, 0 long entries, 3 narrow passages, 14 black squares
+
+      I N K # . . .     1  2  3 ##  4  5  6
+      . . . # . . .     7  .  . ##  8  .  .
+      . . . . . . .     9  .  . 10  .  .  .
+      # P E N # # #    ## 11  .  . ## ## ##
+      # . . . . . #    ## 12  .  . 13 14 ##
+      # # # C U B #    ## ## ## 15  .  . ##
+      . . . . . . .    16 17 18  .  .  . 19
+      . . . # . . .    20  .  . ## 21  .  .
+      . . . # . . .    22  .  . ## 23  .  .
+
+      1-Across: INK (3)
+      11-Across: PEN (3)
+      15-Across: CUB (3)
+
+    Pattern 2: 26 words, 0 long entries, 3 narrow passages, 14 black squares
+
+      . . . # . . .     1  2  3 ##  4  5  6
+      I N K # P E N     7  .  . ##  8  .  .
+      . . . . . . .     9  .  . 10  .  .  .
+      . . . . # # #    11  .  .  . ## ## ##
+      # # C U B # #    ## ## 12  . 13 ## ##
+      # # # . . . .    ## ## ## 14  . 15 16
+      . . . . . . .    17 18 19  .  .  .  .
+      . . . # . . .    20  .  . ## 21  .  .
+      . . . # . . .    22  .  . ## 23  .  .
+
+      7-Across: INK (3)
+      8-Across: PEN (3)
+      12-Across: CUB (3)
+
+    Tried 18,374 partial grids. No other pattern ranks higher.
+
+    """
+  arguments = "--size 7x9 --words 25-31 --count 2 --lopsided ink pen cub"
+  with_tool(() => {
+    expect run_command(arguments) == CommandResult { stdout: expected }
+  })
+}
+
+test "an answer that's given twice and pinned once gets two slots" with scenarios {
+  drawing = "\u{feff}???????\n???????\nStraße\n???????\n???????\n???????\n???????\n"
+  expected = """
+    Pattern 1: 14 words, 0 long entries, 0 narrow passages, 0 black squares
+
+      . . . . . . .     1  2  3  4  5  6  7
+      . . . . . . .     8  .  .  .  .  .  .
+      S T R A S S E     9  .  .  .  .  .  .
+      . . . . . . .    10  .  .  .  .  .  .
+      S T R A S S E    11  .  .  .  .  .  .
+      . . . . . . .    12  .  .  .  .  .  .
+      . . . . . . .    13  .  .  .  .  .  .
+
+      9-Across: STRASSE (7)
+      11-Across: STRASSE (7)
+
+    No other balanced pattern for this sketch ranks higher.
+
+    """
+  arguments = "--words 14-22 --count 1 Straße strasse"
+  with_tool(() => {
+    expect run_with_sketch(drawing, arguments) == CommandResult { stdout: expected }
+  })
+}
