@@ -3,10 +3,10 @@
 import ./batch { Batch }
 import ./census { Census }
 import ./floods
-import ./grid { Entry }
 import ./guide { Guide, Weights }
 import ./judge { Judge, Lead }
 import ./lanes { Mask }
+import ./leaders { Contender }
 import ./packed { Store }
 import ./passages
 import ./plan { Plan }
@@ -20,15 +20,21 @@ import ./standings { Standings }
 import ./tally
 
 pub data Pass {
-  finished: List<Finished> = [],  // The cheapest is first.
+  drafts: List<Draft> = [],  // The cheapest is first.
   tried: Int = 0,
   // This is the rest of its effort, as a number of tries.
   overhead: Int = 0,
   had_room: Bool = true,  // If so, nothing that could cost less than the bound was left out.
 }
 
-// A beam leaves the slots to `ties.Referee`, so in its costs the lone answers are only an estimate.
-pub data Finished { cost: Int, rows: List<Row>, theme_rows: ThemeRows, slots: List<Entry> = [] }
+// A grid whose rows are all filled, but whose answers have no slots yet. Those are left to
+// `ties.Referee`, so this cost is exact but for its lone answers.
+pub data Draft { estimate: Int, rows: List<Row>, theme_rows: ThemeRows }
+
+pub Draft is Contender {
+  fn cost(self) -> Int { @estimate }
+  fn grid(self) -> read List<Row> { @rows }
+}
 
 type Ending { cost: Int, rows: [Row; max_side], theme_rows: ThemeRows }
 
@@ -101,8 +107,8 @@ pub fn Beam.fill(
 
   best = @endings.finish().sorted_by(last => last.cost)
   if @endings.cutoff is not none { pass.had_room = false }
-  pass.finished = best.map(last => {
-    Finished { cost: last.cost, rows: copy last.rows[..plan.height], theme_rows: last.theme_rows }
+  pass.drafts = best.map(last => {
+    Draft { estimate: last.cost, rows: copy last.rows[..plan.height], theme_rows: last.theme_rows }
   })
 
   pass
@@ -141,7 +147,7 @@ fn Beam.extend(edit self, plan: Plan, guide: Guide, bound: Int, chosen: Mask) {
 
 fn Beam.cutoff(self) -> u32 { @roster.cutoff() else u32.max_value() }
 
-// Offers the grids that the last step makes, at their exact costs.
+// Offers the grids that the last step makes. These go by their costs, and not by the guide.
 fn Beam.finish(edit self, plan: Plan, bound: Int) {
   step = plan.steps[@batch.depth]
   var fertile = u64(0)

@@ -29,7 +29,7 @@ fn expect_same_as_plain(request: Request, weights: Weights, room: Int, ticket_bi
   unbounded = plain_beam.fill(request, plan, weights, room, no_bound)
   expect beam.fill(plan, plan.theme.loose, weights, room, no_bound) == unbounded
 
-  bound = unbounded.finished.get(unbounded.finished.size / 2)?.cost else (2 * tally.flaw_cost)
+  bound = unbounded.drafts.get(unbounded.drafts.size / 2)?.estimate else (2 * tally.flaw_cost)
   bounded = plain_beam.fill(request, plan, weights, room, bound)
   expect beam.fill(plan, plan.theme.loose, weights, room, bound) == bounded
 }
@@ -190,8 +190,8 @@ test "it's the same as the plain search on the largest grids, with a few pattern
     expect fast == Pass { ..plain, tried: fast.tried }
 
     // Dozens of answers can defeat so narrow a beam, but with none it gets to the last step.
-    if eighths == 0 and bound == no_bound { expect not plain.finished.is_empty() }
-    bound = plain.finished.last()?.cost else (40 * tally.flaw_cost)
+    if eighths == 0 and bound == no_bound { expect not plain.drafts.is_empty() }
+    bound = plain.drafts.last()?.estimate else (40 * tally.flaw_cost)
   }
 }
 
@@ -218,8 +218,8 @@ test "the moves lead to every legal grid and to no other, each at its true cost"
 
   var rng = random.new(0), beam = Beam.new(plan, [])
   pass = beam.fill(plan, [], guide.vary_weights(edit rng, 0)[0], 1 << 17, no_bound)
-  found = pass.finished.map(last => {
-    (model.canonical(lines_of(Grid { width, rows: last.rows })), last.cost)
+  found = pass.drafts.map(last => {
+    (model.canonical(lines_of(Grid { width, rows: last.rows })), last.estimate)
   })
 
   expect Set.of(found) == Set.of(expected)

@@ -1,14 +1,15 @@
+import ./beam { Draft }
 import ./drawing { drawn }
 
-fn finished(cost: Int, drawing: Str) -> Finished {
-  Finished { cost, rows: drawn(drawing).rows, theme_rows: 0 }
+fn draft(cost: Int, drawing: Str) -> Draft {
+  Draft { estimate: cost, rows: drawn(drawing).rows, theme_rows: 0 }
 }
 
 test "a shape has one place, at its lowest cost, and the bound waits for a full list" {
-  var leaders = Leaders.new(3, 2)
-  leaders.merge([finished(7, "#.. ..."), finished(8, "... ..#")])
-  expect leaders.grids == [finished(7, "#.. ...")] and leaders.bound() > 1 << 30
+  var leaders = Leaders.new<Draft>(3, 2)
+  leaders.merge([draft(7, "#.. ..."), draft(8, "... ..#")])
+  expect leaders.grids == [draft(7, "#.. ...")] and leaders.bound() > 1 << 30
 
-  leaders.merge([finished(6, "#.# ..."), finished(6, "... ..."), finished(5, "... #..")])
-  expect leaders.grids == [finished(5, "... #.."), finished(6, "#.# ...")] and leaders.bound() == 6
+  leaders.merge([draft(6, "#.# ..."), draft(6, "... ..."), draft(5, "... #..")])
+  expect leaders.grids == [draft(5, "... #.."), draft(6, "#.# ...")] and leaders.bound() == 6
 }

@@ -1,7 +1,7 @@
 // The plain version of one beam search. It takes one grid and one row at a time, and `beam.fill`
 // has to return just what it does, down to the order of ties and the number of grids tried.
 import sorted
-import ./beam { Finished, Pass }
+import ./beam { Draft, Pass }
 import ./columns { Column, Columns, Square }
 import ./floods
 import ./grid { Entry }
@@ -64,8 +64,8 @@ pub fn fill(request: Request, plan: Plan, weights: Weights, room: Int, bound: In
     beam = next.sorted_by(scored => scored.score)
   }
 
-  pass.finished = beam.map(last => {
-    Finished { cost: last.score, rows: last.grid.rows, theme_rows: last.grid.theme_rows }
+  pass.drafts = beam.map(last => {
+    Draft { estimate: last.score, rows: last.grid.rows, theme_rows: last.grid.theme_rows }
   })
 
   pass

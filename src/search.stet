@@ -7,7 +7,7 @@
 import parallel
 import random
 import ./balance
-import ./beam { Beam, Finished, Pass }
+import ./beam { Beam, Draft, Pass }
 import ./grid { Grid }
 import ./guide
 import ./leaders { Leaders }
@@ -17,7 +17,7 @@ import ./plan { Plan }
 import ./request { Request }
 import ./rules
 import ./tally
-import ./ties { Referee }
+import ./ties { Ranked, Referee }
 
 const narrowest_beam = 8
 const growth = 4
@@ -76,12 +76,17 @@ fn plainer_requests(request: Request) -> List<Request> {
   all.split_off(1)
 }
 
-fn is_light_enough(request: Request, grid: Finished) -> Bool {
+fn is_light_enough(request: Request, grid: Ranked) -> Bool {
   most = request.most_blacks else return true
-  tally.rank_of(grid.cost).blocks <= most
+  tally.rank_of(grid.true_cost).blocks <= most
 }
 
-type Findings { leaders: Leaders, tried: Int, is_exhaustive: Bool, may_miss_pairs: Bool = false }
+type Findings {
+  leaders: Leaders<Ranked>,
+  tried: Int,
+  is_exhaustive: Bool,
+  may_miss_pairs: Bool = false,
+}
 
 // The caller has checked for misfits. It always runs one round.
 fn search(request: Request, count: Int, effort: Int) -> Findings {
@@ -93,7 +98,7 @@ fn search(request: Request, count: Int, effort: Int) -> Findings {
 
   // The seed is fixed, so a request gets the same patterns every time, on any number of cores.
   var rng = random.new(0)
-  var leaders = Leaders.new(plan.width, count)
+  var leaders = Leaders.new<Draft>(plan.width, count)
   var beams = List.filled_by(guide.style_count, _ => Beam.new(plan, plan.theme.loose))
   var room = narrowest_beam
   var tried = 0
@@ -113,8 +118,8 @@ fn search(request: Request, count: Int, effort: Int) -> Findings {
     tried += passes.sum(pass => pass.tried)
     had_room = passes.any(pass => pass.had_room)
     for pass in take passes {
-      referee.consider(request, plan, pass.finished)
-      leaders.merge(take pass.finished)
+      referee.consider(request, plan, pass.drafts)
+      leaders.merge(take pass.drafts)
     }
 
     // The leaders go by the beams' costs, so their bound may have cut a tie that has more pairs.
@@ -135,7 +140,7 @@ fn search(request: Request, count: Int, effort: Int) -> Findings {
   }
 }
 
-fn patterns_of(request: Request, leaders: Leaders) -> List<Pattern> {
+fn patterns_of(request: Request, leaders: Leaders<Ranked>) -> List<Pattern> {
   claim is_fit_to_print(request, result)
 
   grids = leaders.grids
@@ -147,16 +152,18 @@ fn patterns_of(request: Request, leaders: Leaders) -> List<Pattern> {
   patterns
 }
 
-fn pattern_of(request: Request, finished: Finished) -> Pattern {
+fn pattern_of(request: Request, ranked: Ranked) -> Pattern {
   claim rules.may_be_shown(request, result.grid, result.slots)
-  claim rank(request, result) == tally.rank_of(finished.cost)
+  claim rank(request, result) == tally.rank_of(ranked.true_cost)
 
-  grid = Grid { width: request.size.width, rows: finished.rows }
-  pattern = Pattern.checked(request, grid, finished.slots) catch fault {
+  grid = Grid { width: request.size.width, rows: ranked.rows }
+  pattern = Pattern.checked(request, grid, ranked.slots) catch fault {
     panic("the search made a grid that breaks a rule: {fault.name}")
   }
 
-  if pattern.rank(request) != tally.rank_of(finished.cost) { panic("the search misjudged a rank") }
+  if pattern.rank(request) != tally.rank_of(ranked.true_cost) {
+    panic("the search misjudged a rank")
+  }
 
   pattern
 }
