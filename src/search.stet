@@ -1,29 +1,21 @@
-// Runs rounds of beam searches. The beams of a round run side by side, each with its own idea of
-// what's promising, and the patterns that they find let the next round prune harder. The beams
-// widen until one has room for everything that could beat the leaders, or the effort is spent.
+// Searches for a request's best patterns, in rounds. The beams widen until one has room for
+// everything that could beat the leaders, or the effort is spent.
 //
 // An option changes what a full beam keeps, for better or worse. So a request with --lopsided or a
 // limit may be searched for without them too.
 import parallel
-import random
 import ./balance
-import ./beam { Beam, Draft, Pass }
+import ./budget { Budget }
 import ./grid { Grid }
-import ./guide
 import ./leaders { Leaders }
 import ./misfits
 import ./pattern { Pattern, Rank }
 import ./plan { Plan }
 import ./request { Request }
+import ./rounds { Rounds, Target }
 import ./rules
 import ./tally
 import ./ties { Ranked, Referee }
-
-const narrowest_beam = 8
-const growth = 4
-
-// This bounds the memory. Any further effort goes into more rounds, with other weights.
-const widest_beam = 1 << 17
 
 pub data Outcome {
   patterns: List<Pattern>,  // The best is first.
@@ -96,47 +88,25 @@ fn search(request: Request, count: Int, effort: Int) -> Findings {
     return Findings { leaders: referee.leaders, tried: 0, is_exhaustive: true }
   }
 
-  // The seed is fixed, so a request gets the same patterns every time, on any number of cores.
-  var rng = random.new(0)
-  var leaders = Leaders.new<Draft>(plan.width, count)
-  var beams = List.filled_by(guide.style_count, _ => Beam.new(plan, plan.theme.loose))
-  var room = narrowest_beam
-  var tried = 0
-  var spent = 0
-  var empty_rounds = 0
-  var is_for_ties = false
+  var rounds = Rounds.new(plan, count), budget = Budget.new(effort)
+  var target = Target.best_drafts, tried = 0
   loop {
-    bound = if is_for_ties { referee.bound() } else { leaders.bound() }
-    weights = guide.vary_weights(edit rng, empty_rounds)
-    var passes = List.filled(weights.size, Pass {})
-    parallel.each_index(weights.size, index => {
-      passes[index] = beams[index].fill(plan, plan.theme.loose, weights[index], room, bound)
-    })
-
-    round = passes.sum(pass => pass.tried + pass.overhead)
-    spent += round
-    tried += passes.sum(pass => pass.tried)
-    had_room = passes.any(pass => pass.had_room)
-    for pass in take passes {
-      referee.consider(request, plan, pass.drafts)
-      leaders.merge(take pass.drafts)
+    round = rounds.run(request, plan, target, budget.room, edit referee)
+    budget.pay_for_round(round.effort)
+    tried += round.tried
+    match round.coverage {
+      // The search is so nearly complete that it goes on, whatever that costs.
+      :all_but_ties => {
+        target = :ranked_grids
+        budget.widen()
+      }
+      :partial if budget.affords_round() => if budget.affords_wider_round() { budget.widen() }
+      :partial | :complete => {
+        (is_exhaustive, may_miss_pairs) =
+          (round.coverage == :complete, referee.may_miss_pairs(plan))
+        return Findings { leaders: referee.leaders, tried, is_exhaustive, may_miss_pairs }
+      }
     }
-
-    // The leaders go by the beams' costs, so their bound may have cut a tie that has more pairs.
-    is_exhaustive = had_room and bound >= referee.bound()
-    if had_room and not is_exhaustive {
-      is_for_ties = true
-      room = min(growth * room, widest_beam)
-      continue
-    }
-
-    if is_exhaustive or spent + round > effort {
-      may_miss_pairs = referee.may_miss_pairs(plan)
-      return Findings { leaders: referee.leaders, tried, is_exhaustive, may_miss_pairs }
-    }
-
-    if leaders.grids.is_empty() { empty_rounds += 1 }
-    if room < widest_beam and spent + growth * round <= effort { room *= growth }
   }
 }
 
