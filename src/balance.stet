@@ -1,4 +1,4 @@
-// When a theme has to be balanced, and whether it is.
+// Which slots are opposite each other, when a theme has to be balanced, and whether it is.
 import ./grid { Entry }
 import ./request { Answer, Request }
 import ./rules
@@ -6,7 +6,7 @@ import ./rules
 pub fn is_required(request: Request) -> Bool {
   claim result == rules.needs_balance(request)
 
-  if request.is_lopsided or request.symmetry is :mirror | :free or request.answers.is_empty() {
+  if request.is_lopsided or not has_opposites(request) or request.answers.is_empty() {
     return false
   }
 
@@ -48,17 +48,20 @@ pub fn lone_answers(request: Request, slots: [Entry]) -> Int {
 
 // No pattern has fewer.
 pub fn fewest_lone_answers(request: Request) -> Int {
-  if request.symmetry is :mirror | :free { return request.answers.size }
+  if not has_opposites(request) { return request.answers.size }
   odd_ones = request.answers.filter(answer => not pair_off(request.answers, answer))
   Set.of(odd_ones.map(answer => answer.length())).size
 }
 
-fn is_paired(request: Request, slots: [Entry], slot: Entry) -> Bool {
+pub fn is_paired(request: Request, slots: [Entry], slot: Entry) -> Bool {
   claim result == rules.is_paired(request, slots, slot)
 
   other = opposite(request, slot)
-  request.symmetry is not :mirror | :free and other != slot and slots.has(other)
+  has_opposites(request) and other != slot and slots.has(other)
 }
+
+// A slot only has an opposite if the symmetry swaps the top and the bottom.
+pub fn has_opposites(request: Request) -> Bool { request.symmetry is not :mirror | :free }
 
 pub fn opposite(request: Request, slot: Entry) -> Entry {
   (width, height) = (request.size.width, request.size.height)

@@ -34,7 +34,7 @@ test "a lane's counts are those of its rows, read a square at a time" (seed: u32
     passage_count += step.row_count() * passages.added_by(outside[0], outside[1], row)
     grid.rows = copy batch.rows_with(plan, lane, row)[..plan.height]
     batch.advance(plan, moves)
-    unplaced.place(plan, step, row, batch.sheet.get_one(batch.fields.theme_rows, lane), slot => {
+    unplaced.place(request, step, row, batch.sheet.get_one(batch.fields.theme_rows, lane), slot => {
       long_answers += Int(slot.length >= request.long)
     })
   }

@@ -307,13 +307,13 @@ fn place_of(roster: Roster, move: Move) -> Int? {
 }
 
 // Returns the moves that make the grid, with answers in each row that has a slot for one.
-fn moves_to(plan: Plan, answers: [Answer], grid: Grid) -> (List<Move>, ThemeRows) {
-  var moves = List<Move>(), unplaced = Unplaced.of(answers), theme_rows = u32(0)
+fn moves_to(request: Request, plan: Plan, grid: Grid) -> (List<Move>, ThemeRows) {
+  var moves = List<Move>(), unplaced = Unplaced.of(plan.theme.loose), theme_rows = u32(0)
   for step in plan.steps {
     row = grid.rows[step.y]
     number = plan.menus[step.menu].choices.find_where(choice => choice.row == row)
     var move = u32(4 * (number else panic("the row isn't on the menu")))
-    unplaced.place(plan, step, row, u32.max_value(), slot => {
+    unplaced.place(request, step, row, u32.max_value(), slot => {
       move |= if slot.y == step.y { 1 } else { 2 }
       theme_rows |= u32(1) << slot.y
     })
@@ -333,9 +333,8 @@ fn expect_never_dropped(request: Request, planted: Grid, others: [Row], weights:
   // Of a pattern and its mirror image, only one is searched for.
   images = [planted, if plan.skips_mirror_images { planted.mirrored() } else { planted }]
   grid = images.min_by(image => plan.steps.map(step => image.rows[step.y])) else planted
-  (moves, theme_rows) = moves_to(plan, plan.theme.loose, grid)
-  pattern =
-    Pattern.checked(request, grid, themes.slots(plan, request.answers, grid.rows, theme_rows))
+  (moves, theme_rows) = moves_to(request, plan, grid)
+  pattern = Pattern.checked(request, grid, themes.slots(request, plan, grid.rows, theme_rows))
   cost = follow(plan, plan.theme.loose, moves, weights, no_bound)
   expect cost.map(own => tally.rank_of(own.round_down(tally.block_cost)))
     == Rank { ..pattern.rank(request), lone_answers: 0 }

@@ -1,8 +1,10 @@
 // Puts theme answers of one length opposite each other, in a finished grid. The search can't be
 // left to do that, since a theme row takes every answer that it can, and a full beam keeps any
 // placement.
+import ./balance
 import ./grid { Entry }
 import ./plan { Plan }
+import ./request { Request }
 import ./rows { Row }
 import ./themes { ThemeRows }
 
@@ -10,22 +12,29 @@ import ./themes { ThemeRows }
 // further answer would multiply that by about three.
 const most_answers = 6
 
+type Method = no_pairs_to_make | try_all_rows | too_many_answers
+
+fn method_for(request: Request, plan: Plan) -> Method {
+  if not balance.has_opposites(request) { return :no_pairs_to_make }
+  if plan.theme.loose.size <= most_answers { :try_all_rows } else { :too_many_answers }
+}
+
 // Says whether `improved` finds as many pairs as a grid can have, whichever slots it's given.
-pub fn finds_most(plan: Plan) -> Bool {
-  plan.steps[0].twin == :no_twin or plan.theme.loose.size <= most_answers
+pub fn finds_most(request: Request, plan: Plan) -> Bool {
+  method_for(request, plan) != :too_many_answers
 }
 
 // Returns slots for the same loose answers, with as many pairs as it finds. The crowding stays the
 // same, since the grid has been ranked by it, and a theme that has to be balanced stays so.
-pub fn improved(plan: Plan, grid: [Row], given: [Entry]) -> List<Entry> {
+pub fn improved(request: Request, plan: Plan, grid: [Row], given: [Entry]) -> List<Entry> {
   var best = copy given
-  if plan.steps[0].twin == :no_twin or given.size > most_answers { return best }
+  if method_for(request, plan) != :try_all_rows { return best }
 
   lengths = given.map(slot => slot.length)
   usable = slots_with(grid, lengths).filter(slot => not plan.theme.fixed.has(slot))
-  ideal = fill(plan, usable, lengths) else panic("the given slots are among the grid's")
-  most_paired = paired_count(plan, ideal)
-  if paired_count(plan, best) == most_paired { return best }
+  ideal = fill(request, plan, usable, lengths) else panic("the given slots are among the grid's")
+  fewest_lone = lone_with(request, plan, ideal)
+  if lone_with(request, plan, best) == fewest_lone { return best }
 
   crowding = crowding_of(plan, themes.rows_of(given))
 
@@ -34,11 +43,11 @@ pub fn improved(plan: Plan, grid: [Row], given: [Entry]) -> List<Entry> {
     lengths.map(length => themes.rows_of(usable.filter(slot => slot.length == length)))
   for theme_rows in row_sets(plan, themes.rows_of(usable), given.size, crowding) {
     if rows_by_answer.any(own => own & theme_rows == 0) { continue }
-    open = usable.filter(slot => (theme_rows >> slot.y) & 1 == 1)
-    filled = fill(plan, open, lengths) else continue
+    open = usable.filter(slot => themes.is_in(theme_rows, slot))
+    filled = fill(request, plan, open, lengths) else continue
     if crowding_of(plan, themes.rows_of(filled)) != crowding { continue }
-    if paired_count(plan, filled) > paired_count(plan, best) { best = filled }
-    if paired_count(plan, best) == most_paired { break }
+    if lone_with(request, plan, filled) < lone_with(request, plan, best) { best = filled }
+    if lone_with(request, plan, best) == fewest_lone { break }
   }
 
   best
@@ -73,27 +82,30 @@ fn row_sets(plan: Plan, among: ThemeRows, most_rows: Int, most_crowding: Int) ->
 }
 
 // Takes a slot for each length. Those that are opposite a fixed slot go first, and then those that
-// have a twin, each along with its twin.
-fn fill(plan: Plan, open: [Entry], lengths: [Int]) -> List<Entry>? {
+// can make a pair, each along with its opposite.
+fn fill(request: Request, plan: Plan, open: [Entry], lengths: [Int]) -> List<Entry>? {
   var free = open.sorted_by(slot => {
-    twin = plan.opposite(slot)
+    opposite = balance.opposite(request, slot)
     (
-      not plan.theme.fixed.has(twin),
-      not is_paired(plan, open, slot),
-      min((slot.y, slot.x), (twin.y, twin.x)),
+      not plan.theme.fixed.has(opposite),
+      not balance.is_paired(request, open, slot),
+      min((slot.y, slot.x), (opposite.y, opposite.x)),
     )
   })
 
   // In a balanced theme, an answer that's left over needs a slot that's its own opposite.
   is_balanced = plan.steps[0].takes_pairs
-  if is_balanced { free.retain(slot => open.has(plan.opposite(slot))) }
+  if is_balanced {
+    free.retain(slot => open.has(balance.opposite(request, slot)))
+  }
+
   var filled = List<Entry>()
   for at, length in lengths {
     is_left_over = is_balanced
       and not lengths[at + 1..].has(length)
       and lengths.count(other => other == length) % 2 == 1
     index = try free.find_where(slot => {
-      slot.length == length and (not is_left_over or plan.opposite(slot) == slot)
+      slot.length == length and (not is_left_over or balance.opposite(request, slot) == slot)
     })
 
     filled.push(free.remove(index))
@@ -102,12 +114,6 @@ fn fill(plan: Plan, open: [Entry], lengths: [Int]) -> List<Entry>? {
   filled
 }
 
-fn paired_count(plan: Plan, loose: [Entry]) -> Int {
-  slots = plan.theme.fixed + loose
-  slots.count(slot => is_paired(plan, slots, slot))
-}
-
-fn is_paired(plan: Plan, slots: [Entry], slot: Entry) -> Bool {
-  twin = plan.opposite(slot)
-  twin != slot and slots.has(twin)
+fn lone_with(request: Request, plan: Plan, loose: [Entry]) -> Int {
+  balance.lone_answers(request, plan.theme.fixed + loose)
 }

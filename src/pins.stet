@@ -59,7 +59,7 @@ pub fn Theme.fits_middle(self, request: Request, row: Row, length: Int) -> Bool 
 
 // What the fixed slots in a step's rows mean for the loose answers.
 pub data Pins {
-  // These start the entries of the step's own row that are fixed, or whose twins are.
+  // These start the entries of the step's own row that are fixed, or whose opposites are.
   reserved: Row = 0,
   partners: List<Entry> = [],  // These are the slots that are open, and opposite a fixed one.
   long_answers: u8 = 0,        // This many of the fixed slots are long.
@@ -72,13 +72,13 @@ pub data Share { reserved: u8, own: u8, twin: u8 }
 pub fn Pins.new(request: Request, theme: Theme, step: Step, lengths: [Side]) -> Pins {
   var pins = Pins {}, reserved = List<Entry>()
   for slot in theme.fixed {
-    twin = if step.twin == :no_twin { slot } else { balance.opposite(request, slot) }
-    if slot.y != step.y and twin.y != step.y { continue }
-    own = if slot.y == step.y { slot } else { twin }
+    opposite = if step.twin == :no_twin { slot } else { balance.opposite(request, slot) }
+    if slot.y != step.y and opposite.y != step.y { continue }
+    own = if slot.y == step.y { slot } else { opposite }
     reserved.push_unique(own)
     pins.reserved |= u32(1) << own.x
     pins.long_answers += u8(slot.length >= request.long)
-    if not theme.fixed.has(twin) { pins.partners.push(twin) }
+    if not theme.fixed.has(opposite) { pins.partners.push(opposite) }
   }
 
   pins.partners.sort_by(slot => slot.y != step.y)

@@ -217,7 +217,7 @@ fn Search.tally_of(self, row: Row) -> Tally {
 // Puts answers in the chosen rows, or returns none if one of them would get none.
 fn Search.with_answers(self, step: Step, plain: Partial, chosen: ThemeRows) -> Partial? {
   var unplaced = plain.unplaced, placed = List<Entry>()
-  unplaced.place(@plan, step, plain.rows[step.y], chosen, slot => placed.push(slot))
+  unplaced.place(@request, step, plain.rows[step.y], chosen, slot => placed.push(slot))
   if themes.rows_of(placed) != chosen { return none }
 
   in_step = step.theme_rows(@plan.height, u32(2 * step.row_count() - 1))
@@ -227,10 +227,16 @@ fn Search.with_answers(self, step: Step, plain: Partial, chosen: ThemeRows) -> P
   cost += crowding_cost
     * (themes.crowding(before | chosen, @plan.height) - themes.crowding(before, @plan.height))
   if step.twin != :no_twin {
-    cost += lone_answer_cost * slots.count(slot => not slots.has(@plan.opposite(slot)))
+    cost += lone_answer_cost * slots.count(slot => not slots.has(@opposite(step, slot)))
   }
 
   Partial { ..plain, tally: plain.tally.plus(Tally(cost: cost)), theme_rows, unplaced }
+}
+
+// This is only for a step that has a twin.
+fn Search.opposite(self, step: Step, slot: Entry) -> Entry {
+  x = if step.twin == :mirrored { @plan.width - slot.x - slot.length } else { slot.x }
+  Entry { ..slot, x, y: @plan.height - 1 - slot.y }
 }
 
 // Returns none if the grid is to be dropped. In the last step, a score is a cost.

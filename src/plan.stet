@@ -2,7 +2,7 @@
 import ./balance
 import ./columns { Column, Columns }
 import ./families { Families }
-import ./grid { Entry, Grid }
+import ./grid { Grid }
 import ./palette { Palette }
 import ./pins { Pins, Theme }
 import ./proofs/legal
@@ -196,12 +196,6 @@ pub fn Plan.of_rows(request: Request, take given: List<Row>) -> Plan {
 pub inline fn Plan.lengths(self) -> [Side] { @menus[0].families.lengths }
 
 pub fn Plan.most_families(self) -> Size { @menus.map(menu => menu.families.all.size).max() else 0 }
-
-// This is only for a symmetry that pairs up rows.
-pub fn Plan.opposite(self, slot: Entry) -> Entry {
-  x = if @steps[0].twin == :mirrored { @width - slot.x - slot.length } else { slot.x }
-  Entry { ..slot, x, y: @height - 1 - slot.y }
-}
 
 // This is how many lengths a bottom run may have.
 pub inline fn Step.state_stride(self) -> u32 { u32(@bottom_rows + 1) }

@@ -103,7 +103,7 @@ fn search(request: Request, count: Int, effort: Int) -> Findings {
       :partial if budget.affords_round() => if budget.affords_wider_round() { budget.widen() }
       :partial | :complete => {
         (is_exhaustive, may_miss_pairs) =
-          (round.coverage == :complete, referee.may_miss_pairs(plan))
+          (round.coverage == :complete, referee.may_miss_pairs(request, plan))
         return Findings { leaders: referee.leaders, tried, is_exhaustive, may_miss_pairs }
       }
     }

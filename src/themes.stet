@@ -3,11 +3,12 @@
 //
 // That loses no grid. Any other way to fill the same rows leaves at least as many answers of each
 // length for the rows further in, and pairs never change whether that's an odd number.
+import ./balance
 import ./grid { Entry }
 import ./pairing
 import ./pattern { theme_margin }
 import ./plan { Plan, Step }
-import ./request { Answer, Side, max_side }
+import ./request { Answer, Request, Side, max_side }
 import ./rows { Row }
 
 // Bit y is set if row y holds a theme answer.
@@ -28,36 +29,32 @@ pub fn Unplaced.of(answers: [Answer]) -> Unplaced {
 }
 
 // Places all the answers that fit in those of the step's rows that are theme rows, and visits their
-// slots. The partners of fixed slots go first, and any other slot's twin is filled straight after
-// it, so equal answers end up opposite each other.
+// slots. The partners of fixed slots go first, and any other slot's opposite is filled straight
+// after it, so equal answers end up opposite each other.
 pub inline fn Unplaced.place(
   edit self,
-  plan: Plan,
+  request: Request,
   step: Step,
   row: Row,
   theme_rows: ThemeRows,
   visit: fn(Entry),
 ) {
   for slot in step.pins.partners {
-    if (theme_rows >> slot.y) & 1 == 1 and @take_one(slot.length) { visit(slot) }
+    if is_in(theme_rows, slot) and @take_one(slot.length) { visit(slot) }
   }
 
-  twin_y = plan.height - 1 - step.y
   rows.each_entry(row, (x, length) => {
     if (step.pins.reserved >> x) & 1 == 1 { return }
+    slot = Entry { x, y: step.y, direction: :across, length }
+    opposite = balance.opposite(request, slot)
     if step.takes_pairs {
-      slot = Entry { x, y: step.y, direction: :across, length }
-      if (theme_rows >> step.y) & 1 == 1 { @place_pair(slot, plan.opposite(slot), visit) }
+      if is_in(theme_rows, slot) { @place_pair(slot, opposite, visit) }
       return
     }
 
-    if (theme_rows >> step.y) & 1 == 1 and @take_one(length) {
-      visit(Entry { x, y: step.y, direction: :across, length })
-    }
-
-    if step.twin != :no_twin and (theme_rows >> twin_y) & 1 == 1 and @take_one(length) {
-      twin_x = if step.twin == :mirrored { plan.width - x - length } else { x }
-      visit(Entry { x: twin_x, y: twin_y, direction: :across, length })
+    if is_in(theme_rows, slot) and @take_one(length) { visit(slot) }
+    if step.twin != :no_twin and is_in(theme_rows, opposite) and @take_one(length) {
+      visit(opposite)
     }
   })
 }
@@ -84,6 +81,8 @@ inline fn Unplaced.take_one(edit self, length: Int) -> Bool {
   true
 }
 
+pub inline fn is_in(theme_rows: ThemeRows, slot: Entry) -> Bool { (theme_rows >> slot.y) & 1 == 1 }
+
 pub fn rows_of(taken: [Entry]) -> ThemeRows {
   var theme_rows = u32(0)
   for slot in taken { theme_rows |= u32(1) << slot.y }
@@ -99,17 +98,17 @@ pub inline fn crowding(theme_rows: ThemeRows, height: Int) -> Int {
 
 // Returns each answer's slot in a finished grid. Those of one length that aren't pinned go in
 // reading order.
-pub fn slots(plan: Plan, answers: [Answer], grid: [Row], theme_rows: ThemeRows) -> List<Entry> {
+pub fn slots(request: Request, plan: Plan, grid: [Row], theme_rows: ThemeRows) -> List<Entry> {
   var unplaced = Unplaced.of(plan.theme.loose), placed = List<Entry>()
   for step in plan.steps {
-    unplaced.place(plan, step, grid[step.y], theme_rows, slot => placed.push(slot))
+    unplaced.place(request, step, grid[step.y], theme_rows, slot => placed.push(slot))
   }
 
   (fixed, pinned_count) = (plan.theme.fixed, plan.theme.pinned_count)
-  var free = pairing.improved(plan, grid, placed)
+  var free = pairing.improved(request, plan, grid, placed)
   free.extend(fixed[pinned_count..])
   free.sort_by(slot => (slot.y, slot.x))
-  (copy fixed[..pinned_count]) + answers[pinned_count..].map(answer => {
+  (copy fixed[..pinned_count]) + request.answers[pinned_count..].map(answer => {
     index = free.find_where(slot => slot.length == answer.length())
     free.remove(index else panic("the search left an answer without a slot"))
   })

@@ -37,14 +37,14 @@ fn every_placement(request: Request, grid: Grid) -> List<Pattern> {
 }
 
 // Chooses rows in any order until they hold all the answers, and returns those that got one.
-fn any_theme_rows(edit rng: random.Rng, plan: Plan, answers: [Answer], grid: Grid) -> ThemeRows {
+fn any_theme_rows(edit rng: random.Rng, request: Request, plan: Plan, grid: Grid) -> ThemeRows {
   var order = List.filled_by(plan.height, y => y), chosen = u32(0)
   rng.shuffle(edit order)
   for y in order {
     chosen |= u32(1) << y
-    var unplaced = Unplaced.of(answers), used = u32(0)
+    var unplaced = Unplaced.of(plan.theme.loose), used = u32(0)
     for step in plan.steps {
-      unplaced.place(plan, step, grid.rows[step.y], chosen, slot => { used |= u32(1) << slot.y })
+      unplaced.place(request, step, grid.rows[step.y], chosen, slot => { used |= u32(1) << slot.y })
     }
 
     if unplaced.squares == 0 { return used }
@@ -54,15 +54,14 @@ fn any_theme_rows(edit rng: random.Rng, plan: Plan, answers: [Answer], grid: Gri
 }
 
 fn expect_most_pairs(edit rng: random.Rng, request: Request, grid: Grid) {
-  answers = request.answers
   plan = Plan.of_rows(request, planting.rows_of([grid]))
   placements = every_placement(request, grid)
   best = placements.min_by(pattern => pattern.rank(request))
     else panic("the answers were taken from the grid")
 
   for _ in 0..20 {
-    theme_rows = any_theme_rows(edit rng, plan, plan.theme.loose, grid)
-    pattern = Pattern.checked(request, grid, slots(plan, answers, grid.rows, theme_rows))
+    theme_rows = any_theme_rows(edit rng, request, plan, grid)
+    pattern = Pattern.checked(request, grid, slots(request, plan, grid.rows, theme_rows))
     rank = pattern.rank(request)
     expect rank.crowding == crowding(theme_rows | plan.fixed_rows, plan.height)
     if rank.crowding == best.rank(request).crowding {

@@ -44,8 +44,8 @@ pub fn Referee.new(request: Request, count: Int) -> Referee {
 pub fn Referee.bound(self) -> Int { (@leaders.bound() - @fewest_lone).round_up(tally.block_cost) }
 
 // Says whether a leader might have had more pairs, had its slots been chosen some other way.
-pub fn Referee.may_miss_pairs(self, plan: Plan) -> Bool {
-  not pairing.finds_most(plan)
+pub fn Referee.may_miss_pairs(self, request: Request, plan: Plan) -> Bool {
+  not pairing.finds_most(request, plan)
     and @leaders.grids.any(grid => tally.rank_of(grid.true_cost).lone_answers > @fewest_lone)
 }
 
@@ -55,7 +55,7 @@ pub fn Referee.consider(edit self, request: Request, plan: Plan, drafts: [Draft]
   var group = List<Draft>()
   for draft in drafts {
     if draft.estimate >= @bound() { break }
-    if @seen.add(essence_of(plan, draft)) { group.push(draft) }
+    if @seen.add(essence_of(request, plan, draft)) { group.push(draft) }
     if group.size == @group_size { @admit(request, plan, replace(edit group, [])) }
   }
 
@@ -64,11 +64,11 @@ pub fn Referee.consider(edit self, request: Request, plan: Plan, drafts: [Draft]
 
 // A grid may be found hundreds of times, with its answers in other rows. Those rows don't matter if
 // the pairing tries all of them anyway.
-fn essence_of(plan: Plan, draft: Draft) -> Essence {
+fn essence_of(request: Request, plan: Plan, draft: Draft) -> Essence {
   Essence {
     cost_without_pairs: cost_without_pairs(draft),
     rows: draft.rows,
-    theme_rows: if pairing.finds_most(plan) { none } else { draft.theme_rows },
+    theme_rows: if pairing.finds_most(request, plan) { none } else { draft.theme_rows },
   }
 }
 
@@ -76,7 +76,7 @@ fn cost_without_pairs(draft: Draft) -> Int { draft.estimate.round_down(tally.blo
 
 fn Referee.admit(edit self, request: Request, plan: Plan, drafts: [Draft]) {
   @leaders.merge(parallel.map(drafts, draft => {
-    slots = themes.slots(plan, request.answers, draft.rows, draft.theme_rows)
+    slots = themes.slots(request, plan, draft.rows, draft.theme_rows)
     true_cost = cost_without_pairs(draft) + balance.lone_answers(request, slots)
     Ranked { true_cost, rows: draft.rows, slots }
   }))
