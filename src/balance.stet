@@ -10,20 +10,36 @@ pub fn is_required(request: Request) -> Bool {
     return false
   }
 
-  length = left_over(request.answers) else return true
-  request.answers.all(answer => answer.length() == length or pair_off(request.answers, answer))
-    and request.size.height % 2 == 1
-    and (request.symmetry != :rotational or length % 2 == request.size.width % 2)
+  match left_over(request.answers) {
+    [] => true
+    [length] => request.size.height % 2 == 1
+      and (request.symmetry != :rotational or length % 2 == request.size.width % 2)
+    else => false
+  }
 }
 
 // Returns the length of the answer that has to go in the middle row, if one does.
 pub fn middle_length(request: Request) -> Int? {
-  if is_required(request) { left_over(request.answers) } else { none }
+  if is_required(request) { left_over(request.answers).first() } else { none }
 }
 
-// Returns the length of the first answer that's left over, once the others have paired off.
-fn left_over(answers: [Answer]) -> Int? {
-  answers.first_where(answer => not pair_off(answers, answer))?.length()
+// Lists the lengths of the answers that are left over, once the others have paired off.
+pub fn left_over(answers: [Answer]) -> List<Int> {
+  claim result.all_distinct(length => length)
+  claim every length in result {
+    rules.has_odd_count(answers, length) and any answer in answers { answer.letters.size == length }
+  }
+
+  claim every answer in answers {
+    result.has(answer.letters.size) == rules.has_odd_count(answers, answer.letters.size)
+  }
+
+  var lengths = List<Int>()
+  for answer in answers {
+    if not pair_off(answers, answer) { lengths.push_unique(answer.length()) }
+  }
+
+  lengths
 }
 
 // Says whether the answers of this one's length do.
@@ -48,9 +64,7 @@ pub fn lone_answers(request: Request, slots: [Entry]) -> Int {
 
 // No pattern has fewer.
 pub fn fewest_lone_answers(request: Request) -> Int {
-  if not has_opposites(request) { return request.answers.size }
-  odd_ones = request.answers.filter(answer => not pair_off(request.answers, answer))
-  Set.of(odd_ones.map(answer => answer.length())).size
+  if has_opposites(request) { left_over(request.answers).size } else { request.answers.size }
 }
 
 pub fn is_paired(request: Request, slots: [Entry], slot: Entry) -> Bool {

@@ -47,3 +47,9 @@ test "a slot's opposite depends on the symmetry, and may be the slot itself" {
   )
   expect balanced.map(symmetry => symmetry.name).join(" ") == expected
 }
+
+test "a length is left over if an odd number of answers have it" {
+  cases: List<(List<Int>, List<Int>)> = [([], []), ([4, 4], []), ([5, 3, 4, 3, 5, 5], [5, 4])]
+  (lengths, expected) = each(cases)
+  expect left_over(request_of(7, 7, :rotational, lengths).answers) == expected
+}

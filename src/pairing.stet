@@ -93,17 +93,14 @@ fn fill(request: Request, plan: Plan, open: [Entry], lengths: [Int]) -> List<Ent
     )
   })
 
-  // In a balanced theme, an answer that's left over needs a slot that's its own opposite.
-  is_balanced = plan.steps[0].takes_pairs
-  if is_balanced {
+  if plan.steps[0].takes_pairs {
     free.retain(slot => open.has(balance.opposite(request, slot)))
   }
 
   var filled = List<Entry>()
   for at, length in lengths {
-    is_left_over = is_balanced
-      and not lengths[at + 1..].has(length)
-      and lengths.count(other => other == length) % 2 == 1
+    // In a balanced theme, an answer that's left over needs a slot that's its own opposite.
+    is_left_over = plan.theme.middle_lengths.has(length) and not lengths[at + 1..].has(length)
     index = try free.find_where(slot => {
       slot.length == length and (not is_left_over or balance.opposite(request, slot) == slot)
     })

@@ -12,6 +12,8 @@ pub data Theme {
   pinned_count: Size,
   loose: List<Answer>,     // These are left to the search, which only looks at their lengths.
   is_short: Bool = false,  // If so, there's no answer for one of the fixed slots.
+  // To be balanced, a loose answer of each of these lengths has to go in the middle row.
+  middle_lengths: List<Int> = [],
 }
 
 pub fn Theme.new(request: Request) -> Theme {
@@ -34,14 +36,8 @@ pub fn Theme.new(request: Request) -> Theme {
     }
   }
 
+  theme.middle_lengths = balance.left_over(theme.loose)
   theme
-}
-
-// Lists the lengths of the loose answers that have to go in the middle row, to be balanced.
-pub fn Theme.left_over(self, request: Request) -> List<Int> {
-  if not balance.is_required(request) { return [] }
-  lengths = @loose.map(answer => answer.length())
-  Set.of(lengths).keys().filter(length => lengths.count(other => other == length) % 2 == 1)
 }
 
 // Says whether a loose answer of this length could be its own opposite in this middle row.

@@ -244,7 +244,7 @@ fn inner_rows(request: Request, count: Int) -> Tally {
 // An answer that's left over has to go in the middle row. If there's any, this lists the rows that
 // have a slot for each.
 fn rows_for_middle(request: Request, theme: Theme, listed: [Row]) -> List<Row>? {
-  lengths = theme.left_over(request)
+  lengths = theme.middle_lengths
   if lengths.is_empty() { return none }
   listed.filter(row => lengths.all(length => theme.fits_middle(request, row, length)))
 }
