@@ -6,7 +6,7 @@ import ./lanes { Lane, Lanes, Mask }
 import ./packed { Field, Layout, Sheet, Shift, Store }
 import ./passages
 import ./plan { Menu, Plan, Step }
-import ./request { Answer, max_side }
+import ./request { max_side }
 import ./rows { Row }
 import ./themes { ThemeRows }
 
@@ -39,7 +39,7 @@ pub type Batch {
 }
 
 // The caller has checked that the answers could fit in a grid.
-pub fn Batch.new(plan: Plan, answers: [Answer]) -> Batch {
+pub fn Batch.new(plan: Plan) -> Batch {
   var layout = Layout.new()
   area = u32(plan.width * plan.height)
   word_count = plan.tracks.size.ceil_div(4)
@@ -55,10 +55,10 @@ pub fn Batch.new(plan: Plan, answers: [Answer]) -> Batch {
     flaws: layout.add(3 * area),
     blocks: layout.add(area),
     words: layout.add(area),
-    unplaced_squares: layout.add(u32(answers.sum(answer => answer.length()))),
-    lone_answers: layout.add(u32(answers.size + plan.theme.fixed.size)),
+    unplaced_squares: layout.add(u32(plan.theme.loose_letters())),
+    lone_answers: layout.add(u32(plan.theme.loose.size + plan.theme.fixed.size)),
     is_palindrome: layout.add(1),
-    unplaced: plan.lengths().map(length => layout.add(count_of(answers, length))),
+    unplaced: plan.lengths().map(length => layout.add(u32(plan.theme.loose_count(length)))),
     rows: [],
   }
 
@@ -73,19 +73,15 @@ pub fn Batch.new(plan: Plan, answers: [Answer]) -> Batch {
   Batch { fields, sheet: Sheet.new(layout), strides, has_two_halves }
 }
 
-fn count_of(answers: [Answer], length: Int) -> u32 {
-  u32(answers.count(answer => answer.length() == length))
-}
-
 // Puts the empty grid in every lane.
-pub fn Batch.clear(edit self, plan: Plan, answers: [Answer]) {
+pub fn Batch.clear(edit self, plan: Plan) {
   @depth = 0
   @sheet.clear()
   @sheet.set(@fields.is_palindrome, [u32(plan.skips_mirror_images); lanes.count])
-  letters = u32(answers.sum(answer => answer.length()))
+  letters = u32(plan.theme.loose_letters())
   @sheet.set(@fields.unplaced_squares, [letters; lanes.count])
   for index, length in plan.lengths() {
-    @sheet.set(@fields.unplaced[index], [count_of(answers, length); lanes.count])
+    @sheet.set(@fields.unplaced[index], [u32(plan.theme.loose_count(length)); lanes.count])
   }
 }
 

@@ -1,6 +1,6 @@
 import random
 import ./grid { Grid }
-import ./request { GridSize, Request, Symmetry, WordRange }
+import ./request { Answer, GridSize, Request, Symmetry, WordRange }
 import ./themes { Unplaced }
 
 test "a lane's counts are those of its rows, read a square at a time" (seed: u32) {
@@ -17,8 +17,8 @@ test "a lane's counts are those of its rows, read a square at a time" (seed: u32
   }
 
   plan = Plan.new(request)
-  var batch = Batch.new(plan, request.answers), unplaced = Unplaced.of(request.answers)
-  batch.clear(plan, request.answers)
+  var batch = Batch.new(plan), unplaced = Unplaced.of(request.answers)
+  batch.clear(plan)
   lane = rng.below(lanes.count)
   var grid = Grid { width: plan.width, rows: List.filled(plan.height, 0) }, long_answers = 0
   var passage_count = 0

@@ -10,7 +10,7 @@ import ./leaders { Contender }
 import ./packed { Store }
 import ./passages
 import ./plan { Plan }
-import ./request { Answer, max_side }
+import ./request { max_side }
 import ./roster { Roster }
 import ./rows { Row }
 import ./sieve { Sieve }
@@ -59,9 +59,9 @@ pub type Beam {
 }
 
 // The caller has checked that the answers could fit in a grid.
-pub fn Beam.new(plan: Plan, answers: [Answer], ticket_bits: Int = 32) -> Beam {
+pub fn Beam.new(plan: Plan, ticket_bits: Int = 32) -> Beam {
   Beam {
-    batch: Batch.new(plan, answers),
+    batch: Batch.new(plan),
     standings: Standings.new(plan),
     census: Census.new(plan.width, plan.shortest),
     sieve: Sieve.new(plan),
@@ -70,18 +70,11 @@ pub fn Beam.new(plan: Plan, answers: [Answer], ticket_bits: Int = 32) -> Beam {
 }
 
 // Looks for grids that cost less than the bound, with room for this many at each step.
-pub fn Beam.fill(
-  edit self,
-  plan: Plan,
-  answers: [Answer],
-  weights: Weights,
-  room: Int,
-  bound: Int,
-) -> Pass {
+pub fn Beam.fill(edit self, plan: Plan, weights: Weights, room: Int, bound: Int) -> Pass {
   var pass = Pass {}
   @endings.reset(room)
   for depth, step in plan.steps {
-    guide = Guide.new(plan, step, answers, weights)
+    guide = Guide.new(plan, step, weights)
     swap(edit @parents, edit @grandparents)
     @parents.reset(u8(@batch.stride(depth)))
     @sieve.begin_step(plan, step, guide)
@@ -91,7 +84,7 @@ pub fn Beam.fill(
     choice_count = plan.menus[step.menu].choices.size
     @roster.open(room, size * (2 * choice_count).ceil_div(sieve.most_leads), 4 * choice_count)
     for first in 0..size by lanes.count {
-      if depth == 0 { @batch.clear(plan, answers) } else { @build(plan, depth, first) }
+      if depth == 0 { @batch.clear(plan) } else { @build(plan, depth, first) }
       present = lanes.first(min(size - first, lanes.count))
       limit = min(bound, @endings.cutoff else bound)
       @standings.prepare(plan, @batch, limit)

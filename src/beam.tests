@@ -6,7 +6,7 @@ import ./model { Drawing }
 import ./pattern { Pattern, Rank }
 import ./plain_beam
 import ./planting
-import ./request { GridSize, Request, Symmetry, WordRange }
+import ./request { Answer, GridSize, Request, Symmetry, WordRange }
 import ./tally
 import ./themes { Unplaced }
 
@@ -25,13 +25,13 @@ fn request_of(width: Int, height: Int, symmetry: Symmetry, lengths: [Int]) -> Re
 // Compares the two searches with no bound, and then with one that a grid they found just misses.
 fn expect_same_as_plain(request: Request, weights: Weights, room: Int, ticket_bits: Int = 32) {
   plan = Plan.new(request)
-  var beam = Beam.new(plan, plan.theme.loose, ticket_bits)
+  var beam = Beam.new(plan, ticket_bits)
   unbounded = plain_beam.fill(request, plan, weights, room, no_bound)
-  expect beam.fill(plan, plan.theme.loose, weights, room, no_bound) == unbounded
+  expect beam.fill(plan, weights, room, no_bound) == unbounded
 
   bound = unbounded.drafts.get(unbounded.drafts.size / 2)?.estimate else (2 * tally.flaw_cost)
   bounded = plain_beam.fill(request, plan, weights, room, bound)
-  expect beam.fill(plan, plan.theme.loose, weights, room, bound) == bounded
+  expect beam.fill(plan, weights, room, bound) == bounded
 }
 
 test "it's the same as the plain search on real requests" {
@@ -183,10 +183,10 @@ test "it's the same as the plain search on the largest grids, with a few pattern
 
   plan = Plan.of_rows(request, planting.rows_of(grids))
   weights = guide.vary_weights(edit rng, 0)[2]
-  var beam = Beam.new(plan, request.answers), bound = no_bound
+  var beam = Beam.new(plan), bound = no_bound
   for _ in 0..2 {
     plain = plain_beam.fill(request, plan, weights, 70, bound)
-    fast = beam.fill(plan, request.answers, weights, 70, bound)
+    fast = beam.fill(plan, weights, 70, bound)
     expect fast == Pass { ..plain, tried: fast.tried }
 
     // Dozens of answers can defeat so narrow a beam, but with none it gets to the last step.
@@ -216,8 +216,8 @@ test "the moves lead to every legal grid and to no other, each at its true cost"
     (model.canonical(drawing), plain_cost(drawing, request.long))
   })
 
-  var rng = random.new(0), beam = Beam.new(plan, [])
-  pass = beam.fill(plan, [], guide.vary_weights(edit rng, 0)[0], 1 << 17, no_bound)
+  var rng = random.new(0), beam = Beam.new(plan)
+  pass = beam.fill(plan, guide.vary_weights(edit rng, 0)[0], 1 << 17, no_bound)
   found = pass.drafts.map(last => {
     (model.canonical(lines_of(Grid { width, rows: last.rows })), last.estimate)
   })
@@ -226,24 +226,12 @@ test "the moves lead to every legal grid and to no other, each at its true cost"
 }
 
 // Takes one of the beam's own steps, but only extends the member at this place.
-fn Beam.extend_one(
-  edit self,
-  plan: Plan,
-  answers: [Answer],
-  depth: Size,
-  place: Size,
-  weights: Weights,
-  bound: Int,
-) {
+fn Beam.extend_one(edit self, plan: Plan, depth: Size, place: Size, weights: Weights, bound: Int) {
   step = plan.steps[depth]
-  guide = Guide.new(plan, step, answers, weights)
+  guide = Guide.new(plan, step, weights)
   swap(edit @parents, edit @grandparents)
   @parents.reset(u8(@batch.stride(depth)))
-  if depth == 0 {
-    @batch.clear(plan, answers)
-  } else {
-    @build(plan, depth, place.round_down(lanes.count))
-  }
+  if depth == 0 { @batch.clear(plan) } else { @build(plan, depth, place.round_down(lanes.count)) }
 
   @roster.open(1 << 30, 1000, 4 * plan.menus[step.menu].choices.size)
   @endings.reset(1 << 30)
@@ -262,9 +250,9 @@ test "the beam only keeps a grid if each of its columns can be finished" (seed: 
   plan = Plan.new(planting.open_request(width, height, Symmetry.all[rng.below(5)], shortest))
   legal_columns = rows.legal_rows(height, shortest)
   weights = guide.vary_weights(edit rng, 0)[0]
-  var beam = Beam.new(plan, []), place = 0
+  var beam = Beam.new(plan), place = 0
   for depth, step in plan.steps[..plan.steps.size - 1] {
-    beam.extend_one(plan, [], depth, place, weights, no_bound)
+    beam.extend_one(plan, depth, place, weights, no_bound)
     next = plan.steps[depth + 1]
     gap = ((u32(1) << (height - next.top_rows - next.bottom_rows)) - 1) << next.top_rows
     for member in 0..beam.roster.size {
@@ -284,10 +272,10 @@ test "the beam only keeps a grid if each of its columns can be finished" (seed: 
 
 // Takes the beam's own steps, but only extends the grid that these moves make. It returns the cost
 // of the last, or none if a step dropped it.
-fn follow(plan: Plan, answers: [Answer], moves: [Move], weights: Weights, bound: Int) -> Int? {
-  var beam = Beam.new(plan, answers), place = 0, theme_rows = u32(0)
+fn follow(plan: Plan, moves: [Move], weights: Weights, bound: Int) -> Int? {
+  var beam = Beam.new(plan), place = 0, theme_rows = u32(0)
   for depth, step in plan.steps {
-    beam.extend_one(plan, answers, depth, place, weights, bound)
+    beam.extend_one(plan, depth, place, weights, bound)
     theme_rows |= step.theme_rows(plan.height, moves[depth])
     if step.rows_left > 0 { place = try place_of(beam.roster, moves[depth]) }
   }
@@ -335,7 +323,7 @@ fn expect_never_dropped(request: Request, planted: Grid, others: [Row], weights:
   grid = images.min_by(image => plan.steps.map(step => image.rows[step.y])) else planted
   (moves, theme_rows) = moves_to(request, plan, grid)
   pattern = Pattern.checked(request, grid, themes.slots(request, plan, grid.rows, theme_rows))
-  cost = follow(plan, plan.theme.loose, moves, weights, no_bound)
+  cost = follow(plan, moves, weights, no_bound)
   expect cost.map(own => tally.rank_of(own.round_down(tally.block_cost)))
     == Rank { ..pattern.rank(request), lone_answers: 0 }
 
@@ -344,19 +332,18 @@ fn expect_never_dropped(request: Request, planted: Grid, others: [Row], weights:
     words: WordRange { fewest: pattern.word_count(), most: pattern.word_count() },
   }
 
-  expect follow(exact, plan.theme.loose, moves, weights, no_bound) == cost
+  expect follow(exact, moves, weights, no_bound) == cost
 
   // It only just wins on the tie-break, the black squares, the crowding or the flaws.
   for unit in [1, tally.block_cost, tally.crowding_cost, tally.flaw_cost] {
-    expect follow(exact, plan.theme.loose, moves, weights, ((cost else 0) + 1).round_up(unit))
-      == cost
+    expect follow(exact, moves, weights, ((cost else 0) + 1).round_up(unit)) == cost
   }
 
-  expect follow(exact, plan.theme.loose, moves, weights, cost else 0) is none
+  expect follow(exact, moves, weights, cost else 0) is none
 
   for words in [request.words, exact.words] {
     limited = Plan.of_rows(Request { ..request, words, most_blacks: grid.block_count() }, listed)
-    expect follow(limited, plan.theme.loose, moves, weights, no_bound) == cost
+    expect follow(limited, moves, weights, no_bound) == cost
   }
 }
 

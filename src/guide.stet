@@ -5,7 +5,6 @@
 import random
 import ./pattern { theme_margin }
 import ./plan { Plan, Step }
-import ./request { Answer }
 import ./tally { Tally }
 
 // What each kind of trouble is worth, in black squares.
@@ -63,12 +62,12 @@ pub data Pace { words: F32, share: F32 }
 // Scores are whole numbers, with this many to a black square.
 const resolution: F32 = 256.0
 
-pub fn Guide.new(plan: Plan, step: Step, answers: [Answer], weights: Weights) -> Guide {
+pub fn Guide.new(plan: Plan, step: Step, weights: Weights) -> Guide {
   // The fewer rows are left, the harder it is to catch up.
   urgency = F32(plan.height) / F32(step.rows_left + 2)
 
   // The answers should be spread over the rows inside the margins, if those are enough.
-  theme_span = min(max(plan.height - 2 * theme_margin, 2 * answers.size), plan.height)
+  theme_span = min(max(plan.height - 2 * theme_margin, 2 * plan.theme.loose.size), plan.height)
   share_left = if step.rows_left >= theme_span {
     1.0
   } else {
@@ -76,12 +75,12 @@ pub fn Guide.new(plan: Plan, step: Step, answers: [Answer], weights: Weights) ->
   }
 
   // A sketch may leave an answer only a few of those rows, so then each goes by its own.
-  var unplaced_allowance = F32(answers.sum(answer => answer.length())) * share_left
+  var unplaced_allowance = F32(plan.theme.loose_letters()) * share_left
   outermost = plan.steps.first_where(outer => outer.rows_left <= theme_span)
   if share_left < 1.0 and step.later_room is some(left) and outermost?.later_room is some(whole) {
     unplaced_allowance = 0.0
     for index, length in plan.lengths() {
-      letters = length * answers.count(answer => answer.length() == length)
+      letters = length * plan.theme.loose_count(length)
       if whole.rows[index] > 0 {
         unplaced_allowance += F32(letters * left.rows[index]) / F32(whole.rows[index])
       }

@@ -40,6 +40,12 @@ pub fn Theme.new(request: Request) -> Theme {
   theme
 }
 
+pub fn Theme.loose_letters(self) -> Int { @loose.sum(answer => answer.length()) }
+
+pub fn Theme.loose_count(self, length: Int) -> Int {
+  @loose.count(answer => answer.length() == length)
+}
+
 // Says whether a loose answer of this length could be its own opposite in this middle row.
 pub fn Theme.fits_middle(self, request: Request, row: Row, length: Int) -> Bool {
   var fits = false

@@ -46,7 +46,7 @@ pub fn fill(request: Request, plan: Plan, weights: Weights, room: Int, bound: In
 
   var beam: List<Scored> = [Scored { score: 0, grid: empty }], pass = Pass {}
   for step in plan.steps {
-    guide = Guide.new(plan, step, plan.theme.loose, weights)
+    guide = Guide.new(plan, step, weights)
     menu = plan.menus[step.menu].choices.map(choice => choice.row)
     var next = List<Scored>(), cutoff: Int? = none
     for parent in beam {

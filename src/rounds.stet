@@ -30,7 +30,7 @@ pub type Rounds {
 
 pub fn Rounds.new(plan: Plan, count: Int) -> Rounds {
   Rounds {
-    beams: List.filled_by(guide.style_count, _ => Beam.new(plan, plan.theme.loose)),
+    beams: List.filled_by(guide.style_count, _ => Beam.new(plan)),
     best_drafts: Leaders.new<Draft>(plan.width, count),
   }
 }
@@ -66,7 +66,7 @@ fn Rounds.fill_beams(edit self, plan: Plan, room: Int, bound: Int) -> List<Pass>
   edit beams = @beams
   var passes = List.filled(weights.size, Pass {})
   parallel.each_index(weights.size, index => {
-    passes[index] = beams[index].fill(plan, plan.theme.loose, weights[index], room, bound)
+    passes[index] = beams[index].fill(plan, weights[index], room, bound)
   })
 
   passes
