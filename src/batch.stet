@@ -3,9 +3,10 @@ import ./bridges { Bridges }
 import ./counters
 import ./families
 import ./lanes { Lane, Lanes, Mask }
+import ./menus { Menu }
 import ./packed { Field, Layout, Sheet, Shift, Store }
 import ./passages
-import ./plan { Menu, Plan, Step }
+import ./plan { Plan, Step }
 import ./request { max_side }
 import ./rows { Row }
 import ./themes { ThemeRows }

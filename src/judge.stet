@@ -8,9 +8,10 @@ import ./bridges
 import ./floods
 import ./guide { Guide }
 import ./lanes { Lane, Lanes, Mask }
+import ./menus { Choice }
 import ./passages
 import ./pattern { Rank }
-import ./plan { Choice, Plan, Step }
+import ./plan { Plan, Step }
 import ./rations
 import ./request { Side, max_side }
 import ./rows { Row }

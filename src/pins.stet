@@ -1,6 +1,7 @@
 // The theme slots that a sketch fixes. The search only places the answers that are left.
 import ./balance
 import ./grid { Entry }
+import ./menus { Menu }
 import ./plan { Step }
 import ./request { Answer, Request, Side }
 import ./rows { Row }
@@ -46,8 +47,16 @@ pub fn Theme.loose_count(self, length: Int) -> Int {
   @loose.count(answer => answer.length() == length)
 }
 
+// If any answer has to go in the middle row, this lists the rows that have a slot for each.
+pub fn Theme.middle_rows(self, request: Request, all: [Menu]) -> List<Row>? {
+  if @middle_lengths.is_empty() { return none }
+  menu = all[if request.symmetry == :flip { menus.any_row } else { menus.palindrome }]
+  listed = menu.choices.map(choice => choice.row)
+  listed.filter(row => @middle_lengths.all(length => @fits_middle(request, row, length)))
+}
+
 // Says whether a loose answer of this length could be its own opposite in this middle row.
-pub fn Theme.fits_middle(self, request: Request, row: Row, length: Int) -> Bool {
+fn Theme.fits_middle(self, request: Request, row: Row, length: Int) -> Bool {
   var fits = false
   rows.each_entry(row, (x, found) => {
     slot = Entry { x, y: request.size.height / 2, direction: :across, length }

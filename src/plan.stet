@@ -1,21 +1,19 @@
 // The order in which rows are filled, and all that can be worked out before the search begins.
 import ./balance
 import ./columns { Column, Columns }
-import ./families { Families }
 import ./grid { Grid }
-import ./palette { Palette }
+import ./menus { Menu, any_row, palindrome }
 import ./pins { Pins, Theme }
 import ./proofs/legal
 import ./prospects { Room }
 import ./rations { Ration }
-import ./request { Answer, Request, Side, WordRange }
+import ./request { Request, Side, WordRange }
 import ./rows { Row }
 import ./rules
 import ./survey { Survey }
 import ./tally { Tally }
 import ./themes { ThemeRows }
 import ./tracks { Kind, OutlookTable, Track }
-import ./trie { Trie }
 
 pub data Plan {
   width: Side,
@@ -65,22 +63,6 @@ pub type RowCount = Int where 1 <= it <= 2
 
 pub type Twin = no_twin | copied | mirrored
 
-// The rows that a step may choose from.
-pub data Menu { choices: List<Choice>, families: Families, trie: Trie }
-
-// If a row is given no answers, it counts as one of the family whose number is its long entries.
-pub data Choice {
-  row: Row,
-  first_counts: u32,  // This is the first word of its family's.
-  family: u16,
-  long_entries: u8,
-  is_second_image: Bool,  // If so, the row's mirror image is the lower number.
-  squares: u64,           // This has two bits for each track.
-}
-
-const any_row = 0
-const palindrome = 1
-
 // At every step, the row that this grid has there is on the menu.
 spec fn offers(menus: [Menu], steps: [Step], grid: Grid) -> Bool {
   every step in steps {
@@ -116,12 +98,6 @@ pub fn Plan.of_rows(request: Request, take given: List<Row>) -> Plan {
 
   (width, height) = (request.size.width, request.size.height)
 
-  // This order settles ties, in favor of the rows with fewer black squares.
-  var listed = given
-  listed.sort_by_int(row => -row.count_ones())
-  palindromes = listed.filter(row => row == rows.mirrored(row, width))
-  has_only_palindromes = request.symmetry is :mirror | :both
-  if has_only_palindromes { listed.clear() }
   columns = Columns.new(height, request.shortest, request.long)
 
   unfilled_row = row_with(request, request.shortest)
@@ -132,25 +108,14 @@ pub fn Plan.of_rows(request: Request, take given: List<Row>) -> Plan {
   }
 
   theme = Theme.new(request)
-  menus: List<Menu> = [
-    menu_of(request, theme.loose, listed),
-    menu_of(request, theme.loose, palindromes),
-  ]
-  middle_rows =
-    rows_for_middle(request, theme, if request.symmetry == :flip { listed } else { palindromes })
-  survey = Survey.new(request, middle_rows)
-  palettes = if request.sketch is none {
-    column_palettes(request, middle_rows)
-  } else {
-    copy survey.columns
-  }
-
+  all_menus = menus.of_rows(request, theme.loose, given)
+  survey = Survey.new(request, theme.middle_rows(request, all_menus))
   var by_track = tracks.list(width, request.symmetry)
-  kinds = tracks.sort_into_kinds(edit by_track, request, palettes)
-  var steps = list_steps(request, theme, survey, menus, kinds)
-  rations.hand_out(edit steps, request, palettes)
+  kinds = tracks.sort_into_kinds(edit by_track, request, survey.columns)
+  var steps = list_steps(request, theme, survey, all_menus, kinds)
+  rations.hand_out(edit steps, request, survey.columns)
   if request.sketch is not none {
-    empty_grid = prospects.look_ahead(edit steps, request, menus, survey.rows, theme.loose)
+    empty_grid = prospects.look_ahead(edit steps, request, all_menus, survey.rows, theme.loose)
     for track in by_track {
       column = kinds[track.kind].columns.outlook(Column { top: 0, gap: height, bottom: 0 })
       empty_grid = empty_grid.plus(if track.is_pair() { column.plus(column) } else { column })
@@ -159,13 +124,7 @@ pub fn Plan.of_rows(request: Request, take given: List<Row>) -> Plan {
 
   prove every grid: Grid {
     every step in steps {
-      if has_all and is_wanted(request, grid) {
-        if step.menu == palindrome {
-          palindromes.has(grid.rows[step.y])
-        } else {
-          listed.has(grid.rows[step.y])
-        }
-      }
+      if has_all and is_wanted(request, grid) { all_menus[step.menu].has(grid.rows[step.y]) }
     }
   } by {
     legal.row_is_legal(request, grid, step.y)
@@ -179,14 +138,14 @@ pub fn Plan.of_rows(request: Request, take given: List<Row>) -> Plan {
     shortest: request.shortest,
     words: request.words,
     long: request.long,
-    has_only_palindromes,
-    skips_mirror_images: survey.is_own_mirror_image(),
+    has_only_palindromes: menus.has_only_palindromes(request),
+    skips_mirror_images: survey.is_own_mirror_image,
     fixed_rows: themes.rows_of(theme.fixed),
     theme,
     tracks: by_track,
     kinds,
     steps,
-    menus,
+    menus: all_menus,
     unfilled_row,
     empty_grid,
   }
@@ -239,62 +198,6 @@ fn inner_rows(request: Request, count: Int) -> Tally {
 
   for _ in taken..count { total = total.plus(row_with(request, request.shortest)) }
   total
-}
-
-// An answer that's left over has to go in the middle row. If there's any, this lists the rows that
-// have a slot for each.
-fn rows_for_middle(request: Request, theme: Theme, listed: [Row]) -> List<Row>? {
-  lengths = theme.middle_lengths
-  if lengths.is_empty() { return none }
-  listed.filter(row => lengths.all(length => theme.fits_middle(request, row, length)))
-}
-
-// The middle row is filled last. So even without a sketch, each column is told of a square that all
-// the rows for it agree on.
-fn column_palettes(request: Request, middle_rows: List<Row>?) -> List<Palette> {
-  var all = List.filled(request.size.width, Palette {})
-  listed = middle_rows else return all
-  agreed = Palette {}.among(listed, request.size.width)
-  for x, edit palette in all {
-    if not agreed.has(x, false) {
-      palette.remove(request.size.height / 2, is_white: false)
-    } else if not agreed.has(x, true) {
-      palette.remove(request.size.height / 2, is_white: true)
-    }
-  }
-
-  all
-}
-
-fn menu_of(request: Request, loose: [Answer], listed: [Row]) -> Menu {
-  claim result.choices.size == listed.size
-  claim every at, row in listed { result.choices[at].row == row }
-
-  (sorted_into, numbers) = families.of_rows(request, loose, listed)
-  by_track = tracks.list(request.size.width, request.symmetry)
-  choices = List.filled_by(listed.size, at => Choice {
-    row: listed[at],
-    first_counts: sorted_into.all[numbers[at]].counts[0],
-    family: u16(numbers[at]),
-    long_entries: u8(sorted_into.all[numbers[at]].long_entries()),
-    is_second_image: rows.mirrored(listed[at], request.size.width) < listed[at],
-    squares: tracks.squares_of(by_track, listed[at]),
-  })
-
-  trie = Trie.new(choices, sorted_into.all.size, by_track)
-  Menu { choices, families: sorted_into, trie }
-}
-
-fn Menu.families_within(self, palette: Palette) -> List<Bool> {
-  var found = List.filled(@families.all.size, palette == Palette {})
-  if palette == Palette {} { return found }
-  for choice in @choices {
-    if palette.admits(choice.row) {
-      (found[choice.family], found[choice.long_entries]) = (true, true)
-    }
-  }
-
-  found
 }
 
 // A row has to be its own mirror image if the symmetry says so, or a half turn leaves it in place.

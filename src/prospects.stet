@@ -1,9 +1,10 @@
 // What the rows that a sketch allows can add to a grid. A full beam keeps the grids that look best,
 // so each step has to know what the rows further in will ask of them.
 import ./families { Families }
+import ./menus { Menu }
 import ./palette { Palette }
 import ./passages
-import ./plan { Menu, Step }
+import ./plan { Step }
 import ./request { Answer, Request }
 import ./rows
 import ./tally { Tally }

@@ -10,8 +10,9 @@
 import ./guide { Guide }
 import ./judge { Lead }
 import ./lanes { Lanes, Mask }
+import ./menus { Menu }
 import ./pacing { Pacing, Tolls }
-import ./plan { Menu, Plan, Step }
+import ./plan { Plan, Step }
 import ./rationing
 import ./standings { Standings }
 import ./tally { Tally }

@@ -1,15 +1,51 @@
-// What a sketch says of each row and column, before the search begins. The middle rows are filled
-// last, so all that follows from what's drawn there has to be known from the start.
+// What's known of each row and column before the search begins, mostly from a sketch. The middle
+// rows are filled last, so all that follows from what's drawn there has to be known from the start.
 import ./floods
 import ./palette { Palette }
 import ./request { Request, Side }
 import ./rows { Row }
 
 // If no pattern fits, a square may be left with no color.
-pub type Survey { pub readonly rows: List<Palette>, pub readonly columns: List<Palette> }
+pub type Survey {
+  pub readonly rows: List<Palette>,
+  pub readonly columns: List<Palette>,
+  // If so, a grid fits just if its left-to-right reflection does.
+  pub readonly is_own_mirror_image: Bool,
+}
 
 // The middle rows are those that have room for the answers that are left over, if there are any.
 pub fn Survey.new(request: Request, middle_rows: List<Row>? = none) -> Survey {
+  if request.sketch is none {
+    return Survey {
+      rows: List.filled(request.size.height, Palette {}),
+      columns: middle_squares(request, middle_rows),
+      is_own_mirror_image: true,
+    }
+  }
+
+  var by_row = drawn_rows(request)
+  settle(edit by_row, request, middle_rows)
+  columns = transposed(by_row, request.size.width)
+  Survey { is_own_mirror_image: columns == columns.reversed(), rows: by_row, columns }
+}
+
+// Even without a sketch, each column is told of a square that all the middle rows agree on.
+fn middle_squares(request: Request, middle_rows: List<Row>?) -> List<Palette> {
+  var all = List.filled(request.size.width, Palette {})
+  listed = middle_rows else return all
+  agreed = Palette {}.among(listed, request.size.width)
+  for x, edit palette in all {
+    if not agreed.has(x, false) {
+      palette.remove(request.size.height / 2, is_white: false)
+    } else if not agreed.has(x, true) {
+      palette.remove(request.size.height / 2, is_white: true)
+    }
+  }
+
+  all
+}
+
+fn drawn_rows(request: Request) -> List<Palette> {
   var by_row = List.filled(request.size.height, Palette {})
   for y, edit palette in by_row {
     for x in 0..request.size.width {
@@ -19,8 +55,7 @@ pub fn Survey.new(request: Request, middle_rows: List<Row>? = none) -> Survey {
     }
   }
 
-  if request.sketch is not none { settle(edit by_row, request, middle_rows) }
-  Survey { columns: transposed(by_row, request.size.width), rows: by_row }
+  by_row
 }
 
 // Takes away the colors that would cut an entry short or a white square off, until none is left.
@@ -64,6 +99,3 @@ fn transposed(lines: [Palette], size: Int) -> List<Palette> {
     crossing
   })
 }
-
-// If so, a grid fits just if its left-to-right reflection does.
-pub fn Survey.is_own_mirror_image(self) -> Bool { @columns == @columns.reversed() }

@@ -2,7 +2,7 @@
 // that have the same squares in their first tracks share a path, and can be ruled out together.
 import ./families { EntryCount }
 import ./judge { Option }
-import ./plan { Choice }
+import ./menus { Choice }
 import ./rows { Row }
 import ./tracks { Track }
 
