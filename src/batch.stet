@@ -1,4 +1,5 @@
 // Up to 64 partial grids that have all had the same steps, one in each lane.
+import ./bands { Band }
 import ./bridges { Bridges }
 import ./counters
 import ./families
@@ -46,7 +47,7 @@ pub fn Batch.new(plan: Plan) -> Batch {
   word_count = plan.tracks.size.ceil_div(4)
   counter_words = List.filled_by(word_count, _ => layout.add(u32.max_value()))
   top = layout.add(bridges.largest(plan.width))
-  has_two_halves = plan.steps.any(step => step.inward == -1)
+  has_two_halves = plan.steps.any(step => step.band.inward == -1)
   var fields = Fields {
     counters: counter_words,
     used_tracks: layout.add((u32(1) << plan.tracks.size) - 1),
@@ -109,7 +110,7 @@ pub simd fn Batch.advance(edit self, plan: Plan, moves: Lanes<Move>) {
 
   mirrored = lanes.of(k => rows.mirrored(row[k], plan.width))
   (before, newest) = (@outside(plan, 2), @outside(plan, 1))
-  (times, white) = (u32(step.row_count()), rows.all_white(plan.width))
+  (times, white) = (u32(step.band.row_count()), rows.all_white(plan.width))
   @sheet.add(@fields.blocks, lanes.of(k => times * u32((white & ~row[k]).count_ones())))
   @sheet.add(@fields.words, lanes.of(k => {
     times * u32(rows.starts(row[k]).count_ones() + (newest[k] & ~row[k]).count_ones())
@@ -120,7 +121,7 @@ pub simd fn Batch.advance(edit self, plan: Plan, moves: Lanes<Move>) {
     lanes.of(k => times * u32(passages.added_by(before[k], newest[k], row[k]))),
   )
 
-  side = @fields.bridges[Int(step.inward == -1)]
+  side = @fields.bridges[Int(step.band.inward == -1)]
   spans = @sheet.get(side)
   @sheet.set(side, lanes.of(k => bridges.after(spans[k], newest[k], row[k])))
   was_palindrome = @sheet.get(@fields.is_palindrome)
@@ -130,9 +131,9 @@ pub simd fn Batch.advance(edit self, plan: Plan, moves: Lanes<Move>) {
     0
   }))
 
-  @extend_runs(plan, row, if step.inward == 1 { counters.top } else { counters.bottom })
-  if step.twin == :copied { @extend_runs(plan, row, counters.bottom) }
-  if step.twin == :mirrored { @extend_runs(plan, mirrored, counters.bottom) }
+  @extend_runs(plan, row, if step.band.inward == 1 { counters.top } else { counters.bottom })
+  if step.band.twin == :copied { @extend_runs(plan, row, counters.bottom) }
+  if step.band.twin == :mirrored { @extend_runs(plan, mirrored, counters.bottom) }
   @place_answers(plan, moves, counts)
 
   kept = @fields.rows[@depth]
@@ -166,14 +167,14 @@ simd fn Batch.extend_runs(edit self, plan: Plan, row: Lanes<Row>, end: counters.
 // flaws. The middle row is never built, since it's the last.
 simd fn Batch.place_answers(edit self, plan: Plan, moves: Lanes<Move>, first_counts: Lanes<u32>) {
   step = plan.steps[@depth]
-  (own, twin) = (step.theme_rows(plan.height, 1), step.theme_rows(plan.height, 2))
+  (own, twin) = (step.band.theme_rows(plan.height, 1), step.band.theme_rows(plan.height, 2))
   @sheet.add(@fields.theme_rows, lanes.of(k => {
     (if moves[k] & 1 != 0 { own } else { 0 }) | (if moves[k] & 2 != 0 { twin } else { 0 })
   }))
 
   // Two rows have 50 squares, so none of these can wrap. The partners are filled first. After that,
   // if answers go in both rows, each second one of a length is opposite the last.
-  (times, odd_one) = (u32(step.row_count()), u32(step.takes_pairs))
+  (times, odd_one) = (u32(step.band.row_count()), u32(step.takes_pairs))
   var long =
     lanes.of(k => times * families.count_in(first_counts[k], 0) - u32(step.pins.long_answers))
   var lone = [u32(step.pins.partners.size); lanes.count]
@@ -209,7 +210,7 @@ simd fn Batch.place_answers(edit self, plan: Plan, moves: Lanes<Move>, first_cou
 
   @sheet.add(@fields.flaws, long)
   @sheet.subtract(@fields.unplaced_squares, squares)
-  if step.twin != :no_twin { @sheet.add(@fields.lone_answers, lone) }
+  if step.band.twin != :no_twin { @sheet.add(@fields.lone_answers, lone) }
 }
 
 // These are only needed if the answers have eight lengths or more.
@@ -229,14 +230,14 @@ pub inline fn Batch.outside(self, plan: Plan, distance: Int) -> Lanes<Row> {
   }
 }
 
-pub inline fn Batch.bridges(self, step: Step) -> Lanes<Bridges> {
-  @sheet.get(@fields.bridges[Int(step.inward == -1)])
+pub inline fn Batch.bridges(self, band: Band) -> Lanes<Bridges> {
+  @sheet.get(@fields.bridges[Int(band.inward == -1)])
 }
 
 // Returns the states of a counter word's four tracks, for the next step's tables.
-pub inline fn Batch.states(self, step: Step, index: Size) -> [Lanes<u8>; 4] {
-  (word, stride) = (@sheet.get(@fields.counters[index]), step.state_stride())
-  (used, shift, blank) = (@sheet.get(@fields.used_tracks), Shift(4 * index), step.blank_state())
+pub inline fn Batch.states(self, band: Band, index: Size) -> [Lanes<u8>; 4] {
+  (word, stride) = (@sheet.get(@fields.counters[index]), band.state_stride())
+  (used, shift, blank) = (@sheet.get(@fields.used_tracks), Shift(4 * index), band.blank_state())
 
   // A blank track has no runs, so its byte is free.
   packed =
@@ -256,11 +257,11 @@ pub fn Batch.rows_with(self, plan: Plan, lane: Lane, next: Row) -> [Row; max_sid
   for depth, step in plan.steps[..@depth + 1] {
     var row = if depth == @depth { next } else { @sheet.get_one(@fields.rows[depth], lane) }
     if plan.has_only_palindromes { row |= rows.mirrored(row, plan.width) }
-    grid[step.y] = row
-    match step.twin {
+    grid[step.band.y] = row
+    match step.band.twin {
       :no_twin => {}
-      :copied => grid[plan.height - 1 - step.y] = row
-      :mirrored => grid[plan.height - 1 - step.y] = rows.mirrored(row, plan.width)
+      :copied => grid[plan.height - 1 - step.band.y] = row
+      :mirrored => grid[plan.height - 1 - step.band.y] = rows.mirrored(row, plan.width)
     }
   }
 

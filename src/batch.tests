@@ -25,13 +25,14 @@ test "a lane's counts are those of its rows, read a square at a time" (seed: u32
   for step in plan.steps[..plan.steps.size - 1] {
     choices = plan.menus[step.menu].choices
     moves = lanes.of(_ => {
-      (first, end) = step.ways_to_place(rng.below(2 * step.row_count()) > 0)
+      (first, end) = step.ways_to_place(rng.below(2 * step.band.row_count()) > 0)
       u32(4 * rng.below(choices.size) + first + rng.below(end - first))
     })
 
     row = choices[moves[lane] >> 2].row
-    outside = [2, 1].map(distance => grid.rows.get(step.y - distance * step.inward) else 0)
-    passage_count += step.row_count() * passages.added_by(outside[0], outside[1], row)
+    outside =
+      [2, 1].map(distance => grid.rows.get(step.band.y - distance * step.band.inward) else 0)
+    passage_count += step.band.row_count() * passages.added_by(outside[0], outside[1], row)
     grid.rows = copy batch.rows_with(plan, lane, row)[..plan.height]
     batch.advance(plan, moves)
     unplaced.place(request, step, row, batch.sheet.get_one(batch.fields.theme_rows, lane), slot => {
@@ -40,7 +41,7 @@ test "a lane's counts are those of its rows, read a square at a time" (seed: u32
   }
 
   // An entry is finished unless it's in the last step's rows, or runs through them.
-  last = plan.steps[plan.steps.size - 1]
+  last = plan.steps[plan.steps.size - 1].band
   finished = grid.entries().filter(entry => {
     bottom = if entry.direction == :down { entry.y + entry.length } else { entry.y + 1 }
     bottom <= last.top_rows or entry.y >= plan.height - last.bottom_rows

@@ -13,11 +13,11 @@ import ./plan { Plan }
 import ./request { max_side }
 import ./roster { Roster }
 import ./rows { Row }
-import ./sieve { Sieve }
 import ./shortlist { Scored, Shortlist }
-import ./themes { ThemeRows }
+import ./sieve { Sieve }
 import ./standings { Standings }
 import ./tally
+import ./themes { ThemeRows }
 
 pub data Pass {
   drafts: List<Draft> = [],  // The cheapest is first.
@@ -128,7 +128,7 @@ fn Beam.extend(edit self, plan: Plan, guide: Guide, bound: Int, chosen: Mask) {
 
   while @sieve.take_leads(plan.menus[step.menu], edit @leads) {
     @judge.count(plan, step, @standings, @leads)
-    if step.rows_left > 0 {
+    if step.band.rows_left > 0 {
       @judge.score(plan, @batch, @standings, guide, @cutoff())
       fertile = @roster.offer(@judge.verdicts(), @judge.scores, u32(@parents.size))
       if fertile != 0 { @batch.save(fertile, edit @parents) }
@@ -155,7 +155,7 @@ fn Beam.finish(edit self, plan: Plan, bound: Int) {
       grid = @batch.rows_with(plan, lane, verdict.row)
       extra = cost_of_meeting(plan, grid[..plan.height]) else continue
       theme_rows = @batch.sheet.get_one(@batch.fields.theme_rows, lane)
-        | step.theme_rows(plan.height, verdict.move)
+        | step.band.theme_rows(plan.height, verdict.move)
       if cost + extra < bound {
         @endings.offer(Ending { cost: cost + extra, rows: grid, theme_rows })
       }
@@ -168,9 +168,10 @@ fn cost_of_meeting(plan: Plan, grid: [Row]) -> Int? {
   if not floods.is_connected(grid) { return none }
 
   seen = plan.steps.sum(step => {
-    before = grid.get(step.y - 2 * step.inward) else 0
-    newest = grid.get(step.y - step.inward) else 0
-    step.row_count() * passages.added_by(before, newest, grid[step.y])
+    band = step.band
+    before = grid.get(band.y - 2 * band.inward) else 0
+    newest = grid.get(band.y - band.inward) else 0
+    band.row_count() * passages.added_by(before, newest, grid[band.y])
   })
 
   tally.flaw_cost * (passages.count(grid) - seen)

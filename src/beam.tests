@@ -253,7 +253,7 @@ test "the beam only keeps a grid if each of its columns can be finished" (seed: 
   var beam = Beam.new(plan), place = 0
   for depth, step in plan.steps[..plan.steps.size - 1] {
     beam.extend_one(plan, depth, place, weights, no_bound)
-    next = plan.steps[depth + 1]
+    next = plan.steps[depth + 1].band
     gap = ((u32(1) << (height - next.top_rows - next.bottom_rows)) - 1) << next.top_rows
     for member in 0..beam.roster.size {
       row = plan.menus[step.menu].choices[beam.roster.origins(member).1[0] >> 2].row
@@ -276,14 +276,14 @@ fn follow(plan: Plan, moves: [Move], weights: Weights, bound: Int) -> Int? {
   var beam = Beam.new(plan), place = 0, theme_rows = u32(0)
   for depth, step in plan.steps {
     beam.extend_one(plan, depth, place, weights, bound)
-    theme_rows |= step.theme_rows(plan.height, moves[depth])
-    if step.rows_left > 0 { place = try place_of(beam.roster, moves[depth]) }
+    theme_rows |= step.band.theme_rows(plan.height, moves[depth])
+    if step.band.rows_left > 0 { place = try place_of(beam.roster, moves[depth]) }
   }
 
   last = plan.steps[plan.steps.size - 1]
   row = plan.menus[last.menu].choices[moves[moves.size - 1] >> 2].row
   endings = copy beam.endings.finish()
-  endings.first_where(end => end.rows[last.y] == row and end.theme_rows == theme_rows)?.cost
+  endings.first_where(end => end.rows[last.band.y] == row and end.theme_rows == theme_rows)?.cost
 }
 
 fn place_of(roster: Roster, move: Move) -> Int? {
@@ -298,11 +298,11 @@ fn place_of(roster: Roster, move: Move) -> Int? {
 fn moves_to(request: Request, plan: Plan, grid: Grid) -> (List<Move>, ThemeRows) {
   var moves = List<Move>(), unplaced = Unplaced.of(plan.theme.loose), theme_rows = u32(0)
   for step in plan.steps {
-    row = grid.rows[step.y]
+    row = grid.rows[step.band.y]
     number = plan.menus[step.menu].choices.find_where(choice => choice.row == row)
     var move = u32(4 * (number else panic("the row isn't on the menu")))
     unplaced.place(request, step, row, u32.max_value(), slot => {
-      move |= if slot.y == step.y { 1 } else { 2 }
+      move |= if slot.y == step.band.y { 1 } else { 2 }
       theme_rows |= u32(1) << slot.y
     })
 
@@ -320,7 +320,7 @@ fn expect_never_dropped(request: Request, planted: Grid, others: [Row], weights:
 
   // Of a pattern and its mirror image, only one is searched for.
   images = [planted, if plan.skips_mirror_images { planted.mirrored() } else { planted }]
-  grid = images.min_by(image => plan.steps.map(step => image.rows[step.y])) else planted
+  grid = images.min_by(image => plan.steps.map(step => image.rows[step.band.y])) else planted
   (moves, theme_rows) = moves_to(request, plan, grid)
   pattern = Pattern.checked(request, grid, themes.slots(request, plan, grid.rows, theme_rows))
   cost = follow(plan, moves, weights, no_bound)

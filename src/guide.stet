@@ -64,19 +64,19 @@ const resolution: F32 = 256.0
 
 pub fn Guide.new(plan: Plan, step: Step, weights: Weights) -> Guide {
   // The fewer rows are left, the harder it is to catch up.
-  urgency = F32(plan.height) / F32(step.rows_left + 2)
+  urgency = F32(plan.height) / F32(step.band.rows_left + 2)
 
   // The answers should be spread over the rows inside the margins, if those are enough.
   theme_span = min(max(plan.height - 2 * theme_margin, 2 * plan.theme.loose.size), plan.height)
-  share_left = if step.rows_left >= theme_span {
+  share_left = if step.band.rows_left >= theme_span {
     1.0
   } else {
-    F32(step.rows_left) / F32(theme_span)
+    F32(step.band.rows_left) / F32(theme_span)
   }
 
   // A sketch may leave an answer only a few of those rows, so then each goes by its own.
   var unplaced_allowance = F32(plan.theme.loose_letters()) * share_left
-  outermost = plan.steps.first_where(outer => outer.rows_left <= theme_span)
+  outermost = plan.steps.first_where(outer => outer.band.rows_left <= theme_span)
   if share_left < 1.0 and step.later_room is some(left) and outermost?.later_room is some(whole) {
     unplaced_allowance = 0.0
     for index, length in plan.lengths() {

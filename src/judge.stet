@@ -61,7 +61,7 @@ pub fn Judge.verdicts(self) -> [Verdict] { @slots[..@size] }
 pub fn Judge.count(edit self, plan: Plan, step: Step, standings: Standings, leads: [Lead]) {
   choices = plan.menus[step.menu].choices
   @sums.grow_to(leads.size, Sums {})
-  add_up(standings, choices, leads, step.row_count() == 2, edit @sums[..leads.size])
+  add_up(standings, choices, leads, step.band.row_count() == 2, edit @sums[..leads.size])
   @slots.grow_to(3 * leads.size, Verdict {})
   @size = allow(step, standings, choices, leads, @sums[..leads.size], edit @slots)
 }
@@ -325,7 +325,7 @@ inline fn over_ration(
   first: Int,
   edit darkness: [F32; 16],
 ) -> Mask {
-  (times, blacks) = (F32(step.row_count()), F32(rations.blacks_in(row, width)))
+  (times, blacks) = (F32(step.band.row_count()), F32(rations.blacks_in(row, width)))
   var spare = [F32(0.0); 16]
   for lane in 0..16 {
     touches = F32(u8(rations.touches_added_by(standings.newest[first + lane], row, width)))
@@ -339,13 +339,13 @@ inline fn over_ration(
 }
 
 fn Judge.settle_doubts(edit self, plan: Plan, batch: Batch) {
-  step = plan.steps[batch.depth]
+  band = plan.steps[batch.depth].band
   for edit verdict in @slots[..@size] {
     rows.each_bit(verdict.doubtful, lane => {
       grid = batch.rows_with(plan, lane, verdict.row)
 
       // The other half is connected already, and so is the gap.
-      half = if step.inward == 1 { grid[..step.y + 2] } else { grid[step.y - 1..plan.height] }
+      half = if band.inward == 1 { grid[..band.y + 2] } else { grid[band.y - 1..plan.height] }
       verdict.chosen |= u64(floods.is_connected(half)) << lane
     })
   }

@@ -39,9 +39,9 @@ pub simd fn Pacing.prepare(
   share = u16((exact_share * F32(parts) + 1.0).to_int_clamped(0, parts))
   most = plan.unfilled_row.most_words
   later = step.later.fewest_words * (parts - share) + step.later.most_words * share
-  var total = [u32(later + step.row_count() * most * parts); lanes.count]
+  var total = [u32(later + step.band.row_count() * most * parts); lanes.count]
   for index, track in plan.tracks {
-    may_differ = step.twin == :mirrored and track.is_pair()
+    may_differ = step.band.twin == :mirrored and track.is_pair()
     var reached = [[u16(0); lanes.count]; 4], best = [u16(0); lanes.count]
     for squares in 0..4 {
       if squares is 0b01 | 0b10 and not may_differ { continue }
@@ -64,7 +64,7 @@ pub simd fn Pacing.prepare(
   @drift_per_score = if has_cutoff { 1.0 / guide.weights.drift } else { 0.0 }
   for entries in 0..most {
     // No toll may stop a boundless budget.
-    @tolls[entries] = u8(min((most - entries) * step.row_count() * word_price, 254))
+    @tolls[entries] = u8(min((most - entries) * step.band.row_count() * word_price, 254))
   }
 }
 

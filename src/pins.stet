@@ -1,8 +1,8 @@
 // The theme slots that a sketch fixes. The search only places the answers that are left.
 import ./balance
+import ./bands { Band }
 import ./grid { Entry }
 import ./menus { Menu }
-import ./plan { Step }
 import ./request { Answer, Request, Side }
 import ./rows { Row }
 
@@ -80,23 +80,23 @@ pub data Pins {
 // How many entries of one length are reserved, and how many of those leave a partner in each row.
 pub data Share { reserved: u8, own: u8, twin: u8 }
 
-pub fn Pins.new(request: Request, theme: Theme, step: Step, lengths: [Side]) -> Pins {
+pub fn Pins.new(request: Request, theme: Theme, band: Band, lengths: [Side]) -> Pins {
   var pins = Pins {}, reserved = List<Entry>()
   for slot in theme.fixed {
-    opposite = if step.twin == :no_twin { slot } else { balance.opposite(request, slot) }
-    if slot.y != step.y and opposite.y != step.y { continue }
-    own = if slot.y == step.y { slot } else { opposite }
+    opposite = if band.twin == :no_twin { slot } else { balance.opposite(request, slot) }
+    if slot.y != band.y and opposite.y != band.y { continue }
+    own = if slot.y == band.y { slot } else { opposite }
     reserved.push_unique(own)
     pins.reserved |= u32(1) << own.x
     pins.long_answers += u8(slot.length >= request.long)
     if not theme.fixed.has(opposite) { pins.partners.push(opposite) }
   }
 
-  pins.partners.sort_by(slot => slot.y != step.y)
+  pins.partners.sort_by(slot => slot.y != band.y)
   pins.shares = lengths.map(length => Share {
     reserved: u8(reserved.count(slot => slot.length == length)),
-    own: u8(pins.partners.count(slot => slot.length == length and slot.y == step.y)),
-    twin: u8(pins.partners.count(slot => slot.length == length and slot.y != step.y)),
+    own: u8(pins.partners.count(slot => slot.length == length and slot.y == band.y)),
+    twin: u8(pins.partners.count(slot => slot.length == length and slot.y != band.y)),
   })
 
   pins

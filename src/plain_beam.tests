@@ -79,13 +79,13 @@ fn trim(edit grids: List<Scored>, room: Int) -> Int {
 
 // Visits each grid that one more step can make, and returns how many rows it tried.
 fn Search.each_child(self, step: Step, menu: [Row], parent: Partial, visit: fn(Partial)) -> Int {
-  (width, twin_y) = (@plan.width, @plan.height - 1 - step.y)
-  gap = step.rows_left + step.row_count()
-  filled = parent.rows[..step.top_rows] + parent.rows.last_items(step.bottom_rows)
+  (width, twin_y) = (@plan.width, @plan.height - 1 - step.band.y)
+  gap = step.band.rows_left + step.band.row_count()
+  filled = parent.rows[..step.band.top_rows] + parent.rows.last_items(step.band.bottom_rows)
   columns = List.filled_by(width, x => Column {
-    top: run_length(parent.rows, x, step.top_rows - 1, -1),
+    top: run_length(parent.rows, x, step.band.top_rows - 1, -1),
     gap,
-    bottom: run_length(parent.rows, x, step.top_rows + gap, 1),
+    bottom: run_length(parent.rows, x, step.band.top_rows + gap, 1),
     is_blank: filled.all(row => square(row, x) == :black),
   })
 
@@ -101,19 +101,20 @@ fn Search.each_child(self, step: Step, menu: [Row], parent: Partial, visit: fn(P
     tried += 1
 
     var child = copy parent
-    child.rows[step.y] = row
-    if step.twin == :copied { child.rows[twin_y] = row }
-    if step.twin == :mirrored { child.rows[twin_y] = rows.mirrored(row, width) }
+    child.rows[step.band.y] = row
+    if step.band.twin == :copied { child.rows[twin_y] = row }
+    if step.band.twin == :mirrored { child.rows[twin_y] = rows.mirrored(row, width) }
     for x, column in columns {
-      far_end = if step.twin == :no_twin { :unchanged } else { square(child.rows[twin_y], x) }
+      far_end = if step.band.twin == :no_twin { :unchanged } else { square(child.rows[twin_y], x) }
       after = @after(step, x, column, square(row, x), far_end)
       child.tally = child.tally.plus(after).minus(child.outlooks[x])
       child.outlooks[x] = after.minus(@finished_by(step, column, square(row, x), far_end))
     }
 
     if not child.tally.is_possible() { continue }
-    outside = [2, 1].map(distance => parent.rows.get(step.y - distance * step.inward) else 0)
-    for _ in 0..step.row_count() {
+    outside =
+      [2, 1].map(distance => parent.rows.get(step.band.y - distance * step.band.inward) else 0)
+    for _ in 0..step.band.row_count() {
       added = passages.added_by(outside[0], outside[1], row)
       child.passages += added
       child.blacks += width - row.count_ones()
@@ -121,8 +122,8 @@ fn Search.each_child(self, step: Step, menu: [Row], parent: Partial, visit: fn(P
       child.tally = child.tally.plus(@tally_of(row)).plus(Tally(cost: flaw_cost * added))
     }
 
-    (own, twin) = (u32(1) << step.y, u32(1) << twin_y)
-    for chosen in [0, own, twin, own | twin].first_items(2 * step.row_count()) {
+    (own, twin) = (u32(1) << step.band.y, u32(1) << twin_y)
+    for chosen in [0, own, twin, own | twin].first_items(2 * step.band.row_count()) {
       if @with_answers(step, child, chosen) is some(themed) { visit(themed) }
     }
   }
@@ -153,7 +154,7 @@ fn palette_of(request: Request, plan: Plan, x: Int) -> Palette {
 
 // The near square is in the step's own row.
 fn Search.after(self, step: Step, x: Int, column: Column, near: Square, far: Square) -> Tally {
-  (at_top, at_bottom) = if step.inward == 1 { (near, far) } else { (far, near) }
+  (at_top, at_bottom) = if step.band.inward == 1 { (near, far) } else { (far, near) }
   if @request.sketch is none { return @columns[x].after(column, at_top, at_bottom) }
 
   // The fast beam's tables only count so many flaws.
@@ -167,7 +168,12 @@ fn Search.after(self, step: Step, x: Int, column: Column, near: Square, far: Squ
 
 // Returns the black squares that a step puts in a column, and the entries that those finish.
 fn Search.finished_by(self, step: Step, column: Column, near: Square, far: Square) -> Tally {
-  runs = if step.inward == 1 { [column.top, column.bottom] } else { [column.bottom, column.top] }
+  runs = if step.band.inward == 1 {
+    [column.top, column.bottom]
+  } else {
+    [column.bottom, column.top]
+  }
+
   var total = Tally()
   for end, color in [near, far] {
     if color != :black { continue }
@@ -192,7 +198,7 @@ fn square(row: Row, x: Int) -> Square {
 fn Search.allowed(self, step: Step, columns: [Column], color: Square) -> Row {
   var allowed = u32(0)
   for x, column in columns {
-    far_ends: List<Square> = match step.twin {
+    far_ends: List<Square> = match step.band.twin {
       :no_twin => [:unchanged]
       :mirrored if 2 * x + 1 != @plan.width => [:white, :black]
       :mirrored | :copied => [color]
@@ -217,16 +223,16 @@ fn Search.tally_of(self, row: Row) -> Tally {
 // Puts answers in the chosen rows, or returns none if one of them would get none.
 fn Search.with_answers(self, step: Step, plain: Partial, chosen: ThemeRows) -> Partial? {
   var unplaced = plain.unplaced, placed = List<Entry>()
-  unplaced.place(@request, step, plain.rows[step.y], chosen, slot => placed.push(slot))
+  unplaced.place(@request, step, plain.rows[step.band.y], chosen, slot => placed.push(slot))
   if themes.rows_of(placed) != chosen { return none }
 
-  in_step = step.theme_rows(@plan.height, u32(2 * step.row_count() - 1))
+  in_step = step.band.theme_rows(@plan.height, u32(2 * step.band.row_count() - 1))
   slots = placed + @plan.theme.fixed.filter(slot => (in_step >> slot.y) & 1 == 1)
   var cost = -flaw_cost * slots.count(slot => slot.length >= @request.long)
   (theme_rows, before) = (plain.theme_rows | chosen, plain.theme_rows | @plan.fixed_rows)
   cost += crowding_cost
     * (themes.crowding(before | chosen, @plan.height) - themes.crowding(before, @plan.height))
-  if step.twin != :no_twin {
+  if step.band.twin != :no_twin {
     cost += lone_answer_cost * slots.count(slot => not slots.has(@opposite(step, slot)))
   }
 
@@ -235,7 +241,7 @@ fn Search.with_answers(self, step: Step, plain: Partial, chosen: ThemeRows) -> P
 
 // This is only for a step that has a twin.
 fn Search.opposite(self, step: Step, slot: Entry) -> Entry {
-  x = if step.twin == :mirrored { @plan.width - slot.x - slot.length } else { slot.x }
+  x = if step.band.twin == :mirrored { @plan.width - slot.x - slot.length } else { slot.x }
   Entry { ..slot, x, y: @plan.height - 1 - slot.y }
 }
 
@@ -245,7 +251,7 @@ fn Search.score(self, step: Step, guide: Guide, filled: Partial) -> Int? {
   if grid.tally.fewest_words > @request.words.most
       or grid.tally.most_words < @request.words.fewest
       or grid.tally.cost + flaw_cost * step.later_flaws >= @bound
-      or grid.unplaced.squares > step.rows_left * @plan.width
+      or grid.unplaced.squares > step.band.rows_left * @plan.width
       or not @has_room(step, grid.unplaced)
       or step.ration is some(ration)
         and (grid.blacks > ration.blacks or grid.touches > ration.touches)
@@ -253,7 +259,7 @@ fn Search.score(self, step: Step, guide: Guide, filled: Partial) -> Int? {
     return none
   }
 
-  if step.rows_left > 0 { return guess(step, guide, grid) }
+  if step.band.rows_left > 0 { return guess(step, guide, grid) }
 
   var used_columns = u32(0)
   for row in grid.rows { used_columns |= row }

@@ -1,5 +1,6 @@
-// The order in which rows are filled, and all that can be worked out before the search begins.
+// All that can be worked out before the search begins.
 import ./balance
+import ./bands { Band }
 import ./columns { Column, Columns }
 import ./grid { Grid }
 import ./menus { Menu, any_row, palindrome }
@@ -36,39 +37,30 @@ pub data Plan {
   empty_grid: Tally,
 }
 
-// A step fills one row, and its twin in the other half if the symmetry gives it one.
+// All that's known in advance about filling one band.
 pub data Step {
-  y: Int,
-  inward: Int,  // This is 1 in the top half and -1 in the bottom.
-  twin: Twin,
-  top_rows: Int,  // This many are filled at the top before the step.
-  bottom_rows: Int,
-  rows_left: Int,
-  later: Tally,  // This bounds the across entries of the rows that are left.
-  // These two are only worked out for a sketch. The flaws are the long across entries and the
-  // passages that are sure to come after the step.
-  later_room: Room? = none,
-  later_flaws: Int = 0,
-  ration: Ration? = none,  // There's only one if the black squares are limited.
+  band: Band,
   menu: Int,
   // If so, an answer only goes in along with one opposite it, unless its slot is in the very
   // center.
   takes_pairs: Bool,
-  outlooks: List<OutlookTable> = [],  // There's one for each kind of track.
-  pins: Pins = Pins {},
-  has_family: List<Bool> = [],  // This says which of the menu's families the sketch allows here.
+  has_family: List<Bool>,  // This says which of the menu's families the sketch allows here.
+  pins: Pins,
+  outlooks: List<OutlookTable>,  // There's one for each kind of track.
+  // These two are only worked out for a sketch. The flaws are the long across entries and the
+  // passages that are sure to come after the step.
+  later_room: Room? = none,
+  later_flaws: Int = 0,
+  later: Tally,     // This bounds the across entries of the rows that are left.
+  ration: Ration?,  // There's only one if the black squares are limited.
 }
-
-pub type RowCount = Int where 1 <= it <= 2
-
-pub type Twin = no_twin | copied | mirrored
 
 // At every step, the row that this grid has there is on the menu.
 spec fn offers(menus: [Menu], steps: [Step], grid: Grid) -> Bool {
   every step in steps {
     0 <= step.menu < menus.size
-      and 0 <= step.y < grid.rows.size
-      and any choice in menus[step.menu].choices { choice.row == grid.rows[step.y] }
+      and 0 <= step.band.y < grid.rows.size
+      and any choice in menus[step.menu].choices { choice.row == grid.rows[step.band.y] }
   }
 }
 
@@ -113,7 +105,6 @@ pub fn Plan.of_rows(request: Request, take given: List<Row>) -> Plan {
   var by_track = tracks.list(width, request.symmetry)
   kinds = tracks.sort_into_kinds(edit by_track, request, survey.columns)
   var steps = list_steps(request, theme, survey, all_menus, kinds)
-  rations.hand_out(edit steps, request, survey.columns)
   if request.sketch is not none {
     empty_grid = prospects.look_ahead(edit steps, request, all_menus, survey.rows, theme.loose)
     for track in by_track {
@@ -124,12 +115,12 @@ pub fn Plan.of_rows(request: Request, take given: List<Row>) -> Plan {
 
   prove every grid: Grid {
     every step in steps {
-      if has_all and is_wanted(request, grid) { all_menus[step.menu].has(grid.rows[step.y]) }
+      if has_all and is_wanted(request, grid) { all_menus[step.menu].has(grid.rows[step.band.y]) }
     }
   } by {
-    legal.row_is_legal(request, grid, step.y)
-    legal.equals_its_image(grid.rows[step.y], width)
-    if step.menu == palindrome { prove legal.is_palindrome(grid.rows[step.y], width) }
+    legal.row_is_legal(request, grid, step.band.y)
+    legal.equals_its_image(grid.rows[step.band.y], width)
+    if step.menu == palindrome { prove legal.is_palindrome(grid.rows[step.band.y], width) }
   }
 
   Plan {
@@ -156,27 +147,13 @@ pub inline fn Plan.lengths(self) -> [Side] { @menus[0].families.lengths }
 
 pub fn Plan.most_families(self) -> Size { @menus.map(menu => menu.families.all.size).max() else 0 }
 
-// This is how many lengths a bottom run may have.
-pub inline fn Step.state_stride(self) -> u32 { u32(@bottom_rows + 1) }
-
-// This is the state of a track that has no white square yet. It comes after those of all the runs.
-pub inline fn Step.blank_state(self) -> u32 { u32(@top_rows + 1) * @state_stride() }
-
 pub fn Step.has_only_palindromes(self) -> Bool { @menu == palindrome }
-
-pub inline fn Step.row_count(self) -> RowCount {
-  if @twin == :no_twin { 1 } else { 2 }
-}
 
 // The last two bits of a move say which of the step's rows hold answers. This returns the range of
 // them for a row that holds none, or for one that does.
 pub inline fn Step.ways_to_place(self, is_themed: Bool) -> (Int, Int) {
-  end = 2 * @row_count()
+  end = 2 * @band.row_count()
   if not is_themed { (0, 1) } else if @takes_pairs { (end - 1, end) } else { (1, end) }
-}
-
-pub inline fn Step.theme_rows(self, height: Side, move: u32) -> ThemeRows {
-  ((move & 1) <<% @y) | (((move >> 1) & 1) <<% (height - 1 - @y))
 }
 
 // Until it's filled, a row is only known to have from one entry to as many as will fit beside one
@@ -218,53 +195,41 @@ fn list_steps(
   kinds: [Kind],
 ) -> List<Step> {
   claim every step in result {
-    0 <= step.y < request.size.height and step.menu == menu_for(request, step.y)
+    0 <= step.band.y < request.size.height and step.menu == menu_for(request, step.band.y)
   }
 
   // So a run fits in a counter, and a track's state in a byte.
-  claim every step in result { 0 <= step.bottom_rows <= step.top_rows <= 12 }
+  claim every step in result { 0 <= step.band.bottom_rows <= step.band.top_rows <= 12 }
 
-  (height, is_balanced) = (request.size.height, balance.is_required(request))
-  var steps = List<Step>(), gap: Int = height
-  while gap > 0 {
-    invariant gap == 0 or request.symmetry is :mirror | :free or (height - gap) % 2 == 0
-
-    twin: Twin = match request.symmetry {
-      :rotational if gap > 1 => :mirrored
-      :flip | :both if gap > 1 => :copied
-      :rotational | :flip | :both | :mirror | :free => :no_twin
-    }
-
-    menu = match request.symmetry {
-      :mirror | :both => palindrome
-      :rotational if gap == 1 => palindrome
-      :rotational | :flip | :free => any_row
-    }
-
-    filled = height - gap
-    (y, inward) = if filled % 2 == 0 { (filled / 2, 1) } else { (height - 1 - filled / 2, -1) }
-    gap -= if twin == :no_twin { 1 } else { 2 }
-    (top_rows, bottom_rows) = ((filled + 1) / 2, filled / 2)
-
-    // A reflection leaves every slot of the middle row in place.
-    takes_pairs = is_balanced and (twin != :no_twin or request.symmetry == :rotational)
-    var step = Step {
-      y,
-      inward,
-      twin,
-      top_rows,
-      bottom_rows,
-      rows_left: gap,
-      later: inner_rows(request, gap),
+  all_bands = bands.list(request.size.height, request.symmetry)
+  all_rations = rations.for_bands(request, all_bands, survey.columns)
+  var steps = List<Step>()
+  for depth, band in all_bands {
+    menu = menu_at(request, band)
+    steps.push(Step {
+      band,
       menu,
-      takes_pairs,
-    }
-
-    step.outlooks = kinds.map(kind => OutlookTable.new(step, kind))
-    step.pins = Pins.new(request, theme, step, menus[menu].families.lengths)
-    step.has_family = menus[menu].families_within(survey.rows[y])
-    steps.push(step)
+      takes_pairs: takes_pairs(request, band),
+      has_family: menus[menu].families_within(survey.rows[band.y]),
+      pins: Pins.new(request, theme, band, menus[menu].families.lengths),
+      outlooks: kinds.map(kind => OutlookTable.new(band, kind)),
+      later: inner_rows(request, band.rows_left),
+      ration: all_rations.map(listed => listed[depth]),
+    })
   }
 
   steps
+}
+
+fn menu_at(request: Request, band: Band) -> Int {
+  match request.symmetry {
+    :mirror | :both => palindrome
+    :rotational if band.twin == :no_twin => palindrome
+    :rotational | :flip | :free => any_row
+  }
+}
+
+// A reflection leaves every slot of the middle row in place.
+fn takes_pairs(request: Request, band: Band) -> Bool {
+  balance.is_required(request) and (band.twin != :no_twin or request.symmetry == :rotational)
 }

@@ -26,7 +26,7 @@ pub fn look_ahead(
 ) -> Tally {
   claim steps.size == (old steps).size
   claim every at, step in steps {
-    step.y == (old steps)[at].y and step.menu == (old steps)[at].menu
+    step.band.y == (old steps)[at].band.y and step.menu == (old steps)[at].menu
   }
 
   lengths = menus[0].families.lengths
@@ -36,7 +36,9 @@ pub fn look_ahead(
 
   // No step sees the passages where the two halves meet.
   var flaws = List.filled_by(by_row.size + 1, y => sure_passages(request, by_row, y, 1)).sum()
-    - steps.sum(step => step.row_count() * sure_passages(request, by_row, step.y, step.inward))
+    - steps.sum(
+      step => step.band.row_count() * sure_passages(request, by_row, step.band.y, step.band.inward)
+    )
   for depth in reverse 0..steps.size {
     edit step = steps[depth]
     step.later.fewest_words = max(step.later.fewest_words, words.fewest_words)
@@ -45,9 +47,9 @@ pub fn look_ahead(
     step.later_flaws = flaws
 
     menu = menus[step.menu]
-    words = step.later.plus(words_in(step, menu, by_row[step.y]))
+    words = step.later.plus(words_in(step, menu, by_row[step.band.y]))
     flaws += room.add(step, menu.families, waiting, request.long)
-    flaws += step.row_count() * sure_passages(request, by_row, step.y, step.inward)
+    flaws += step.band.row_count() * sure_passages(request, by_row, step.band.y, step.band.inward)
   }
 
   words
@@ -60,17 +62,18 @@ fn words_in(step: Step, menu: Menu, palette: Palette) -> Tally {
   })
 
   (fewest, most) = (counts.min() else 0, counts.max() else 0)
-  Tally(fewest_words: step.row_count() * fewest, most_words: step.row_count() * most)
+  Tally(fewest_words: step.band.row_count() * fewest, most_words: step.band.row_count() * most)
 }
 
 // Adds the room in a step's rows, and returns the fewest long entries that they can be left with.
 // So many answers of each length are waiting.
 fn Room.add(edit self, step: Step, families: Families, waiting: [Int], long: Int) -> Int {
-  all_rows = u32(2 * step.row_count() - 1)
+  all_rows = u32(2 * step.band.row_count() - 1)
   var slots = List.filled(waiting.size, 0), letters = 0, fewest_long: Int? = none
   for number, family in families.all {
     if not step.has_family[number] { continue }
-    var held = 0, long_entries = step.row_count() * family.long_entries() - step.pins.long_answers
+    var held = 0
+    var long_entries = step.band.row_count() * family.long_entries() - step.pins.long_answers
     if families.has_slots(number) {
       for index, length in families.lengths {
         open = Int(step.pins.shares[index].slots(all_rows, family.slots(index)))
@@ -86,7 +89,7 @@ fn Room.add(edit self, step: Step, families: Families, waiting: [Int], long: Int
 
   for index, count in slots {
     @slots[index] += count
-    @rows[index] += min(count, step.row_count())
+    @rows[index] += min(count, step.band.row_count())
   }
 
   @letters += letters

@@ -17,7 +17,7 @@ pub type Prices {
 pub fn Prices.new() -> Prices { Prices {} }
 
 pub simd fn Prices.prepare(edit self, plan: Plan, step: Step, standings: Standings, track: Track) {
-  (times, newest) = (u8(step.row_count()), standings.newest)
+  (times, newest) = (u8(step.band.row_count()), standings.newest)
   left_bit = u32(1) << track.left
   right_bit = if track.is_pair() { u32(1) << track.right } else { 0 }
   left = lanes.of(k => if ~newest[k] & left_bit != 0 { times } else { 0 })

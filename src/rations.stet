@@ -3,8 +3,8 @@
 // A touch is a side that a black square shares with another, or with the edge. Each black square
 // adds two words, and each touch takes one away. So a grid that has to reach its word count with
 // only so many black squares can only have so many touches, and it runs out of those much sooner.
+import ./bands { Band }
 import ./palette { Palette }
-import ./plan { Step }
 import ./request { Request, Side }
 import ./rows { Row }
 
@@ -12,37 +12,31 @@ import ./rows { Row }
 pub data Ration {
   blacks: Int,
   touches: Int,
-  reserve: Int = 0,  // The guide would rather that this many of the touches were still spare.
+  reserve: Int,  // The guide would rather that this many of the touches were still spare.
 }
 
-// Gives each step its ration, unless the request rules out no grid. Each column has a palette.
-pub fn hand_out(edit steps: [Step], request: Request, columns: [Palette]) {
-  claim steps.size == (old steps).size
-  claim every at, step in steps {
-    step.y == (old steps)[at].y and step.menu == (old steps)[at].menu
-  }
-
+// Returns each band's ration, or none if the limit rules out no grid. Each column has a palette.
+pub fn for_bands(request: Request, bands: [Band], columns: [Palette]) -> List<Ration>? {
   (width, height) = (request.size.width, request.size.height)
-  most = request.most_blacks else return
-  if most >= width * height { return }
+  blacks = try request.most_blacks
+  if blacks >= width * height { return none }
+  touches = width + height + 2 * blacks - request.words.fewest
 
-  var ration = Ration { blacks: most, touches: width + height + 2 * most - request.words.fewest }
-  for depth in reverse 0..steps.size {
-    edit step = steps[depth]
-    step.ration = ration
-    row = may_be_white(columns, height, step.y)
-    outer = may_be_white(columns, height, step.y - step.inward)
-    ration.blacks -= step.row_count() * blacks_in(row, width)
-    ration.touches -= step.row_count() * touches_added_by(outer, row, width)
+  var sure_blacks = List<Int>(), sure_touches = List<Int>()
+  for band in bands {
+    row = may_be_white(columns, height, band.y)
+    outer = may_be_white(columns, height, band.y - band.inward)
+    sure_blacks.push(band.row_count() * blacks_in(row, width))
+    sure_touches.push(band.row_count() * touches_added_by(outer, row, width))
   }
 
   // The touches that are left to choose are shared out by the squares that are.
-  open = steps.map(step => step.row_count() * open_squares(columns, step.y))
-  for depth, edit step in steps {
-    if edit step.ration is some(own) {
-      own.reserve = ration.touches * open[depth + 1..].sum() / max(open.sum(), 1)
-    }
-  }
+  open = bands.map(band => band.row_count() * open_squares(columns, band.y))
+  List.filled_by(bands.size, depth => Ration {
+    blacks: blacks - sure_blacks[depth + 1..].sum(),
+    touches: touches - sure_touches[depth + 1..].sum(),
+    reserve: (touches - sure_touches.sum()) * open[depth + 1..].sum() / max(open.sum(), 1),
+  })
 }
 
 fn open_squares(columns: [Palette], y: Int) -> Int {

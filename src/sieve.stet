@@ -101,7 +101,7 @@ pub fn Sieve.begin_step(edit self, plan: Plan, step: Step, guide: Guide) {
   @flaw_score = u8(flaw_score)
   for edit level in @levels { level.has_ration = step.ration is not none }
   @tables = plan.kinds.map(kind => {
-    Table.new(tracks.outlooks(step, kind).map(after => prices(after, flaw_score)))
+    Table.new(tracks.outlooks(step.band, kind).map(after => prices(after, flaw_score)))
   })
 }
 
@@ -162,7 +162,7 @@ simd fn Sieve.price_tracks(edit self, plan: Plan, step: Step, standings: Standin
     edit level = @levels[index]
     level.possible = standings.outlooks_of(index).possible
     for squares in 0..4 {
-      if squares is 0b01 | 0b10 and step.twin != :mirrored { continue }
+      if squares is 0b01 | 0b10 and step.band.twin != :mirrored { continue }
       level.track[squares].score = found[score_price + squares]
       level.track[squares].cost = found[cost_price + squares]
     }
@@ -185,7 +185,7 @@ simd fn Sieve.price_tracks(edit self, plan: Plan, step: Step, standings: Standin
 inline fn Sieve.price_borders(edit self, plan: Plan, step: Step, standings: Standings) {
   // If the two sides are always alike, the left pays for both.
   has_right = plan.tracks[0].is_pair() and not plan.has_only_palindromes
-  times = step.row_count() * if plan.has_only_palindromes { 2 } else { 1 }
+  times = step.band.row_count() * if plan.has_only_palindromes { 2 } else { 1 }
   score = price(times * @flaw_score)
   cost: u8 = if @is_for_words { 0 } else { price(times * flaw_price) }
   end = if has_right { plan.width - 1 } else { plan.tracks.size - 1 }

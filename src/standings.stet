@@ -100,7 +100,7 @@ pub fn Standings.prepare(edit self, plan: Plan, batch: Batch, bound: Int) {
 }
 
 simd fn Standings.look_down(edit self, plan: Plan, step: Step, batch: Batch) {
-  for index, edit four in @states { four = batch.states(step, index) }
+  for index, edit four in @states { four = batch.states(step.band, index) }
   for index, track in plan.tracks {
     table = step.outlooks[track.kind]
     @outlooks[index / 4][index % 4].look_up(table, @states[index / 4][index % 4])
@@ -108,7 +108,8 @@ simd fn Standings.look_down(edit self, plan: Plan, step: Step, batch: Batch) {
 }
 
 simd fn Standings.look_across(edit self, plan: Plan, step: Step, batch: Batch) {
-  (before, newest, spans) = (batch.outside(plan, 2), batch.outside(plan, 1), batch.bridges(step))
+  (before, newest, spans) =
+    (batch.outside(plan, 2), batch.outside(plan, 1), batch.bridges(step.band))
   @newest = newest
   @bridges = spans
   @tangled = lanes.wide_mask_of(k => bridges.is_tangled(spans[k]))
@@ -141,7 +142,7 @@ simd fn Standings.count_words(edit self, plan: Plan, step: Step, batch: Batch) {
 simd fn Standings.count_spares(edit self, step: Step, batch: Batch, ration: Ration) {
   (blocks, words) = (batch.sheet.count(batch.fields.blocks), batch.sheet.count(batch.fields.words))
   (blacks, touches) =
-    (small(ration.blacks), small(ration.touches - step.top_rows - step.bottom_rows))
+    (small(ration.blacks), small(ration.touches - step.band.top_rows - step.band.bottom_rows))
   @spare_blacks = lanes.of(k => blacks - blocks[k])
   @spare_touches = lanes.of(k => touches - (2 * blocks[k] - words[k]))
 }
@@ -165,15 +166,15 @@ simd fn Standings.place_answers(edit self, plan: Plan, step: Step, batch: Batch,
   }
 
   theme_rows = sheet.get(fields.theme_rows)
-  for way in 0..2 * step.row_count() {
-    chosen = step.theme_rows(plan.height, u32(way)) | plan.fixed_rows
+  for way in 0..2 * step.band.row_count() {
+    chosen = step.band.theme_rows(plan.height, u32(way)) | plan.fixed_rows
     @crowding[way] = lanes.of(k => u8(themes.crowding(theme_rows[k] | chosen, plan.height)))
   }
 
   limit = tally.rank_of(bound)
   (flaw_limit, block_limit) = (small(limit.flaws + 1 - step.later_flaws), small(limit.blocks))
   (crowding_limit, lone_limit) = (u8(limit.crowding), small(limit.lone_answers))
-  squares_left = small(step.later_room?.letters else (step.rows_left * plan.width))
+  squares_left = small(step.later_room?.letters else (step.band.rows_left * plan.width))
   overdue = lanes.of(k => u8((squares[k] - squares_left).clamp(0, 255)))
   flaw_room = lanes.of(k => u8((flaw_limit - flaws[k]).clamp(0, any_flaws)))
   @flaw_room = flaw_room
@@ -237,10 +238,11 @@ inline fn Placement.fill_slots(
   unplaced: [Lanes<u8>],
 ) {
   row_count = u8(way.count_ones())
-  counted: u8 = if step.twin == :no_twin { 0 } else if row_count == 2 { 1 } else { 255 }
+  counted: u8 = if step.band.twin == :no_twin { 0 } else if row_count == 2 { 1 } else { 255 }
   var own_gets_one = if way == 0 { u64.max_value() } else { 0 }, twin_gets_one = own_gets_one
   var squares = [u8(0); lanes.count], lone = [u8(step.pins.partners.size); lanes.count]
-  var long = [u8(step.row_count() * family.long_entries()) - step.pins.long_answers; lanes.count]
+  var long =
+    [u8(step.band.row_count() * family.long_entries()) - step.pins.long_answers; lanes.count]
   for index, length in plan.lengths() {
     share = step.pins.shares[index]
     slots = u8(share.slots(u32(way), family.slots(index)))

@@ -45,7 +45,7 @@ pub inline fn Unplaced.place(
 
   rows.each_entry(row, (x, length) => {
     if (step.pins.reserved >> x) & 1 == 1 { return }
-    slot = Entry { x, y: step.y, direction: :across, length }
+    slot = Entry { x, y: step.band.y, direction: :across, length }
     opposite = balance.opposite(request, slot)
     if step.takes_pairs {
       if is_in(theme_rows, slot) { @place_pair(slot, opposite, visit) }
@@ -53,7 +53,7 @@ pub inline fn Unplaced.place(
     }
 
     if is_in(theme_rows, slot) and @take_one(length) { visit(slot) }
-    if step.twin != :no_twin and is_in(theme_rows, opposite) and @take_one(length) {
+    if step.band.twin != :no_twin and is_in(theme_rows, opposite) and @take_one(length) {
       visit(opposite)
     }
   })
@@ -101,7 +101,7 @@ pub inline fn crowding(theme_rows: ThemeRows, height: Int) -> Int {
 pub fn slots(request: Request, plan: Plan, grid: [Row], theme_rows: ThemeRows) -> List<Entry> {
   var unplaced = Unplaced.of(plan.theme.loose), placed = List<Entry>()
   for step in plan.steps {
-    unplaced.place(request, step, grid[step.y], theme_rows, slot => placed.push(slot))
+    unplaced.place(request, step, grid[step.band.y], theme_rows, slot => placed.push(slot))
   }
 
   (fixed, pinned_count) = (plan.theme.fixed, plan.theme.pinned_count)

@@ -44,7 +44,9 @@ fn any_theme_rows(edit rng: random.Rng, request: Request, plan: Plan, grid: Grid
     chosen |= u32(1) << y
     var unplaced = Unplaced.of(plan.theme.loose), used = u32(0)
     for step in plan.steps {
-      unplaced.place(request, step, grid.rows[step.y], chosen, slot => { used |= u32(1) << slot.y })
+      unplaced.place(request, step, grid.rows[step.band.y], chosen, slot => {
+        used |= u32(1) << slot.y
+      })
     }
 
     if unplaced.squares == 0 { return used }

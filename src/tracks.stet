@@ -1,9 +1,9 @@
 // A track is a column, along with the opposite one if the symmetry ties the two together. The
 // search keeps one counter for each track, and looks up what a row does to it in a small table.
+import ./bands { Band }
 import ./columns { Column, Columns, Square }
 import ./lanes { Lanes, Mask }
 import ./palette { Palette }
-import ./plan { Step }
 import ./request { Request, Side, Symmetry, max_side }
 import ./rows { Row }
 import ./tally { Tally }
@@ -79,11 +79,11 @@ pub inline fn Track.is_pair(self) -> Bool { @left != @right }
 // For each state (see `Batch.states`), this bounds all that a track will add once the step has put
 // each kind of squares in it. That includes any entries which the step finishes, but not those that
 // were finished before.
-pub fn outlooks(step: Step, kind: Kind) -> List<[Tally; 4]> {
-  gap = step.rows_left + step.row_count()
+pub fn outlooks(band: Band, kind: Kind) -> List<[Tally; 4]> {
+  gap = band.rows_left + band.row_count()
   var states = List<Column>()
-  for top in 0..=step.top_rows {
-    for bottom in 0..=step.bottom_rows { states.push(Column { top, gap, bottom }) }
+  for top in 0..=band.top_rows {
+    for bottom in 0..=band.bottom_rows { states.push(Column { top, gap, bottom }) }
   }
 
   states.push(Column.blank(gap))
@@ -92,10 +92,10 @@ pub fn outlooks(step: Step, kind: Kind) -> List<[Tally; 4]> {
     for squares in 0..4 {
       // Only a half turn lets a pair's columns differ. Each is then the other upside down.
       (left, right) = (square(squares & 1), square(squares >> 1))
-      if left != right and step.twin != :mirrored { continue }
-      one = if step.twin != :no_twin {
+      if left != right and band.twin != :mirrored { continue }
+      one = if band.twin != :no_twin {
         kind.after(column, left, right)
-      } else if step.inward == 1 {
+      } else if band.inward == 1 {
         kind.after(column, left, :unchanged)
       } else {
         kind.after(column, :unchanged, left)
@@ -210,12 +210,12 @@ fn has_small_entries(table: Table<8>, columns: ColumnCount) -> Bool {
 const alike: [Squares; 2] = [0b00, 0b11]
 const unlike: [Squares; 2] = [0b01, 0b10]
 
-pub fn OutlookTable.new(step: Step, kind: Kind) -> OutlookTable {
-  all = outlooks(step, kind)
+pub fn OutlookTable.new(band: Band, kind: Kind) -> OutlookTable {
+  all = outlooks(band, kind)
   OutlookTable {
     columns: 1 + Int(kind.is_pair),
     alike: table_of(all, alike),
-    unlike: if kind.is_pair and step.twin == :mirrored { table_of(all, unlike) } else { none },
+    unlike: if kind.is_pair and band.twin == :mirrored { table_of(all, unlike) } else { none },
   }
 }
 

@@ -1,3 +1,4 @@
+import ./bands
 import ./plan { Plan }
 import ./request { Answer, GridSize, Request, WordRange }
 
@@ -10,17 +11,15 @@ test "each column is in one track" {
 }
 
 test "a pair's outlook is that of its two columns, each taken by itself" {
-  size = GridSize { width: 4, height: 25 }
-  words = WordRange { fewest: 0, most: 999 }
-  step = Plan.new(Request { size, symmetry: :rotational, shortest: 3, words }).steps[each(0, 4, 11)]
+  band = bands.list(25, :rotational)[each(0, 4, 11)]
   columns = Columns.new(25, 3, 8)
-  table = outlooks(step, Kind { is_pair: true, columns })
-  (top, bottom) = (each(0, step.y), each(0, step.y / 2))
-  (gap, track) = (step.rows_left + 2, Track { left: 0, right: 3 })
+  table = outlooks(band, Kind { is_pair: true, columns })
+  (top, bottom) = (each(0, band.y), each(0, band.y / 2))
+  (gap, track) = (band.rows_left + 2, Track { left: 0, right: 3 })
   for (row, left, right) in [(0b0111, Square.white, Square.black), (0b1110, :black, :white)] {
     expected = columns.after(Column { top, gap, bottom }, left, right)
       .plus(columns.after(Column { top: bottom, gap, bottom: top }, right, left))
-    found = table[top * step.state_stride() + bottom][track.squares(u32(row))]
+    found = table[top * band.state_stride() + bottom][track.squares(u32(row))]
     expect found.is_possible() == expected.is_possible()
     if found.is_possible() { expect found == expected }
   }
