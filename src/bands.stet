@@ -17,12 +17,17 @@ pub type Twin = no_twin | copied | mirrored
 
 pub type RowCount = Int where 1 <= it <= 2
 
-pub fn list(height: Side, symmetry: Symmetry) -> List<Band> {
-  claim every band in result {
+// Each band lies in the grid, and only the middle row has no twin after a half turn.
+pub spec fn are_for(height: Side, symmetry: Symmetry, bands: [Band]) -> Bool {
+  every band in bands {
     0 <= band.y < height
       and 0 <= band.bottom_rows <= band.top_rows <= 12
       and if symmetry == :rotational { (band.twin == :no_twin) == (2 * band.y + 1 == height) }
   }
+}
+
+pub fn list(height: Side, symmetry: Symmetry) -> List<Band> {
+  claim are_for(height, symmetry, result)
 
   var bands = List<Band>(), gap: Int = height
   while gap > 0 {

@@ -7,9 +7,10 @@ import ./lanes { Lane, Lanes, Mask }
 import ./menus { Menu }
 import ./packed { Field, Layout, Sheet, Shift, Store }
 import ./passages
-import ./plan { Plan, Step }
+import ./plan { Plan }
 import ./request { max_side }
 import ./rows { Row }
+import ./steps { Step }
 import ./themes { ThemeRows }
 
 // A move is the number of a choice on the step's menu, times four, plus one if answers go in that

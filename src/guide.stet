@@ -4,7 +4,8 @@
 // A guess only decides what stays in a full beam, so a bad one can't make a pattern wrong.
 import random
 import ./pattern { theme_margin }
-import ./plan { Plan, Step }
+import ./plan { Plan }
+import ./steps { Step }
 import ./tally { Tally }
 
 // What each kind of trouble is worth, in black squares.
@@ -77,7 +78,7 @@ pub fn Guide.new(plan: Plan, step: Step, weights: Weights) -> Guide {
   // A sketch may leave an answer only a few of those rows, so then each goes by its own.
   var unplaced_allowance = F32(plan.theme.loose_letters()) * share_left
   outermost = plan.steps.first_where(outer => outer.band.rows_left <= theme_span)
-  if share_left < 1.0 and step.later_room is some(left) and outermost?.later_room is some(whole) {
+  if share_left < 1.0 and step.later.room is some(left) and outermost?.later.room is some(whole) {
     unplaced_allowance = 0.0
     for index, length in plan.lengths() {
       letters = length * plan.theme.loose_count(length)

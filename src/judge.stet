@@ -11,11 +11,12 @@ import ./lanes { Lane, Lanes, Mask }
 import ./menus { Choice }
 import ./passages
 import ./pattern { Rank }
-import ./plan { Plan, Step }
+import ./plan { Plan }
 import ./rations
 import ./request { Side, max_side }
 import ./rows { Row }
 import ./standings { Standings, any_blocks, any_flaws, any_words }
+import ./steps { Step }
 import ./tally
 import ./tracks { Outlook, Outlooks }
 
@@ -258,8 +259,8 @@ simd fn score_quarters(
   edit all_scores: [Lanes<u32>],
 ) -> Mask {
   var doubts = u64(0)
-  fewest_later = F32(step.later.fewest_words)
-  spread_later = F32(step.later.most_words - step.later.fewest_words)
+  fewest_later = F32(step.later.words.fewest_words)
+  spread_later = F32(step.later.words.most_words - step.later.words.fewest_words)
   for item in quarters {
     edit verdict = verdicts[item >> 2]
     first = Int(16 * (item & 3))

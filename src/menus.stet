@@ -28,12 +28,16 @@ pub spec fn Menu.has(self, row: Row) -> Bool {
 // If so, no step uses the first menu, so it's left empty.
 pub fn has_only_palindromes(request: Request) -> Bool { request.symmetry is :mirror | :both }
 
-pub fn of_rows(request: Request, loose: [Answer], take given: List<Row>) -> List<Menu> {
-  claim result.size == 2
-  claim every row in old given {
-    (has_only_palindromes(request) or result[any_row].has(row))
-      and (row != rows.mirrored(row, request.size.width) or result[palindrome].has(row))
+// Each of these rows is on each menu that it could be chosen from.
+pub spec fn are_for(request: Request, given: [Row], menus: [Menu]) -> Bool {
+  menus.size == 2 and every row in given {
+    (has_only_palindromes(request) or menus[any_row].has(row))
+      and (row != rows.mirrored(row, request.size.width) or menus[palindrome].has(row))
   }
+}
+
+pub fn of_rows(request: Request, loose: [Answer], take given: List<Row>) -> List<Menu> {
+  claim are_for(request, old given, result)
 
   // This order settles ties, in favor of the rows with fewer black squares.
   var listed = given

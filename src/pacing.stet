@@ -2,8 +2,9 @@
 // keep close enough to the pace. Everything is rounded in the grid's favor.
 import ./guide { Guide }
 import ./lanes { Lanes }
-import ./plan { Plan, Step }
+import ./plan { Plan }
 import ./standings { Standings }
+import ./steps { Step }
 
 // A missed word takes this much from a budget.
 const word_price = 16
@@ -38,7 +39,7 @@ pub simd fn Pacing.prepare(
   exact_share = if has_cutoff { guide.low_pace.share } else { 1.0 }
   share = u16((exact_share * F32(parts) + 1.0).to_int_clamped(0, parts))
   most = plan.unfilled_row.most_words
-  later = step.later.fewest_words * (parts - share) + step.later.most_words * share
+  later = step.later.words.fewest_words * (parts - share) + step.later.words.most_words * share
   var total = [u32(later + step.band.row_count() * most * parts); lanes.count]
   for index, track in plan.tracks {
     may_differ = step.band.twin == :mirrored and track.is_pair()

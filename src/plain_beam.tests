@@ -8,9 +8,10 @@ import ./grid { Entry }
 import ./guide { Guide, Pace, Weights }
 import ./palette { Palette }
 import ./passages
-import ./plan { Plan, Step }
+import ./plan { Plan }
 import ./request { Request }
 import ./rows { Row }
+import ./steps { Step }
 import ./tally { Tally, crowding_cost, flaw_cost, lone_answer_cost }
 import ./themes { ThemeRows, Unplaced }
 import ./tracks
@@ -247,10 +248,10 @@ fn Search.opposite(self, step: Step, slot: Entry) -> Entry {
 
 // Returns none if the grid is to be dropped. In the last step, a score is a cost.
 fn Search.score(self, step: Step, guide: Guide, filled: Partial) -> Int? {
-  grid = Partial { ..filled, tally: filled.tally.plus(step.later) }
+  grid = Partial { ..filled, tally: filled.tally.plus(step.later.words) }
   if grid.tally.fewest_words > @request.words.most
       or grid.tally.most_words < @request.words.fewest
-      or grid.tally.cost + flaw_cost * step.later_flaws >= @bound
+      or grid.tally.cost + flaw_cost * step.later.flaws >= @bound
       or grid.unplaced.squares > step.band.rows_left * @plan.width
       or not @has_room(step, grid.unplaced)
       or step.ration is some(ration)
@@ -268,7 +269,7 @@ fn Search.score(self, step: Step, guide: Guide, filled: Partial) -> Int? {
 }
 
 fn Search.has_room(self, step: Step, unplaced: Unplaced) -> Bool {
-  room = step.later_room else return true
+  room = step.later.room else return true
   unplaced.squares <= room.letters
     and every index, length in @plan.lengths() { unplaced.count(length) <= room.slots[index] }
 }

@@ -2,8 +2,9 @@
 // close enough to its reserve. The touch between the two middle columns may be left to the judge.
 import ./guide { Guide }
 import ./lanes { Lanes }
-import ./plan { Plan, Step }
+import ./plan { Plan }
 import ./standings { Standings }
+import ./steps { Step }
 import ./tracks { Track }
 import ./trie { Node }
 

@@ -12,9 +12,10 @@ import ./judge { Lead }
 import ./lanes { Lanes, Mask }
 import ./menus { Menu }
 import ./pacing { Pacing, Tolls }
-import ./plan { Plan, Step }
+import ./plan { Plan }
 import ./rationing
 import ./standings { Standings }
+import ./steps { Step }
 import ./tally { Tally }
 import ./tracks { Table }
 import ./trie { Node, Trie }

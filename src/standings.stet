@@ -6,10 +6,11 @@ import ./census { Allowed, Census }
 import ./families { Family }
 import ./lanes { Lanes, Mask }
 import ./passages
-import ./plan { Plan, Step }
+import ./plan { Plan }
 import ./prospects { Room }
 import ./rations { Ration }
 import ./rows { Row }
+import ./steps { Step }
 import ./tally
 import ./themes
 import ./tracks { Outlooks }
@@ -95,7 +96,7 @@ pub fn Standings.prepare(edit self, plan: Plan, batch: Batch, bound: Int) {
   @look_across(plan, step, batch)
   @count_words(plan, step, batch)
   @place_answers(plan, step, batch, bound)
-  if step.later_room is some(room) { @place_due_answers(plan, step, batch, room) }
+  if step.later.room is some(room) { @place_due_answers(plan, step, batch, room) }
   if step.ration is some(ration) { @count_spares(step, batch, ration) }
 }
 
@@ -130,8 +131,8 @@ simd fn Standings.look_across(edit self, plan: Plan, step: Step, batch: Batch) {
 
 simd fn Standings.count_words(edit self, plan: Plan, step: Step, batch: Batch) {
   words = batch.sheet.count(batch.fields.words)
-  room = small(plan.words.most + 1 - step.later.fewest_words)
-  needed = small(plan.words.fewest - step.later.most_words)
+  room = small(plan.words.most + 1 - step.later.words.fewest_words)
+  needed = small(plan.words.fewest - step.later.words.most_words)
   @words = lanes.of(k => F32(words[k]))
   @word_room = lanes.of(k => u8((room - words[k]).clamp(0, any_words)))
   @words_needed = lanes.of(k => u8((needed - words[k]).clamp(0, any_words)))
@@ -172,9 +173,9 @@ simd fn Standings.place_answers(edit self, plan: Plan, step: Step, batch: Batch,
   }
 
   limit = tally.rank_of(bound)
-  (flaw_limit, block_limit) = (small(limit.flaws + 1 - step.later_flaws), small(limit.blocks))
+  (flaw_limit, block_limit) = (small(limit.flaws + 1 - step.later.flaws), small(limit.blocks))
   (crowding_limit, lone_limit) = (u8(limit.crowding), small(limit.lone_answers))
-  squares_left = small(step.later_room?.letters else (step.band.rows_left * plan.width))
+  squares_left = small(step.later.room?.letters else (step.band.rows_left * plan.width))
   overdue = lanes.of(k => u8((squares[k] - squares_left).clamp(0, 255)))
   flaw_room = lanes.of(k => u8((flaw_limit - flaws[k]).clamp(0, any_flaws)))
   @flaw_room = flaw_room

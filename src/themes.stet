@@ -7,9 +7,10 @@ import ./balance
 import ./grid { Entry }
 import ./pairing
 import ./pattern { theme_margin }
-import ./plan { Plan, Step }
+import ./plan { Plan }
 import ./request { Answer, Request, Side, max_side }
 import ./rows { Row }
+import ./steps { Step }
 
 // Bit y is set if row y holds a theme answer.
 pub type ThemeRows = u32
