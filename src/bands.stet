@@ -1,4 +1,5 @@
 // The order in which rows are filled, from the outside inward.
+import ./moves { Way }
 import ./request { Side, Symmetry }
 import ./themes { ThemeRows }
 
@@ -59,6 +60,11 @@ pub inline fn Band.state_stride(self) -> u32 { u32(@bottom_rows + 1) }
 // This is the state of a track that has no white square yet. It comes after those of all the runs.
 pub inline fn Band.blank_state(self) -> u32 { u32(@top_rows + 1) * @state_stride() }
 
-pub inline fn Band.theme_rows(self, height: Side, move: u32) -> ThemeRows {
-  ((move & 1) <<% @y) | (((move >> 1) & 1) <<% (height - 1 - @y))
+// This way has answers in each of its rows.
+pub inline fn Band.fullest_way(self) -> Way {
+  if @twin == :no_twin { moves.in_own } else { moves.in_both }
+}
+
+pub inline fn Band.theme_rows(self, height: Side, way: Way) -> ThemeRows {
+  (u32(way.has_own()) <<% @y) | (u32(way.has_twin()) <<% (height - 1 - @y))
 }

@@ -5,6 +5,7 @@ import ./counters
 import ./families
 import ./lanes { Lane, Lanes, Mask }
 import ./menus { Menu }
+import ./moves { Move }
 import ./packed { Field, Layout, Sheet, Shift, Store }
 import ./passages
 import ./plan { Plan }
@@ -12,10 +13,6 @@ import ./request { max_side }
 import ./rows { Row }
 import ./steps { Step }
 import ./themes { ThemeRows }
-
-// A move is the number of a choice on the step's menu, times four, plus one if answers go in that
-// row, and two if they go in its twin.
-pub type Move = u32
 
 // What a grid's record holds. The counts are of what's finished, and leave out any outlook.
 pub data Fields {
@@ -100,12 +97,12 @@ pub fn Batch.load(edit self, store: Store, depth: Size, records: [u32]) {
 }
 
 // Takes the next step, with each lane's own move.
-pub simd fn Batch.advance(edit self, plan: Plan, moves: Lanes<Move>) {
+pub simd fn Batch.advance(edit self, plan: Plan, made: Lanes<Move>) {
   step = plan.steps[@depth]
   menu = plan.menus[step.menu]
   var row = [u32(0); lanes.count], counts = [u32(0); lanes.count]
   for k in 0..lanes.count {
-    choice = menu.choices[moves[k] >> 2]
+    choice = menu.choices[made[k].choice()]
     (row[k], counts[k]) = (choice.row, choice.first_counts)
   }
 
@@ -135,7 +132,7 @@ pub simd fn Batch.advance(edit self, plan: Plan, moves: Lanes<Move>) {
   @extend_runs(plan, row, if step.band.inward == 1 { counters.top } else { counters.bottom })
   if step.band.twin == :copied { @extend_runs(plan, row, counters.bottom) }
   if step.band.twin == :mirrored { @extend_runs(plan, mirrored, counters.bottom) }
-  @place_answers(plan, moves, counts)
+  @place_answers(plan, made, counts)
 
   kept = @fields.rows[@depth]
   @sheet.set(kept, lanes.of(k => row[k] & kept.mask))
@@ -166,11 +163,15 @@ simd fn Batch.extend_runs(edit self, plan: Plan, row: Lanes<Row>, end: counters.
 
 // Each theme row takes every answer or pair that it has slots for, and its other long entries are
 // flaws. The middle row is never built, since it's the last.
-simd fn Batch.place_answers(edit self, plan: Plan, moves: Lanes<Move>, first_counts: Lanes<u32>) {
+simd fn Batch.place_answers(edit self, plan: Plan, made: Lanes<Move>, first_counts: Lanes<u32>) {
   step = plan.steps[@depth]
-  (own, twin) = (step.band.theme_rows(plan.height, 1), step.band.theme_rows(plan.height, 2))
+  (own, twin) = (
+    step.band.theme_rows(plan.height, moves.in_own),
+    step.band.theme_rows(plan.height, moves.in_twin),
+  )
   @sheet.add(@fields.theme_rows, lanes.of(k => {
-    (if moves[k] & 1 != 0 { own } else { 0 }) | (if moves[k] & 2 != 0 { twin } else { 0 })
+    (if made[k].way().has_own() { own } else { 0 })
+      | (if made[k].way().has_twin() { twin } else { 0 })
   }))
 
   // Two rows have 50 squares, so none of these can wrap. The partners are filled first. After that,
@@ -183,15 +184,15 @@ simd fn Batch.place_answers(edit self, plan: Plan, moves: Lanes<Move>, first_cou
   for index, length in plan.lengths() {
     position = index + 1
     if position % 8 == 0 {
-      counts = later_counts(plan.menus[step.menu], moves, position / 8)
+      counts = later_counts(plan.menus[step.menu], made, position / 8)
     }
 
     // Most steps have no fixed slots, and mustn't pay for them.
     (unplaced, share) = (@sheet.get(@fields.unplaced[index]), step.pins.shares[index])
     slots = if share.reserved == 0 {
-      lanes.of(k => families.count_in(counts[k], position) * u32((moves[k] & 3).count_ones()))
+      lanes.of(k => families.count_in(counts[k], position) * made[k].way().row_count())
     } else {
-      lanes.of(k => share.slots(moves[k], families.count_in(counts[k], position)))
+      lanes.of(k => share.slots(made[k].way(), families.count_in(counts[k], position)))
     }
 
     taken = lanes.of(k => min(unplaced[k] & ~odd_one, slots[k]))
@@ -201,12 +202,14 @@ simd fn Batch.place_answers(edit self, plan: Plan, moves: Lanes<Move>, first_cou
     long = lanes.of(k => long[k] - (taken[k] & if_long))
     var others = taken
     if share.reserved != 0 {
-      matched = lanes.of(k => min(taken[k], share.partners(moves[k])))
+      matched = lanes.of(k => min(taken[k], share.partners(made[k].way())))
       lone = lanes.of(k => lone[k] - matched[k])
       others = lanes.of(k => taken[k] - matched[k])
     }
 
-    lone = lanes.of(k => lone[k] + if moves[k] & 3 == 3 { others[k] & 1 } else { others[k] })
+    lone = lanes.of(
+      k => lone[k] + if made[k].way() == moves.in_both { others[k] & 1 } else { others[k] }
+    )
   }
 
   @sheet.add(@fields.flaws, long)
@@ -215,8 +218,8 @@ simd fn Batch.place_answers(edit self, plan: Plan, moves: Lanes<Move>, first_cou
 }
 
 // These are only needed if the answers have eight lengths or more.
-fn later_counts(menu: Menu, moves: Lanes<Move>, word: Int) -> Lanes<u32> {
-  lanes.of(k => menu.families.all[menu.choices[moves[k] >> 2].family].counts[word])
+fn later_counts(menu: Menu, made: Lanes<Move>, word: Int) -> Lanes<u32> {
+  lanes.of(k => menu.families.all[menu.choices[made[k].choice()].family].counts[word])
 }
 
 // Returns the row that lies so far outside the next step's. Past the edge, rows are all black.

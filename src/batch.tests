@@ -1,5 +1,6 @@
 import random
 import ./grid { Grid }
+import ./moves { Way }
 import ./request { Answer, GridSize, Request, Symmetry, WordRange }
 import ./themes { Unplaced }
 
@@ -24,17 +25,17 @@ test "a lane's counts are those of its rows, read a square at a time" (seed: u32
   var passage_count = 0
   for step in plan.steps[..plan.steps.size - 1] {
     choices = plan.menus[step.menu].choices
-    moves = lanes.of(_ => {
-      (first, end) = step.ways_to_place(rng.below(2 * step.band.row_count()) > 0)
-      u32(4 * rng.below(choices.size) + first + rng.below(end - first))
+    made = lanes.of(_ => {
+      (first, last) = step.ways_to_place(rng.below(2 * step.band.row_count()) > 0)
+      moves.move_of(u32(rng.below(choices.size)), Way(rng.between(Int(first), Int(last))))
     })
 
-    row = choices[moves[lane] >> 2].row
+    row = choices[made[lane].choice()].row
     outside =
       [2, 1].map(distance => grid.rows.get(step.band.y - distance * step.band.inward) else 0)
     passage_count += step.band.row_count() * passages.added_by(outside[0], outside[1], row)
     grid.rows = copy batch.rows_with(plan, lane, row)[..plan.height]
-    batch.advance(plan, moves)
+    batch.advance(plan, made)
     unplaced.place(request, step, row, batch.sheet.get_one(batch.fields.theme_rows, lane), slot => {
       long_answers += Int(slot.length >= request.long)
     })

@@ -7,6 +7,7 @@ import ./guide { Guide, Weights }
 import ./judge { Judge, Lead }
 import ./lanes { Mask }
 import ./leaders { Contender }
+import ./moves
 import ./packed { Store }
 import ./passages
 import ./plan { Plan }
@@ -82,7 +83,8 @@ pub fn Beam.fill(edit self, plan: Plan, weights: Weights, room: Int, bound: Int)
 
     // A grid whose options are taken in parts may be stored for each.
     choice_count = plan.menus[step.menu].choices.size
-    @roster.open(room, size * (2 * choice_count).ceil_div(sieve.most_leads), 4 * choice_count)
+    parts = moves.option_count(choice_count).ceil_div(sieve.most_leads)
+    @roster.open(room, size * parts, moves.move_count(choice_count))
     for first in 0..size by lanes.count {
       if depth == 0 { @batch.clear(plan) } else { @build(plan, depth, first) }
       present = lanes.first(min(size - first, lanes.count))
@@ -93,7 +95,7 @@ pub fn Beam.fill(edit self, plan: Plan, weights: Weights, room: Int, bound: Int)
       @extend(plan, guide, bound, present)
     }
 
-    pass.overhead += size * (20 + choice_count / 64)
+    pass.overhead += size * overhead_per_grid(choice_count)
     @roster.close()
     if @roster.cutoff() is not none { pass.had_room = false }
   }
@@ -107,13 +109,19 @@ pub fn Beam.fill(edit self, plan: Plan, weights: Weights, room: Int, bound: Int)
   pass
 }
 
+// A grid takes time even if no row suits it, so a search with few tries would otherwise hardly
+// spend its effort. Building one is charged as 20 tries, and looking through the menu as one for
+// each 64 choices. Those are rough prices, set for an earlier search that looked rows up in an
+// index. They decide when a search stops, so changing them changes what's printed.
+fn overhead_per_grid(choice_count: Size) -> Int { 20 + choice_count / 64 }
+
 // Makes a batch of the members from this one on. If there are too few, the last is repeated.
 simd fn Beam.build(edit self, plan: Plan, depth: Size, first: Size) {
   (next_parents, _) = @roster.origins(first + lanes.count)
   @grandparents.prefetch(next_parents)
-  (parents, moves) = @roster.origins(first)
+  (parents, made) = @roster.origins(first)
   @batch.load(@grandparents, depth - 1, parents)
-  @batch.advance(plan, moves)
+  @batch.advance(plan, made)
 }
 
 // Offers the chosen grids' moves: all those of one grid, in the menu's order, and then the next's.
@@ -155,7 +163,7 @@ fn Beam.finish(edit self, plan: Plan, bound: Int) {
       grid = @batch.rows_with(plan, lane, verdict.row)
       extra = cost_of_meeting(plan, grid[..plan.height]) else continue
       theme_rows = @batch.sheet.get_one(@batch.fields.theme_rows, lane)
-        | step.band.theme_rows(plan.height, verdict.move)
+        | step.band.theme_rows(plan.height, verdict.move.way())
       if cost + extra < bound {
         @endings.offer(Ending { cost: cost + extra, rows: grid, theme_rows })
       }

@@ -1,8 +1,8 @@
 import random
-import ./batch { Move }
 import ./drawing { drawn, lines_of, sketched }
 import ./grid { Grid }
 import ./model { Drawing }
+import ./moves { Move }
 import ./pattern { Pattern, Rank }
 import ./plain_beam
 import ./planting
@@ -233,7 +233,7 @@ fn Beam.extend_one(edit self, plan: Plan, depth: Size, place: Size, weights: Wei
   @parents.reset(u8(@batch.stride(depth)))
   if depth == 0 { @batch.clear(plan) } else { @build(plan, depth, place.round_down(lanes.count)) }
 
-  @roster.open(1 << 30, 1000, 4 * plan.menus[step.menu].choices.size)
+  @roster.open(1 << 30, 1000, moves.move_count(plan.menus[step.menu].choices.size))
   @endings.reset(1 << 30)
   @sieve.begin_step(plan, step, guide)
   @standings.prepare(plan, @batch, bound)
@@ -256,7 +256,7 @@ test "the beam only keeps a grid if each of its columns can be finished" (seed: 
     next = plan.steps[depth + 1].band
     gap = ((u32(1) << (height - next.top_rows - next.bottom_rows)) - 1) << next.top_rows
     for member in 0..beam.roster.size {
-      row = plan.menus[step.menu].choices[beam.roster.origins(member).1[0] >> 2].row
+      row = plan.menus[step.menu].choices[beam.roster.origins(member).1[0].choice()].row
       grid = beam.batch.rows_with(plan, place % lanes.count, row)
       for x in 0..width {
         var column = u32(0)
@@ -272,16 +272,16 @@ test "the beam only keeps a grid if each of its columns can be finished" (seed: 
 
 // Takes the beam's own steps, but only extends the grid that these moves make. It returns the cost
 // of the last, or none if a step dropped it.
-fn follow(plan: Plan, moves: [Move], weights: Weights, bound: Int) -> Int? {
+fn follow(plan: Plan, made: [Move], weights: Weights, bound: Int) -> Int? {
   var beam = Beam.new(plan), place = 0, theme_rows = u32(0)
   for depth, step in plan.steps {
     beam.extend_one(plan, depth, place, weights, bound)
-    theme_rows |= step.band.theme_rows(plan.height, moves[depth])
-    if step.band.rows_left > 0 { place = try place_of(beam.roster, moves[depth]) }
+    theme_rows |= step.band.theme_rows(plan.height, made[depth].way())
+    if step.band.rows_left > 0 { place = try place_of(beam.roster, made[depth]) }
   }
 
   last = plan.steps[plan.steps.size - 1]
-  row = plan.menus[last.menu].choices[moves[moves.size - 1] >> 2].row
+  row = plan.menus[last.menu].choices[made[made.size - 1].choice()].row
   endings = copy beam.endings.finish()
   endings.first_where(end => end.rows[last.band.y] == row and end.theme_rows == theme_rows)?.cost
 }
@@ -296,20 +296,20 @@ fn place_of(roster: Roster, move: Move) -> Int? {
 
 // Returns the moves that make the grid, with answers in each row that has a slot for one.
 fn moves_to(request: Request, plan: Plan, grid: Grid) -> (List<Move>, ThemeRows) {
-  var moves = List<Move>(), unplaced = Unplaced.of(plan.theme.loose), theme_rows = u32(0)
+  var made = List<Move>(), unplaced = Unplaced.of(plan.theme.loose), theme_rows = u32(0)
   for step in plan.steps {
     row = grid.rows[step.band.y]
     number = plan.menus[step.menu].choices.find_where(choice => choice.row == row)
-    var move = u32(4 * (number else panic("the row isn't on the menu")))
+    var way = moves.in_neither
     unplaced.place(request, step, row, u32.max_value(), slot => {
-      move |= if slot.y == step.band.y { 1 } else { 2 }
+      way |= if slot.y == step.band.y { moves.in_own } else { moves.in_twin }
       theme_rows |= u32(1) << slot.y
     })
 
-    moves.push(move)
+    made.push(moves.move_of(u32(number else panic("the row isn't on the menu")), way))
   }
 
-  (moves, theme_rows)
+  (made, theme_rows)
 }
 
 // The grid has to get through with no bound, at the rank that the proved code gives it, and then
@@ -321,9 +321,9 @@ fn expect_never_dropped(request: Request, planted: Grid, others: [Row], weights:
   // Of a pattern and its mirror image, only one is searched for.
   images = [planted, if plan.skips_mirror_images { planted.mirrored() } else { planted }]
   grid = images.min_by(image => plan.steps.map(step => image.rows[step.band.y])) else planted
-  (moves, theme_rows) = moves_to(request, plan, grid)
+  (made, theme_rows) = moves_to(request, plan, grid)
   pattern = Pattern.checked(request, grid, themes.slots(request, plan, grid.rows, theme_rows))
-  cost = follow(plan, moves, weights, no_bound)
+  cost = follow(plan, made, weights, no_bound)
   expect cost.map(own => tally.rank_of(own.round_down(tally.block_cost)))
     == Rank { ..pattern.rank(request), lone_answers: 0 }
 
@@ -332,18 +332,18 @@ fn expect_never_dropped(request: Request, planted: Grid, others: [Row], weights:
     words: WordRange { fewest: pattern.word_count(), most: pattern.word_count() },
   }
 
-  expect follow(exact, moves, weights, no_bound) == cost
+  expect follow(exact, made, weights, no_bound) == cost
 
   // It only just wins on the tie-break, the black squares, the crowding or the flaws.
   for unit in [1, tally.block_cost, tally.crowding_cost, tally.flaw_cost] {
-    expect follow(exact, moves, weights, ((cost else 0) + 1).round_up(unit)) == cost
+    expect follow(exact, made, weights, ((cost else 0) + 1).round_up(unit)) == cost
   }
 
-  expect follow(exact, moves, weights, cost else 0) is none
+  expect follow(exact, made, weights, cost else 0) is none
 
   for words in [request.words, exact.words] {
     limited = Plan.of_rows(Request { ..request, words, most_blacks: grid.block_count() }, listed)
-    expect follow(limited, moves, weights, no_bound) == cost
+    expect follow(limited, made, weights, no_bound) == cost
   }
 }
 

@@ -3,25 +3,23 @@
 part proofs/sums
 
 import masks
-import ./batch { Batch, Move }
+import ./batch { Batch }
 import ./bridges
 import ./floods
 import ./guide { Guide }
 import ./lanes { Lane, Lanes, Mask }
 import ./menus { Choice }
+import ./moves { Move, Option }
 import ./passages
 import ./pattern { Rank }
 import ./plan { Plan }
 import ./rations
 import ./request { Side, max_side }
 import ./rows { Row }
-import ./standings { Standings, any_blocks, any_flaws, any_words }
+import ./standings { Standings, any_blocks, any_flaws, any_words, placement_number }
 import ./steps { Step }
 import ./tally
 import ./tracks { Outlook, Outlooks }
-
-// An option is the number of a choice on the menu, times two, plus one if it's to hold answers.
-pub type Option = u32
 
 // An option, and the lanes in which it may be worth making.
 pub data Lead { option: Option = 0, lanes: Mask = 0 }
@@ -44,13 +42,23 @@ pub data Verdict {
   doubtful: Mask = 0,  // Only a flood can tell if these stay connected.
 }
 
+// Sixteen of a verdict's lanes. The lowest two bits say which, and the verdict's number is above
+// them.
+type Quarter = distinct u32
+
+inline fn quarter_of(verdict: Size, quarter: Int) -> Quarter { Quarter.wrap(4 * verdict + quarter) }
+
+inline fn Quarter.verdict(self) -> u32 { u32(self) >> 2 }
+
+inline fn Quarter.first_lane(self) -> Int { Int(16 * (u32(self) & 3)) }
+
 // The lists are only ever made longer, so that their memory serves one batch after another.
 pub type Judge {
   sums: List<Sums> = [],
   slots: List<Verdict> = [],
   size: Size = 0,
   pub readonly scores: List<Lanes<u32>> = [],  // There's one for each verdict.
-  quarters: List<u32> = [],  // Each is a verdict's number, times four, plus one of its quarters.
+  quarters: List<Quarter> = [],
 }
 
 pub fn Judge.new() -> Judge { Judge {} }
@@ -63,7 +71,9 @@ pub fn Judge.count(edit self, plan: Plan, step: Step, standings: Standings, lead
   choices = plan.menus[step.menu].choices
   @sums.grow_to(leads.size, Sums {})
   add_up(standings, choices, leads, step.band.row_count() == 2, edit @sums[..leads.size])
-  @slots.grow_to(3 * leads.size, Verdict {})
+
+  // An option that holds answers may suit every way but one.
+  @slots.grow_to((moves.way_count - 1) * leads.size, Verdict {})
   @size = allow(step, standings, choices, leads, @sums[..leads.size], edit @slots)
 }
 
@@ -79,7 +89,7 @@ simd fn add_up(
   require standings.outlooks.sum(columns_of) <= max_side
 
   for number, lead in leads {
-    all_sums[number] = sums_of(standings, choices[lead.option >> 1], is_doubled)
+    all_sums[number] = sums_of(standings, choices[lead.option.choice()], is_doubled)
   }
 }
 
@@ -177,7 +187,7 @@ simd fn allow(
   var size = 0
   for number, lead in leads {
     option = lead.option
-    (choice, sums) = (choices[option >> 1], all_sums[number])
+    (choice, sums) = (choices[option.choice()], all_sums[number])
 
     // Of a pattern and its mirror image, only one is searched for.
     open = (if choice.is_second_image { lead.lanes & ~standings.palindromes } else { lead.lanes })
@@ -185,11 +195,12 @@ simd fn allow(
       & lanes.mask_of(k => sums.most_words[k] >= standings.words_needed[k])
     needed = lanes.of(k => sums.flaws[k].saturating_add(1))
 
-    is_themed = option & 1 == 1
+    is_themed = option.is_themed()
     family = u32(if is_themed { choice.family } else { u16(choice.long_entries) })
-    (first, end) = step.ways_to_place(is_themed)
-    for way in first..end {
-      placement = standings.placements[4 * family + u32(way)]
+    (first, last) = step.ways_to_place(is_themed)
+    for way in first..=last {
+      place = placement_number(family, way)
+      placement = standings.placements[place]
       just_fits = lanes.mask_of(k => needed[k] == placement.flaw_room[k])
         & lanes.mask_of(k => sums.blocks[k] < placement.block_room[k])
       fits = just_fits | lanes.mask_of(k => needed[k] < placement.flaw_room[k])
@@ -197,10 +208,10 @@ simd fn allow(
 
       // This is written in any case, so that there's no branch to mispredict.
       verdicts[size] = Verdict {
-        move: (option >> 1) * 4 + u32(way),
+        move: moves.move_of(option.choice(), way),
         row: choice.row,
         sums: u32(number),
-        placement: 4 * family + u32(way),
+        placement: u32(place),
         chosen: allowed,
       }
 
@@ -227,7 +238,7 @@ pub fn Judge.score(
   var count = 0
   for number, verdict in @slots[..@size] {
     for quarter in 0..4 {
-      @quarters[count] = u32.wrap(4 * number + quarter)
+      @quarters[count] = quarter_of(number, quarter)
       count += Int(u16.wrap(verdict.chosen >> (16 * quarter)) != 0)
     }
   }
@@ -254,18 +265,18 @@ simd fn score_quarters(
   guide: Guide,
   cutoff: u32,
   all_sums: [Sums],
-  quarters: [u32],
+  quarters: [Quarter],
   edit verdicts: [Verdict],
   edit all_scores: [Lanes<u32>],
 ) -> Mask {
   var doubts = u64(0)
   fewest_later = F32(step.later.words.fewest_words)
   spread_later = F32(step.later.words.most_words - step.later.words.fewest_words)
-  for item in quarters {
-    edit verdict = verdicts[item >> 2]
-    first = Int(16 * (item & 3))
+  for quarter in quarters {
+    edit verdict = verdicts[quarter.verdict()]
+    first = quarter.first_lane()
     (sums, placement) = (all_sums[verdict.sums], standings.placements[verdict.placement])
-    crowding = standings.crowding[verdict.move & 3]
+    crowding = standings.crowding[Int(verdict.move.way())]
     var darkness = [F32(0.0); 16]
     if step.ration is not none {
       verdict.chosen &= ~over_ration(
@@ -295,7 +306,7 @@ simd fn score_quarters(
       )
     }
 
-    for lane in 0..16 { all_scores[item >> 2][first + lane] = scores[lane] }
+    for lane in 0..16 { all_scores[quarter.verdict()][first + lane] = scores[lane] }
     row = verdict.row
     too_high = u64(masks.bitmask_x16(lane => scores[lane] >= cutoff)) << first
     cut = u64(masks.bitmask_x16(lane => {
@@ -361,6 +372,6 @@ pub fn Judge.cost(self, batch: Batch, standings: Standings, verdict: Verdict, la
   blocks = Int(batch.sheet.get_one(batch.fields.blocks, lane)) + sums.blocks[lane]
   lone_answers =
     Int(batch.sheet.get_one(batch.fields.lone_answers, lane)) + placement.lone_answers[lane]
-  crowding = standings.crowding[verdict.move & 3][lane]
+  crowding = standings.crowding[Int(verdict.move.way())][lane]
   tally.cost_of(Rank { flaws, crowding, blocks, lone_answers })
 }

@@ -3,6 +3,7 @@ import ./balance
 import ./bands { Band }
 import ./grid { Entry }
 import ./menus { Menu }
+import ./moves { Way }
 import ./request { Answer, Request, Side }
 import ./rows { Row }
 
@@ -102,14 +103,14 @@ pub fn Pins.new(request: Request, theme: Theme, band: Band, lengths: [Side]) -> 
   pins
 }
 
-// A way is the last two bits of a move. This counts the partners in the rows that it chooses.
-pub inline fn Share.partners(self, way: u32) -> u32 {
-  (if way & 1 != 0 { u32(@own) } else { 0 }) + if way & 2 != 0 { u32(@twin) } else { 0 }
+// Counts the partners in the rows that this way chooses.
+pub inline fn Share.partners(self, way: Way) -> u32 {
+  (if way.has_own() { u32(@own) } else { 0 }) + if way.has_twin() { u32(@twin) } else { 0 }
 }
 
 // Counts all the open slots in those rows, if each has this many entries of the length.
-pub inline fn Share.slots(self, way: u32, entries: u32) -> u32 {
-  chosen = u32((way & 3).count_ones())
+pub inline fn Share.slots(self, way: Way, entries: u32) -> u32 {
+  chosen = way.row_count()
   entries * chosen - u32(@reserved) * chosen + @partners(way)
 }
 

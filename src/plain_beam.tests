@@ -227,7 +227,7 @@ fn Search.with_answers(self, step: Step, plain: Partial, chosen: ThemeRows) -> P
   unplaced.place(@request, step, plain.rows[step.band.y], chosen, slot => placed.push(slot))
   if themes.rows_of(placed) != chosen { return none }
 
-  in_step = step.band.theme_rows(@plan.height, u32(2 * step.band.row_count() - 1))
+  in_step = step.band.theme_rows(@plan.height, step.band.fullest_way())
   slots = placed + @plan.theme.fixed.filter(slot => (in_step >> slot.y) & 1 == 1)
   var cost = -flaw_cost * slots.count(slot => slot.length >= @request.long)
   (theme_rows, before) = (plain.theme_rows | chosen, plain.theme_rows | @plan.fixed_rows)

@@ -132,7 +132,6 @@ fn words_in(band: Band, menu: Menu, palette: Palette) -> Tally {
 // Adds the room in a step's rows, and returns the fewest long entries that they can be left with.
 // So many answers of each length are waiting.
 fn Room.add(edit self, step: Step, families: Families, waiting: [Int], long: Int) -> Int {
-  all_rows = u32(2 * step.band.row_count() - 1)
   var slots = List.filled(waiting.size, 0), letters = 0, fewest_long: Int? = none
   for number, family in families.all {
     if not step.has_family[number] { continue }
@@ -140,7 +139,7 @@ fn Room.add(edit self, step: Step, families: Families, waiting: [Int], long: Int
     var long_entries = step.band.row_count() * family.long_entries() - step.pins.long_answers
     if families.has_slots(number) {
       for index, length in families.lengths {
-        open = Int(step.pins.shares[index].slots(all_rows, family.slots(index)))
+        open = Int(step.pins.shares[index].slots(step.band.fullest_way(), family.slots(index)))
         slots[index] = max(slots[index], open)
         held += length * min(open, waiting[index])
         if length >= long { long_entries -= min(open, waiting[index]) }

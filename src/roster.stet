@@ -1,8 +1,8 @@
 // The members of a beam, and the candidates for its next step. A grid is only built when its batch
 // comes up. Until then it's just a ticket, which stands for a stored parent and a move.
-import ./batch { Move }
 import ./judge { Verdict }
 import ./lanes { Lanes, Mask }
+import ./moves { Move }
 import ./rows
 import ./shortlist { Scored, Shortlist }
 
@@ -86,7 +86,7 @@ pub simd fn Roster.offer(
       }
 
       highs = lanes.of(k => parents[k] <<% shift)
-      deal(verdicts, scores, edit places, edit slots, (lane, move) => highs[lane] | move)
+      deal(verdicts, scores, edit places, edit slots, (lane, move) => highs[lane] | u32(move))
     }
   })
 
@@ -160,7 +160,7 @@ pub inline fn Roster.origins(self, first: Size) -> (Lanes<u32>, Lanes<Move>) {
   (members, tickets) = (@members[first..][..lanes.count], @member_tickets)
   if tickets.is_listed { return tickets.look_up(members) }
   shift = tickets.move_bits & 31
-  (lanes.of(k => members[k] >> shift), lanes.of(k => members[k] & ((u32(1) << shift) - 1)))
+  (lanes.of(k => members[k] >> shift), lanes.of(k => Move(members[k] & ((u32(1) << shift) - 1))))
 }
 
 fn Tickets.look_up(self, tickets: [u32]) -> (Lanes<u32>, Lanes<Move>) {

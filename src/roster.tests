@@ -3,7 +3,7 @@ import random
 test "members are in order of score, then of parent, then of move" (seed: u32) {
   var rng = random.new(seed), roster = Roster.new(each(32, 4))
   verdicts = List.filled_by(1 + rng.below(9), move => Verdict {
-    move: u32(move),
+    move: Move(move),
     chosen: rng.next() & rng.next(),
   })
 
@@ -18,7 +18,7 @@ test "members are in order of score, then of parent, then of move" (seed: u32) {
     own = verdicts.filter(verdict => lanes.has(verdict.chosen, lane))
     expect lanes.has(fertile, lane) == not own.is_empty()
     for verdict in own {
-      expected.push((scores[verdict.move][lane], parent, verdict.move))
+      expected.push((scores[Int(verdict.move)][lane], parent, verdict.move))
     }
 
     parent += u32(not own.is_empty())

@@ -11,10 +11,11 @@ import ./guide { Guide }
 import ./judge { Lead }
 import ./lanes { Lanes, Mask }
 import ./menus { Menu }
+import ./moves { Option }
 import ./pacing { Pacing, Tolls }
 import ./plan { Plan }
 import ./rationing
-import ./standings { Standings }
+import ./standings { Standings, placement_number }
 import ./steps { Step }
 import ./tally { Tally }
 import ./tracks { Table }
@@ -87,7 +88,7 @@ pub type Sieve {
 }
 
 pub fn Sieve.new(plan: Plan) -> Sieve {
-  word_count = plan.menus.map(menu => menu.choices.size.ceil_div(32)).max() else 0
+  word_count = plan.menus.map(mark_words).max() else 0
   Sieve {
     levels: List.filled(plan.tracks.size, Level {}),
     frontiers: List.filled(plan.tracks.size + 1, Frontier {}),
@@ -96,6 +97,9 @@ pub fn Sieve.new(plan: Plan) -> Sieve {
     marks_before: List.filled(word_count, 0),
   }
 }
+
+// There's a bit for each option.
+fn mark_words(menu: Menu) -> Size { moves.option_count(menu.choices.size).ceil_div(64) }
 
 pub fn Sieve.begin_step(edit self, plan: Plan, step: Step, guide: Guide) {
   flaw_score = guide.weights.flaw.to_int_clamped(0, 255)
@@ -261,7 +265,7 @@ pub fn Sieve.sift(
 
 // Replaces the leads with the next that were found, in the menu's order, and says if there are any.
 pub fn Sieve.take_leads(edit self, menu: Menu, edit leads: List<Lead>) -> Bool {
-  (words, is_for_one_lane) = (menu.choices.size.ceil_div(32), @finds.is_for_one_lane())
+  (words, is_for_one_lane) = (mark_words(menu), @finds.is_for_one_lane())
   edit marks = @finds.marks[..words]
   leads.truncate(@finds.size)
   if @finds.size > 0 {
@@ -275,7 +279,7 @@ pub fn Sieve.take_leads(edit self, menu: Menu, edit leads: List<Lead>) -> Bool {
         @next_word += 1
       } else {
         leads.push(Lead {
-          option: u32(64 * @next_word + bits.trailing_zeros()),
+          option: Option(64 * @next_word + bits.trailing_zeros()),
           lanes: @finds.chosen,
         })
 
@@ -288,7 +292,9 @@ pub fn Sieve.take_leads(edit self, menu: Menu, edit leads: List<Lead>) -> Bool {
 }
 
 inline fn mark(found: [Lead], edit marks: [u64]) {
-  for lead in found { marks[lead.option / 64] |= u64(1) << (lead.option % 64) }
+  for lead in found {
+    marks[u32(lead.option) / 64] |= u64(1) << (u32(lead.option) % 64)
+  }
 }
 
 // An option's place is the number of marks before its own.
@@ -303,8 +309,8 @@ simd fn put_in_order(found: [Lead], edit marks: [u64], edit before: [u32], edit 
   }
 
   for lead in found {
-    below = marks[lead.option / 64] & ((u64(1) << (lead.option % 64)) - 1)
-    ordered[before[lead.option / 64] + below.count_ones()] = lead
+    below = marks[u32(lead.option) / 64] & ((u64(1) << (u32(lead.option) % 64)) - 1)
+    ordered[before[u32(lead.option) / 64] + below.count_ones()] = lead
   }
 
   marks.fill(0)
@@ -330,14 +336,14 @@ simd fn Sieve.plant(
     var open = u64(0), squares = [u8(0); lanes.count], flaw_room = [u8(0); lanes.count]
     var long_entries = [u8(255); lanes.count], crowding = [u8(255); lanes.count]
     var block_room = [i16(0); lanes.count]
-    (first, end) = step.ways_to_place(menu.families.has_slots(number))
-    for way in first..end {
-      placement = standings.placements[4 * number + way]
+    (first, last) = step.ways_to_place(menu.families.has_slots(number))
+    for way in first..=last {
+      placement = standings.placements[placement_number(number, way)]
       if placement.possible & chosen == 0 { continue }
       open |= placement.possible & chosen
       squares = lanes.of(k => max(squares[k], placement.squares[k]))
       long_entries = lanes.of(k => min(long_entries[k], placement.long_entries[k]))
-      crowding = lanes.of(k => min(crowding[k], standings.crowding[way][k]))
+      crowding = lanes.of(k => min(crowding[k], standings.crowding[Int(way)][k]))
       flaw_room = lanes.of(k => max(flaw_room[k], placement.flaw_room[k]))
       block_room = lanes.of(k => max(block_room[k], placement.block_room[k]))
     }
@@ -505,7 +511,7 @@ simd fn visit_leaves(prices: Level, tolls: Tolls, waiting: Frontier, edit found:
       open &= lanes.mask_of(k => touches[k] != 0)
     }
 
-    found[count] = Lead { option: node.first_child, lanes: open }
+    found[count] = Lead { option: Option(node.first_child), lanes: open }
     count += Int(open != 0)
   }
 

@@ -5,6 +5,7 @@ import ./bridges { Bridges }
 import ./census { Allowed, Census }
 import ./families { Family }
 import ./lanes { Lanes, Mask }
+import ./moves { Way, way_count }
 import ./passages
 import ./plan { Plan }
 import ./prospects { Room }
@@ -47,9 +48,8 @@ pub data Standings {
   outlooks: List<[Outlooks; 4]>,
   states: List<[Lanes<u8>; 4]>,
   pinches: List<[Pinches; 2]>,
-  // A family's are at four times its number, plus the last two bits of a move.
-  placements: List<Placement>,
-  crowding: [Lanes<u8>; 4] = [[0; lanes.count]; 4],  // This is after each way of placing answers.
+  placements: List<Placement>,  // There's one for each family and way, at `placement_number`.
+  crowding: [Lanes<u8>; way_count] = [[0; lanes.count]; way_count],  // This is after each way.
   flaw_room: Lanes<u8> = [0; lanes.count],  // This is a placement's, before its long entries.
 
   flaws: Lanes<F32> = [0.0; lanes.count],
@@ -78,10 +78,12 @@ pub fn Standings.new(plan: Plan) -> Standings {
     outlooks: List.filled(plan.tracks.size.ceil_div(4), [Outlooks.new(); 4]),
     states: List.filled(plan.tracks.size.ceil_div(4), [[0; lanes.count]; 4]),
     pinches: List.filled(plan.width.ceil_div(16), [Pinches {}; 2]),
-    placements: List.filled(4 * plan.most_families(), Placement {}),
+    placements: List.filled(way_count * plan.most_families(), Placement {}),
     unplaced: List.filled(plan.lengths().size, [0; lanes.count]),
   }
 }
+
+pub inline fn placement_number(family: Size, way: Way) -> Size { way_count * family + Int(way) }
 
 pub inline fn Standings.outlooks_of(self, track: Size) -> read Outlooks {
   @outlooks[track / 4][track % 4]
@@ -167,9 +169,9 @@ simd fn Standings.place_answers(edit self, plan: Plan, step: Step, batch: Batch,
   }
 
   theme_rows = sheet.get(fields.theme_rows)
-  for way in 0..2 * step.band.row_count() {
-    chosen = step.band.theme_rows(plan.height, u32(way)) | plan.fixed_rows
-    @crowding[way] = lanes.of(k => u8(themes.crowding(theme_rows[k] | chosen, plan.height)))
+  for way in moves.in_neither..=step.band.fullest_way() {
+    chosen = step.band.theme_rows(plan.height, way) | plan.fixed_rows
+    @crowding[Int(way)] = lanes.of(k => u8(themes.crowding(theme_rows[k] | chosen, plan.height)))
   }
 
   limit = tally.rank_of(bound)
@@ -183,16 +185,16 @@ simd fn Standings.place_answers(edit self, plan: Plan, step: Step, batch: Batch,
   lone_room = lanes.of(k => u8((lone_limit - lone[k]).clamp(0, 255)))
   families = plan.menus[step.menu].families
   for number, family in families.all {
-    (first, end) = step.ways_to_place(families.has_slots(number))
-    for way in first..end {
-      edit placement = @placements[4 * number + way]
+    (first, last) = step.ways_to_place(families.has_slots(number))
+    for way in first..=last {
+      edit placement = @placements[placement_number(number, way)]
       if not step.has_family[number] {
         placement.possible = 0
         continue
       }
 
       placement.fill_slots(plan, step, family, way, @unplaced)
-      crowding = @crowding[way]
+      crowding = @crowding[Int(way)]
       placement.flaw_room = lanes.of(k => flaw_room[k].saturating_sub(placement.long_entries[k]))
       wins_tie = lanes.mask_of(k => placement.lone_answers[k] < lone_room[k])
       is_tied = lanes.mask_of(k => crowding[k] == crowding_limit)
@@ -217,10 +219,12 @@ simd fn Standings.place_due_answers(edit self, plan: Plan, step: Step, batch: Ba
     if lanes.mask_of(k => unplaced[k] > later) == 0 { continue }
     for number, family in families.all {
       if not step.has_family[number] { continue }
-      (first, end) = step.ways_to_place(families.has_slots(number))
-      for way in first..end {
-        slots = later + i16(step.pins.shares[index].slots(u32(way), family.slots(index)))
-        @placements[4 * number + way].possible &= lanes.mask_of(k => unplaced[k] <= slots)
+      (first, last) = step.ways_to_place(families.has_slots(number))
+      for way in first..=last {
+        slots = later + i16(step.pins.shares[index].slots(way, family.slots(index)))
+        @placements[placement_number(number, way)].possible &= lanes.mask_of(
+          k => unplaced[k] <= slots
+        )
       }
     }
   }
@@ -235,20 +239,21 @@ inline fn Placement.fill_slots(
   plan: Plan,
   step: Step,
   family: Family,
-  way: Int,
+  way: Way,
   unplaced: [Lanes<u8>],
 ) {
-  row_count = u8(way.count_ones())
+  row_count = u8(way.row_count())
   counted: u8 = if step.band.twin == :no_twin { 0 } else if row_count == 2 { 1 } else { 255 }
-  var own_gets_one = if way == 0 { u64.max_value() } else { 0 }, twin_gets_one = own_gets_one
+  var own_gets_one = if way == moves.in_neither { u64.max_value() } else { 0 }
+  var twin_gets_one = own_gets_one
   var squares = [u8(0); lanes.count], lone = [u8(step.pins.partners.size); lanes.count]
   var long =
     [u8(step.band.row_count() * family.long_entries()) - step.pins.long_answers; lanes.count]
   for index, length in plan.lengths() {
     share = step.pins.shares[index]
-    slots = u8(share.slots(u32(way), family.slots(index)))
+    slots = u8(share.slots(way, family.slots(index)))
     if slots == 0 { continue }
-    (waiting, letters, partners) = (unplaced[index], u8(length), u8(share.partners(u32(way))))
+    (waiting, letters, partners) = (unplaced[index], u8(length), u8(share.partners(way)))
     odd_one = u8(step.takes_pairs and slots % 2 == 0)
     taken = lanes.of(k => min(waiting[k] & ~odd_one, slots))
     (own_turn, twin_turn) = if row_count == 2 { share.turns() } else { (1, 1) }

@@ -3,6 +3,7 @@ import ./balance
 import ./bands { Band }
 import ./groundwork { Groundwork }
 import ./menus { any_row, palindrome }
+import ./moves { Way }
 import ./pins { Pins }
 import ./prospects { Prospect }
 import ./rations { Ration }
@@ -24,11 +25,11 @@ pub data Step {
 
 pub fn Step.has_only_palindromes(self) -> Bool { @menu == palindrome }
 
-// The last two bits of a move say which of the step's rows hold answers. This returns the range of
-// them for a row that holds none, or for one that does.
-pub inline fn Step.ways_to_place(self, is_themed: Bool) -> (Int, Int) {
-  end = 2 * @band.row_count()
-  if not is_themed { (0, 1) } else if @takes_pairs { (end - 1, end) } else { (1, end) }
+// Returns the first and the last way that suit an option.
+pub inline fn Step.ways_to_place(self, is_themed: Bool) -> (Way, Way) {
+  if not is_themed { return (moves.in_neither, moves.in_neither) }
+  fullest = @band.fullest_way()
+  (if @takes_pairs { fullest } else { moves.in_own }, fullest)
 }
 
 // A row has to be its own mirror image if the symmetry says so, or a half turn leaves it in place.

@@ -1,8 +1,8 @@
 // A menu's options as a forest, with a tree for each family and a level for each track. Options
 // that have the same squares in their first tracks share a path, and can be ruled out together.
 import ./families { EntryCount }
-import ./judge { Option }
 import ./menus { Choice }
+import ./moves { Option }
 import ./rows { Row }
 import ./tracks { Track }
 
@@ -38,9 +38,16 @@ pub fn Trie.new(choices: [Choice], family_count: Size, by_track: [Track]) -> Tri
     var key = 0
     for track in by_track { key = 4 * key + track.squares(choice.row) }
     per_family = 1 << (2 * by_track.size)
-    paths.push(Path { key: key + choice.long_entries * per_family, option: u32(2 * number) })
+    paths.push(Path {
+      key: key + choice.long_entries * per_family,
+      option: moves.option_of(number, is_themed: false),
+    })
+
     if choice.family == choice.long_entries { continue }
-    paths.push(Path { key: key + choice.family * per_family, option: u32(2 * number + 1) })
+    paths.push(Path {
+      key: key + choice.family * per_family,
+      option: moves.option_of(number, is_themed: true),
+    })
   }
 
   paths.sort_by_int(path => path.key)
@@ -53,7 +60,7 @@ pub fn Trie.new(choices: [Choice], family_count: Size, by_track: [Track]) -> Tri
   for path in paths {
     // The path leaves the last one at the first track where they differ.
     differing = (u64.wrap(path.key ^ last_key).bit_width() + 1) / 2
-    trie.add(path, choices[path.option >> 1].row, by_track, max(by_track.size - differing, 0))
+    trie.add(path, choices[path.option.choice()].row, by_track, max(by_track.size - differing, 0))
     last_key = path.key
   }
 
@@ -84,7 +91,7 @@ fn Trie.add(edit self, path: Path, row: Row, by_track: [Track], fork: Size) {
       right_border: u8((row >> track.right) & 3),
     }
 
-    if level == by_track.size - 1 { node.adopt(path.option) }
+    if level == by_track.size - 1 { node.adopt(u32(path.option)) }
     @levels[level].push(node)
   }
 }

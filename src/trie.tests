@@ -3,7 +3,7 @@ import ./request { Answer, GridSize, Request, Symmetry, WordRange }
 
 // Lists the options below a node, each with the row that its path spells.
 fn options_below(trie: Trie, plan: Plan, node: Node, level: Size, row: Row) -> List<(Option, Row)> {
-  if level == plan.tracks.size { return [(node.first_child, row)] }
+  if level == plan.tracks.size { return [(Option(node.first_child), row)] }
   track = plan.tracks[level]
   trie.levels[level][node.first_child..][..node.child_count].flat_map(child => {
     squares = u32(child.squares())
@@ -32,9 +32,9 @@ test "each option is at the end of one path, which starts at its family and spel
     var expected = List<(Option, Row)>()
     for number, choice in menu.choices {
       if choice.long_entries == family {
-        expected.push((u32(2 * number), choice.row))
+        expected.push((Option(2 * number), choice.row))
       } else if choice.family == family {
-        expected.push((u32(2 * number + 1), choice.row))
+        expected.push((Option(2 * number + 1), choice.row))
       }
     }
 
