@@ -8,6 +8,7 @@ import ./menus { Menu }
 import ./moves { Move }
 import ./packed { Field, Layout, Sheet, Shift, Store }
 import ./passages
+import ./placing { Placed }
 import ./plan { Plan }
 import ./request { max_side }
 import ./rows { Row }
@@ -161,7 +162,7 @@ simd fn Batch.extend_runs(edit self, plan: Plan, row: Lanes<Row>, end: counters.
   @sheet.add(@fields.flaws, flaws)
 }
 
-// Each theme row takes every answer or pair that it has slots for, and its other long entries are
+// Places each lane's answers by the rule in placing.stet, and counts the other long entries as
 // flaws. The middle row is never built, since it's the last.
 simd fn Batch.place_answers(edit self, plan: Plan, made: Lanes<Move>, first_counts: Lanes<u32>) {
   step = plan.steps[@depth]
@@ -174,13 +175,10 @@ simd fn Batch.place_answers(edit self, plan: Plan, made: Lanes<Move>, first_coun
       | (if made[k].way().has_twin() { twin } else { 0 })
   }))
 
-  // Two rows have 50 squares, so none of these can wrap. The partners are filled first. After that,
-  // if answers go in both rows, each second one of a length is opposite the last.
-  (times, odd_one) = (u32(step.band.row_count()), u32(step.takes_pairs))
-  var long =
-    lanes.of(k => times * families.count_in(first_counts[k], 0) - u32(step.pins.long_answers))
-  var lone = [u32(step.pins.partners.size); lanes.count]
-  var squares = lanes.of(_ => u32(0)), counts = first_counts
+  lone_masks = lanes.of(k => placing.lone_mask(step.band, made[k].way()))
+  row_counts = lanes.of(k => u8(made[k].way().row_count()))
+  var placed = Placed.new(step, lanes.of(k => u8(families.count_in(first_counts[k], 0))))
+  var counts = first_counts
   for index, length in plan.lengths() {
     position = index + 1
     if position % 8 == 0 {
@@ -190,32 +188,29 @@ simd fn Batch.place_answers(edit self, plan: Plan, made: Lanes<Move>, first_coun
     // Most steps have no fixed slots, and mustn't pay for them.
     (unplaced, share) = (@sheet.get(@fields.unplaced[index]), step.pins.shares[index])
     slots = if share.reserved == 0 {
-      lanes.of(k => families.count_in(counts[k], position) * made[k].way().row_count())
+      lanes.of(k => u8(families.count_in(counts[k], position)) * row_counts[k])
     } else {
-      lanes.of(k => share.slots(made[k].way(), families.count_in(counts[k], position)))
+      lanes.of(k => u8(share.slots(made[k].way(), families.count_in(counts[k], position))))
     }
 
-    taken = lanes.of(k => min(unplaced[k] & ~odd_one, slots[k]))
-    @sheet.subtract(@fields.unplaced[index], taken)
-    (letters, if_long) = (u32(length), if length >= plan.long { u32.max_value() } else { 0 })
-    squares = lanes.of(k => squares[k] + letters * taken[k])
-    long = lanes.of(k => long[k] - (taken[k] & if_long))
-    var others = taken
-    if share.reserved != 0 {
-      matched = lanes.of(k => min(taken[k], share.partners(made[k].way())))
-      lone = lanes.of(k => lone[k] - matched[k])
-      others = lanes.of(k => taken[k] - matched[k])
-    }
-
-    lone = lanes.of(
-      k => lone[k] + if made[k].way() == moves.in_both { others[k] & 1 } else { others[k] }
+    taken = lanes.of(k => placing.taken(step, placing.waiting(unplaced[k]), slots[k]))
+    @sheet.subtract(@fields.unplaced[index], widened(taken))
+    placed.add(
+      plan,
+      length,
+      taken,
+      share.reserved != 0,
+      k => u8(share.partners(made[k].way())),
+      k => lone_masks[k],
     )
   }
 
-  @sheet.add(@fields.flaws, long)
-  @sheet.subtract(@fields.unplaced_squares, squares)
-  if step.band.twin != :no_twin { @sheet.add(@fields.lone_answers, lone) }
+  @sheet.add(@fields.flaws, widened(placed.long_entries))
+  @sheet.subtract(@fields.unplaced_squares, widened(placed.squares))
+  @sheet.add(@fields.lone_answers, widened(placed.lone_answers))
 }
+
+inline fn widened(bytes: Lanes<u8>) -> Lanes<u32> { lanes.of(k => u32(bytes[k])) }
 
 // These are only needed if the answers have eight lengths or more.
 fn later_counts(menu: Menu, made: Lanes<Move>, word: Int) -> Lanes<u32> {

@@ -7,6 +7,7 @@ import ./families { Family }
 import ./lanes { Lanes, Mask }
 import ./moves { Way, way_count }
 import ./passages
+import ./placing { Placed }
 import ./plan { Plan }
 import ./prospects { Room }
 import ./rations { Ration }
@@ -162,10 +163,9 @@ simd fn Standings.place_answers(edit self, plan: Plan, step: Step, batch: Batch,
   @blocks = lanes.of(k => F32(blocks[k]))
   @unplaced_squares = lanes.of(k => F32(squares[k]))
 
-  // Two rows have room for 16 answers at most.
   for index, field in fields.unplaced {
     unplaced = sheet.get(field)
-    @unplaced[index] = lanes.of(k => u8(min(unplaced[k], 16)))
+    @unplaced[index] = lanes.of(k => placing.waiting(unplaced[k]))
   }
 
   theme_rows = sheet.get(fields.theme_rows)
@@ -230,10 +230,7 @@ simd fn Standings.place_due_answers(edit self, plan: Plan, step: Step, batch: Ba
   }
 }
 
-// Each chosen row takes every answer that it has a slot for, and has to get one. The partners are
-// filled first. After that, if there are two rows, each second answer of a length goes opposite the
-// last. If the step takes pairs, an odd answer out needs an odd number of slots, since only then is
-// one of them in the very center.
+// Places answers by the rule in placing.stet. It's only possible if each chosen row gets one.
 inline fn Placement.fill_slots(
   edit self,
   plan: Plan,
@@ -242,38 +239,26 @@ inline fn Placement.fill_slots(
   way: Way,
   unplaced: [Lanes<u8>],
 ) {
-  row_count = u8(way.row_count())
-  counted: u8 = if step.band.twin == :no_twin { 0 } else if row_count == 2 { 1 } else { 255 }
   var own_gets_one = if way == moves.in_neither { u64.max_value() } else { 0 }
   var twin_gets_one = own_gets_one
-  var squares = [u8(0); lanes.count], lone = [u8(step.pins.partners.size); lanes.count]
-  var long =
-    [u8(step.band.row_count() * family.long_entries()) - step.pins.long_answers; lanes.count]
+  var placed = Placed.new(step, [u8(family.long_entries()); lanes.count])
+  lone_mask = placing.lone_mask(step.band, way)
   for index, length in plan.lengths() {
     share = step.pins.shares[index]
     slots = u8(share.slots(way, family.slots(index)))
     if slots == 0 { continue }
-    (waiting, letters, partners) = (unplaced[index], u8(length), u8(share.partners(way)))
-    odd_one = u8(step.takes_pairs and slots % 2 == 0)
-    taken = lanes.of(k => min(waiting[k] & ~odd_one, slots))
-    (own_turn, twin_turn) = if row_count == 2 { share.turns() } else { (1, 1) }
+    (waiting, partners) = (unplaced[index], u8(share.partners(way)))
+    taken = lanes.of(k => placing.taken(step, waiting[k], slots))
+    (own_turn, twin_turn) = if way == moves.in_both { share.turns() } else { (1, 1) }
     own_gets_one |= lanes.mask_of(k => taken[k] >= own_turn)
     twin_gets_one |= lanes.mask_of(k => taken[k] >= twin_turn)
-    squares = lanes.of(k => squares[k] + letters * taken[k])
-    var others = taken
-    if partners != 0 {
-      lone = lanes.of(k => lone[k] - min(taken[k], partners))
-      others = lanes.of(k => taken[k] - min(taken[k], partners))
-    }
-
-    lone = lanes.of(k => lone[k] + (others[k] & counted))
-    if length >= plan.long { long = lanes.of(k => long[k] - taken[k]) }
+    placed.add(plan, length, taken, partners != 0, _ => partners, _ => lone_mask)
   }
 
   @possible = own_gets_one & twin_gets_one
-  @squares = squares
-  @lone_answers = lone
-  @long_entries = long
+  @squares = placed.squares
+  @lone_answers = placed.lone_answers
+  @long_entries = placed.long_entries
 }
 
 // Returns how many rows the chosen grids try: all that suit each of their columns, taken by itself.

@@ -31,7 +31,8 @@ pub fn Unplaced.of(answers: [Answer]) -> Unplaced {
 
 // Places all the answers that fit in those of the step's rows that are theme rows, and visits their
 // slots. The partners of fixed slots go first, and any other slot's opposite is filled straight
-// after it, so equal answers end up opposite each other.
+// after it, so equal answers end up opposite each other. placing.stet counts the same for a whole
+// batch.
 pub inline fn Unplaced.place(
   edit self,
   request: Request,
