@@ -18,7 +18,7 @@ import ./themes { ThemeRows }
 // What a grid's record holds. The counts are of what's finished, and leave out any outlook.
 pub data Fields {
   flaws: Field,
-  blocks: Field,
+  blacks: Field,
   words: Field,
   lone_answers: Field,
   theme_rows: Field,     // These are the rows that hold a loose answer.
@@ -54,7 +54,7 @@ pub fn Batch.new(plan: Plan) -> Batch {
     theme_rows: layout.add((u32(1) << plan.height) - 1),
     // Each square has two passages at most, and each entry two squares at least.
     flaws: layout.add(3 * area),
-    blocks: layout.add(area),
+    blacks: layout.add(area),
     words: layout.add(area),
     unplaced_squares: layout.add(u32(plan.theme.loose_letters())),
     lone_answers: layout.add(u32(plan.theme.loose.size + plan.theme.fixed.size)),
@@ -110,7 +110,7 @@ pub simd fn Batch.advance(edit self, plan: Plan, made: Lanes<Move>) {
   mirrored = lanes.of(k => rows.mirrored(row[k], plan.width))
   (before, newest) = (@outside(plan, 2), @outside(plan, 1))
   (times, white) = (u32(step.band.row_count()), rows.all_white(plan.width))
-  @sheet.add(@fields.blocks, lanes.of(k => times * u32((white & ~row[k]).count_ones())))
+  @sheet.add(@fields.blacks, lanes.of(k => times * u32((white & ~row[k]).count_ones())))
   @sheet.add(@fields.words, lanes.of(k => {
     times * u32(rows.starts(row[k]).count_ones() + (newest[k] & ~row[k]).count_ones())
   }))

@@ -49,7 +49,7 @@ test "a lane's counts are those of its rows, read a square at a time" (seed: u32
   })
 
   (sheet, fields) = (batch.sheet, batch.fields)
-  expect sheet.get_one(fields.blocks, lane) == grid.block_count()
+  expect sheet.get_one(fields.blacks, lane) == grid.black_count()
   expect sheet.get_one(fields.words, lane) == finished.size
   expect sheet.get_one(fields.flaws, lane)
     == finished.count(entry => entry.length >= request.long) - long_answers + passage_count

@@ -158,7 +158,7 @@ fn Beam.finish(edit self, plan: Plan, bound: Int) {
       if not lanes.has(verdict.chosen, lane) { continue }
       cost = @judge.cost(@batch, @standings, verdict, lane)
       if @endings.cutoff is some(cutoff) and cost >= cutoff { continue }
-      if step.ration is some(ration) and tally.rank_of(cost).blocks > ration.blacks { continue }
+      if step.ration is some(ration) and tally.rank_of(cost).blacks > ration.blacks { continue }
 
       grid = @batch.rows_with(plan, lane, verdict.row)
       extra = cost_of_meeting(plan, grid[..plan.height]) else continue

@@ -135,7 +135,7 @@ test "it's the same as the plain search with a limit on black squares" {
     words: WordRange { fewest: max(grid.entries().size - [0, 3, 999][rng.below(3)], 0), most: 999 },
     answers: planting.any_theme(edit rng, open, grid, rng.below(2)),
     long: [2, 5, 8][rng.below(3)],
-    most_blacks: max(grid.block_count() + rng.between(-4, 4), 0),
+    most_blacks: max(grid.black_count() + rng.between(-4, 4), 0),
   }
 
   if rng.below(3) == 0 {
@@ -198,7 +198,7 @@ test "it's the same as the plain search on the largest grids, with a few pattern
 fn plain_cost(drawing: Drawing, long: Int) -> Int {
   grid = drawn(drawing.join(" "))
   flaws = model.entry_lengths(drawing).count(length => length >= long) + grid.narrow_passages()
-  flaws * tally.flaw_cost + grid.block_count() * tally.block_cost
+  flaws * tally.flaw_cost + grid.black_count() * tally.black_cost
 }
 
 test "the moves lead to every legal grid and to no other, each at its true cost" {
@@ -324,7 +324,7 @@ fn expect_never_dropped(request: Request, planted: Grid, others: [Row], weights:
   (made, theme_rows) = moves_to(request, plan, grid)
   pattern = Pattern.checked(request, grid, themes.slots(request, plan, grid.rows, theme_rows))
   cost = follow(plan, made, weights, no_bound)
-  expect cost.map(own => tally.rank_of(own.round_down(tally.block_cost)))
+  expect cost.map(own => tally.rank_of(own.round_down(tally.black_cost)))
     == Rank { ..pattern.rank(request), lone_answers: 0 }
 
   exact = Plan {
@@ -335,14 +335,14 @@ fn expect_never_dropped(request: Request, planted: Grid, others: [Row], weights:
   expect follow(exact, made, weights, no_bound) == cost
 
   // It only just wins on the tie-break, the black squares, the crowding or the flaws.
-  for unit in [1, tally.block_cost, tally.crowding_cost, tally.flaw_cost] {
+  for unit in [1, tally.black_cost, tally.crowding_cost, tally.flaw_cost] {
     expect follow(exact, made, weights, ((cost else 0) + 1).round_up(unit)) == cost
   }
 
   expect follow(exact, made, weights, cost else 0) is none
 
   for words in [request.words, exact.words] {
-    limited = Plan.of_rows(Request { ..request, words, most_blacks: grid.block_count() }, listed)
+    limited = Plan.of_rows(Request { ..request, words, most_blacks: grid.black_count() }, listed)
     expect follow(limited, made, weights, no_bound) == cost
   }
 }

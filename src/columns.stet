@@ -219,7 +219,7 @@ fn Columns.extend(self, run: Int, square: Square) -> (Int, Tally) {
     :unchanged => (run, Tally())
     :white => (run + 1, Tally())
     :black =>
-      (0, tally.of_run(run, @lengths.shortest, @lengths.long).plus(Tally(cost: tally.block_cost)))
+      (0, tally.of_run(run, @lengths.shortest, @lengths.long).plus(Tally(cost: tally.black_cost)))
   }
 }
 

@@ -22,7 +22,7 @@ fn every_filling(column: Column, shortest: Int, long: Int, known: Str) -> List<(
     }
 
     flaws = lengths.count(length => length >= long)
-    fillings.push((Rank { flaws, crowding: 0, blocks: squares.count("#") }, lengths.size))
+    fillings.push((Rank { flaws, crowding: 0, blacks: squares.count("#") }, lengths.size))
   }
 
   fillings

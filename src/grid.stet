@@ -40,7 +40,7 @@ pub fn Grid.white_squares(self) -> List<(Int, Int)> {
   squares
 }
 
-pub fn Grid.block_count(self) -> Int {
+pub fn Grid.black_count(self) -> Int {
   claim result == rules.black_squares(self)
 
   var count = 0

@@ -106,7 +106,7 @@ pub inline fn Guide.score(
   self,
   flaws: F32,
   crowding: F32,
-  blocks: F32,
+  blacks: F32,
   fewest_words: F32,
   word_spread: F32,
   unplaced_squares: F32,
@@ -116,7 +116,7 @@ pub inline fn Guide.score(
   ahead = @high_pace.reached(fewest_words, word_spread) - @high_pace.words
   drift = larger(larger(behind, ahead), 0.0)
   score_of(
-    blocks
+    blacks
       + flaws * @weights.flaw
       + crowding * @weights.crowding
       + drift * drift * @weights.drift
@@ -130,10 +130,10 @@ pub inline fn Guide.floor(
   self,
   flaws: F32,
   crowding: F32,
-  blocks: F32,
+  blacks: F32,
   unplaced_squares: F32,
 ) -> F32 {
-  blocks + flaws * @weights.flaw + crowding * @weights.crowding + @lateness(unplaced_squares)
+  blacks + flaws * @weights.flaw + crowding * @weights.crowding + @lateness(unplaced_squares)
 }
 
 inline fn Guide.lateness(self, unplaced_squares: F32) -> F32 {
@@ -165,8 +165,8 @@ pub fn Guide.ceiling(cutoff: u32) -> F32 {
 const dense: F32 = 16_777_216.0
 const highest: F32 = 1_099_511_627_776.0
 
-inline fn score_of(blocks: F32) -> u32 {
-  score = blocks * resolution
+inline fn score_of(blacks: F32) -> u32 {
+  score = blacks * resolution
   beyond = larger(if score < highest { score } else { highest }, dense).bits() -% dense.bits()
   u32(score.to_int_clamped(0, 1 << 24)) +% beyond
 }

@@ -16,7 +16,7 @@ import ./plan { Plan }
 import ./rations
 import ./request { Side, max_side }
 import ./rows { Row }
-import ./standings { Standings, any_blocks, any_flaws, any_words, placement_number }
+import ./standings { Standings, any_blacks, any_flaws, any_words, placement_number }
 import ./steps { Step }
 import ./tally
 import ./tracks { Outlook, Outlooks }
@@ -27,7 +27,7 @@ pub data Lead { option: Option = 0, lanes: Mask = 0 }
 // What an option's row adds to each lane's standing, with no answers put in.
 data Sums {
   flaws: Lanes<u8> = [0; lanes.count],
-  blocks: Lanes<i16> = [0; lanes.count],
+  blacks: Lanes<i16> = [0; lanes.count],
   fewest_words: Lanes<u8> = [0; lanes.count],
   most_words: Lanes<u8> = [0; lanes.count],
 }
@@ -111,14 +111,14 @@ inline fn sums_of(standings: Standings, choice: Choice, is_doubled: Bool) -> Sum
   var flaws = lanes.of(k => passage_count[k] +% if is_doubled { passage_count[k] } else { 0 })
   across = u8.wrap(rows.starts(choice.row).count_ones() << Int(is_doubled))
   var fewest = lanes.of(_ => across), most = lanes.of(_ => across)
-  var blocks = lanes.of(_ => i16(0)), remaining = choice.squares
+  var blacks = lanes.of(_ => i16(0)), remaining = choice.squares
   proof few_entries(choice.row)
   for index, four in standings.outlooks {
     invariant index == 8 or remaining == choice.squares >> (8 * index)
     invariant every k in 0..lanes.count {
       exact =
         with_tracks(of_row(standings, choice.row, is_doubled, k), fours[..index], choice.squares, k)
-      Sums { flaws, blocks, fewest_words: fewest, most_words: most }.agrees(k, exact)
+      Sums { flaws, blacks, fewest_words: fewest, most_words: most }.agrees(k, exact)
         and is_within(exact, fours[..index].sum(columns_of))
     }
 
@@ -135,14 +135,14 @@ inline fn sums_of(standings: Standings, choice: Choice, is_doubled: Bool) -> Sum
         .saturating_add(d.flaws[k])
     })
 
-    blocks =
-      lanes.of(k => blocks[k] +% i16(a.blocks[k] +% b.blocks[k] +% c.blocks[k] +% d.blocks[k]))
+    blacks =
+      lanes.of(k => blacks[k] +% i16(a.blacks[k] +% b.blacks[k] +% c.blacks[k] +% d.blacks[k]))
     fewest = lanes.of(k => fewest[k] +% a.fewest[k] +% b.fewest[k] +% c.fewest[k] +% d.fewest[k])
     most = lanes.of(k => most[k] +% a.most[k] +% b.most[k] +% c.most[k] +% d.most[k])
     remaining >>= 8
   }
 
-  Sums { flaws, blocks, fewest_words: fewest, most_words: most }
+  Sums { flaws, blacks, fewest_words: fewest, most_words: most }
 }
 
 inline fn narrow_passages(standings: Standings, row: Row) -> Lanes<u8> {
@@ -202,7 +202,7 @@ simd fn allow(
       place = placement_number(family, way)
       placement = standings.placements[place]
       just_fits = lanes.mask_of(k => needed[k] == placement.flaw_room[k])
-        & lanes.mask_of(k => sums.blocks[k] < placement.block_room[k])
+        & lanes.mask_of(k => sums.blacks[k] < placement.black_room[k])
       fits = just_fits | lanes.mask_of(k => needed[k] < placement.flaw_room[k])
       allowed = open & placement.possible & fits
 
@@ -298,7 +298,7 @@ simd fn score_quarters(
       scores[lane] = guide.score(
         flaws: standings.flaws[k] + F32(sums.flaws[k].saturating_add(placement.long_entries[k])),
         crowding: F32(crowding[k]),
-        blocks: standings.blocks[k] + F32(sums.blocks[k]),
+        blacks: standings.blacks[k] + F32(sums.blacks[k]),
         fewest_words: standings.words[k] + (fewest + fewest_later),
         word_spread: spread_later + (F32(sums.most_words[k]) - fewest),
         unplaced_squares: standings.unplaced_squares[k] - F32(placement.squares[k]),
@@ -369,9 +369,9 @@ pub fn Judge.cost(self, batch: Batch, standings: Standings, verdict: Verdict, la
   flaws = Int(batch.sheet.get_one(batch.fields.flaws, lane))
     + sums.flaws[lane]
     + placement.long_entries[lane]
-  blocks = Int(batch.sheet.get_one(batch.fields.blocks, lane)) + sums.blocks[lane]
+  blacks = Int(batch.sheet.get_one(batch.fields.blacks, lane)) + sums.blacks[lane]
   lone_answers =
     Int(batch.sheet.get_one(batch.fields.lone_answers, lane)) + placement.lone_answers[lane]
   crowding = standings.crowding[Int(verdict.move.way())][lane]
-  tally.cost_of(Rank { flaws, crowding, blocks, lone_answers })
+  tally.cost_of(Rank { flaws, crowding, blacks, lone_answers })
 }

@@ -24,7 +24,7 @@ pub type Fault =
 
 // Patterns are compared by these fields in order, and less is better. Each pair that a pattern has
 // makes two fewer of its answers lone.
-pub data Rank { flaws: Int, crowding: Int, blocks: Int, lone_answers: Int = 0 }
+pub data Rank { flaws: Int, crowding: Int, blacks: Int, lone_answers: Int = 0 }
 
 pub Rank is Ordered
 
@@ -73,7 +73,7 @@ pub fn Pattern.rank(self, request: Request) -> Rank {
   Rank {
     flaws: @long_entries(request.long) + @grid.narrow_passages(),
     crowding: @crowding(),
-    blocks: @grid.block_count(),
+    blacks: @grid.black_count(),
     lone_answers: balance.lone_answers(request, @slots),
   }
 }
@@ -105,7 +105,7 @@ fn find_fault(request: Request, grid: Grid, slots: [Entry]) -> Fault? {
   if not request.words.has(entries.size) { return :word_count }
   if balance.is_required(request) and not balance.holds(request, slots) { return :lopsided }
   if not keeps_sketch(request, grid, slots) { return :unlike_sketch }
-  if request.most_blacks is some(most) and grid.block_count() > most { return :too_dark }
+  if request.most_blacks is some(most) and grid.black_count() > most { return :too_dark }
   none
 }
 

@@ -68,7 +68,7 @@ test "a theme answer isn't a long entry, and crowding counts stacks and margins"
   pattern = Pattern.checked(request, grid, [across(0, 1, 5), across(0, 2, 5)])
   expect pattern.word_count() == 10
   expect pattern.rank(Request { ..request, long: 5 })
-    == Rank { flaws: 4, crowding: 2, blocks: 2, lone_answers: 2 }
+    == Rank { flaws: 4, crowding: 2, blacks: 2, lone_answers: 2 }
 }
 
 test "two answers in the middle row are only a pair after a half turn" {

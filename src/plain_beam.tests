@@ -179,7 +179,7 @@ fn Search.finished_by(self, step: Step, column: Column, near: Square, far: Squar
   for end, color in [near, far] {
     if color != :black { continue }
     total = total.plus(tally.of_run(runs[end], @request.shortest, @request.long))
-    total.cost += tally.block_cost
+    total.cost += tally.black_cost
   }
 
   total
@@ -279,7 +279,7 @@ fn guess(step: Step, guide: Guide, grid: Partial) -> Int {
   drift = max(max(-lead(guide.low_pace, grid.tally), lead(guide.high_pace, grid.tally)), 0.0)
   lateness = max(F32(grid.unplaced.squares) - guide.unplaced_allowance, 0.0)
   early = F32(max(step.ration.map(own => grid.touches + own.reserve - own.touches) else 0, 0))
-  score = F32(rank.blocks)
+  score = F32(rank.blacks)
     + F32(rank.flaws) * weights.flaw
     + F32(rank.crowding) * weights.crowding
     + drift * drift * weights.drift

@@ -150,7 +150,7 @@ fn any_pins(edit rng: random.Rng, request: Request, grid: Grid) -> List<Entry> {
   pinned
 }
 
-// Draws a few of the grid's squares, or a block of them, or all but a block, or all of them. It
+// Draws a few of the grid's squares, or a patch of them, or all but a patch, or all of them. It
 // also pins some of the answers, whose letters are all A.
 pub fn any_sketch(edit rng: random.Rng, request: Request, grid: Grid) -> Text {
   pinned = any_pins(edit rng, request, grid)

@@ -12,7 +12,7 @@ test "each black square adds two words, and each touch takes one away" (seed: u3
     + List
       .filled_by(height, y => touches_added_by(grid.rows.get(y - 1) else 0, grid.rows[y], width))
       .sum()
-  expect grid.entries().size == width + height + 2 * grid.block_count() - touches
+  expect grid.entries().size == width + height + 2 * grid.black_count() - touches
 }
 
 fn rations_of(request: Request) -> List<(Int, Int)> {

@@ -95,7 +95,7 @@ fn summary(request: Request, pattern: Pattern) -> Text {
     pattern.word_count().with_noun("word", "words"),
     pattern.long_entries(request.long).with_noun("long entry", "long entries"),
     pattern.grid.narrow_passages().with_noun("narrow passage", "narrow passages"),
-    pattern.grid.block_count().with_noun("black square", "black squares"),
+    pattern.grid.black_count().with_noun("black square", "black squares"),
   ].join(", ")
 }
 

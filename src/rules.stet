@@ -286,7 +286,7 @@ pub spec fn rank(request: Request, grid: Grid, slots: [Entry]) -> Rank {
   Rank {
     flaws: flaws(request, grid, slots),
     crowding: crowding(grid, slots),
-    blocks: black_squares(grid),
+    blacks: black_squares(grid),
     lone_answers: lone_answers(request, slots),
   }
 }

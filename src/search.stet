@@ -70,7 +70,7 @@ fn plainer_requests(request: Request) -> List<Request> {
 
 fn is_light_enough(request: Request, grid: Ranked) -> Bool {
   most = request.most_blacks else return true
-  tally.rank_of(grid.true_cost).blocks <= most
+  tally.rank_of(grid.true_cost).blacks <= most
 }
 
 type Findings {

@@ -24,7 +24,7 @@ fn plain_rank(request: Request, drawing: Drawing) -> Rank? {
   Rank {
     flaws: long_entries + grid.narrow_passages(),
     crowding,
-    blocks: grid.block_count(),
+    blacks: grid.black_count(),
     lone_answers,
   }
 }
@@ -199,7 +199,7 @@ test "and with a limit on black squares" {
   set_time_limit(120s)
   var rng = random.new(u64(each(0..200))), request = any_small_request(edit rng)
   grid = planting.any_grid(edit rng, request, rng.below(12), is_wordy: rng.below(2) == 0)
-  request.most_blacks = max(grid.block_count() + rng.between(-2, 1), 0)
+  request.most_blacks = max(grid.black_count() + rng.between(-2, 1), 0)
   if rng.below(2) == 0 { request.words.fewest = grid.entries().size }
   request.is_lopsided = rng.below(3) == 0
   request.answers = planting.any_theme(edit rng, request, grid, rng.below(4))
@@ -285,7 +285,7 @@ test "nor do they share the middle row for nothing, though that's balanced too" 
 // The narrow beams find a tied pattern with no pair first, and the one with a pair costs no less.
 test "a search isn't complete until it has seen the ties that may have more pairs" {
   cases: List<(Int, Int, List<Int>, Int)> = [(9, 8, [3, 3, 7, 4], 25), (10, 10, [3, 3, 4, 6], 11)]
-  (width, long, lengths, blocks) = each(cases)
+  (width, long, lengths, blacks) = each(cases)
   request = Request {
     ..planting.open_request(width, 9, :flip, 3),
     answers: answers_of(lengths),
@@ -295,7 +295,7 @@ test "a search isn't complete until it has seen the ties that may have more pair
   outcome = run(request, 1, 20_000_000)
   expect outcome.is_exhaustive
   expect outcome.patterns[0].rank(request)
-    == Rank { flaws: 0, crowding: 1, blocks, lone_answers: 2 }
+    == Rank { flaws: 0, crowding: 1, blacks, lone_answers: 2 }
 }
 
 test "a search that runs out of effort says so" {
@@ -386,8 +386,8 @@ test "or if they have no room for the answers" {
 }
 
 test "if no row has room for an answer, the first round shows it" {
-  blocks = [4, 4, 4, 6, 8, 5, 9, 7, 3, 11, 6, 8, 10, 10, 10]
-  drawing = blocks.map(x => "?".repeat(x) + "#" + "?".repeat(14 - x)).join(" ")
+  blacks = [4, 4, 4, 6, 8, 5, 9, 7, 3, 11, 6, 8, 10, 10, 10]
+  drawing = blacks.map(x => "?".repeat(x) + "#" + "?".repeat(14 - x)).join(" ")
   open = sketched(planting.open_request(15, 15, :free, 3), drawing)
   outcome = run(Request { ..open, answers: answers_of([12]) }, 1, 1)
   expect outcome.patterns.is_empty() and outcome.is_exhaustive
@@ -464,7 +464,7 @@ test "a limit that leaves few black squares to spare is within reach" {
 // Each pattern that `before` is shown and `after` allows has to be matched, place for place.
 fn expect_nothing_lost(before: Request, after: Request, count: Int, effort: Int) {
   ranks = run(before, count, effort).patterns.map(pattern => pattern.rank(before))
-  kept = ranks.filter(rank => rank.blocks <= (after.most_blacks else rank.blocks))
+  kept = ranks.filter(rank => rank.blacks <= (after.most_blacks else rank.blacks))
   found = run(after, count, effort).patterns.map(pattern => pattern.rank(after))
   expect found.size >= kept.size
   for place, rank in kept { expect found[place] <= rank }
@@ -495,7 +495,7 @@ test "adding --lopsided or a limit never loses a pattern that still qualifies" {
     request = sketched(request, planting.any_sketch(edit rng, request, grid))
   }
 
-  most_blacks = grid.block_count() + rng.below(20)
+  most_blacks = grid.black_count() + rng.below(20)
   expect_options_lose_nothing(request, most_blacks, rng.between(1, 5), [1, 100_000][rng.below(2)])
 }
 

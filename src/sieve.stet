@@ -41,8 +41,8 @@ const score_price = 0
 const cost_price = 4
 const least_score = 8
 const least_flaws = 9
-const least_blocks = 10  // This goes with the least flaws.
-const most_extra_blocks = 11
+const least_blacks = 10  // This goes with the least flaws.
+const most_extra_blacks = 11
 const field_count = 12
 
 // What each kind of squares takes in one track, and across its borders with the last.
@@ -76,8 +76,8 @@ pub type Sieve {
   // The sums of the tracks' least amounts.
   base_score: Lanes<u16> = [0; lanes.count],
   base_flaws: Lanes<u8> = [0; lanes.count],
-  base_blocks: Lanes<i16> = [0; lanes.count],
-  extra_blocks: Lanes<u8> = [0; lanes.count],
+  base_blacks: Lanes<i16> = [0; lanes.count],
+  extra_blacks: Lanes<u8> = [0; lanes.count],
 
   is_for_words: Bool = false,  // This says what the second budget is for.
   pacing: Pacing,
@@ -115,7 +115,7 @@ fn prices(after: [Tally; 4], flaw_score: Int) -> [u8; field_count] {
   for outlook in after {
     if not outlook.is_possible() { continue }
     rank = tally.rank_of(outlook.cost)
-    lowest_score = min(lowest_score, rank.flaws * flaw_score + rank.blocks)
+    lowest_score = min(lowest_score, rank.flaws * flaw_score + rank.blacks)
     lowest_cost = min(lowest_cost, outlook.cost)
   }
 
@@ -123,13 +123,13 @@ fn prices(after: [Tally; 4], flaw_score: Int) -> [u8; field_count] {
   for squares, outlook in after {
     if not outlook.is_possible() { continue }
     rank = tally.rank_of(outlook.cost)
-    extra_blocks = rank.blocks - least.blocks
-    entry[score_price + squares] = price(rank.flaws * flaw_score + rank.blocks - lowest_score)
-    entry[cost_price + squares] = price((rank.flaws - least.flaws) * flaw_price + extra_blocks)
+    extra_blacks = rank.blacks - least.blacks
+    entry[score_price + squares] = price(rank.flaws * flaw_score + rank.blacks - lowest_score)
+    entry[cost_price + squares] = price((rank.flaws - least.flaws) * flaw_price + extra_blacks)
     entry[least_score] = u8(lowest_score)
     entry[least_flaws] = u8(least.flaws)
-    entry[least_blocks] = u8(least.blocks)
-    entry[most_extra_blocks] = max(entry[most_extra_blocks], u8(max(extra_blocks, 0)))
+    entry[least_blacks] = u8(least.blacks)
+    entry[most_extra_blacks] = max(entry[most_extra_blacks], u8(max(extra_blacks, 0)))
   }
 
   entry
@@ -160,7 +160,7 @@ pub fn Sieve.prepare(
 
 simd fn Sieve.price_tracks(edit self, plan: Plan, step: Step, standings: Standings) {
   // As for the judge, only the black squares can add up to 256.
-  var score = [u16(0); lanes.count], blocks = [i16(0); lanes.count]
+  var score = [u16(0); lanes.count], blacks = [i16(0); lanes.count]
   var flaws = [u8(0); lanes.count], extra = [u8(0); lanes.count]
   for index, track in plan.tracks {
     found = @tables[track.kind].look_up(standings.states[index / 4][index % 4])
@@ -173,15 +173,15 @@ simd fn Sieve.price_tracks(edit self, plan: Plan, step: Step, standings: Standin
     }
 
     score = lanes.of(k => score[k] + u16(found[least_score][k]))
-    blocks = lanes.of(k => blocks[k] + i16(found[least_blocks][k]))
+    blacks = lanes.of(k => blacks[k] + i16(found[least_blacks][k]))
     flaws = lanes.of(k => flaws[k] + found[least_flaws][k])
-    extra = lanes.of(k => extra[k].saturating_add(found[most_extra_blocks][k]))
+    extra = lanes.of(k => extra[k].saturating_add(found[most_extra_blacks][k]))
   }
 
   @base_score = score
   @base_flaws = flaws
-  @base_blocks = blocks
-  @extra_blocks = extra
+  @base_blacks = blacks
+  @extra_blacks = extra
   @is_for_words =
     lanes.mask_of(k => standings.flaw_room[k].saturating_sub(flaws[k]) <= far_off) == 0
   @price_borders(plan, step, standings)
@@ -335,7 +335,7 @@ simd fn Sieve.plant(
     if root.child_count == 0 { continue }
     var open = u64(0), squares = [u8(0); lanes.count], flaw_room = [u8(0); lanes.count]
     var long_entries = [u8(255); lanes.count], crowding = [u8(255); lanes.count]
-    var block_room = [i16(0); lanes.count]
+    var black_room = [i16(0); lanes.count]
     (first, last) = step.ways_to_place(menu.families.has_slots(number))
     for way in first..=last {
       placement = standings.placements[placement_number(number, way)]
@@ -345,7 +345,7 @@ simd fn Sieve.plant(
       long_entries = lanes.of(k => min(long_entries[k], placement.long_entries[k]))
       crowding = lanes.of(k => min(crowding[k], standings.crowding[Int(way)][k]))
       flaw_room = lanes.of(k => max(flaw_room[k], placement.flaw_room[k]))
-      block_room = lanes.of(k => max(block_room[k], placement.block_room[k]))
+      black_room = lanes.of(k => max(black_room[k], placement.black_room[k]))
     }
 
     if open == 0 { continue }
@@ -353,7 +353,7 @@ simd fn Sieve.plant(
       ceiling - guide.floor(
         flaws: standings.flaws[k] + F32(long_entries[k]),
         crowding: F32(crowding[k]),
-        blocks: standings.blocks[k] + F32(@base_score[k]),
+        blacks: standings.blacks[k] + F32(@base_score[k]),
         unplaced_squares: standings.unplaced_squares[k] - F32(squares[k]),
       )
     })
@@ -367,8 +367,8 @@ simd fn Sieve.plant(
         lanes.of(
           k => cost_budget(
             flaw_room[k].saturating_sub(@base_flaws[k]),
-            block_room[k] - @base_blocks[k],
-            @extra_blocks[k],
+            black_room[k] - @base_blacks[k],
+            @extra_blacks[k],
           )
         )
       },
@@ -385,10 +385,10 @@ simd fn Sieve.plant(
 
 // The rooms are a placement's, less what the tracks add at the least. A move with fewer flaws than
 // it could have may have any number of black squares.
-inline fn cost_budget(flaw_room: u8, block_room: i16, extra_blocks: u8) -> u8 {
-  (for_flaws, for_any_blocks) = ((i16(flaw_room) - 1) * flaw_price, i16(extra_blocks) + 1)
-  at_most = for_flaws + min(block_room, for_any_blocks)
-  with_fewer = if flaw_room > 1 { for_flaws - flaw_price + for_any_blocks } else { 0 }
+inline fn cost_budget(flaw_room: u8, black_room: i16, extra_blacks: u8) -> u8 {
+  (for_flaws, for_any_blacks) = ((i16(flaw_room) - 1) * flaw_price, i16(extra_blacks) + 1)
+  at_most = for_flaws + min(black_room, for_any_blacks)
+  with_fewer = if flaw_room > 1 { for_flaws - flaw_price + for_any_blacks } else { 0 }
   if flaw_room == 0 { 0 } else { u8(max(at_most, with_fewer).clamp(0, boundless)) }
 }
 

@@ -28,13 +28,13 @@ pub data Placement {
   // To cost less than the bound, the tracks and passages have to add fewer flaws than this. If they
   // add just one fewer, they also have to add fewer black squares than the second.
   flaw_room: Lanes<u8> = [0; lanes.count],
-  block_room: Lanes<i16> = [0; lanes.count],
+  black_room: Lanes<i16> = [0; lanes.count],
 }
 
 // A step and its tracks never add this many (see `judge.sums_of`), so these are as good as no
 // limit.
 pub const any_flaws = 254
-pub const any_blocks = 1000
+pub const any_blacks = 1000
 pub const any_words = 255
 
 // This has `Edges.passages`'s masks, for eight columns.
@@ -54,7 +54,7 @@ pub data Standings {
   flaw_room: Lanes<u8> = [0; lanes.count],  // This is a placement's, before its long entries.
 
   flaws: Lanes<F32> = [0.0; lanes.count],
-  blocks: Lanes<F32> = [0.0; lanes.count],
+  blacks: Lanes<F32> = [0.0; lanes.count],
   unplaced_squares: Lanes<F32> = [0.0; lanes.count],
   words: Lanes<F32> = [0.0; lanes.count],
 
@@ -144,11 +144,11 @@ simd fn Standings.count_words(edit self, plan: Plan, step: Step, batch: Batch) {
 // A row's touches needn't be stored. It has one, plus two for each black square, less one for each
 // word that it finishes.
 simd fn Standings.count_spares(edit self, step: Step, batch: Batch, ration: Ration) {
-  (blocks, words) = (batch.sheet.count(batch.fields.blocks), batch.sheet.count(batch.fields.words))
-  (blacks, touches) =
+  (blacks, words) = (batch.sheet.count(batch.fields.blacks), batch.sheet.count(batch.fields.words))
+  (most_blacks, most_touches) =
     (small(ration.blacks), small(ration.touches - step.band.top_rows - step.band.bottom_rows))
-  @spare_blacks = lanes.of(k => blacks - blocks[k])
-  @spare_touches = lanes.of(k => touches - (2 * blocks[k] - words[k]))
+  @spare_blacks = lanes.of(k => most_blacks - blacks[k])
+  @spare_touches = lanes.of(k => most_touches - (2 * blacks[k] - words[k]))
 }
 
 // A grid's counts are under 2^11, so a limit that's beyond 2^14 either way is the same as that.
@@ -157,10 +157,10 @@ fn small(limit: Int) -> i16 { i16(limit.clamp(-16_384, 16_384)) }
 simd fn Standings.place_answers(edit self, plan: Plan, step: Step, batch: Batch, bound: Int) {
   sheet = batch.sheet
   fields = batch.fields
-  (flaws, blocks) = (sheet.count(fields.flaws), sheet.count(fields.blocks))
+  (flaws, blacks) = (sheet.count(fields.flaws), sheet.count(fields.blacks))
   (squares, lone) = (sheet.count(fields.unplaced_squares), sheet.count(fields.lone_answers))
   @flaws = lanes.of(k => F32(flaws[k]))
-  @blocks = lanes.of(k => F32(blocks[k]))
+  @blacks = lanes.of(k => F32(blacks[k]))
   @unplaced_squares = lanes.of(k => F32(squares[k]))
 
   for index, field in fields.unplaced {
@@ -175,13 +175,13 @@ simd fn Standings.place_answers(edit self, plan: Plan, step: Step, batch: Batch,
   }
 
   limit = tally.rank_of(bound)
-  (flaw_limit, block_limit) = (small(limit.flaws + 1 - step.later.flaws), small(limit.blocks))
+  (flaw_limit, black_limit) = (small(limit.flaws + 1 - step.later.flaws), small(limit.blacks))
   (crowding_limit, lone_limit) = (u8(limit.crowding), small(limit.lone_answers))
   squares_left = small(step.later.room?.letters else (step.band.rows_left * plan.width))
   overdue = lanes.of(k => u8((squares[k] - squares_left).clamp(0, 255)))
   flaw_room = lanes.of(k => u8((flaw_limit - flaws[k]).clamp(0, any_flaws)))
   @flaw_room = flaw_room
-  block_room = lanes.of(k => block_limit - blocks[k])
+  black_room = lanes.of(k => black_limit - blacks[k])
   lone_room = lanes.of(k => u8((lone_limit - lone[k]).clamp(0, 255)))
   families = plan.menus[step.menu].families
   for number, family in families.all {
@@ -199,9 +199,9 @@ simd fn Standings.place_answers(edit self, plan: Plan, step: Step, batch: Batch,
       wins_tie = lanes.mask_of(k => placement.lone_answers[k] < lone_room[k])
       is_tied = lanes.mask_of(k => crowding[k] == crowding_limit)
       is_ahead = lanes.mask_of(k => crowding[k] < crowding_limit)
-      placement.block_room = lanes.of(k => {
-        tied = if lanes.has(wins_tie, k) { block_room[k] + 1 } else { block_room[k] }
-        untied: i16 = if lanes.has(is_ahead, k) { any_blocks } else { 0 }
+      placement.black_room = lanes.of(k => {
+        tied = if lanes.has(wins_tie, k) { black_room[k] + 1 } else { black_room[k] }
+        untied: i16 = if lanes.has(is_ahead, k) { any_blacks } else { 0 }
         if lanes.has(is_tied, k) { tied } else { untied }
       })
 

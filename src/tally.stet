@@ -3,11 +3,11 @@ import ./pattern { Rank }
 
 // A cost is a Rank packed into one number, so that it can be added up and compared. A grid has at
 // most 625 black squares or answers, and its crowding is at most 28.
-const block_shift = 10
+const black_shift = 10
 const crowding_shift = 20
 const flaw_shift = 26
 pub const lone_answer_cost = 1
-pub const block_cost = 1 << block_shift
+pub const black_cost = 1 << black_shift
 pub const crowding_cost = 1 << crowding_shift
 pub const flaw_cost = 1 << flaw_shift
 
@@ -18,8 +18,8 @@ pub inline fn rank_of(cost: Int) -> Rank {
   Rank {
     flaws: cost >> flaw_shift,
     crowding: (cost & (flaw_cost - 1)) >> crowding_shift,
-    blocks: (cost & (crowding_cost - 1)) >> block_shift,
-    lone_answers: cost & (block_cost - 1),
+    blacks: (cost & (crowding_cost - 1)) >> black_shift,
+    lone_answers: cost & (black_cost - 1),
   }
 }
 
@@ -30,15 +30,15 @@ pub inline fn cost_of(rank: Rank) -> Int {
 
   rank.flaws * flaw_cost
     + rank.crowding * crowding_cost
-    + rank.blocks * block_cost
+    + rank.blacks * black_cost
     + rank.lone_answers * lone_answer_cost
 }
 
 inline fn fits(rank: Rank) -> Bool {
   0 <= rank.flaws < 1 << 20
     and 0 <= rank.crowding < flaw_cost / crowding_cost
-    and 0 <= rank.blocks < crowding_cost / block_cost
-    and 0 <= rank.lone_answers < block_cost
+    and 0 <= rank.blacks < crowding_cost / black_cost
+    and 0 <= rank.lone_answers < black_cost
 }
 
 // A pattern that ranks higher always costs less.

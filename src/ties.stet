@@ -41,7 +41,7 @@ pub fn Referee.new(request: Request, count: Int) -> Referee {
 
 // Only a draft with a lower estimate can gain a place, however many pairs it turns out to have.
 // That includes those that tie with the last leader, unless it has as many as there can be.
-pub fn Referee.bound(self) -> Int { (@leaders.bound() - @fewest_lone).round_up(tally.block_cost) }
+pub fn Referee.bound(self) -> Int { (@leaders.bound() - @fewest_lone).round_up(tally.black_cost) }
 
 // Says whether a leader might have had more pairs, had its slots been chosen some other way.
 pub fn Referee.may_miss_pairs(self, request: Request, plan: Plan) -> Bool {
@@ -72,7 +72,7 @@ fn essence_of(request: Request, plan: Plan, draft: Draft) -> Essence {
   }
 }
 
-fn cost_without_pairs(draft: Draft) -> Int { draft.estimate.round_down(tally.block_cost) }
+fn cost_without_pairs(draft: Draft) -> Int { draft.estimate.round_down(tally.black_cost) }
 
 fn Referee.admit(edit self, request: Request, plan: Plan, drafts: [Draft]) {
   @leaders.merge(parallel.map(drafts, draft => {

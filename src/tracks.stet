@@ -113,26 +113,27 @@ fn square(bit: Int) -> Square {
 }
 
 // This has n bytes for each state, laid out so that one shuffle looks up a byte for every lane.
-pub type Table<n> { blocks: List<[Lanes<u8>; n]> }
+// A page holds 64 states.
+pub type Table<n> { pages: List<[Lanes<u8>; n]> }
 
 pub fn Table.new<n>(entries: [[u8; n]]) -> Table<n> {
-  var blocks = List.filled(entries.size.ceil_div(64), [[u8(0); 64]; n])
+  var pages = List.filled(entries.size.ceil_div(64), [[u8(0); 64]; n])
   for index, entry in entries {
-    for field, byte in entry { blocks[index / 64][field][index % 64] = byte }
+    for field, byte in entry { pages[index / 64][field][index % 64] = byte }
   }
 
-  Table { blocks }
+  Table { pages }
 }
 
 pub inline fn Table.look_up<n>(self, states: Lanes<u8>) -> [Lanes<u8>; n] {
-  claim @blocks.size > 0 and @has_found(result, states, @blocks.size)
+  claim @pages.size > 0 and @has_found(result, states, @pages.size)
 
   var found = [states; n]
-  first = @blocks[0]
+  first = @pages[0]
   for field in 0..n { found[field] = lanes.of(k => first[field][states[k] & 63]) }
 
-  for number in 1..@blocks.size {
-    (block, high) = (@blocks[number], u8(number))
+  for number in 1..@pages.size {
+    (page, high) = (@pages[number], u8(number))
     for field in 0..n {
       invariant every other in 0..n {
         every k in 0..lanes.count {
@@ -142,7 +143,7 @@ pub inline fn Table.look_up<n>(self, states: Lanes<u8>) -> [Lanes<u8>; n] {
       }
 
       found[field] = lanes.of(k => {
-        if states[k] >> 6 == high { block[field][states[k] & 63] } else { found[field][k] }
+        if states[k] >> 6 == high { page[field][states[k] & 63] } else { found[field][k] }
       })
     }
   }
@@ -150,25 +151,25 @@ pub inline fn Table.look_up<n>(self, states: Lanes<u8>) -> [Lanes<u8>; n] {
   found
 }
 
-// A state that's past the first so many blocks is looked up in the first.
-spec fn Table.byte<n>(self, field: Int, state: u8, blocks: Int) -> u8 {
-  require 0 <= field < n, 0 < blocks <= @blocks.size
+// A state that's past the first so many pages is looked up in the first.
+spec fn Table.byte<n>(self, field: Int, state: u8, pages: Int) -> u8 {
+  require 0 <= field < n, 0 < pages <= @pages.size
 
-  @blocks[if state >> 6 < blocks { state >> 6 } else { 0 }][field][state & 63]
+  @pages[if state >> 6 < pages { state >> 6 } else { 0 }][field][state & 63]
 }
 
-spec fn Table.has_found<n>(self, found: [Lanes<u8>; n], states: Lanes<u8>, blocks: Int) -> Bool {
-  require 0 < blocks <= @blocks.size
+spec fn Table.has_found<n>(self, found: [Lanes<u8>; n], states: Lanes<u8>, pages: Int) -> Bool {
+  require 0 < pages <= @pages.size
 
   every field in 0..n {
-    every k in 0..lanes.count { found[field][k] == @byte(field, states[k], blocks) }
+    every k in 0..lanes.count { found[field][k] == @byte(field, states[k], pages) }
   }
 }
 
 // What a track will add, in each lane.
 pub data Outlook {
   flaws: Lanes<u8> = [0; lanes.count],
-  blocks: Lanes<u8> = [0; lanes.count],
+  blacks: Lanes<u8> = [0; lanes.count],
   fewest: Lanes<u8> = [0; lanes.count],  // These two count words.
   most: Lanes<u8> = [0; lanes.count],
 }
@@ -185,9 +186,9 @@ pub const most_words = (max_side + 1) / 3
 // A spare track has no columns.
 pub type ColumnCount = Int where 0 <= it <= 2
 
-pub fn is_small(flaws: u8, blocks: u8, fewest: u8, most: u8, columns: ColumnCount) -> Bool {
+pub fn is_small(flaws: u8, blacks: u8, fewest: u8, most: u8, columns: ColumnCount) -> Bool {
   (flaws == ruled_out or flaws <= most_flaws * columns)
-    and blocks <= max_side * columns
+    and blacks <= max_side * columns
     and fewest <= most_words * columns
     and most <= most_words * columns
 }
@@ -199,10 +200,10 @@ pub type OutlookTable { columns: ColumnCount, alike: Table<8>, unlike: Table<8>?
     and if @unlike is some(more) { has_small_entries(more, @columns) } else { true }
 
 fn has_small_entries(table: Table<8>, columns: ColumnCount) -> Bool {
-  every _, block in table.blocks {
+  every _, page in table.pages {
     every k in 0..lanes.count {
-      is_small(block[0][k], block[1][k], block[2][k], block[3][k], columns)
-        and is_small(block[4][k], block[5][k], block[6][k], block[7][k], columns)
+      is_small(page[0][k], page[1][k], page[2][k], page[3][k], columns)
+        and is_small(page[4][k], page[5][k], page[6][k], page[7][k], columns)
     }
   }
 }
@@ -226,7 +227,7 @@ fn table_of(all: [[Tally; 4]], kinds: [Squares; 2]) -> Table<8> {
       outlook = after[squares]
       if not outlook.is_possible() { continue }
       rank = tally.rank_of(outlook.cost)
-      fields = [rank.flaws, rank.blocks, outlook.fewest_words, outlook.most_words]
+      fields = [rank.flaws, rank.blacks, outlook.fewest_words, outlook.most_words]
       for offset, field in fields { entry[4 * index + offset] = u8(field) }
     }
 
@@ -244,7 +245,7 @@ pub type Outlooks {
 
 pub spec fn Outlook.is_small(self, columns: ColumnCount) -> Bool {
   every k in 0..lanes.count {
-    is_small(@flaws[k], @blocks[k], @fewest[k], @most[k], columns)
+    is_small(@flaws[k], @blacks[k], @fewest[k], @most[k], columns)
   }
 }
 
@@ -273,7 +274,7 @@ inline fn Outlooks.fill(edit self, kinds: [Squares; 2], found: [Lanes<u8>; 8]) {
   for index in 0..2 {
     edit outlook = @kinds[kinds[index]]
     outlook.flaws = found[4 * index]
-    outlook.blocks = found[4 * index + 1]
+    outlook.blacks = found[4 * index + 1]
     outlook.fewest = found[4 * index + 2]
     outlook.most = found[4 * index + 3]
     @possible[kinds[index]] = lanes.mask_of(k => found[4 * index][k] != ruled_out)

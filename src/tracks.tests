@@ -52,7 +52,7 @@ test "no column has more flaws or words than a table allows" {
           outlook = columns.after(column, at_top, at_bottom)
           if not outlook.is_possible() { continue }
           rank = tally.rank_of(outlook.cost)
-          expect rank.flaws <= most_flaws and rank.blocks <= max_side
+          expect rank.flaws <= most_flaws and rank.blacks <= max_side
           expect outlook.fewest_words <= outlook.most_words <= most_words
         }
       }

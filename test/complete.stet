@@ -26,11 +26,11 @@ data Request {
 type Grid = List<u32>
 
 // A row is too short for two long entries.
-data Line { row: u32, blocks: Int, has_answer: Bool }
+data Line { row: u32, blacks: Int, has_answer: Bool }
 
 data Search {
   request: Request,
-  most_blocks: Int,
+  most_blacks: Int,
   lines: List<Line>,
   palindromes: List<Line>,
   grid: Grid = [],
@@ -53,7 +53,7 @@ fn runs_of(row: u32) -> List<Int> {
 
 fn mirrored(row: u32) -> u32 { row.reverse_bits() >> (32 - side) }
 
-fn blocks_of(grid: [u32]) -> Int { grid.sum(row => side - row.count_ones()) }
+fn blacks_of(grid: [u32]) -> Int { grid.sum(row => side - row.count_ones()) }
 
 // The same for a grid and each of its reflections.
 fn shape_of(grid: Grid) -> Grid {
@@ -66,10 +66,10 @@ fn lines_for(request: Request) -> List<Line> {
   for row in u32(1)..=white {
     runs = runs_of(row)
     if runs.any(run => run < shortest or run >= long and not request.answers.has(run)) { continue }
-    lines.push(Line { row, blocks: blocks_of([row]), has_answer: runs.any(run => run >= long) })
+    lines.push(Line { row, blacks: blacks_of([row]), has_answer: runs.any(run => run >= long) })
   }
 
-  lines.sorted_by(line => line.blocks)
+  lines.sorted_by(line => line.blacks)
 }
 
 // Says whether there's a narrow passage in the middle one of three rows, or just below it.
@@ -97,19 +97,19 @@ fn Search.white_for(self, length: Int) -> u32 {
 
 // Tries each next row of the top half, which has this many black squares so far. So many answers
 // are still waiting for a row.
-fn Search.extend(edit self, blocks: Int, waiting: Int, has_answer_above: Bool) {
+fn Search.extend(edit self, blacks: Int, waiting: Int, has_answer_above: Bool) {
   y = @grid.size
   (must_be_white, must_be_black) = (@above(1) & ~@white_for(shortest), @white_for(long - 1))
   (before, newest, unbroken) = (@above(2), @above(1), @white_for(y))
   is_palindrome = @request.symmetry == :both or y == side / 2
   for number in 0..(if is_palindrome { @palindromes.size } else { @lines.size }) {
-    Line { row, blocks: added, has_answer } = if is_palindrome {
+    Line { row, blacks: added, has_answer } = if is_palindrome {
       @palindromes[number]
     } else {
       @lines[number]
     }
 
-    if 2 * blocks + added > @most_blocks { break }
+    if 2 * blacks + added > @most_blacks { break }
     if must_be_white & ~row != 0 or must_be_black & row != 0 { continue }
     if has_answer and (y < 2 or has_answer_above) or is_narrow(before, newest, row) { continue }
 
@@ -121,8 +121,8 @@ fn Search.extend(edit self, blocks: Int, waiting: Int, has_answer_above: Bool) {
       // black square.
       (left, inner_rows) = (waiting - 2 * Int(has_answer), side - 2 * (y + 1))
       if 0 <= left <= (inner_rows + 1) / 2 - Int(has_answer)
-          and 2 * (blocks + added) + (unbroken & row).count_ones() <= @most_blocks {
-        @extend(blocks + added, left, has_answer)
+          and 2 * (blacks + added) + (unbroken & row).count_ones() <= @most_blacks {
+        @extend(blacks + added, left, has_answer)
       }
     }
 
@@ -242,22 +242,22 @@ fn main() -> u8 {
     }
 
     // Nor may a limit that these only just meet lose any of them.
-    most_blocks = blocks_of(outputs[0][request.count - 1])
-    outputs.push(printed_by(program, request, is_lopsided: false, limit: most_blocks))
+    most_blacks = blacks_of(outputs[0][request.count - 1])
+    outputs.push(printed_by(program, request, is_lopsided: false, limit: most_blacks))
 
     lines = lines_for(request)
     palindromes = lines.filter(line => line.row == mirrored(line.row))
-    var search = Search { request, most_blocks, lines, palindromes }
+    var search = Search { request, most_blacks, lines, palindromes }
 
     search.extend(0, request.answers.size, false)
-    best = search.found.map(grid => blocks_of(grid)).sorted().first_items(request.count)
+    best = search.found.map(grid => blacks_of(grid)).sorted().first_items(request.count)
     Console.print(
-      "{request}: {search.found.size} patterns have up to {search.most_blocks} black squares"
+      "{request}: {search.found.size} patterns have up to {search.most_blacks} black squares"
     )
     for printed in outputs {
       if not search.found.has_all(Set.of(printed)) { panic("a printed pattern wasn't found here") }
       if Set.of(printed).size != printed.size { panic("a pattern was printed twice") }
-      if printed.map(grid => blocks_of(grid)) != best { panic("a better pattern was missed") }
+      if printed.map(grid => blacks_of(grid)) != best { panic("a better pattern was missed") }
     }
   }
 

@@ -56,10 +56,10 @@ def check_pattern(heading, picture, listing, width, height, symmetry, shortest, 
     assert listing.splitlines() == [f"  {starts.index((y, x)) + 1}-Across: {text} ({len(text)})"
                                     for y, x, text in across if text.strip(".")]
 
-    _, word_count, long_entries, passages, blocks = map(int, re.findall(r"\d+", heading))
+    _, word_count, long_entries, passages, blacks = map(int, re.findall(r"\d+", heading))
     assert word_count == len(across + down) and words[0] <= word_count <= words[1]
     assert long_entries == sum(len(text) >= 8 and text not in answers for _, _, text in across + down)
-    assert blocks == width * height - len(white)
+    assert blacks == width * height - len(white)
     return long_entries + passages
 
 

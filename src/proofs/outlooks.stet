@@ -20,7 +20,7 @@ spec fn is_extension(
     new_run == 0
       and fillings.is_bound(
         finished,
-        fillings.with_block(fillings.of_run(lengths, run), fillings.Reading {}),
+        fillings.with_black(fillings.of_run(lengths, run), fillings.Reading {}),
       )
   } else {
     new_run == run + size_of(square) and finished == Tally()

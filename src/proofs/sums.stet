@@ -1,12 +1,12 @@
 // The judge's sums for one lane, in numbers that have no limit.
 part of judge
 
-spec data Totals { flaws: Int, blocks: Int, fewest: Int, most: Int, is_ruled_out: Bool }
+spec data Totals { flaws: Int, blacks: Int, fewest: Int, most: Int, is_ruled_out: Bool }
 
 // A move that any track rules out has 255 flaws.
 spec fn Sums.agrees(self, k: Lane, exact: Totals) -> Bool {
   @flaws[k] == (if exact.is_ruled_out { tracks.ruled_out } else { exact.flaws })
-    and @blocks[k] == exact.blocks
+    and @blacks[k] == exact.blacks
     and @fewest_words[k] == exact.fewest
     and @most_words[k] == exact.most
 }
@@ -15,7 +15,7 @@ spec fn Sums.agrees(self, k: Lane, exact: Totals) -> Bool {
 // long entries and the one flaw that `allow` adds.
 spec fn is_below_limits(exact: Totals) -> Bool {
   exact.flaws + 2 * 15 + 1 < any_flaws
-    and exact.blocks < any_blocks
+    and exact.blacks < any_blacks
     and exact.fewest < any_words
     and exact.most < any_words
 }
@@ -23,7 +23,7 @@ spec fn is_below_limits(exact: Totals) -> Bool {
 // A row of 32 squares has at most 16 entries and 64 passages, and a step fills two rows.
 spec fn is_within(exact: Totals, columns: Int) -> Bool {
   0 <= exact.flaws <= 128 + tracks.most_flaws * columns
-    and 0 <= exact.blocks <= max_side * columns
+    and 0 <= exact.blacks <= max_side * columns
     and 0 <= exact.fewest <= 32 + tracks.most_words * columns
     and 0 <= exact.most <= 32 + tracks.most_words * columns
 }
@@ -34,7 +34,7 @@ spec fn of_row(grids: Standings, row: Row, is_doubled: Bool, k: Lane) -> Totals 
   times = 1 + Int(is_doubled)
   across = times * rows.starts(row).count_ones()
   flaws = times * passages_in(grids, row, k, 2 * grids.pinches.size)
-  Totals { flaws, blocks: 0, fewest: across, most: across, is_ruled_out: false }
+  Totals { flaws, blacks: 0, fewest: across, most: across, is_ruled_out: false }
 }
 
 spec fn with_tracks(start: Totals, fours: [[Outlooks; 4]], squares: u64, k: Lane) -> Totals {
@@ -53,7 +53,7 @@ spec fn Totals.plus(self, outlook: Outlook, k: Lane) -> Totals {
   is_ruled_out = outlook.flaws[k] == tracks.ruled_out
   Totals {
     flaws: @flaws + if is_ruled_out { 0 } else { outlook.flaws[k] },
-    blocks: @blocks + outlook.blocks[k],
+    blacks: @blacks + outlook.blacks[k],
     fewest: @fewest + outlook.fewest[k],
     most: @most + outlook.most[k],
     is_ruled_out: @is_ruled_out or is_ruled_out,
