@@ -143,7 +143,7 @@ pub simd fn Batch.advance(edit self, plan: Plan, made: Lanes<Move>) {
 // Puts a row at one end of the columns, and counts the long down entries that it finishes.
 simd fn Batch.extend_runs(edit self, plan: Plan, row: Lanes<Row>, end: counters.End) {
   (long, present) = (u32(plan.long.clamp(1, 16)), (u32(1) << plan.tracks.size) - 1)
-  pairs = if plan.tracks[0].is_pair() { (u32(1) << (plan.width / 2)) - 1 } else { 0 }
+  doubled = if plan.tracks[0].has_two_columns() { (u32(1) << (plan.width / 2)) - 1 } else { 0 }
   used = @sheet.get(@fields.used_tracks)
   @sheet.set(@fields.used_tracks, lanes.of(k => used[k] | (row[k] & present)))
   var flaws = [u32(0); lanes.count]
@@ -152,7 +152,7 @@ simd fn Batch.extend_runs(edit self, plan: Plan, row: Lanes<Row>, end: counters.
     if lanes.union(lanes.of(k => counters.full(word[k]))) != 0 { panic("a counter is full") }
     squares = lanes.of(k => (row[k] & present) >> shift)
     @sheet.set(field, lanes.of(k => counters.extended(word[k], squares[k], end)))
-    twice = counters.spread(pairs >> shift)
+    twice = counters.spread(doubled >> shift)
     flaws = lanes.of(k => {
       ended = counters.ending(word[k], squares[k], end, long)
       flaws[k] + u32((ended | ((ended & twice) <<% 1)).count_ones())

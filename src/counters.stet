@@ -18,8 +18,8 @@ pub inline fn run(word: u32, track: Int, end: End) -> u32 {
 
 // Sets the low bit of each counter that has reached 15, and would carry into its neighbor.
 pub inline fn full(word: u32) -> u32 {
-  pairs = word & (word >> 1)
-  pairs & (pairs >> 2) & 0x11_11_11_11
+  twos = word & (word >> 1)
+  twos & (twos >> 2) & 0x11_11_11_11
 }
 
 // At one end, a white square makes its track's run longer, and a black one ends it.

@@ -152,7 +152,7 @@ inline fn narrow_passages(standings: Standings, row: Row) -> Lanes<u8> {
   }
 
   var count = lanes.of(_ => u8(0)), edges = passages.Edges.of(row)
-  for index, pair in standings.pinches {
+  for index, halves in standings.pinches {
     invariant edges == edges_from(row, 2 * index)
 
     for half in 0..2 {
@@ -161,7 +161,7 @@ inline fn narrow_passages(standings: Standings, row: Row) -> Lanes<u8> {
         count[k] == passages_in(standings, row, k, 2 * index + half)
       }
 
-      pinches = pair[half]
+      pinches = halves[half]
       count = lanes.of(k => {
         count[k] +% edges.passages(pinches.beside[k], pinches.at_start[k], pinches.at_end[k])
       })

@@ -46,10 +46,10 @@ pub fn find(request: Request) -> Misfit? {
     return :too_many_letters
   }
 
-  // A half turn pairs up the entries, apart from any that run through the very center. If both
-  // sides are odd, those come in a pair too, and if both are even there are none.
-  has_pairs = request.symmetry is :rotational | :both and width % 2 == height % 2
-  if has_pairs and words.fewest == words.most and words.most % 2 == 1 {
+  // A half turn matches each entry with another, apart from any that run through the very center.
+  // If both sides are odd, there are two of those or none, and if both are even there are none.
+  has_even_words = request.symmetry is :rotational | :both and width % 2 == height % 2
+  if has_even_words and words.fewest == words.most and words.most % 2 == 1 {
     prove every grid: Grid {
       every given: List<Entry> { not rules.are_kept(request, grid, given) }
     } by {
@@ -77,7 +77,7 @@ fn find_contradiction(request: Request) -> (Int, Int)? {
 }
 
 // Says whether any legal row with this symmetry has an entry of this length. If the row has to be
-// its own mirror image, the entry is either in the very middle or one of a pair.
+// its own mirror image, the entry is either in the very middle or has its image beside it.
 fn has_slot(request: Request, length: Int) -> Bool {
   width = request.size.width
   request.shortest <= length <= width

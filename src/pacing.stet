@@ -42,7 +42,7 @@ pub simd fn Pacing.prepare(
   later = step.later.words.fewest_words * (parts - share) + step.later.words.most_words * share
   var total = [u32(later + step.band.row_count() * most * parts); lanes.count]
   for index, track in plan.tracks {
-    may_differ = step.band.twin == :mirrored and track.is_pair()
+    may_differ = step.band.twin == :mirrored and track.has_two_columns()
     var reached = [[u16(0); lanes.count]; 4], best = [u16(0); lanes.count]
     for squares in 0..4 {
       if squares is 0b01 | 0b10 and not may_differ { continue }

@@ -6,10 +6,10 @@ import ./rows { Row }
 // its other side. A row outside the grid is 0.
 pub inline fn added_by(before: Row, row: Row, next: Row) -> Int {
   // Bit x of each of these is set if an all-white 2 by 2 area lies in that direction from column x.
-  (back_right, front_right) = (pairs(before & row), pairs(row & next))
+  (back_right, front_right) = (links(before & row), links(row & next))
   (back_left, front_left) = (back_right <<% 1, front_right <<% 1)
 
-  across = pairs(row) & ~back_right & ~front_right
+  across = links(row) & ~back_right & ~front_right
   down = row & next & ~front_left & ~front_right
   diagonal = (back_left ^ back_right) & ~(back_left ^ front_right) & ~(back_right ^ front_left)
   across.count_ones() + down.count_ones() + diagonal.count_ones()
@@ -18,10 +18,10 @@ pub inline fn added_by(before: Row, row: Row, next: Row) -> Int {
 // The same, but it only counts those that all the rows in these palettes have.
 pub fn surely_added_by(before: Palette, row: Palette, next: Palette) -> Int {
   // A 2 by 2 area is sure to be open if none of it may be black, and closed if any can't be white.
-  (back_open, front_open) = (pairs(~(before.black | row.black)), pairs(~(row.black | next.black)))
-  (back_may, front_may) = (pairs(before.white & row.white), pairs(row.white & next.white))
+  (back_open, front_open) = (links(~(before.black | row.black)), links(~(row.black | next.black)))
+  (back_may, front_may) = (links(before.white & row.white), links(row.white & next.white))
 
-  across = pairs(~row.black) & ~back_may & ~front_may
+  across = links(~row.black) & ~back_may & ~front_may
   down = ~(row.black | next.black) & ~(front_may <<% 1) & ~front_may
   falling = (back_open <<% 1) & front_open & ~back_may & ~(front_may <<% 1)
   rising = back_open & (front_open <<% 1) & ~(back_may <<% 1) & ~front_may
@@ -30,34 +30,34 @@ pub fn surely_added_by(before: Palette, row: Palette, next: Palette) -> Int {
 
 // No legal row has an entry of one square. For such rows, what `next` adds depends only on its
 // edges, and on three masks that are the same for every choice of it.
-pub type Edges { unpaired: Row, starts: Row, ends: Row }
+pub type Edges { unlinked: Row, starts: Row, ends: Row }
 
 pub inline fn Edges.of(next: Row) -> Edges {
-  Edges { unpaired: ~pairs(next), starts: rows.starts(next), ends: ends(next) }
+  Edges { unlinked: ~links(next), starts: rows.starts(next), ends: ends(next) }
 }
 
 // Counts the passages in the first eight columns.
 pub inline fn Edges.passages(self, beside: u8, at_start: u8, at_end: u8) -> u8 {
   at_edges = (at_start & u8.wrap(@starts)) | (at_end & u8.wrap(@ends))
-  u8((beside & u8.wrap(@unpaired)).count_ones()) + u8(at_edges.count_ones())
+  u8((beside & u8.wrap(@unlinked)).count_ones()) + u8(at_edges.count_ones())
 }
 
 pub inline fn Edges.next_eight(self) -> Edges {
-  Edges { unpaired: @unpaired >> 8, starts: @starts >> 8, ends: @ends >> 8 }
+  Edges { unlinked: @unlinked >> 8, starts: @starts >> 8, ends: @ends >> 8 }
 }
 
 // These squares start a passage unless the next row has two white squares from there.
-pub inline fn pinched_beside(before: Row, row: Row) -> Row { pairs(row) & ~pairs(before & row) }
+pub inline fn pinched_beside(before: Row, row: Row) -> Row { links(row) & ~links(before & row) }
 
 // There's a passage if an entry of the next row starts at one of these squares.
 pub inline fn pinched_at_start(before: Row, row: Row) -> Row {
-  open = pairs(before & row)
-  ends(row) | ((open <<% 1) & ~open & pairs(row))
+  open = links(before & row)
+  ends(row) | ((open <<% 1) & ~open & links(row))
 }
 
 // There's a passage if an entry of the next row ends at one of these squares.
 pub inline fn pinched_at_end(before: Row, row: Row) -> Row {
-  open = pairs(before & row)
+  open = links(before & row)
   rows.starts(row) | (open & ~(open <<% 1) & (row <<% 1))
 }
 
@@ -73,5 +73,5 @@ pub fn count(grid: [Row]) -> Int {
   total + added_by(before, row, 0)
 }
 
-// Returns the white squares that have another on their right.
-inline fn pairs(row: Row) -> Row { row & (row >> 1) }
+// A link is two white neighbors. This returns the left square of each that lies along the row.
+inline fn links(row: Row) -> Row { row & (row >> 1) }

@@ -85,7 +85,7 @@ pub fn any_answers(edit rng: random.Rng, grid: Grid, eighths: Int) -> List<Answe
 }
 
 // The same, but each answer has one opposite it, and the grid's middle row may hold an odd one out.
-// The symmetry has to pair up rows.
+// The symmetry has to give slots opposites.
 pub fn balanced_answers(
   edit rng: random.Rng,
   grid: Grid,
@@ -106,8 +106,8 @@ pub fn balanced_answers(
 
   rng.shuffle(edit singles)
   while singles.pop() is some(length) {
-    if singles.find(length) is some(twin) and rng.below(2) == 0 {
-      lengths += [length, singles.remove(twin)]
+    if singles.find(length) is some(at) and rng.below(2) == 0 {
+      lengths += [length, singles.remove(at)]
     } else if lengths.size % 2 == 0 and rng.below(4) > 0 {
       lengths.push(length)
     }

@@ -63,7 +63,7 @@ fn drawn_grid(request: Request, ground: Groundwork, first: Step) -> Tally {
   var total = before(request, ground, first).words
   for track in ground.tracks {
     column = whole_column(ground.kinds[track.kind].columns)
-    total = total.plus(if track.is_pair() { column.plus(column) } else { column })
+    total = total.plus(if track.has_two_columns() { column.plus(column) } else { column })
   }
 
   total

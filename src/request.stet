@@ -92,7 +92,7 @@ pub GridSize is FromText {
   misfit = "must be a number from 2 to 25, or two of them as in 15x16"
 
   fn read(text: Str) -> GridSize? {
-    (width, height) = try read_pair(text, 'x')
+    (width, height) = try read_two_numbers(text, 'x')
     GridSize { width: try Side.of(width), height: try Side.of(height) }
   }
 }
@@ -107,7 +107,7 @@ pub WordRange is FromText {
   misfit = "must be a number, or a range from low to high as in 72-78"
 
   fn read(text: Str) -> WordRange? {
-    (fewest, most) = try read_pair(text, '-')
+    (fewest, most) = try read_two_numbers(text, '-')
     if fewest > most { return none }
     WordRange { fewest: try Size.of(fewest), most: try Size.of(most) }
   }
@@ -179,7 +179,7 @@ fn is_punctuation(c: Char) -> Bool {
 }
 
 // Reads two numbers with a separator between them, or one number that stands for both.
-fn read_pair(text: Str, separator: Ascii) -> (Int, Int)? {
+fn read_two_numbers(text: Str, separator: Ascii) -> (Int, Int)? {
   (first, second) = text.cut(separator)
   (try first.parse_digits(10), try (second else first).parse_digits(10))
 }

@@ -347,21 +347,21 @@ pub spec fn passages_in_row(grid: Grid, y: Int, end: Int) -> Int {
 // A straight passage is two white neighbors with a black square on each side of them. A diagonal
 // one is a white square whose only black neighbors are at two opposite corners.
 pub spec fn passages_at(grid: Grid, x: Int, y: Int) -> Int {
-  is_across_one = is_pair(grid, x, y, 1, 0)
-    and not is_pair(grid, x, y - 1, 1, 0)
-    and not is_pair(grid, x, y + 1, 1, 0)
-  is_down_one = is_pair(grid, x, y, 0, 1)
-    and not is_pair(grid, x - 1, y, 0, 1)
-    and not is_pair(grid, x + 1, y, 0, 1)
+  is_across_one = are_both_white(grid, x, y, 1, 0)
+    and not are_both_white(grid, x, y - 1, 1, 0)
+    and not are_both_white(grid, x, y + 1, 1, 0)
+  is_down_one = are_both_white(grid, x, y, 0, 1)
+    and not are_both_white(grid, x - 1, y, 0, 1)
+    and not are_both_white(grid, x + 1, y, 0, 1)
   is_diagonal_one = is_white(grid, x, y)
-    and is_pair(grid, x - 1, y, 2, 0)
-    and is_pair(grid, x, y - 1, 0, 2)
+    and are_both_white(grid, x - 1, y, 2, 0)
+    and are_both_white(grid, x, y - 1, 0, 2)
     and is_white(grid, x - 1, y - 1) == is_white(grid, x + 1, y + 1)
     and is_white(grid, x + 1, y - 1) == is_white(grid, x - 1, y + 1)
     and is_white(grid, x - 1, y - 1) != is_white(grid, x + 1, y - 1)
   Int(is_across_one) + Int(is_down_one) + Int(is_diagonal_one)
 }
 
-spec fn is_pair(grid: Grid, x: Int, y: Int, dx: Int, dy: Int) -> Bool {
+spec fn are_both_white(grid: Grid, x: Int, y: Int, dx: Int, dy: Int) -> Bool {
   is_white(grid, x, y) and is_white(grid, x + dx, y + dy)
 }

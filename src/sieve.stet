@@ -6,7 +6,7 @@
 // one.
 //
 // While the bound is too far off to matter, the second budget is for words instead (see Pacing).
-// If the step has a ration, there's a third budget, for touches (see rationing.stet).
+// If the step has a ration, there's a third budget, for touches (see touch_prices.stet).
 import ./guide { Guide }
 import ./judge { Lead }
 import ./lanes { Lanes, Mask }
@@ -14,10 +14,10 @@ import ./menus { Menu }
 import ./moves { Option }
 import ./pacing { Pacing, Tolls }
 import ./plan { Plan }
-import ./rationing
 import ./standings { Standings, placement_number }
 import ./steps { Step }
 import ./tally { Tally }
+import ./touch_prices
 import ./tracks { Table }
 import ./trie { Node, Trie }
 
@@ -52,7 +52,7 @@ type Level {
   left_border: [Amounts; 4] = [Amounts {}; 4],
   right_border: [Amounts; 4] = [Amounts {}; 4],
   has_ration: Bool = false,
-  touches: rationing.Prices = rationing.Prices.new(),
+  touches: touch_prices.Prices = touch_prices.Prices.new(),
 }
 
 // A level's nodes are visited this many at a time, which bounds the budgets that have to be kept.
@@ -189,7 +189,7 @@ simd fn Sieve.price_tracks(edit self, plan: Plan, step: Step, standings: Standin
 
 inline fn Sieve.price_borders(edit self, plan: Plan, step: Step, standings: Standings) {
   // If the two sides are always alike, the left pays for both.
-  has_right = plan.tracks[0].is_pair() and not plan.has_only_palindromes
+  has_right = plan.tracks[0].has_two_columns() and not plan.has_only_palindromes
   times = step.band.row_count() * if plan.has_only_palindromes { 2 } else { 1 }
   score = price(times * @flaw_score)
   cost: u8 = if @is_for_words { 0 } else { price(times * flaw_price) }
@@ -375,7 +375,7 @@ simd fn Sieve.plant(
     }
 
     if step.ration is not none {
-      frontier.touches[place] = rationing.budgets(standings, guide, slack)
+      frontier.touches[place] = touch_prices.budgets(standings, guide, slack)
     }
 
     frontier.write_children(frontier.size, menu.trie.levels[0], root, u8(place))

@@ -13,7 +13,7 @@ pub data Track { left: Int, right: Int, kind: Size = 0 }
 
 // Tracks of one kind share their tables. The columns are for the one on the left.
 pub data Kind {
-  is_pair: Bool,
+  has_two_columns: Bool,
   columns: Columns,
   // If so, a step has to keep to the palette. Otherwise that only tightens the bounds before it.
   is_sketched: Bool = false,
@@ -40,11 +40,12 @@ pub fn Kind.after(self, column: Column, at_top: Square, at_bottom: Square) -> Ta
 pub fn sort_into_kinds(edit all: [Track], request: Request, palettes: [Palette]) -> List<Kind> {
   var numbers = Map<(Bool, Palette), Size>()
   for edit track in all {
-    track.kind = numbers.get_or_insert((track.is_pair(), palettes[track.left]), numbers.size)
+    track.kind =
+      numbers.get_or_insert((track.has_two_columns(), palettes[track.left]), numbers.size)
   }
 
-  numbers.keys().map(((is_pair, palette)) => Kind {
-    is_pair,
+  numbers.keys().map(((has_two_columns, palette)) => Kind {
+    has_two_columns,
     columns: Columns.new(request.size.height, request.shortest, request.long, palette),
     is_sketched: request.sketch is not none,
   })
@@ -74,7 +75,7 @@ pub fn squares_of(all: [Track], row: Row) -> u64 {
   squares
 }
 
-pub inline fn Track.is_pair(self) -> Bool { @left != @right }
+pub inline fn Track.has_two_columns(self) -> Bool { @left != @right }
 
 // For each state (see `Batch.states`), this bounds all that a track will add once the step has put
 // each kind of squares in it. That includes any entries which the step finishes, but not those that
@@ -90,7 +91,7 @@ pub fn outlooks(band: Band, kind: Kind) -> List<[Tally; 4]> {
   states.map(column => {
     var after = [Tally(cost: tally.impossible); 4]
     for squares in 0..4 {
-      // Only a half turn lets a pair's columns differ. Each is then the other upside down.
+      // Only a half turn lets a track's two columns differ. Each is then the other upside down.
       (left, right) = (square(squares & 1), square(squares >> 1))
       if left != right and band.twin != :mirrored { continue }
       one = if band.twin != :no_twin {
@@ -101,7 +102,7 @@ pub fn outlooks(band: Band, kind: Kind) -> List<[Tally; 4]> {
         kind.after(column, :unchanged, left)
       }
 
-      after[squares] = if kind.is_pair { one.plus(one) } else { one }
+      after[squares] = if kind.has_two_columns { one.plus(one) } else { one }
     }
 
     after
@@ -194,7 +195,7 @@ pub fn is_small(flaws: u8, blacks: u8, fewest: u8, most: u8, columns: ColumnCoun
 }
 
 // These have an outlook's four fields, for two kinds of squares each. Squares can only be unlike in
-// a pair that's mirrored by the step.
+// a track of two columns, in a band whose twin is mirrored.
 pub type OutlookTable { columns: ColumnCount, alike: Table<8>, unlike: Table<8>? }
   where has_small_entries(@alike, @columns)
     and if @unlike is some(more) { has_small_entries(more, @columns) } else { true }
@@ -214,9 +215,13 @@ const unlike: [Squares; 2] = [0b01, 0b10]
 pub fn OutlookTable.new(band: Band, kind: Kind) -> OutlookTable {
   all = outlooks(band, kind)
   OutlookTable {
-    columns: 1 + Int(kind.is_pair),
+    columns: 1 + Int(kind.has_two_columns),
     alike: table_of(all, alike),
-    unlike: if kind.is_pair and band.twin == :mirrored { table_of(all, unlike) } else { none },
+    unlike: if kind.has_two_columns and band.twin == :mirrored {
+      table_of(all, unlike)
+    } else {
+      none
+    },
   }
 }
 

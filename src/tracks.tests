@@ -10,10 +10,10 @@ test "each column is in one track" {
   }
 }
 
-test "a pair's outlook is that of its two columns, each taken by itself" {
+test "a track's outlook is that of its two columns, each taken by itself" {
   band = bands.list(25, :rotational)[each(0, 4, 11)]
   columns = Columns.new(25, 3, 8)
-  table = outlooks(band, Kind { is_pair: true, columns })
+  table = outlooks(band, Kind { has_two_columns: true, columns })
   (top, bottom) = (each(0, band.y), each(0, band.y / 2))
   (gap, track) = (band.rows_left + 2, Track { left: 0, right: 3 })
   for (row, left, right) in [(0b0111, Square.white, Square.black), (0b1110, :black, :white)] {

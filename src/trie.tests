@@ -9,7 +9,7 @@ fn options_below(trie: Trie, plan: Plan, node: Node, level: Size, row: Row) -> L
     squares = u32(child.squares())
     longer = row | ((squares & 1) << track.left) | ((squares >> 1) << track.right)
     expect child.left_border == ((longer << 1) >> track.left) & 3
-    if track.is_pair() { expect child.right_border == (longer >> track.right) & 3 }
+    if track.has_two_columns() { expect child.right_border == (longer >> track.right) & 3 }
     options = options_below(trie, plan, child, level + 1, longer)
     expect options.map(option => rows.starts(option.1).count_ones()).max()
       == Int(child.most_entries())

@@ -2,7 +2,7 @@
 //
 // Call two white neighbors a link. Each white square starts an across entry or is linked to the
 // square on its left, and likewise downward. So words and links add up to an even number. A half
-// turn pairs up the links, unless one lies across the grid's center.
+// turn matches each link with another, unless one lies across the grid's center.
 import ../grid { Grid }
 import ../request { Symmetry }
 import ../rules { is_white }
@@ -84,7 +84,7 @@ proof fn sum_backward(f: fn(Int) -> Int, g: fn(Int) -> Int, from: Int, to: Int, 
   if from < to { sum_backward(f, g, from, to - 1, pivot) }
 }
 
-// All but a middle term come in pairs.
+// All but a middle term come twice.
 proof fn sum_of_palindrome(f: fn(Int) -> Int, from: Int, to: Int) {
   require from >= 0, every i in from..to { f(i) == f(from + to - 1 - i) }
 

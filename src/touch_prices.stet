@@ -20,7 +20,7 @@ pub fn Prices.new() -> Prices { Prices {} }
 pub simd fn Prices.prepare(edit self, plan: Plan, step: Step, standings: Standings, track: Track) {
   (times, newest) = (u8(step.band.row_count()), standings.newest)
   left_bit = u32(1) << track.left
-  right_bit = if track.is_pair() { u32(1) << track.right } else { 0 }
+  right_bit = if track.has_two_columns() { u32(1) << track.right } else { 0 }
   left = lanes.of(k => if ~newest[k] & left_bit != 0 { times } else { 0 })
   right = lanes.of(k => if ~newest[k] & right_bit != 0 { times } else { 0 })
   @track[0b00] = lanes.of(k => left[k] + right[k])
@@ -28,7 +28,7 @@ pub simd fn Prices.prepare(edit self, plan: Plan, step: Step, standings: Standin
   @track[0b10] = left
 
   // If each track is one column, the next one pays for the border between them.
-  has_right = plan.tracks[0].is_pair() or track.right == plan.width - 1
+  has_right = plan.tracks[0].has_two_columns() or track.right == plan.width - 1
   @left_border[0b00] = [times; lanes.count]
   @right_border[0b00] = [times * u8(has_right); lanes.count]
 }
