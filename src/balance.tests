@@ -1,14 +1,5 @@
-import ./planting
 import ./request { Symmetry }
-
-fn request_of(width: Int, height: Int, symmetry: Symmetry, lengths: [Int]) -> Request {
-  Request {
-    ..planting.open_request(width, height, symmetry, 3),
-    answers: lengths.map(length => Answer { letters: List.filled(length, Char('A')) }),
-  }
-}
-
-fn across(x: Int, y: Int, length: Int) -> Entry { Entry { x, y, direction: :across, length } }
+import ./samples { across, answers_of, request_of }
 
 test "balance is required if the answers pair off, or all but one that can go in the middle" {
   cases: List<(Int, Int, List<Int>, Text)> = [
@@ -43,7 +34,7 @@ test "a slot's opposite depends on the symmetry, and may be the slot itself" {
   ]
   (slots, expected) = each(cases)
   balanced = [Symmetry.rotational, Symmetry.flip, Symmetry.both].filter(
-    symmetry => holds(request_of(7, 7, symmetry, []), slots)
+    symmetry => holds(request_of(7, 7, symmetry), slots)
   )
   expect balanced.map(symmetry => symmetry.name).join(" ") == expected
 }
@@ -51,5 +42,5 @@ test "a slot's opposite depends on the symmetry, and may be the slot itself" {
 test "a length is left over if an odd number of answers have it" {
   cases: List<(List<Int>, List<Int>)> = [([], []), ([4, 4], []), ([5, 3, 4, 3, 5, 5], [5, 4])]
   (lengths, expected) = each(cases)
-  expect left_over(request_of(7, 7, :rotational, lengths).answers) == expected
+  expect left_over(answers_of(lengths)) == expected
 }

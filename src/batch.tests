@@ -2,21 +2,14 @@ import random
 import ./grid { Grid }
 import ./moves { Way }
 import ./request { Answer, GridSize, Request, Symmetry, WordRange }
+import ./samples { request_of }
 import ./themes { Unplaced }
 
 test "a lane's counts are those of its rows, read a square at a time" (seed: u32) {
   var rng = random.new(seed)
-  request = Request {
-    size: GridSize { width: 2 + rng.below(12), height: 3 + rng.below(23) },
-    symmetry: Symmetry.all[rng.below(5)],
-    shortest: 2,
-    words: WordRange { fewest: 0, most: 999 },
-    answers: List.filled_by(rng.below(20), _ => Answer {
-      letters: List.filled(2 + rng.below(10), Char('A')),
-    }),
-    long: 2 + rng.below(15),
-  }
-
+  (width, height, symmetry) = (2 + rng.below(12), 3 + rng.below(23), Symmetry.all[rng.below(5)])
+  lengths = List.filled_by(rng.below(20), _ => 2 + rng.below(10))
+  request = request_of(width, height, symmetry, lengths, shortest: 2, long: 2 + rng.below(15))
   plan = Plan.new(request)
   var batch = Batch.new(plan), unplaced = Unplaced.of(request.answers)
   batch.clear(plan)

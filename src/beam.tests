@@ -7,20 +7,11 @@ import ./pattern { Pattern, Rank }
 import ./plain_beam
 import ./planting
 import ./request { Answer, GridSize, Request, Symmetry, WordRange }
+import ./samples { any_words, request_of }
 import ./tally
 import ./themes { Unplaced }
 
 const no_bound = tally.impossible / 2
-
-fn request_of(width: Int, height: Int, symmetry: Symmetry, lengths: [Int]) -> Request {
-  Request {
-    size: GridSize { width, height },
-    symmetry,
-    shortest: 3,
-    words: WordRange { fewest: 0, most: 999 },
-    answers: lengths.map(length => Answer { letters: List.filled(length, Char('A')) }),
-  }
-}
 
 // Compares the two searches with no bound, and then with one that a grid they found just misses.
 fn expect_same_as_plain(request: Request, weights: Weights, room: Int, ticket_bits: Int = 32) {
@@ -46,11 +37,8 @@ test "it's the same as the plain search on real requests" {
     (21, :both, [15, 17, 21, 21, 17, 15], 134, 140),
   ]
   (side, symmetry, lengths, fewest, most) = each(cases)
-  request = Request {
-    ..request_of(side, side, symmetry, lengths),
-    words: WordRange { fewest, most },
-    is_lopsided: each(false, true),
-  }
+  request =
+    request_of(side, side, symmetry, lengths, words: (fewest, most), is_lopsided: each(false, true))
 
   var rng = random.new(0)
   expect_same_as_plain(request, guide.vary_weights(edit rng, 0)[each(0, 3)], 70)
@@ -59,7 +47,7 @@ test "it's the same as the plain search on real requests" {
 test "it's the same as the plain search with more leads and families than are taken at once" {
   set_time_limit(120s)
   symmetry = each(Symmetry.rotational, Symmetry.free)
-  request = Request { ..request_of(20, 6, symmetry, [2, 3, 4, 5, 6, 7, 8, 9, 10]), shortest: 2 }
+  request = request_of(20, 6, symmetry, [2, 3, 4, 5, 6, 7, 8, 9, 10], shortest: 2)
   plan = Plan.new(request)
   expect plan.menus[0].choices.size > sieve.most_leads and plan.most_families() > 255
 
@@ -83,12 +71,15 @@ test "it's the same as the plain search on generated requests" (seed: u32) {
   }
 
   fewest = rng.below(width * height / shortest + 2) * rng.below(2)
-  request = Request {
-    ..request_of(width, height, symmetry, lengths),
-    shortest,
-    words: WordRange { fewest, most: fewest + [0, 6, 999][rng.below(3)] },
+  request = request_of(
+    width,
+    height,
+    symmetry,
+    lengths,
+    shortest: shortest,
+    words: (fewest, fewest + [0, 6, 999][rng.below(3)]),
     long: [2, 5, 8, 8, 99][rng.below(5)],
-  }
+  )
 
   weights = guide.vary_weights(edit rng, [0, 0, 3, 5000][rng.below(4)])[rng.below(4)]
   expect_same_as_plain(request, weights, [1, 8, 32, 100][rng.below(4)], [12, 32][rng.below(2)])
@@ -99,7 +90,7 @@ test "it's the same as the plain search with a sketch" (seed: u32) {
   var rng = random.new(seed)
   shortest = rng.between(2, 3)
   (width, height) = (rng.between(shortest, 3 * shortest + 2), rng.between(shortest, 25))
-  open = planting.open_request(width, height, Symmetry.all[rng.below(5)], shortest)
+  open = request_of(width, height, Symmetry.all[rng.below(5)], shortest: shortest)
   grid = planting.any_grid(edit rng, open, width * height / 4, is_wordy: rng.below(2) == 0)
   (words, slack) = (grid.entries().size, [0, 3, 999][rng.below(3)])
   is_lopsided = open.symmetry is :mirror | :free or rng.below(2) == 0
@@ -123,10 +114,7 @@ test "it's the same as the plain search with a limit on black squares" {
   (symmetry, shortest) = (Symmetry.all[rng.below(5)], rng.between(2, 3))
   widest = if symmetry is :mirror | :both { 7 * shortest } else { 3 * shortest + 2 }
   (width, height) = (rng.between(shortest, widest), rng.between(shortest, 25))
-  open = Request {
-    ..planting.open_request(width, height, symmetry, shortest),
-    is_lopsided: rng.below(2) == 0,
-  }
+  open = request_of(width, height, symmetry, shortest: shortest, is_lopsided: rng.below(2) == 0)
 
   grid =
     planting.any_grid(edit rng, open, rng.below(width * height / 4), is_wordy: rng.below(2) == 0)
@@ -156,11 +144,7 @@ test "and on real requests with one" {
     (:flip, [9, 10, 9], 72, 32),
   ]
   (symmetry, lengths, fewest, most_blacks) = each(cases)
-  request = Request {
-    ..request_of(15, 15, symmetry, lengths),
-    words: WordRange { fewest, most: 78 },
-    most_blacks,
-  }
+  request = request_of(15, 15, symmetry, lengths, words: (fewest, 78), most_blacks: most_blacks)
 
   var rng = random.new(0)
   expect_same_as_plain(request, guide.vary_weights(edit rng, 0)[each(0, 3)], 70)
@@ -172,7 +156,7 @@ test "it's the same as the plain search on the largest grids, with a few pattern
   set_time_limit(120s)
   (symmetry, shortest, eighths) = (each(Symmetry.all), each(2, 3), each(0, 2))
   var rng = random.new(u64(10 * shortest + Int(symmetry)))
-  open = planting.open_request(25, 25, symmetry, shortest)
+  open = request_of(25, 25, symmetry, shortest: shortest)
   grids = [20, 60, 200].map(tries => planting.any_grid(edit rng, open, tries))
   words = grids[1].entries().size
   request = Request {
@@ -203,13 +187,14 @@ fn plain_cost(drawing: Drawing, long: Int) -> Int {
 
 test "the moves lead to every legal grid and to no other, each at its true cost" {
   (width, height, shortest) = each((2, 2, 2), (4, 5, 2), (5, 4, 2), (7, 3, 3), (5, 5, 3), (4, 8, 3))
-  request = Request {
-    size: GridSize { width, height },
-    symmetry: each(Symmetry.all),
-    shortest,
-    words: each(WordRange { fewest: 0, most: 99 }, WordRange { fewest: 10, most: 10 }),
+  request = request_of(
+    width,
+    height,
+    each(Symmetry.all),
+    shortest: shortest,
+    words: each(any_words, (10, 10)),
     long: 4,
-  }
+  )
 
   plan = Plan.new(request)
   expected = model.legal_drawings(request).map(drawing => {
@@ -247,7 +232,7 @@ test "the beam only keeps a grid if each of its columns can be finished" (seed: 
   var rng = random.new(seed)
   shortest = rng.between(2, 4)
   (width, height) = (rng.between(shortest, 10), rng.between(shortest, 12))
-  plan = Plan.new(planting.open_request(width, height, Symmetry.all[rng.below(5)], shortest))
+  plan = Plan.new(request_of(width, height, Symmetry.all[rng.below(5)], shortest: shortest))
   legal_columns = rows.legal_rows(height, shortest)
   weights = guide.vary_weights(edit rng, 0)[0]
   var beam = Beam.new(plan), place = 0
@@ -372,7 +357,7 @@ test "a beam that has room never drops a planted pattern" (seed: u32) {
   var rng = random.new(seed)
   shortest = [2, 3, 3, 4, 7, 13][rng.below(6)]
   (width, height) = (rng.between(shortest, 25), rng.between(shortest, 25))
-  open = planting.open_request(width, height, Symmetry.all[rng.below(5)], shortest)
+  open = request_of(width, height, Symmetry.all[rng.below(5)], shortest: shortest)
   expect_planted_grid_kept(edit rng, Request { ..open, is_lopsided: true })
 }
 
@@ -382,7 +367,7 @@ test "nor a balanced one" (seed: u32) {
   shortest = [2, 3, 3, 4, 7, 13][rng.below(6)]
   (width, height) = (rng.between(shortest, 25), rng.between(shortest, 25) | rng.below(2))
   symmetry = [Symmetry.rotational, Symmetry.flip, Symmetry.both][rng.below(3)]
-  expect_planted_grid_kept(edit rng, planting.open_request(width, height, symmetry, shortest))
+  expect_planted_grid_kept(edit rng, request_of(width, height, symmetry, shortest: shortest))
 }
 
 test "nor one that a sketch was drawn from" (seed: u32) {
@@ -390,7 +375,7 @@ test "nor one that a sketch was drawn from" (seed: u32) {
   var rng = random.new(seed)
   shortest = [2, 3, 3, 4, 7][rng.below(5)]
   (width, height) = (rng.between(shortest, 25), rng.between(shortest, 25) | rng.below(2))
-  open = planting.open_request(width, height, Symmetry.all[rng.below(5)], shortest)
+  open = request_of(width, height, Symmetry.all[rng.below(5)], shortest: shortest)
   is_lopsided = open.symmetry is :mirror | :free or rng.below(2) == 0
   expect_planted_grid_kept(edit rng, Request { ..open, is_lopsided }, has_sketch: true)
 }
@@ -399,7 +384,7 @@ test "nor on the largest grids" {
   set_time_limit(120s)
   (symmetry, shortest, seed) = (each(Symmetry.all), each(2, 3), each(0..6))
   var rng = random.new(u64(100 * seed + 10 * shortest + Int(symmetry)))
-  open = planting.open_request(25, each(24, 25), symmetry, shortest)
+  open = request_of(25, each(24, 25), symmetry, shortest: shortest)
   is_lopsided = symmetry is :mirror | :free or each(false, true)
   expect_planted_grid_kept(edit rng, Request { ..open, is_lopsided })
 }
@@ -418,7 +403,7 @@ test "nor one that takes the counts to their extremes" {
   grid = drawn(lines.join(" "))
   var rng = random.new(0)
   request = Request {
-    ..planting.open_request(25, 25, each(Symmetry.all), 2),
+    ..request_of(25, 25, each(Symmetry.all), shortest: 2),
     answers: planting.any_answers(edit rng, grid, each(0, 8)),
     long: each(2, 25),
     is_lopsided: each(false, true),
@@ -429,7 +414,7 @@ test "nor one that takes the counts to their extremes" {
 
 test "nor one with hundreds of flaws" {
   var rng = random.new(0)
-  var request = Request { ..planting.open_request(25, 25, each(Symmetry.all), 2), long: 2 }
+  var request = request_of(25, 25, each(Symmetry.all), shortest: 2, long: 2)
   grid = planting.any_grid(edit rng, request, 2000, is_wordy: true)
   expect grid.entries().size + grid.narrow_passages() > 350
 

@@ -1,17 +1,9 @@
 import ./grid { Grid }
-import ./request { Answer, GridSize, WordRange }
+import ./samples { request_of }
 
 test "a row's family has its long entries and its slots" {
   lengths: List<List<Int>> = [[], [4, 3, 4], [1, 2, 3, 4, 5, 6, 7, 8, 9, 10, 11, 12, 30]]
-  request = Request {
-    size: GridSize { width: 11, height: 11 },
-    symmetry: :free,
-    shortest: 2,
-    words: WordRange { fewest: 0, most: 99 },
-    answers: each(lengths).map(length => Answer { letters: List.filled(length, Char('A')) }),
-    long: each(2, 5, 99),
-  }
-
+  request = request_of(11, 11, :free, each(lengths), shortest: 2, long: each(2, 5, 99))
   legal = rows.legal_rows(11, 2)
   (families, numbers) = of_rows(request, request.answers, legal)
   for at, row in legal {

@@ -1,18 +1,12 @@
 import ./drawing { sketched }
-import ./planting
 import ./request { GridSize, Symmetry, WordRange }
 import ./rows
+import ./samples { request_of }
 
 // That a refusal is true is proved. This checks that none is left to a search.
 test "a length has a slot just if one of the legal rows has it" {
   (width, shortest, symmetry) = (each(2..=12), each(2, 3, 5, 13), each(Symmetry.all))
-  request = Request {
-    size: GridSize { width, height: 4 },
-    symmetry,
-    shortest,
-    words: WordRange { fewest: 0, most: 99 },
-  }
-
+  request = request_of(width, 4, symmetry, shortest: shortest)
   var lengths = Set<Int>()
   for row in rows.legal_rows(width, shortest) {
     if symmetry is :mirror | :both and row != rows.mirrored(row, width) { continue }
@@ -41,11 +35,11 @@ test "a contradiction is named by the first of its squares that's drawn" {
     (:rotational, "???# ???? ink?", (3, 0)),
   ]
   (symmetry, drawing, square) = each(cases)
-  request = sketched(planting.open_request(4, 3, symmetry, 3), drawing)
+  request = sketched(request_of(4, 3, symmetry), drawing)
   expect find(request) == square.map(((x, y)) => Misfit.contradiction(x, y))
 }
 
 test "it's named before an answer that has no slot" {
-  request = sketched(planting.open_request(4, 3, :free, 3), "op.? ???? ????")
+  request = sketched(request_of(4, 3, :free), "op.? ???? ????")
   expect find(request) == :contradiction(2, 0)
 }

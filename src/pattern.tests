@@ -1,18 +1,6 @@
 import ./drawing { drawn, sketched }
 import ./request { Answer, GridSize, WordRange }
-
-// A request that the grid's size and word count can't fail.
-fn request_for(grid: Grid, symmetry: Symmetry = :free, answers: [Str] = []) -> Request {
-  Request {
-    size: GridSize { width: grid.width, height: grid.height() },
-    symmetry,
-    shortest: 3,
-    words: WordRange { fewest: 0, most: 99 },
-    answers: answers.map(text => Answer { letters: text.char_list() }),
-  }
-}
-
-fn across(x: Int, y: Int, length: Int) -> Entry { Entry { x, y, direction: :across, length } }
+import ./samples { across, request_of }
 
 test "the check finds each fault in the black squares" {
   (drawing, fault) = each(
@@ -24,14 +12,15 @@ test "the check finds each fault in the black squares" {
     ("...### ...### ...### ###... ###... ###...", Fault.disconnected),
   )
 
-  expect find_fault(request_for(drawn(drawing)), drawn(drawing), []) == fault
+  grid = drawn(drawing)
+  expect find_fault(request_of(grid.width, grid.height(), :free), grid, []) == fault
 }
 
 test "the size and the word count are those that were asked for" {
   grid = drawn(".... .... ....")
-  expect find_fault(request_for(drawn(each("... ... ...", ".... ...."))), grid, []) == :wrong_size
+  expect find_fault(each(request_of(3, 3, :free), request_of(4, 2, :free)), grid, []) == :wrong_size
   for count in 6..=8 {
-    request = Request { ..request_for(grid), words: WordRange { fewest: count, most: count } }
+    request = request_of(4, 3, :free, words: (count, count))
     expect find_fault(request, grid, []) == if count == 7 { none } else { Fault.word_count }
   }
 }
@@ -47,13 +36,13 @@ test "each symmetry accepts only its own grids" {
 
   grid = drawn(drawing)
   passing =
-    Symmetry.all.filter(symmetry => find_fault(request_for(grid, symmetry), grid, []) is none)
+    Symmetry.all.filter(symmetry => find_fault(request_of(5, 5, symmetry), grid, []) is none)
   expect passing.map(symmetry => symmetry.name).join(" ") == accepted
 }
 
 test "each answer needs an across entry of its own, and of its own length" {
   grid = drawn("#.... ..... ..... ..... ....#")
-  request = request_for(grid, answers: ["PAGE", "NEWS"])
+  request = request_of(5, 5, :free, [4, 4])
   first = across(1, 0, 4)
   down = Entry { x: 0, y: 1, direction: :down, length: 4 }
   expect find_fault(request, grid, [first, across(0, 4, 4)]) is none
@@ -64,7 +53,7 @@ test "each answer needs an across entry of its own, and of its own length" {
 
 test "a theme answer isn't a long entry, and crowding counts stacks and margins" {
   grid = drawn("#.... ..... ..... ..... ....#")
-  request = request_for(grid, answers: ["PRESS", "PRINT"])
+  request = request_of(5, 5, :free, [5, 5])
   pattern = Pattern.checked(request, grid, [across(0, 1, 5), across(0, 2, 5)])
   expect pattern.word_count() == 10
   expect pattern.rank(Request { ..request, long: 5 })
@@ -74,18 +63,24 @@ test "a theme answer isn't a long entry, and crowding counts stacks and margins"
 test "two answers in the middle row are only a pair after a half turn" {
   grid = drawn("....... ....... ....... ...#... ....... ....... .......")
   symmetry = each(Symmetry.all)
-  request = request_for(grid, symmetry, ["INK", "PEN"])
+  request = request_of(7, 7, symmetry, [3, 3])
   pattern = Pattern.checked(request, grid, [across(0, 3, 3), across(4, 3, 3)])
   expect pattern.rank(request).lone_answers == if symmetry == :rotational { 0 } else { 2 }
 }
 
 test "a lopsided theme is a fault, unless the editor allows it" {
   grid = drawn("..... ..... ..... ..... .....")
-  request = request_for(grid, :rotational, ["PRESS", "PRINT"])
+  request = request_of(5, 5, :rotational, [5, 5])
   lopsided = [across(0, 1, 5), across(0, 2, 5)]
   expect find_fault(request, grid, [across(0, 1, 5), across(0, 3, 5)]) is none
   expect find_fault(request, grid, lopsided) == :lopsided
   expect find_fault(Request { ..request, is_lopsided: true }, grid, lopsided) is none
+}
+
+// The answer's letters matter here, since they say whether it's the pinned one.
+fn sketched_with(answer: Str, drawing: Str) -> Request {
+  answers: List<Answer> = [Answer { letters: answer.char_list() }]
+  sketched(Request { ..request_of(5, 5, :free), answers }, drawing)
 }
 
 test "a pattern has to keep each square of the sketch, and each pinned answer where it's written" {
@@ -98,17 +93,17 @@ test "a pattern has to keep each square of the sketch, and each pinned answer wh
     ("????? ????? PRESS ????? ?????", 1, false),
   )
 
-  request = sketched(request_for(grid, answers: ["PRESS"]), sketch)
+  request = sketched_with("PRESS", sketch)
   expect find_fault(request, grid, [across(0, y, 5)])
     == if is_kept { none } else { Fault.unlike_sketch }
 }
 
 test "another answer can't stand in for a pinned one, even if it starts with its letters" {
   grid = drawn("#.... ..... ..... ..... ....#")
-  swapped = sketched(request_for(grid, answers: ["PRINT"]), "????? PRESS ????? ????? ?????")
+  swapped = sketched_with("PRINT", "????? PRESS ????? ????? ?????")
   expect find_fault(swapped, grid, [across(0, 3, 5), across(0, 1, 5)]) == :unlike_sketch
 
-  longer = sketched(request_for(grid, answers: ["PAGES"]), "????? PAGE? ????? ????? ?????")
+  longer = sketched_with("PAGES", "????? PAGE? ????? ????? ?????")
   expect find_fault(longer, grid, [across(1, 0, 4), across(0, 1, 5)]) == :unlike_sketch
 }
 
@@ -116,7 +111,7 @@ test "a pattern may have as many black squares as the editor allows, and no more
   (drawing, blacks) = each(("... ... ...", 0), ("#.... ..... ..... ....# ....#", 3))
   grid = drawn(drawing)
   for most in 0..=4 {
-    request = Request { ..request_for(grid), most_blacks: most }
+    request = request_of(grid.width, grid.height(), :free, most_blacks: most)
     expect find_fault(request, grid, []) == if most < blacks { Fault.too_dark } else { none }
   }
 }

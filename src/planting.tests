@@ -6,6 +6,7 @@ import ./floods
 import ./grid { Entry, Grid }
 import ./request { Answer, GridSize, Request, Symmetry, WordRange }
 import ./rows { Row }
+import ./samples { answers_of }
 
 // Starts from an all-white grid, and keeps each try at more black squares that leaves it legal. A
 // try that cuts an entry too short blackens the rest of it, unless the grid is to have many words.
@@ -62,26 +63,14 @@ fn short_square(grid: [Row], shortest: Int) -> (Int, Int)? {
   none
 }
 
-// The request has no answers yet, and any word count will do.
-pub fn open_request(width: Int, height: Int, symmetry: Symmetry, shortest: Int) -> Request {
-  Request {
-    size: GridSize { width, height },
-    symmetry,
-    shortest,
-    words: WordRange { fewest: 0, most: 1 << 56 },
-  }
-}
-
 // Makes theme answers of about so many in eight of the grid's across entries.
 pub fn any_answers(edit rng: random.Rng, grid: Grid, eighths: Int) -> List<Answer> {
-  var answers = List<Answer>()
+  var lengths = List<Int>()
   for entry in grid.entries() {
-    if entry.direction == :across and rng.below(8) < eighths {
-      answers.push(Answer { letters: List.filled(entry.length, Char('A')) })
-    }
+    if entry.direction == :across and rng.below(8) < eighths { lengths.push(entry.length) }
   }
 
-  answers
+  answers_of(lengths)
 }
 
 // The same, but each answer has one opposite it, and the grid's middle row may hold an odd one out.
@@ -113,7 +102,7 @@ pub fn balanced_answers(
     }
   }
 
-  lengths.map(length => Answer { letters: List.filled(length, Char('A')) })
+  answers_of(lengths)
 }
 
 pub fn any_theme(edit rng: random.Rng, request: Request, grid: Grid, eighths: Int) -> List<Answer> {

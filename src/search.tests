@@ -5,6 +5,7 @@ import ./model { Drawing }
 import ./pattern { Rank }
 import ./planting
 import ./request { Answer, GridSize, Symmetry, WordRange }
+import ./samples { answers_of, any_words, request_of }
 
 const unlimited = 1 << 40
 
@@ -27,10 +28,6 @@ fn plain_rank(request: Request, drawing: Drawing) -> Rank? {
     blacks: grid.black_count(),
     lone_answers,
   }
-}
-
-fn answers_of(lengths: [Int]) -> List<Answer> {
-  lengths.map(length => Answer { letters: List.filled(length, Char('A')) })
 }
 
 fn expect_same_as_model(request: Request, count: Int) {
@@ -61,17 +58,14 @@ fn expect_same_as_model(request: Request, count: Int) {
 test "an exhaustive search finds the best patterns that the model does" {
   (width, height, shortest) =
     each((4, 5, 2), (5, 4, 2), (5, 6, 3), (4, 4, 2), (5, 5, 3), (4, 8, 3), (3, 3, 4))
-  request = Request {
-    size: GridSize { width, height },
-    symmetry: each(Symmetry.all),
-    shortest,
-    words: each(
-      WordRange { fewest: 0, most: 99 },
-      WordRange { fewest: 11, most: 12 },
-      WordRange { fewest: 9, most: 9 },
-    ),
+  request = request_of(
+    width,
+    height,
+    each(Symmetry.all),
+    shortest: shortest,
+    words: each(any_words, (11, 12), (9, 9)),
     long: 4,
-  }
+  )
 
   expect_same_as_model(request, each(1, 3, 1000))
 }
@@ -79,15 +73,15 @@ test "an exhaustive search finds the best patterns that the model does" {
 test "so it does with theme answers" {
   (width, height, shortest) = each((5, 4, 2), (4, 8, 3), (5, 7, 3))
   lengths: List<List<Int>> = [[4], [3, 3], [4, 3], [2, 2, 2], [4, 4, 4, 4], [3, 5, 4], [2, 3, 2, 2]]
-  request = Request {
-    size: GridSize { width, height },
-    symmetry: each(Symmetry.all),
-    shortest,
-    words: WordRange { fewest: 0, most: 99 },
-    answers: answers_of(each(lengths)),
+  request = request_of(
+    width,
+    height,
+    each(Symmetry.all),
+    each(lengths),
+    shortest: shortest,
     long: 4,
     is_lopsided: true,
-  }
+  )
 
   expect_same_as_model(request, each(2, 1000))
 }
@@ -113,11 +107,14 @@ test "and with a theme that may have to be balanced" {
     [2, 2, 2, 2, 2],
     [3, 5, 4],
   ]
-  request = Request {
-    ..planting.open_request(width, height, each(Symmetry.rotational, :flip, :both), shortest),
-    answers: answers_of(each(lengths)),
+  request = request_of(
+    width,
+    height,
+    each(Symmetry.rotational, :flip, :both),
+    each(lengths),
+    shortest: shortest,
     long: 4,
-  }
+  )
 
   expect_same_as_model(request, each(2, 1000))
 }
@@ -125,7 +122,7 @@ test "and with a theme that may have to be balanced" {
 fn any_small_request(edit rng: random.Rng) -> Request {
   sizes = [(4, 4, 2), (5, 4, 2), (4, 5, 2), (8, 3, 2), (5, 5, 3), (5, 7, 3), (4, 8, 3), (7, 5, 3)]
   (width, height, shortest) = sizes[rng.below(sizes.size)]
-  open = planting.open_request(width, height, Symmetry.all[rng.below(5)], shortest)
+  open = request_of(width, height, Symmetry.all[rng.below(5)], shortest: shortest)
   Request { ..open, long: [2, 4, 8][rng.below(3)] }
 }
 
@@ -136,11 +133,7 @@ test "and with short answers, whose pairs settle many ties" {
   (width, height, symmetry) =
     each((7, 9, Symmetry.rotational), (9, 7, :rotational), (7, 9, :flip), (9, 9, :both))
   lengths: List<List<Int>> = [[3, 3], [3, 3, 3], [3, 3, 4]]
-  request = Request {
-    ..planting.open_request(width, height, symmetry, 3),
-    answers: answers_of(each(lengths)),
-    is_lopsided: each(false, true),
-  }
+  request = request_of(width, height, symmetry, each(lengths), is_lopsided: each(false, true))
 
   expect_same_as_model(request, each(2, 1000))
 }
@@ -183,12 +176,15 @@ test "and with answers that are pinned in one row, or in opposite rows, or in th
     [2, 2, 3, 3],
     [2, 4],
   ]
-  request = Request {
-    ..planting.open_request(8, 3, each(Symmetry.rotational, :flip, :both), 2),
-    answers: answers_of(each(lengths)),
+  request = request_of(
+    8,
+    3,
+    each(Symmetry.rotational, :flip, :both),
+    each(lengths),
+    shortest: 2,
     long: 4,
     is_lopsided: each(false, true),
-  }
+  )
 
   expect_same_as_model(sketched(request, drawing), 1000)
 }
@@ -213,7 +209,7 @@ test "and with a limit on black squares" {
 
 test "a pattern isn't passed over for a reflection that doesn't fit the sketch" {
   drawing = each("#???? ????? ????? ????? ?????", "????# ????? ????? ????? ?????")
-  request = planting.open_request(5, 5, each(Symmetry.all), 3)
+  request = request_of(5, 5, each(Symmetry.all))
   expect_same_as_model(sketched(request, drawing), 1000)
 }
 
@@ -221,26 +217,21 @@ test "a pattern isn't passed over for a reflection that doesn't fit the sketch" 
 // own mirror image stands for two.
 test "it finds as many rotational grids as are known to exist" {
   (side, expected) = each((3, 1), (4, 3), (5, 12), (6, 48), (7, 312), (8, 2190))
-  request = Request {
-    size: GridSize { width: side, height: side },
-    symmetry: :rotational,
-    shortest: 3,
-    words: WordRange { fewest: 0, most: 99 },
-  }
+  request = request_of(side, side, :rotational)
 
   patterns = run(request, 10_000, unlimited).patterns
   expect patterns.sum(found => if found.grid == found.grid.mirrored() { 1 } else { 2 }) == expected
 }
 
 test "equal answers go opposite each other, where that costs nothing" {
-  request = Request {
-    size: GridSize { width: 11, height: 11 },
-    symmetry: :rotational,
-    shortest: 3,
-    words: WordRange { fewest: 40, most: 44 },
-    answers: answers_of(each([6, 6, 6, 6], [5, 5, 4, 4], [7, 7, 3, 3])),
+  request = request_of(
+    11,
+    11,
+    :rotational,
+    each([6, 6, 6, 6], [5, 5, 4, 4], [7, 7, 3, 3]),
+    words: (40, 44),
     is_lopsided: each(false, true),
-  }
+  )
 
   slots = run(request, 1, 3_000_000).patterns[0].slots
   for slot in slots {
@@ -252,14 +243,14 @@ test "they do even if one row has a slot for each of them" {
   set_time_limit(120s)
   cases: List<(Int, Int, Int, List<Int>)> = [(15, 70, 78, [4, 4, 3]), (13, 51, 59, [3, 3, 12, 12])]
   (side, fewest, most, lengths) = each(cases)
-  request = Request {
-    size: GridSize { width: side, height: side },
-    symmetry: :rotational,
-    shortest: 3,
-    words: WordRange { fewest, most },
-    answers: answers_of(lengths),
+  request = request_of(
+    side,
+    side,
+    :rotational,
+    lengths,
+    words: (fewest, most),
     is_lopsided: each(false, true),
-  }
+  )
 
   slots = run(request, 3, 100_000_000).patterns[0].slots
   first = slots[0]
@@ -267,10 +258,7 @@ test "they do even if one row has a slot for each of them" {
 }
 
 test "nor do they share the middle row for nothing, though that's balanced too" {
-  request = Request {
-    ..planting.open_request(9, 9, each(Symmetry.flip, Symmetry.both), 3),
-    answers: answers_of([4, 4]),
-  }
+  request = request_of(9, 9, each(Symmetry.flip, Symmetry.both), [4, 4])
 
   for pattern in run(request, 20, 1_000_000).patterns {
     (first, second) = (pattern.slots[0], pattern.slots[1])
@@ -286,11 +274,7 @@ test "nor do they share the middle row for nothing, though that's balanced too" 
 test "a search isn't complete until it has seen the ties that may have more pairs" {
   cases: List<(Int, Int, List<Int>, Int)> = [(9, 8, [3, 3, 7, 4], 25), (10, 10, [3, 3, 4, 6], 11)]
   (width, long, lengths, blacks) = each(cases)
-  request = Request {
-    ..planting.open_request(width, 9, :flip, 3),
-    answers: answers_of(lengths),
-    long,
-  }
+  request = request_of(width, 9, :flip, lengths, long: long)
 
   outcome = run(request, 1, 20_000_000)
   expect outcome.is_exhaustive
@@ -299,12 +283,7 @@ test "a search isn't complete until it has seen the ties that may have more pair
 }
 
 test "a search that runs out of effort says so" {
-  request = Request {
-    size: GridSize { width: 11, height: 11 },
-    symmetry: :rotational,
-    shortest: 3,
-    words: WordRange { fewest: 0, most: 99 },
-  }
+  request = request_of(11, 11, :rotational)
 
   outcome = run(request, 3, 100_000)
   expect not outcome.is_exhaustive and outcome.patterns.size == 3
@@ -319,35 +298,21 @@ test "unequal answers and unusual word counts are within reach" {
     ([10, 10, 11, 11], 84, 86),
   ]
   (lengths, fewest, most) = each(cases)
-  request = Request {
-    size: GridSize { width: 15, height: 15 },
-    symmetry: :rotational,
-    shortest: 3,
-    words: WordRange { fewest, most },
-    answers: answers_of(lengths),
-  }
+  request = request_of(15, 15, :rotational, lengths, words: (fewest, most))
 
   expect run(request, 1, 10_000_000).patterns.size == 1
 }
 
 // A beam that didn't look ahead to the middle row found nothing for these.
 test "so is a long answer that's left over" {
-  request = Request {
-    ..planting.open_request(15, 15, :flip, 3),
-    words: WordRange { fewest: 72, most: 78 },
-    answers: answers_of([9, 10, each(10, 13, 15), 10, 9]),
-  }
+  request = request_of(15, 15, :flip, [9, 10, each(10, 13, 15), 10, 9], words: (72, 78))
 
   expect run(request, 1, 10_000_000).patterns.size == 1
 }
 
 // Its row and the two beside it have one word each.
 test "even if the word count is high" {
-  request = Request {
-    ..planting.open_request(15, 15, :both, 3),
-    words: WordRange { fewest: 78, most: 78 },
-    answers: answers_of([11, 15, 11]),
-  }
+  request = request_of(15, 15, :both, [11, 15, 11], words: (78, 78))
 
   outcome = run(request, 1, 20_000_000)
   expect outcome.patterns.size == 1 and outcome.is_exhaustive
@@ -361,10 +326,7 @@ fn drawn_from(top: Int, lines: [Str]) -> Text {
 
 // A beam that took the rows further in for open ones found nothing for this.
 test "a sketch is within reach if its middle rows have few words" {
-  request = Request {
-    ..planting.open_request(15, 15, :rotational, 3),
-    words: WordRange { fewest: 78, most: 78 },
-  }
+  request = request_of(15, 15, :rotational, words: (78, 78))
 
   (answer, open) = ("AAAAAAAAAAAAA??", "???????????????")
   drawing = drawn_from(2, [answer, open, open, open, answer, "###...###...###"])
@@ -374,11 +336,7 @@ test "a sketch is within reach if its middle rows have few words" {
 
 // A beam that put its answers off until those rows found nothing for this.
 test "or if they have no room for the answers" {
-  request = Request {
-    ..planting.open_request(15, 15, :rotational, 3),
-    words: WordRange { fewest: 72, most: 78 },
-    answers: answers_of([15, 11, 11, 15]),
-  }
+  request = request_of(15, 15, :rotational, [15, 11, 11, 15], words: (72, 78))
 
   drawing =
     drawn_from(4, ["????#?????#????", "???????#???????", "??????#????????", "???#???????#???"])
@@ -388,7 +346,7 @@ test "or if they have no room for the answers" {
 test "if no row has room for an answer, the first round shows it" {
   blacks = [4, 4, 4, 6, 8, 5, 9, 7, 3, 11, 6, 8, 10, 10, 10]
   drawing = blacks.map(x => "?".repeat(x) + "#" + "?".repeat(14 - x)).join(" ")
-  open = sketched(planting.open_request(15, 15, :free, 3), drawing)
+  open = sketched(request_of(15, 15, :free), drawing)
   outcome = run(Request { ..open, answers: answers_of([12]) }, 1, 1)
   expect outcome.patterns.is_empty() and outcome.is_exhaustive
 
@@ -401,21 +359,15 @@ test "so is the lowest word count" {
   set_time_limit(120s)
   (width, height, symmetry, shortest) =
     each((15, 15, Symmetry.flip, 3), (15, 15, :free, 3), (25, 7, :free, 4))
-  request = Request {
-    ..planting.open_request(width, height, symmetry, shortest),
-    words: WordRange { fewest: width + height, most: width + height },
-  }
+  request =
+    request_of(width, height, symmetry, shortest: shortest, words: (width + height, width + height))
 
   expect run(request, 1, 1_000_000).patterns.size == 1
 }
 
 // A beam that didn't count on the passages further in couldn't rule out enough.
 test "a search of two corners is complete, even if they're unlike and the rest has flaws" {
-  request = Request {
-    ..planting.open_request(15, 15, :free, 3),
-    words: WordRange { fewest: 72, most: 78 },
-    answers: answers_of([3, 3]),
-  }
+  request = request_of(15, 15, :free, [3, 3], words: (72, 78))
 
   drawing = """
     .......#..????? .......#..????? .......#..????? ...#......????? ....#.....?????
@@ -428,17 +380,14 @@ test "a search of two corners is complete, even if they're unlike and the rest h
 
 // 72 words take 21 black squares, even if none of them touches another or the edge.
 test "if a limit leaves too few black squares for the word count, the first round shows it" {
-  request = Request {
-    ..planting.open_request(15, 15, each(Symmetry.all), 3),
-    words: WordRange { fewest: 72, most: 78 },
-  }
+  request = request_of(15, 15, each(Symmetry.all), words: (72, 78))
 
   outcome = run(Request { ..request, most_blacks: 20 }, 1, 1)
   expect outcome.patterns.is_empty() and outcome.is_exhaustive
 }
 
 test "so it does if a sketch has too many, even in the rows that are filled last" {
-  request = Request { ..planting.open_request(15, 15, each(Symmetry.all), 3), most_blacks: 11 }
+  request = request_of(15, 15, each(Symmetry.all), most_blacks: 11)
   sides = "##???????????##"
   outcome = run(sketched(request, drawn_from(6, [sides, sides, sides])), 1, 1)
   expect outcome.patterns.is_empty() and outcome.is_exhaustive
@@ -451,12 +400,7 @@ test "a limit that leaves few black squares to spare is within reach" {
     (:free, [11, 13, 13, 11, 9], 28),
   ]
   (symmetry, lengths, most_blacks) = each(cases)
-  request = Request {
-    ..planting.open_request(15, 15, symmetry, 3),
-    words: WordRange { fewest: 72, most: 78 },
-    answers: answers_of(lengths),
-    most_blacks,
-  }
+  request = request_of(15, 15, symmetry, lengths, words: (72, 78), most_blacks: most_blacks)
 
   expect run(request, 1, 30_000_000).patterns.size == 1
 }
@@ -483,7 +427,7 @@ test "adding --lopsided or a limit never loses a pattern that still qualifies" {
   set_time_limit(120s)
   var rng = random.new(u64(each(0..80)))
   symmetry = [Symmetry.rotational, :rotational, :flip, :both, :mirror, :free][rng.below(6)]
-  var request = planting.open_request(rng.between(9, 12), rng.between(9, 13), symmetry, 3)
+  var request = request_of(rng.between(9, 12), rng.between(9, 13), symmetry)
   grid = planting.any_grid(edit rng, request, 30, is_wordy: true)
   request.words = WordRange {
     fewest: grid.entries().size,
@@ -503,10 +447,7 @@ test "adding --lopsided or a limit never loses a pattern that still qualifies" {
 test "not even if a complete search misses a pair" {
   (open, split) = ("...........", "...#...#...")
   drawing = [open, open, open, split, open, open, open].join(" ")
-  request = Request {
-    ..planting.open_request(11, 7, :rotational, 3),
-    answers: answers_of([11, 11, 11, 11, 11, 11, 3, 3]),
-  }
+  request = request_of(11, 7, :rotational, [11, 11, 11, 11, 11, 11, 3, 3])
 
   expect_options_lose_nothing(sketched(request, drawing), 2, 1, unlimited)
 }

@@ -1,11 +1,11 @@
 import ./drawing { sketched }
 import ./plan { Plan }
-import ./planting
 import ./request { Answer, Request, Symmetry }
+import ./samples { request_of }
 
 // Draws what's known of each square. An ! has no color left.
 fn surveyed(symmetry: Symmetry, drawing: Str) -> Text {
-  request = sketched(planting.open_request(2, 2, symmetry, 3), drawing)
+  request = sketched(request_of(2, 2, symmetry), drawing)
   lines = Survey.new(request).rows.map(row => {
     squares = List.filled_by(request.size.width, x => {
       ["!", ".", "#", "?"][Int(row.has(x, true)) + 2 * Int(row.has(x, false))]
@@ -37,11 +37,7 @@ test "squares that are walled off have to be black, and a wall can't cut off a w
 }
 
 test "an answer that's left over settles squares too, in a slot that isn't pinned" {
-  request = Request {
-    ..planting.open_request(9, 7, :flip, 3),
-    answers: [Answer { letters: "PAD".char_list() }],
-  }
-
+  request = request_of(9, 7, :flip, [3])
   open = "????????? ".repeat(3)
   plan = Plan.new(sketched(request, "{open}ink?????? {open}"))
   may_be_black = plan.tracks.map(track => plan.kinds[track.kind].columns.palette.has(3, false))

@@ -5,6 +5,7 @@ import ./grid { Grid }
 import ./pattern { Pattern }
 import ./planting
 import ./request { Request, Symmetry }
+import ./samples { request_of }
 
 // Returns the slot that has this one's squares once the symmetry has swapped top and bottom.
 fn image_of(request: Request, slot: Entry) -> Entry {
@@ -76,7 +77,7 @@ test "of the placements that rank best, the one that's used has the most pairs" 
   set_time_limit(120s)
   var rng = random.new(seed)
   symmetry = [Symmetry.rotational, Symmetry.flip, Symmetry.both][rng.below(3)]
-  open = planting.open_request(rng.between(5, 11), rng.between(3, 9), symmetry, rng.between(2, 3))
+  open = request_of(rng.between(5, 11), rng.between(3, 9), symmetry, shortest: rng.between(2, 3))
   grid = planting.any_grid(edit rng, open, 40, is_wordy: true)
   var answers = planting.any_answers(edit rng, grid, 8)
   rng.shuffle(edit answers)
@@ -89,7 +90,7 @@ test "so it has among the balanced placements" (seed: u32) {
   set_time_limit(120s)
   var rng = random.new(seed)
   symmetry = [Symmetry.rotational, Symmetry.flip, Symmetry.both][rng.below(3)]
-  open = planting.open_request(rng.between(7, 11), 2 * rng.between(1, 4) + 1, symmetry, 2)
+  open = request_of(rng.between(7, 11), 2 * rng.between(1, 4) + 1, symmetry, shortest: 2)
   grid = planting.any_grid(edit rng, open, 40, is_wordy: true)
   answers = planting.balanced_answers(edit rng, grid, symmetry, 1)
 
@@ -102,7 +103,7 @@ test "and if some of the answers are pinned" (seed: u32) {
   set_time_limit(120s)
   var rng = random.new(seed)
   symmetry = [Symmetry.rotational, Symmetry.flip, Symmetry.both][rng.below(3)]
-  var request = planting.open_request(rng.between(7, 11), rng.between(3, 9), symmetry, 2)
+  var request = request_of(rng.between(7, 11), rng.between(3, 9), symmetry, shortest: 2)
   grid = planting.any_grid(edit rng, request, 40, is_wordy: true)
   request.is_lopsided = rng.below(3) > 0
   var answers = planting.any_theme(edit rng, request, grid, if request.is_lopsided { 8 } else { 1 })

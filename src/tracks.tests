@@ -1,6 +1,7 @@
 import ./bands
 import ./plan { Plan }
 import ./request { Answer, GridSize, Request, WordRange }
+import ./samples { request_of }
 
 test "each column is in one track" {
   width = each(2, 3, 15, 16)
@@ -71,14 +72,7 @@ test "a track knows its middle square if an answer that's left over settles it" 
     (:rotational, [9, 11], "????????"),
   ]
   (symmetry, lengths, expected) = each(cases)
-  plan = Plan.new(Request {
-    size: GridSize { width: 15, height: 7 },
-    symmetry,
-    shortest: 3,
-    words: WordRange { fewest: 0, most: 999 },
-    answers: lengths.map(length => Answer { letters: List.filled(length, Char('A')) }),
-  })
-
+  plan = Plan.new(request_of(15, 7, symmetry, lengths))
   middles = plan.tracks.map(track => {
     palette = plan.kinds[track.kind].columns.palette
     if not palette.has(3, true) { "#" } else if not palette.has(3, false) { "." } else { "?" }

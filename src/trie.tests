@@ -1,5 +1,6 @@
 import ./plan { Plan }
 import ./request { Answer, GridSize, Request, Symmetry, WordRange }
+import ./samples { request_of }
 
 // Lists the options below a node, each with the row that its path spells.
 fn options_below(trie: Trie, plan: Plan, node: Node, level: Size, row: Row) -> List<(Option, Row)> {
@@ -18,14 +19,7 @@ fn options_below(trie: Trie, plan: Plan, node: Node, level: Size, row: Row) -> L
 }
 
 test "each option is at the end of one path, which starts at its family and spells its row" {
-  plan = Plan.new(Request {
-    size: GridSize { width: each(2, 10, 11), height: 4 },
-    symmetry: each(Symmetry.all),
-    shortest: 2,
-    words: WordRange { fewest: 0, most: 99 },
-    answers: [2, 5].map(length => Answer { letters: List.filled(length, Char('A')) }),
-  })
-
+  plan = Plan.new(request_of(each(2, 10, 11), 4, each(Symmetry.all), [2, 5], shortest: 2))
   menu = plan.menus[plan.steps[0].menu]
   trie = menu.trie
   for family, root in trie.roots {
