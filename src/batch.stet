@@ -12,8 +12,8 @@ import ./placing { Placed }
 import ./plan { Plan }
 import ./request { max_side }
 import ./rows { Row }
-import ./steps { Step }
-import ./themes { ThemeRows }
+import ./steps
+import ./themes
 
 // What a grid's record holds. The counts are of what's finished, and leave out any outlook.
 pub data Fields {

@@ -1,7 +1,7 @@
 import random
 import ./grid { Grid }
 import ./moves { Way }
-import ./request { Answer, GridSize, Request, Symmetry, WordRange }
+import ./request { Symmetry }
 import ./samples { request_of }
 import ./themes { Unplaced }
 

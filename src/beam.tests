@@ -5,13 +5,15 @@ import ./model { Drawing }
 import ./moves { Move }
 import ./pattern { Pattern, Rank }
 import ./plain_beam
-import ./planting
-import ./request { Answer, GridSize, Request, Symmetry, WordRange }
-import ./samples { any_words, request_of }
+import ./planting { Planted, any_request, one_of, one_time_in }
+import ./request { Request, Symmetry, WordRange }
+import ./samples { answers_of, any_words, request_of }
 import ./tally
 import ./themes { Unplaced }
 
 const no_bound = tally.impossible / 2
+
+fn area_of(request: Request) -> Int { request.size.width * request.size.height }
 
 // Compares the two searches with no bound, and then with one that a grid they found just misses.
 fn expect_same_as_plain(request: Request, weights: Weights, room: Int, ticket_bits: Int = 32) {
@@ -55,15 +57,25 @@ test "it's the same as the plain search with more leads and families than are ta
   expect_same_as_plain(request, guide.vary_weights(edit rng, 0)[0], 8)
 }
 
+// The plain search is only quick enough if there are few legal rows.
+fn any_narrow_request(edit rng: random.Rng, shortests: [Int]) -> Request {
+  (symmetry, shortest) = (one_of(edit rng, Symmetry.all), one_of(edit rng, shortests))
+  widest = if symmetry is :mirror | :both { 7 * shortest } else { 3 * shortest + 2 }
+  (width, height) = (min(rng.between(shortest, widest), 25), rng.between(shortest, 25))
+  request_of(width, height, symmetry, shortest: shortest)
+}
+
+// The weights are those of a search that has had one of these numbers of empty rounds.
+fn any_weights(edit rng: random.Rng, empty_rounds: [Int]) -> Weights {
+  styles = guide.vary_weights(edit rng, one_of(edit rng, empty_rounds))
+  one_of(edit rng, styles)
+}
+
+// Nothing is planted here, so many of these have no pattern, and some are too low for a word.
 test "it's the same as the plain search on generated requests" (seed: u32) {
   set_time_limit(120s)
-  var rng = random.new(seed)
-  symmetry = Symmetry.all[rng.below(5)]
-  shortest = [2, 3, 3, 4, 6, 13][rng.below(6)]
-
-  // The plain search is only quick enough if there are few legal rows.
-  widest = if symmetry is :mirror | :both { 7 * shortest } else { 3 * shortest + 2 }
-  (width, height) = (min(shortest + rng.below(widest - shortest + 1), 25), 2 + rng.below(24))
+  var rng = random.new(seed), request = any_narrow_request(edit rng, [2, 3, 3, 4, 6, 13])
+  (width, height, shortest) = (request.size.width, rng.between(2, 25), request.shortest)
   var lengths =
     List.filled_by(rng.below(7), _ => shortest + rng.below(1 + rng.below(width - shortest + 1)))
   if rng.below(2) == 0 {
@@ -71,67 +83,42 @@ test "it's the same as the plain search on generated requests" (seed: u32) {
   }
 
   fewest = rng.below(width * height / shortest + 2) * rng.below(2)
-  request = request_of(
-    width,
-    height,
-    symmetry,
-    lengths,
-    shortest: shortest,
-    words: (fewest, fewest + [0, 6, 999][rng.below(3)]),
-    long: [2, 5, 8, 8, 99][rng.below(5)],
-  )
-
-  weights = guide.vary_weights(edit rng, [0, 0, 3, 5000][rng.below(4)])[rng.below(4)]
-  expect_same_as_plain(request, weights, [1, 8, 32, 100][rng.below(4)], [12, 32][rng.below(2)])
+  request.size.height = height
+  request.answers = answers_of(lengths)
+  request.words = WordRange { fewest, most: fewest + one_of(edit rng, [0, 6, 999]) }
+  request.long = one_of(edit rng, [2, 5, 8, 8, 99])
+  weights = any_weights(edit rng, [0, 0, 3, 5000])
+  (room, ticket_bits) = (one_of(edit rng, [1, 8, 32, 100]), one_of(edit rng, [12, 32]))
+  expect_same_as_plain(request, weights, room, ticket_bits)
 }
 
 test "it's the same as the plain search with a sketch" (seed: u32) {
   set_time_limit(120s)
-  var rng = random.new(seed)
-  shortest = rng.between(2, 3)
-  (width, height) = (rng.between(shortest, 3 * shortest + 2), rng.between(shortest, 25))
-  open = request_of(width, height, Symmetry.all[rng.below(5)], shortest: shortest)
-  grid = planting.any_grid(edit rng, open, width * height / 4, is_wordy: rng.below(2) == 0)
-  (words, slack) = (grid.entries().size, [0, 3, 999][rng.below(3)])
-  is_lopsided = open.symmetry is :mirror | :free or rng.below(2) == 0
-  request = Request {
-    ..open,
-    words: WordRange { fewest: max(words - slack, 0), most: words + slack },
-    answers: planting.any_theme(edit rng, Request { ..open, is_lopsided }, grid, rng.below(4)),
-    is_lopsided,
-    long: [2, 5, 8][rng.below(3)],
-  }
-
-  drawing = planting.any_sketch(edit rng, request, grid)
-  weights = guide.vary_weights(edit rng, [0, 3][rng.below(2)])[rng.below(4)]
-  expect_same_as_plain(sketched(request, drawing), weights, [1, 8, 70][rng.below(3)])
+  var rng = random.new(seed), open = any_narrow_request(edit rng, [2, 3])
+  open.is_lopsided = one_time_in(edit rng, 2)
+  open.long = one_of(edit rng, [2, 5, 8])
+  var planted = Planted.new(edit rng, open, area_of(open) / 4, is_wordy: one_time_in(edit rng, 2))
+  slack = one_of(edit rng, [0, 3, 999])
+  planted.allow_words(slack, slack)
+  planted.add_theme(edit rng, rng.below(4))
+  planted.add_sketch(edit rng)
+  expect_same_as_plain(planted.request, any_weights(edit rng, [0, 3]), one_of(edit rng, [1, 8, 70]))
 }
 
 // A test with generated inputs would get too few runs to meet each edge of a ration.
 test "it's the same as the plain search with a limit on black squares" {
   set_time_limit(120s)
-  var rng = random.new(u64(each(0..120)))
-  (symmetry, shortest) = (Symmetry.all[rng.below(5)], rng.between(2, 3))
-  widest = if symmetry is :mirror | :both { 7 * shortest } else { 3 * shortest + 2 }
-  (width, height) = (rng.between(shortest, widest), rng.between(shortest, 25))
-  open = request_of(width, height, symmetry, shortest: shortest, is_lopsided: rng.below(2) == 0)
-
-  grid =
-    planting.any_grid(edit rng, open, rng.below(width * height / 4), is_wordy: rng.below(2) == 0)
-  var request = Request {
-    ..open,
-    words: WordRange { fewest: max(grid.entries().size - [0, 3, 999][rng.below(3)], 0), most: 999 },
-    answers: planting.any_theme(edit rng, open, grid, rng.below(2)),
-    long: [2, 5, 8][rng.below(3)],
-    most_blacks: max(grid.black_count() + rng.between(-4, 4), 0),
-  }
-
-  if rng.below(3) == 0 {
-    request = sketched(request, planting.any_sketch(edit rng, request, grid))
-  }
-
-  weights = guide.vary_weights(edit rng, [0, 0, 3, 5000][rng.below(4)])[rng.below(4)]
-  expect_same_as_plain(request, weights, [1, 8, 70][rng.below(3)])
+  var rng = random.new(u64(each(0..120))), open = any_narrow_request(edit rng, [2, 3])
+  open.is_lopsided = one_time_in(edit rng, 2)
+  tries = rng.below(area_of(open) / 4)
+  var planted = Planted.new(edit rng, open, tries, is_wordy: one_time_in(edit rng, 2))
+  planted.allow_words(one_of(edit rng, [0, 3, 999]), 999)
+  planted.add_theme(edit rng, rng.below(2))
+  planted.request.long = one_of(edit rng, [2, 5, 8])
+  planted.limit_blacks(rng.between(-4, 4))
+  if one_time_in(edit rng, 3) { planted.add_sketch(edit rng) }
+  weights = any_weights(edit rng, [0, 0, 3, 5000])
+  expect_same_as_plain(planted.request, weights, one_of(edit rng, [1, 8, 70]))
 }
 
 test "and on real requests with one" {
@@ -230,9 +217,8 @@ fn Beam.extend_one(edit self, plan: Plan, depth: Size, place: Size, weights: Wei
 // A doomed grid would take the room of one that could become a pattern.
 test "the beam only keeps a grid if each of its columns can be finished" (seed: u32) {
   var rng = random.new(seed)
-  shortest = rng.between(2, 4)
-  (width, height) = (rng.between(shortest, 10), rng.between(shortest, 12))
-  plan = Plan.new(request_of(width, height, Symmetry.all[rng.below(5)], shortest: shortest))
+  plan = Plan.new(any_request(edit rng, Symmetry.all, rng.between(2, 4), (2, 10), (2, 12)))
+  (width, height, shortest) = (plan.width, plan.height, plan.shortest)
   legal_columns = rows.legal_rows(height, shortest)
   weights = guide.vary_weights(edit rng, 0)[0]
   var beam = Beam.new(plan), place = 0
@@ -333,51 +319,41 @@ fn expect_never_dropped(request: Request, planted: Grid, others: [Row], weights:
 }
 
 fn expect_planted_grid_kept(edit rng: random.Rng, open: Request, has_sketch: Bool = false) {
-  area = open.size.width * open.size.height
-  tries = [area / 60, area / 10, area][rng.below(3)]
-  grid = planting.any_grid(edit rng, open, tries, is_wordy: rng.below(2) == 0)
-  eighths = [0, 1, 4, 8][rng.below(4)]
-  var request = Request {
-    ..open,
-    answers: planting.any_theme(edit rng, open, grid, eighths),
-    long: [2, 3, 8, 8, 13, 17, 99][rng.below(7)],
-  }
-
-  if has_sketch {
-    request = sketched(request, planting.any_sketch(edit rng, request, grid))
-  }
+  area = area_of(open)
+  tries = one_of(edit rng, [area / 60, area / 10, area])
+  var planted = Planted.new(edit rng, open, tries, is_wordy: one_time_in(edit rng, 2))
+  planted.add_theme(edit rng, one_of(edit rng, [0, 1, 4, 8]))
+  planted.request.long = one_of(edit rng, [2, 3, 8, 8, 13, 17, 99])
+  if has_sketch { planted.add_sketch(edit rng) }
 
   // The highest effort has time for about 100,000 rounds.
-  weights = guide.vary_weights(edit rng, [0, 3, 100_000][rng.below(3)])[rng.below(4)]
-  expect_never_dropped(request, grid, planting.any_grid(edit rng, open, area / 10).rows, weights)
+  weights = any_weights(edit rng, [0, 3, 100_000])
+  others = planting.any_grid(edit rng, open, area / 10).rows
+  expect_never_dropped(planted.request, planted.grid, others, weights)
 }
 
 test "a beam that has room never drops a planted pattern" (seed: u32) {
   set_time_limit(120s)
   var rng = random.new(seed)
-  shortest = [2, 3, 3, 4, 7, 13][rng.below(6)]
-  (width, height) = (rng.between(shortest, 25), rng.between(shortest, 25))
-  open = request_of(width, height, Symmetry.all[rng.below(5)], shortest: shortest)
+  open = any_request(edit rng, Symmetry.all, one_of(edit rng, [2, 3, 3, 4, 7, 13]))
   expect_planted_grid_kept(edit rng, Request { ..open, is_lopsided: true })
 }
 
 test "nor a balanced one" (seed: u32) {
   set_time_limit(120s)
   var rng = random.new(seed)
-  shortest = [2, 3, 3, 4, 7, 13][rng.below(6)]
-  (width, height) = (rng.between(shortest, 25), rng.between(shortest, 25) | rng.below(2))
-  symmetry = [Symmetry.rotational, Symmetry.flip, Symmetry.both][rng.below(3)]
-  expect_planted_grid_kept(edit rng, request_of(width, height, symmetry, shortest: shortest))
+  var open = any_request(edit rng, planting.with_opposites, one_of(edit rng, [2, 3, 3, 4, 7, 13]))
+  open.size.height |= rng.below(2)  // An odd height has a middle row.
+  expect_planted_grid_kept(edit rng, open)
 }
 
 test "nor one that a sketch was drawn from" (seed: u32) {
   set_time_limit(120s)
   var rng = random.new(seed)
-  shortest = [2, 3, 3, 4, 7][rng.below(5)]
-  (width, height) = (rng.between(shortest, 25), rng.between(shortest, 25) | rng.below(2))
-  open = request_of(width, height, Symmetry.all[rng.below(5)], shortest: shortest)
-  is_lopsided = open.symmetry is :mirror | :free or rng.below(2) == 0
-  expect_planted_grid_kept(edit rng, Request { ..open, is_lopsided }, has_sketch: true)
+  var open = any_request(edit rng, Symmetry.all, one_of(edit rng, [2, 3, 3, 4, 7]))
+  open.size.height |= rng.below(2)
+  open.is_lopsided = one_time_in(edit rng, 2)
+  expect_planted_grid_kept(edit rng, open, has_sketch: true)
 }
 
 test "nor on the largest grids" {

@@ -1,5 +1,5 @@
 import ./drawing { sketched }
-import ./request { GridSize, Symmetry, WordRange }
+import ./request { Symmetry }
 import ./rows
 import ./samples { request_of }
 

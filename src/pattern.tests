@@ -1,5 +1,5 @@
 import ./drawing { drawn, sketched }
-import ./request { Answer, GridSize, WordRange }
+import ./request { Answer }
 import ./samples { across, request_of }
 
 test "the check finds each fault in the black squares" {

@@ -2,11 +2,71 @@
 // search has to find them, so they test it where brute force can't.
 import random
 import ./balance
+import ./drawing { sketched }
 import ./floods
 import ./grid { Entry, Grid }
-import ./request { Answer, GridSize, Request, Symmetry, WordRange }
+import ./request { Answer, Request, Symmetry, WordRange }
 import ./rows { Row }
-import ./samples { answers_of }
+import ./samples { answers_of, request_of }
+
+pub const with_opposites = [Symmetry.rotational, :flip, :both]
+
+pub fn one_of<T: Copy>(edit rng: random.Rng, choices: [T]) -> T { choices[rng.below(choices.size)] }
+
+pub fn one_time_in(edit rng: random.Rng, times: Int) -> Bool { rng.below(times) == 0 }
+
+// Each side is within its range, and has room for a word. There are no answers yet.
+pub fn any_request(
+  edit rng: random.Rng,
+  symmetries: [Symmetry],
+  shortest: Int,
+  widths: (Int, Int) = (2, 25),
+  heights: (Int, Int) = (2, 25),
+) -> Request {
+  symmetry = one_of(edit rng, symmetries)
+  width = rng.between(max(widths.0, shortest), widths.1)
+  height = rng.between(max(heights.0, shortest), heights.1)
+  request_of(width, height, symmetry, shortest: shortest)
+}
+
+// A grid, and a request that's fitted to it one part at a time.
+pub data Planted { request: Request, grid: Grid }
+
+pub fn Planted.new(
+  edit rng: random.Rng,
+  take request: Request,
+  tries: Int,
+  is_wordy: Bool = false,
+) -> Planted {
+  Planted { grid: any_grid(edit rng, request, tries, is_wordy), request }
+}
+
+// The range goes this far below and above the grid's word count.
+pub fn Planted.allow_words(edit self, below: Int, above: Int) {
+  words = @grid.entries().size
+  @request.words = WordRange { fewest: max(words - below, 0), most: words + above }
+}
+
+// If there are fewer than none to spare, the grid itself is ruled out.
+pub fn Planted.limit_blacks(edit self, spare: Int) {
+  @request.most_blacks = max(@grid.black_count() + spare, 0)
+}
+
+// About so many in eight of the across entries become answers. They're balanced if they can be,
+// unless the request is lopsided.
+pub fn Planted.add_theme(edit self, edit rng: random.Rng, eighths: Int) {
+  @request.answers = if @request.is_lopsided or @request.symmetry is :mirror | :free {
+    any_answers(edit rng, @grid, eighths)
+  } else {
+    balanced_answers(edit rng, @grid, @request.symmetry, eighths)
+  }
+}
+
+// This comes after the theme, since it pins some of the answers.
+pub fn Planted.add_sketch(edit self, edit rng: random.Rng, ignores_balance: Bool = false) {
+  pinning = Request { ..@request, is_lopsided: @request.is_lopsided or ignores_balance }
+  @request = sketched(@request, any_sketch(edit rng, pinning, @grid))
+}
 
 // Starts from an all-white grid, and keeps each try at more black squares that leaves it legal. A
 // try that cuts an entry too short blackens the rest of it, unless the grid is to have many words.
@@ -75,7 +135,7 @@ pub fn any_answers(edit rng: random.Rng, grid: Grid, eighths: Int) -> List<Answe
 
 // The same, but each answer has one opposite it, and the grid's middle row may hold an odd one out.
 // The symmetry has to give slots opposites.
-pub fn balanced_answers(
+fn balanced_answers(
   edit rng: random.Rng,
   grid: Grid,
   symmetry: Symmetry,
@@ -103,14 +163,6 @@ pub fn balanced_answers(
   }
 
   answers_of(lengths)
-}
-
-pub fn any_theme(edit rng: random.Rng, request: Request, grid: Grid, eighths: Int) -> List<Answer> {
-  if request.is_lopsided or request.symmetry is :mirror | :free {
-    any_answers(edit rng, grid, eighths)
-  } else {
-    balanced_answers(edit rng, grid, request.symmetry, eighths)
-  }
 }
 
 // Chooses slots for some of the answers. If the grid can hold them all, it still can.
@@ -141,7 +193,7 @@ fn any_pins(edit rng: random.Rng, request: Request, grid: Grid) -> List<Entry> {
 
 // Draws a few of the grid's squares, or a patch of them, or all but a patch, or all of them. It
 // also pins some of the answers, whose letters are all A.
-pub fn any_sketch(edit rng: random.Rng, request: Request, grid: Grid) -> Text {
+fn any_sketch(edit rng: random.Rng, request: Request, grid: Grid) -> Text {
   pinned = any_pins(edit rng, request, grid)
   (left, top) = (rng.below(grid.width), rng.below(grid.height()))
   (right, bottom) = (rng.between(left, grid.width), rng.between(top, grid.height()))

@@ -2,7 +2,7 @@ import random
 import ./drawing { sketched }
 import ./plan { Plan }
 import ./planting
-import ./request { Answer, Symmetry, WordRange }
+import ./request { Symmetry }
 import ./samples { answers_of, request_of }
 
 test "each black square adds two words, and each touch takes one away" (seed: u32) {

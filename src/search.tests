@@ -3,8 +3,8 @@ import ./drawing { drawn, lines_of, sketched }
 import ./grid { Entry }
 import ./model { Drawing }
 import ./pattern { Rank }
-import ./planting
-import ./request { Answer, GridSize, Symmetry, WordRange }
+import ./planting { Planted, any_request, one_of, one_time_in }
+import ./request { Symmetry }
 import ./samples { answers_of, any_words, request_of }
 
 const unlimited = 1 << 40
@@ -121,9 +121,9 @@ test "and with a theme that may have to be balanced" {
 
 fn any_small_request(edit rng: random.Rng) -> Request {
   sizes = [(4, 4, 2), (5, 4, 2), (4, 5, 2), (8, 3, 2), (5, 5, 3), (5, 7, 3), (4, 8, 3), (7, 5, 3)]
-  (width, height, shortest) = sizes[rng.below(sizes.size)]
-  open = request_of(width, height, Symmetry.all[rng.below(5)], shortest: shortest)
-  Request { ..open, long: [2, 4, 8][rng.below(3)] }
+  (width, height, shortest) = one_of(edit rng, sizes)
+  symmetry = one_of(edit rng, Symmetry.all)
+  request_of(width, height, symmetry, shortest: shortest, long: one_of(edit rng, [2, 4, 8]))
 }
 
 // A row of these has two slots of one length, so a pair can be split, or share the middle row. They
@@ -141,19 +141,16 @@ test "and with short answers, whose pairs settle many ties" {
 test "and with a sketch" (seed: u32) {
   set_time_limit(120s)
   var rng = random.new(seed), request = any_small_request(edit rng)
+  request.is_lopsided = one_time_in(edit rng, 3)
 
   // Sometimes it's drawn from a grid that breaks the request's rules.
   unruly = Request { ..request, symmetry: :free, shortest: 2 }
-  grid =
-    planting.any_grid(edit rng, if rng.below(4) == 0 { unruly } else { request }, rng.below(12))
-  request.is_lopsided = rng.below(3) == 0
-  request.answers = planting.any_theme(edit rng, request, grid, rng.below(6))
-  request.answers.truncate(5)
-
-  // Sometimes it pins answers where they can't be balanced.
-  pinning = Request { ..request, is_lopsided: request.is_lopsided or rng.below(3) == 0 }
-  request = sketched(request, planting.any_sketch(edit rng, pinning, grid))
-  expect_same_as_model(request, [1, 3, 1000][rng.below(3)])
+  source = if one_time_in(edit rng, 4) { unruly } else { request }
+  var planted = Planted { request, grid: planting.any_grid(edit rng, source, rng.below(12)) }
+  planted.add_theme(edit rng, rng.below(6))
+  planted.request.answers.truncate(5)
+  planted.add_sketch(edit rng, ignores_balance: one_time_in(edit rng, 3))
+  expect_same_as_model(planted.request, one_of(edit rng, [1, 3, 1000]))
 }
 
 test "and with answers that are pinned in one row, or in opposite rows, or in the middle" {
@@ -193,18 +190,16 @@ test "and with answers that are pinned in one row, or in opposite rows, or in th
 // highest.
 test "and with a limit on black squares" {
   set_time_limit(120s)
-  var rng = random.new(u64(each(0..200))), request = any_small_request(edit rng)
-  grid = planting.any_grid(edit rng, request, rng.below(12), is_wordy: rng.below(2) == 0)
-  request.most_blacks = max(grid.black_count() + rng.between(-2, 1), 0)
-  if rng.below(2) == 0 { request.words.fewest = grid.entries().size }
-  request.is_lopsided = rng.below(3) == 0
-  request.answers = planting.any_theme(edit rng, request, grid, rng.below(4))
-  request.answers.truncate(4)
-  if rng.below(2) == 0 {
-    request = sketched(request, planting.any_sketch(edit rng, request, grid))
-  }
-
-  expect_same_as_model(request, [1, 3, 1000][rng.below(3)])
+  var rng = random.new(u64(each(0..200)))
+  open = any_small_request(edit rng)
+  var planted = Planted.new(edit rng, open, rng.below(12), is_wordy: one_time_in(edit rng, 2))
+  planted.limit_blacks(rng.between(-2, 1))
+  if one_time_in(edit rng, 2) { planted.allow_words(0, 999) }
+  planted.request.is_lopsided = one_time_in(edit rng, 3)
+  planted.add_theme(edit rng, rng.below(4))
+  planted.request.answers.truncate(4)
+  if one_time_in(edit rng, 2) { planted.add_sketch(edit rng) }
+  expect_same_as_model(planted.request, one_of(edit rng, [1, 3, 1000]))
 }
 
 test "a pattern isn't passed over for a reflection that doesn't fit the sketch" {
@@ -426,21 +421,16 @@ fn expect_options_lose_nothing(plain: Request, most_blacks: Size, count: Int, ef
 test "adding --lopsided or a limit never loses a pattern that still qualifies" {
   set_time_limit(120s)
   var rng = random.new(u64(each(0..80)))
-  symmetry = [Symmetry.rotational, :rotational, :flip, :both, :mirror, :free][rng.below(6)]
-  var request = request_of(rng.between(9, 12), rng.between(9, 13), symmetry)
-  grid = planting.any_grid(edit rng, request, 30, is_wordy: true)
-  request.words = WordRange {
-    fewest: grid.entries().size,
-    most: grid.entries().size + rng.below(6),
-  }
+  symmetries = [Symmetry.rotational, :rotational, :flip, :both, :mirror, :free]
+  open = any_request(edit rng, symmetries, 3, (9, 12), (9, 13))
+  var planted = Planted.new(edit rng, open, 30, is_wordy: true)
+  planted.allow_words(0, rng.below(6))
+  planted.add_theme(edit rng, rng.between(1, 3))
+  if one_time_in(edit rng, 3) { planted.add_sketch(edit rng) }
 
-  request.answers = planting.any_theme(edit rng, request, grid, rng.between(1, 3))
-  if rng.below(3) == 0 {
-    request = sketched(request, planting.any_sketch(edit rng, request, grid))
-  }
-
-  most_blacks = grid.black_count() + rng.below(20)
-  expect_options_lose_nothing(request, most_blacks, rng.between(1, 5), [1, 100_000][rng.below(2)])
+  most_blacks = planted.grid.black_count() + rng.below(20)
+  (count, effort) = (rng.between(1, 5), one_of(edit rng, [1, 100_000]))
+  expect_options_lose_nothing(planted.request, most_blacks, count, effort)
 }
 
 // The pairing gives up on so many answers, and a lopsided theme fills the middle row from the left.

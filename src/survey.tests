@@ -1,6 +1,6 @@
 import ./drawing { sketched }
 import ./plan { Plan }
-import ./request { Answer, Request, Symmetry }
+import ./request { Symmetry }
 import ./samples { request_of }
 
 // Draws what's known of each square. An ! has no color left.

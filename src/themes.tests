@@ -1,11 +1,9 @@
 import random
 import ./balance
-import ./drawing { sketched }
 import ./grid { Grid }
 import ./pattern { Pattern }
-import ./planting
-import ./request { Request, Symmetry }
-import ./samples { request_of }
+import ./planting { Planted, any_request, one_time_in, with_opposites }
+import ./request { Request }
 
 // Returns the slot that has this one's squares once the symmetry has swapped top and bottom.
 fn image_of(request: Request, slot: Entry) -> Entry {
@@ -73,41 +71,44 @@ fn expect_most_pairs(edit rng: random.Rng, request: Request, grid: Grid) {
   }
 }
 
+// Every across entry of a lopsided theme is an answer, in any order, so only a few can be kept.
+fn any_planted(edit rng: random.Rng, request: Request) -> Planted {
+  var planted = Planted.new(edit rng, request, 40, is_wordy: true)
+  planted.add_theme(edit rng, if request.is_lopsided { 8 } else { 1 })
+  if request.is_lopsided { rng.shuffle(edit planted.request.answers) }
+  planted
+}
+
+// The pairs come first, so a balanced theme stays so without some of them.
+fn keep_last_few(edit answers: List<Answer>) {
+  answers.remove_range(0, max(answers.size - 5, 0).round_down(2))
+}
+
 test "of the placements that rank best, the one that's used has the most pairs" (seed: u32) {
   set_time_limit(120s)
   var rng = random.new(seed)
-  symmetry = [Symmetry.rotational, Symmetry.flip, Symmetry.both][rng.below(3)]
-  open = request_of(rng.between(5, 11), rng.between(3, 9), symmetry, shortest: rng.between(2, 3))
-  grid = planting.any_grid(edit rng, open, 40, is_wordy: true)
-  var answers = planting.any_answers(edit rng, grid, 8)
-  rng.shuffle(edit answers)
-  answers.truncate(rng.between(2, 6))
-  expect_most_pairs(edit rng, Request { ..open, answers, is_lopsided: true }, grid)
+  open = any_request(edit rng, with_opposites, rng.between(2, 3), (5, 11), (3, 9))
+  var planted = any_planted(edit rng, Request { ..open, is_lopsided: true })
+  planted.request.answers.truncate(rng.between(2, 6))
+  expect_most_pairs(edit rng, planted.request, planted.grid)
 }
 
 // These grids are wide and low, so that the middle row often has room for a pair.
 test "so it has among the balanced placements" (seed: u32) {
   set_time_limit(120s)
-  var rng = random.new(seed)
-  symmetry = [Symmetry.rotational, Symmetry.flip, Symmetry.both][rng.below(3)]
-  open = request_of(rng.between(7, 11), 2 * rng.between(1, 4) + 1, symmetry, shortest: 2)
-  grid = planting.any_grid(edit rng, open, 40, is_wordy: true)
-  answers = planting.balanced_answers(edit rng, grid, symmetry, 1)
-
-  // The pairs come first, so it stays balanced without some of them.
-  kept = copy answers[max(answers.size - 5, 0).round_down(2)..]
-  expect_most_pairs(edit rng, Request { ..open, answers: kept }, grid)
+  var rng = random.new(seed), open = any_request(edit rng, with_opposites, 2, (7, 11), (2, 9))
+  open.size.height |= 1
+  var planted = any_planted(edit rng, open)
+  keep_last_few(edit planted.request.answers)
+  expect_most_pairs(edit rng, planted.request, planted.grid)
 }
 
 test "and if some of the answers are pinned" (seed: u32) {
   set_time_limit(120s)
-  var rng = random.new(seed)
-  symmetry = [Symmetry.rotational, Symmetry.flip, Symmetry.both][rng.below(3)]
-  var request = request_of(rng.between(7, 11), rng.between(3, 9), symmetry, shortest: 2)
-  grid = planting.any_grid(edit rng, request, 40, is_wordy: true)
-  request.is_lopsided = rng.below(3) > 0
-  var answers = planting.any_theme(edit rng, request, grid, if request.is_lopsided { 8 } else { 1 })
-  if request.is_lopsided { rng.shuffle(edit answers) }
-  request.answers = copy answers[max(answers.size - 5, 0).round_down(2)..]
-  expect_most_pairs(edit rng, sketched(request, planting.any_sketch(edit rng, request, grid)), grid)
+  var rng = random.new(seed), open = any_request(edit rng, with_opposites, 2, (7, 11), (3, 9))
+  open.is_lopsided = not one_time_in(edit rng, 3)
+  var planted = any_planted(edit rng, open)
+  keep_last_few(edit planted.request.answers)
+  planted.add_sketch(edit rng)
+  expect_most_pairs(edit rng, planted.request, planted.grid)
 }

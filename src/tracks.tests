@@ -1,6 +1,6 @@
 import ./bands
 import ./plan { Plan }
-import ./request { Answer, GridSize, Request, WordRange }
+import ./request
 import ./samples { request_of }
 
 test "each column is in one track" {

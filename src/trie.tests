@@ -1,5 +1,5 @@
 import ./plan { Plan }
-import ./request { Answer, GridSize, Request, Symmetry, WordRange }
+import ./request { Symmetry }
 import ./samples { request_of }
 
 // Lists the options below a node, each with the row that its path spells.

@@ -1,5 +1,5 @@
 // Lemmas about the entries that run through a square.
-import ../grid { Direction, Entry, Grid }
+import ../grid { Entry, Grid }
 import ../rules { covers, is_entry, is_in_word, is_white }
 
 // To keep rule 1, a grid only has to have no run that's too short.

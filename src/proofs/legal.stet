@@ -1,5 +1,5 @@
 // Each row of a pattern is one of the legal rows.
-import ../grid { Entry, Grid }
+import ../grid { Grid }
 import ../request { Request, Side }
 import ../rows { Row }
 import ../rules

@@ -1,7 +1,7 @@
 // What slots a grid can have.
 import ../grid { Entry, Grid }
 import ../request { Answer, Request }
-import ../rules { is_entry, is_white }
+import ../rules { is_entry }
 import ./crossings
 
 pub proof fn lengths(request: Request, grid: Grid, slot: Entry) {
