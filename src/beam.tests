@@ -121,7 +121,7 @@ test "it's the same as the plain search with a limit on black squares" {
   expect_same_as_plain(planted.request, weights, one_of(edit rng, [1, 8, 70]))
 }
 
-test "and on real requests with one" {
+test "it's the same as the plain search on real requests with a limit on black squares" {
   set_time_limit(120s)
   cases: List<(Symmetry, List<Int>, Int, Size)> = [
     (:rotational, [10, 11, 13, 11, 10], 72, 36),
@@ -339,7 +339,7 @@ test "a beam that has room never drops a planted pattern" (seed: u32) {
   expect_planted_grid_kept(edit rng, Request { ..open, is_lopsided: true })
 }
 
-test "nor a balanced one" (seed: u32) {
+test "a beam that has room never drops a balanced pattern" (seed: u32) {
   set_time_limit(120s)
   var rng = random.new(seed)
   var open = any_request(edit rng, planting.with_opposites, one_of(edit rng, [2, 3, 3, 4, 7, 13]))
@@ -347,7 +347,7 @@ test "nor a balanced one" (seed: u32) {
   expect_planted_grid_kept(edit rng, open)
 }
 
-test "nor one that a sketch was drawn from" (seed: u32) {
+test "a beam that has room never drops a pattern that its sketch was drawn from" (seed: u32) {
   set_time_limit(120s)
   var rng = random.new(seed)
   var open = any_request(edit rng, Symmetry.all, one_of(edit rng, [2, 3, 3, 4, 7]))
@@ -356,7 +356,7 @@ test "nor one that a sketch was drawn from" (seed: u32) {
   expect_planted_grid_kept(edit rng, open, has_sketch: true)
 }
 
-test "nor on the largest grids" {
+test "a beam that has room never drops a pattern on the largest grids" {
   set_time_limit(120s)
   (symmetry, shortest, seed) = (each(Symmetry.all), each(2, 3), each(0..6))
   var rng = random.new(u64(100 * seed + 10 * shortest + Int(symmetry)))
@@ -365,7 +365,7 @@ test "nor on the largest grids" {
   expect_planted_grid_kept(edit rng, Request { ..open, is_lopsided })
 }
 
-test "nor one that takes the counts to their extremes" {
+test "a beam that has room never drops a pattern that takes the counts to their extremes" {
   set_time_limit(120s)
   (open, stem) = (".".repeat(25), "#".repeat(11) + "..." + "#".repeat(11))
   comb = "..#".repeat(3) + "..###.." + "#..".repeat(3)
@@ -388,7 +388,7 @@ test "nor one that takes the counts to their extremes" {
   expect_never_dropped(request, grid, [], guide.vary_weights(edit rng, each(0, 100_000))[2])
 }
 
-test "nor one with hundreds of flaws" {
+test "a beam that has room never drops a pattern with hundreds of flaws" {
   var rng = random.new(0)
   var request = request_of(25, 25, each(Symmetry.all), shortest: 2, long: 2)
   grid = planting.any_grid(edit rng, request, 2000, is_wordy: true)

@@ -28,7 +28,7 @@ test "a narrow passage is one square wide" {
   expect drawn(each("#.. ... ..#", "..# ... #..")).narrow_passages() == 1
 }
 
-test "reflections" {
+test "mirroring swaps left and right, and flipping swaps top and bottom" {
   expect drawn("#.. ...").mirrored() == drawn("..# ...")
   expect drawn("#.. ...").flipped() == drawn("... #..")
 }

@@ -68,7 +68,7 @@ test "it says when there's no balanced pattern" with scenarios {
   })
 }
 
-test "it only says so after a complete search" with scenarios {
+test "an incomplete search never says that there's no balanced pattern" with scenarios {
   with_tool(() => {
     expect run_command("--size 13 --words 70 --effort 1 letterpress copyeditors") == CommandResult {
       exit_code: 3,
@@ -77,7 +77,7 @@ test "it only says so after a complete search" with scenarios {
   })
 }
 
-test "--lopsided lifts the requirement" with scenarios {
+test "--lopsided allows a theme that isn't balanced" with scenarios {
   expected = """
     Pattern 1: 10 words, 0 long entries, 0 narrow passages, 4 black squares
 
@@ -227,7 +227,7 @@ test "an answer with a sign that stands for a word is refused" with scenarios {
   })
 }
 
-test "other punctuation is dropped, and an accent is kept" with scenarios {
+test "an answer's punctuation is dropped, and its accent is kept" with scenarios {
   expected = """
     Pattern 1: 10 words, 0 long entries, 0 narrow passages, 2 black squares
 
@@ -474,7 +474,7 @@ test "only the patterns within --most-blacks are printed, even if that's fewer t
   })
 }
 
-test "the limit may be 0" with scenarios {
+test "--most-blacks may be 0" with scenarios {
   drawing = "?????\n?????\npress\n?????\n?????\n"
   expected = """
     Pattern 1: 10 words, 0 long entries, 0 narrow passages, 0 black squares
@@ -496,7 +496,7 @@ test "the limit may be 0" with scenarios {
   })
 }
 
-test "or more than the grid has squares" with scenarios {
+test "--most-blacks may be more than the grid has squares" with scenarios {
   drawing = "cafe?\n?????\n?????\n?????\n?????\n"
   expected = """
     Pattern 1: 10 words, 0 long entries, 0 narrow passages, 2 black squares
@@ -528,7 +528,7 @@ test "or more than the grid has squares" with scenarios {
   })
 }
 
-test "the black squares that are drawn count, and so do those that the symmetry adds"
+test "--most-blacks counts the squares that are drawn, and those that the symmetry adds"
     with scenarios {
   drawing = "#????\n?????\n?????\n?????\n?????\n"
   with_tool(() => {
@@ -558,7 +558,7 @@ test "an apostrophe that Unicode calls a letter takes no square" with scenarios 
   })
 }
 
-test "nor does an okina" with scenarios {
+test "an okina takes no square" with scenarios {
   drawing = "#.....\n......\n.....#\n"
   expected = """
     Pattern 1: 9 words, 0 long entries, 0 narrow passages, 2 black squares
@@ -578,7 +578,7 @@ test "nor does an okina" with scenarios {
   })
 }
 
-test "a sketch can't have such an apostrophe" with scenarios {
+test "a sketch can't have an apostrophe that Unicode calls a letter" with scenarios {
   drawing = "?????\nDON\u{2bc}T\n?????\n?????\n?????\n"
   with_tool(() => {
     expect run_with_sketch(drawing, "--words 10 --lopsided") == CommandResult {
@@ -611,7 +611,7 @@ test "a complete search doesn't leave out a pattern for a tied one with fewer pa
   })
 }
 
-test "nor does it print the one with fewer pairs first" with scenarios {
+test "of two tied patterns, the one with fewer pairs isn't printed first" with scenarios {
   with_tool(() => {
     expect theme_lines("--size 7x9 --words 25-31 --lopsided ink pen cub")[..6] == [
       "1-Across: INK (3)",
@@ -624,7 +624,7 @@ test "nor does it print the one with fewer pairs first" with scenarios {
   })
 }
 
-test "so it is with a pinned answer and a limit" with scenarios {
+test "pairs settle a tie with a pinned answer and a limit" with scenarios {
   drawing = "???????\nINK????\n???????\n????#??\n" + "???????\n".repeat(5)
   expected = """
     Pattern 1: 26 words, 0 long entries, 3 narrow passages, 14 black squares
@@ -659,7 +659,7 @@ test "with a flip, two answers side by side in the middle row aren't a pair" wit
   })
 }
 
-test "but they're balanced, and having fewer black squares counts for more than a pair"
+test "two answers side by side in the middle row are balanced, and fewer blacks beat a pair"
     with scenarios {
   drawing = "??#????\n???????\nTABLOID\n???????\nEDITORS\n???????\n???????\n"
   expected = """

@@ -39,7 +39,7 @@ test "a contradiction is named by the first of its squares that's drawn" {
   expect find(request) == square.map(((x, y)) => Misfit.contradiction(x, y))
 }
 
-test "it's named before an answer that has no slot" {
+test "a contradiction is named before an answer that has no slot" {
   request = sketched(request_of(4, 3, :free), "op.? ???? ????")
   expect find(request) == :contradiction(2, 0)
 }

@@ -8,13 +8,15 @@ test "every 4 by 3 grid has as many passages as are counted a square at a time" 
   }
 }
 
-test "so does a wide one, from either end" (masks: [(u32, u32); 5]) {
+test "a wide grid has as many passages as are counted a square at a time, from either end" (
+  masks: [(u32, u32); 5],
+) {
   grid = Grid { width: 32, rows: masks.map(((a, b)) => ~(a & b)) }
   expect count(grid.rows) == grid.narrow_passages()
   expect count(grid.rows.reversed()) == grid.narrow_passages()
 }
 
-test "the three masks give the same count, for rows with no entry of one square" {
+test "the three masks count a row's passages, if no entry has just one square" {
   legal = rows.legal_rows(6, 2) + [0]
   for before in legal {
     for row in legal {

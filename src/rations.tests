@@ -44,7 +44,7 @@ test "the reserve is for the squares that are still open" {
   expect Plan.new(drawn).steps.map(step => step.ration?.reserve else -1) == [7, 0, 0, 0]
 }
 
-test "there's none without a limit, or with one that no grid could exceed" {
+test "there's no ration without a limit, or with one that no grid could exceed" {
   request = request_of(7, 7, each(Symmetry.all))
   expect rations_of(request).is_empty()
   expect rations_of(Request { ..request, most_blacks: each(49, Size.largest()) }).is_empty()

@@ -70,7 +70,7 @@ test "an exhaustive search finds the best patterns that the model does" {
   expect_same_as_model(request, each(1, 3, 1000))
 }
 
-test "so it does with theme answers" {
+test "a search agrees with the model on a lopsided theme" {
   (width, height, shortest) = each((5, 4, 2), (4, 8, 3), (5, 7, 3))
   lengths: List<List<Int>> = [[4], [3, 3], [4, 3], [2, 2, 2], [4, 4, 4, 4], [3, 5, 4], [2, 3, 2, 2]]
   request = request_of(
@@ -87,7 +87,7 @@ test "so it does with theme answers" {
 }
 
 // These grids have room for pairs in one row, in the middle row, and around its center.
-test "and with a theme that may have to be balanced" {
+test "a search agrees with the model on a theme that may have to be balanced" {
   set_time_limit(120s)
   (width, height, shortest) = each((5, 4, 2), (4, 8, 3), (5, 7, 3), (5, 5, 2), (8, 3, 2))
   lengths: List<List<Int>> = [
@@ -128,7 +128,7 @@ fn any_small_request(edit rng: random.Rng) -> Request {
 
 // A row of these has two slots of one length, so a pair can be split, or share the middle row. They
 // also have the height for a pair that's no more crowded than that.
-test "and with short answers, whose pairs settle many ties" {
+test "a search agrees with the model on short answers, whose pairs settle many ties" {
   set_time_limit(120s)
   (width, height, symmetry) =
     each((7, 9, Symmetry.rotational), (9, 7, :rotational), (7, 9, :flip), (9, 9, :both))
@@ -138,7 +138,7 @@ test "and with short answers, whose pairs settle many ties" {
   expect_same_as_model(request, each(2, 1000))
 }
 
-test "and with a sketch" (seed: u32) {
+test "a search agrees with the model on a sketch" (seed: u32) {
   set_time_limit(120s)
   var rng = random.new(seed), request = any_small_request(edit rng)
   request.is_lopsided = one_time_in(edit rng, 3)
@@ -153,7 +153,7 @@ test "and with a sketch" (seed: u32) {
   expect_same_as_model(planted.request, one_of(edit rng, [1, 3, 1000]))
 }
 
-test "and with answers that are pinned in one row, or in opposite rows, or in the middle" {
+test "a search agrees with the model on answers pinned in one row, opposite rows or the middle" {
   set_time_limit(120s)
   drawing = each(
     "aa?????? ???????? ????????",
@@ -188,7 +188,7 @@ test "and with answers that are pinned in one row, or in opposite rows, or in th
 
 // With a low --long, black squares save flaws, so the limit rules out the patterns that rank
 // highest.
-test "and with a limit on black squares" {
+test "a search agrees with the model on a limit on black squares" {
   set_time_limit(120s)
   var rng = random.new(u64(each(0..200)))
   open = any_small_request(edit rng)
@@ -234,7 +234,7 @@ test "equal answers go opposite each other, where that costs nothing" {
   }
 }
 
-test "they do even if one row has a slot for each of them" {
+test "equal answers go opposite each other, even if one row has a slot for each of them" {
   set_time_limit(120s)
   cases: List<(Int, Int, Int, List<Int>)> = [(15, 70, 78, [4, 4, 3]), (13, 51, 59, [3, 3, 12, 12])]
   (side, fewest, most, lengths) = each(cases)
@@ -252,7 +252,7 @@ test "they do even if one row has a slot for each of them" {
   expect slots[1] == Entry { ..first, x: side - first.x - first.length, y: side - 1 - first.y }
 }
 
-test "nor do they share the middle row for nothing, though that's balanced too" {
+test "equal answers don't share the middle row for nothing, though that's balanced too" {
   request = request_of(9, 9, each(Symmetry.flip, Symmetry.both), [4, 4])
 
   for pattern in run(request, 20, 1_000_000).patterns {
@@ -298,15 +298,26 @@ test "unequal answers and unusual word counts are within reach" {
   expect run(request, 1, 10_000_000).patterns.size == 1
 }
 
+// Only a grid with one word in each row and column has so few. The all-white one will do.
+test "the lowest word count is within reach" {
+  set_time_limit(120s)
+  (width, height, symmetry, shortest) =
+    each((15, 15, Symmetry.flip, 3), (15, 15, :free, 3), (25, 7, :free, 4))
+  request =
+    request_of(width, height, symmetry, shortest: shortest, words: (width + height, width + height))
+
+  expect run(request, 1, 1_000_000).patterns.size == 1
+}
+
 // A beam that didn't look ahead to the middle row found nothing for these.
-test "so is a long answer that's left over" {
+test "a long answer that's left over is within reach" {
   request = request_of(15, 15, :flip, [9, 10, each(10, 13, 15), 10, 9], words: (72, 78))
 
   expect run(request, 1, 10_000_000).patterns.size == 1
 }
 
-// Its row and the two beside it have one word each.
-test "even if the word count is high" {
+// The middle row and the two beside it have one word each.
+test "a long answer that's left over is within reach, even if the word count is high" {
   request = request_of(15, 15, :both, [11, 15, 11], words: (78, 78))
 
   outcome = run(request, 1, 20_000_000)
@@ -329,8 +340,8 @@ test "a sketch is within reach if its middle rows have few words" {
   expect run(sketched(themed, drawing), 1, 10_000_000).patterns.size == 1
 }
 
-// A beam that put its answers off until those rows found nothing for this.
-test "or if they have no room for the answers" {
+// A beam that put its answers off until the middle rows found nothing for this.
+test "a sketch is within reach if its middle rows have no room for the answers" {
   request = request_of(15, 15, :rotational, [15, 11, 11, 15], words: (72, 78))
 
   drawing =
@@ -347,17 +358,6 @@ test "if no row has room for an answer, the first round shows it" {
 
   // Two rows near the middle have room for this one, so it just takes a wider beam.
   expect run(Request { ..open, answers: answers_of([11]) }, 1, 30_000_000).patterns.size == 1
-}
-
-// Only a grid with one word in each row and column has so few. The all-white one will do.
-test "so is the lowest word count" {
-  set_time_limit(120s)
-  (width, height, symmetry, shortest) =
-    each((15, 15, Symmetry.flip, 3), (15, 15, :free, 3), (25, 7, :free, 4))
-  request =
-    request_of(width, height, symmetry, shortest: shortest, words: (width + height, width + height))
-
-  expect run(request, 1, 1_000_000).patterns.size == 1
 }
 
 // A beam that didn't count on the passages further in couldn't rule out enough.
@@ -381,7 +381,7 @@ test "if a limit leaves too few black squares for the word count, the first roun
   expect outcome.patterns.is_empty() and outcome.is_exhaustive
 }
 
-test "so it does if a sketch has too many, even in the rows that are filled last" {
+test "if a sketch has too many black squares, even in its middle rows, the first round shows it" {
   request = request_of(15, 15, each(Symmetry.all), most_blacks: 11)
   sides = "##???????????##"
   outcome = run(sketched(request, drawn_from(6, [sides, sides, sides])), 1, 1)
@@ -434,7 +434,7 @@ test "adding --lopsided or a limit never loses a pattern that still qualifies" {
 }
 
 // The pairing gives up on so many answers, and a lopsided theme fills the middle row from the left.
-test "not even if a complete search misses a pair" {
+test "adding --lopsided or a limit loses no pattern, even if a complete search misses a pair" {
   (open, split) = ("...........", "...#...#...")
   drawing = [open, open, open, split, open, open, open].join(" ")
   request = request_of(11, 7, :rotational, [11, 11, 11, 11, 11, 11, 3, 3])

@@ -94,7 +94,9 @@ test "of the placements that rank best, the one that's used has the most pairs" 
 }
 
 // These grids are wide and low, so that the middle row often has room for a pair.
-test "so it has among the balanced placements" (seed: u32) {
+test "of the balanced placements that rank best, the one that's used has the most pairs" (
+  seed: u32,
+) {
   set_time_limit(120s)
   var rng = random.new(seed), open = any_request(edit rng, with_opposites, 2, (7, 11), (2, 9))
   open.size.height |= 1
@@ -103,7 +105,7 @@ test "so it has among the balanced placements" (seed: u32) {
   expect_most_pairs(edit rng, planted.request, planted.grid)
 }
 
-test "and if some of the answers are pinned" (seed: u32) {
+test "the placement that's used has the most pairs, even if some answers are pinned" (seed: u32) {
   set_time_limit(120s)
   var rng = random.new(seed), open = any_request(edit rng, with_opposites, 2, (7, 11), (3, 9))
   open.is_lopsided = not one_time_in(edit rng, 3)
