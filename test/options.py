@@ -1,18 +1,18 @@
 #!/usr/bin/env python3
 """Checks on real sizes that --lopsided and --most-blacks never cost the editor a pattern."""
-import os
 import re
-import subprocess
+import sys
+
+sys.dont_write_bytecode = True
+import program
 
 
 def ranks(arguments):
     """Returns each printed pattern's flaws, crowding, black squares and lone answers."""
-    print(*arguments, flush=True)
-    done = subprocess.run([os.environ["PROGRAM"], *arguments], stdout=subprocess.PIPE, text=True)
-    assert done.returncode in (0, 1, 3)
+    patterns, _ = program.run(arguments, exit_codes=(0, 1, 3))
     found = []
-    for heading, picture in re.findall(r"(Pattern .*)\n\n((?:.+\n)+)", done.stdout):
-        rows = ["".join(line.split()[:len(line.split()) // 2]) for line in picture.splitlines()]
+    for pattern in patterns:
+        rows = pattern.rows
         width, height = len(rows[0]), len(rows)
         slots = {(y, *m.span()) for y, row in enumerate(rows) for m in re.finditer(r"\w+", row)}
         ys = {y for y, _, _ in slots}
@@ -21,8 +21,7 @@ def ranks(arguments):
         # Each request here is rotational.
         lone = sum((height - 1 - y, width - end, width - start) not in slots - {(y, start, end)}
                    for y, start, end in slots)
-        _, _, long_entries, passages, blacks = map(int, re.findall(r"\d+", heading))
-        found.append((long_entries + passages, crowding, blacks, lone))
+        found.append((pattern.flaws, crowding, pattern.blacks, lone))
     assert found == sorted(found)
     return found
 

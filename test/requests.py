@@ -3,9 +3,11 @@
 
 This reads only the output, and shares no code with the program.
 """
-import os
 import re
-import subprocess
+import sys
+
+sys.dont_write_bytecode = True
+import program
 
 
 def runs(lines):
@@ -20,10 +22,9 @@ def needs_balance(width, height, symmetry, answers):
     return symmetry in ("rotational", "flip", "both") and (not odd or has_middle)
 
 
-def check_pattern(heading, picture, listing, width, height, symmetry, shortest, words, answers):
-    cells = [line.split() for line in picture.splitlines()]
-    assert len(cells) == height and all(len(row) == 2 * width for row in cells)
-    rows = ["".join(row[:width]) for row in cells]
+def check_pattern(pattern, width, height, symmetry, shortest, words, answers):
+    rows = pattern.rows
+    assert len(rows) == height and all(len(row) == width for row in rows + pattern.labels)
     across, down = runs(rows), runs(["".join(column) for column in zip(*rows)])
     white = {(x, y) for y in range(height) for x in range(width) if rows[y][x] != "#"}
 
@@ -49,32 +50,27 @@ def check_pattern(heading, picture, listing, width, height, symmetry, shortest, 
         assert theme == {(width - 1 - x if symmetry == "rotational" else x, height - 1 - y) for x, y in theme}
 
     starts = sorted({(y, x) for y, x, _ in across} | {(y, x) for x, y, _ in down})
-    numbers = [((y, x), int(label)) for y, row in enumerate(cells)
-               for x, label in enumerate(row[width:]) if label.isdigit()]
+    numbers = [((y, x), int(label)) for y, labels in enumerate(pattern.labels)
+               for x, label in enumerate(labels) if label.isdigit()]
     assert numbers == [(start, i + 1) for i, start in enumerate(starts)]
 
-    assert listing.splitlines() == [f"  {starts.index((y, x)) + 1}-Across: {text} ({len(text)})"
-                                    for y, x, text in across if text.strip(".")]
+    assert pattern.listing == [f"  {starts.index((y, x)) + 1}-Across: {text} ({len(text)})"
+                               for y, x, text in across if text.strip(".")]
 
-    _, word_count, long_entries, passages, blacks = map(int, re.findall(r"\d+", heading))
-    assert word_count == len(across + down) and words[0] <= word_count <= words[1]
-    assert long_entries == sum(len(text) >= 8 and text not in answers for _, _, text in across + down)
-    assert blacks == width * height - len(white)
-    return long_entries + passages
+    assert pattern.words == len(across + down) and words[0] <= pattern.words <= words[1]
+    assert pattern.long_entries == sum(len(text) >= 8 and text not in answers for _, _, text in across + down)
+    assert pattern.blacks == width * height - len(white)
 
 
 def check_request(width, height, symmetry, shortest, words, lengths, effort=100, most_blacks=None):
     """Returns how many long entries and narrow passages the best pattern has."""
     answers = [chr(ord("A") + i) * length for i, length in enumerate(lengths)]
-    command = [os.environ["PROGRAM"], f"--size={width}x{height}", f"--symmetry={symmetry}",
-               f"--shortest={shortest}", f"--words={words[0]}-{words[1]}", f"--effort={effort}", *answers]
-    command += [] if most_blacks is None else [f"--most-blacks={most_blacks}"]
-    print(*command[1:], flush=True)
-    output = subprocess.run(command, stdout=subprocess.PIPE, text=True, check=True).stdout
-    flaws = [check_pattern(*parts, width, height, symmetry, shortest, words, answers)
-             for parts in re.findall(r"(Pattern .*)\n\n((?:.+\n)+)\n((?:  .+\n)*)", output)]
-    blacks = [int(count) for count in re.findall(r"(\d+) black square", output)]
-    assert most_blacks is None or max(blacks) <= most_blacks
+    arguments = program.arguments_for(width, height, symmetry, shortest, words, answers, effort)
+    patterns, _ = program.run(arguments + ([] if most_blacks is None else [f"--most-blacks={most_blacks}"]))
+    for pattern in patterns:
+        check_pattern(pattern, width, height, symmetry, shortest, words, answers)
+        assert most_blacks is None or pattern.blacks <= most_blacks
+    flaws = [pattern.flaws for pattern in patterns]
     assert flaws and flaws == sorted(flaws)
     return flaws[0]
 

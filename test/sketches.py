@@ -1,12 +1,10 @@
 #!/usr/bin/env python3
 """Runs the built program on sketches of real sizes, and checks what it prints against them."""
-import os
 import re
-import subprocess
 import sys
-import tempfile
 
 sys.dont_write_bytecode = True
+import program
 from requests import check_pattern
 
 THEME = ["LETTERPRESS", "BREAKINGNEWS", "FRONTPAGEADS", "COPYEDITORS"]
@@ -15,24 +13,18 @@ SUNDAY = [letter * length for letter, length in zip("ABCDE", [15, 17, 11, 17, 15
 
 def run(side, symmetry, words, answers, lines=None, shortest=3, effort=500):
     """Returns the best pattern's printed lines and flaws, and whether the search was complete."""
-    command = [os.environ["PROGRAM"], f"--size={side}", f"--symmetry={symmetry}", f"--effort={effort}",
-               f"--shortest={shortest}", f"--words={words[0]}-{words[1]}", *answers]
-    print(*command[1:], *lines or [], sep="\n" if lines else " ", flush=True)
-    with tempfile.NamedTemporaryFile("w") as file:
-        print(*lines or [], sep="\n", file=file, flush=True)
-        command += [f"--sketch={file.name}"] if lines else []
-        output = subprocess.run(command, stdout=subprocess.PIPE, text=True, check=True).stdout
-
-    patterns = re.findall(r"(Pattern .*)\n\n((?:.+\n)+)\n((?:.+\n)+)", output)
-    flaws = [check_pattern(*parts, side, side, symmetry, shortest, words, answers) for parts in patterns]
-    for _, picture, _ in patterns:
-        for drawn, row in zip(rows_of(lines or []), rows_of(picture.splitlines())):
+    request = (side, side, symmetry, shortest, words, answers)
+    patterns, output = program.run(program.arguments_for(*request, effort), sketch=lines)
+    for pattern in patterns:
+        check_pattern(pattern, *request)
+        for drawn, row in zip(rows_of(lines or []), pattern.rows):
             assert re.fullmatch(drawn.replace(".", "[^#]").replace("?", "."), row)
             assert all(f"#{m[0]}#" == f"#{row}#"[m.start():m.end() + 2] for m in re.finditer(r"\w+", drawn))
-    return patterns[0][1].splitlines(), flaws[0], output.endswith("for this sketch ranks higher.\n")
+    return patterns[0].lines, patterns[0].flaws, output.endswith("for this sketch ranks higher.\n")
 
 
 def rows_of(lines):
+    """Returns the squares of a sketch's lines, which may be those of a printed pattern."""
     return [line.strip().split("    ")[0].replace(" ", "") for line in lines]
 
 
