@@ -21,7 +21,6 @@
     that ranks lower, or with nothing. That goes for the runners-up, a sketch and both options too.
 
 ## Other rules
-- Theme answers all run across, so two never cross.
 - A slot's opposite is a half turn away for `rotational`, and its top-to-bottom reflection for `flip`
   and `both`. A pair is two different theme slots that are opposite each other.
 - `mirror` and `free` have no pairs. With `flip` or `both`, two answers side by side in the middle
